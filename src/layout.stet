@@ -1,0 +1,94 @@
+// One release's folders, and how the files of the release before it get there.
+import glob
+import json { Json }
+import ./paths
+
+// Retired folders are kept below this one, which no release may change.
+pub const retired_folder = "retired"
+
+// What a folder holds. Files in a protected folder are never taken for factory files.
+pub table Kind | is_protected: Bool {
+  calibration  | true
+  measurements | true
+  methods      | false
+  other        | false
+}
+
+pub type Change = move(Move) | split(Split) | retire(Retire)
+pub Change is Json { tag = :member("change") }
+
+pub data Move { folder: Text, to: Text }
+pub data Retire { folder: Text }
+
+// Each file or subfolder that's directly in `folder` goes to the first part that matches its name.
+// A subfolder stays together, since one measurement is often several files.
+pub data Split { folder: Text, into: List<Part> }
+pub data Part { names: Text, to: Text }
+
+pub data Layout is Json {
+  release: Text,
+  follows: Text? = none,
+  folders: Map<Text, Kind>,
+  changes: List<Change> = [],
+}
+
+pub fn Change.source(self) -> Str {
+  match self {
+    :move(move) => move.folder
+    :split(split) => split.folder
+    :retire(retire) => retire.folder
+  }
+}
+
+// Returns the folders of the new layout that this change fills.
+pub fn Change.destinations(self) -> List<Text> {
+  match self {
+    :move(move) => [move.to]
+    :split(split) => split.into.map(part => part.to)
+    :retire(_) => []
+  }
+}
+
+// Returns where this change puts the file at `path`, or none if it doesn't apply to it.
+fn Change.route(self, path: Str, release: Str) -> Text? {
+  rest = try paths.below(path, @source())
+
+  // A folder can be moved or split into its own subfolders. What's already there stays, so that a
+  // change that was left half done can be made again.
+  if @destinations().any(to => paths.is_inside(to, @source()) and paths.is_inside(path, to)) {
+    return path
+  }
+
+  match self {
+    :move(move) => "{move.to}/{rest}"
+    :split(split) => {
+      (name, _) = rest.cut('/')
+      part = try split.into.first_where(part => glob.matches_wildcard(part.names, name))
+      "{part.to}/{rest}"
+    }
+    :retire(_) => "{retired_folder}/{release}/{path}"
+  }
+}
+
+// Returns where a file that's at `path` in the previous layout belongs in this one. The first
+// change that applies to it decides, so two folders can swap names.
+pub fn Layout.route(self, path: Str) -> Text {
+  for change in @changes {
+    if change.route(path, @release) is some(to) { return to }
+  }
+
+  path
+}
+
+// Returns the kind of the innermost declared folder that `path` is in.
+pub fn Layout.kind_at(self, path: Str) -> Kind {
+  for folder in paths.folders_above(path) {
+    if @folders.get(folder) is some(kind) { return kind }
+  }
+
+  :other
+}
+
+pub fn Layout.protects(self, path: Str) -> Bool {
+  paths.is_inside(path, retired_folder) or @kind_at(path).is_protected
+}

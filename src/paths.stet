@@ -1,0 +1,48 @@
+// Paths below the data folder, such as "methods/gc/blank.gc". They're plain text here, and only
+// become real paths through an `io.Folder`, which can't be left.
+
+// Returns whether `path` is one or more names joined by slashes, none of which is `.` or `..`.
+pub fn is_valid(path: Str) -> Bool {
+  not path.contains("\0") and path.split('/').all(name => name is not "" | "." | "..")
+}
+
+test is_valid {
+  "methods/gc/blank.gc" => true
+  ".hidden"             => true
+  ""                    => false
+  "/etc"                => false
+  "methods/"            => false
+  "methods/../.."       => false
+}
+
+// Returns what follows "folder/" in `path`, or none if `path` isn't inside that folder.
+pub fn below(path: Str, folder: Str) -> Text? {
+  rest = try path.strip_prefix(folder)
+  try rest.strip_prefix("/")
+}
+
+test below {
+  "cal/uv/lamp.cal", "cal"      => "uv/lamp.cal"
+  "calibration/lamp.cal", "cal" => none
+  "cal", "cal"                  => none
+}
+
+pub fn is_inside(path: Str, folder: Str) -> Bool {
+  path.strip_prefix(folder) is some(rest) and rest.starts_with("/")
+}
+
+pub fn is_at_or_inside(path: Str, folder: Str) -> Bool { path == folder or is_inside(path, folder) }
+
+// Returns the folders that `path` is in, from the innermost to the outermost.
+pub fn folders_above(path: Str) -> List<Text> {
+  var folders = List<Text>(), rest = path
+  while rest.cut_last('/') is (folder, some(_)) {
+    folders.push(folder)
+    rest = folder
+  }
+
+  folders
+}
+
+expect folders_above("a/b/c") == ["a/b", "a"]
+expect folders_above("a").is_empty()
