@@ -1,0 +1,108 @@
+// A release as its maker describes it: a layout, and a list of factory files.
+import json
+import ./layout { Layout, retired_folder }
+import ./paths
+
+// The program keeps its rollback records in this folder, inside the data folder.
+pub const records_folder = ".relayout"
+
+// A SHA-256 checksum, as 64 lower-case hex digits.
+pub type Digest = Text
+
+pub data Release { layout: Layout, factory: Map<Text, Digest> }
+
+// A mistake in the releases, which their maker has to mend.
+pub data Invalid { message: Text }
+
+pub fn Release.name(self) -> Str { @layout.release }
+
+fn is_usable(path: Str) -> Bool {
+  paths.is_valid(path)
+    and not paths.is_at_or_inside(path, retired_folder)
+    and not paths.is_at_or_inside(path, records_folder)
+}
+
+// Reads a line that sha256sum wrote.
+fn parse_checksum(line: Str) -> (Text, Digest)? {
+  (digest, rest) = line.cut(' ')
+  marked_path = try rest
+  path = try (marked_path.strip_prefix(" ") else marked_path.strip_prefix("*"))
+  if digest.size != 64 or digest.bytes.any(byte => byte.to_digit(16) is none) { return none }
+  (path.trim_prefix("./"), digest.lower_ascii())
+}
+
+fn parse_factory(listing: Str, layout: Layout) -> Map<Text, Digest> {
+  var factory = Map<Text, Digest>()
+  for index, line in listing.lines() {
+    if line.is_blank() { continue }
+    place = "factory.sha256, line {index + 1}"
+    (path, digest) = parse_checksum(line)
+      else fail Invalid { message: "{place}: expected a checksum, two spaces and a path" }
+
+    if not is_usable(path) {
+      fail Invalid { message: "{place}: {path} can't be used as a path" }
+    }
+
+    if factory.has(path) { fail Invalid { message: "{place}: {path} is listed twice" } }
+    if layout.protects(path) {
+      fail Invalid { message: "{place}: {path} is in a calibration or measurement folder" }
+    }
+
+    factory[path] = digest
+  }
+
+  factory
+}
+
+// Reads the contents of a release's release.json and factory.sha256.
+pub fn parse(description: [u8], listing: Str) -> Release {
+  layout = json.decode_strict<Layout>(description) catch e {
+    fail Invalid { message: "release.json: {e}" }
+  }
+
+  // The name becomes that of a folder when something is retired.
+  if not paths.is_valid(layout.release) or layout.release.has('/') {
+    fail Invalid { message: "release.json: \"{layout.release}\" can't be a release's name" }
+  }
+
+  for folder, _ in layout.folders {
+    if not is_usable(folder) {
+      fail Invalid { message: "release.json: {folder} can't be used as a folder" }
+    }
+  }
+
+  Release { layout, factory: parse_factory(listing, layout) }
+}
+
+// Returns what's wrong with `next`'s changes as a way from `previous` to `next`, if anything.
+pub fn mistake_between(previous: Layout, next: Layout) -> Text? {
+  for index, change in next.changes {
+    source = change.source()
+    if not previous.folders.has(source) { return "{source} isn't a folder of {previous.release}" }
+    for earlier in next.changes[..index] {
+      if paths.is_at_or_inside(source, earlier.source()) {
+        return "the change to {source} comes after another that covers it"
+      }
+    }
+
+    for to in change.destinations() {
+      if not next.folders.has(to) { return "{to} isn't among its folders" }
+      if previous.protects("{source}/") and not next.protects("{to}/") {
+        return "{to} would get calibration or measurement files, but isn't declared to hold them"
+      }
+    }
+  }
+
+  for folder, kind in previous.folders {
+    routed = next.route("{folder}/")
+    if routed == "{folder}/" and not next.folders.has(folder) {
+      return "it doesn't say what becomes of all that's in {folder}"
+    }
+
+    if kind.is_protected and not next.protects(routed) {
+      return "{folder} would stop being a calibration or measurement folder"
+    }
+  }
+
+  none
+}
