@@ -1,0 +1,1 @@
+gain=1.0473

@@ -1,0 +1,1 @@
+3 9 41 12

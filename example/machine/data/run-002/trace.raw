@@ -1,0 +1,1 @@
+2 8 57 10

@@ -1,0 +1,1 @@
+oven=60

@@ -1,0 +1,1 @@
+purge 30

@@ -1,0 +1,10 @@
+{
+  "release": "1.0",
+  "folders": {
+    "cal": "calibration",
+    "data": "measurements",
+    "methods": "methods",
+    "macros": "other",
+    "config": "other"
+  }
+}

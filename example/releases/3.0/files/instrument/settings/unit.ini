@@ -1,0 +1,1 @@
+baud=115200

@@ -1,0 +1,1 @@
+flow=1.2

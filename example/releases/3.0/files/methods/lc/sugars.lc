@@ -1,0 +1,1 @@
+flow=0.6

@@ -1,0 +1,47 @@
+import ./samples { move, numbered, three_releases }
+
+test "releases are ordered by what they follow" {
+  history = History.of([numbered(2, "a"), numbered(0, "a"), numbered(1, "a")])
+  expect history.releases.map(release => release.layout.release) == ["0", "1", "2"]
+}
+
+fn problem(releases: [Release]) -> Text {
+  _ = History.of(releases) catch e { return e.message }
+  "none"
+}
+
+test "releases have to form one unbroken line" {
+  (first, second, third) = (numbered(0, "a"), numbered(1, "a"), numbered(2, "a"))
+  expect problem([]) == "there are no releases"
+  expect problem([first, third]) == "release 2 follows 1, which is missing"
+  expect problem([first, second, second]) == "two releases are named 1"
+
+  var stray = copy third
+  stray.layout.follows = "0"
+  expect problem([first, second, stray]) == "exactly one release has to follow 0"
+  stray.layout.follows = "2"
+  expect problem([first, second, stray]) == "exactly one release has to follow 1"
+  stray.layout.follows = none
+  expect problem([first, second, stray]) == "exactly one release has to come first"
+}
+
+test "each release's changes are checked" {
+  expect problem([numbered(0, "a", [move("b", "a")])])
+    == "release 0: the first release can't have changes"
+  expect problem([numbered(0, "a"), numbered(1, "b")])
+    == "release 1: it doesn't say what becomes of all that's in a"
+}
+
+test "a path is carried through each release in between" {
+  history = three_releases()
+  expect history.carry("data/run", 0, 2) == "results/run"
+  expect history.carry("config/mine.ini", 0, 2) == "data/mine.ini"
+  expect history.carry("data/mine.ini", 2, 2) == "data/mine.ini"
+}
+
+test "an old factory version is known at its new path, and a later one isn't known yet" {
+  history = three_releases()
+  expect history.versions[2].has(Version { path: "data/unit.ini", digest: "unit0" })
+  expect not history.versions[2].has(Version { path: "config/unit.ini", digest: "unit0" })
+  expect not history.versions[0].has(Version { path: "config/unit.ini", digest: "unit1" })
+}
