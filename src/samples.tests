@@ -1,7 +1,8 @@
-// Short ways to write releases in tests.
+// Short ways to write releases and data folders in tests.
 import ./history { History }
 import ./layout { Change, Kind, Layout, Move, Part, Retire, Split }
 import ./release { Release }
+import ./tree { File, Tree, folders_holding }
 
 pub fn move(folder: Str, to: Str) -> Change { :move(Move { folder, to }) }
 
@@ -56,4 +57,17 @@ pub fn three_releases() -> History {
       "data/unit.ini=unit2 methods/gc/blank.gc=blank0 methods/gc/new.gc=new2",
     ),
   ])
+}
+
+// `listing` is like "cal/lamp=mine data/", where mine stands for a checksum, and data is an empty
+// folder.
+pub fn tree_of(listing: Str) -> Tree {
+  var files = List<File>(), places = List<Text>()
+  for word in listing.words() {
+    (path, digest) = word.cut('=')
+    places.push(path)
+    if digest is some(text) { files.push(File { path, content: :hashed(text) }) }
+  }
+
+  Tree { files, folders: folders_holding(places).keys().sorted() }
 }

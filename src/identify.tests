@@ -1,0 +1,62 @@
+import ./samples { numbered, retire, three_releases, tree_of }
+
+fn span_of(listing: Str) -> (Size, Size) {
+  span = identify(three_releases(), tree_of(listing)).span
+  (span.oldest, span.newest)
+}
+
+test "a folder in one layout is recognized by its factory files, or else by its folders" {
+  expect span_of("config/unit.ini=unit0") == (0, 0)
+  expect span_of("config/unit.ini=unit1") == (1, 1)
+  expect span_of("data/unit.ini=unit2") == (2, 2)
+  expect span_of("config/unit.ini=edited cal/lamp=mine data/run=mine notes=mine") == (0, 0)
+  expect span_of("config/ results/") == (1, 1)
+  expect span_of("data/unit.ini=edited results/run=mine") == (2, 2)
+}
+
+test "an upgrade that stopped halfway leaves a span of layouts" {
+  expect span_of("cal/lamp=mine unit/cal/oven=mine") == (0, 1)
+  expect span_of("config/unit.ini=unit0 results/run=mine") == (0, 1)
+  expect span_of("config/unit.ini=unit1 methods/mine.gc=mine") == (0, 1)
+  expect span_of("macros/mine=mine methods/gc/new.gc=new2") == (1, 2)
+  expect span_of("cal/lamp=mine methods/gc/new.gc=new2") == (0, 2)
+}
+
+test "each file of a halfway folder is in its own layout" {
+  present = identify(three_releases(), tree_of("cal/lamp=mine data/run=mine results/run2=mine"))
+  expect present.files.map(file => file.layout) == [0, 0, 1]
+}
+
+test "layouts that can't be told apart are all given" {
+  present = identify(three_releases(), tree_of("results/run=mine"))
+  expect present.span == Span { oldest: 1, newest: 1 }
+  expect present.alternatives == [Span { oldest: 2, newest: 2 }]
+}
+
+test "a file in a folder whose name was used twice isn't guessed at" {
+  listing = each("data/x=mine", "data/x=mine cal/lamp=mine methods/gc/new.gc=new2")
+  expect identify(three_releases(), tree_of(listing)) fails Unclear.ambiguous([
+    Ambiguity { path: "data/x", older: 0, newer: 2 },
+  ])
+}
+
+test "the last recorded upgrade settles what the files leave open, but doesn't overrule them" {
+  expect identify(three_releases(), tree_of("data/x=mine"), 2).span.oldest == 2
+  expect identify(three_releases(), tree_of("cal/lamp=mine"), 2).span.oldest == 0
+}
+
+test "a folder that was retired and started afresh isn't retired again" {
+  history = History.of([
+    numbered(0, "methods", factory: "unit.ini=v0"),
+    numbered(1, "methods", [retire("methods")], "unit.ini=v1"),
+  ])
+  present = identify(history, tree_of("unit.ini=v1 methods/new=mine"))
+  expect present.span == Span { oldest: 1, newest: 1 }
+}
+
+test "a folder with nothing of the instrument's is refused" {
+  expect identify(
+    three_releases(),
+    tree_of(each("", "photos/cat=mine")),
+  ) fails Unclear.not_a_data_folder
+}

@@ -1,0 +1,30 @@
+// What's in a data folder, as plain values.
+import ./paths
+import ./release { Digest }
+
+// Equal contents mean equal bytes. Measurements can be huge, and a rename doesn't touch their
+// bytes, so a file is only read when a decision depends on it. Until then it has a number of its
+// own, as a symbolic link always does.
+pub type Content = hashed(Digest) | unread(Int) | link(Int)
+
+pub data File { path: Text, content: Content }
+pub data Tree { files: List<File>, folders: List<Text> }
+
+// Returns every folder that one of `places` is in.
+pub fn folders_holding(places: [Text]) -> Set<Text> {
+  var folders = Set<Text>()
+  for place in places { folders.extend(paths.folders_above(place)) }
+  folders
+}
+
+// Returns the paths of the empty folders. Each ends with a slash, so that it counts as being inside
+// itself, and is routed as a file there would be.
+pub fn Tree.empty_folders(self) -> List<Text> {
+  occupied = folders_holding(@files.map(file => file.path) + @folders)
+  @folders.filter(folder => not occupied.has(folder)).map(folder => "{folder}/")
+}
+
+test "a folder that holds an empty one isn't empty itself" {
+  tree = Tree { files: [File { path: "a/x", content: :unread(0) }], folders: ["a", "b", "b/c"] }
+  expect tree.empty_folders() == ["b/c/"]
+}
