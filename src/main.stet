@@ -1,40 +1,38 @@
 import cli
 import io
 import system
-import ./kit { Kit }
+import ./commands { Refused }
 import ./release { Invalid }
 
 // Carries an instrument's data folder to a later release's layout.
 type Command =
+  | status(data: cli.File, releases: cli.File)  // say which layout the data folder is in
   | releases(releases: cli.File)  // check a folder of releases, and list them in order
 
 Command is cli.Cli
 
-fn list_releases(path: Path) {
-  kit = Kit.open(path)
-  for release in kit.history.releases {
-    changes = release.layout.changes.size.with_noun("change", "changes")
-    files = release.factory.size.with_noun("factory file", "factory files")
-    Console.print("{release.name()}: {changes}, {files}")
-  }
-}
-
 fn run(command: Command) {
   match command {
-    :releases(releases) => list_releases(releases.path())
+    :status(data, releases) => commands.status(data.path(), releases.path())
+    :releases(releases) => commands.list_releases(releases.path())
   }
 }
 
-fn complain(exit_code: u8, message: Str) -> u8 {
-  io.report(exit_code, "relayout: {system.unquoted_line(message)}")
+fn complain(exit_code: u8, lines: [Text]) -> u8 {
+  for line in lines {
+    _ = io.report(exit_code, "relayout: {system.unquoted_line(line)}")
+  }
+
+  exit_code
 }
 
 fn main() -> u8 {
   command = cli.read<Command>("relayout") catch e { return cli.report(e) }
   run(command) catch failure {
     return match failure {
-      Invalid(invalid) => complain(2, "the releases can't be used: {invalid.message}")
-      io.Error(e) => complain(2, e.unquoted())
+      Refused(refused) => complain(1, refused.reasons)
+      Invalid(invalid) => complain(2, ["the releases can't be used: {invalid.message}"])
+      io.Error(e) => complain(2, [e.unquoted()])
     }
   }
 

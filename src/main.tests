@@ -34,3 +34,22 @@ test "a folder of releases that isn't there is reported" with scenarios {
       == CommandResult { exit_code: 2, stderr: "relayout: usb: no such file or folder\n" }
   })
 }
+
+test "status names the layout" with scenarios {
+  with_example(() => {
+    expect run_command("status machine releases")
+      == CommandResult { stdout: "Layout: release 1.0\nNewest release: 3.0\n" }
+
+    write_file("machine/results/run-003/trace.raw", "moved by an installer that then stopped")
+    expect run_command("status machine releases").stdout
+      == "Layout: halfway between releases 1.0 and 2.0\nNewest release: 3.0\n"
+  })
+}
+
+test "status refuses some other folder" with scenarios {
+  with_example(() => {
+    write_file("photos/cat.png", "")
+    result = run_command("status photos releases")
+    expect result.exit_code == 1 and result.stderr.contains("none of the folders")
+  })
+}

@@ -46,3 +46,8 @@ pub fn folders_above(path: Str) -> List<Text> {
 
 expect folders_above("a/b/c") == ["a/b", "a"]
 expect folders_above("a").is_empty()
+
+pub fn file_name(path: Str) -> Str {
+  (before, after) = path.cut_last('/')
+  after else before
+}
