@@ -1,0 +1,72 @@
+// Which files a data folder has once it's upgraded. Each file is followed through the releases on
+// paper, so that it can then be moved just once.
+import ./history { History, Version }
+import ./identify { Located }
+import ./tree { Content }
+
+pub type Fate =
+  | kept(Text)     // It's the customer's, and belongs at this path.
+  | factory        // It's a factory version, and gives way to the target's factory files.
+  | exposed(Size)  // It's protected, and this release would put it where it no longer is.
+
+// Something that a person has to sort out before the upgrade.
+pub type Conflict =
+  | same_place(first: Text, second: Text, place: Text)
+  | exposed(path: Text, release: Size)
+
+pub data Conflicts { all: List<Conflict> }
+
+fn is_factory_file(history: History, layout: Size, path: Str, content: Content) -> Bool {
+  content is :hashed(digest)
+    and history.versions[layout].has(Version { path, digest })
+    and not history.releases[layout].layout.protects(path)
+}
+
+pub fn fate(history: History, file: Located, target: Size) -> Fate {
+  require file.layout <= target < history.releases.size
+
+  var path = file.path
+  for index in file.layout..target {
+    if is_factory_file(history, index, path, file.content) { return :factory }
+    (current, next) = (history.releases[index].layout, history.releases[index + 1].layout)
+    routed = next.route(path)
+    if current.protects(path) and not next.protects(routed) { return :exposed(index + 1) }
+    path = routed
+  }
+
+  if is_factory_file(history, target, path, file.content) { :factory } else { :kept(path) }
+}
+
+// Returns the customer's files, by their paths in the target's layout. Identical copies that belong
+// at the same path become one, as when an installer stopped between copying and deleting.
+fn kept_files(history: History, files: [Located], target: Size) -> Map<Text, Content> {
+  var kept = Map<Text, Content>(), origins = Map<Text, Text>(), conflicts = List<Conflict>()
+  for file in files {
+    match fate(history, file, target) {
+      :kept(place) => if kept.get(place) is some(other) {
+        if other != file.content {
+          conflicts.push(:same_place(origins[place], file.path, place))
+        }
+      } else {
+        kept[place] = file.content
+        origins[place] = file.path
+      }
+      :factory => {}
+      :exposed(release) => conflicts.push(:exposed(file.path, release))
+    }
+  }
+
+  if not conflicts.is_empty() { fail Conflicts { all: conflicts } }
+  kept
+}
+
+// Returns every file of the upgraded folder: the customer's, and the target's factory files
+// wherever the customer has none.
+pub fn upgraded_files(history: History, files: [Located], target: Size) -> Map<Text, Content> {
+  var upgraded = kept_files(history, files, target)
+  for path, digest in history.releases[target].factory {
+    if not upgraded.has(path) { upgraded[path] = :hashed(digest) }
+  }
+
+  upgraded
+}
