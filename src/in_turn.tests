@@ -1,0 +1,178 @@
+// Compares the direct plan with a slow model that applies each release in turn, on generated
+// releases and folders. The model calls none of the program's code.
+import random { Rng }
+import ./history { History }
+import ./identify
+import ./layout { Change, Kind }
+import ./outcome { Conflicts }
+import ./plan
+import ./release { Release }
+import ./samples { move, numbered, retire, split, tree_of }
+
+// There are few names and contents, so that files often meet and names are often used again.
+const folder_names: List<Text> = ["a", "b", "c", "a/d", "e/f"]
+const file_names: List<Text> = ["x.gc", "y.lc", "sub/x.gc"]
+const contents: List<Text> = ["one", "two", "three"]
+
+fn pick(edit rng: Rng, choices: [Text]) -> Text { choices[rng.below(choices.size)] }
+
+fn random_release(edit rng: Rng, earlier: [Release]) -> Release {
+  var changes = List<Change>()
+  if earlier.last() is some(previous) {
+    for folder in reverse previous.layout.folders.keys().sorted() {
+      (first, second) = (pick(edit rng, folder_names), pick(edit rng, folder_names))
+      match rng.below(6) {
+        0 | 1 => changes.push(move(folder, first))
+        2 => changes.push(split(folder, [("*.gc", first), ("*", second)]))
+        3 => changes.push(retire(folder))
+        else => {}
+      }
+    }
+  }
+
+  var release = numbered(earlier.size, "", changes)
+  for folder in folder_names {
+    if rng.below(4) == 0 { continue }
+    kind: Kind = if rng.below(4) == 0 { :calibration } else { :methods }
+    release.layout.folders[folder] = kind
+    if kind is :methods and rng.below(3) > 0 {
+      release.factory["{folder}/{pick(edit rng, file_names)}"] = pick(edit rng, contents)
+    }
+  }
+
+  release
+}
+
+// Draws each release again until it's one that the program accepts.
+fn random_history(edit rng: Rng, count: Int) -> History {
+  var releases = List<Release>()
+  while releases.size < count {
+    release = random_release(edit rng, releases)
+    _ = History.of(releases + [release]) catch _ { continue }
+    releases.push(release)
+  }
+
+  History.of(releases)
+}
+
+data Folder { files: Map<Text, Text>, empty_folders: List<Text> }
+
+fn random_folder(edit rng: Rng, first: Release) -> Folder {
+  var folder = Folder { files: first.factory, empty_folders: [] }
+  for _ in 0..rng.below(5) {
+    path = "{pick(edit rng, folder_names)}/{pick(edit rng, file_names)}"
+    folder.files[path] = pick(edit rng, contents)
+  }
+
+  folder.empty_folders.push("{pick(edit rng, folder_names)}/spare/")
+  folder
+}
+
+fn model_route(release: Release, path: Str) -> Text {
+  for change in release.layout.changes {
+    (source, targets): (Text, List<Text>) = match change {
+      :move(it) => (it.folder, [it.to, it.to])
+      :split(it) => (it.folder, it.into.map(part => part.to))
+      :retire(it) => (it.folder, [])
+    }
+
+    rest = path.strip_prefix("{source}/") else continue
+    [for_gc, for_others] = targets else return "retired/{release.layout.release}/{path}"
+    if targets.any(to => to.starts_with("{source}/") and path.starts_with("{to}/")) { return path }
+    return "{if rest == "x.gc" { for_gc } else { for_others }}/{rest}"
+  }
+
+  path
+}
+
+fn model_protects(release: Release, path: Str) -> Bool {
+  homes = release.layout.folders.keys().filter(folder => path.starts_with("{folder}/"))
+  home = homes.max_by(folder => folder.size) else return path.starts_with("retired/")
+  release.layout.folders[home] is :calibration
+}
+
+// Installs each release, as its own installer would. Returns none if one of them has to give up.
+fn model_upgrade(releases: [Release], take folder: Folder) -> Folder? {
+  var shipped = List<(Text, Text)>()
+  for index, release in releases {
+    var moved = Map<Text, Text>()
+    for path, content in folder.files {
+      was_protected = index > 0 and model_protects(releases[index - 1], path)
+      if index > 0 and not was_protected and shipped.has((path, content)) { continue }
+      to = model_route(release, path)
+      if was_protected and not model_protects(release, to) { return none }
+
+      now_shipped = shipped.map(((at, version)) => (model_route(release, at), version))
+      is_factory = now_shipped.has((to, content)) or release.factory.get(to) == content
+      if is_factory and not model_protects(release, to) { continue }
+      if moved.get_or_insert(to, content) != content { return none }
+    }
+
+    shipped = shipped.map(((at, version)) => (model_route(release, at), version))
+    for path, content in release.factory {
+      shipped.push((path, content))
+      _ = moved.get_or_insert(path, content)
+    }
+
+    folder.files = moved
+    folder.empty_folders = folder.empty_folders.map(path => model_route(release, path))
+  }
+
+  folder
+}
+
+fn model_folders(folder: Folder, release: Release) -> Set<Text> {
+  declared = release.layout.folders.keys().map(path => "{path}/")
+  var found = Set<Text>()
+  for path in folder.files.keys() + folder.empty_folders + declared {
+    for at, byte in path.bytes {
+      if byte == '/' { found.add(path[..at]) }
+    }
+  }
+
+  found
+}
+
+// Makes the direct plan, and carries it out on paper. Returns none if it's refused.
+fn direct_upgrade(history: History, folder: Folder) -> (Map<Text, Text>, Set<Text>)? {
+  words = folder.files.map((path, content) => "{path}={content}") + folder.empty_folders
+  tree = tree_of(words.join(" "))
+  made = plan.make(
+    history,
+    identify.assume(tree, 0),
+    tree.folders,
+    history.newest(),
+  ) catch Conflicts(_) {
+    return none
+  }
+
+  var placed = made.installs.map(install => (install.path, install.digest))
+  for step in made.steps {
+    if step.is_placed {
+      placed.push((step.destination, folder.files[step.file.path]))
+    }
+  }
+
+  files = Map.of_pairs(placed)
+  expect files.size == placed.size
+  remaining = tree.folders.filter(path => not made.old_folders.has(path))
+  (files, Set.of(remaining + made.new_folders.map(each => each.path)))
+}
+
+test "the direct plan gives the tree that applying each release in turn does" (seed: u64) {
+  var rng = random.new(seed)
+  history = random_history(edit rng, 2 + rng.below(4))
+  for _ in 0..10 {
+    folder = random_folder(edit rng, history.releases[0])
+    direct = direct_upgrade(history, folder)
+    if model_upgrade(history.releases, folder) is some(expected) {
+      expect direct == (expected.files, model_folders(expected, history.releases[history.newest()]))
+    } else {
+      // Two files that meet on the way are no obstacle if one turns out to be a factory version.
+      expect direct is none or folder.files.any((path, content) => {
+        direct is some((files, _))
+          and files.get(history.carry(path, 0, history.newest())) != content
+      })
+    }
+  }
+}
