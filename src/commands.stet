@@ -4,12 +4,21 @@ import printf
 import ./history { History }
 import ./identify { Present }
 import ./kit { Kit }
+import ./outcome { Conflicts }
+import ./plan { Plan }
+import ./preview
 import ./report
 import ./survey
 import ./tree { Tree }
 
 // The command won't go on until a person has dealt with these.
 pub data Refused { reasons: List<Text> }
+
+// A release that the command line names isn't among the releases.
+pub data NoSuchRelease { name: Text }
+
+// `from` overrules what the files say about the present layout, and `to` is the newest by default.
+pub data Request { from: Text?, to: Text?, lists_all: Bool }
 
 fn print(line: Str) { Console.print(printf.replace_control_chars(line)) }
 
@@ -37,4 +46,62 @@ pub fn status(data: Path, releases: Path) {
   tree = survey.list_with_factory_files(folder, kit.history)
   print(report.layout_line(kit.history, find_layout(kit.history, tree)))
   print("Newest release: {kit.history.name(kit.history.newest())}")
+}
+
+fn index_of(history: History, name: Str) -> Size {
+  history.find(name) else fail NoSuchRelease { name }
+}
+
+fn target_of(history: History, request: Request) -> Size {
+  if request.to is some(name) { index_of(history, name) } else { history.newest() }
+}
+
+data Proposal { present: Present, plan: Plan }
+
+fn propose(folder: io.Folder, history: History, request: Request) -> Proposal {
+  target = target_of(history, request)
+  tree = survey.list_with_factory_files(folder, history)
+  var present = if request.from is some(name) {
+    identify.assume(tree, index_of(history, name))
+  } else {
+    find_layout(history, tree)
+  }
+
+  if present.span.newest > target {
+    (newer, older) = (history.name(present.span.newest), history.name(target))
+    fail Refused { reasons: ["this folder has files of release {newer}, so it's past {older}"] }
+  }
+
+  rivals = plan.rivals(history, present.files, target)
+  for edit file in present.files {
+    if file.content is :unread(_) and rivals.has(file.path) {
+      file.content = :hashed(survey.digest_of(folder, file.path))
+    }
+  }
+
+  made = plan.make(history, present, tree.folders, target) catch Conflicts(conflicts) {
+    fail Refused { reasons: conflicts.all.map(each => report.conflict_line(history, each)) }
+  }
+
+  Proposal { present, plan: made }
+}
+
+fn Proposal.lines(self, history: History, lists_all: Bool) -> List<Text> {
+  layout = report.layout_line(history, @present)
+  if @plan.is_empty() {
+    return [layout, "Nothing to do for release {history.name(@plan.target)}."]
+  }
+
+  heading: List<Text> = [layout, report.plan_line(history, @present, @plan), ""]
+  heading + preview.lines(history, @plan, lists_all)
+}
+
+pub fn show_preview(data: Path, releases: Path, request: Request) {
+  // **Looking changes nothing.**
+  claim never uses files except [files.read]
+
+  kit = Kit.open(releases)
+  folder = io.Folder.open_to_read(data)
+  proposal = propose(folder, kit.history, request)
+  for line in proposal.lines(kit.history, request.lists_all) { print(line) }
 }

@@ -80,13 +80,13 @@ pub fn Layout.route(self, path: Str) -> Text {
   path
 }
 
-// Returns the kind of the innermost declared folder that `path` is in.
-pub fn Layout.kind_at(self, path: Str) -> Kind {
-  for folder in paths.folders_above(path) {
-    if @folders.get(folder) is some(kind) { return kind }
-  }
+// Returns the innermost declared folder that `path` is in.
+pub fn Layout.home_of(self, path: Str) -> Text? {
+  paths.folders_above(path).first_where(folder => @folders.has(folder))
+}
 
-  :other
+pub fn Layout.kind_at(self, path: Str) -> Kind {
+  if @home_of(path) is some(folder) { @folders[folder] } else { :other }
 }
 
 pub fn Layout.protects(self, path: Str) -> Bool {

@@ -1,19 +1,32 @@
 import cli
 import io
 import system
-import ./commands { Refused }
+import ./commands { NoSuchRelease, Refused, Request }
 import ./release { Invalid }
 
 // Carries an instrument's data folder to a later release's layout.
 type Command =
   | status(data: cli.File, releases: cli.File)  // say which layout the data folder is in
+  | preview(data: cli.File, releases: cli.File, Options)  // show what an upgrade would do
   | releases(releases: cli.File)  // check a folder of releases, and list them in order
 
+data Options {
+  to: Text?,    // the release to upgrade to, if not the newest
+  from: Text?,  // the release whose layout the folder is in, if that can't be worked out
+  all: Bool,    // list each measurement too
+}
+
 Command is cli.Cli
+Options is cli.Cli { to as "--to RELEASE", from as "--from RELEASE" }
+
+fn Options.request(self) -> Request { Request { from: @from, to: @to, lists_all: @all } }
 
 fn run(command: Command) {
   match command {
     :status(data, releases) => commands.status(data.path(), releases.path())
+    :preview(data, releases, options) => {
+      commands.show_preview(data.path(), releases.path(), options.request())
+    }
     :releases(releases) => commands.list_releases(releases.path())
   }
 }
@@ -31,6 +44,7 @@ fn main() -> u8 {
   run(command) catch failure {
     return match failure {
       Refused(refused) => complain(1, refused.reasons)
+      NoSuchRelease(unknown) => complain(2, ["there's no release {unknown.name}"])
       Invalid(invalid) => complain(2, ["the releases can't be used: {invalid.message}"])
       io.Error(e) => complain(2, [e.unquoted()])
     }

@@ -53,3 +53,56 @@ test "status refuses some other folder" with scenarios {
     expect result.exit_code == 1 and result.stderr.contains("none of the folders")
   })
 }
+
+const example_plan = """
+  Layout: release 1.0
+  Plan: go straight to release 3.0, with the changes of 2.0, 3.0 (12 folders to make, 6 to remove)
+
+  calibration     move     cal/detector.cal -> instrument/calibration/detector.cal
+  measurement     move     data/ -> results/ (2 files)
+  default         replace  config/unit.ini -> instrument/settings/unit.ini
+  default         remove   macros/purge.mac
+  default         move     methods/blank.gc -> methods/gc/blank.gc
+  default         add      methods/lc/sugars.lc
+  default         replace  methods/solvents.gc -> methods/gc/solvents.gc
+  edited method   move     methods/caffeine.lc -> methods/lc/caffeine.lc (instead of 3.0's version)
+  own method      move     methods/kirsch.gc -> methods/gc/kirsch.gc
+  own file        retire   macros/night.mac -> retired/3.0/macros/night.mac
+
+  """
+
+test "preview says what happens to each file" with scenarios {
+  with_example(() => {
+    expect run_command("preview machine releases") == CommandResult { stdout: example_plan }
+    expect run_command("preview machine releases --all --to 2.0").stdout
+      .contains("measurement     move     data/run-002/trace.raw -> results/run-002/trace.raw\n")
+    expect run_command("preview machine releases --to 1.0").stdout
+      == "Layout: release 1.0\nNothing to do for release 1.0.\n"
+  })
+}
+
+test "a copy that an installer left behind is merged, unless it differs" with scenarios {
+  with_example(() => {
+    write_file("machine/instrument/calibration/detector.cal", "gain=1.0473\n")
+    expect run_command("preview machine releases").stdout
+      .contains("calibration     merge    cal/detector.cal -> ")
+
+    write_file("machine/instrument/calibration/detector.cal", "gain=1.")
+    expect run_command("preview machine releases") == CommandResult {
+      exit_code: 1,
+      stderr: "relayout: cal/detector.cal and instrument/calibration/detector.cal differ, and both "
+        + "belong at instrument/calibration/detector.cal: rename one of them\n",
+    }
+  })
+}
+
+test "the target has to be a release, and not an earlier one" with scenarios {
+  with_example(() => {
+    expect run_command("preview machine releases --to 9")
+      == CommandResult { exit_code: 2, stderr: "relayout: there's no release 9\n" }
+    expect run_command("preview machine releases --from 2.0 --to 1.0") == CommandResult {
+      exit_code: 1,
+      stderr: "relayout: this folder has files of release 2.0, so it's past 1.0\n",
+    }
+  })
+}

@@ -1,6 +1,8 @@
 // The words that the technician reads.
 import ./history { History }
 import ./identify { Present, Span, Unclear }
+import ./outcome { Conflict }
+import ./plan { Plan }
 
 fn span_name(history: History, span: Span) -> Text {
   if span.oldest == span.newest { return "release {history.name(span.oldest)}" }
@@ -22,4 +24,37 @@ pub fn unclear_lines(history: History, unclear: Unclear) -> List<Text> {
 
   lines.push("if you know which release's layout this is, name it with --from")
   lines
+}
+
+pub fn plan_line(history: History, present: Present, plan: Plan) -> Text {
+  target = history.name(plan.target)
+  passed =
+    history.releases[present.span.oldest + 1..plan.target + 1].map(each => each.layout.release)
+  folders = "{plan.new_folders.size.with_noun("folder", "folders")} to make"
+    + ", {plan.old_folders.size} to remove"
+  if passed.is_empty() { return "Plan: complete release {target} ({folders})" }
+  "Plan: go straight to release {target}, with the changes of {passed.join(", ")} ({folders})"
+}
+
+pub fn conflict_line(history: History, conflict: Conflict) -> Text {
+  match conflict {
+    :same_place(first, second, place) => {
+      "{first} and {second} differ, and both belong at {place}: rename one of them"
+    }
+    :exposed(path, release) => {
+      "release {history.name(release)} would stop protecting {path}: "
+        + "move it elsewhere in its calibration or measurement folder"
+    }
+    :blocks_folder(path, place) => {
+      if path == place {
+        "{place} would have to be both a file and a folder: rename the one that's yours"
+      } else {
+        "{path} belongs at {place}, which has to be a folder: rename it"
+      }
+    }
+    :linked_folder(path, release) => {
+      "{path} is a link, and release {history.name(release)} changes what's behind it: "
+        + "put the real folder there"
+    }
+  }
 }
