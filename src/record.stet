@@ -1,0 +1,127 @@
+// The rollback records. Each upgrade has a numbered folder in .relayout, with:
+//
+//     STAGE.json  what it moves. The name says how far it got, and a rename needs no free space.
+//     plan.txt    its preview
+//     held/N      a file that's on its way, or that was set aside
+//     new/N       a factory file that's waiting to be installed, or that a rollback took out again
+//
+// Nothing in a record is ever deleted.
+import io
+import json { Json }
+import ./access { Access }
+import ./release { Digest, records_folder }
+
+// An upgrade first gathers every file that moves into its record, and then places them all. Since
+// no file is placed until all have left, names can be swapped or used again. And within a stage,
+// whether a file has been dealt with shows in whether the record holds it.
+pub type Stage = gathering | placing | done
+
+// The tree before the upgrade, or the tree after it.
+pub type Side = before | after
+
+// A file that's installed has no `before`, and one that's set aside has no `after`. Both have a
+// checksum, so that an edit since the plan was made can be noticed.
+pub data Item { before: Text? = none, after: Text? = none, digest: Digest? = none }
+
+pub data Folder { path: Text, access: Access }
+
+pub data Changes {
+  release: Text,
+  items: List<Item>,
+
+  // The folders that only one side has. Each comes before those inside it.
+  old_folders: List<Folder>,
+  new_folders: List<Folder>,
+}
+
+pub Changes is Json { is_saved = true }
+
+pub type Record {
+  pub readonly path: Text,
+  pub readonly stage: Stage,
+  pub readonly changes: Changes,
+}
+
+pub data Damaged { path: Text, problem: Text }
+
+pub fn Item.on(self, side: Side) -> Text? {
+  if side is :before { @before } else { @after }
+}
+
+pub fn Changes.folders_on(self, side: Side) -> [Folder] {
+  if side is :before { @old_folders } else { @new_folders }
+}
+
+fn stage_file(record_path: Str, stage: Stage) -> Text { "{record_path}/{stage.name}.json" }
+
+pub fn new_file_slot(record_path: Str, index: Int) -> Text { "{record_path}/new/{index}" }
+
+// Returns where the record keeps the item with this index.
+pub fn Record.slot(self, index: Size) -> Text {
+  if @changes.items[index].before is none {
+    new_file_slot(@path, index)
+  } else {
+    "{@path}/held/{index}"
+  }
+}
+
+pub fn Record.slot_folders(self) -> List<Text> { ["{@path}/held", "{@path}/new"] }
+
+// Returns the records' numbers, from the oldest to the newest.
+fn numbers(folder: io.Folder) -> List<u32> {
+  names = folder.list_names(records_folder) catch io.Error { reason: :missing, .. } { [] }
+  names.filter_map(name => u32.of(try name.parse_digits(10))).sorted()
+}
+
+// Returns none for the remains of an upgrade that stopped before it had changed anything.
+fn load(folder: io.Folder, path: Str) -> Record? {
+  for stage in Stage.all {
+    file = stage_file(path, stage)
+    saved = folder.read(file) catch io.Error { reason: :missing, .. } { continue }
+    changes = json.decode_saved<Changes>(saved) catch e {
+      fail Damaged { path: file, problem: "{e}" }
+    }
+
+    return Record { path, stage, changes }
+  }
+
+  held = folder.list_names("{path}/held") catch io.Error { reason: :missing, .. } { [] }
+  if not held.is_empty() {
+    fail Damaged { path, problem: "it holds files, but no list of them" }
+  }
+
+  none
+}
+
+// Returns the record of the latest upgrade.
+pub fn latest(folder: io.Folder) -> Record? {
+  for number in reverse numbers(folder) {
+    if load(folder, "{records_folder}/{number}") is some(record) { return record }
+  }
+
+  none
+}
+
+// Makes the folders of a new record, and returns its path. It counts for nothing until `commit`.
+pub fn begin(folder: io.Folder) -> Text {
+  path = "{records_folder}/{Int(numbers(folder).last() else 0) + 1}"
+  folder.make_folders("{path}/new")
+
+  // Files from private folders pass through here.
+  folder.make_folders("{path}/held", mode: 0o700)
+  path
+}
+
+pub fn commit(folder: io.Folder, path: Str, take changes: Changes, preview: [Text]) -> Record {
+  folder.save_new("{path}/plan.txt", preview.join("\n") + "\n")
+  folder.sync_tree("{path}/new")
+  folder.save_new(stage_file(path, :gathering), json.pretty(json.encode(changes)))
+  Record { path, stage: :gathering, changes }
+}
+
+// Saves that the record is at `stage`, durably, even if a run that failed has already renamed it.
+pub fn Record.enter(edit self, folder: io.Folder, stage: Stage) {
+  if stage == @stage { return folder.sync(@path) }
+  folder.rename(stage_file(@path, @stage), stage_file(@path, stage))
+  @stage = stage
+}
