@@ -6,9 +6,11 @@ import ./identify { Present }
 import ./kit { Kit }
 import ./outcome { Conflicts }
 import ./plan { Plan }
+import ./prepare
 import ./preview
 import ./report
 import ./survey
+import ./transfer
 import ./tree { Tree }
 
 // The command won't go on until a person has dealt with these.
@@ -24,10 +26,15 @@ fn print(line: Str) { Console.print(printf.replace_control_chars(line)) }
 
 pub fn list_releases(releases: Path) {
   kit = Kit.open(releases)
-  for release in kit.history.releases {
+  for index, release in kit.history.releases {
+    has_files = kit.has_files(index)
+    if has_files {
+      for path, _ in release.factory { kit.check_file(index, path) }
+    }
+
     changes = release.layout.changes.size.with_noun("change", "changes")
     files = release.factory.size.with_noun("factory file", "factory files")
-    print("{release.name()}: {changes}, {files}")
+    print("{release.name()}: {changes}, {files}{if has_files { "" } else { " (only listed)" }}")
   }
 }
 
@@ -58,7 +65,8 @@ fn target_of(history: History, request: Request) -> Size {
 
 data Proposal { present: Present, plan: Plan }
 
-fn propose(folder: io.Folder, history: History, request: Request) -> Proposal {
+fn propose(folder: io.Folder, kit: Kit, request: Request) -> Proposal {
+  history = kit.history
   target = target_of(history, request)
   tree = survey.list_with_factory_files(folder, history)
   var present = if request.from is some(name) {
@@ -83,6 +91,7 @@ fn propose(folder: io.Folder, history: History, request: Request) -> Proposal {
     fail Refused { reasons: conflicts.all.map(each => report.conflict_line(history, each)) }
   }
 
+  for install in made.installs { kit.check_file(target, install.path) }
   Proposal { present, plan: made }
 }
 
@@ -102,6 +111,19 @@ pub fn show_preview(data: Path, releases: Path, request: Request) {
 
   kit = Kit.open(releases)
   folder = io.Folder.open_to_read(data)
-  proposal = propose(folder, kit.history, request)
+  proposal = propose(folder, kit, request)
   for line in proposal.lines(kit.history, request.lists_all) { print(line) }
+}
+
+pub fn upgrade(data: Path, releases: Path, request: Request) {
+  kit = Kit.open(releases)
+  folder = io.Folder.open_to_edit(data)
+  proposal = propose(folder, kit, request)
+  for line in proposal.lines(kit.history, request.lists_all) { print(line) }
+  if proposal.plan.is_empty() { return }
+
+  saved_lines = proposal.lines(kit.history, true).map(line => printf.replace_control_chars(line))
+  var begun = prepare.write_record(folder, kit, proposal.plan, saved_lines)
+  transfer.finish_upgrade(folder, edit begun)
+  print("Upgraded to release {begun.changes.release}. The rollback record is in {begun.path}.")
 }

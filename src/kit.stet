@@ -1,6 +1,9 @@
 // The folder of releases that a technician brings along. It has a subfolder for each, which holds
 // release.json, factory.sha256 and the factory files themselves, under files/.
+import codec
 import io
+import sha256
+import ./access
 import ./history { History }
 import ./release { Invalid, Release }
 
@@ -25,4 +28,32 @@ pub fn Kit.open(path: Path) -> Kit {
   }
 
   Kit { folder, history: History.of(releases) }
+}
+
+fn Kit.file_path(self, release: Size, path: Str) -> Text { "{@history.name(release)}/files/{path}" }
+
+// Passes a factory file to `add` in pieces, and then fails if it isn't the one that's listed.
+pub fn Kit.read_file(self, release: Size, path: Str, add: fn([u8]) fails io.Error) {
+  var hash = sha256.Sha256.new()
+  @folder.open(@file_path(release, path)).read_with(chunk => {
+    hash.add(chunk)
+    add(chunk)
+  })
+
+  if codec.hex(hash.digest()) != @history.releases[release].factory[path] {
+    fail Invalid { message: "{@file_path(release, path)} doesn't match its checksum" }
+  }
+}
+
+pub fn Kit.check_file(self, release: Size, path: Str) {
+  @read_file(release, path, _ => {})
+}
+
+// Only a release that's upgraded to needs its files. For the others, the list is enough.
+pub fn Kit.has_files(self, release: Size) -> Bool {
+  @folder.exists("{@history.name(release)}/files")
+}
+
+pub fn Kit.is_program(self, release: Size, path: Str) -> Bool {
+  access.of(@folder, @file_path(release, path)).is_program()
 }

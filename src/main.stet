@@ -3,11 +3,13 @@ import io
 import system
 import ./commands { NoSuchRelease, Refused, Request }
 import ./release { Invalid }
+import ./transfer { Changed }
 
 // Carries an instrument's data folder to a later release's layout.
 type Command =
   | status(data: cli.File, releases: cli.File)  // say which layout the data folder is in
   | preview(data: cli.File, releases: cli.File, Options)  // show what an upgrade would do
+  | upgrade(data: cli.File, releases: cli.File, Options)  // upgrade, and keep a rollback record
   | releases(releases: cli.File)  // check a folder of releases, and list them in order
 
 data Options {
@@ -27,6 +29,9 @@ fn run(command: Command) {
     :preview(data, releases, options) => {
       commands.show_preview(data.path(), releases.path(), options.request())
     }
+    :upgrade(data, releases, options) => {
+      commands.upgrade(data.path(), releases.path(), options.request())
+    }
     :releases(releases) => commands.list_releases(releases.path())
   }
 }
@@ -45,6 +50,7 @@ fn main() -> u8 {
     return match failure {
       Refused(refused) => complain(1, refused.reasons)
       NoSuchRelease(unknown) => complain(2, ["there's no release {unknown.name}"])
+      Changed(changed) => complain(3, ["{changed.path} has changed since the plan was made"])
       Invalid(invalid) => complain(2, ["the releases can't be used: {invalid.message}"])
       io.Error(e) => complain(2, [e.unquoted()])
     }

@@ -1,5 +1,7 @@
 // These tests run the real main on a simulated machine, which starts with a copy of example/.
-import server/scenarios { CommandResult, run_command, write_file }
+import file_details
+import io
+import server/scenarios { CommandResult, main_host, remove_file, run_command, write_file }
 
 const example = embed "../example/"
 
@@ -104,5 +106,127 @@ test "the target has to be a release, and not an earlier one" with scenarios {
       exit_code: 1,
       stderr: "relayout: this folder has files of release 2.0, so it's past 1.0\n",
     }
+  })
+}
+
+// Lists all that's in machine/ but the records: each folder, and each file with its contents.
+fn machine_tree() -> List<Text> {
+  main_host()
+    .run_function(() => {
+      entries = io.walk("machine", path => path != ".relayout").filter(it => it.name != ".relayout")
+      entries.map(entry => {
+        if entry.stat.kind is :folder {
+          "{entry.name}/"
+        } else {
+          "{entry.name}: {io.read_text(entry.path).trim()}"
+        }
+      })
+    })
+    .sorted()
+}
+
+fn succeed(arguments: Str) {
+  result = run_command(arguments)
+  expect result.stderr == "" and result.exit_code == 0
+}
+
+const upgraded_tree: List<Text> = [
+  "instrument/",
+  "instrument/calibration/",
+  "instrument/calibration/detector.cal: gain=1.0473",
+  "instrument/settings/",
+  "instrument/settings/unit.ini: baud=115200",
+  "methods/",
+  "methods/gc/",
+  "methods/gc/blank.gc: oven=40",
+  "methods/gc/kirsch.gc: oven=78",
+  "methods/gc/solvents.gc: oven=65",
+  "methods/lc/",
+  "methods/lc/caffeine.lc: flow=0.9",
+  "methods/lc/sugars.lc: flow=0.6",
+  "reports/",
+  "results/",
+  "results/run-001/",
+  "results/run-001/trace.raw: 3 9 41 12",
+  "results/run-002/",
+  "results/run-002/trace.raw: 2 8 57 10",
+  "retired/",
+  "retired/3.0/",
+  "retired/3.0/macros/",
+  "retired/3.0/macros/night.mac: lamp off",
+]
+
+test "upgrade does what the preview says" with scenarios {
+  with_example(() => {
+    last_line = "Upgraded to release 3.0. The rollback record is in .relayout/1.\n"
+    expect run_command("upgrade machine releases")
+      == CommandResult { stdout: example_plan + last_line }
+    expect machine_tree() == upgraded_tree
+    expect run_command("upgrade machine releases")
+      == CommandResult { stdout: "Layout: release 3.0\nNothing to do for release 3.0.\n" }
+  })
+}
+
+test "upgrading a release at a time gives the same tree" with scenarios {
+  with_example(() => {
+    succeed("upgrade machine releases --to 2.0")
+    succeed("upgrade machine releases")
+    expect machine_tree() == upgraded_tree
+  })
+}
+
+// What release 2.0's own installer would do, in order.
+const installer_steps: List<(Text, Text, Text)> = [
+  ("cal/detector.cal", "instrument/calibration/detector.cal", "gain=1.0473\n"),
+  ("data/run-001/trace.raw", "results/run-001/trace.raw", "3 9 41 12\n"),
+  ("methods/caffeine.lc", "methods/lc/caffeine.lc", "flow=0.9\n"),
+  ("methods/solvents.gc", "methods/gc/solvents.gc", "oven=60\n"),
+  ("config/unit.ini", "config/unit.ini", "baud=19200\n"),
+]
+
+test "so does upgrading after another installer stopped halfway" with scenarios {
+  with_example(() => {
+    done = each(1..=installer_steps.size)
+    stopped_before_deleting = each(false, true)
+    for index, (from, to, contents) in installer_steps[..done] {
+      write_file("machine/{to}", contents)
+      if from != to and not (stopped_before_deleting and index == done - 1) {
+        remove_file("machine/{from}")
+      }
+    }
+
+    expect run_command("status machine releases").stdout.contains("between releases 1.0 and 2.0")
+    succeed("upgrade machine releases")
+    expect machine_tree() == upgraded_tree
+  })
+}
+
+test "a damaged factory file is noticed before anything changes" with scenarios {
+  with_example(() => {
+    before = machine_tree()
+    write_file("releases/3.0/files/methods/lc/sugars.lc", "flow=6")
+    result =
+      run_command(each("upgrade machine releases", "preview machine releases", "releases releases"))
+    expect result.exit_code == 2
+    expect result.stderr.contains("3.0/files/methods/lc/sugars.lc doesn't match its checksum")
+    expect machine_tree() == before
+  })
+}
+
+fn owner_and_mode(path: Path) -> (Int, Int)? {
+  found = try main_host().run_function(() => file_details.metadata(path, false))
+  (found.user, found.mode)
+}
+
+test "new folders and files take over the old folders' owners and permissions" with scenarios {
+  with_example(() => {
+    main_host().run_function(() => {
+      file_details.chmod("machine/config", 0o770)
+      file_details.chown("machine/config", 1000, 1000)
+    })
+
+    succeed("upgrade machine releases")
+    expect owner_and_mode("machine/instrument/settings") == (1000, 0o770)
+    expect owner_and_mode("machine/instrument/settings/unit.ini") == (1000, 0o660)
   })
 }

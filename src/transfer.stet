@@ -1,0 +1,82 @@
+// Moves a record's files from one side to the other. A customer's file is only ever renamed, and
+// never over another. Each function here can be run again after a crash.
+import io
+import system
+import ./access
+import ./record { Item, Record, Side }
+import ./survey
+import ./tree
+
+// A file isn't what it was when the plan was made.
+pub data Changed { path: Text }
+
+// Syncs the folders whose names change when files leave or reach `side`.
+fn sync_names(folder: io.Folder, record: Record, side: Side) {
+  places = record.changes.items.filter_map(item => item.on(side))
+    + record.changes.folders_on(side).map(each => each.path)
+
+  var touched = record.slot_folders() + [""]
+  for path in tree.folders_holding(places) {
+    if folder.stat(path)?.kind == system.FileKind.folder { touched.push(path) }
+  }
+
+  folder.sync_all(touched)
+}
+
+fn gather(folder: io.Folder, record: Record, side: Side) {
+  for index, item in record.changes.items {
+    path = item.on(side) else continue
+    if folder.exists(record.slot(index)) { continue }
+    if not folder.exists(path) { fail Changed { path } }
+    folder.rename_new(path, record.slot(index), durable: false)
+  }
+
+  sync_names(folder, record, side)
+}
+
+// This comes after gathering, when the files are out of an editor's reach.
+fn check_set_aside(folder: io.Folder, record: Record) {
+  for index, item in record.changes.items {
+    Item { before: some(path), after: none, digest } = item else continue
+    if survey.digest_of(folder, record.slot(index)) != digest { fail Changed { path } }
+  }
+}
+
+fn arrange_folders(folder: io.Folder, record: Record, from: Side, to: Side) {
+  for gone in reverse record.changes.folders_on(from) {
+    if folder.exists(gone.path) { _ = folder.remove_folder_if_empty(gone.path, durable: false) }
+  }
+
+  for made in record.changes.folders_on(to) {
+    folder.make_folders(made.path, durable: false)
+    access.give(folder, made.path, made.access)
+  }
+
+  // A folder has to be on the disk before a file is moved into it.
+  sync_names(folder, record, from)
+  sync_names(folder, record, to)
+}
+
+fn place(folder: io.Folder, record: Record, side: Side) {
+  for index, item in record.changes.items {
+    path = item.on(side) else continue
+    if not folder.exists(record.slot(index)) { continue }
+    folder.rename_new(record.slot(index), path, durable: false)
+  }
+
+  sync_names(folder, record, side)
+}
+
+// Takes an upgrade from whatever stage it has reached to its end.
+pub fn finish_upgrade(folder: io.Folder, edit record: Record) {
+  if record.stage is :gathering {
+    record.enter(folder, :gathering)
+    gather(folder, record, :before)
+    check_set_aside(folder, record)
+  }
+
+  record.enter(folder, :placing)
+  arrange_folders(folder, record, :before, :after)
+  place(folder, record, :after)
+  record.enter(folder, :done)
+}
