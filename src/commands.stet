@@ -8,6 +8,7 @@ import ./outcome { Conflicts }
 import ./plan { Plan }
 import ./prepare
 import ./preview
+import ./record { Record }
 import ./report
 import ./survey
 import ./transfer
@@ -126,4 +127,26 @@ pub fn upgrade(data: Path, releases: Path, request: Request) {
   var begun = prepare.write_record(folder, kit, proposal.plan, saved_lines)
   transfer.finish_upgrade(folder, edit begun)
   print("Upgraded to release {begun.changes.release}. The rollback record is in {begun.path}.")
+}
+
+fn undo_upgrade(folder: io.Folder, edit upgrade: Record) {
+  forecast = transfer.forecast_rollback(folder, upgrade)
+  if not forecast.obstacles.is_empty() {
+    fail Refused { reasons: forecast.obstacles.map(each => report.obstacle_line(each)) }
+  }
+
+  transfer.roll_back(folder, edit upgrade)
+  for path in forecast.gone {
+    print("{path} can't be put back, since it has been deleted.")
+  }
+
+  for path in forecast.left_behind { print("{path} is newer than the upgrade, and stays there.") }
+  print("Rolled back the upgrade to release {upgrade.changes.release}.")
+}
+
+pub fn rollback(data: Path) {
+  folder = io.Folder.open_to_edit(data)
+  var latest = record.latest(folder)
+    else fail Refused { reasons: ["there's no upgrade to roll back"] }
+  undo_upgrade(folder, edit latest)
 }

@@ -2,6 +2,7 @@ import cli
 import io
 import system
 import ./commands { NoSuchRelease, Refused, Request }
+import ./record { Damaged }
 import ./release { Invalid }
 import ./transfer { Changed }
 
@@ -10,6 +11,7 @@ type Command =
   | status(data: cli.File, releases: cli.File)  // say which layout the data folder is in
   | preview(data: cli.File, releases: cli.File, Options)  // show what an upgrade would do
   | upgrade(data: cli.File, releases: cli.File, Options)  // upgrade, and keep a rollback record
+  | rollback(data: cli.File)  // undo the latest upgrade
   | releases(releases: cli.File)  // check a folder of releases, and list them in order
 
 data Options {
@@ -32,6 +34,7 @@ fn run(command: Command) {
     :upgrade(data, releases, options) => {
       commands.upgrade(data.path(), releases.path(), options.request())
     }
+    :rollback(data) => commands.rollback(data.path())
     :releases(releases) => commands.list_releases(releases.path())
   }
 }
@@ -51,6 +54,7 @@ fn main() -> u8 {
       Refused(refused) => complain(1, refused.reasons)
       NoSuchRelease(unknown) => complain(2, ["there's no release {unknown.name}"])
       Changed(changed) => complain(3, ["{changed.path} has changed since the plan was made"])
+      Damaged(damaged) => complain(2, ["the record {damaged.path} is damaged: {damaged.problem}"])
       Invalid(invalid) => complain(2, ["the releases can't be used: {invalid.message}"])
       io.Error(e) => complain(2, [e.unquoted()])
     }

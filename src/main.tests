@@ -230,3 +230,52 @@ test "new folders and files take over the old folders' owners and permissions" w
     expect owner_and_mode("machine/instrument/settings/unit.ini") == (1000, 0o660)
   })
 }
+
+test "each rollback undoes one upgrade" with scenarios {
+  with_example(() => {
+    main_host().run_function(() => file_details.chmod("machine/cal", 0o750))
+    at_first = machine_tree()
+    succeed("upgrade machine releases --to 2.0")
+    in_between = machine_tree()
+    succeed("upgrade machine releases")
+
+    expect run_command("rollback machine")
+      == CommandResult { stdout: "Rolled back the upgrade to release 3.0.\n" }
+    expect machine_tree() == in_between
+    succeed("rollback machine")
+    expect machine_tree() == at_first
+    expect owner_and_mode("machine/cal") == (0, 0o750)
+    expect run_command("rollback machine")
+      == CommandResult { exit_code: 1, stderr: "relayout: there's no upgrade to roll back\n" }
+  })
+}
+
+test "a rollback keeps what has been measured since, and the next upgrade takes it in"
+    with scenarios {
+  with_example(() => {
+    succeed("upgrade machine releases")
+    write_file("machine/instrument/calibration/detector.cal", "gain=1.1")
+    write_file("machine/results/run-003/trace.raw", "5")
+    expect run_command("rollback machine").stdout
+      .starts_with("results/run-003/trace.raw is newer than the upgrade, and stays there.\n")
+    expect machine_tree().has("cal/detector.cal: gain=1.1")
+
+    succeed("upgrade machine releases")
+    expect machine_tree().has("results/run-003/trace.raw: 5")
+  })
+}
+
+test "a rollback won't take away an edit" with scenarios {
+  with_example(() => {
+    succeed("upgrade machine releases")
+    write_file("machine/instrument/settings/unit.ini", "baud=300")
+    edited = machine_tree()
+    expect run_command("rollback machine") == CommandResult {
+      exit_code: 1,
+      stderr: "relayout: instrument/settings/unit.ini has been edited since the upgrade installed it: "
+        + "rename it\n",
+    }
+
+    expect machine_tree() == edited
+  })
+}

@@ -14,7 +14,8 @@ import ./release { Digest, records_folder }
 // An upgrade first gathers every file that moves into its record, and then places them all. Since
 // no file is placed until all have left, names can be swapped or used again. And within a stage,
 // whether a file has been dealt with shows in whether the record holds it.
-pub type Stage = gathering | placing | done
+// A rollback takes the same two steps in the other direction.
+pub type Stage = gathering | placing | done | withdrawing | restoring | rolled_back
 
 // The tree before the upgrade, or the tree after it.
 pub type Side = before | after
@@ -93,10 +94,11 @@ fn load(folder: io.Folder, path: Str) -> Record? {
   none
 }
 
-// Returns the record of the latest upgrade.
+// Returns the record of the latest upgrade that hasn't been rolled back.
 pub fn latest(folder: io.Folder) -> Record? {
   for number in reverse numbers(folder) {
-    if load(folder, "{records_folder}/{number}") is some(record) { return record }
+    record = load(folder, "{records_folder}/{number}") else continue
+    if record.stage is not :rolled_back { return record }
   }
 
   none

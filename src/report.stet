@@ -3,6 +3,7 @@ import ./history { History }
 import ./identify { Present, Span, Unclear }
 import ./outcome { Conflict }
 import ./plan { Plan }
+import ./undo { Obstacle }
 
 fn span_name(history: History, span: Span) -> Text {
   if span.oldest == span.newest { return "release {history.name(span.oldest)}" }
@@ -56,5 +57,12 @@ pub fn conflict_line(history: History, conflict: Conflict) -> Text {
       "{path} is a link, and release {history.name(release)} changes what's behind it: "
         + "put the real folder there"
     }
+  }
+}
+
+pub fn obstacle_line(obstacle: Obstacle) -> Text {
+  match obstacle {
+    :edited(path) => "{path} has been edited since the upgrade installed it: rename it"
+    :in_the_way(path) => "{path} is new, and is where the rollback has to put something: rename it"
   }
 }

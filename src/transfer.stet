@@ -6,6 +6,7 @@ import ./access
 import ./record { Item, Record, Side }
 import ./survey
 import ./tree
+import ./undo { Forecast, Whereabouts }
 
 // A file isn't what it was when the plan was made.
 pub data Changed { path: Text }
@@ -27,7 +28,12 @@ fn gather(folder: io.Folder, record: Record, side: Side) {
   for index, item in record.changes.items {
     path = item.on(side) else continue
     if folder.exists(record.slot(index)) { continue }
-    if not folder.exists(path) { fail Changed { path } }
+    if not folder.exists(path) {
+      // A rollback goes on without a file that has been deleted since the upgrade.
+      if side is :after { continue }
+      fail Changed { path }
+    }
+
     folder.rename_new(path, record.slot(index), durable: false)
   }
 
@@ -50,6 +56,11 @@ fn arrange_folders(folder: io.Folder, record: Record, from: Side, to: Side) {
   for made in record.changes.folders_on(to) {
     folder.make_folders(made.path, durable: false)
     access.give(folder, made.path, made.access)
+  }
+
+  // Someone may have removed a folder that both sides have, once it was empty.
+  for path in tree.folders_holding(record.changes.items.filter_map(item => item.on(to))) {
+    if not folder.exists(path) { folder.make_folders(path, durable: false) }
   }
 
   // A folder has to be on the disk before a file is moved into it.
@@ -79,4 +90,42 @@ pub fn finish_upgrade(folder: io.Folder, edit record: Record) {
   arrange_folders(folder, record, :before, :after)
   place(folder, record, :after)
   record.enter(folder, :done)
+}
+
+fn may_have_placed_files(record: Record) -> Bool {
+  match record.stage {
+    :placing | :done | :withdrawing => true
+    :gathering | :restoring | :rolled_back => false
+  }
+}
+
+pub fn forecast_rollback(folder: io.Folder, record: Record) -> Forecast {
+  var whereabouts = List<Whereabouts>(), installed = Set<Text>()
+  for index, item in record.changes.items {
+    if item is Item { before: none, after: some(path), .. } { installed.add(path) }
+    whereabouts.push(
+      if folder.exists(record.slot(index)) {
+        :held
+      } else if may_have_placed_files(record) {
+        :after
+      } else {
+        :before
+      }
+    )
+  }
+
+  undo.forecast(record.changes, whereabouts, survey.list(folder, path => installed.has(path)))
+}
+
+// Undoes an upgrade, whatever stage it or an earlier rollback has reached.
+pub fn roll_back(folder: io.Folder, edit record: Record) {
+  if may_have_placed_files(record) {
+    record.enter(folder, :withdrawing)
+    gather(folder, record, :after)
+  }
+
+  record.enter(folder, :restoring)
+  arrange_folders(folder, record, :after, :before)
+  place(folder, record, :before)
+  record.enter(folder, :rolled_back)
 }
