@@ -39,10 +39,30 @@ pub fn list_releases(releases: Path) {
   }
 }
 
-fn find_layout(history: History, tree: Tree) -> Present {
-  identify.identify(history, tree) catch unclear {
-    fail Refused { reasons: report.unclear_lines(history, unclear) }
+// Returns the release that this program last brought the folder to.
+fn recorded_release(folder: io.Folder, history: History) -> Size? {
+  name = (try record.latest(folder)).changes.release
+  history.find(name) else fail Refused {
+    reasons: ["this folder has been upgraded to release {name}, which these releases lack"],
   }
+}
+
+fn find_layout(folder: io.Folder, history: History, tree: Tree, from: Text?) -> Present {
+  recorded = recorded_release(folder, history)
+  name = from else {
+    return identify.identify(history, tree, recorded) catch unclear {
+      fail Refused { reasons: report.unclear_lines(history, unclear) }
+    }
+  }
+
+  // Otherwise repeating a command would make its changes twice.
+  layout = index_of(history, name)
+  if recorded is some(later) and later > layout {
+    reason = "this folder has been upgraded to release {history.name(later)}, so it's past {name}"
+    fail Refused { reasons: [reason] }
+  }
+
+  identify.assume(tree, layout)
 }
 
 pub fn status(data: Path, releases: Path) {
@@ -52,7 +72,7 @@ pub fn status(data: Path, releases: Path) {
   kit = Kit.open(releases)
   folder = io.Folder.open_to_read(data)
   tree = survey.list_with_factory_files(folder, kit.history)
-  print(report.layout_line(kit.history, find_layout(kit.history, tree)))
+  print(report.layout_line(kit.history, find_layout(folder, kit.history, tree, none)))
   print("Newest release: {kit.history.name(kit.history.newest())}")
 }
 
@@ -70,12 +90,7 @@ fn propose(folder: io.Folder, kit: Kit, request: Request) -> Proposal {
   history = kit.history
   target = target_of(history, request)
   tree = survey.list_with_factory_files(folder, history)
-  var present = if request.from is some(name) {
-    identify.assume(tree, index_of(history, name))
-  } else {
-    find_layout(history, tree)
-  }
-
+  var present = find_layout(folder, history, tree, request.from)
   if present.span.newest > target {
     (newer, older) = (history.name(present.span.newest), history.name(target))
     fail Refused { reasons: ["this folder has files of release {newer}, so it's past {older}"] }

@@ -114,7 +114,8 @@ fn choose_layout(
 }
 
 // `recorded` is the release that this program last brought the folder to. It's one more sign, and
-// doesn't overrule the files, since a backup may have been restored since.
+// doesn't overrule the files, since a backup may have been restored, or another installer may have
+// gone further.
 pub fn identify(history: History, tree: Tree, recorded: Size? = none) -> Present {
   layouts = Layouts.of(history)
   empty_paths = tree.empty_folders()
@@ -122,7 +123,10 @@ pub fn identify(history: History, tree: Tree, recorded: Size? = none) -> Present
   folder_signs = empty_paths.map(path => layouts.fitting(path, none))
 
   var signs = Set.of((file_signs + folder_signs).filter(sign => not sign.is_empty()))
-  if recorded is some(layout) { signs.add([layout]) }
+  if recorded is some(layout) and shortest_spans(signs, history.releases.size)[0].oldest <= layout {
+    signs.add([layout])
+  }
+
   if signs.is_empty() { fail Unclear.not_a_data_folder }
   spans = shortest_spans(signs, history.releases.size)
 

@@ -43,6 +43,7 @@ test "a file in a folder whose name was used twice isn't guessed at" {
 test "the last recorded upgrade settles what the files leave open, but doesn't overrule them" {
   expect identify(three_releases(), tree_of("data/x=mine"), 2).span.oldest == 2
   expect identify(three_releases(), tree_of("cal/lamp=mine"), 2).span.oldest == 0
+  expect identify(three_releases(), tree_of("data/unit.ini=unit2"), 1).span.oldest == 2
 }
 
 test "a folder that was retired and started afresh isn't retired again" {

@@ -279,3 +279,21 @@ test "a rollback won't take away an edit" with scenarios {
     expect machine_tree() == edited
   })
 }
+
+test "an upgrade isn't repeated, or followed by one from older releases" with scenarios {
+  with_example(() => {
+    succeed("upgrade machine releases --from 1.0")
+    expect run_command("upgrade machine releases --from 1.0") == CommandResult {
+      exit_code: 1,
+      stderr: "relayout: this folder has been upgraded to release 3.0, so it's past 1.0\n",
+    }
+
+    main_host().run_function(() => io.remove_tree("releases/3.0"))
+    expect run_command("upgrade machine releases") == CommandResult {
+      exit_code: 1,
+      stderr: "relayout: this folder has been upgraded to release 3.0, which these releases lack\n",
+    }
+
+    expect machine_tree() == upgraded_tree
+  })
+}
