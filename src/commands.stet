@@ -17,6 +17,9 @@ import ./tree { Tree }
 // The command won't go on until a person has dealt with these.
 pub data Refused { reasons: List<Text> }
 
+// An upgrade or a rollback failed after it had begun to move files.
+pub data Stopped { reason: Text, is_undone: Bool }
+
 // A release that the command line names isn't among the releases.
 pub data NoSuchRelease { name: Text }
 
@@ -65,12 +68,31 @@ fn find_layout(folder: io.Folder, history: History, tree: Tree, from: Text?) -> 
   identify.assume(tree, layout)
 }
 
+fn unfinished_record(folder: io.Folder) -> Record? {
+  latest = try record.latest(folder)
+  if latest.stage is :done { none } else { latest }
+}
+
+// Prints what's to be done about an upgrade or a rollback that stopped halfway.
+fn print_unfinished(unfinished: Record) {
+  print(report.unfinished_line(unfinished))
+  print(
+    if unfinished.stage.is_undoing {
+      "Run rollback to finish it. An upgrade would also finish it first."
+    } else {
+      "Run upgrade to finish it, or rollback to undo it."
+    }
+  )
+}
+
 pub fn status(data: Path, releases: Path) {
   // **Looking changes nothing.**
   claim never uses files except [files.read]
 
   kit = Kit.open(releases)
   folder = io.Folder.open_to_read(data)
+  if unfinished_record(folder) is some(unfinished) { return print_unfinished(unfinished) }
+
   tree = survey.list_with_factory_files(folder, kit.history)
   print(report.layout_line(kit.history, find_layout(folder, kit.history, tree, none)))
   print("Newest release: {kit.history.name(kit.history.newest())}")
@@ -127,30 +149,30 @@ pub fn show_preview(data: Path, releases: Path, request: Request) {
 
   kit = Kit.open(releases)
   folder = io.Folder.open_to_read(data)
+  if unfinished_record(folder) is some(unfinished) {
+    print_unfinished(unfinished)
+    if unfinished.stage.is_undoing { return }
+    print("")
+    print("It began with this plan:")
+    for line in unfinished.saved_preview(folder) { print(line) }
+    return
+  }
+
   proposal = propose(folder, kit, request)
   for line in proposal.lines(kit.history, request.lists_all) { print(line) }
 }
 
-pub fn upgrade(data: Path, releases: Path, request: Request) {
-  kit = Kit.open(releases)
-  folder = io.Folder.open_to_edit(data)
-  proposal = propose(folder, kit, request)
-  for line in proposal.lines(kit.history, request.lists_all) { print(line) }
-  if proposal.plan.is_empty() { return }
-
-  saved_lines = proposal.lines(kit.history, true).map(line => printf.replace_control_chars(line))
-  var begun = prepare.write_record(folder, kit, proposal.plan, saved_lines)
-  transfer.finish_upgrade(folder, edit begun)
-  print("Upgraded to release {begun.changes.release}. The rollback record is in {begun.path}.")
-}
-
-fn undo_upgrade(folder: io.Folder, edit upgrade: Record) {
+fn undo_upgrade(folder: io.Folder, take upgrade: Record) {
+  transfer.drop_second_names(folder, upgrade)
   forecast = transfer.forecast_rollback(folder, upgrade)
   if not forecast.obstacles.is_empty() {
     fail Refused { reasons: forecast.obstacles.map(each => report.obstacle_line(each)) }
   }
 
-  transfer.roll_back(folder, edit upgrade)
+  transfer.roll_back(folder, edit upgrade) catch e {
+    fail Stopped { reason: "{e.unquoted()}", is_undone: false }
+  }
+
   for path in forecast.gone {
     print("{path} can't be put back, since it has been deleted.")
   }
@@ -159,9 +181,63 @@ fn undo_upgrade(folder: io.Folder, edit upgrade: Record) {
   print("Rolled back the upgrade to release {upgrade.changes.release}.")
 }
 
+// Undoes an upgrade that failed, so that the instrument can still be used, and returns whether that
+// worked. The record is read again, since a rename that failed may still have changed its stage.
+fn try_to_undo(folder: io.Folder) -> Bool {
+  undo_upgrade(folder, record.latest(folder) else panic("the upgrade has a record")) catch _ {
+    return false
+  }
+
+  true
+}
+
+fn carry_out(folder: io.Folder, take upgrade: Record) {
+  transfer.finish_upgrade(folder, edit upgrade) catch failure {
+    reason = match failure {
+      transfer.Changed(changed) => "{changed.path} has changed since the plan was made"
+      io.Error(e) => e.unquoted()
+    }
+
+    fail Stopped { reason, is_undone: try_to_undo(folder) }
+  }
+
+  print("Upgraded to release {upgrade.changes.release}. The rollback record is in {upgrade.path}.")
+}
+
+fn plan_and_upgrade(folder: io.Folder, kit: Kit, request: Request) {
+  proposal = propose(folder, kit, request)
+  for line in proposal.lines(kit.history, request.lists_all) { print(line) }
+  if proposal.plan.is_empty() { return }
+
+  saved_lines = proposal.lines(kit.history, true).map(line => printf.replace_control_chars(line))
+  carry_out(folder, prepare.write_record(folder, kit, proposal.plan, saved_lines))
+}
+
+pub fn upgrade(data: Path, releases: Path, request: Request) {
+  kit = Kit.open(releases)
+  folder = io.Folder.open_to_edit(data)
+  unfinished = unfinished_record(folder) else return plan_and_upgrade(folder, kit, request)
+
+  print(report.unfinished_line(unfinished))
+  if unfinished.stage.is_undoing {
+    undo_upgrade(folder, unfinished)
+    return plan_and_upgrade(folder, kit, request)
+  }
+
+  release = unfinished.changes.release
+  if release != kit.history.name(target_of(kit.history, request)) {
+    fail Refused { reasons: ["first finish that upgrade with --to {release}, or roll it back"] }
+  }
+
+  transfer.drop_second_names(folder, unfinished)
+  carry_out(folder, unfinished)
+
+  // The instrument may have saved more files in the old layout since that plan was made.
+  if request.from is none { plan_and_upgrade(folder, kit, request) }
+}
+
 pub fn rollback(data: Path) {
   folder = io.Folder.open_to_edit(data)
-  var latest = record.latest(folder)
-    else fail Refused { reasons: ["there's no upgrade to roll back"] }
-  undo_upgrade(folder, edit latest)
+  latest = record.latest(folder) else fail Refused { reasons: ["there's no upgrade to roll back"] }
+  undo_upgrade(folder, latest)
 }

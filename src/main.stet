@@ -1,10 +1,9 @@
 import cli
 import io
 import system
-import ./commands { NoSuchRelease, Refused, Request }
+import ./commands { NoSuchRelease, Refused, Request, Stopped }
 import ./record { Damaged }
 import ./release { Invalid }
-import ./transfer { Changed }
 
 // Carries an instrument's data folder to a later release's layout.
 type Command =
@@ -53,7 +52,14 @@ fn main() -> u8 {
     return match failure {
       Refused(refused) => complain(1, refused.reasons)
       NoSuchRelease(unknown) => complain(2, ["there's no release {unknown.name}"])
-      Changed(changed) => complain(3, ["{changed.path} has changed since the plan was made"])
+      Stopped(stopped) => if stopped.is_undone {
+        complain(1, [stopped.reason, "the upgrade was undone"])
+      } else {
+        complain(3, [
+          stopped.reason,
+          "stopped halfway: once that's mended, run upgrade or rollback",
+        ])
+      }
       Damaged(damaged) => complain(2, ["the record {damaged.path} is damaged: {damaged.problem}"])
       Invalid(invalid) => complain(2, ["the releases can't be used: {invalid.message}"])
       io.Error(e) => complain(2, [e.unquoted()])

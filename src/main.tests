@@ -1,6 +1,7 @@
 // These tests run the real main on a simulated machine, which starts with a copy of example/.
 import file_details
 import io
+import sim
 import server/scenarios { CommandResult, main_host, remove_file, run_command, write_file }
 
 const example = embed "../example/"
@@ -295,5 +296,61 @@ test "an upgrade isn't repeated, or followed by one from older releases" with sc
     }
 
     expect machine_tree() == upgraded_tree
+  })
+}
+
+// Expects that each of the customer's files is somewhere in machine/, if only in a record.
+fn expect_nothing_lost() {
+  found = main_host().run_function(() => {
+    io
+      .walk("machine", _ => true)
+      .filter(it => it.stat.kind is :file)
+      .map(it => io.read_text(it.path))
+  })
+
+  for contents in ["gain=1.0473", "3 9 41 12", "2 8 57 10", "flow=0.9", "oven=78", "lamp off"] {
+    expect found.has("{contents}\n")
+  }
+}
+
+// Finishes or undoes whatever was interrupted, and expects that to outlast a power cut.
+fn expect_recovery(original: [Text], goes_forward: Bool) {
+  expect_nothing_lost()
+  if goes_forward {
+    succeed("upgrade machine releases")
+  } else {
+    result = run_command("rollback machine")
+    expect result.exit_code == 0 or result.stderr == "relayout: there's no upgrade to roll back\n"
+  }
+
+  scenarios.power_loss()
+  expect machine_tree() == if goes_forward { upgraded_tree[..] } else { original }
+}
+
+test "whatever fails during an upgrade, it can be finished or undone" with scenarios {
+  set_time_limit(300s)
+  with_example(() => {
+    original = machine_tree()
+    goes_forward = each(true, false)
+    has_exclusive_renames = each(true, false)
+    main_host().edit_disk(disk => disk.supports_new_renames = has_exclusive_renames)
+    result = simulate(() => run_command("upgrade machine releases"))
+    if result.exit_code == 0 { expect machine_tree() == upgraded_tree }
+    if result.exit_code is 1 | 2 { expect machine_tree() == original }
+    expect_recovery(original, goes_forward)
+  })
+}
+
+test "whatever fails during a rollback, it can be finished or upgraded again" with scenarios {
+  set_time_limit(300s)
+  with_example(() => {
+    original = machine_tree()
+    goes_forward = each(true, false)
+    has_exclusive_renames = each(true, false)
+    main_host().edit_disk(disk => disk.supports_new_renames = has_exclusive_renames)
+    succeed("upgrade machine releases")
+    result = simulate(() => run_command("rollback machine"))
+    if result.exit_code == 0 { expect machine_tree() == original }
+    expect_recovery(original, goes_forward)
   })
 }

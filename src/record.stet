@@ -15,7 +15,14 @@ import ./release { Digest, records_folder }
 // no file is placed until all have left, names can be swapped or used again. And within a stage,
 // whether a file has been dealt with shows in whether the record holds it.
 // A rollback takes the same two steps in the other direction.
-pub type Stage = gathering | placing | done | withdrawing | restoring | rolled_back
+pub table Stage | is_undoing: Bool {
+  gathering     | false
+  placing       | false
+  done          | false
+  withdrawing   | true
+  restoring     | true
+  rolled_back   | true
+}
 
 // The tree before the upgrade, or the tree after it.
 pub type Side = before | after
@@ -126,4 +133,8 @@ pub fn Record.enter(edit self, folder: io.Folder, stage: Stage) {
   if stage == @stage { return folder.sync(@path) }
   folder.rename(stage_file(@path, @stage), stage_file(@path, stage))
   @stage = stage
+}
+
+pub fn Record.saved_preview(self, folder: io.Folder) -> List<Text> {
+  folder.read_text("{@path}/plan.txt").lines().map(line => Text(line))
 }

@@ -3,6 +3,7 @@ import ./history { History }
 import ./identify { Present, Span, Unclear }
 import ./outcome { Conflict }
 import ./plan { Plan }
+import ./record { Record }
 import ./undo { Obstacle }
 
 fn span_name(history: History, span: Span) -> Text {
@@ -65,4 +66,9 @@ pub fn obstacle_line(obstacle: Obstacle) -> Text {
     :edited(path) => "{path} has been edited since the upgrade installed it: rename it"
     :in_the_way(path) => "{path} is new, and is where the rollback has to put something: rename it"
   }
+}
+
+pub fn unfinished_line(record: Record) -> Text {
+  work = if record.stage.is_undoing { "the rollback of the upgrade" } else { "the upgrade" }
+  "Layout: {work} to release {record.changes.release} stopped halfway"
 }

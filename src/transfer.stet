@@ -28,12 +28,9 @@ fn gather(folder: io.Folder, record: Record, side: Side) {
   for index, item in record.changes.items {
     path = item.on(side) else continue
     if folder.exists(record.slot(index)) { continue }
-    if not folder.exists(path) {
-      // A rollback goes on without a file that has been deleted since the upgrade.
-      if side is :after { continue }
-      fail Changed { path }
-    }
 
+    // A rollback goes on without a file that has been deleted since the upgrade.
+    if side is :after and not folder.exists(path) { continue }
     folder.rename_new(path, record.slot(index), durable: false)
   }
 
@@ -78,6 +75,24 @@ fn place(folder: io.Folder, record: Record, side: Side) {
   sync_names(folder, record, side)
 }
 
+fn may_have_placed_files(record: Record) -> Bool {
+  match record.stage {
+    :placing | :done | :withdrawing => true
+    :gathering | :restoring | :rolled_back => false
+  }
+}
+
+// On a disk such as an NFS one, a rename that mustn't replace anything is a link and a removal, so
+// a crash can leave a file under both names. This gives up the one in the record.
+pub fn drop_second_names(folder: io.Folder, record: Record) {
+  side: Side = if may_have_placed_files(record) { :after } else { :before }
+  for index, item in record.changes.items {
+    held = folder.stat(record.slot(index)) else continue
+    outside = folder.stat(item.on(side) else continue) else continue
+    if held.is_same_file(outside) { folder.remove(record.slot(index)) }
+  }
+}
+
 // Takes an upgrade from whatever stage it has reached to its end.
 pub fn finish_upgrade(folder: io.Folder, edit record: Record) {
   if record.stage is :gathering {
@@ -90,13 +105,6 @@ pub fn finish_upgrade(folder: io.Folder, edit record: Record) {
   arrange_folders(folder, record, :before, :after)
   place(folder, record, :after)
   record.enter(folder, :done)
-}
-
-fn may_have_placed_files(record: Record) -> Bool {
-  match record.stage {
-    :placing | :done | :withdrawing => true
-    :gathering | :restoring | :rolled_back => false
-  }
 }
 
 pub fn forecast_rollback(folder: io.Folder, record: Record) -> Forecast {
