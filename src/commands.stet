@@ -28,6 +28,12 @@ pub data Request { from: Text?, to: Text?, lists_all: Bool }
 
 fn print(line: Str) { Console.print(printf.replace_control_chars(line)) }
 
+fn lock(folder: io.Folder, shared: Bool = false) -> io.Lock {
+  folder.lock(wait: 0s, shared: shared) catch io.Error { reason: :busy, .. } {
+    fail Refused { reasons: ["another run of relayout is using this folder"] }
+  }
+}
+
 pub fn list_releases(releases: Path) {
   kit = Kit.open(releases)
   for index, release in kit.history.releases {
@@ -87,10 +93,11 @@ fn print_unfinished(unfinished: Record) {
 
 pub fn status(data: Path, releases: Path) {
   // **Looking changes nothing.**
-  claim never uses files except [files.read]
+  claim never uses files except [files.read, io.Folder.lock]
 
   kit = Kit.open(releases)
   folder = io.Folder.open_to_read(data)
+  _lock = lock(folder, shared: true)
   if unfinished_record(folder) is some(unfinished) { return print_unfinished(unfinished) }
 
   tree = survey.list_with_factory_files(folder, kit.history)
@@ -145,10 +152,11 @@ fn Proposal.lines(self, history: History, lists_all: Bool) -> List<Text> {
 
 pub fn show_preview(data: Path, releases: Path, request: Request) {
   // **Looking changes nothing.**
-  claim never uses files except [files.read]
+  claim never uses files except [files.read, io.Folder.lock]
 
   kit = Kit.open(releases)
   folder = io.Folder.open_to_read(data)
+  _lock = lock(folder, shared: true)
   if unfinished_record(folder) is some(unfinished) {
     print_unfinished(unfinished)
     if unfinished.stage.is_undoing { return }
@@ -216,6 +224,7 @@ fn plan_and_upgrade(folder: io.Folder, kit: Kit, request: Request) {
 pub fn upgrade(data: Path, releases: Path, request: Request) {
   kit = Kit.open(releases)
   folder = io.Folder.open_to_edit(data)
+  _lock = lock(folder)
   unfinished = unfinished_record(folder) else return plan_and_upgrade(folder, kit, request)
 
   print(report.unfinished_line(unfinished))
@@ -238,6 +247,7 @@ pub fn upgrade(data: Path, releases: Path, request: Request) {
 
 pub fn rollback(data: Path) {
   folder = io.Folder.open_to_edit(data)
+  _lock = lock(folder)
   latest = record.latest(folder) else fail Refused { reasons: ["there's no upgrade to roll back"] }
   undo_upgrade(folder, latest)
 }

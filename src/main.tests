@@ -2,7 +2,9 @@
 import file_details
 import io
 import sim
-import server/scenarios { CommandResult, main_host, remove_file, run_command, write_file }
+import server/scenarios {
+  CommandResult, check_concurrent, main_host, read_file, remove_file, run_command, write_file,
+}
 
 const example = embed "../example/"
 
@@ -352,5 +354,93 @@ test "whatever fails during a rollback, it can be finished or upgraded again" wi
     result = simulate(() => run_command("rollback machine"))
     if result.exit_code == 0 { expect machine_tree() == original }
     expect_recovery(original, goes_forward)
+  })
+}
+
+test "two commands at once act as if one ran after the other" with scenarios {
+  with_example(() => {
+    succeed("upgrade machine releases --to 2.0")
+    first = each("upgrade machine releases", "rollback machine")
+    second = each("upgrade machine releases", "rollback machine", "preview machine releases")
+    check_concurrent(first, second, reads: ["preview machine releases --all"], busy: [
+      "another run",
+    ])
+  })
+}
+
+// An upgrade of the example makes fewer file operations than this.
+const most_operations = 900
+
+// Runs an upgrade, and calls `meddle` before one of its file operations, trying each in turn.
+fn upgrade_while(meddle: concurrent fn(Int) -> Bool) -> Bool {
+  operation = each(1..=most_operations)
+  (_, meddled) = sim.pause_at_file_operation(
+    operation,
+    1m,
+    () => run_command("upgrade machine releases"),
+    meddle,
+  )
+
+  if operation == most_operations { expect meddled is none }
+  meddled else false
+}
+
+fn write_if_there(existing: Str, path: Str, contents: Str) -> Bool {
+  if read_file(existing) is none { return false }
+  write_file(path, contents)
+  true
+}
+
+test "a default that's edited during the upgrade is kept" with scenarios {
+  set_time_limit(300s)
+  with_example(() => {
+    path = "machine/methods/solvents.gc"
+    if upgrade_while(_ => write_if_there(path, path, "oven=99")) {
+      succeed("upgrade machine releases")
+      expect read_file("machine/methods/gc/solvents.gc") == "oven=99"
+    }
+  })
+}
+
+test "a measurement that's saved during the upgrade is carried by the next one" with scenarios {
+  set_time_limit(300s)
+  with_example(() => {
+    run = "machine/data/run-002"
+    if upgrade_while(_ => write_if_there("{run}/trace.raw", "{run}/late.raw", "7")) {
+      succeed("upgrade machine releases")
+      expect machine_tree() == (upgraded_tree + ["results/run-002/late.raw: 7"]).sorted()
+    }
+  })
+}
+
+// Kills one upgrade after another, each a little later, until one has moved its first file.
+fn kill_an_upgrade_halfway() {
+  for operation in 1..most_operations by 10 {
+    _ = sim.pause_at_file_operation(
+      operation,
+      1m,
+      () => run_command("upgrade machine releases"),
+      process => sim.kill(process),
+    )
+
+    if read_file("machine/cal/detector.cal") is none { return }
+    main_host().run_function(() => io.remove_tree("machine/.relayout"))
+  }
+}
+
+test "an upgrade that was killed is recognized, and previewed from its record" with scenarios {
+  with_example(() => {
+    kill_an_upgrade_halfway()
+    expect run_command("status machine releases").stdout
+      .starts_with("Layout: the upgrade to release 3.0 stopped halfway\n")
+    expect run_command("preview machine releases").stdout.contains(
+      "calibration     move     cal/detector.cal -> instrument/calibration/detector.cal\n"
+    )
+    expect run_command("upgrade machine releases --to 2.0").stderr
+      == "relayout: first finish that upgrade with --to 3.0, or roll it back\n"
+
+    write_file("machine/data/late.raw", "7")
+    succeed("upgrade machine releases")
+    expect machine_tree() == (upgraded_tree + ["results/late.raw: 7"]).sorted()
   })
 }
