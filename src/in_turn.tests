@@ -2,12 +2,13 @@
 // releases and folders. The model calls none of the program's code.
 import random { Rng }
 import ./history { History }
-import ./identify
+import ./identify { Unclear }
 import ./layout { Change, Kind }
-import ./outcome { Conflicts }
+import ./outcome { Conflicts, upgraded_files }
 import ./plan
 import ./release { Release }
 import ./samples { move, numbered, retire, split, tree_of }
+import ./tree { Content }
 
 // There are few names and contents, so that files often meet and names are often used again.
 const folder_names: List<Text> = ["a", "b", "c", "a/d", "e/f"]
@@ -175,4 +176,51 @@ test "the direct plan gives the tree that applying each release in turn does" (s
       })
     }
   }
+}
+
+// Gives each release two files of its own, one that its installer replaces first and one last.
+fn with_stamps(history: History) -> History {
+  var releases = copy history.releases
+  for edit release in releases {
+    for name in ["first", "last"] { release.factory[name] = release.layout.release }
+  }
+
+  History.of(releases)
+}
+
+test "a folder that an installer left anywhere gets the same tree, or is refused" (seed: u64) {
+  var rng = random.new(seed)
+  history = with_stamps(random_history(edit rng, 2 + rng.below(4)))
+  releases = history.releases
+  var original = Folder { files: releases[0].factory, empty_folders: [] }
+  for number, folder in releases[0].layout.folders.keys() {
+    original.files["{folder}/{pick(edit rng, file_names)}"] = "mine{number}"
+  }
+
+  expected = model_upgrade(releases, original) else return
+  reached = rng.below(history.newest())
+  before = model_upgrade(releases[..reached + 1], original) else return
+  next = releases[reached + 1]
+  is_halfway = rng.below(2) == 0
+  var files = Map<Text, Text>()
+  for path, content in before.files {
+    is_moved = is_halfway and rng.below(2) == 0
+    to = if is_moved { model_route(next, path) } else { path }
+
+    // A factory file that got into a protected folder would rightly be kept from then on.
+    if not content.starts_with("mine") and is_moved and model_protects(next, to) { continue }
+    if files.has(to) { return }  // No installer moves one file over another.
+    files[to] = content
+  }
+
+  if is_halfway { files["first"] = next.layout.release }
+
+  tree = tree_of(files.map((path, content) => "{path}={content}").join(" "))
+  present = identify.identify(history, tree) catch Unclear(_) {
+    expect is_halfway
+    return
+  }
+
+  expect upgraded_files(history, present.files, history.newest())
+    == Map.of_pairs(expected.files.map((path, content) => (path, Content.hashed(content))))
 }
