@@ -58,22 +58,31 @@ fn Layouts.of(history: History) -> Layouts {
 
 // Returns the layouts that a file could be from, in order, or nothing if it gives no sign.
 fn Layouts.fitting(self, path: Str, content: Content?) -> List<Size> {
-  var shipped_in = List<Size>(), has_place_in = List<Size>(), is_vacated = false
+  var by_content = List<Size>(), by_place = List<Size>()
+  var is_vacated = false, could_have_stayed = false, could_be_protected = false
   for index, release in @history.releases {
     digest = release.factory.get(path)
-    if digest is some(listed) and content == Content.hashed(listed) { shipped_in.push(index) }
+    is_moved = release.layout.route(path) != path
+    is_shipped = digest is some(listed) and content == Content.hashed(listed)
+    if is_shipped { by_content.push(index) }
+
+    could_have_stayed = is_shipped or (could_have_stayed and not is_moved)
+    if could_have_stayed and release.layout.protects(path) { could_be_protected = true }
 
     if digest is not none or @refilled[index].any(folder => paths.is_inside(path, folder)) {
       is_vacated = false
-    } else if release.layout.route(path) != path {
+    } else if is_moved {
       is_vacated = true
     }
 
     is_declared = release.layout.folders.any((folder, _) => paths.is_inside(path, folder))
-    if is_declared and not is_vacated { has_place_in.push(index) }
+    if is_declared and not is_vacated { by_place.push(index) }
   }
 
-  if shipped_in.is_empty() { has_place_in } else { shipped_in }
+  // A factory file whose folder has become a protected one is a calibration or a measurement from
+  // then on, so its contents don't show that the layout is an old one.
+  if could_be_protected { return (by_content + by_place).sorted() }
+  if by_content.is_empty() { by_place } else { by_content }
 }
 
 fn Span.has(self, layout: Size) -> Bool { @oldest <= layout <= @newest }

@@ -61,3 +61,12 @@ test "a folder with nothing of the instrument's is refused" {
     tree_of(each("", "photos/cat=mine")),
   ) fails Unclear.not_a_data_folder
 }
+
+test "a calibration that equals an old factory file isn't taken for a leftover" {
+  history = History.of([
+    numbered(0, "cal", factory: "unit.ini=v0 cal/lamp=default"),
+    numbered(1, "cal=calibration", factory: "unit.ini=v1"),
+  ])
+  present = identify(history, tree_of("unit.ini=v1 cal/lamp=default"))
+  expect present.files.map(file => file.layout) == [1, 1]
+}

@@ -188,7 +188,7 @@ fn with_stamps(history: History) -> History {
   History.of(releases)
 }
 
-test "a folder that an installer left anywhere gets the same tree, or is refused" (seed: u64) {
+fn check_after_installer(seed: u64) {
   var rng = random.new(seed)
   history = with_stamps(random_history(edit rng, 2 + rng.below(4)))
   releases = history.releases
@@ -207,8 +207,9 @@ test "a folder that an installer left anywhere gets the same tree, or is refused
     is_moved = is_halfway and rng.below(2) == 0
     to = if is_moved { model_route(next, path) } else { path }
 
-    // A factory file that got into a protected folder would rightly be kept from then on.
-    if not content.starts_with("mine") and is_moved and model_protects(next, to) { continue }
+    // A factory file that's now in a protected folder would rightly be kept from then on.
+    has_arrived = is_halfway and to == model_route(next, path)
+    if not content.starts_with("mine") and has_arrived and model_protects(next, to) { continue }
     if files.has(to) { return }  // No installer moves one file over another.
     files[to] = content
   }
@@ -223,4 +224,12 @@ test "a folder that an installer left anywhere gets the same tree, or is refused
 
   expect upgraded_files(history, present.files, history.newest())
     == Map.of_pairs(expected.files.map((path, content) => (path, Content.hashed(content))))
+}
+
+test "a folder that an installer left anywhere gets the same tree, or is refused" (seed: u64) {
+  check_after_installer(seed)
+}
+
+test "so does one whose factory file is where an equal one became protected" {
+  check_after_installer(17179869211)
 }
