@@ -1,6 +1,7 @@
 // What each command does, from reading its folders to printing the result.
 import io
 import printf
+import ./access
 import ./history { History }
 import ./identify { Present }
 import ./kit { Kit }
@@ -170,6 +171,17 @@ pub fn show_preview(data: Path, releases: Path, request: Request) {
   for line in proposal.lines(kit.history, request.lists_all) { print(line) }
 }
 
+fn warn_about_access(folder: io.Folder, made: [record.Folder]) {
+  // The work is done by now, so a folder that can't be looked at is only a reason to warn.
+  different = made.filter(each => (access.of(folder, each.path) != each.access) catch _ { true })
+  first = different.first() else return
+  count = different.size.with_noun("folder", "folders")
+  io.print_error(
+    "relayout: warning: {count}, such as {first.path}, couldn't be given the old owner and "
+      + "permissions: check that the instrument can write there"
+  )
+}
+
 fn undo_upgrade(folder: io.Folder, take upgrade: Record) {
   transfer.drop_second_names(folder, upgrade)
   forecast = transfer.forecast_rollback(folder, upgrade)
@@ -181,6 +193,7 @@ fn undo_upgrade(folder: io.Folder, take upgrade: Record) {
     fail Stopped { reason: "{e.unquoted()}", is_undone: false }
   }
 
+  warn_about_access(folder, upgrade.changes.old_folders)
   for path in forecast.gone {
     print("{path} can't be put back, since it has been deleted.")
   }
@@ -209,6 +222,7 @@ fn carry_out(folder: io.Folder, take upgrade: Record) {
     fail Stopped { reason, is_undone: try_to_undo(folder) }
   }
 
+  warn_about_access(folder, upgrade.changes.new_folders)
   print("Upgraded to release {upgrade.changes.release}. The rollback record is in {upgrade.path}.")
 }
 

@@ -444,3 +444,20 @@ test "an upgrade that was killed is recognized, and previewed from its record" w
     expect machine_tree() == (upgraded_tree + ["results/late.raw: 7"]).sorted()
   })
 }
+
+test "a technician who can't give folders to their old owner is warned" with scenarios {
+  with_example(() => {
+    main_host().run_function(() => {
+      for entry in io.walk("machine", _ => true) { file_details.chown(entry.path, 1000, 1000) }
+      file_details.chown("machine", 1000, 1000)
+      file_details.chmod("machine/cal", 0o775)
+      file_details.chown("machine/cal", 500, 1000)
+    })
+
+    main_host().edit_disk(disk => (disk.user, disk.group) = (1000, 1000))
+    result = run_command("upgrade machine releases")
+    expect result.exit_code == 0
+    expect result.stderr.starts_with("relayout: warning: 1 folder, such as instrument/calibration,")
+    expect machine_tree() == upgraded_tree
+  })
+}
