@@ -12,6 +12,27 @@ pub type History {
   pub readonly versions: List<Set<Version>>,
 }
   claim @releases.size > 0 and @versions.size == @releases.size
+  claim every index in 0..@releases.size { lists_versions(@releases, @versions, index) }
+
+// A version is known if this release ships it, or if it was known before, at a path that leads
+// here.
+spec fn lists_versions(releases: [Release], versions: [Set<Version>], index: Int) -> Bool {
+  require 0 <= index < releases.size, versions.size == releases.size
+
+  earlier = if index == 0 { Set<Version>() } else { versions[index - 1] }
+  follows_from(earlier, releases[index], versions[index])
+}
+
+pub spec fn follows_from(earlier: Set<Version>, release: Release, versions: Set<Version>) -> Bool {
+  (every path, digest in release.factory { versions.has(Version { path, digest }) })
+    and every version in versions { comes_from(earlier, release, version) }
+}
+
+spec fn comes_from(earlier: Set<Version>, release: Release, version: Version) -> Bool {
+  release.factory.get(version.path) == version.digest or any known in earlier {
+    known.digest == version.digest and release.layout.route(known.path) == version.path
+  }
+}
 
 // Each release names the one that it follows, so that one that's missing can't go unnoticed.
 fn in_order(releases: [Release]) -> List<Release> {
@@ -57,12 +78,21 @@ fn check_changes(releases: [Release]) {
 }
 
 fn versions_after(earlier: Set<Version>, release: Release) -> Set<Version> {
+  claim follows_from(earlier, release, result)
+
   var versions = Set<Version>()
   for version in earlier {
+    invariant every each in versions { comes_from(earlier, release, each) }
+
     versions.add(Version { path: release.layout.route(version.path), digest: version.digest })
   }
 
-  for path, digest in release.factory { versions.add(Version { path, digest }) }
+  for path, digest in release.factory {
+    invariant every each in versions { comes_from(earlier, release, each) }
+
+    versions.add(Version { path, digest })
+  }
+
   versions
 }
 
@@ -72,7 +102,16 @@ pub fn History.of(unordered: [Release]) -> History {
   check_changes(releases)
 
   var versions = List<Set<Version>>()
-  for release in releases {
+  for index, release in releases {
+    invariant versions.size == index
+    invariant every done in 0..index {
+      follows_from(
+        if done == 0 { Set<Version>() } else { versions[done - 1] },
+        releases[done],
+        versions[done],
+      )
+    }
+
     versions.push(versions_after(versions.last() else Set(), release))
   }
 
@@ -87,9 +126,25 @@ pub fn History.find(self, name: Str) -> Size? {
   @releases.find_where(release => release.name() == name)
 }
 
+// Where the releases after `from`, up to `to`, put the file at `path` if they're applied in turn.
+pub spec fn History.place(self, path: Text, from: Int, to: Int) -> Text {
+  require 0 <= from, to < @releases.size, path.size <= Size.max_items()
+  claim result.size <= Size.max_items()
+
+  if to <= from { path } else { @releases[to].layout.route(@place(path, from, to - 1)) }
+}
+
 // Returns where a file that's at `path` in the layout `from` belongs in the layout `to`.
 pub fn History.carry(self, path: Str, from: Size, to: Size) -> Text {
+  require from <= to < @releases.size
+  claim result == @place(path, from, to)
+
   var place: Text = path
-  for index in from..to { place = @releases[index + 1].layout.route(place) }
+  for index in from..to {
+    invariant place == @place(path, from, index)
+
+    place = @releases[index + 1].layout.route(place)
+  }
+
   place
 }

@@ -24,11 +24,42 @@ fn is_factory_file(history: History, layout: Size, path: Str, content: Content) 
     and not history.releases[layout].layout.protects(path)
 }
 
+pub spec fn place_of(history: History, file: Located, layout: Size) -> Text {
+  require layout < history.releases.size
+
+  history.place(file.path, file.layout, layout)
+}
+
+// Whether the file is unlike any factory version, in each layout from its own up to `end`.
+pub spec fn is_customers(history: History, file: Located, end: Size) -> Bool {
+  require end <= history.releases.size
+
+  every layout in file.layout..end {
+    not is_factory_file(history, layout, place_of(history, file, layout), file.content)
+  }
+}
+
+pub spec fn is_protected(history: History, file: Located) -> Bool {
+  require file.layout < history.releases.size
+
+  history.releases[file.layout].layout.protects(file.path)
+}
+
 pub fn fate(history: History, file: Located, target: Size) -> Fate {
   require file.layout <= target < history.releases.size
+  claim if result is :kept(path) {
+    is_customers(history, file, target + 1) and path == place_of(history, file, target)
+  }
+
+  claim if result is :factory {
+    not is_customers(history, file, target + 1) and not is_protected(history, file)
+  }
 
   var path = file.path
   for index in file.layout..target {
+    invariant path == place_of(history, file, index) and is_customers(history, file, index)
+    invariant if is_protected(history, file) { history.releases[index].layout.protects(path) }
+
     if is_factory_file(history, index, path, file.content) { return :factory }
     (current, next) = (history.releases[index].layout, history.releases[index + 1].layout)
     routed = next.route(path)
