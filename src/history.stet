@@ -13,6 +13,11 @@ pub type History {
 }
   claim @releases.size > 0 and @versions.size == @releases.size
   claim every index in 0..@releases.size { lists_versions(@releases, @versions, index) }
+  claim every release in @releases { ships_nothing_protected(release) }
+
+pub spec fn ships_nothing_protected(release: Release) -> Bool {
+  every path, _ in release.factory { not release.layout.protects(path) }
+}
 
 // A version is known if this release ships it, or if it was known before, at a path that leads
 // here.
@@ -77,6 +82,19 @@ fn check_changes(releases: [Release]) {
   }
 }
 
+// Such a file could never be replaced, so a machine that skipped its release would end up
+// different.
+fn check_factory_files(release: Release) {
+  claim succeeds == ships_nothing_protected(release)
+
+  for path, _ in release.factory {
+    if release.layout.protects(path) {
+      problem = "the factory file {path} is in a calibration or measurement folder"
+      fail Invalid { message: "release {release.name()}: {problem}" }
+    }
+  }
+}
+
 fn versions_after(earlier: Set<Version>, release: Release) -> Set<Version> {
   claim follows_from(earlier, release, result)
 
@@ -100,6 +118,7 @@ pub fn History.of(unordered: [Release]) -> History {
   releases = in_order(unordered)
   if releases.is_empty() { fail Invalid { message: "there are no releases" } }
   check_changes(releases)
+  for release in releases { check_factory_files(release) }
 
   var versions = List<Set<Version>>()
   for index, release in releases {

@@ -32,6 +32,11 @@ test "each release's changes are checked" {
     == "release 1: it doesn't say what becomes of all that's in a"
 }
 
+test "a release can't ship a calibration file" {
+  expect problem([numbered(0, "cal=calibration", factory: "cal/a=v0")])
+    == "release 0: the factory file cal/a is in a calibration or measurement folder"
+}
+
 test "a path is carried through each release in between" {
   history = three_releases()
   expect history.carry("data/run", 0, 2) == "results/run"

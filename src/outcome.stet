@@ -70,11 +70,81 @@ pub fn fate(history: History, file: Located, target: Size) -> Fate {
   if is_factory_file(history, target, path, file.content) { :factory } else { :kept(path) }
 }
 
+pub spec fn are_not_past(files: [Located], target: Size) -> Bool {
+  every file in files { file.layout <= target }
+}
+
+// Whether the customer's `file` belongs at `path` in the target's layout.
+pub spec fn is_kept_at(history: History, file: Located, target: Size, path: Text) -> Bool {
+  require target < history.releases.size
+
+  is_customers(history, file, target + 1) and place_of(history, file, target) == path
+}
+
+pub spec fn keeps(
+  history: History,
+  files: [Located],
+  target: Size,
+  tree: Map<Text, Content>,
+) -> Bool {
+  require target < history.releases.size
+
+  every file in files {
+    if is_customers(history, file, target + 1) {
+      tree.get(place_of(history, file, target)) == file.content
+    }
+  }
+}
+
+// What it means for `tree` to be `files` upgraded: it has the customer's files where the releases
+// put them, the target's factory files at any paths that those leave free, and nothing else.
+pub spec fn is_upgrade(
+  history: History,
+  files: [Located],
+  target: Size,
+  tree: Map<Text, Content>,
+) -> Bool {
+  require target < history.releases.size
+
+  factory = history.releases[target].factory
+  keeps(history, files, target, tree)
+    and (every path, _ in factory { tree.has(path) })
+    and every path, content in tree {
+      (any file in files { is_kept_at(history, file, target, path) })
+        or (content is :hashed(digest) and factory.get(path) == digest)
+    }
+}
+
 // Returns the customer's files, by their paths in the target's layout. Identical copies that belong
 // at the same path become one, as when an installer stopped between copying and deleting.
 fn kept_files(history: History, files: [Located], target: Size) -> Map<Text, Content> {
+  require target < history.releases.size, files.all(file => file.layout <= target)
+  claim if succeeds { keeps(history, files, target, result) }
+  claim if succeeds {
+    every path, _ in result {
+      any file in files { is_kept_at(history, file, target, path) }
+    }
+  }
+
+  claim if succeeds {
+    every file in files {
+      if is_protected(history, file) { is_customers(history, file, target + 1) }
+    }
+  }
+
   var kept = Map<Text, Content>(), origins = Map<Text, Text>(), conflicts = List<Conflict>()
-  for file in files {
+  for done, file in files {
+    invariant if conflicts.is_empty() { keeps(history, files[..done], target, kept) }
+    invariant every path, _ in kept {
+      any each in files { is_kept_at(history, each, target, path) }
+    }
+
+    invariant if conflicts.is_empty() {
+      every each in files[..done] {
+        if is_protected(history, each) { is_customers(history, each, target + 1) }
+      }
+    }
+
     match fate(history, file, target) {
       :kept(place) => if kept.get(place) is some(other) {
         if other != file.content {
@@ -96,6 +166,14 @@ fn kept_files(history: History, files: [Located], target: Size) -> Map<Text, Con
 // Returns every file of the upgraded folder: the customer's, and the target's factory files
 // wherever the customer has none.
 pub fn upgraded_files(history: History, files: [Located], target: Size) -> Map<Text, Content> {
+  require target < history.releases.size, files.all(file => file.layout <= target)
+  claim if succeeds { is_upgrade(history, files, target, result) }
+  claim if succeeds {
+    every file in files {
+      if is_protected(history, file) { is_customers(history, file, target + 1) }
+    }
+  }
+
   var upgraded = kept_files(history, files, target)
   for path, digest in history.releases[target].factory {
     if not upgraded.has(path) { upgraded[path] = :hashed(digest) }

@@ -31,7 +31,7 @@ fn parse_checksum(line: Str) -> (Text, Digest)? {
   (path.trim_prefix("./"), digest.lower_ascii())
 }
 
-fn parse_factory(listing: Str, layout: Layout) -> Map<Text, Digest> {
+fn parse_factory(listing: Str) -> Map<Text, Digest> {
   var factory = Map<Text, Digest>()
   for index, line in listing.lines() {
     if line.is_blank() { continue }
@@ -44,10 +44,6 @@ fn parse_factory(listing: Str, layout: Layout) -> Map<Text, Digest> {
     }
 
     if factory.has(path) { fail Invalid { message: "{place}: {path} is listed twice" } }
-    if layout.protects(path) {
-      fail Invalid { message: "{place}: {path} is in a calibration or measurement folder" }
-    }
-
     factory[path] = digest
   }
 
@@ -71,7 +67,7 @@ pub fn parse(description: [u8], listing: Str) -> Release {
     }
   }
 
-  Release { layout, factory: parse_factory(listing, layout) }
+  Release { layout, factory: parse_factory(listing) }
 }
 
 // Returns what's wrong with `next`'s changes as a way from `previous` to `next`, if anything.

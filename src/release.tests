@@ -19,7 +19,6 @@ test listing_problem {
   "{digest}  ../a"           => "factory.sha256, line 1: ../a can't be used as a path"
   "{digest}  .relayout/a"    => "factory.sha256, line 1: .relayout/a can't be used as a path"
   "{digest}  a\n{digest} *a" => "factory.sha256, line 2: a is listed twice"
-  "{digest}  cal/a"          => "factory.sha256, line 1: cal/a is in a calibration or measurement folder"
 }
 
 test "a description with a misspelled field or an unusable name is rejected" {
