@@ -18,7 +18,7 @@ pub type Conflict =
 
 pub data Conflicts { all: List<Conflict> }
 
-fn is_factory_file(history: History, layout: Size, path: Str, content: Content) -> Bool {
+pub fn is_factory_file(history: History, layout: Size, path: Str, content: Content) -> Bool {
   content is :hashed(digest)
     and history.versions[layout].has(Version { path, digest })
     and not history.releases[layout].layout.protects(path)
