@@ -1,14 +1,14 @@
 // The direct plan: what to do with each file and folder, so as to get to the upgraded tree at once.
+import ./assignment { Assignment, Step, assign, is_filled, places_once }
 import ./folders { Models, upgraded_folders }
 import ./history { History }
 import ./identify { Located, Present }
-import ./outcome { Conflict, Conflicts, upgraded_files }
+import ./outcome {
+  Conflict, Conflicts, is_customers, is_protected, is_upgrade, place_of, upgraded_files,
+}
 import ./paths
 import ./release { Digest }
 import ./tree { Content }
-
-// A file that isn't placed at its destination is set aside, in the rollback record.
-pub data Step { file: Located, destination: Text, is_placed: Bool }
 
 // `model` is the existing folder whose owner and permissions the new file or folder gets.
 pub data Install { path: Text, digest: Digest, model: Text }
@@ -23,8 +23,6 @@ pub data Plan {
   new_folders: List<NewFolder>,
   old_folders: List<Text>,
 }
-
-pub fn Step.stays(self) -> Bool { @is_placed and @destination == @file.path }
 
 pub fn Plan.is_empty(self) -> Bool {
   @steps.all(step => step.stays())
@@ -45,27 +43,6 @@ pub fn rivals(history: History, files: [Located], target: Size) -> Set<Text> {
   found
 }
 
-// Gives each upgraded file to one of the present files that has its contents and belongs at its
-// path, and leaves in `unfilled` those that none has. A file that's already there comes first.
-fn assign(files: [Located], destinations: [Text], edit unfilled: Map<Text, Content>) -> List<Step> {
-  var steps = List<Step>()
-  for index, file in files {
-    destination = destinations[index]
-    is_placed = destination == file.path and unfilled.get(destination) == file.content
-    if is_placed { _ = unfilled.swap_remove(destination) }
-    steps.push(Step { file, destination, is_placed })
-  }
-
-  for edit step in steps {
-    if not step.is_placed and unfilled.get(step.destination) == step.file.content {
-      _ = unfilled.swap_remove(step.destination)
-      step.is_placed = true
-    }
-  }
-
-  steps
-}
-
 // Returns the first release that changes a folder at or behind this link. Links aren't followed, so
 // the files there couldn't be moved.
 fn release_behind_link(history: History, link: Located, target: Size) -> Size? {
@@ -82,14 +59,13 @@ fn release_behind_link(history: History, link: Located, target: Size) -> Size? {
 // has nothing to put in it.
 fn obstacles(
   history: History,
-  steps: [Step],
-  upgraded: Map<Text, Content>,
+  assignment: Assignment,
   folders: Set<Text>,
   target: Size,
 ) -> List<Conflict> {
-  occupied = tree.folders_holding(upgraded.keys() + folders.keys())
+  occupied = tree.folders_holding(assignment.upgraded.keys() + folders.keys())
   var conflicts = List<Conflict>()
-  for step in steps {
+  for step in assignment.steps {
     is_link = step.file.content is :link(_)
     needed = if is_link { occupied.has(step.destination) } else { folders.has(step.destination) }
     if is_link and release_behind_link(history, step.file, target) is some(release) {
@@ -99,45 +75,137 @@ fn obstacles(
     }
   }
 
-  conflicts
-}
-
-// `existing` lists the folders that the data folder has now.
-pub fn make(history: History, present: Present, existing: [Text], target: Size) -> Plan {
-  upgraded = upgraded_files(history, present.files, target)
-  destinations = present.files.map(file => history.carry(file.path, file.layout, target))
-  var unfilled = copy upgraded
-  steps = assign(present.files, destinations, edit unfilled)
-
-  folders = upgraded_folders(history, upgraded.keys(), present.empty_folders, target)
-  var conflicts = obstacles(history, steps, upgraded, folders, target)
-  for path, _ in unfilled {
+  for path, _ in assignment.unfilled {
     if folders.has(path) { conflicts.push(:blocks_folder(path, path)) }
   }
 
-  if not conflicts.is_empty() { fail Conflicts { all: conflicts } }
+  conflicts
+}
 
+fn models_for(
+  history: History,
+  present: Present,
+  steps: [Step],
+  existing: [Text],
+  target: Size,
+) -> Models {
   var models = Models.of(existing)
   for step in steps { models.note_move(step.file.path, step.destination) }
   for folder in present.empty_folders {
     models.note_move(folder.path, history.carry(folder.path, folder.layout, target))
   }
 
+  models
+}
+
+// Whether there's a step for each file, which knows where the releases put it.
+spec fn covers(steps: [Step], history: History, files: [Located], target: Size) -> Bool {
+  require target < history.releases.size
+
+  steps.size == files.size and every i in 0..files.size {
+    steps[i].file == files[i] and steps[i].destination == place_of(history, files[i], target)
+  }
+}
+
+fn unplaced_steps(history: History, files: [Located], target: Size) -> List<Step> {
+  require target < history.releases.size
+  claim covers(result, history, files, target) and every step in result { not step.is_placed }
+
+  var steps = List<Step>()
+  for done, file in files {
+    invariant covers(steps, history, files[..done], target)
+    invariant every step in steps { not step.is_placed }
+
+    steps.push(Step { file, destination: history.carry(file.path, file.layout, target) })
+  }
+
+  steps
+}
+
+spec fn installs_just(installs: [Install], files: Map<Text, Content>) -> Bool {
+  (every install in installs { files.get(install.path) == Content.hashed(install.digest) })
+    and every path, _ in files {
+      any install in installs { install.path == path }
+    }
+}
+
+fn installs_for(unfilled: Map<Text, Content>, models: Models) -> List<Install> {
+  claim installs_just(result, unfilled)
+
   var installs = List<Install>()
-  for path, digest in history.releases[target].factory {
-    if unfilled.has(path) {
-      installs.push(Install { path, digest, model: models.above(path) })
+  for path, content in unfilled {
+    :hashed(digest) = content else panic("only a factory file has no present file to fill it")
+    installs.push(Install { path, digest, model: models.above(path) })
+  }
+
+  installs
+}
+
+// Whether carrying out the plan leaves exactly these files, and moves none onto another.
+spec fn yields(plan: Plan, files: Map<Text, Content>) -> Bool {
+  places_once(plan.steps)
+    and (every step in plan.steps {
+      if step.is_placed { files.get(step.destination) == step.file.content }
+    })
+    and (every install in plan.installs {
+      files.get(install.path) == Content.hashed(install.digest)
+        and not is_filled(plan.steps, install.path)
+    })
+    and every path, _ in files {
+      is_filled(plan.steps, path) or any install in plan.installs { install.path == path }
+    }
+}
+
+// Whether the plan puts this file, or an identical one, where the releases say that it belongs.
+spec fn preserves(plan: Plan, history: History, file: Located, target: Size) -> Bool {
+  require target < history.releases.size
+
+  any step in plan.steps {
+    step.is_placed
+      and step.destination == place_of(history, file, target)
+      and step.file.content == file.content
+  }
+}
+
+// `existing` lists the folders that the data folder has now.
+pub fn make(history: History, present: Present, existing: [Text], target: Size) -> Plan {
+  require target < history.releases.size, present.files.all(file => file.layout <= target)
+
+  // **Calibration and measurement files survive.**
+  claim if succeeds {
+    every file in present.files {
+      if is_protected(history, file) { preserves(result, history, file, target) }
     }
   }
 
-  missing = folders.difference(Set.of(existing)).filter(path => not upgraded.has(path))
+  // **Edits are kept.** So is every other file that isn't a known factory version.
+  claim if succeeds {
+    every file in present.files {
+      if is_customers(history, file, target + 1) { preserves(result, history, file, target) }
+    }
+  }
+
+  // **The plan is the upgrade.** in_turn.stet shows that applying each release gives the same.
+  claim if succeeds {
+    covers(result.steps, history, present.files, target)
+      and if upgraded_files(history, present.files, target) returns files {
+        is_upgrade(history, present.files, target, files) and yields(result, files)
+      }
+  }
+
+  upgraded = upgraded_files(history, present.files, target)
+  assignment = assign(unplaced_steps(history, present.files, target), upgraded)
+  folders = upgraded_folders(history, upgraded.keys(), present.empty_folders, target)
+  conflicts = obstacles(history, assignment, folders, target)
+  if not conflicts.is_empty() { fail Conflicts { all: conflicts } }
+
+  models = models_for(history, present, assignment.steps, existing, target)
+  missing = folders.difference(Set.of(existing)).keys().filter(path => not upgraded.has(path))
   Plan {
     target,
-    steps,
-    installs,
-    new_folders: missing.keys()
-      .sorted()
-      .map(path => NewFolder { path, model: models.above("{path}/") }),
+    steps: assignment.steps,
+    installs: installs_for(assignment.unfilled, models),
+    new_folders: missing.sorted().map(path => NewFolder { path, model: models.above("{path}/") }),
     old_folders: existing.filter(path => not folders.has(path)).sorted(),
   }
 }

@@ -16,7 +16,8 @@ test "each file is moved once, and an unchanged default isn't installed again" {
   plan = plan_for(tree_of("config/unit.ini=unit0 config/mine=a methods/blank.gc=blank0"))
   expect plan.steps.map(step => (step.destination, step.is_placed))
     == [("data/unit.ini", false), ("data/mine", true), ("methods/gc/blank.gc", true)]
-  expect plan.installs.map(install => install.path) == ["data/unit.ini", "methods/gc/new.gc"]
+  expect plan.installs.map(install => install.path).sorted()
+    == ["data/unit.ini", "methods/gc/new.gc"]
 }
 
 test "of two identical copies, the one that's already in place stays" {

@@ -2,8 +2,9 @@
 // the new record.
 import io
 import ./access
+import ./assignment { Step }
 import ./kit { Kit }
-import ./plan { Install, Plan, Step }
+import ./plan { Install, Plan }
 import ./record { Changes, Folder, Item, Record }
 
 fn item_for(step: Step) -> Item {

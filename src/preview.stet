@@ -1,9 +1,10 @@
 // Describes a plan, with a line for each file.
+import ./assignment { Step }
 import ./history { History }
 import ./layout { Layout, retired_folder }
 import ./outcome { fate }
 import ./paths
-import ./plan { Plan, Step }
+import ./plan { Plan }
 import ./tree { Content }
 
 table Role       | label: Str {
