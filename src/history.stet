@@ -167,3 +167,27 @@ pub fn History.carry(self, path: Str, from: Size, to: Size) -> Text {
 
   place
 }
+
+// Whether one of the releases up to `last` lists a factory file with this checksum.
+pub spec fn History.has_shipped(self, digest: Digest, last: Int) -> Bool {
+  require last < @releases.size
+
+  any index in 0..last + 1 {
+    any _, listed in @releases[index].factory { listed == digest }
+  }
+}
+
+pub proof fn known_versions_were_shipped(history: History, layout: Size, version: Version) {
+  require layout < history.releases.size, history.versions[layout].has(version)
+  claim history.has_shipped(version.digest, layout)
+
+  prove lists_versions(history.releases, history.versions, layout)
+
+  if layout > 0 {
+    prove every known in history.versions[layout - 1] {
+      history.has_shipped(known.digest, layout - 1)
+    } by {
+      known_versions_were_shipped(history, layout - 1, known)
+    }
+  }
+}

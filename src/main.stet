@@ -1,9 +1,31 @@
 import cli
 import io
 import system
+import ./access
+import ./prepare
+import ./transfer
 import ./commands { NoSuchRelease, Refused, Request, Stopped }
 import ./record { Damaged }
 import ./release { Invalid }
+
+// **Nothing is overwritten.** These are the only ways in which the program changes the disk.
+// Outside the records it makes folders, removes empty ones, sets permissions, and renames without
+// replacing.
+claim never uses files except [
+  files.read,
+  io.Folder.open_to_edit,
+  io.Folder.lock,
+  io.Folder.sync_all,
+  io.Folder.make_folders,
+  io.Folder.remove_folder_if_empty,
+  io.Folder.rename_new,
+  access.give,
+  record.begin,
+  record.commit,
+  record.Record.enter,
+  prepare.copy_factory_file,
+  transfer.drop_second_names,
+]
 
 // Carries an instrument's data folder to a later release's layout.
 type Command =

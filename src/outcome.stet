@@ -1,6 +1,6 @@
 // Which files a data folder has once it's upgraded. Each file is followed through the releases on
 // paper, so that it can then be moved just once.
-import ./history { History, Version }
+import ./history { History, Version, known_versions_were_shipped }
 import ./identify { Located }
 import ./tree { Content }
 
@@ -43,6 +43,27 @@ pub spec fn is_protected(history: History, file: Located) -> Bool {
   require file.layout < history.releases.size
 
   history.releases[file.layout].layout.protects(file.path)
+}
+
+// **Only factory bytes give way.** A file is the customer's unless it was read, and a release up to
+// the target lists its checksum.
+pub proof fn unlisted_files_are_customers(history: History, file: Located, target: Size) {
+  require target < history.releases.size
+  claim is_customers(history, file, target + 1)
+    or (file.content is :hashed(digest) and history.has_shipped(digest, target))
+
+  prove every layout in file.layout..target + 1 {
+    if is_factory_file(history, layout, place_of(history, file, layout), file.content) {
+      file.content is :hashed(digest) and history.has_shipped(digest, target)
+    }
+  } by {
+    if file.content is :hashed(digest) {
+      known_versions_were_shipped(history, layout, Version {
+        path: place_of(history, file, layout),
+        digest,
+      })
+    }
+  }
 }
 
 pub fn fate(history: History, file: Located, target: Size) -> Fate {

@@ -82,14 +82,21 @@ fn may_have_placed_files(record: Record) -> Bool {
   }
 }
 
+fn is_second_name(folder: io.Folder, slot: Str, path: Str) -> Bool {
+  held = folder.stat(slot) else return false
+  folder.stat(path) is some(outside) and held.is_same_file(outside)
+}
+
 // On a disk such as an NFS one, a rename that mustn't replace anything is a link and a removal, so
 // a crash can leave a file under both names. This gives up the one in the record.
 pub fn drop_second_names(folder: io.Folder, record: Record) {
+  claim never uses files except [files.read, io.Folder.remove]
+  claim before io.Folder.remove(_, name, _) { last is_second_name(slot: name) returned true }
+
   side: Side = if may_have_placed_files(record) { :after } else { :before }
   for index, item in record.changes.items {
-    held = folder.stat(record.slot(index)) else continue
-    outside = folder.stat(item.on(side) else continue) else continue
-    if held.is_same_file(outside) { folder.remove(record.slot(index)) }
+    (slot, path) = (record.slot(index), item.on(side) else continue)
+    if is_second_name(folder, slot, path) { folder.remove(slot) }
   }
 }
 
