@@ -18,3 +18,40 @@
 5. Wherever an upgrade or a rollback stops, no file is lost, and it can be finished or undone.
 6. A rollback puts back the folder as it was, and destroys nothing that was made since.
 7. If it isn't clear where a file belongs, the upgrade is refused before anything changes.
+
+## Other rules
+
+Layouts
+- A folder's layout is the shortest span of releases that its files fit. If a file fits two of them
+  that would give it different places, as when a folder's name was used twice, `--from` is needed.
+- A file at a path that an earlier release emptied counts as left over, and the next upgrade moves it.
+- A folder is never taken to an earlier release, except by `rollback`. `--from` can't name a release
+  before the last recorded upgrade, and the releases have to include that upgrade's.
+
+Releases
+- They have to form one unbroken line, and each has to say what becomes of every earlier folder.
+- The first change that applies to a file decides, so list inner folders first. Patterns match case.
+- The innermost declared folder gives a file its kind. No change may take a file out of calibration
+  and measurement folders, except to `retired/`, where nothing is ever touched again.
+- When a folder is moved or split into its own subfolder, what's already in there stays.
+
+Files
+- Where the customer has a file at a factory file's path, the factory's version isn't installed.
+- A factory file that's missing is installed again.
+- Identical files that belong at one path become one, and the spare goes into the record.
+- The customer's empty folders are carried along. A release's own come and go with it.
+- New folders and files get the owner and permissions of the folder that they take over from, or else
+  of their parent. If a folder can't be given those, there's a warning. ACLs aren't carried.
+- A symbolic link is moved like a file, and is never followed or rewritten. If the upgrade would have
+  to change what's behind one, it's refused.
+- All of the data folder has to be readable. A move from one disk to another fails, and is undone.
+
+Upgrades and rollbacks
+- An upgrade that fails undoes itself if it can. One that was killed has to be finished or rolled
+  back before the folder can go to another release.
+- Each rollback undoes one upgrade, the latest first. Moved files go back with any edits, and files
+  that were made since stay where they are.
+- A rollback is refused while a file that the upgrade installed has been edited, or something new is
+  where an old file has to go.
+- Records are never deleted.
+- A second run on the same folder is refused and doesn't wait, unless both only look.
