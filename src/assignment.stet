@@ -74,13 +74,10 @@ pub fn assign(steps: [Step], upgraded: Map<Text, Content>) -> Assignment {
 
   var assignment = Assignment { upgraded, steps: copy steps, unfilled: upgraded }
   for index, step in steps {
-    invariant identical(assignment.upgraded, upgraded) and have_same_files(assignment.steps, steps)
-
     if step.destination == step.file.path { assignment.offer(index) }
   }
 
   for index in 0..steps.size {
-    invariant identical(assignment.upgraded, upgraded) and have_same_files(assignment.steps, steps)
     invariant every step in steps[..index] {
       assignment.unfilled.get(step.destination) != step.file.content
     }

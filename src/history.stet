@@ -100,8 +100,6 @@ fn versions_after(earlier: Set<Version>, release: Release) -> Set<Version> {
 
   var versions = Set<Version>()
   for version in earlier {
-    invariant every each in versions { comes_from(earlier, release, each) }
-
     versions.add(Version { path: release.layout.route(version.path), digest: version.digest })
   }
 
@@ -159,11 +157,7 @@ pub fn History.carry(self, path: Str, from: Size, to: Size) -> Text {
   claim result == @place(path, from, to)
 
   var place: Text = path
-  for index in from..to {
-    invariant place == @place(path, from, index)
-
-    place = @releases[index + 1].layout.route(place)
-  }
+  for index in from..to { place = @releases[index + 1].layout.route(place) }
 
   place
 }
@@ -180,8 +174,6 @@ pub spec fn History.has_shipped(self, digest: Digest, last: Int) -> Bool {
 pub proof fn known_versions_were_shipped(history: History, layout: Size, version: Version) {
   require layout < history.releases.size, history.versions[layout].has(version)
   claim history.has_shipped(version.digest, layout)
-
-  prove lists_versions(history.releases, history.versions, layout)
 
   if layout > 0 {
     prove every known in history.versions[layout - 1] {

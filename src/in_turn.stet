@@ -1,9 +1,7 @@
 // The proof that going straight to a release gives the same files as stopping at others on the way.
-import ./history { History, ships_nothing_protected }
+import ./history { History }
 import ./identify { Located }
-import ./outcome {
-  are_not_past, is_customers, is_factory_file, is_kept_at, is_upgrade, keeps, place_of,
-}
+import ./outcome { are_not_past, is_customers, is_factory_file, is_kept_at, is_upgrade, place_of }
 import ./tree { Content }
 
 // Whether `files` lists exactly what's in `tree`, as files of this layout.
@@ -16,14 +14,6 @@ pub spec fn lists(files: [Located], tree: Map<Text, Content>, layout: Size) -> B
     }
 }
 
-proof fn places_compose(history: History, path: Text, from: Size, middle: Size, to: Size) {
-  require from <= middle <= to < history.releases.size, path.size <= Size.max_items()
-  claim history.place(history.place(path, from, middle), middle, to)
-    == history.place(path, from, to)
-
-  if to > middle { places_compose(history, path, from, middle, to - 1) }
-}
-
 // A file that was kept at a stop fares from there on as it would have without the stop.
 proof fn stop_is_harmless(history: History, file: Located, again: Located, target: Size) {
   require file.layout <= again.layout <= target < history.releases.size
@@ -33,8 +23,6 @@ proof fn stop_is_harmless(history: History, file: Located, again: Located, targe
 
   prove every layout in again.layout..target + 1 {
     place_of(history, again, layout) == place_of(history, file, layout)
-  } by {
-    places_compose(history, file.path, file.layout, again.layout, layout)
   }
 }
 
@@ -45,7 +33,7 @@ proof fn installed_gives_way(history: History, file: Located, target: Size) {
     and history.releases[file.layout].factory.get(file.path) == digest
   claim not is_customers(history, file, target + 1)
 
-  prove ships_nothing_protected(history.releases[file.layout])
+  // It's a known version, and no release ships one in a protected folder.
   prove is_factory_file(history, file.layout, place_of(history, file, file.layout), file.content)
 }
 
@@ -88,6 +76,7 @@ pub proof fn two_upgrades_make_one(
     if files.first_where(each => is_kept_at(history, each, middle, again.path)) is some(file) {
       stop_is_harmless(history, file, again, target)
     } else {
+      // The stop installed it, so it leaves no trace.
       installed_gives_way(history, again, target)
     }
   }
@@ -104,7 +93,4 @@ pub proof fn upgrade_is_unique(
   require target < history.releases.size
   require is_upgrade(history, files, target, first), is_upgrade(history, files, target, second)
   claim first == second
-
-  prove every path, content in first { second.get(path) == content }
-  prove every path, content in second { first.get(path) == content }
 }

@@ -2,11 +2,11 @@ import cli
 import io
 import system
 import ./access
-import ./prepare
-import ./transfer
 import ./commands { NoSuchRelease, Refused, Request, Stopped }
+import ./prepare
 import ./record { Damaged }
 import ./release { Invalid }
+import ./transfer
 
 // **Nothing is overwritten.** These are the only ways in which the program changes the disk.
 // Outside the records it makes folders, removes empty ones, sets permissions, and renames without

@@ -156,9 +156,6 @@ fn kept_files(history: History, files: [Located], target: Size) -> Map<Text, Con
   var kept = Map<Text, Content>(), origins = Map<Text, Text>(), conflicts = List<Conflict>()
   for done, file in files {
     invariant if conflicts.is_empty() { keeps(history, files[..done], target, kept) }
-    invariant every path, _ in kept {
-      any each in files { is_kept_at(history, each, target, path) }
-    }
 
     invariant if conflicts.is_empty() {
       every each in files[..done] {

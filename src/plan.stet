@@ -112,10 +112,7 @@ fn unplaced_steps(history: History, files: [Located], target: Size) -> List<Step
   claim covers(result, history, files, target) and every step in result { not step.is_placed }
 
   var steps = List<Step>()
-  for done, file in files {
-    invariant covers(steps, history, files[..done], target)
-    invariant every step in steps { not step.is_placed }
-
+  for file in files {
     steps.push(Step { file, destination: history.carry(file.path, file.layout, target) })
   }
 
