@@ -2,7 +2,7 @@
 //
 // Each file fits some of the layouts. The folder is in a layout that they all fit, or else an
 // upgrade stopped halfway, and it's in the shortest span of layouts that has one for each file.
-import ./history { History }
+import ./history { History, Version }
 import ./layout { Layout }
 import ./paths
 import ./tree { Content, Tree }
@@ -56,33 +56,46 @@ fn Layouts.of(history: History) -> Layouts {
   Layouts { history, refilled }
 }
 
-// Returns the layouts that a file could be from, in order, or nothing if it gives no sign.
-fn Layouts.fitting(self, path: Str, content: Content?) -> List<Size> {
-  var by_content = List<Size>(), by_place = List<Size>()
-  var is_vacated = false, could_have_stayed = false, could_be_protected = false
+// Returns the layouts that have a folder for a file at `path`, in order.
+fn Layouts.with_room_for(self, path: Str) -> List<Size> {
+  var found = List<Size>(), is_vacated = false
   for index, release in @history.releases {
-    digest = release.factory.get(path)
-    is_moved = release.layout.route(path) != path
-    is_shipped = digest is some(listed) and content == Content.hashed(listed)
-    if is_shipped { by_content.push(index) }
-
-    could_have_stayed = is_shipped or (could_have_stayed and not is_moved)
-    if could_have_stayed and release.layout.protects(path) { could_be_protected = true }
-
-    if digest is not none or @refilled[index].any(folder => paths.is_inside(path, folder)) {
+    if release.factory.has(path) or @refilled[index].any(folder => paths.is_inside(path, folder)) {
       is_vacated = false
-    } else if is_moved {
+    } else if release.layout.route(path) != path {
       is_vacated = true
     }
 
     is_declared = release.layout.folders.any((folder, _) => paths.is_inside(path, folder))
-    if is_declared and not is_vacated { by_place.push(index) }
+    if is_declared and not is_vacated { found.push(index) }
   }
 
-  // A factory file whose folder has become a protected one is a calibration or a measurement from
-  // then on, so its contents don't show that the layout is an old one.
-  if could_be_protected { return (by_content + by_place).sorted() }
-  if by_content.is_empty() { by_place } else { by_content }
+  found
+}
+
+// `sign` has the layouts that a file points to, if any, and `possible` all that it could be from.
+// Both are in order.
+data Fit { sign: List<Size>, possible: List<Size> }
+
+fn Layouts.fit(self, path: Str, content: Content?) -> Fit {
+  by_place = @with_room_for(path)
+  some(:hashed(digest)) = content else return Fit { sign: by_place, possible: by_place }
+
+  var shipping = List<Size>()
+  for index, release in @history.releases {
+    if release.factory.get(path) == digest { shipping.push(index) }
+  }
+
+  first_shipping = shipping.first() else return Fit { sign: by_place, possible: by_place }
+
+  // A calibration or a measurement can have any contents, and may well equal an earlier release's
+  // factory file. And an installer may have moved a factory file here, and not yet replaced it.
+  protecting = by_place.filter(layout => @history.releases[layout].layout.protects(path))
+  knowing = by_place.filter(layout => @history.versions[layout].has(Version { path, digest }))
+  Fit {
+    sign: (shipping + protecting.filter(layout => layout > first_shipping)).sorted(),
+    possible: (shipping + protecting + knowing).sorted(),
+  }
 }
 
 fn Span.has(self, layout: Size) -> Bool { @oldest <= layout <= @newest }
@@ -107,10 +120,10 @@ fn choose_layout(
   history: History,
   spans: [Span],
   path: Str,
-  sign: [Size],
+  fit: Fit,
   edit ambiguities: List<Ambiguity>,
 ) -> Size {
-  possible = sign.filter(layout => spans.any(span => span.has(layout)))
+  possible = fit.possible.filter(layout => spans.any(span => span.has(layout)))
   for index in 1..possible.size {
     (older, newer) = (possible[index - 1], possible[index])
     if history.carry(path, older, newer) != path {
@@ -128,10 +141,14 @@ fn choose_layout(
 pub fn identify(history: History, tree: Tree, recorded: Size? = none) -> Present {
   layouts = Layouts.of(history)
   empty_paths = tree.empty_folders()
-  file_signs = tree.files.map(file => layouts.fitting(file.path, file.content))
-  folder_signs = empty_paths.map(path => layouts.fitting(path, none))
+  file_fits = tree.files.map(file => layouts.fit(file.path, file.content))
+  folder_fits = empty_paths.map(path => layouts.fit(path, none))
 
-  var signs = Set.of((file_signs + folder_signs).filter(sign => not sign.is_empty()))
+  var signs = Set<List<Size>>()
+  for fit in file_fits + folder_fits {
+    if not fit.sign.is_empty() { signs.add(fit.sign) }
+  }
+
   if recorded is some(layout) and shortest_spans(signs, history.releases.size)[0].oldest <= layout {
     signs.add([layout])
   }
@@ -141,12 +158,12 @@ pub fn identify(history: History, tree: Tree, recorded: Size? = none) -> Present
 
   var files = List<Located>(), empty_folders = List<EmptyFolder>(), ambiguities = List<Ambiguity>()
   for index, file in tree.files {
-    layout = choose_layout(history, spans, file.path, file_signs[index], edit ambiguities)
+    layout = choose_layout(history, spans, file.path, file_fits[index], edit ambiguities)
     files.push(Located { path: file.path, content: file.content, layout })
   }
 
   for index, path in empty_paths {
-    layout = choose_layout(history, spans, path, folder_signs[index], edit ambiguities)
+    layout = choose_layout(history, spans, path, folder_fits[index], edit ambiguities)
     empty_folders.push(EmptyFolder { path, layout })
   }
 

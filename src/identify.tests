@@ -1,4 +1,4 @@
-import ./samples { numbered, retire, three_releases, tree_of }
+import ./samples { move, numbered, retire, three_releases, tree_of }
 
 fn span_of(listing: Str) -> (Size, Size) {
   span = identify(three_releases(), tree_of(listing)).span
@@ -69,4 +69,36 @@ test "a calibration that equals an old factory file isn't taken for a leftover" 
   ])
   present = identify(history, tree_of("unit.ini=v1 cal/lamp=default"))
   expect present.files.map(file => file.layout) == [1, 1]
+}
+
+test "nor is one in a folder that has taken over the name of that factory file's" {
+  history = History.of([
+    numbered(0, "unit cal=calibration", factory: "unit/lamp=default"),
+    numbered(
+      1,
+      "templates unit=calibration",
+      [move("unit", "templates"), move("cal", "unit")],
+      "templates/lamp=default",
+    ),
+  ])
+  upgraded = identify(history, tree_of("templates/lamp=default unit/lamp=default"))
+  expect upgraded.files.map(file => file.layout) == [1, 1]
+  original = identify(history, tree_of("unit/lamp=default cal/lamp=default"))
+  expect original.files.map(file => file.layout) == [0, 0]
+}
+
+test "a calibration that equals a later factory file at its path isn't taken for that" {
+  history = History.of([
+    numbered(0, "templates cal=calibration", factory: "templates/lamp=default"),
+    numbered(
+      1,
+      "cal unit=calibration",
+      [move("templates", "cal"), move("cal", "unit")],
+      "cal/lamp=default",
+    ),
+  ])
+  expect identify(
+    history,
+    tree_of("templates/lamp=default cal/lamp=default"),
+  ) fails Unclear.ambiguous([Ambiguity { path: "cal/lamp", older: 0, newer: 1 }])
 }
