@@ -29,19 +29,11 @@ pub data Ambiguity { path: Text, older: Size, newer: Size }
 
 // Returns the folders in which `next` makes room for something other than what they held before.
 fn refilled_folders(previous: Layout, next: Layout) -> List<Text> {
-  var folders = next.folders.keys().filter(folder => not previous.folders.has(folder))
-  for change in next.changes {
-    folders.append(change.destinations())
-    is_emptied = match change {
-      :move(move) => not paths.is_inside(move.to, move.folder)
-      :split(_) => false
-      :retire(_) => true
-    }
+  fresh = next.folders.keys().filter(folder => {
+    not previous.folders.has(folder) or not paths.is_inside(next.route("{folder}/"), folder)
+  })
 
-    if is_emptied and next.folders.has(change.source()) { folders.push(change.source()) }
-  }
-
-  folders
+  fresh + next.changes.flat_map(change => change.destinations())
 }
 
 type Layouts { history: read History, refilled: List<List<Text>> }

@@ -1,4 +1,4 @@
-import ./samples { move, numbered, retire, three_releases, tree_of }
+import ./samples { move, numbered, retire, split, three_releases, tree_of }
 
 fn span_of(listing: Str) -> (Size, Size) {
   span = identify(three_releases(), tree_of(listing)).span
@@ -46,12 +46,22 @@ test "the last recorded upgrade settles what the files leave open, but doesn't o
   expect identify(three_releases(), tree_of("data/unit.ini=unit2"), 1).span.oldest == 2
 }
 
-test "a folder that was retired and started afresh isn't retired again" {
+test "a folder that was emptied and started afresh isn't emptied again" {
+  change = each(retire("methods"), move("methods", "old"), split("methods", [("*", "old")]))
   history = History.of([
     numbered(0, "methods", factory: "unit.ini=v0"),
-    numbered(1, "methods", [retire("methods")], "unit.ini=v1"),
+    numbered(1, "methods old", [change], "unit.ini=v1"),
   ])
   present = identify(history, tree_of("unit.ini=v1 methods/new=mine"))
+  expect present.span == Span { oldest: 1, newest: 1 }
+}
+
+test "nor is one that was emptied along with its parent" {
+  history = History.of([
+    numbered(0, "unit unit/cal=calibration", factory: "unit.ini=v0"),
+    numbered(1, "unit/cal=calibration", [retire("unit")], "unit.ini=v1"),
+  ])
+  present = identify(history, tree_of("unit.ini=v1 unit/cal/lamp=mine"))
   expect present.span == Span { oldest: 1, newest: 1 }
 }
 
