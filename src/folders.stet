@@ -6,7 +6,7 @@ import ./release { Release }
 import ./tree { folders_holding }
 
 // Returns the folders that a new installation of this release has.
-fn factory_folders(release: Release) -> Set<Text> {
+pub fn factory_folders(release: Release) -> Set<Text> {
   declared = release.layout.folders.map((folder, _) => "{folder}/")
   folders_holding(declared + release.factory.keys())
 }

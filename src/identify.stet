@@ -2,6 +2,9 @@
 //
 // Each file fits some of the layouts. The folder is in a layout that they all fit, or else an
 // upgrade stopped halfway, and it's in the shortest span of layouts that has one for each file.
+// Where a folder's name is used twice, a halfway folder's files can all fit one layout. Then what
+// the folder lacks, or still has, may give it away.
+import ./folders { factory_folders }
 import ./history { History, Version }
 import ./layout { Layout }
 import ./paths
@@ -67,24 +70,25 @@ fn Layouts.with_room_for(self, path: Str) -> List<Size> {
 
 // `sign` has the layouts that a file points to, if any, and `possible` all that it could be from.
 // Both are in order.
-data Fit { sign: List<Size>, possible: List<Size> }
+data Fit { path: Text, sign: List<Size>, possible: List<Size> }
 
 fn Layouts.fit(self, path: Str, content: Content?) -> Fit {
   by_place = @with_room_for(path)
-  some(:hashed(digest)) = content else return Fit { sign: by_place, possible: by_place }
+  some(:hashed(digest)) = content else return Fit { path, sign: by_place, possible: by_place }
 
   var shipping = List<Size>()
   for index, release in @history.releases {
     if release.factory.get(path) == digest { shipping.push(index) }
   }
 
-  first_shipping = shipping.first() else return Fit { sign: by_place, possible: by_place }
+  first_shipping = shipping.first() else return Fit { path, sign: by_place, possible: by_place }
 
   // A calibration or a measurement can have any contents, and may well equal an earlier release's
   // factory file. And an installer may have moved a factory file here, and not yet replaced it.
   protecting = by_place.filter(layout => @history.releases[layout].layout.protects(path))
   knowing = by_place.filter(layout => @history.versions[layout].has(Version { path, digest }))
   Fit {
+    path,
     sign: (shipping + protecting.filter(layout => layout > first_shipping)).sorted(),
     possible: (shipping + protecting + knowing).sorted(),
   }
@@ -92,39 +96,91 @@ fn Layouts.fit(self, path: Str, content: Content?) -> Fit {
 
 fn Span.has(self, layout: Size) -> Bool { @oldest <= layout <= @newest }
 
-// Returns the shortest spans that have a layout from each of `signs`, with the oldest first.
+// Returns the spans of this length that have a layout from each of `signs`, with the oldest first.
+fn fitting_spans(signs: Set<List<Size>>, layout_count: Size, length: Size) -> List<Span> {
+  var spans = List<Span>()
+  for oldest in 0..layout_count - length {
+    span = Span { oldest, newest: oldest + length }
+    if signs.all(sign => sign.any(layout => span.has(layout))) { spans.push(span) }
+  }
+
+  spans
+}
+
 fn shortest_spans(signs: Set<List<Size>>, layout_count: Size) -> List<Span> {
   for length in 0..layout_count {
-    var spans = List<Span>()
-    for oldest in 0..layout_count - length {
-      span = Span { oldest, newest: oldest + length }
-      if signs.all(sign => sign.any(layout => span.has(layout))) { spans.push(span) }
-    }
-
+    spans = fitting_spans(signs, layout_count, length)
     if not spans.is_empty() { return spans }
   }
 
   panic("no sign is empty, so the span of all the layouts fits")
 }
 
-// Chooses the layout that `path` is carried on from, and notes it if the choice matters.
-fn choose_layout(
+// Counts what `span` leaves unexplained in a folder that has the `found` paths: each folder or
+// factory file that's missing, and each folder that an earlier release should have taken away.
+fn oddities(history: History, found: Set<Text>, span: Span) -> Int {
+  releases = history.releases[span.oldest..span.newest + 1]
+  (first, last) = (releases[0], releases[releases.size - 1])
+  missing_folders = first.layout.folders.keys().count(folder => {
+    moved = history.carry("{folder}/", span.oldest, span.newest)
+    successor = moved.trim_suffix("/")
+    last.layout.folders.has(successor) and not found.has(folder) and not found.has(successor)
+  })
+
+  missing_files = first.factory.keys().count(path => {
+    successor = history.carry(path, span.oldest, span.newest)
+    last.factory.has(successor) and not found.has(path) and not found.has(successor)
+  })
+
+  own_folders = releases.map(factory_folders)
+  earlier = history.releases[..span.oldest].flat_map(release => release.layout.folders.keys())
+  left_over = Set.of(earlier).count(folder => {
+    found.has(folder) and not own_folders.any(own => own.has(folder))
+  })
+
+  missing_folders + missing_files + left_over
+}
+
+// Returns the spans of two releases that explain the folder better than any of `spans` does.
+fn likelier_spans(
   history: History,
+  tree: Tree,
+  signs: Set<List<Size>>,
   spans: [Span],
-  path: Str,
-  fit: Fit,
-  edit ambiguities: List<Ambiguity>,
-) -> Size {
-  possible = fit.possible.filter(layout => spans.any(span => span.has(layout)))
+) -> List<Span> {
+  // A file at a factory file's path has been read, so the measurements can be left out.
+  var found = Set.of(tree.folders)
+  for file in tree.files {
+    if file.content is not :unread(_) { found.add(file.path) }
+  }
+
+  fewest = spans.map(span => oddities(history, found, span)).min() else panic("some span fits")
+  halfway = fitting_spans(signs, history.releases.size, 1)
+  halfway.filter(span => oddities(history, found, span) < fewest)
+}
+
+// Returns two layouts that the file could be from, if they'd give it different places. A
+// `suspected` span only counts where the file points to it, since the rest would take two
+// coincidences.
+fn ambiguity(history: History, fit: Fit, spans: [Span], suspected: [Span]) -> Ambiguity? {
+  possible = fit.possible.filter(layout => {
+    spans.any(span => span.has(layout))
+      or (fit.sign.has(layout) and suspected.any(span => span.has(layout)))
+  })
+
   for index in 1..possible.size {
     (older, newer) = (possible[index - 1], possible[index])
-    if history.carry(path, older, newer) != path {
-      ambiguities.push(Ambiguity { path, older, newer })
-      break
+    if history.carry(fit.path, older, newer) != fit.path {
+      return Ambiguity { path: fit.path, older, newer }
     }
   }
 
-  possible.last_where(layout => spans[0].has(layout)) else spans[0].oldest
+  none
+}
+
+// Chooses the layout that the file is carried on from.
+fn Fit.layout_in(self, span: Span) -> Size {
+  @possible.last_where(layout => span.has(layout)) else span.oldest
 }
 
 // `recorded` is the release that this program last brought the folder to. It's one more sign, and
@@ -132,12 +188,11 @@ fn choose_layout(
 // gone further.
 pub fn identify(history: History, tree: Tree, recorded: Size? = none) -> Present {
   layouts = Layouts.of(history)
-  empty_paths = tree.empty_folders()
-  file_fits = tree.files.map(file => layouts.fit(file.path, file.content))
-  folder_fits = empty_paths.map(path => layouts.fit(path, none))
+  var fits = tree.files.map(file => layouts.fit(file.path, file.content))
+  fits.append(tree.empty_folders().map(path => layouts.fit(path, none)))
 
   var signs = Set<List<Size>>()
-  for fit in file_fits + folder_fits {
+  for fit in fits {
     if not fit.sign.is_empty() { signs.add(fit.sign) }
   }
 
@@ -148,18 +203,20 @@ pub fn identify(history: History, tree: Tree, recorded: Size? = none) -> Present
   if signs.is_empty() { fail Unclear.not_a_data_folder }
   spans = shortest_spans(signs, history.releases.size)
 
-  var files = List<Located>(), empty_folders = List<EmptyFolder>(), ambiguities = List<Ambiguity>()
+  likelier = likelier_spans(history, tree, signs, spans)
+  ambiguities = fits.filter_map(fit => ambiguity(history, fit, spans, likelier))
+  if not ambiguities.is_empty() { fail Unclear.ambiguous(ambiguities) }
+
+  var files = List<Located>()
   for index, file in tree.files {
-    layout = choose_layout(history, spans, file.path, file_fits[index], edit ambiguities)
+    layout = fits[index].layout_in(spans[0])
     files.push(Located { path: file.path, content: file.content, layout })
   }
 
-  for index, path in empty_paths {
-    layout = choose_layout(history, spans, path, folder_fits[index], edit ambiguities)
-    empty_folders.push(EmptyFolder { path, layout })
-  }
+  empty_folders = fits[files.size..].map(fit => {
+    EmptyFolder { path: fit.path, layout: fit.layout_in(spans[0]) }
+  })
 
-  if not ambiguities.is_empty() { fail Unclear.ambiguous(ambiguities) }
   Present { span: spans[0], alternatives: copy spans[1..], files, empty_folders }
 }
 

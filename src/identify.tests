@@ -52,7 +52,7 @@ test "a folder that was emptied and started afresh isn't emptied again" {
     numbered(0, "methods", factory: "unit.ini=v0"),
     numbered(1, "methods old", [change], "unit.ini=v1"),
   ])
-  present = identify(history, tree_of("unit.ini=v1 methods/new=mine"))
+  present = identify(history, tree_of("unit.ini=v1 methods/new=mine old/"))
   expect present.span == Span { oldest: 1, newest: 1 }
 }
 
@@ -111,4 +111,36 @@ test "a calibration that equals a later factory file at its path isn't taken for
     history,
     tree_of("templates/lamp=default cal/lamp=default"),
   ) fails Unclear.ambiguous([Ambiguity { path: "cal/lamp", older: 0, newer: 1 }])
+}
+
+// The name `data` is given up and used again in one release.
+fn handing_over() -> History {
+  History.of([
+    numbered(0, "data=measurements config", factory: "config/unit.ini=v0"),
+    numbered(
+      1,
+      "results=measurements data",
+      [move("data", "results"), move("config", "data")],
+      "data/unit.ini=v1",
+    ),
+  ])
+}
+
+test "new defaults don't show that the customer's files were moved, while a folder is missing" {
+  expect identify(
+    handing_over(),
+    tree_of("data/unit.ini=v1 data/run=mine"),
+  ) fails Unclear.ambiguous([Ambiguity { path: "data/run", older: 0, newer: 1 }])
+}
+
+test "or while one that was given up is still there" {
+  factory = each("unit.ini=v0", "unit.ini=v1")
+  history = History.of([
+    numbered(0, "unit/cal=calibration", factory: "unit.ini=v0"),
+    numbered(1, "unit unit/gains=calibration", [move("unit/cal", "unit/gains")], factory),
+  ])
+  expect identify(
+    history,
+    tree_of("{factory} unit/gains/lamp=mine unit/cal/oven=mine"),
+  ) fails Unclear.ambiguous([Ambiguity { path: "unit/cal/oven", older: 0, newer: 1 }])
 }

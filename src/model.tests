@@ -216,14 +216,20 @@ fn check_after_installer(seed: u64) {
 
   if is_halfway { files["first"] = next.layout.release }
 
-  tree = tree_of(files.map((path, content) => "{path}={content}").join(" "))
-  present = identify.identify(history, tree) catch Unclear(_) {
-    expect is_halfway
-    return
-  }
+  // Without the release's empty folders, a finished folder can be just like a halfway one.
+  own_folders = releases[reached].layout.folders.keys().map(folder => "{folder}/")
+  for has_own_folders in [true, false] {
+    var words = files.map((path, content) => "{path}={content}")
+    if has_own_folders { words.extend(own_folders) }
+    tree = tree_of(words.join(" "))
+    present = identify.identify(history, tree) catch Unclear(_) {
+      expect is_halfway or own_folders.any(folder => not tree.folders.has(folder.trim_suffix("/")))
+      continue
+    }
 
-  expect upgraded_files(history, present.files, history.newest())
-    == Map.of_pairs(expected.files.map((path, content) => (path, Content.hashed(content))))
+    expect upgraded_files(history, present.files, history.newest())
+      == Map.of_pairs(expected.files.map((path, content) => (path, Content.hashed(content))))
+  }
 }
 
 test "a folder that an installer left anywhere gets the same tree, or is refused" (seed: u64) {
