@@ -102,7 +102,8 @@ pub fn status(data: Path, releases: Path) {
   if unfinished_record(folder) is some(unfinished) { return print_unfinished(unfinished) }
 
   tree = survey.list_with_factory_files(folder, kit.history)
-  print(report.layout_line(kit.history, find_layout(folder, kit.history, tree, none)))
+  present = find_layout(folder, kit.history, tree, none)
+  for line in report.layout_lines(kit.history, present) { print(line) }
   print("Newest release: {kit.history.name(kit.history.newest())}")
 }
 
@@ -142,12 +143,12 @@ fn propose(folder: io.Folder, kit: Kit, request: Request) -> Proposal {
 }
 
 fn Proposal.lines(self, history: History, lists_all: Bool) -> List<Text> {
-  layout = report.layout_line(history, @present)
+  layout = report.layout_lines(history, @present)
   if @plan.is_empty() {
-    return [layout, "Nothing to do for release {history.name(@plan.target)}."]
+    return layout + ["Nothing to do for release {history.name(@plan.target)}."]
   }
 
-  heading: List<Text> = [layout, report.plan_line(history, @present, @plan), ""]
+  heading = layout + [report.plan_line(history, @present, @plan), ""]
   heading + preview.lines(history, @plan, lists_all)
 }
 

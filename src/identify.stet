@@ -21,6 +21,9 @@ pub data Present {
 
   // Later spans that fit equally well, and would give each file the same place.
   alternatives: List<Span> = [],
+
+  // Files that would belong elsewhere if an installer had stopped halfway and left no trace.
+  doubts: List<Ambiguity> = [],
   files: List<Located>,
   empty_folders: List<EmptyFolder>,
 }
@@ -141,13 +144,8 @@ fn oddities(history: History, found: Set<Text>, span: Span) -> Int {
   missing_folders + missing_files + left_over
 }
 
-// Returns the spans of two releases that explain the folder better than any of `spans` does.
-fn likelier_spans(
-  history: History,
-  tree: Tree,
-  signs: Set<List<Size>>,
-  spans: [Span],
-) -> List<Span> {
+// Returns those of `others` that explain the folder better than any of `spans` does.
+fn likelier_spans(history: History, tree: Tree, spans: [Span], others: [Span]) -> List<Span> {
   // A file at a factory file's path has been read, so the measurements can be left out.
   var found = Set.of(tree.folders)
   for file in tree.files {
@@ -155,8 +153,7 @@ fn likelier_spans(
   }
 
   fewest = spans.map(span => oddities(history, found, span)).min() else panic("some span fits")
-  halfway = fitting_spans(signs, history.releases.size, 1)
-  halfway.filter(span => oddities(history, found, span) < fewest)
+  others.filter(span => oddities(history, found, span) < fewest)
 }
 
 // Returns two layouts that the file could be from, if they'd give it different places. A
@@ -203,7 +200,10 @@ pub fn identify(history: History, tree: Tree, recorded: Size? = none) -> Present
   if signs.is_empty() { fail Unclear.not_a_data_folder }
   spans = shortest_spans(signs, history.releases.size)
 
-  likelier = likelier_spans(history, tree, signs, spans)
+  // An installer may have stopped between any two releases, except those that this program passed.
+  var halfway = fitting_spans(signs, history.releases.size, 1)
+  if recorded is some(layout) { halfway.retain(span => span.oldest >= layout) }
+  likelier = likelier_spans(history, tree, spans, halfway)
   ambiguities = fits.filter_map(fit => ambiguity(history, fit, spans, likelier))
   if not ambiguities.is_empty() { fail Unclear.ambiguous(ambiguities) }
 
@@ -217,7 +217,8 @@ pub fn identify(history: History, tree: Tree, recorded: Size? = none) -> Present
     EmptyFolder { path: fit.path, layout: fit.layout_in(spans[0]) }
   })
 
-  Present { span: spans[0], alternatives: copy spans[1..], files, empty_folders }
+  doubts = fits[..files.size].filter_map(fit => ambiguity(history, fit, spans, halfway))
+  Present { span: spans[0], alternatives: copy spans[1..], doubts, files, empty_folders }
 }
 
 // Takes the technician's word that the whole folder is in one layout.

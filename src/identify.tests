@@ -1,3 +1,4 @@
+import ./report
 import ./samples { move, numbered, retire, split, three_releases, tree_of }
 
 fn span_of(listing: Str) -> (Size, Size) {
@@ -143,4 +144,18 @@ test "or while one that was given up is still there" {
     history,
     tree_of("{factory} unit/gains/lamp=mine unit/cal/oven=mine"),
   ) fails Unclear.ambiguous([Ambiguity { path: "unit/cal/oven", older: 0, newer: 1 }])
+}
+
+test "a folder that looks finished is taken to be, and the files that rest on that are named" {
+  present = identify(handing_over(), tree_of("data/unit.ini=v1 data/x=mine results/run=mine"))
+  expect report.layout_lines(handing_over(), present) == [
+    "Layout: release 1",
+    "Check: if an installer stopped halfway, that may be wrong for 1 file: "
+      + "data/x could be from release 0 or 1",
+  ]
+}
+
+test "there's no such doubt about an upgrade that this program finished" {
+  tree = tree_of("data/unit.ini=v1 data/x=mine")
+  expect identify(handing_over(), tree, 1).doubts.is_empty()
 }

@@ -1,6 +1,6 @@
 // The words that the technician reads.
 import ./history { History }
-import ./identify { Present, Span, Unclear }
+import ./identify { Ambiguity, Present, Span, Unclear }
 import ./outcome { Conflict }
 import ./plan { Plan }
 import ./record { Record }
@@ -11,17 +11,29 @@ fn span_name(history: History, span: Span) -> Text {
   "halfway between releases {history.name(span.oldest)} and {history.name(span.newest)}"
 }
 
-pub fn layout_line(history: History, present: Present) -> Text {
+fn ambiguity_line(history: History, ambiguity: Ambiguity) -> Text {
+  (older, newer) = (history.name(ambiguity.older), history.name(ambiguity.newer))
+  "{ambiguity.path} could be from release {older} or {newer}"
+}
+
+pub fn layout_lines(history: History, present: Present) -> List<Text> {
   names = ([present.span] + present.alternatives).map(span => span_name(history, span))
-  "Layout: {names.join(", or ")}"
+  var lines: List<Text> = ["Layout: {names.join(", or ")}"]
+  if present.doubts.first() is some(first) {
+    count = present.doubts.size.with_noun("file", "files")
+    lines.push(
+      "Check: if an installer stopped halfway, that may be wrong for {count}: "
+        + ambiguity_line(history, first)
+    )
+  }
+
+  lines
 }
 
 pub fn unclear_lines(history: History, unclear: Unclear) -> List<Text> {
   var lines: List<Text> = match unclear {
     :not_a_data_folder => ["this folder has none of the folders or factory files of any release"]
-    :ambiguous(ambiguities) => ambiguities.map(each => {
-      "{each.path} could be from release {history.name(each.older)} or {history.name(each.newer)}"
-    })
+    :ambiguous(ambiguities) => ambiguities.map(each => ambiguity_line(history, each))
   }
 
   lines.push("if you know which release's layout this is, name it with --from")
