@@ -12,16 +12,16 @@ import ./tree { Content }
 
 // There are few names and contents, so that files often meet and names are often used again.
 const folder_names: List<Text> = ["a", "b", "c", "a/d", "e/f"]
-const file_names: List<Text> = ["x.gc", "y.lc", "sub/x.gc"]
+pub const file_names: List<Text> = ["x.gc", "y.lc", "sub/x.gc"]
 const contents: List<Text> = ["one", "two", "three"]
 
-fn pick(edit rng: Rng, choices: [Text]) -> Text { choices[rng.below(choices.size)] }
+pub fn pick(edit rng: Rng, choices: [Text]) -> Text { choices[rng.below(choices.size)] }
 
-fn random_release(edit rng: Rng, earlier: [Release]) -> Release {
+fn random_release(edit rng: Rng, earlier: [Release], names: [Text]) -> Release {
   var changes = List<Change>()
   if earlier.last() is some(previous) {
     for folder in reverse previous.layout.folders.keys().sorted() {
-      (first, second) = (pick(edit rng, folder_names), pick(edit rng, folder_names))
+      (first, second) = (pick(edit rng, names), pick(edit rng, names))
       match rng.below(6) {
         0 | 1 => changes.push(move(folder, first))
         2 => changes.push(split(folder, [("*.gc", first), ("*", second)]))
@@ -32,7 +32,7 @@ fn random_release(edit rng: Rng, earlier: [Release]) -> Release {
   }
 
   var release = numbered(earlier.size, "", changes)
-  for folder in folder_names {
+  for folder in names {
     if rng.below(4) == 0 { continue }
     kind: Kind = if rng.below(4) == 0 { :calibration } else { :methods }
     release.layout.folders[folder] = kind
@@ -44,11 +44,22 @@ fn random_release(edit rng: Rng, earlier: [Release]) -> Release {
   release
 }
 
+// Whether the folder is, holds or is inside one that a change has applied to.
+fn is_given_up(name: Str, releases: [Release]) -> Bool {
+  sources = releases.flat_map(each => each.layout.changes.map(change => "{change.source()}/"))
+  sources.any(source => source.starts_with("{name}/") or "{name}/".starts_with(source))
+}
+
 // Draws each release again until it's one that the program accepts.
-fn random_history(edit rng: Rng, count: Int) -> History {
+pub fn random_history(edit rng: Rng, count: Int, reuses_names: Bool = true) -> History {
   var releases = List<Release>()
   while releases.size < count {
-    release = random_release(edit rng, releases)
+    names = folder_names.filter(name => reuses_names or not is_given_up(name, releases))
+    release = random_release(edit rng, releases, names)
+    if not reuses_names and release.layout.folders.any((name, _) => is_given_up(name, [release])) {
+      continue
+    }
+
     _ = History.of(releases + [release]) catch _ { continue }
     releases.push(release)
   }
@@ -56,7 +67,7 @@ fn random_history(edit rng: Rng, count: Int) -> History {
   History.of(releases)
 }
 
-data Folder { files: Map<Text, Text>, empty_folders: List<Text> }
+pub data Folder { files: Map<Text, Text>, empty_folders: List<Text> }
 
 fn random_folder(edit rng: Rng, first: Release) -> Folder {
   var folder = Folder { files: first.factory, empty_folders: [] }
@@ -69,7 +80,7 @@ fn random_folder(edit rng: Rng, first: Release) -> Folder {
   folder
 }
 
-fn model_route(release: Release, path: Str) -> Text {
+pub fn model_route(release: Release, path: Str) -> Text {
   for change in release.layout.changes {
     (source, targets): (Text, List<Text>) = match change {
       :move(it) => (it.folder, [it.to, it.to])
@@ -86,14 +97,14 @@ fn model_route(release: Release, path: Str) -> Text {
   path
 }
 
-fn model_protects(release: Release, path: Str) -> Bool {
+pub fn model_protects(release: Release, path: Str) -> Bool {
   homes = release.layout.folders.keys().filter(folder => path.starts_with("{folder}/"))
   home = homes.max_by(folder => folder.size) else return path.starts_with("retired/")
   release.layout.folders[home] is :calibration
 }
 
 // Installs each release, as its own installer would. Returns none if one of them has to give up.
-fn model_upgrade(releases: [Release], take folder: Folder) -> Folder? {
+pub fn model_upgrade(releases: [Release], take folder: Folder) -> Folder? {
   var shipped = List<(Text, Text)>()
   for index, release in releases {
     var moved = Map<Text, Text>()
@@ -122,7 +133,7 @@ fn model_upgrade(releases: [Release], take folder: Folder) -> Folder? {
   folder
 }
 
-fn model_folders(folder: Folder, release: Release) -> Set<Text> {
+pub fn model_folders(folder: Folder, release: Release) -> Set<Text> {
   declared = release.layout.folders.keys().map(path => "{path}/")
   var found = Set<Text>()
   for path in folder.files.keys() + folder.empty_folders + declared {

@@ -1,0 +1,190 @@
+// Identifies the folders that a release's own installer leaves, wherever it stops and whatever it
+// does first. The releases are generated, and no file of theirs is there just to name the release.
+import random { Rng }
+import ./history { History }
+import ./identify { Unclear }
+import ./model {
+  Folder, file_names, model_folders, model_protects, model_route, model_upgrade, pick,
+  random_history,
+}
+import ./outcome { upgraded_files }
+import ./release { Release }
+import ./samples { numbered, tree_of }
+import ./tree { Content }
+
+// Each release has factory files of its own, or the first one's, wherever those have been moved.
+type Defaults = own | inherited | only_one
+
+fn releases_with(edit rng: Rng, defaults: Defaults, reuses_names: Bool) -> List<Release> {
+  var releases = copy random_history(edit rng, 2 + rng.below(3), reuses_names).releases
+  if defaults is :own { return releases }
+  if defaults is :only_one { releases[0].factory = Map.of_pairs([("unit.ini", "one")]) }
+  for index in 1..releases.size {
+    var factory = Map<Text, Text>()
+    for path, content in releases[index - 1].factory {
+      to = model_route(releases[index], path)
+      if not model_protects(releases[index], to) { factory[to] = content }
+    }
+
+    releases[index].factory = factory
+  }
+
+  releases
+}
+
+fn is_mine(content: Str) -> Bool { content.starts_with("mine") }
+
+// A customer's file is named by its contents, which no other has.
+type Job = make_folders | replace_defaults | move(content: Text)
+
+// Returns the folder after some of the installer's jobs, or none if two files would be at one path.
+// The installer removes a folder as soon as it has emptied it, or else leaves that to the end.
+fn left_after(
+  jobs: [Job],
+  before: Folder,
+  previous: Release,
+  next: Release,
+  removes_early: Bool,
+) -> Folder? {
+  var files = copy if jobs.has(:replace_defaults) { next.factory } else { before.files }
+  files.retain((_, content) => not is_mine(content))
+  for path, content in before.files {
+    if not is_mine(content) { continue }
+    to = if jobs.has(:move(content)) { model_route(next, path) } else { path }
+
+    // A customer's file takes the place of a default, but only where it's to stay.
+    other = files.put(to, content) else continue
+    if is_mine(other) or to != model_route(next, path) { return none }
+  }
+
+  var folders = declared(previous)
+  if jobs.has(:make_folders) {
+    if removes_early { folders.clear() }
+    folders.append(declared(next))
+  }
+
+  Folder { files, empty_folders: folders }
+}
+
+fn declared(release: Release) -> List<Text> { release.layout.folders.map((name, _) => "{name}/") }
+
+// Whether the folder has all that this release has, and no folder that it should have lost by then.
+fn looks_finished(folder: Folder, releases: [Release], index: Size) -> Bool {
+  (release, nothing) = (releases[index], numbered(0, ""))
+  found = model_folders(folder, nothing)
+  own = model_folders(Folder { files: release.factory, empty_folders: [] }, release)
+  given_up = releases[..index].flat_map(each => each.layout.folders.keys())
+  found.has_all(own)
+    and release.factory.all((path, _) => folder.files.has(path))
+    and given_up.all(name => own.has(name) or not found.has(name))
+}
+
+// Whether a release takes a file away from `path`, and it or a later one has a folder there.
+fn is_used_twice(releases: [Release], path: Str) -> Bool {
+  moving = releases.find_where(release => model_route(release, path) != path) else return false
+  releases[moving..].any(release => declared(release).any(name => path.starts_with(name)))
+}
+
+type Verdict = right | warned | ambiguous | exposed | empty
+
+// Expects the right files, or else a warning or a refusal that has a real cause.
+fn judge(history: History, folder: Folder, expected: Folder) -> Verdict {
+  (releases, target) = (history.releases, history.newest())
+  words = folder.files.map((path, content) => "{path}={content}") + folder.empty_folders
+  present = identify.identify(history, tree_of(words.join(" "))) catch Unclear(unclear) {
+    :ambiguous(named) = unclear else {
+      expect folder.empty_folders.is_empty()
+      return :empty
+    }
+
+    expect named.all(each => is_used_twice(releases, each.path))
+    return :ambiguous
+  }
+
+  misplaced = present.files.filter(file => {
+    content = folder.files[file.path]
+    is_mine(content)
+      and expected.files.get(history.carry(file.path, file.layout, target)) != content
+  })
+
+  if not misplaced.is_empty() {
+    // No program could tell this folder from a finished one with other files of the customer's.
+    spans = [present.span] + present.alternatives
+    expect spans.any(
+      span => span.oldest == span.newest and looks_finished(folder, releases, span.oldest)
+    )
+    expect misplaced.all(file => present.doubts.any(doubt => doubt.path == file.path))
+    return :warned
+  }
+
+  // An old default in a folder that has become a protected one may be a calibration, and is kept.
+  files = present.files.filter(file => {
+    is_mine(folder.files[file.path]) or not model_protects(releases[file.layout], file.path)
+  })
+
+  upgraded = upgraded_files(history, files, target) catch conflicts {
+    // A file that was moved to where another release has calibrations may be one of those.
+    expect conflicts.all.all(conflict => {
+      conflict is :exposed(path, _) and releases.any(release => model_protects(release, path))
+    })
+
+    return :exposed
+  }
+
+  expect upgraded
+    == Map.of_pairs(expected.files.map((path, content) => (path, Content.hashed(content))))
+  :right
+}
+
+// Stops one release's installer after each of its jobs, and returns the verdict on each folder.
+fn check_every_stop(seed: u64, defaults: Defaults, reuses_names: Bool) -> List<Verdict> {
+  var rng = random.new(seed)
+  releases = releases_with(edit rng, defaults, reuses_names)
+  var original = Folder { files: releases[0].factory, empty_folders: [] }
+  for number, folder in releases[0].layout.folders.keys() {
+    if rng.below(3) > 0 {
+      original.files["{folder}/{pick(edit rng, file_names)}"] = "mine{number}"
+    }
+  }
+
+  expected = model_upgrade(releases, original) else return []
+  reached = rng.below(releases.size - 1)
+  before = model_upgrade(releases[..reached + 1], original) else panic("it got further than this")
+
+  var jobs: List<Job> = [:make_folders, :replace_defaults]
+  jobs.append(before.files.values().filter(is_mine).map(content => Job.move(content)))
+  rng.shuffle(edit jobs)
+
+  (history, removes_early) = (History.of(releases), rng.below(2) == 0)
+  var verdicts = List<Verdict>()
+  for done in 0..=jobs.size {
+    folder = left_after(
+      jobs[..done],
+      before,
+      releases[reached],
+      releases[reached + 1],
+      removes_early,
+    ) else continue
+    verdicts.push(judge(history, folder, expected))
+  }
+
+  verdicts
+}
+
+test "wherever an installer stopped, no file goes to the wrong place unannounced" (seed: u64) {
+  for defaults in Defaults.all { _ = check_every_stop(seed, defaults, true) }
+}
+
+test "if no folder's name is used twice, the layout is never in question" (seed: u64) {
+  for defaults in Defaults.all {
+    expect check_every_stop(seed, defaults, false)
+      .all(verdict => verdict is not :warned | :ambiguous)
+  }
+}
+
+test "the generated folders get each of the main verdicts" {
+  var verdicts = Set<Verdict>()
+  defaults = each(Defaults.all)
+  for seed in 0..40 { verdicts.extend(check_every_stop(u64(seed), defaults, true)) }
+  expect verdicts.has(:right) and verdicts.has(:warned) and verdicts.has(:ambiguous)
+}
