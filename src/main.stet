@@ -68,7 +68,7 @@ fn complain(exit_code: u8, lines: [Text]) -> u8 {
   exit_code
 }
 
-fn main() -> u8 {
+pub fn main() -> u8 {
   command = cli.read<Command>("relayout") catch e { return cli.report(e) }
   run(command) catch failure {
     return match failure {

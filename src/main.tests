@@ -5,6 +5,7 @@ import sim
 import server/scenarios {
   CommandResult, check_concurrent, main_host, read_file, remove_file, run_command, write_file,
 }
+import ./machine { expect_recovery_to, expect_somewhere, machine_tree, succeed }
 
 const example = embed "../example/"
 
@@ -110,27 +111,6 @@ test "the target has to be a release, and not an earlier one" with scenarios {
       stderr: "relayout: this folder has files of release 2.0, so it's past 1.0\n",
     }
   })
-}
-
-// Lists all that's in machine/ but the records: each folder, and each file with its contents.
-fn machine_tree() -> List<Text> {
-  main_host()
-    .run_function(() => {
-      entries = io.walk("machine", path => path != ".relayout").filter(it => it.name != ".relayout")
-      entries.map(entry => {
-        if entry.stat.kind is :folder {
-          "{entry.name}/"
-        } else {
-          "{entry.name}: {io.read_text(entry.path).trim()}"
-        }
-      })
-    })
-    .sorted()
-}
-
-fn succeed(arguments: Str) {
-  result = run_command(arguments)
-  expect result.stderr == "" and result.exit_code == 0
 }
 
 const upgraded_tree: List<Text> = [
@@ -301,32 +281,10 @@ test "an upgrade isn't repeated, or followed by one from older releases" with sc
   })
 }
 
-// Expects that each of the customer's files is somewhere in machine/, if only in a record.
-fn expect_nothing_lost() {
-  found = main_host().run_function(() => {
-    io
-      .walk("machine", _ => true)
-      .filter(it => it.stat.kind is :file)
-      .map(it => io.read_text(it.path))
-  })
-
-  for contents in ["gain=1.0473", "3 9 41 12", "2 8 57 10", "flow=0.9", "oven=78", "lamp off"] {
-    expect found.has("{contents}\n")
-  }
-}
-
-// Finishes or undoes whatever was interrupted, and expects that to outlast a power cut.
 fn expect_recovery(original: [Text], goes_forward: Bool) {
-  expect_nothing_lost()
-  if goes_forward {
-    succeed("upgrade machine releases")
-  } else {
-    result = run_command("rollback machine")
-    expect result.exit_code == 0 or result.stderr == "relayout: there's no upgrade to roll back\n"
-  }
-
-  scenarios.power_loss()
-  expect machine_tree() == if goes_forward { upgraded_tree[..] } else { original }
+  customers = ["gain=1.0473", "3 9 41 12", "2 8 57 10", "flow=0.9", "oven=78", "lamp off"]
+  expect_somewhere(customers.map(line => "{line}\n"))
+  expect_recovery_to(if goes_forward { upgraded_tree[..] } else { original }, goes_forward)
 }
 
 test "whatever fails during an upgrade, it can be finished or undone" with scenarios {

@@ -11,6 +11,15 @@ import ./undo { Forecast, Whereabouts }
 // A file isn't what it was when the plan was made.
 pub data Changed { path: Text }
 
+// One side may have a link where the other has a folder. What's behind it isn't in the data folder.
+fn look_up(folder: io.Folder, path: Str) -> io.Stat? {
+  folder.stat(path) catch io.Error { reason: :link, .. } { none }
+}
+
+fn is_folder(folder: io.Folder, path: Str) -> Bool {
+  look_up(folder, path)?.kind == system.FileKind.folder
+}
+
 // Syncs the folders whose names change when files leave or reach `side`.
 fn sync_names(folder: io.Folder, record: Record, side: Side) {
   places = record.changes.items.filter_map(item => item.on(side))
@@ -18,7 +27,7 @@ fn sync_names(folder: io.Folder, record: Record, side: Side) {
 
   var touched = record.slot_folders() + [""]
   for path in tree.folders_holding(places) {
-    if folder.stat(path)?.kind == system.FileKind.folder { touched.push(path) }
+    if is_folder(folder, path) { touched.push(path) }
   }
 
   folder.sync_all(touched)
@@ -47,7 +56,7 @@ fn check_set_aside(folder: io.Folder, record: Record) {
 
 fn arrange_folders(folder: io.Folder, record: Record, from: Side, to: Side) {
   for gone in reverse record.changes.folders_on(from) {
-    if folder.exists(gone.path) { _ = folder.remove_folder_if_empty(gone.path, durable: false) }
+    if is_folder(folder, gone.path) { _ = folder.remove_folder_if_empty(gone.path, durable: false) }
   }
 
   for made in record.changes.folders_on(to) {
@@ -84,7 +93,7 @@ fn may_have_placed_files(record: Record) -> Bool {
 
 fn is_second_name(folder: io.Folder, slot: Str, path: Str) -> Bool {
   held = folder.stat(slot) else return false
-  folder.stat(path) is some(outside) and held.is_same_file(outside)
+  look_up(folder, path) is some(outside) and held.is_same_file(outside)
 }
 
 // On a disk such as an NFS one, a rename that mustn't replace anything is a link and a removal, so

@@ -1,0 +1,65 @@
+// Sets up and reads a simulated machine, whose data folder is machine/.
+import codec
+import io
+import json
+import sha256
+import server/scenarios { main_host, run_command, write_file }
+import ./release { Release }
+
+pub fn succeed(arguments: Str) {
+  result = run_command(arguments)
+  expect result.stderr == "" and result.exit_code == 0
+}
+
+// Writes the releases to releases/. What stands for a factory file's checksum is its contents.
+pub fn write_releases(releases: [Release]) {
+  for release in releases {
+    var listing = ""
+    for path, contents in release.factory {
+      write_file("releases/{release.name()}/files/{path}", contents)
+      listing.add("{codec.hex(sha256.sha256(contents))}  {path}\n")
+    }
+
+    write_file("releases/{release.name()}/factory.sha256", listing)
+    write_file("releases/{release.name()}/release.json", json.encode(release.layout))
+  }
+}
+
+// Lists all that's in machine/ but the records: each folder, and each file with its contents.
+pub fn machine_tree() -> List<Text> {
+  main_host()
+    .run_function(() => {
+      entries = io.walk("machine", path => path != ".relayout").filter(it => it.name != ".relayout")
+      entries.map(entry => {
+        match entry.stat.kind {
+          :folder => "{entry.name}/"
+          :link => "{entry.name} (link)"
+          else => "{entry.name}: {io.read_text(entry.path).trim()}"
+        }
+      })
+    })
+    .sorted()
+}
+
+// Expects that each of these contents is somewhere in machine/, if only in a record.
+pub fn expect_somewhere(contents: [Text]) {
+  found = main_host().run_function(() => {
+    files = io.walk("machine", _ => true).filter(it => it.stat.kind is :file)
+    files.map(it => io.read_text(it.path))
+  })
+
+  for each in contents { expect found.has(each) }
+}
+
+// Finishes or undoes whatever was interrupted, and expects that to outlast a power cut.
+pub fn expect_recovery_to(tree: [Text], goes_forward: Bool) {
+  if goes_forward {
+    succeed("upgrade machine releases")
+  } else {
+    result = run_command("rollback machine")
+    expect result.exit_code == 0 or result.stderr == "relayout: there's no upgrade to roll back\n"
+  }
+
+  scenarios.power_loss()
+  expect machine_tree() == tree
+}
