@@ -190,8 +190,13 @@ fn undo_upgrade(folder: io.Folder, take upgrade: Record) {
     fail Refused { reasons: forecast.obstacles.map(each => report.obstacle_line(each)) }
   }
 
-  transfer.roll_back(folder, edit upgrade) catch e {
-    fail Stopped { reason: "{e.unquoted()}", is_undone: false }
+  transfer.roll_back(folder, edit upgrade) catch failure {
+    reason = match failure {
+      transfer.Changed(changed) => report.obstacle_line(:edited(changed.path))
+      io.Error(e) => e.unquoted()
+    }
+
+    fail Stopped { reason, is_undone: false }
   }
 
   warn_about_access(folder, upgrade.changes.old_folders)

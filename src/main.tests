@@ -263,6 +263,17 @@ test "a rollback won't take away an edit" with scenarios {
   })
 }
 
+test "a rollback leaves a folder that has taken a file's place" with scenarios {
+  with_example(() => {
+    succeed("upgrade machine releases")
+    path = "machine/methods/{each("lc/sugars.lc", "gc/kirsch.gc")}"
+    remove_file(path)
+    write_file("{path}/steps", "mine")
+    succeed("rollback machine")
+    expect read_file("{path}/steps") == "mine"
+  })
+}
+
 test "an upgrade isn't repeated, or followed by one from older releases" with scenarios {
   with_example(() => {
     succeed("upgrade machine releases --from 1.0")
@@ -329,15 +340,10 @@ test "two commands at once act as if one ran after the other" with scenarios {
 // An upgrade of the example makes fewer file operations than this.
 const most_operations = 900
 
-// Runs an upgrade, and calls `meddle` before one of its file operations, trying each in turn.
-fn upgrade_while(meddle: concurrent fn(Int) -> Bool) -> Bool {
+// Runs a command, and calls `meddle` before one of its file operations, trying each in turn.
+fn run_while(command: Str, meddle: concurrent fn(Int) -> Bool) -> Bool {
   operation = each(1..=most_operations)
-  (_, meddled) = sim.pause_at_file_operation(
-    operation,
-    1m,
-    () => run_command("upgrade machine releases"),
-    meddle,
-  )
+  (_, meddled) = sim.pause_at_file_operation(operation, 1m, () => run_command(command), meddle)
 
   if operation == most_operations { expect meddled is none }
   meddled else false
@@ -353,7 +359,7 @@ test "a default that's edited during the upgrade is kept" with scenarios {
   set_time_limit(300s)
   with_example(() => {
     path = "machine/methods/solvents.gc"
-    if upgrade_while(_ => write_if_there(path, path, "oven=99")) {
+    if run_while("upgrade machine releases", _ => write_if_there(path, path, "oven=99")) {
       succeed("upgrade machine releases")
       expect read_file("machine/methods/gc/solvents.gc") == "oven=99"
     }
@@ -364,9 +370,24 @@ test "a measurement that's saved during the upgrade is carried by the next one" 
   set_time_limit(300s)
   with_example(() => {
     run = "machine/data/run-002"
-    if upgrade_while(_ => write_if_there("{run}/trace.raw", "{run}/late.raw", "7")) {
+    if run_while(
+      "upgrade machine releases",
+      _ => write_if_there("{run}/trace.raw", "{run}/late.raw", "7"),
+    ) {
       succeed("upgrade machine releases")
       expect machine_tree() == (upgraded_tree + ["results/run-002/late.raw: 7"]).sorted()
+    }
+  })
+}
+
+test "a default that's edited during the rollback is kept" with scenarios {
+  set_time_limit(300s)
+  with_example(() => {
+    succeed("upgrade machine releases")
+    path = "machine/instrument/settings/unit.ini"
+    if run_while("rollback machine", _ => write_if_there(path, path, "baud=300")) {
+      expect read_file(path) == "baud=300"
+      expect run_command("rollback machine").stderr.contains("unit.ini has been edited")
     }
   })
 }

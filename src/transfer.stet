@@ -20,6 +20,10 @@ fn is_folder(folder: io.Folder, path: Str) -> Bool {
   look_up(folder, path)?.kind == system.FileKind.folder
 }
 
+fn has_file(folder: io.Folder, path: Str) -> Bool {
+  look_up(folder, path) is some(found) and found.kind is not :folder
+}
+
 // Syncs the folders whose names change when files leave or reach `side`.
 fn sync_names(folder: io.Folder, record: Record, side: Side) {
   places = record.changes.items.filter_map(item => item.on(side))
@@ -38,8 +42,9 @@ fn gather(folder: io.Folder, record: Record, side: Side) {
     path = item.on(side) else continue
     if folder.exists(record.slot(index)) { continue }
 
-    // A rollback goes on without a file that has been deleted since the upgrade.
-    if side is :after and not folder.exists(path) { continue }
+    // A rollback goes on without a file that has been deleted since the upgrade, and leaves any
+    // folder that has taken its place.
+    if side is :after and not has_file(folder, path) { continue }
     folder.rename_new(path, record.slot(index), durable: false)
   }
 
@@ -51,6 +56,18 @@ fn check_set_aside(folder: io.Folder, record: Record) {
   for index, item in record.changes.items {
     Item { before: some(path), after: none, digest } = item else continue
     if survey.digest_of(folder, record.slot(index)) != digest { fail Changed { path } }
+  }
+}
+
+// Puts back an installed file that was edited after the rollback's forecast, and fails.
+fn check_withdrawn(folder: io.Folder, record: Record) {
+  for index, item in record.changes.items {
+    Item { before: none, after: some(path), digest } = item else continue
+    slot = record.slot(index)
+    if folder.exists(slot) and survey.digest_of(folder, slot) != digest {
+      folder.rename_new(slot, path)
+      fail Changed { path }
+    }
   }
 }
 
@@ -146,6 +163,7 @@ pub fn roll_back(folder: io.Folder, edit record: Record) {
   if may_have_placed_files(record) {
     record.enter(folder, :withdrawing)
     gather(folder, record, :after)
+    check_withdrawn(folder, record)
   }
 
   record.enter(folder, :restoring)
