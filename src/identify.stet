@@ -65,7 +65,8 @@ fn Layouts.with_room_for(self, path: Str) -> List<Size> {
     }
 
     is_declared = release.layout.folders.any((folder, _) => paths.is_inside(path, folder))
-    if is_declared and not is_vacated { found.push(index) }
+    is_own_folder = path.strip_suffix("/") is some(name) and release.layout.folders.has(name)
+    if is_own_folder or (is_declared and not is_vacated) { found.push(index) }
   }
 
   found
@@ -75,7 +76,7 @@ fn Layouts.with_room_for(self, path: Str) -> List<Size> {
 // Both are in order.
 data Fit { path: Text, sign: List<Size>, possible: List<Size> }
 
-fn Layouts.fit(self, path: Str, content: Content?) -> Fit {
+fn Layouts.fit(self, path: Str, content: Content?, recorded: Size?) -> Fit {
   by_place = @with_room_for(path)
   some(:hashed(digest)) = content else return Fit { path, sign: by_place, possible: by_place }
 
@@ -87,13 +88,18 @@ fn Layouts.fit(self, path: Str, content: Content?) -> Fit {
   first_shipping = shipping.first() else return Fit { path, sign: by_place, possible: by_place }
 
   // A calibration or a measurement can have any contents, and may well equal an earlier release's
-  // factory file. And an installer may have moved a factory file here, and not yet replaced it.
+  // factory file.
   protecting = by_place.filter(layout => @history.releases[layout].layout.protects(path))
-  knowing = by_place.filter(layout => @history.versions[layout].has(Version { path, digest }))
+
+  // The last upgrade may have moved a customer's copy here, or an installer an old default.
+  receiving = by_place.filter(layout => {
+    layout == recorded or @history.versions[layout].has(Version { path, digest })
+  })
+
   Fit {
     path,
     sign: (shipping + protecting.filter(layout => layout > first_shipping)).sorted(),
-    possible: (shipping + protecting + knowing).sorted(),
+    possible: (shipping + protecting + receiving).sorted(),
   }
 }
 
@@ -185,8 +191,8 @@ fn Fit.layout_in(self, span: Span) -> Size {
 // gone further.
 pub fn identify(history: History, tree: Tree, recorded: Size? = none) -> Present {
   layouts = Layouts.of(history)
-  var fits = tree.files.map(file => layouts.fit(file.path, file.content))
-  fits.append(tree.empty_folders().map(path => layouts.fit(path, none)))
+  var fits = tree.files.map(file => layouts.fit(file.path, file.content, recorded))
+  fits.append(tree.empty_folders().map(path => layouts.fit(path, none, recorded)))
 
   var signs = Set<List<Size>>()
   for fit in fits {

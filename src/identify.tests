@@ -159,3 +159,22 @@ test "there's no such doubt about an upgrade that this program finished" {
   tree = tree_of("data/unit.ini=v1 data/x=mine")
   expect identify(handing_over(), tree, 1).doubts.is_empty()
 }
+
+test "a customer's copy that the last upgrade moved isn't taken for a leftover default" {
+  history = History.of([
+    numbered(0, "a b", factory: "a/x=v0"),
+    numbered(1, "a c", [move("a", "c"), move("b", "a")], "c/x=v0"),
+  ])
+  expect identify(history, tree_of("a/x=v0 c/x=v0"), 1) fails Unclear.ambiguous([
+    Ambiguity { path: "a/x", older: 0, newer: 1 },
+  ])
+}
+
+test "a release's own empty folder isn't a leftover" {
+  history = History.of([
+    numbered(0, "a"),
+    numbered(1, "a a/old", [move("a", "a/old")]),
+    numbered(2, "a b", [move("a/old", "b")]),
+  ])
+  expect identify(history, tree_of("a/ b/")).span == Span { oldest: 2, newest: 2 }
+}

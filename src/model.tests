@@ -69,7 +69,7 @@ pub fn random_history(edit rng: Rng, count: Int, reuses_names: Bool = true) -> H
 
 pub data Folder { files: Map<Text, Text>, empty_folders: List<Text> }
 
-fn random_folder(edit rng: Rng, first: Release) -> Folder {
+pub fn random_folder(edit rng: Rng, first: Release) -> Folder {
   var folder = Folder { files: first.factory, empty_folders: [] }
   for _ in 0..rng.below(5) {
     path = "{pick(edit rng, folder_names)}/{pick(edit rng, file_names)}"

@@ -1,0 +1,146 @@
+// Runs the real commands on generated releases and folders, and compares the disk with the model.
+import io
+import random
+import sim
+import server/scenarios { main_host, run_command, write_file }
+import ./machine { expect_recovery_to, expect_somewhere, machine_tree, succeed, write_releases }
+import ./main
+import ./model { Folder, model_folders, model_upgrade, random_folder, random_history }
+import ./release { Release }
+
+data Case { original: Folder, before: List<Text>, after: List<Text>, releases: List<Release> }
+
+fn file_entries(files: Map<Text, Text>) -> List<Text> {
+  files.map((path, contents) => "{path}: {contents}").sorted()
+}
+
+fn entries(folder: Folder, release: Release) -> List<Text> {
+  (file_entries(folder.files) + model_folders(folder, release).map(path => "{path}/")).sorted()
+}
+
+// Whether the upgrade puts a customer's file just where an earlier release shipped those bytes.
+fn Case.has_lookalike(self) -> Bool {
+  newest = @releases[@releases.size - 1].factory
+  @releases.any(release => {
+    release.factory.any((path, contents) => {
+      newest.get(path) != contents and @after.has("{path}: {contents}")
+    })
+  })
+}
+
+// Sets up a machine at release 0, which the model is able to upgrade.
+fn with_case(seed: u64, scene: fn(Case)) {
+  var rng = random.new(seed)
+  loop {
+    releases = random_history(edit rng, 2 + rng.below(3)).releases
+    original = random_folder(edit rng, releases[0])
+    expected = model_upgrade(releases, original) else continue
+    case = Case {
+      original,
+      before: entries(original, releases[0]),
+      after: entries(expected, releases[releases.size - 1]),
+      releases,
+    }
+
+    return scenarios.run(main.main, autostart: false, () => {
+      write_releases(releases)
+      main_host().run_function(() => {
+        folder = io.Folder.open_or_create("machine")
+        for path in model_folders(original, releases[0]) { folder.make_folders(path) }
+      })
+
+      for path, contents in original.files { write_file("machine/{path}", contents) }
+      scene(case)
+    })
+  }
+}
+
+// Does on paper what a preview's lines say, and expects that just one names each file.
+fn follow(preview: Str, original: Map<Text, Text>, shipped: Map<Text, Text>) -> Map<Text, Text> {
+  var unnamed = copy original, placed = List<(Text, Text)>(), merged = List<(Text, Text)>()
+  var installed = Set<Text>()
+  (_, rows) = preview.cut_text("\n\n")
+  for row in (rows else return original).lines() {
+    (action, words) = (row[16..25].trim(), row[25..].words().list())
+    (from, to) = (words[0], if words.get(1) == "->" { words[2] } else { words[0] })
+    if action is "add" | "replace" { installed.add(to) }  // One file may replace two old ones.
+    if action == "add" { continue }
+
+    contents = unnamed.swap_remove(from) else panic("{from} isn't a file, or is named twice")
+    if action is "keep" | "move" | "retire" {
+      expect (action == "keep") == (from == to)
+      expect (action == "retire") == to.starts_with("retired/")
+      expect row.contains("(instead of") == (shipped.has(to) and shipped[to] != contents)
+      placed.push((to, contents))
+    } else if action == "merge" {
+      merged.push((to, contents))
+    } else {
+      expect row.starts_with("default ") and action is "replace" | "remove"
+    }
+  }
+
+  placed.append(installed.map(path => (path, shipped[path])))
+  files = Map.of_pairs(placed)
+  expect unnamed.is_empty() and files.size == placed.size and merged.all(each => placed.has(each))
+  files
+}
+
+test "the preview, the upgrade and the model agree, and a rollback undoes it" (seed: u64)
+    with scenarios {
+  with_case(seed, case => {
+    preview = run_command("preview machine releases --from 0 --all")
+    expect preview.exit_code == 0
+    shipped = case.releases[case.releases.size - 1].factory
+    expect file_entries(follow(preview.stdout, case.original.files, shipped))
+      == case.after.filter(entry => not entry.ends_with("/"))
+
+    succeed("upgrade machine releases --from 0")
+    expect machine_tree() == case.after
+    expect_recovery_to(case.before, false)
+  })
+}
+
+test "a folder that was upgraded here is recognized, and needs nothing more" (seed: u64)
+    with scenarios {
+  with_case(seed, case => {
+    if case.before == case.after { return }
+    succeed("upgrade machine releases --from 0")
+    again = run_command("upgrade machine releases")
+    expect again.exit_code == 0 or (case.has_lookalike() and again.stderr.contains("--from"))
+    expect machine_tree() == case.after
+  })
+}
+
+// An upgrade or a rollback of a generated folder makes about this many file operations.
+const typical_operations = 500
+
+type Command = upgrade | rollback
+type Commands = List<Command> where it.size <= 4
+
+test "however many runs are killed, the next one finishes or undoes the upgrade" (
+  seed: u64,
+  killed: Commands,
+  goes_forward: Bool,
+) with scenarios {
+  with_case(seed, case => {
+    // Only a folder that needs no --from can be sent back and forth by the same two commands.
+    planned = run_command("preview machine releases").stdout
+    if case.has_lookalike() or not planned.starts_with("Layout: release 0") { return }
+
+    var rng = random.new(seed)
+    for command in [Command.upgrade] + killed {
+      _ = sim.pause_at_file_operation(
+        1 + rng.below(typical_operations),
+        1m,
+        () => run_command(
+          if command is :upgrade { "upgrade machine releases" } else { "rollback machine" }
+        ),
+        process => sim.kill(process),
+      )
+
+      expect_somewhere(case.original.files.values())
+    }
+
+    expect_recovery_to(if goes_forward { case.after } else { case.before }, goes_forward)
+  })
+}
