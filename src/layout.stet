@@ -1,7 +1,7 @@
 // One release's folders, and how the files of the release before it get there.
 import glob
 import json { Json }
-import ./paths
+import ./paths { lies_in }
 
 // Retired folders are kept below this one, which no release may change.
 pub const retired_folder = "retired"
@@ -80,15 +80,40 @@ pub fn Layout.route(self, path: Str) -> Text {
   path
 }
 
-// Returns the innermost declared folder that `path` is in.
+// Whether `folder` is the innermost declared folder that `path` is in.
+pub spec fn Layout.is_home(self, folder: Text, path: [u8]) -> Bool {
+  @folders.has(folder) and lies_in(path, folder) and every other, _ in @folders {
+    if lies_in(path, other) { other.size <= folder.size }
+  }
+}
+
 pub fn Layout.home_of(self, path: Str) -> Text? {
+  claim if result is some(folder) {
+    @is_home(folder, path)
+  } else {
+    every folder, _ in @folders { not lies_in(path, folder) }
+  }
+
   paths.folders_above(path).first_where(folder => @folders.has(folder))
 }
 
 pub fn Layout.kind_at(self, path: Str) -> Kind {
+  claim every folder, kind in @folders {
+    if @is_home(folder, path) { result == kind }
+  }
+
+  claim result is :other
+    or any folder, kind in @folders { @is_home(folder, path) and result == kind }
+
   if @home_of(path) is some(folder) { @folders[folder] } else { :other }
 }
 
 pub fn Layout.protects(self, path: Str) -> Bool {
+  // **What's protected:** all that's retired, or at home in a calibration or measurement folder.
+  claim result
+    == (lies_in(path, "retired") or any folder, kind in @folders {
+      kind is :calibration | :measurements and @is_home(folder, path)
+    })
+
   paths.is_inside(path, retired_folder) or @kind_at(path).is_protected
 }

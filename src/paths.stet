@@ -15,8 +15,16 @@ test is_valid {
   "methods/../.."       => false
 }
 
+// Whether `path` is "folder/" and then anything.
+pub spec fn lies_in(path: [u8], folder: [u8]) -> Bool {
+  folder.size < path.size and path[..folder.size] == folder and path[folder.size] == '/'
+}
+
 // Returns what follows "folder/" in `path`, or none if `path` isn't inside that folder.
 pub fn below(path: Str, folder: Str) -> Text? {
+  claim (result is not none) == lies_in(path, folder)
+  claim if result is some(rest) { rest == path.bytes[folder.size + 1..] }
+
   rest = try path.strip_prefix(folder)
   try rest.strip_prefix("/")
 }
@@ -28,6 +36,8 @@ test below {
 }
 
 pub fn is_inside(path: Str, folder: Str) -> Bool {
+  claim result == lies_in(path, folder)
+
   path.strip_prefix(folder) is some(rest) and rest.starts_with("/")
 }
 
@@ -35,8 +45,23 @@ pub fn is_at_or_inside(path: Str, folder: Str) -> Bool { path == folder or is_in
 
 // Returns the folders that `path` is in, from the innermost to the outermost.
 pub fn folders_above(path: Str) -> List<Text> {
+  claim every folder: Text { result.has(folder) == lies_in(path, folder) }
+  claim every j in 0..result.size {
+    every i in 0..j { result[i].size > result[j].size }
+  }
+
   var folders = List<Text>(), rest = path
   while rest.cut_last('/') is (folder, some(_)) {
+    invariant rest.size <= path.size and rest == path.bytes[..rest.size]
+    invariant every each in folders { lies_in(path, each) and each.size >= rest.size }
+    invariant every each: Text {
+      if lies_in(path, each) and each.size >= rest.size { folders.has(each) }
+    }
+
+    invariant every j in 0..folders.size {
+      every i in 0..j { folders[i].size > folders[j].size }
+    }
+
     folders.push(folder)
     rest = folder
   }
