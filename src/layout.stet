@@ -1,7 +1,7 @@
 // One release's folders, and how the files of the release before it get there.
 import glob
 import json { Json }
-import ./paths { lies_in }
+import ./paths { lies_in, name_in }
 
 // Retired folders are kept below this one, which no release may change.
 pub const retired_folder = "retired"
@@ -49,8 +49,43 @@ pub fn Change.destinations(self) -> List<Text> {
   }
 }
 
+// Whether `path` is in a subfolder of the source that this change fills.
+spec fn Change.has_placed(self, path: [u8]) -> Bool {
+  match self {
+    :move(move) => lies_in(move.to, move.folder) and lies_in(path, move.to)
+    :split(split) => any part in split.into {
+      lies_in(part.to, split.folder) and lies_in(path, part.to)
+    }
+    :retire(_) => false
+  }
+}
+
+// README.md's table of changes: where this one sends `path`, if it applies to it.
+pub spec fn Change.sends(self, path: [u8], release: [u8]) -> [u8]? {
+  folder = match self {
+    :move(move) => move.folder
+    :split(split) => split.folder
+    :retire(retire) => retire.folder
+  }
+
+  if not lies_in(path, folder) { return none }
+  if @has_placed(path) { return path }
+  rest = path[folder.size + 1..]
+  match self {
+    :move(move) => move.to.bytes + "/" + rest
+    :split(split) => {
+      part = try split.into.first_where(part => glob.matches_wildcard(part.names, rest.cut('/').0))
+      part.to.bytes + "/" + rest
+    }
+    :retire(_) => "retired/".bytes + release + "/" + path
+  }
+}
+
 // Returns where this change puts the file at `path`, or none if it doesn't apply to it.
 fn Change.route(self, path: Str, release: Str) -> Text? {
+  claim result == @sends(path, release)
+  claim if result is some(to) { name_in(to) == name_in(path) }
+
   rest = try paths.below(path, @source())
 
   // A folder can be moved or split into its own subfolders. What's already there stays, so that a
@@ -73,6 +108,15 @@ fn Change.route(self, path: Str, release: Str) -> Text? {
 // Returns where a file that's at `path` in the previous layout belongs in this one. The first
 // change that applies to it decides, so two folders can swap names.
 pub fn Layout.route(self, path: Str) -> Text {
+  // **Where a file goes:** where the first change that applies sends it, or else nowhere.
+  claim match @changes.first_where(change => change.sends(path, @release) is not none) {
+    some(first) => first.sends(path, @release) == result.bytes
+    none => result == path
+  }
+
+  // **No file is renamed.** The survey relies on this to know which files could be factory ones.
+  claim name_in(result) == name_in(path)
+
   for change in @changes {
     if change.route(path, @release) is some(to) { return to }
   }

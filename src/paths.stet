@@ -72,7 +72,14 @@ pub fn folders_above(path: Str) -> List<Text> {
 expect folders_above("a/b/c") == ["a/b", "a"]
 expect folders_above("a").is_empty()
 
+// What follows the last slash.
+pub spec fn name_in(path: [u8]) -> [u8] {
+  if path.find_last('/') is some(slash) { path[slash + 1..] } else { path }
+}
+
 pub fn file_name(path: Str) -> Str {
+  claim result == name_in(path)
+
   (before, after) = path.cut_last('/')
   after else before
 }
