@@ -13,7 +13,7 @@ import ./record { Record }
 import ./report
 import ./survey
 import ./transfer
-import ./tree { Tree }
+import ./tree { Tree, are_told_apart }
 
 // The command won't go on until a person has dealt with these.
 pub data Refused { reasons: List<Text> }
@@ -58,6 +58,8 @@ fn recorded_release(folder: io.Folder, history: History) -> Size? {
 }
 
 fn find_layout(folder: io.Folder, history: History, tree: Tree, from: Text?) -> Present {
+  claim if succeeds { result.locates(tree) }
+
   recorded = recorded_release(folder, history)
   name = from else {
     return identify.identify(history, tree, recorded) catch unclear {
@@ -129,6 +131,8 @@ fn propose(folder: io.Folder, kit: Kit, request: Request) -> Proposal {
 
   rivals = plan.rivals(history, present.files, target)
   for edit file in present.files {
+    invariant are_told_apart(present.contents())
+
     if file.content is :unread(_) and rivals.has(file.path) {
       file.content = :hashed(survey.digest_of(folder, file.path))
     }

@@ -28,6 +28,17 @@ pub data Present {
   empty_folders: List<EmptyFolder>,
 }
 
+pub spec fn Present.contents(self) -> [Content] { @files.map(file => file.content) }
+
+// Whether these are just the tree's files, each in a layout of the span.
+pub spec fn Present.locates(self, tree: Tree) -> Bool {
+  @files.size == tree.files.size and every index, file in @files {
+    file.path == tree.files[index].path
+      and file.content == tree.files[index].content
+      and @span.oldest <= file.layout <= @span.newest
+  }
+}
+
 pub type Unclear = not_a_data_folder | ambiguous(List<Ambiguity>)
 
 // The path fits both layouts, and where the file belongs depends on which it's from.
@@ -190,6 +201,8 @@ fn Fit.layout_in(self, span: Span) -> Size {
 // doesn't overrule the files, since a backup may have been restored, or another installer may have
 // gone further.
 pub fn identify(history: History, tree: Tree, recorded: Size? = none) -> Present {
+  claim if succeeds { result.locates(tree) }
+
   layouts = Layouts.of(history)
   var fits = tree.files.map(file => layouts.fit(file.path, file.content, recorded))
   fits.append(tree.empty_folders().map(path => layouts.fit(path, none, recorded)))
@@ -229,6 +242,8 @@ pub fn identify(history: History, tree: Tree, recorded: Size? = none) -> Present
 
 // Takes the technician's word that the whole folder is in one layout.
 pub fn assume(tree: Tree, layout: Size) -> Present {
+  claim result.locates(tree)
+
   Present {
     span: Span { oldest: layout, newest: layout },
     files: tree.files.map(file => Located { path: file.path, content: file.content, layout }),

@@ -8,7 +8,7 @@ import ./outcome {
 }
 import ./paths
 import ./release { Digest }
-import ./tree { Content }
+import ./tree { Content, are_told_apart }
 
 // `model` is the existing folder whose owner and permissions the new file or folder gets.
 pub data Install { path: Text, digest: Digest, model: Text }
@@ -167,6 +167,7 @@ spec fn preserves(plan: Plan, history: History, file: Located, target: Size) -> 
 // `existing` lists the folders that the data folder has now.
 pub fn make(history: History, present: Present, existing: [Text], target: Size) -> Plan {
   require target < history.releases.size, present.files.all(file => file.layout <= target)
+  proved require are_told_apart(present.contents())
 
   // **Calibration and measurement files survive.**
   claim if succeeds {
@@ -180,6 +181,11 @@ pub fn make(history: History, present: Present, existing: [Text], target: Size) 
     every file in present.files {
       if is_customers(history, file, target + 1) { preserves(result, history, file, target) }
     }
+  }
+
+  // **A file that wasn't read is never set aside,** as a factory file or as another's copy.
+  claim if succeeds {
+    every step in result.steps { step.is_placed or step.file.content is :hashed(_) }
   }
 
   // **The plan is the upgrade.** in_turn.stet shows that applying each release gives the same.

@@ -5,7 +5,7 @@ import sha256
 import ./history { History }
 import ./paths
 import ./release { Digest, records_folder }
-import ./tree { File, Tree }
+import ./tree { File, Tree, are_told_apart }
 
 pub fn digest_of(folder: io.Folder, path: Str) -> Digest {
   file = folder.open(path)
@@ -14,12 +14,49 @@ pub fn digest_of(folder: io.Folder, path: Str) -> Digest {
   codec.hex(hash.digest())
 }
 
+spec fn have_own_numbers(files: [File]) -> Bool {
+  every j in 0..files.size {
+    every i in 0..j {
+      files[i].content is :hashed(_) or files[i].content != files[j].content
+    }
+  }
+}
+
+spec fn has_files_of(files: [File], entries: [io.Entry]) -> Bool {
+  every entry in entries {
+    entry.name == records_folder
+      or entry.stat.kind is :folder
+      or any file in files { file.path == entry.name }
+  }
+}
+
 // Lists the folder. It only reads the files that `should_read` picks by their paths.
 pub fn list(folder: io.Folder, should_read: fn(Str) -> Bool) -> Tree {
   claim never uses files except [files.read]
+  claim if succeeds { are_told_apart(result.contents()) }
+
+  // No file that the walk found is left out, and each checksum is that of the file at its path.
+  claim if succeeds {
+    any io.Folder.walk returned entries { has_files_of(result.files, entries) }
+  }
+
+  claim if succeeds {
+    every file in result.files {
+      if file.content is :hashed(digest) {
+        any digest_of(_, path) returned found { path == file.path and found == digest }
+      }
+    }
+  }
 
   var files = List<File>(), folders = List<Text>()
-  for number, entry in folder.walk("", path => path != records_folder) {
+  walked = folder.walk("", path => path != records_folder)
+  for number, entry in walked {
+    invariant every file in files {
+      if file.content is :unread(taken) | :link(taken) { taken < number }
+    }
+
+    invariant have_own_numbers(files) and has_files_of(files, walked[..number])
+
     path = entry.name
     if path == records_folder { continue }
     match entry.stat.kind {
@@ -32,12 +69,16 @@ pub fn list(folder: io.Folder, should_read: fn(Str) -> Bool) -> Tree {
     }
   }
 
-  Tree { files: files.sorted_by(file => file.path[..]), folders: folders.sorted() }
+  files.sort_by(file => file.path[..])
+  prove have_own_numbers(files)
+  Tree { files, folders: folders.sorted() }
 }
 
 // Lists the folder, and reads each file that could be a factory version. No change renames a file,
 // so those are the ones that have a factory file's name.
 pub fn list_with_factory_files(folder: io.Folder, history: History) -> Tree {
+  claim if succeeds { are_told_apart(result.contents()) }
+
   var names = Set<Text>()
   for release in history.releases {
     for path, _ in release.factory { names.add(paths.file_name(path)) }

@@ -7,8 +7,19 @@ import ./release { Digest }
 // own, as a symbolic link always does.
 pub type Content = hashed(Digest) | unread(Int) | link(Int)
 
+// Whether only files that were read can count as identical.
+pub spec fn are_told_apart(contents: [Content]) -> Bool {
+  every i in 0..contents.size {
+    every j in 0..contents.size {
+      i == j or contents[i] is :hashed(_) or contents[i] != contents[j]
+    }
+  }
+}
+
 pub data File { path: Text, content: Content }
 pub data Tree { files: List<File>, folders: List<Text> }
+
+pub spec fn Tree.contents(self) -> [Content] { @files.map(file => file.content) }
 
 // Returns every folder that one of `places` is in.
 pub fn folders_holding(places: [Text]) -> Set<Text> {
