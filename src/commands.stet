@@ -237,6 +237,15 @@ fn carry_out(folder: io.Folder, take upgrade: Record) {
 }
 
 fn plan_and_upgrade(folder: io.Folder, kit: Kit, request: Request) {
+  // **One plan** is shown, recorded and carried out.
+  claim plan.make.calls.size <= 1
+  claim before preview.lines(_, shown, _) { last plan.make returned made and made == shown }
+  claim before prepare.write_record(_, _, recorded, _) {
+    last plan.make returned made and made == recorded
+  }
+
+  claim before carry_out(_, upgrade) { last record.commit returned saved and saved == upgrade }
+
   proposal = propose(folder, kit, request)
   for line in proposal.lines(kit.history, request.lists_all) { print(line) }
   if proposal.plan.is_empty() { return }

@@ -139,7 +139,7 @@ fn installs_for(unfilled: Map<Text, Content>, models: Models) -> List<Install> {
 }
 
 // Whether carrying out the plan leaves exactly these files, and moves none onto another.
-spec fn yields(plan: Plan, files: Map<Text, Content>) -> Bool {
+pub spec fn yields(plan: Plan, files: Map<Text, Content>) -> Bool {
   places_once(plan.steps)
     and (every step in plan.steps {
       if step.is_placed { files.get(step.destination) == step.file.content }

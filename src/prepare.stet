@@ -4,16 +4,69 @@ import io
 import ./access
 import ./assignment { Step }
 import ./kit { Kit }
-import ./plan { Install, Plan }
+import ./plan { Install, NewFolder, Plan }
 import ./record { Changes, Folder, Item, Record }
 
 fn item_for(step: Step) -> Item {
+  require not step.stays()
+  claim is_item_of_step(result, step)
+
   if step.is_placed {
     return Item { before: step.file.path, after: step.destination }
   }
 
   :hashed(digest) = step.file.content else panic("only a file that was read is set aside")
   Item { before: step.file.path, digest }
+}
+
+// A file that's placed is moved, and any other is set aside with its checksum.
+pub spec fn is_item_of_step(item: Item, step: Step) -> Bool {
+  not step.stays()
+    and item.before == step.file.path
+    and if step.is_placed {
+      item.after == step.destination and item.digest is none
+    } else {
+      item.after is none and step.file.content is :hashed(digest) and item.digest == digest
+    }
+}
+
+pub spec fn is_item_of_install(item: Item, install: Install) -> Bool {
+  item.before is none and item.after == install.path and item.digest == install.digest
+}
+
+// Whether the items say all that the plan does to files, and nothing else.
+pub spec fn are_items_of(items: [Item], plan: Plan) -> Bool {
+  items.size == plan.steps.count(step => not step.stays()) + plan.installs.size
+    and (every step in plan.steps {
+      step.stays() or any item in items { is_item_of_step(item, step) }
+    })
+    and (every install in plan.installs {
+      any item in items { is_item_of_install(item, install) }
+    })
+    and every item in items {
+      (any step in plan.steps { is_item_of_step(item, step) })
+        or any install in plan.installs { is_item_of_install(item, install) }
+    }
+}
+
+// The installs come last, in order.
+fn items_for(plan: Plan) -> List<Item> {
+  claim are_items_of(result, plan)
+  claim every index, item in result {
+    place = index - (result.size - plan.installs.size)
+    if place < 0 { item.before is not none } else { is_item_of_install(item, plan.installs[place]) }
+  }
+
+  plan.steps.filter(step => not step.stays()).map(item_for)
+    + plan.installs.map(install => Item { after: install.path, digest: install.digest })
+}
+
+fn with_access(folder: io.Folder, wanted: [NewFolder]) -> List<Folder> {
+  claim if succeeds {
+    result.map(each => each.path) == wanted.map(each => each.path)
+  }
+
+  wanted.map(each => Folder { path: each.path, access: access.of(folder, each.model) })
 }
 
 fn copy_factory_file(folder: io.Folder, kit: Kit, target: Size, install: Install, slot: Str) {
@@ -23,23 +76,44 @@ fn copy_factory_file(folder: io.Folder, kit: Kit, target: Size, install: Install
 }
 
 pub fn write_record(folder: io.Folder, kit: Kit, plan: Plan, preview: [Text]) -> Record {
+  // **The record is the plan.** round_trip.stet shows where its items lead, in each direction.
+  claim before record.commit(_, _, changes, _) {
+    are_items_of(changes.items, plan)
+      and changes.old_folders.map(each => each.path) == plan.old_folders
+      and changes.new_folders.map(each => each.path) == plan.new_folders.map(each => each.path)
+  }
+
+  // By then, each file that's to be installed is waiting in its item's slot.
+  claim before record.commit(_, record_path, changes, _) {
+    every index, item in changes.items {
+      item.before is not none or any copy_factory_file(_, _, _, install, slot) returned _ {
+        is_item_of_install(item, install) and slot == record.new_file_slot(record_path, index)
+      }
+    }
+  }
+
   path = record.begin(folder)
-  var items = plan.steps.filter(step => not step.stays()).map(item_for)
-  for install in plan.installs {
-    copy_factory_file(folder, kit, plan.target, install, record.new_file_slot(path, items.size))
-    items.push(Item { after: install.path, digest: install.digest })
+  items = items_for(plan)
+  first_install = items.size - plan.installs.size
+  for index, install in plan.installs {
+    invariant every done in first_install..first_install + index {
+      any copy_factory_file(_, _, _, copied, filled) returned _ {
+        is_item_of_install(items[done], copied) and filled == record.new_file_slot(path, done)
+      }
+    }
+
+    slot = record.new_file_slot(path, first_install + index)
+    copy_factory_file(folder, kit, plan.target, install, slot)
   }
 
   changes = Changes {
     release: kit.history.name(plan.target),
     items,
-    old_folders: plan.old_folders.map(each => Folder {
+    old_folders: with_access(folder, plan.old_folders.map(each => NewFolder {
       path: each,
-      access: access.of(folder, each),
-    }),
-    new_folders: plan.new_folders.map(each => {
-      Folder { path: each.path, access: access.of(folder, each.model) }
-    }),
+      model: each,
+    })),
+    new_folders: with_access(folder, plan.new_folders),
   }
 
   record.commit(folder, path, changes, preview)

@@ -122,6 +122,8 @@ pub fn begin(folder: io.Folder) -> Text {
 }
 
 pub fn commit(folder: io.Folder, path: Str, take changes: Changes, preview: [Text]) -> Record {
+  claim if succeeds { result.path == path and result.changes == changes }
+
   folder.save_new("{path}/plan.txt", preview.join("\n") + "\n")
   folder.sync_tree("{path}/new")
   folder.save_new(stage_file(path, :gathering), json.pretty(json.encode(changes)))
