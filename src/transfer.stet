@@ -37,7 +37,30 @@ fn sync_names(folder: io.Folder, record: Record, side: Side) {
   folder.sync_all(touched)
 }
 
+spec fn was_renamed(source: Text, destination: Text) -> Bool {
+  any io.Folder.rename_new(_, from, to, _, _) returned _ { from == source and to == destination }
+}
+
 fn gather(folder: io.Folder, record: Record, side: Side) {
+  // Only the items' files are moved, each to its own slot.
+  claim before io.Folder.rename_new(_, from, to, _, _) {
+    any index, item in record.changes.items { item.on(side) == from and record.slot(index) == to }
+  }
+
+  // None is left out, unless the record has it already, or it's gone by the time of a rollback.
+  claim if succeeds {
+    every index, item in record.changes.items {
+      if item.on(side) is some(source) {
+        was_renamed(source, record.slot(index))
+          or (any io.Folder.exists(_, asked) returned found {
+            found and asked == record.slot(index)
+          })
+          or (side is :after
+            and any has_file(_, asked) returned found { not found and asked == source })
+      }
+    }
+  }
+
   for index, item in record.changes.items {
     path = item.on(side) else continue
     if folder.exists(record.slot(index)) { continue }
@@ -53,6 +76,16 @@ fn gather(folder: io.Folder, record: Record, side: Side) {
 
 // This comes after gathering, when the files are out of an editor's reach.
 fn check_set_aside(folder: io.Folder, record: Record) {
+  claim if succeeds {
+    every index, item in record.changes.items {
+      item.before is none
+        or item.after is not none
+        or any survey.digest_of(_, slot) returned digest {
+          slot == record.slot(index) and item.digest == digest
+        }
+    }
+  }
+
   for index, item in record.changes.items {
     Item { before: some(path), after: none, digest } = item else continue
     if survey.digest_of(folder, record.slot(index)) != digest { fail Changed { path } }
@@ -92,6 +125,21 @@ fn arrange_folders(folder: io.Folder, record: Record, from: Side, to: Side) {
 }
 
 fn place(folder: io.Folder, record: Record, side: Side) {
+  claim before io.Folder.rename_new(_, from, to, _, _) {
+    any index, item in record.changes.items { record.slot(index) == from and item.on(side) == to }
+  }
+
+  claim if succeeds {
+    every index, item in record.changes.items {
+      if item.on(side) is some(destination) {
+        was_renamed(record.slot(index), destination)
+          or any io.Folder.exists(_, asked) returned found {
+            not found and asked == record.slot(index)
+          }
+      }
+    }
+  }
+
   for index, item in record.changes.items {
     path = item.on(side) else continue
     if not folder.exists(record.slot(index)) { continue }
@@ -128,6 +176,23 @@ pub fn drop_second_names(folder: io.Folder, record: Record) {
 
 // Takes an upgrade from whatever stage it has reached to its end.
 pub fn finish_upgrade(folder: io.Folder, edit record: Record) {
+  // **An upgrade takes every file from the old side, and only then puts any on the new one.**
+  claim before gather(_, _, side) { side is :before and not place called }
+  claim before place(_, _, side) {
+    side is :after and last Record.enter(stage: :placing) returned _
+  }
+
+  claim before Record.enter(was, _, stage) {
+    match stage {
+      :gathering => was.stage is :gathering
+      :placing => was.stage is not :gathering or (gather returned _ and check_set_aside returned _)
+      else => stage is :done and place returned _
+    }
+  }
+
+  claim if succeeds { place returned _ and record.stage is :done }
+  claim record.changes == old record.changes
+
   if record.stage is :gathering {
     record.enter(folder, :gathering)
     gather(folder, record, :before)
@@ -160,6 +225,27 @@ pub fn forecast_rollback(folder: io.Folder, record: Record) -> Forecast {
 
 // Undoes an upgrade, whatever stage it or an earlier rollback has reached.
 pub fn roll_back(folder: io.Folder, edit record: Record) {
+  // **A rollback does the same with the sides exchanged.**
+  claim before gather(_, _, side) {
+    side is :after and last Record.enter(stage: :withdrawing) returned _
+  }
+
+  claim before place(_, _, side) {
+    side is :before and last Record.enter(stage: :restoring) returned _
+  }
+
+  claim before Record.enter(was, _, stage) {
+    has_placed = was.stage is :placing | :done | :withdrawing
+    match stage {
+      :withdrawing => has_placed
+      :restoring => not has_placed or (gather returned _ and check_withdrawn returned _)
+      else => stage is :rolled_back and place returned _
+    }
+  }
+
+  claim if succeeds { place returned _ and record.stage is :rolled_back }
+  claim record.changes == old record.changes
+
   if may_have_placed_files(record) {
     record.enter(folder, :withdrawing)
     gather(folder, record, :after)
