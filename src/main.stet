@@ -7,6 +7,7 @@ import ./prepare
 import ./record { Damaged }
 import ./release { Invalid }
 import ./transfer
+import ./undo
 
 // **Nothing is overwritten.** These are the only ways in which the program changes the disk.
 // Outside the records it makes folders, removes empty ones, sets permissions, and renames without
@@ -26,6 +27,11 @@ claim never uses files except [
   prepare.copy_factory_file,
   transfer.drop_second_names,
 ]
+
+// **No rollback begins while something is in its way.**
+claim before transfer.roll_back(_, _) {
+  last undo.forecast returned forecast and forecast.obstacles.is_empty()
+}
 
 // Carries an instrument's data folder to a later release's layout.
 type Command =

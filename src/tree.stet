@@ -21,6 +21,15 @@ pub data Tree { files: List<File>, folders: List<Text> }
 
 pub spec fn Tree.contents(self) -> [Content] { @files.map(file => file.content) }
 
+pub fn Tree.by_path(self) -> Map<Text, Content> {
+  claim every file in @files { result.has(file.path) }
+  claim every path, content in result { @files.has(File { path, content }) }
+
+  var found = Map<Text, Content>()
+  for file in @files { found[file.path] = file.content }
+  found
+}
+
 // Returns every folder that one of `places` is in.
 pub fn folders_holding(places: [Text]) -> Set<Text> {
   var folders = Set<Text>()

@@ -1,5 +1,5 @@
 // Works out whether a rollback is safe, given what has happened in the folder since the upgrade.
-import ./record { Changes }
+import ./record { Changes, Item }
 import ./tree { Content, Tree, folders_holding }
 
 pub type Obstacle =
@@ -19,37 +19,141 @@ pub data Forecast {
 // Where an item is now: in the record, on the upgraded side, or still or again on the old side.
 pub type Whereabouts = held | after | before
 
-pub fn forecast(changes: Changes, whereabouts: [Whereabouts], tree: Tree) -> Forecast {
-  require whereabouts.size == changes.items.size
+// What happens on paper to the files that are in the folder now.
+data Withdrawal {
+  staying: Map<Text, Content>,
+  returning: List<Text>,  // by their old paths
+  edited: List<Text>,
+  gone: List<Text>,
+}
 
-  var staying = Map.of(tree.files, file => (file.path, file.content))
-  var returning = changes.old_folders.map(folder => "{folder.path}/")
-  var obstacles = List<Obstacle>(), gone = List<Text>()
-  for index, item in changes.items {
+// Whether one of the items before `end` takes away the file at `path`.
+spec fn is_withdrawn(items: [Item], whereabouts: [Whereabouts], end: Int, path: Text) -> Bool {
+  require end <= items.size, items.size == whereabouts.size
+
+  any index in 0..end { whereabouts[index] is :after and items[index].after == path }
+}
+
+// What this item takes away from the `found` files.
+spec fn taken(
+  items: [Item],
+  whereabouts: [Whereabouts],
+  found: Map<Text, Content>,
+  index: Int,
+) -> Content? {
+  require 0 <= index < items.size, items.size == whereabouts.size
+
+  path = try items[index].after
+  if whereabouts[index] is not :after or is_withdrawn(items, whereabouts, index, path) {
+    return none
+  }
+
+  found.get(path)
+}
+
+spec fn is_edit(item: Item, content: Content?) -> Bool {
+  item.digest is some(digest) and content is not none and content != Content.hashed(digest)
+}
+
+spec fn accounts_for(
+  items: [Item],
+  whereabouts: [Whereabouts],
+  found: Map<Text, Content>,
+  end: Int,
+  withdrawal: Withdrawal,
+) -> Bool {
+  require end <= items.size, items.size == whereabouts.size
+
+  (every path, content in withdrawal.staying { found.get(path) == content })
+    and (every path, _ in found {
+      withdrawal.staying.has(path) or is_withdrawn(items, whereabouts, end, path)
+    })
+    and (every index in 0..end {
+      if items[index].after is some(path)
+          and is_edit(items[index], taken(items, whereabouts, found, index)) {
+        withdrawal.edited.has(path)
+      }
+    })
+    and every index in 0..end {
+      if items[index].before is some(path)
+          and (whereabouts[index] is :held or taken(items, whereabouts, found, index) is not none) {
+        withdrawal.returning.has(path)
+      }
+    }
+}
+
+fn withdraw(
+  items: [Item],
+  whereabouts: [Whereabouts],
+  take found: Map<Text, Content>,
+) -> Withdrawal {
+  require items.size == whereabouts.size
+  claim accounts_for(items, whereabouts, old found, items.size, result)
+
+  var made = Withdrawal { staying: found, returning: [], edited: [], gone: [] }
+  for index, item in items {
+    invariant accounts_for(items, whereabouts, old found, index, made)
+
     if whereabouts[index] is :before { continue }
     if whereabouts[index] is :after and item.after is some(path) {
-      content = staying.swap_remove(path) else {
-        if item.before is some(old_path) { gone.push(old_path) }
+      content = made.staying.swap_remove(path) else {
+        if item.before is some(old_path) { made.gone.push(old_path) }
         continue
       }
 
       if item.digest is some(digest) and content != Content.hashed(digest) {
-        obstacles.push(:edited(path))
+        made.edited.push(path)
       }
     }
 
-    if item.before is some(old_path) { returning.push(old_path) }
+    if item.before is some(old_path) { made.returning.push(old_path) }
   }
 
+  made
+}
+
+pub fn forecast(changes: Changes, whereabouts: [Whereabouts], tree: Tree) -> Forecast {
+  require whereabouts.size == changes.items.size
+
+  // **An installed file that has been edited is an obstacle.**
+  claim every index, item in changes.items {
+    if item.after is some(path)
+        and is_edit(item, taken(changes.items, whereabouts, tree.by_path(), index)) {
+      result.obstacles.has(:edited(path))
+    }
+  }
+
+  // **So is a newer file at a path to which an old one has to return.**
+  claim every index, item in changes.items {
+    is_returning = whereabouts[index] is :held
+      or taken(changes.items, whereabouts, tree.by_path(), index) is not none
+    if is_returning and item.before is some(path) and tree.by_path().has(path) {
+      is_withdrawn(changes.items, whereabouts, changes.items.size, path)
+        or result.obstacles.has(:in_the_way(path))
+    }
+  }
+
+  withdrawal = withdraw(changes.items, whereabouts, tree.by_path())
+  spec whole = withdrawal
+  staying = withdrawal.staying
+  returning = changes.old_folders.map(folder => "{folder.path}/") + withdrawal.returning
   made = Set.of(changes.new_folders.map(folder => folder.path))
   empty_folders = tree.empty_folders().filter(path => not made.has(path.trim_suffix("/")))
   occupied = folders_holding(staying.keys() + empty_folders)
   in_the_way = returning.filter(path => staying.has(path) or occupied.has(path))
     + folders_holding(returning).keys().filter(path => staying.has(path))
 
+  edits = withdrawal.edited.map(path => Obstacle.edited(path))
+  blocks = in_the_way.map(path => Obstacle.in_the_way(path))
+  prove every path in whole.edited { (edits + blocks).has(:edited(path)) }
+  prove every path in whole.returning {
+    if staying.has(path) { in_the_way.has(path) }
+  }
+
+  prove every path in in_the_way { (edits + blocks).has(:in_the_way(path)) }
   Forecast {
-    obstacles: obstacles + in_the_way.map(path => Obstacle.in_the_way(path)),
-    gone,
+    obstacles: edits + blocks,
+    gone: withdrawal.gone,
     left_behind: staying.keys().filter(path => made.has_any(folders_holding([path]))).sorted(),
   }
 }
