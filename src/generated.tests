@@ -5,7 +5,9 @@ import sim
 import server/scenarios { main_host, run_command, write_file }
 import ./machine { expect_recovery_to, expect_somewhere, machine_tree, succeed, write_releases }
 import ./main
-import ./model { Folder, model_folders, model_upgrade, random_folder, random_history }
+import ./model {
+  Folder, model_folders, model_protects, model_upgrade, random_folder, random_history,
+}
 import ./release { Release }
 
 data Case { original: Folder, before: List<Text>, after: List<Text>, releases: List<Release> }
@@ -56,7 +58,8 @@ fn with_case(seed: u64, scene: fn(Case)) {
 }
 
 // Does on paper what a preview's lines say, and expects that just one names each file.
-fn follow(preview: Str, original: Map<Text, Text>, shipped: Map<Text, Text>) -> Map<Text, Text> {
+fn follow(preview: Str, original: Map<Text, Text>, releases: [Release]) -> Map<Text, Text> {
+  shipped = releases[releases.size - 1].factory
   var unnamed = copy original, placed = List<(Text, Text)>(), merged = List<(Text, Text)>()
   var installed = Set<Text>()
   (_, rows) = preview.cut_text("\n\n")
@@ -67,6 +70,11 @@ fn follow(preview: Str, original: Map<Text, Text>, shipped: Map<Text, Text>) -> 
     if action == "add" { continue }
 
     contents = unnamed.swap_remove(from) else panic("{from} isn't a file, or is named twice")
+    expect row.starts_with("calibration ") == model_protects(releases[0], from)
+    if not row.starts_with("default ") {
+      expect row.starts_with("edited ") == releases[0].factory.has(from)
+    }
+
     if action is "keep" | "move" | "retire" {
       expect (action == "keep") == (from == to)
       expect (action == "retire") == to.starts_with("retired/")
@@ -90,8 +98,7 @@ test "the preview, the upgrade and the model agree, and a rollback undoes it" (s
   with_case(seed, case => {
     preview = run_command("preview machine releases --from 0 --all")
     expect preview.exit_code == 0
-    shipped = case.releases[case.releases.size - 1].factory
-    expect file_entries(follow(preview.stdout, case.original.files, shipped))
+    expect file_entries(follow(preview.stdout, case.original.files, case.releases))
       == case.after.filter(entry => not entry.ends_with("/"))
 
     succeed("upgrade machine releases --from 0")

@@ -2,8 +2,8 @@
 import ./assignment { Step }
 import ./history { History }
 import ./layout { Layout, retired_folder }
-import ./outcome { fate }
-import ./paths
+import ./outcome { fate, is_customers, is_protected }
+import ./paths { lies_in }
 import ./plan { Plan }
 import ./tree { Content }
 
@@ -22,8 +22,58 @@ type Action = keep | move | retire | replace | remove | merge | add
 
 data Row { role: Role, action: Action, text: Text }
 
+fn Row.line(self) -> Text { "{@role.label.pad_end(16)}{@action.name.pad_end(9)}{@text}" }
+
+spec fn is_measurement(history: History, step: Step) -> Bool {
+  require step.file.layout < history.releases.size
+
+  history.releases[step.file.layout].layout.kind_at(step.file.path) is :measurements
+}
+
+spec fn is_installed(plan: Plan, path: Text) -> Bool {
+  any install in plan.installs { install.path == path }
+}
+
+// What each word promises the technician.
+spec fn Action.is_true_of(self, plan: Plan, step: Step) -> Bool {
+  is_moved = step.is_placed and step.destination != step.file.path
+  match self {
+    :keep => step.is_placed and step.destination == step.file.path
+    :move => is_moved and not lies_in(step.destination, "retired")
+    :retire => is_moved and lies_in(step.destination, "retired")
+    :replace => not step.is_placed and is_installed(plan, step.destination)
+    :remove => not step.is_placed and not is_installed(plan, step.destination)
+    :merge => not step.is_placed
+    :add => false
+  }
+}
+
+// Whether the text begins with the file's path, and then its destination if it goes elsewhere.
+spec fn names(text: [u8], step: Step, action: Action) -> Bool {
+  (from, to) = (step.file.path.bytes, step.destination.bytes)
+  named = if action is :remove or from == to { from } else { from + " -> " + to }
+  text == named or text.starts_with(named + " (")
+}
+
+spec fn Row.describes(self, history: History, plan: Plan, step: Step) -> Bool {
+  require step.file.layout <= plan.target < history.releases.size
+
+  is_default =
+    not is_customers(history, step.file, plan.target + 1) and not is_protected(history, step.file)
+  @action.is_true_of(plan, step)
+    and names(@text, step, @action)
+    and (is_default or (@role is not :factory and @action is not :replace | :remove))
+}
+
 // `factory_paths` has, for each layout, the paths at which a factory version is known.
 fn role(history: History, step: Step, target: Size, factory_paths: [Set<Text>]) -> Role {
+  require step.file.layout <= target < history.releases.size
+  claim if result is :factory {
+    not is_customers(history, step.file, target + 1) and not is_protected(history, step.file)
+  }
+
+  claim if result is :measurement { is_measurement(history, step) }
+
   file = step.file
   if fate(history, file, target) is :factory { return :factory }
   if paths.is_inside(file.path, retired_folder) { return :retired }
@@ -52,6 +102,8 @@ fn arrow(from: Str, to: Str) -> Text {
 }
 
 fn step_text(history: History, step: Step, target: Size, action: Action) -> Text {
+  claim names(result, step, action)
+
   if action is :remove { return step.file.path }
   text = arrow(step.file.path, step.destination)
   if action is :merge { return "{text} (an identical copy goes there)" }
@@ -64,13 +116,69 @@ fn step_text(history: History, step: Step, target: Size, action: Action) -> Text
 
 fn home(layout: Layout, path: Str) -> Text { "{layout.home_of(path) else retired_folder}/" }
 
+spec fn is_in_range(history: History, plan: Plan) -> Bool {
+  plan.target < history.releases.size
+    and every step in plan.steps { step.file.layout <= plan.target }
+}
+
+spec fn has_row_for(
+  rows: [Row],
+  history: History,
+  plan: Plan,
+  step: Step,
+  lists_all: Bool,
+) -> Bool {
+  require step.file.layout <= plan.target < history.releases.size
+
+  (any row in rows { row.describes(history, plan, step) })
+    or (not lists_all and step.is_placed and is_measurement(history, step))
+}
+
+spec fn Row.is_true(self, history: History, plan: Plan) -> Bool {
+  require is_in_range(history, plan)
+
+  (@action is :add and is_installed(plan, @text))
+    or any step in plan.steps { @describes(history, plan, step) }
+}
+
+spec fn Row.announces(self, plan: Plan, path: Text) -> Bool {
+  (@action is :add and @text == path)
+    or (@action is :replace
+      and any step in plan.steps { step.destination == path and names(@text, step, :replace) })
+}
+
 // Unless `lists_all` is set, measurements are counted by folder, since there may be thousands.
-pub fn lines(history: History, plan: Plan, lists_all: Bool) -> List<Text> {
+fn rows_for(history: History, plan: Plan, lists_all: Bool) -> List<Row> {
+  proved require is_in_range(history, plan)
+
+  // **Each file has a true row,** apart from the measurements that are counted.
+  claim every step in plan.steps { has_row_for(result, history, plan, step, lists_all) }
+
+  // **So has each file that's installed.**
+  claim every install in plan.installs {
+    any row in result { row.announces(plan, install.path) }
+  }
+
+  // **A full list has no other rows.**
+  claim if lists_all {
+    every row in result { row.is_true(history, plan) }
+  }
+
   target = plan.target
   factory_paths = history.versions.map(versions => Set.of(versions.map(version => version.path)))
   installed = Set.of(plan.installs.map(install => install.path))
   var rows = List<Row>(), counted = Map<Row, Int>(), replaced = Set<Text>()
-  for step in plan.steps {
+  prove every path: Text { installed.has(path) == is_installed(plan, path) }
+  for done, step in plan.steps {
+    invariant every each in plan.steps[..done] { has_row_for(rows, history, plan, each, lists_all) }
+    invariant every path in replaced {
+      any row in rows { row.announces(plan, path) }
+    }
+
+    invariant if lists_all {
+      counted.is_empty() and every row in rows { row.is_true(history, plan) }
+    }
+
     its_role = role(history, step, target, factory_paths)
     its_action = action(step, its_role, installed)
     if its_action is :replace { replaced.add(step.destination) }
@@ -92,6 +200,23 @@ pub fn lines(history: History, plan: Plan, lists_all: Bool) -> List<Text> {
     rows.push(Row { role: :factory, action: :add, text: path })
   }
 
+  rows
+}
+
+pub fn lines(history: History, plan: Plan, lists_all: Bool) -> List<Text> {
+  require plan.target < history.releases.size,
+    plan.steps.all(step => step.file.layout <= plan.target)
+
+  // The lines are just those rows.
+  claim if rows_for(history, plan, lists_all) returns unsorted {
+    result.size == unsorted.size
+      and (every row in unsorted { result.has(row.line()) })
+      and every line in result {
+        any row in unsorted { row.line() == line }
+      }
+  }
+
+  var rows = rows_for(history, plan, lists_all)
   rows.sort_by(row => (Int(row.role), row.text[..]))
-  rows.map(row => "{row.role.label.pad_end(16)}{row.action.name.pad_end(9)}{row.text}")
+  rows.map(row => row.line())
 }
