@@ -151,6 +151,12 @@ pub spec fn History.place(self, path: Text, from: Int, to: Int) -> Text {
   if to <= from { path } else { @releases[to].layout.route(@place(path, from, to - 1)) }
 }
 
+pub proof fn places_compose(history: History, path: Text, from: Size, middle: Size, to: Size) {
+  require from <= middle <= to < history.releases.size, path.size <= Size.max_items()
+  claim history.place(path, from, to)
+    == history.place(history.place(path, from, middle), middle, to)
+}
+
 // Returns where a file that's at `path` in the layout `from` belongs in the layout `to`.
 pub fn History.carry(self, path: Str, from: Size, to: Size) -> Text {
   require from <= to < @releases.size

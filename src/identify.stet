@@ -5,7 +5,7 @@
 // Where a folder's name is used twice, a halfway folder's files can all fit one layout. Then what
 // the folder lacks, or still has, may give it away.
 import ./folders { factory_folders }
-import ./history { History, Version }
+import ./history { History, Version, places_compose }
 import ./layout { Layout }
 import ./paths
 import ./tree { Content, Tree }
@@ -88,6 +88,8 @@ fn Layouts.with_room_for(self, path: Str) -> List<Size> {
 data Fit { path: Text, sign: List<Size>, possible: List<Size> }
 
 fn Layouts.fit(self, path: Str, content: Content?, recorded: Size?) -> Fit {
+  claim result.path == path
+
   by_place = @with_room_for(path)
   some(:hashed(digest)) = content else return Fit { path, sign: by_place, possible: by_place }
 
@@ -173,19 +175,58 @@ fn likelier_spans(history: History, tree: Tree, spans: [Span], others: [Span]) -
   others.filter(span => oddities(history, found, span) < fewest)
 }
 
+// Whether the file could be from this layout.
+spec fn Fit.allows(self, layout: Size, spans: [Span], suspected: [Span]) -> Bool {
+  @possible.has(layout)
+    and ((any span in spans { span.oldest <= layout <= span.newest })
+      or (@sign.has(layout) and any span in suspected { span.oldest <= layout <= span.newest }))
+}
+
+// Whether it makes no difference to the file's place which of those layouts it's from.
+spec fn Fit.is_clear(self, history: History, spans: [Span], suspected: [Span]) -> Bool {
+  every newer in 0..history.releases.size {
+    every older in 0..newer {
+      if @allows(older, spans, suspected) and @allows(newer, spans, suspected) {
+        history.place(@path, older, newer) == @path
+      }
+    }
+  }
+}
+
 // Returns two layouts that the file could be from, if they'd give it different places. A
 // `suspected` span only counts where the file points to it, since the rest would take two
 // coincidences.
 fn ambiguity(history: History, fit: Fit, spans: [Span], suspected: [Span]) -> Ambiguity? {
+  claim if result is some(found) {
+    found.path == fit.path and not fit.is_clear(history, spans, suspected)
+  } else {
+    fit.is_clear(history, spans, suspected)
+  }
+
   possible = fit.possible.filter(layout => {
     spans.any(span => span.has(layout))
       or (fit.sign.has(layout) and suspected.any(span => span.has(layout)))
   })
 
+  prove every layout: Size { possible.has(layout) == fit.allows(layout, spans, suspected) }
   for index in 1..possible.size {
+    invariant every j in 0..min(index, possible.size) {
+      every i in 0..j {
+        possible[i] <= possible[j] < history.releases.size
+          and history.place(fit.path, possible[i], possible[j]) == fit.path
+      }
+    }
+
     (older, newer) = (possible[index - 1], possible[index])
     if history.carry(fit.path, older, newer) != fit.path {
       return Ambiguity { path: fit.path, older, newer }
+    }
+
+    prove every first in 0..older + 1 {
+      history.place(fit.path, first, newer)
+        == history.place(history.place(fit.path, first, older), older, newer)
+    } by {
+      places_compose(history, fit.path, first, older, newer)
     }
   }
 
@@ -202,6 +243,15 @@ fn Fit.layout_in(self, span: Span) -> Size {
 // gone further.
 pub fn identify(history: History, tree: Tree, recorded: Size? = none) -> Present {
   claim if succeeds { result.locates(tree) }
+
+  // **No file's place is a guess.** Of the layouts that are reported, all that it fits agree.
+  claim if succeeds {
+    every file in tree.files {
+      if Layouts.of(history).fit(file.path, file.content, recorded) returns fit {
+        fit.is_clear(history, [result.span] + result.alternatives, [])
+      }
+    }
+  }
 
   layouts = Layouts.of(history)
   var fits = tree.files.map(file => layouts.fit(file.path, file.content, recorded))
@@ -225,6 +275,9 @@ pub fn identify(history: History, tree: Tree, recorded: Size? = none) -> Present
   likelier = likelier_spans(history, tree, spans, halfway)
   ambiguities = fits.filter_map(fit => ambiguity(history, fit, spans, likelier))
   if not ambiguities.is_empty() { fail Unclear.ambiguous(ambiguities) }
+  prove every fit in fits { ambiguity(history, fit, spans, likelier) is none }
+  prove every fit in fits { fit.is_clear(history, spans, []) }
+  prove [spans[0]] + spans[1..] == spans
 
   var files = List<Located>()
   for index, file in tree.files {
