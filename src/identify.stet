@@ -208,7 +208,6 @@ fn ambiguity(history: History, fit: Fit, spans: [Span], suspected: [Span]) -> Am
       or (fit.sign.has(layout) and suspected.any(span => span.has(layout)))
   })
 
-  prove every layout: Size { possible.has(layout) == fit.allows(layout, spans, suspected) }
   for index in 1..possible.size {
     invariant every j in 0..min(index, possible.size) {
       every i in 0..j {

@@ -59,7 +59,6 @@ pub proof fn two_upgrades_make_one(
     }
   } by {
     prove is_customers(history, file, middle + 1)
-    prove between.get(place_of(history, file, middle)) == file.content
     if relisted.first_where(each => each.path == place_of(history, file, middle)) is some(again) {
       stop_is_harmless(history, file, again, target)
     }

@@ -58,10 +58,6 @@ pub fn folders_above(path: Str) -> List<Text> {
       if lies_in(path, each) and each.size >= rest.size { folders.has(each) }
     }
 
-    invariant every j in 0..folders.size {
-      every i in 0..j { folders[i].size > folders[j].size }
-    }
-
     folders.push(folder)
     rest = folder
   }

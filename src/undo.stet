@@ -55,6 +55,7 @@ spec fn is_edit(item: Item, content: Content?) -> Bool {
   item.digest is some(digest) and content is not none and content != Content.hashed(digest)
 }
 
+// Whether the withdrawal lists what stays, is edited and returns, after the items before `end`.
 spec fn accounts_for(
   items: [Item],
   whereabouts: [Whereabouts],
@@ -92,6 +93,7 @@ fn withdraw(
 
   var made = Withdrawal { staying: found, returning: [], edited: [], gone: [] }
   for index, item in items {
+    // The claim holds of the items so far.
     invariant accounts_for(items, whereabouts, old found, index, made)
 
     if whereabouts[index] is :before { continue }
