@@ -2,6 +2,11 @@
 
 ## Open questions
 
+- **Should a folder that looks finished be refused, if it might not be?** When a release uses a
+  folder's name again, as in a swap, a stopped installer can leave the very tree that a healthy
+  machine has. Read strictly, rule 7 would then refuse every machine on either side of that release.
+  Here such a folder is taken as finished, and a `Check:` line says so. If it wasn't finished, some
+  files end up in the wrong folder. A mark that installers leave while they run would settle this.
 - **May a release ship a calibration file?** SPEC.md says both that calibration files always
   survive and that unedited factory files are replaced. Here a release that lists a factory file
   directly in a calibration or measurement folder is rejected. Templates go in a subfolder that the
@@ -24,7 +29,12 @@
 Layouts
 - A folder's layout is the shortest span of releases that its files fit. If a file fits two of them
   that would give it different places, as when a folder's name was used twice, `--from` is needed.
-- A file at a path that an earlier release emptied counts as left over, and the next upgrade moves it.
+- It's also needed if the files fit one release, but a missing folder or default, or a folder that
+  should be gone, suggests that an installer stopped halfway, and a file's place depends on that.
+- A file with a factory file's path and bytes may still be a calibration, a measurement or a copy
+  that the last upgrade put there. If that would give it another place, it's kept or `--from` is needed.
+- A file at a path that an earlier release emptied counts as left over, and the next upgrade moves it,
+  unless a release has started that folder afresh.
 - A folder is never taken to an earlier release, except by `rollback`. `--from` can't name a release
   before the last recorded upgrade, and the releases have to include that upgrade's.
 
@@ -50,8 +60,8 @@ Upgrades and rollbacks
 - An upgrade that fails undoes itself if it can. One that was killed has to be finished or rolled
   back before the folder can go to another release.
 - Each rollback undoes one upgrade, the latest first. Moved files go back with any edits, and files
-  that were made since stay where they are.
+  and folders that were made since stay where they are, even if that folder's name has swapped back.
 - A rollback is refused while a file that the upgrade installed has been edited, or something new is
-  where an old file has to go.
+  where an old file has to go. An edit during the rollback stays in place, and stops it halfway.
 - Records are never deleted.
 - A second run on the same folder is refused and doesn't wait, unless both only look.

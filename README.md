@@ -32,6 +32,11 @@ The preview is:
 `preview` and `upgrade` take `--to RELEASE` to stop short of the newest, `--from RELEASE` to name
 the present layout when it can't be worked out, and `--all` to list each measurement.
 
+If a release uses a folder's name again, as when two folders swap names, an installer that stopped
+halfway can leave a folder that looks just like a finished one. A line that begins with `Check:` then
+follows the layout, counts the files that this could apply to, and names the first. Before you
+upgrade, see that the files in those folders are of the right kind.
+
 Stop the instrument's software first. If an upgrade is interrupted, run `upgrade` again to finish
 it, or `rollback` to undo it. The records are in the data folder's `.relayout/`, along with every
 file that was replaced or removed. **Don't delete that folder while `status` says "stopped
@@ -63,28 +68,39 @@ Each release has a folder of its own name, as in [example/releases](example/rele
 
 ## What's proved, and what's tested
 
-These are proved of every plan that's made, given the files that were found and the layout that each
-was found to be in:
+**Proved,** of every call that comes to an end without a panic:
 
-- Each calibration and measurement file, or an identical copy, goes where the releases put it.
-- So does every other file, unless it matches a factory version at its path. A file whose checksum
-  no release lists is always kept.
-- The plan leaves exactly those files and the target's factory files, and moves no file onto another.
-- Those are the same files as you'd get by stopping at any releases on the way.
+| Part | What's proved | Where the proof stops |
+|-|-|-|
+| Releases | A file is protected just if it's in `retired/`, or its innermost declared folder is for calibration or measurements. It goes where the first change that applies sends it, as in the table above, and keeps its name | Reading and checking the descriptions, and matching `*` and `?` |
+| Reading | Each file that the walk finds is listed. Two files only count as identical if both were read | The walk, and working out a checksum |
+| Layout | Each file gets a layout. Without `--from`, the folder is refused unless all the reported layouts that a file fits give it the same place | Which layouts a file fits, which are reported, and the `Check:` line. So it isn't proved that the layout is the true one |
+| Plan | Each calibration and measurement file, or an identical copy, goes where the releases put it. So does every other file, unless it matches a factory version at its path. One whose checksum no release lists is always kept, and one that wasn't read is never set aside. The plan leaves exactly those files and the target's factory files, and moves no file onto another. Those are the same files as you'd get by stopping at any releases on the way | It takes each file's layout as found, also at each stop. It leaves out empty folders, and whether a plan is refused needlessly |
+| Preview | `upgrade` shows the plan that it records. Each file has a line with its path, its destination if it has one, and an action that's true of the plan, apart from measurements that are counted. So has each file that's installed. Only a factory version is called a default, or said to be replaced or removed. With `--all`, the list has no other lines | Printing the lines, the other labels, the counts, the remarks in brackets, and that `merge` is only said of a customer's file |
+| Record | It lists just what the plan does, and each new factory file is copied into it first. On paper, its moves give the upgraded files, and the reverse moves give the old ones | Saving it and reading it back. The moves on paper assume that no path was listed twice, and leave out folders |
+| Upgrade and rollback | Each moves the record's files out of one side, and only then into the other, each to its listed path. It skips a file only if the disk says that it's been dealt with or, in a rollback, is gone. A rollback doesn't begin if it finds that an installed file was edited, or a newer file is where an old one has to go | What the disk then holds, folders and permissions, finding where each file is, and all that involves a crash or another program |
 
 The compiler also checks that `status` and `preview` only read and lock, and that apart from the
 functions that write its records, the program only makes folders, removes empty ones, sets
 permissions and renames without replacing.
 
-The rest is only tested:
+**Only tested:** the table's last column, by examples and in these ways.
 
-- Which folders count as calibration or measurements, where one change sends a path, what becomes of
-  empty folders, and that a plan isn't refused needlessly. Plans are compared with a model that
-  applies each release in turn, on generated releases.
-- Reading the folder and identifying its layout, also on generated half-upgraded folders.
-- Carrying out a plan and rolling it back, with a kill, a power cut or a failing disk at each file
-  operation, with two runs at once, and with files that change meanwhile.
+- Plans are compared with a model that applies each release in turn, on generated releases. So are
+  the real commands: the preview is followed line by line, and upgrades and rollbacks are killed
+  several times in a row.
+- The layout is identified after each step of a generated installer, which replaces the defaults,
+  makes the folders and moves the customer's files in any order, in releases with their own factory
+  files or shared ones. If no folder's name is used twice, no file may be misplaced or ambiguous.
+  Otherwise a refusal has to name a path that's used twice, and a file may only be misplaced if the
+  folder looks finished and `Check:` counts that file (see NOTES.md).
+- A kill, a power cut or a failing disk is tried at each file operation of an upgrade and a rollback.
+  That's done on example/, and on a machine where folders swap names, names are used again for
+  folders, files and links, and identical copies are merged.
+- On example/, two runs overlap, and files change during an upgrade or a rollback.
 
-Each run checks the checksum of every file that it installs or that an upgrade sets aside.
+**Checked on every run:** the checksum of each file that's installed, that an upgrade sets aside, or
+that a rollback takes out again.
+
 Measurements are renamed and not copied, so their size doesn't matter: 200,000 of them go through 30
 releases in about 15 seconds and 170 MB of memory.
