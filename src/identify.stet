@@ -138,11 +138,28 @@ fn shortest_spans(signs: Set<List<Size>>, layout_count: Size) -> List<Span> {
   panic("no sign is empty, so the span of all the layouts fits")
 }
 
+// Returns the earlier releases' folders that no layout in `span` has, or has had one moved to.
+fn given_up_folders(history: History, span: Span) -> Set<Text> {
+  var earlier = Set<Text>(), carried = List<Text>()
+  for index, release in history.releases[..span.oldest] {
+    for folder, _ in release.layout.folders {
+      earlier.add(folder)
+      carried.push(history.carry("{folder}/", index, span.oldest))
+    }
+  }
+
+  var in_use = tree.folders_holding(carried)
+  for index in span.oldest..=span.newest {
+    in_use.add_all(factory_folders(history.releases[index]))
+  }
+
+  earlier.difference(in_use)
+}
+
 // Counts what `span` leaves unexplained in a folder that has the `found` paths: each folder or
 // factory file that's missing, and each folder that an earlier release should have taken away.
 fn oddities(history: History, found: Set<Text>, span: Span) -> Int {
-  releases = history.releases[span.oldest..span.newest + 1]
-  (first, last) = (releases[0], releases[releases.size - 1])
+  (first, last) = (history.releases[span.oldest], history.releases[span.newest])
   missing_folders = first.layout.folders.keys().count(folder => {
     moved = history.carry("{folder}/", span.oldest, span.newest)
     successor = moved.trim_suffix("/")
@@ -154,12 +171,7 @@ fn oddities(history: History, found: Set<Text>, span: Span) -> Int {
     last.factory.has(successor) and not found.has(path) and not found.has(successor)
   })
 
-  own_folders = releases.map(factory_folders)
-  earlier = history.releases[..span.oldest].flat_map(release => release.layout.folders.keys())
-  left_over = Set.of(earlier).count(folder => {
-    found.has(folder) and not own_folders.any(own => own.has(folder))
-  })
-
+  left_over = given_up_folders(history, span).count(folder => found.has(folder))
   missing_folders + missing_files + left_over
 }
 

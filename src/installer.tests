@@ -74,9 +74,16 @@ fn looks_finished(folder: Folder, releases: [Release], index: Size) -> Bool {
   found = model_folders(folder, nothing)
   own = model_folders(Folder { files: release.factory, empty_folders: [] }, release)
   given_up = releases[..index].flat_map(each => each.layout.folders.keys())
+  var carried = List<Text>()
+  for at in 0..index {
+    carried = (carried + declared(releases[at])).map(path => model_route(releases[at + 1], path))
+  }
+
   found.has_all(own)
     and release.factory.all((path, _) => folder.files.has(path))
-    and given_up.all(name => own.has(name) or not found.has(name))
+    and given_up.all(name => {
+      not found.has(name) or own.has(name) or carried.any(path => path.starts_with("{name}/"))
+    })
 }
 
 // Whether a release takes a file away from `path`, and it or a later one has a folder there.

@@ -250,3 +250,7 @@ test "a folder that an installer left anywhere gets the same tree, or is refused
 test "so does one whose factory file is where an equal one became protected" {
   check_after_installer(17179869211)
 }
+
+test "so does one whose subfolder has been carried back to a name that was given up" {
+  check_after_installer(7083443434089289387)
+}
