@@ -109,11 +109,13 @@ fn Layouts.fit(self, path: Str, content: Content?, recorded: Size?) -> Fit {
     layout == recorded or @history.versions[layout].has(Version { path, digest })
   })
 
-  Fit {
-    path,
-    sign: (shipping + protecting.filter(layout => layout > first_shipping)).sorted(),
-    possible: (shipping + protecting + receiving).sorted(),
+  // If a later layout protects the path, the contents don't show that the folder is an old one.
+  possible = (shipping + protecting + receiving).sorted()
+  if protecting.all(layout => layout < first_shipping) {
+    return Fit { path, sign: shipping, possible }
   }
+
+  Fit { path, sign: possible.filter(layout => layout >= first_shipping), possible }
 }
 
 fn Span.has(self, layout: Size) -> Bool { @oldest <= layout <= @newest }

@@ -254,3 +254,7 @@ test "so does one whose factory file is where an equal one became protected" {
 test "so does one whose subfolder has been carried back to a name that was given up" {
   check_after_installer(7083443434089289387)
 }
+
+test "so does one whose default was moved to where an equal one once was" {
+  check_after_installer(14289300334695735681)
+}
