@@ -92,6 +92,14 @@ fn is_used_twice(releases: [Release], path: Str) -> Bool {
   releases[moving..].any(release => declared(release).any(name => path.starts_with(name)))
 }
 
+// Whether the file at `path` in the first of these releases is protected, and later isn't.
+fn loses_protection(releases: [Release], path: Str) -> Bool {
+  [current, next, ..] = releases else return false
+  moved = model_route(next, path)
+  (model_protects(current, path) and not model_protects(next, moved))
+    or loses_protection(releases[1..], moved)
+}
+
 type Verdict = right | warned | ambiguous | exposed | empty
 
 // Expects the right files, or else a warning or a refusal that has a real cause.
@@ -132,7 +140,8 @@ fn judge(history: History, folder: Folder, expected: Folder) -> Verdict {
   upgraded = upgraded_files(history, files, target) catch conflicts {
     // A file that was moved to where another release has calibrations may be one of those.
     expect conflicts.all.all(conflict => {
-      conflict is :exposed(path, _) and releases.any(release => model_protects(release, path))
+      conflict is :exposed(path, _)
+        and files.any(file => file.path == path and loses_protection(releases[file.layout..], path))
     })
 
     return :exposed
@@ -180,6 +189,10 @@ fn check_every_stop(seed: u64, defaults: Defaults, reuses_names: Bool) -> List<V
 
 test "wherever an installer stopped, no file goes to the wrong place unannounced" (seed: u64) {
   for defaults in Defaults.all { _ = check_every_stop(seed, defaults, true) }
+}
+
+test "a moved file is refused if, had it not been moved, it would lose its protection" {
+  expect check_every_stop(5874470254069936782, :own, true).has(:exposed)
 }
 
 test "if no folder's name is used twice, the layout is never in question" (seed: u64) {
