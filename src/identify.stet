@@ -132,6 +132,8 @@ fn fitting_spans(signs: Set<List<Size>>, layout_count: Size, length: Size) -> Li
 }
 
 fn shortest_spans(signs: Set<List<Size>>, layout_count: Size) -> List<Span> {
+  claim not result.is_empty()
+
   for length in 0..layout_count {
     spans = fitting_spans(signs, layout_count, length)
     if not spans.is_empty() { return spans }
