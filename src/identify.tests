@@ -82,6 +82,17 @@ test "a calibration that equals an old factory file isn't taken for a leftover" 
   expect present.files.map(file => file.layout) == [1, 1]
 }
 
+test "nor is it taken for that file if nothing else tells the two releases apart" {
+  history = History.of([
+    numbered(0, "cal", factory: "unit.ini=v0 cal/lamp=default"),
+    numbered(1, "cal=calibration", factory: "unit.ini=v0"),
+  ])
+  expect identify(history, tree_of("unit.ini=v0 cal/lamp=default")) fails Unclear.ambiguous([
+    Ambiguity { path: "cal/lamp", older: 0, newer: 1 },
+  ])
+  expect identify(history, tree_of("unit.ini=v0 cal/lamp=mine")).alternatives.size == 1
+}
+
 test "nor is one in a folder that has taken over the name of that factory file's" {
   history = History.of([
     numbered(0, "unit cal=calibration", factory: "unit/lamp=default"),
