@@ -7,6 +7,7 @@
 import ./folders { factory_folders }
 import ./history { History, Version, places_compose }
 import ./layout { Layout }
+import ./outcome { is_customers }
 import ./paths
 import ./tree { Content, Tree }
 
@@ -248,6 +249,16 @@ fn ambiguity(history: History, fit: Fit, spans: [Span], suspected: [Span]) -> Am
   none
 }
 
+// Whether the file is still there, as the customer's, in each later layout that it could be from
+// and that protects it.
+spec fn Fit.keeps_protection(self, history: History, file: Located, spans: [Span]) -> Bool {
+  every layout in file.layout + 1..history.releases.size {
+    if @allows(layout, spans, []) and history.releases[layout].layout.protects(file.path) {
+      is_customers(history, file, layout + 1)
+    }
+  }
+}
+
 // Chooses the layout that the file is carried on from.
 fn Fit.layout_in(self, span: Span) -> Size {
   @possible.last_where(layout => span.has(layout)) else span.oldest
@@ -264,6 +275,15 @@ pub fn identify(history: History, tree: Tree, recorded: Size? = none) -> Present
     every file in tree.files {
       if Layouts.of(history).fit(file.path, file.content, recorded) returns fit {
         fit.is_clear(history, [result.span] + result.alternatives, [])
+      }
+    }
+  }
+
+  // **What may be a calibration isn't given up as an earlier release's default.**
+  claim if succeeds {
+    every file in result.files {
+      if Layouts.of(history).fit(file.path, file.content, recorded) returns fit {
+        fit.keeps_protection(history, file, [result.span] + result.alternatives)
       }
     }
   }
