@@ -32,7 +32,8 @@ Layouts
 - It's also needed if the files fit one release, but a missing folder or default, or a folder that
   should be gone, suggests that an installer stopped halfway, and a file's place depends on that.
 - A file with a factory file's path and bytes may still be a calibration, a measurement or a copy
-  that the last upgrade put there. If that would give it another place, it's kept or `--from` is needed.
+  that the last upgrade put there. If that would give it another place, or save it from being
+  removed, it's kept or `--from` is needed.
 - A file at a path that an earlier release emptied counts as left over, and the next upgrade moves it,
   unless a release has started that folder afresh.
 - A folder is never taken to an earlier release, except by `rollback`. `--from` can't name a release

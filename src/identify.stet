@@ -7,7 +7,7 @@
 import ./folders { factory_folders }
 import ./history { History, Version, places_compose }
 import ./layout { Layout }
-import ./outcome { is_customers }
+import ./outcome { fate, is_customers }
 import ./paths
 import ./tree { Content, Tree }
 
@@ -259,6 +259,24 @@ spec fn Fit.keeps_protection(self, history: History, file: Located, spans: [Span
   }
 }
 
+// Returns a later layout in which the file would be protected, if it isn't sure to last until then.
+// Its place is the same either way, but in its own layout it may be a default, and be removed.
+fn lost_protection(history: History, fit: Fit, file: Located, spans: [Span]) -> Ambiguity? {
+  claim if result is none { fit.keeps_protection(history, file, spans) }
+
+  if file.content is not :hashed(_) { return none }
+  for layout in file.layout + 1..history.releases.size {
+    is_reported = fit.possible.has(layout) and spans.any(span => span.has(layout))
+    if is_reported
+        and history.releases[layout].layout.protects(file.path)
+        and fate(history, file, layout) is not :kept(_) {
+      return Ambiguity { path: file.path, older: file.layout, newer: layout }
+    }
+  }
+
+  none
+}
+
 // Chooses the layout that the file is carried on from.
 fn Fit.layout_in(self, span: Span) -> Size {
   @possible.last_where(layout => span.has(layout)) else span.oldest
@@ -320,6 +338,16 @@ pub fn identify(history: History, tree: Tree, recorded: Size? = none) -> Present
     files.push(Located { path: file.path, content: file.content, layout })
   }
 
+  var at_risk = List<Ambiguity>()
+  for index, file in files {
+    invariant if at_risk.is_empty() {
+      every done in 0..index { fits[done].keeps_protection(history, files[done], spans) }
+    }
+
+    if lost_protection(history, fits[index], file, spans) is some(found) { at_risk.push(found) }
+  }
+
+  if not at_risk.is_empty() { fail Unclear.ambiguous(at_risk) }
   empty_folders = fits[files.size..].map(fit => {
     EmptyFolder { path: fit.path, layout: fit.layout_in(spans[0]) }
   })

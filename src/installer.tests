@@ -2,7 +2,7 @@
 // does first. The releases are generated, and no file of theirs is there just to name the release.
 import random { Rng }
 import ./history { History }
-import ./identify { Unclear }
+import ./identify { Ambiguity, Unclear }
 import ./model {
   Folder, file_names, model_folders, model_protects, model_route, model_upgrade, pick,
   random_history,
@@ -100,7 +100,15 @@ fn loses_protection(releases: [Release], path: Str) -> Bool {
     or loses_protection(releases[1..], moved)
 }
 
-type Verdict = right | warned | ambiguous | exposed | empty
+// Whether the file is a default in one of the layouts, and would be a calibration in the other.
+fn may_be_calibration(releases: [Release], folder: Folder, found: Ambiguity) -> Bool {
+  folder.files.get(found.path) is some(content)
+    and not is_mine(content)
+    and not model_protects(releases[found.older], found.path)
+    and model_protects(releases[found.newer], found.path)
+}
+
+type Verdict = right | warned | ambiguous | default_or_calibration | exposed | empty
 
 // Expects the right files, or else a warning or a refusal that has a real cause.
 fn judge(history: History, folder: Folder, expected: Folder) -> Verdict {
@@ -110,6 +118,10 @@ fn judge(history: History, folder: Folder, expected: Folder) -> Verdict {
     :ambiguous(named) = unclear else {
       expect folder.empty_folders.is_empty()
       return :empty
+    }
+
+    if named.all(each => may_be_calibration(releases, folder, each)) {
+      return :default_or_calibration
     }
 
     expect named.all(each => is_used_twice(releases, each.path))
@@ -195,7 +207,7 @@ test "a moved file is refused if, had it not been moved, it would lose its prote
   expect check_every_stop(5874470254069936782, :own, true).has(:exposed)
 }
 
-test "if no folder's name is used twice, the layout is never in question" (seed: u64) {
+test "if no folder's name is used twice, no file's place is in question" (seed: u64) {
   for defaults in Defaults.all {
     expect check_every_stop(seed, defaults, false)
       .all(verdict => verdict is not :warned | :ambiguous)
