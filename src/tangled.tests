@@ -1,7 +1,10 @@
 // Kills and disk failures, in an upgrade where most paths mean one thing before and another after.
 import file_details
 import io
-import server/scenarios { main_host, run_command, write_file }
+import sim
+import server/scenarios {
+  CommandResult, main_host, read_file, remove_file, run_command, write_file,
+}
 import ./machine { expect_recovery_to, expect_somewhere, machine_tree, succeed, write_releases }
 import ./main
 import ./release { Release }
@@ -103,5 +106,48 @@ test "whatever fails while they're swapped back, so can the rollback" with scena
     result = simulate(() => run_command("rollback machine"))
     if result.exit_code == 0 { expect machine_tree() == original_tree }
     expect_recovery(goes_forward)
+  })
+}
+
+const stray_line = "relayout: ir/new is new, and its folder's name has another meaning in each "
+  + "layout: move it out of there\n"
+
+test "a rollback doesn't leave a new calibration in the other lamp's folder" with scenarios {
+  with_tangle(() => {
+    succeed("upgrade machine releases")
+    write_file("machine/ir/new", "gain 4")
+    expect run_command("rollback machine") == CommandResult { exit_code: 1, stderr: stray_line }
+    expect machine_tree() == (upgraded_tree + ["ir/new: gain 4"]).sorted()
+
+    remove_file("machine/ir/new")
+    expect_recovery_to(original_tree, false)
+  })
+}
+
+// An upgrade of the tangle makes fewer file operations than this.
+const most_operations = 900
+
+test "nor does an upgrade, if it was saved while that was stopped" with scenarios {
+  set_time_limit(300s)
+  with_tangle(() => {
+    operation = 10 * each(1..=most_operations / 10)
+    (_, killed) = sim.pause_at_file_operation(
+      operation,
+      1m,
+      () => run_command("upgrade machine releases"),
+      process => sim.kill(process),
+    )
+
+    if operation == most_operations { expect killed is none }
+    status = run_command("status machine releases")
+    if not status.stdout.starts_with("Layout: the upgrade to") { return }
+
+    write_file("machine/ir/new", "gain 4")
+    result = run_command("upgrade machine releases")
+    expect result.exit_code is 1 | 3 and result.stderr.starts_with(stray_line)
+    expect read_file("machine/ir/new") == "gain 4"
+
+    remove_file("machine/ir/new")
+    expect_recovery_to(upgraded_tree, true)
   })
 }
