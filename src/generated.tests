@@ -6,7 +6,8 @@ import server/scenarios { main_host, run_command, write_file }
 import ./machine { expect_recovery_to, expect_somewhere, machine_tree, succeed, write_releases }
 import ./main
 import ./model {
-  Folder, model_folders, model_protects, model_upgrade, random_folder, random_history,
+  Folder, model_folders, model_protects, model_route, model_upgrade, pick, random_folder,
+  random_history,
 }
 import ./release { Release }
 
@@ -115,6 +116,36 @@ test "a folder that was upgraded here is recognized, and needs nothing more" (se
     again = run_command("upgrade machine releases")
     expect again.exit_code == 0 or (case.has_lookalike() and again.stderr.contains("--from"))
     expect machine_tree() == case.after
+  })
+}
+
+// Where the releases put a file that's at `path` in the first one's layout.
+fn Case.carry(self, path: Str) -> Text {
+  var place: Text = path
+  for release in @releases[1..] { place = model_route(release, place) }
+  place
+}
+
+test "a rollback goes ahead just if each new file would still be in the right folder" (seed: u64)
+    with scenarios {
+  with_case(seed, case => {
+    folders = case.after.filter(entry => entry.ends_with("/"))
+    if case.before == case.after or folders.is_empty() { return }
+    succeed("upgrade machine releases --from 0")
+
+    var rng = random.new(seed)
+    path = "{pick(edit rng, folders)}new"
+    write_file("machine/{path}", "mine")
+    upgraded = machine_tree()
+    result = run_command("rollback machine")
+    if case.carry(path) == path {
+      expect result.exit_code == 0
+      expect machine_tree().filter(entry => not entry.ends_with("/"))
+        == (file_entries(case.original.files) + ["{path}: mine"]).sorted()
+    } else {
+      expect result.exit_code == 1 and result.stderr.starts_with("relayout: {path} is new")
+      expect machine_tree() == upgraded
+    }
   })
 }
 
