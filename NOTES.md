@@ -61,7 +61,10 @@ Upgrades and rollbacks
 - An upgrade that fails undoes itself if it can. One that was killed has to be finished or rolled
   back before the folder can go to another release.
 - Each rollback undoes one upgrade, the latest first. Moved files go back with any edits, and files
-  and folders that were made since stay where they are, even if that folder's name has swapped back.
+  and folders that were made since stay where they are.
+- A folder is reused if the upgrade moves all that's directly in it away, and the new layout has a
+  folder of that name. A new file there would be in the wrong folder on one side, so an upgrade or a
+  rollback that finds one doesn't go on until it has been moved out.
 - A rollback is refused while a file that the upgrade installed has been edited, or something new is
   where an old file has to go. An edit during the rollback stays in place, and stops it halfway.
 - Records are never deleted.

@@ -197,6 +197,7 @@ fn undo_upgrade(folder: io.Folder, take upgrade: Record) {
   transfer.roll_back(folder, edit upgrade) catch failure {
     reason = match failure {
       transfer.Changed(changed) => report.obstacle_line(:edited(changed.path))
+      transfer.Stray(stray) => report.obstacle_line(:stray(stray.path))
       io.Error(e) => e.unquoted()
     }
 
@@ -226,6 +227,7 @@ fn carry_out(folder: io.Folder, take upgrade: Record) {
   transfer.finish_upgrade(folder, edit upgrade) catch failure {
     reason = match failure {
       transfer.Changed(changed) => "{changed.path} has changed since the plan was made"
+      transfer.Stray(stray) => report.obstacle_line(:stray(stray.path))
       io.Error(e) => e.unquoted()
     }
 

@@ -8,6 +8,7 @@ import ./outcome {
 }
 import ./paths
 import ./release { Digest }
+import ./reuse { Reuse }
 import ./tree { Content, are_told_apart }
 
 // `model` is the existing folder whose owner and permissions the new file or folder gets.
@@ -22,6 +23,7 @@ pub data Plan {
   // Both are sorted, so a folder comes before those inside it.
   new_folders: List<NewFolder>,
   old_folders: List<Text>,
+  reuse: Reuse,
 }
 
 pub fn Plan.is_empty(self) -> Bool {
@@ -202,6 +204,8 @@ pub fn make(history: History, present: Present, existing: [Text], target: Size) 
   conflicts = obstacles(history, assignment, folders, target)
   if not conflicts.is_empty() { fail Conflicts { all: conflicts } }
 
+  staying = assignment.steps.filter(step => step.stays()).map(step => step.file.path)
+  reuse = Reuse.of(history, present.span, target, folders.keys(), staying)
   models = models_for(history, present, assignment.steps, existing, target)
   missing = folders.difference(Set.of(existing)).keys().filter(path => not upgraded.has(path))
   Plan {
@@ -210,5 +214,6 @@ pub fn make(history: History, present: Present, existing: [Text], target: Size) 
     installs: installs_for(assignment.unfilled, models),
     new_folders: missing.sorted().map(path => NewFolder { path, model: models.above("{path}/") }),
     old_folders: existing.filter(path => not folders.has(path)).sorted(),
+    reuse,
   }
 }

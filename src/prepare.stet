@@ -79,6 +79,7 @@ pub fn write_record(folder: io.Folder, kit: Kit, plan: Plan, preview: [Text]) ->
   // **The record is the plan.** round_trip.stet shows where its items lead, in each direction.
   claim before record.commit(_, _, changes, _) {
     are_items_of(changes.items, plan)
+      and changes.reuse == plan.reuse
       and changes.old_folders.map(each => each.path) == plan.old_folders
       and changes.new_folders.map(each => each.path) == plan.new_folders.map(each => each.path)
   }
@@ -114,6 +115,7 @@ pub fn write_record(folder: io.Folder, kit: Kit, plan: Plan, preview: [Text]) ->
       model: each,
     })),
     new_folders: with_access(folder, plan.new_folders),
+    reuse: plan.reuse,
   }
 
   record.commit(folder, path, changes, preview)

@@ -10,6 +10,7 @@ import io
 import json { Json }
 import ./access { Access }
 import ./release { Digest, records_folder }
+import ./reuse { Reuse }
 
 // An upgrade first gathers every file that moves into its record, and then places them all. Since
 // no file is placed until all have left, names can be swapped or used again. And within a stage,
@@ -40,6 +41,7 @@ pub data Changes {
   // The folders that only one side has. Each comes before those inside it.
   old_folders: List<Folder>,
   new_folders: List<Folder>,
+  reuse: Reuse = Reuse {},
 }
 
 pub Changes is Json { is_saved = true }

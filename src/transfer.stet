@@ -11,6 +11,9 @@ import ./undo { Forecast, Whereabouts }
 // A file isn't what it was when the plan was made.
 pub data Changed { path: Text }
 
+// A file that the record doesn't know is in a reused folder, and would be wrong on one side.
+pub data Stray { path: Text }
+
 // One side may have a link where the other has a folder. What's behind it isn't in the data folder.
 fn look_up(folder: io.Folder, path: Str) -> io.Stat? {
   folder.stat(path) catch io.Error { reason: :link, .. } { none }
@@ -100,6 +103,22 @@ fn check_withdrawn(folder: io.Folder, record: Record) {
     if folder.exists(slot) and survey.digest_of(folder, slot) != digest {
       folder.rename_new(slot, path)
       fail Changed { path }
+    }
+  }
+}
+
+// This comes after gathering, when a reused folder should only have files that an earlier run
+// placed.
+fn check_for_strays(folder: io.Folder, record: Record) {
+  if record.changes.reuse.is_reused.is_empty() { return }
+  var placed = Set<Text>()
+  for index, item in record.changes.items {
+    if item.after is some(path) and not folder.exists(record.slot(index)) { placed.add(path) }
+  }
+
+  for file in survey.list(folder, _ => false).files {
+    if record.changes.reuse.covers(file.path) and not placed.has(file.path) {
+      fail Stray { path: file.path }
     }
   }
 }
@@ -199,6 +218,7 @@ pub fn finish_upgrade(folder: io.Folder, edit record: Record) {
     check_set_aside(folder, record)
   }
 
+  check_for_strays(folder, record)
   record.enter(folder, :placing)
   arrange_folders(folder, record, :before, :after)
   place(folder, record, :after)
@@ -220,7 +240,8 @@ pub fn forecast_rollback(folder: io.Folder, record: Record) -> Forecast {
     )
   }
 
-  undo.forecast(record.changes, whereabouts, survey.list(folder, path => installed.has(path)))
+  found = survey.list(folder, path => installed.has(path))
+  undo.forecast(record.changes, whereabouts, found, may_have_placed_files(record))
 }
 
 // Undoes an upgrade, whatever stage it or an earlier rollback has reached.
@@ -250,6 +271,7 @@ pub fn roll_back(folder: io.Folder, edit record: Record) {
     record.enter(folder, :withdrawing)
     gather(folder, record, :after)
     check_withdrawn(folder, record)
+    check_for_strays(folder, record)
   }
 
   record.enter(folder, :restoring)

@@ -5,6 +5,7 @@ import ./tree { Content, Tree, folders_holding }
 pub type Obstacle =
   | edited(Text)      // The upgrade installed this file, and it has been edited since.
   | in_the_way(Text)  // Something new is where an old file or folder has to go.
+  | stray(Text)       // This file is new, and is in a folder whose name the upgrade used again.
 
 pub data Forecast {
   obstacles: List<Obstacle>,
@@ -114,7 +115,13 @@ fn withdraw(
   made
 }
 
-pub fn forecast(changes: Changes, whereabouts: [Whereabouts], tree: Tree) -> Forecast {
+// `is_switched` says whether the reused folders may have taken on their new meaning.
+pub fn forecast(
+  changes: Changes,
+  whereabouts: [Whereabouts],
+  tree: Tree,
+  is_switched: Bool,
+) -> Forecast {
   require whereabouts.size == changes.items.size
 
   // **An installed file that has been edited is an obstacle.**
@@ -147,14 +154,16 @@ pub fn forecast(changes: Changes, whereabouts: [Whereabouts], tree: Tree) -> For
 
   edits = withdrawal.edited.map(path => Obstacle.edited(path))
   blocks = in_the_way.map(path => Obstacle.in_the_way(path))
-  prove every path in whole.edited { (edits + blocks).has(:edited(path)) }
+  strays = staying.keys().filter(path => is_switched and changes.reuse.covers(path))
+  obstacles = edits + blocks + strays.map(path => Obstacle.stray(path))
+  prove every path in whole.edited { obstacles.has(:edited(path)) }
   prove every path in whole.returning {
     if staying.has(path) { in_the_way.has(path) }
   }
 
-  prove every path in in_the_way { (edits + blocks).has(:in_the_way(path)) }
+  prove every path in in_the_way { obstacles.has(:in_the_way(path)) }
   Forecast {
-    obstacles: edits + blocks,
+    obstacles,
     gone: withdrawal.gone,
     left_behind: staying.keys().filter(path => made.has_any(folders_holding([path]))).sorted(),
   }
