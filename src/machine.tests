@@ -1,5 +1,6 @@
 // Sets up and reads a simulated machine, whose data folder is machine/.
 import codec
+import file_details
 import io
 import json
 import sha256
@@ -62,4 +63,11 @@ pub fn expect_recovery_to(tree: [Text], goes_forward: Bool) {
 
   scenarios.power_loss()
   expect machine_tree() == tree
+}
+
+pub fn owner_and_mode(path: Str) -> (Int, Int) {
+  main_host().run_function(() => {
+    found = file_details.metadata_in(io.Folder.open_to_read("."), path) else panic("no {path}")
+    (found.user, found.mode)
+  })
 }

@@ -5,7 +5,7 @@ import sim
 import server/scenarios {
   CommandResult, check_concurrent, main_host, read_file, remove_file, run_command, write_file,
 }
-import ./machine { expect_recovery_to, expect_somewhere, machine_tree, succeed }
+import ./machine { expect_recovery_to, expect_somewhere, machine_tree, owner_and_mode, succeed }
 
 const example = embed "../example/"
 
@@ -194,11 +194,6 @@ test "a damaged factory file is noticed before anything changes" with scenarios 
     expect result.stderr.contains("3.0/files/methods/lc/sugars.lc doesn't match its checksum")
     expect machine_tree() == before
   })
-}
-
-fn owner_and_mode(path: Path) -> (Int, Int)? {
-  found = try main_host().run_function(() => file_details.metadata(path, false))
-  (found.user, found.mode)
 }
 
 test "new folders and files take over the old folders' owners and permissions" with scenarios {

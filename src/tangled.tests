@@ -5,7 +5,9 @@ import sim
 import server/scenarios {
   CommandResult, main_host, read_file, remove_file, run_command, write_file,
 }
-import ./machine { expect_recovery_to, expect_somewhere, machine_tree, succeed, write_releases }
+import ./machine {
+  expect_recovery_to, expect_somewhere, machine_tree, owner_and_mode, succeed, write_releases,
+}
 import ./main
 import ./release { Release }
 import ./samples { move, numbered }
@@ -149,5 +151,20 @@ test "nor does an upgrade, if it was saved while that was stopped" with scenario
 
     remove_file("machine/ir/new")
     expect_recovery_to(upgraded_tree, true)
+  })
+}
+
+test "folders that swap names swap their owners and permissions too" with scenarios {
+  with_tangle(() => {
+    main_host().run_function(() => {
+      file_details.chmod("machine/ir", 0o700)
+      file_details.chown("machine/ir", 1000, 1000)
+    })
+
+    (private, open) = (owner_and_mode("machine/ir"), owner_and_mode("machine/spare"))
+    succeed("upgrade machine releases")
+    expect owner_and_mode("machine/uv") == private and owner_and_mode("machine/ir") == open
+    succeed("rollback machine")
+    expect owner_and_mode("machine/ir") == private and owner_and_mode("machine/uv") == open
   })
 }
