@@ -1,9 +1,12 @@
 // Runs the real commands on generated releases and folders, and compares the disk with the model.
+import file_details
 import io
 import random
 import sim
 import server/scenarios { main_host, run_command, write_file }
-import ./machine { expect_recovery_to, expect_somewhere, machine_tree, succeed, write_releases }
+import ./machine {
+  expect_recovery_to, expect_somewhere, machine_tree, owner_and_mode, succeed, write_releases,
+}
 import ./main
 import ./model {
   Folder, model_folders, model_protects, model_route, model_upgrade, pick, random_folder,
@@ -146,6 +149,32 @@ test "a rollback goes ahead just if each new file would still be in the right fo
       expect result.exit_code == 1 and result.stderr.starts_with("relayout: {path} is new")
       expect machine_tree() == upgraded
     }
+  })
+}
+
+test "a file's folder has the owner of one whose files belong there, until a rollback" (seed: u64)
+    with scenarios {
+  with_case(seed, case => {
+    if case.before == case.after { return }
+
+    // A folder's owner is its position in this list.
+    folders = case.before.filter_map(entry => Text(try entry.strip_suffix("/")))
+    main_host().run_function(() => {
+      machine = io.Folder.open_to_edit("machine")
+      for owner, folder in folders { file_details.set_metadata(machine, folder, user: owner) }
+    })
+
+    succeed("upgrade machine releases --from 0")
+    for path, contents in case.original.files {
+      place = case.carry(path)
+      if not case.after.has("{place}: {contents}") { continue }
+      (home, _) = place.cut_last('/')
+      source = folders[owner_and_mode("machine/{home}").0]
+      expect ["x.gc", "y.lc"].any(name => case.carry("{source}/{name}") == "{home}/{name}")
+    }
+
+    succeed("rollback machine")
+    for owner, folder in folders { expect owner_and_mode("machine/{folder}").0 == owner }
   })
 }
 
