@@ -152,8 +152,7 @@ test "a rollback goes ahead just if each new file would still be in the right fo
   })
 }
 
-test "a file's folder has the owner of one whose files belong there, until a rollback" (seed: u64)
-    with scenarios {
+fn check_owners(seed: u64) {
   with_case(seed, case => {
     if case.before == case.after { return }
 
@@ -177,6 +176,13 @@ test "a file's folder has the owner of one whose files belong there, until a rol
     for owner, folder in folders { expect owner_and_mode("machine/{folder}").0 == owner }
   })
 }
+
+test "a file's folder has the owner of one whose files belong there, until a rollback" (seed: u64)
+    with scenarios {
+  check_owners(seed)
+}
+
+test "so has one that also gets a subfolder from another" with scenarios { check_owners(435251) }
 
 // An upgrade or a rollback of a generated folder makes about this many file operations.
 const typical_operations = 500

@@ -20,7 +20,8 @@ pub data Plan {
   steps: List<Step>,
   installs: List<Install>,
 
-  // Both are sorted, so a folder comes before those inside it.
+  // Both are sorted, so a folder comes before those inside it. A reused folder that takes over from
+  // another is in both, and only has its owner and permissions changed.
   new_folders: List<NewFolder>,
   old_folders: List<Text>,
   reuse: Reuse,
@@ -89,9 +90,10 @@ fn models_for(
   present: Present,
   steps: [Step],
   existing: [Text],
+  reuse: Reuse,
   target: Size,
 ) -> Models {
-  var models = Models.of(existing)
+  var models = Models.of(existing, reuse)
   for step in steps { models.note_move(step.file.path, step.destination) }
   for folder in present.empty_folders {
     models.note_move(folder.path, history.carry(folder.path, folder.layout, target))
@@ -206,14 +208,17 @@ pub fn make(history: History, present: Present, existing: [Text], target: Size) 
 
   staying = assignment.steps.filter(step => step.stays()).map(step => step.file.path)
   reuse = Reuse.of(history, present.span, target, folders.keys(), staying)
-  models = models_for(history, present, assignment.steps, existing, target)
+  models = models_for(history, present, assignment.steps, existing, reuse, target)
   missing = folders.difference(Set.of(existing)).keys().filter(path => not upgraded.has(path))
+  unwanted = existing.filter(path => not folders.has(path))
+  handed_over = existing.filter(path => folders.has(path) and models.above("{path}/") != path)
   Plan {
     target,
     steps: assignment.steps,
     installs: installs_for(assignment.unfilled, models),
-    new_folders: missing.sorted().map(path => NewFolder { path, model: models.above("{path}/") }),
-    old_folders: existing.filter(path => not folders.has(path)).sorted(),
+    new_folders: (missing + handed_over).sorted()
+      .map(path => NewFolder { path, model: models.above("{path}/") }),
+    old_folders: (unwanted + handed_over).sorted(),
     reuse,
   }
 }

@@ -38,7 +38,8 @@ pub data Changes {
   release: Text,
   items: List<Item>,
 
-  // The folders that only one side has. Each comes before those inside it.
+  // The folders that only one side has, or whose owner and permissions may differ between them.
+  // Each comes before those inside it.
   old_folders: List<Folder>,
   new_folders: List<Folder>,
   reuse: Reuse = Reuse {},
@@ -60,6 +61,13 @@ pub fn Item.on(self, side: Side) -> Text? {
 
 pub fn Changes.folders_on(self, side: Side) -> [Folder] {
   if side is :before { @old_folders } else { @new_folders }
+}
+
+// Returns the folders that the other side doesn't have at all, in order.
+pub fn Changes.folders_only_on(self, side: Side) -> List<Text> {
+  others = @folders_on(if side is :before { :after } else { :before })
+  shared_paths = Set.of(others.map(each => each.path))
+  @folders_on(side).map(each => each.path).filter(path => not shared_paths.has(path))
 }
 
 fn stage_file(record_path: Str, stage: Stage) -> Text { "{record_path}/{stage.name}.json" }

@@ -44,8 +44,10 @@ pub fn plan_line(history: History, present: Present, plan: Plan) -> Text {
   target = history.name(plan.target)
   passed =
     history.releases[present.span.oldest + 1..plan.target + 1].map(each => each.layout.release)
-  folders = "{plan.new_folders.size.with_noun("folder", "folders")} to make"
-    + ", {plan.old_folders.size} to remove"
+  old_folders = Set.of(plan.old_folders)
+  kept = plan.new_folders.count(folder => old_folders.has(folder.path))
+  folders = "{(plan.new_folders.size - kept).with_noun("folder", "folders")} to make"
+    + ", {plan.old_folders.size - kept} to remove"
   if passed.is_empty() { return "Plan: complete release {target} ({folders})" }
   "Plan: go straight to release {target}, with the changes of {passed.join(", ")} ({folders})"
 }

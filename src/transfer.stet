@@ -124,8 +124,8 @@ fn check_for_strays(folder: io.Folder, record: Record) {
 }
 
 fn arrange_folders(folder: io.Folder, record: Record, from: Side, to: Side) {
-  for gone in reverse record.changes.folders_on(from) {
-    if is_folder(folder, gone.path) { _ = folder.remove_folder_if_empty(gone.path, durable: false) }
+  for gone in reverse record.changes.folders_only_on(from) {
+    if is_folder(folder, gone) { _ = folder.remove_folder_if_empty(gone, durable: false) }
   }
 
   for made in record.changes.folders_on(to) {

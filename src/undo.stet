@@ -146,7 +146,7 @@ pub fn forecast(
   spec whole = withdrawal
   staying = withdrawal.staying
   returning = changes.old_folders.map(folder => "{folder.path}/") + withdrawal.returning
-  made = Set.of(changes.new_folders.map(folder => folder.path))
+  made = Set.of(changes.folders_only_on(:after))
   empty_folders = tree.empty_folders().filter(path => not made.has(path.trim_suffix("/")))
   occupied = folders_holding(staying.keys() + empty_folders)
   in_the_way = returning.filter(path => staying.has(path) or occupied.has(path))
