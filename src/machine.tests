@@ -71,3 +71,13 @@ pub fn owner_and_mode(path: Str) -> (Int, Int) {
     (found.user, found.mode)
   })
 }
+
+// Moves one of the machine's folders out, as if to a larger disk, and leaves a link in its place.
+pub fn link_elsewhere(folder: Str) {
+  main_host().run_function(() => {
+    machine: Path = "machine"
+    path = machine.inside(folder) else panic("{folder} isn't a path")
+    io.rename(path, "/elsewhere")
+    file_details.make_symlink("/elsewhere", path)
+  })
+}

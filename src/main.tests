@@ -5,7 +5,9 @@ import sim
 import server/scenarios {
   CommandResult, check_concurrent, main_host, read_file, remove_file, run_command, write_file,
 }
-import ./machine { expect_recovery_to, expect_somewhere, machine_tree, owner_and_mode, succeed }
+import ./machine {
+  expect_recovery_to, expect_somewhere, link_elsewhere, machine_tree, owner_and_mode, succeed,
+}
 
 const example = embed "../example/"
 
@@ -266,6 +268,21 @@ test "a rollback leaves a folder that has taken a file's place" with scenarios {
     write_file("{path}/steps", "mine")
     succeed("rollback machine")
     expect read_file("{path}/steps") == "mine"
+  })
+}
+
+test "a rollback doesn't take files that are now behind a link for deleted" with scenarios {
+  with_example(() => {
+    succeed("upgrade machine releases")
+    link_elsewhere("results")
+    linked = machine_tree()
+    expect run_command("rollback machine") == CommandResult {
+      exit_code: 1,
+      stderr: "relayout: results is a link, and the rollback has to take files from behind it: "
+        + "put the real folder there\n",
+    }
+
+    expect machine_tree() == linked
   })
 }
 
