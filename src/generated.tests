@@ -5,7 +5,8 @@ import random
 import sim
 import server/scenarios { main_host, run_command, write_file }
 import ./machine {
-  expect_recovery_to, expect_somewhere, machine_tree, owner_and_mode, succeed, write_releases,
+  expect_recovery_to, expect_somewhere, link_elsewhere, machine_tree, owner_and_mode, succeed,
+  write_releases,
 }
 import ./main
 import ./model {
@@ -148,6 +149,30 @@ test "a rollback goes ahead just if each new file would still be in the right fo
     } else {
       expect result.exit_code == 1 and result.stderr.starts_with("relayout: {path} is new")
       expect machine_tree() == upgraded
+    }
+  })
+}
+
+test "whichever folder has become a link, a rollback is refused or leaves nothing out" (seed: u64)
+    with scenarios {
+  with_case(seed, case => {
+    folders = case.after.filter(entry => entry.ends_with("/"))
+    if case.before == case.after or folders.is_empty() { return }
+    succeed("upgrade machine releases --from 0")
+
+    var rng = random.new(seed)
+    linked = pick(edit rng, folders)
+    link_elsewhere(linked.trim_suffix("/"))
+    upgraded = machine_tree()
+    result = run_command("rollback machine")
+    if result.exit_code == 0 {
+      // Only a file that the upgrade left alone may be behind the link.
+      for entry in file_entries(case.original.files) {
+        expect machine_tree().has(entry) or (entry.starts_with(linked) and case.after.has(entry))
+      }
+    } else {
+      expect result.exit_code == 1 and machine_tree() == upgraded
+      expect result.stderr.starts_with("relayout: {linked.trim_suffix("/")} is ")
     }
   })
 }
