@@ -53,8 +53,8 @@ Files
 - The customer's empty folders are carried along. A release's own come and go with it.
 - New folders and files get the owner and permissions of the folder that they take over from, or else
   of their parent. So does a reused folder. If a folder can't be given those, there's a warning. ACLs aren't carried.
-- A symbolic link is moved like a file, and is never followed or rewritten. If the upgrade would have
-  to change what's behind one, it's refused.
+- A symbolic link is moved like a file, and is never followed or rewritten. If an upgrade or a
+  rollback would have to change what's behind one, it's refused.
 - All of the data folder has to be readable. A move from one disk to another fails, and is undone.
 
 Upgrades and rollbacks

@@ -79,6 +79,9 @@ pub fn obstacle_line(obstacle: Obstacle) -> Text {
   match obstacle {
     :edited(path) => "{path} has been edited since the upgrade installed it: rename it"
     :in_the_way(path) => "{path} is new, and is where the rollback has to put something: rename it"
+    :linked(path) => {
+      "{path} is a link, and the rollback has to take files from behind it: put the real folder there"
+    }
     :stray(path) => {
       "{path} is new, and its folder's name has another meaning in each layout: move it out of there"
     }

@@ -5,6 +5,7 @@ import ./tree { Content, Tree, folders_holding }
 pub type Obstacle =
   | edited(Text)      // The upgrade installed this file, and it has been edited since.
   | in_the_way(Text)  // Something new is where an old file or folder has to go.
+  | linked(Text)      // This link has replaced a folder that the upgrade put files in.
   | stray(Text)       // This file is new, and is in a folder whose name the upgrade used again.
 
 pub data Forecast {
@@ -115,6 +116,22 @@ fn withdraw(
   made
 }
 
+// Links aren't followed, so the files behind one would look as if they'd been deleted.
+fn hiding_links(
+  items: [Item],
+  whereabouts: [Whereabouts],
+  staying: Map<Text, Content>,
+) -> List<Text> {
+  require items.size == whereabouts.size
+
+  var placed = List<Text>()
+  for index, item in items {
+    if whereabouts[index] is :after and item.after is some(path) { placed.push(path) }
+  }
+
+  folders_holding(placed).keys().filter(path => staying.get(path) is some(:link(_)))
+}
+
 // `is_switched` says whether the reused folders may have taken on their new meaning.
 pub fn forecast(
   changes: Changes,
@@ -154,8 +171,9 @@ pub fn forecast(
 
   edits = withdrawal.edited.map(path => Obstacle.edited(path))
   blocks = in_the_way.map(path => Obstacle.in_the_way(path))
+  links = hiding_links(changes.items, whereabouts, staying).map(path => Obstacle.linked(path))
   strays = staying.keys().filter(path => is_switched and changes.reuse.covers(path))
-  obstacles = edits + blocks + strays.map(path => Obstacle.stray(path))
+  obstacles = links + edits + blocks + strays.map(path => Obstacle.stray(path))
   prove every path in whole.edited { obstacles.has(:edited(path)) }
   prove every path in whole.returning {
     if staying.has(path) { in_the_way.has(path) }
