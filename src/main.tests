@@ -286,6 +286,27 @@ test "a rollback doesn't take files that are now behind a link for deleted" with
   })
 }
 
+test "a rollback works after a backup or a cleanup has dropped the record's empty folder"
+    with scenarios {
+  with_example(() => {
+    original = machine_tree()
+    succeed("upgrade machine releases")
+    main_host().run_function(() => io.remove("machine/.relayout/1/new"))
+    succeed("rollback machine")
+    expect machine_tree() == original
+  })
+}
+
+test "a rollback says so if a replaced file has been deleted from the record" with scenarios {
+  with_example(() => {
+    succeed("upgrade machine releases")
+    expect read_file("machine/.relayout/1/held/1") == "baud=9600\n"
+    remove_file("machine/.relayout/1/held/1")
+    expect run_command("rollback machine").stdout
+      .starts_with("config/unit.ini can't be put back, since it has been deleted.\n")
+  })
+}
+
 test "an upgrade isn't repeated, or followed by one from older releases" with scenarios {
   with_example(() => {
     succeed("upgrade machine releases --from 1.0")
