@@ -177,6 +177,28 @@ test "whichever folder has become a link, a rollback is refused or leaves nothin
   })
 }
 
+test "whatever a record has lost but its list, each old file is put back or else named" (seed: u64)
+    with scenarios {
+  with_case(seed, case => {
+    if case.before == case.after { return }
+    succeed("upgrade machine releases --from 0")
+    main_host().run_function(() => {
+      var rng = random.new(seed)
+      record = io.Folder.open_to_edit("machine/.relayout/1")
+      for entry in record.walk("", _ => true) {
+        if entry.name != "done.json" and rng.below(3) == 0 { record.remove_tree(entry.name) }
+      }
+    })
+
+    result = run_command("rollback machine")
+    expect result.exit_code == 0
+    for path, contents in case.original.files {
+      is_named = result.stdout.lines().any(line => line.starts_with("{path} can't be put back"))
+      expect machine_tree().has("{path}: {contents}") != is_named
+    }
+  })
+}
+
 fn check_owners(seed: u64) {
   with_case(seed, case => {
     if case.before == case.after { return }
