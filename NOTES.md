@@ -67,5 +67,6 @@ Upgrades and rollbacks
   rollback that finds one doesn't go on until it has been moved out.
 - A rollback is refused while a file that the upgrade installed has been edited, or something new is
   where an old file has to go. An edit during the rollback stays in place, and stops it halfway.
-- Records are never deleted.
+- Records are never deleted. A rollback names each old file that someone has deleted, from the folder
+  or from the record, and goes on without it.
 - A second run on the same folder is refused and doesn't wait, unless both only look.

@@ -121,13 +121,18 @@ pub fn latest(folder: io.Folder) -> Record? {
   none
 }
 
+// These are often empty, so a backup or a cleanup may have dropped them since an earlier run.
+pub fn make_slot_folders(folder: io.Folder, record_path: Str) {
+  folder.make_folders("{record_path}/new")
+
+  // Files from private folders pass through here.
+  folder.make_folders("{record_path}/held", mode: 0o700)
+}
+
 // Makes the folders of a new record, and returns its path. It counts for nothing until `commit`.
 pub fn begin(folder: io.Folder) -> Text {
   path = "{records_folder}/{Int(numbers(folder).last() else 0) + 1}"
-  folder.make_folders("{path}/new")
-
-  // Files from private folders pass through here.
-  folder.make_folders("{path}/held", mode: 0o700)
+  make_slot_folders(folder, path)
   path
 }
 

@@ -3,7 +3,7 @@
 import io
 import system
 import ./access
-import ./record { Item, Record, Side }
+import ./record { Item, Record, Side, make_slot_folders }
 import ./survey
 import ./tree
 import ./undo { Forecast, Whereabouts }
@@ -212,6 +212,7 @@ pub fn finish_upgrade(folder: io.Folder, edit record: Record) {
   claim if succeeds { place returned _ and record.stage is :done }
   claim record.changes == old record.changes
 
+  make_slot_folders(folder, record.path)
   if record.stage is :gathering {
     record.enter(folder, :gathering)
     gather(folder, record, :before)
@@ -267,6 +268,7 @@ pub fn roll_back(folder: io.Folder, edit record: Record) {
   claim if succeeds { place returned _ and record.stage is :rolled_back }
   claim record.changes == old record.changes
 
+  make_slot_folders(folder, record.path)
   if may_have_placed_files(record) {
     record.enter(folder, :withdrawing)
     gather(folder, record, :after)

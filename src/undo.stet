@@ -11,7 +11,8 @@ pub type Obstacle =
 pub data Forecast {
   obstacles: List<Obstacle>,
 
-  // Files that have been deleted since the upgrade moved them, by their old paths.
+  // Files that have been deleted since the upgrade moved them or set them aside, by their old
+  // paths.
   gone: List<Text>,
 
   // Files that were made since, in folders that the old layout doesn't have. They stay there.
@@ -99,7 +100,13 @@ fn withdraw(
     invariant accounts_for(items, whereabouts, old found, index, made)
 
     if whereabouts[index] is :before { continue }
-    if whereabouts[index] is :after and item.after is some(path) {
+    if whereabouts[index] is :after {
+      // A file that was set aside can only be in the record.
+      path = item.after else {
+        if item.before is some(old_path) { made.gone.push(old_path) }
+        continue
+      }
+
       content = made.staying.swap_remove(path) else {
         if item.before is some(old_path) { made.gone.push(old_path) }
         continue
