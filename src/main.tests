@@ -186,6 +186,18 @@ test "so does upgrading after another installer stopped halfway" with scenarios 
   })
 }
 
+test "a link takes the place of an empty folder that an installer made for it" with scenarios {
+  with_example(() => {
+    link_elsewhere("data/run-002")
+    main_host().run_function(() => io.make_folders("machine/results/run-002"))
+    original = machine_tree()
+    succeed("upgrade machine releases")
+    expect machine_tree().has("results/run-002 (link)")
+    succeed("rollback machine")
+    expect machine_tree() == original
+  })
+}
+
 test "a damaged factory file is noticed before anything changes" with scenarios {
   with_example(() => {
     before = machine_tree()
