@@ -192,6 +192,15 @@ pub fn make(history: History, present: Present, existing: [Text], target: Size) 
     every step in result.steps { step.is_placed or step.file.content is :hashed(_) }
   }
 
+  // **No folder is left where a file has to go.**
+  claim if succeeds {
+    every step in result.steps {
+      if step.is_placed and existing.has(step.destination) {
+        result.old_folders.has(step.destination)
+      }
+    }
+  }
+
   // **The plan is the upgrade.** in_turn.stet shows that applying each release gives the same.
   claim if succeeds {
     covers(result.steps, history, present.files, target)
