@@ -75,7 +75,7 @@ Each release has a folder of its own name, as in [example/releases](example/rele
 | Releases | A file is protected just if it's in `retired/`, or its innermost declared folder is for calibration or measurements. It goes where the first change that applies sends it, as in the table above, and keeps its name | Reading and checking the descriptions, and matching `*` and `?` |
 | Reading | Each file that the walk finds is listed. Two files only count as identical if both were read | The walk, and working out a checksum |
 | Layout | Each file gets a layout. Without `--from`, the folder is refused unless all the reported layouts that a file fits give it the same place. Nor is a file given up as a default if it fits a later one of them that protects it | Which layouts a file fits, which are reported, and the `Check:` line. So it isn't proved that the layout is the true one |
-| Plan | Each calibration and measurement file, or an identical copy, goes where the releases put it. So does every other file, unless it matches a factory version at its path. One whose checksum no release lists is always kept, and one that wasn't read is never set aside. The plan leaves exactly those files and the target's factory files, and moves no file onto another. Those are the same files as you'd get by stopping at any releases on the way | It takes each file's layout as found, also at each stop. It leaves out empty folders, and whether a plan is refused needlessly |
+| Plan | Each calibration and measurement file, or an identical copy, goes where the releases put it. So does every other file, unless it matches a factory version at its path. One whose checksum no release lists is always kept, and one that wasn't read is never set aside. The plan leaves exactly those files and the target's factory files, and moves no file onto another or onto a folder. Those are the same files as you'd get by stopping at any releases on the way | It takes each file's layout as found, also at each stop. It leaves out which empty folders there are, and whether a plan is refused needlessly |
 | Preview | `upgrade` shows the plan that it records. Each file has a line with its path, its destination if it has one, and an action that's true of the plan, apart from measurements that are counted. So has each file that's installed. Only a factory version is called a default, or said to be replaced or removed. With `--all`, the list has no other lines | Printing the lines, the other labels, the counts, the remarks in brackets, and that `merge` is only said of a customer's file |
 | Record | It lists just what the plan does, and each new factory file is copied into it first. On paper, its moves give the upgraded files, and the reverse moves give the old ones | Saving it and reading it back. The moves on paper assume that no path was listed twice, and leave out folders |
 | Upgrade and rollback | Each moves the record's files out of one side, and only then into the other, each to its listed path. It skips a file only if the disk says that it's been dealt with or, in a rollback, is gone. A rollback doesn't begin if it finds that an installed file was edited, or a newer file is where an old one has to go | What the disk then holds, folders and permissions, finding where each file is, and all that involves a crash or another program |

@@ -211,14 +211,16 @@ pub fn make(history: History, present: Present, existing: [Text], target: Size) 
 
   upgraded = upgraded_files(history, present.files, target)
   assignment = assign(unplaced_steps(history, present.files, target), upgraded)
-  folders = upgraded_folders(history, upgraded.keys(), present.empty_folders, target)
+  var folders = upgraded_folders(history, upgraded.keys(), present.empty_folders, target)
   conflicts = obstacles(history, assignment, folders, target)
   if not conflicts.is_empty() { fail Conflicts { all: conflicts } }
 
+  // Only a link can now be at a folder's path, and it stands for that folder.
+  folders.retain(path => not upgraded.has(path))
   staying = assignment.steps.filter(step => step.stays()).map(step => step.file.path)
   reuse = Reuse.of(history, present.span, target, folders.keys(), staying)
   models = models_for(history, present, assignment.steps, existing, reuse, target)
-  missing = folders.difference(Set.of(existing)).keys().filter(path => not upgraded.has(path))
+  missing = folders.difference(Set.of(existing)).keys()
   unwanted = existing.filter(path => not folders.has(path))
   handed_over = existing.filter(path => folders.has(path) and models.above("{path}/") != path)
   Plan {
