@@ -1,15 +1,10 @@
 import ./identify
-import ./samples { three_releases, tree_of }
-import ./tree { File, Tree }
+import ./report
+import ./samples { move, numbered, three_releases, tree_of, with_link }
+import ./tree { Tree }
 
 fn plan_for(tree: Tree, from: Size = 0) -> Plan {
   make(three_releases(), identify.assume(tree, from), tree.folders, 2)
-}
-
-fn with_link(listing: Str, link: Str) -> Tree {
-  var tree = tree_of(listing)
-  tree.files.push(File { path: link, content: :link(0) })
-  tree
 }
 
 test "each file is moved once, and an unchanged default isn't installed again" {
@@ -56,4 +51,32 @@ test "a link may stand for a folder only if the upgrade leaves that folder alone
   expect plan_for(with_link("data/run=a", "results")) fails Conflicts {
     all: [:blocks_folder("results", "results")],
   }
+}
+
+fn moving_an_inner_folder() -> History {
+  History.of([
+    numbered(0, "unit unit/cal=calibration", factory: "unit.ini=v0"),
+    numbered(1, "unit cal=calibration", [move("unit/cal", "cal")], "unit.ini=v1"),
+  ])
+}
+
+test "that goes for a link inside another folder too, when an installer stopped halfway" {
+  tree = with_link("unit.ini=v0 cal/", "unit/cal")
+  present = identify.identify(moving_an_inner_folder(), tree)
+  expect make(moving_an_inner_folder(), present, tree.folders, 1) fails Conflicts {
+    all: [:linked_folder("unit/cal", 1)],
+  }
+}
+
+test "if the link is all that the installer left, it's pointed out" {
+  tree = with_link("unit.ini=v1", "unit/cal")
+  history = moving_an_inner_folder()
+  expect report.layout_lines(history, identify.identify(history, tree)) == [
+    "Layout: release 1",
+    "Check: unit/cal is a link, and release 1 moved what was there: "
+      + "see that no files were left behind it",
+  ]
+
+  // This program would have refused, so the link has been made since.
+  expect report.layout_lines(history, identify.identify(history, tree, 1)) == ["Layout: release 1"]
 }

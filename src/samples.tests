@@ -71,3 +71,9 @@ pub fn tree_of(listing: Str) -> Tree {
 
   Tree { files, folders: folders_holding(places).keys().sorted() }
 }
+
+pub fn with_link(listing: Str, link: Str) -> Tree {
+  var tree = tree_of(listing)
+  tree.files.push(File { path: link, content: :link(0) })
+  tree
+}
