@@ -8,8 +8,10 @@ import ./model {
   random_history,
 }
 import ./outcome { upgraded_files }
+import ./plan
 import ./release { Release }
-import ./samples { numbered, tree_of }
+import ./report
+import ./samples { numbered, tree_of, with_link }
 import ./tree { Content }
 
 // Each release has factory files of its own, or the first one's, wherever those have been moved.
@@ -219,4 +221,29 @@ test "the generated folders get each of the main verdicts" {
   defaults = each(Defaults.all)
   for seed in 0..40 { verdicts.extend(check_every_stop(u64(seed), defaults, true)) }
   expect verdicts.has(:right) and verdicts.has(:warned) and verdicts.has(:ambiguous)
+}
+
+test "a link that an installer left in place of a folder to move is refused or named" (seed: u64) {
+  var rng = random.new(seed)
+  releases = releases_with(edit rng, each(Defaults.all), true)
+  reached = rng.below(releases.size - 1)
+  (previous, next) = (releases[reached], releases[reached + 1])
+  if next.layout.changes.is_empty() { return }
+  link = pick(edit rng, next.layout.changes.map(change => Text(change.source())))
+
+  var jobs: List<Job> = [:make_folders, :replace_defaults]
+  jobs.retain(_ => rng.below(2) == 0)
+  before = Folder { files: previous.factory, empty_folders: [] }
+  folder = left_after(jobs, before, previous, next, rng.below(2) == 0) else panic("no file moves")
+  words = folder.files.map((path, content) => "{path}={content}") + folder.empty_folders
+  tree = with_link(words.filter(word => not word.starts_with("{link}/")).join(" "), link)
+
+  history = History.of(releases)
+  present = identify.identify(history, tree) catch Unclear(_) { return }
+  _ = plan.make(history, present, tree.folders, history.newest()) catch _ { return }
+
+  // In an earlier layout, the link may be another folder's, and be moved before that release.
+  layout = present.files[present.files.size - 1].layout
+  expect report.layout_lines(history, present).any(line => line.starts_with("Check: {link} is"))
+    or (layout < reached and history.carry(link, layout, reached) != link)
 }
