@@ -35,7 +35,8 @@ the present layout when it can't be worked out, and `--all` to list each measure
 If a release uses a folder's name again, as when two folders swap names, an installer that stopped
 halfway can leave a folder that looks just like a finished one. A line that begins with `Check:` then
 follows the layout, counts the files that this could apply to, and names the first. Before you
-upgrade, see that the files in those folders are of the right kind.
+upgrade, see that the files in those folders are of the right kind. Another `Check:` line names each
+link that's where an earlier release moved a folder from, since there may still be files behind it.
 
 Stop the instrument's software first. If an upgrade is interrupted, run `upgrade` again to finish
 it, or `rollback` to undo it. The records are in the data folder's `.relayout/`, along with every

@@ -17,6 +17,10 @@ pub data Span { oldest: Size, newest: Size } where oldest <= newest
 pub data Located { path: Text, content: Content, layout: Size }
 pub data EmptyFolder { path: Text, layout: Size }
 
+// A link where this release changed a folder. It may lead to the new folder for the sake of old
+// scripts, or to files that the release's installer didn't move.
+pub data OldLink { path: Text, release: Size }
+
 pub data Present {
   span: Span,
 
@@ -25,6 +29,7 @@ pub data Present {
 
   // Files that would belong elsewhere if an installer had stopped halfway and left no trace.
   doubts: List<Ambiguity> = [],
+  old_links: List<OldLink> = [],
   files: List<Located>,
   empty_folders: List<EmptyFolder>,
 }
@@ -282,6 +287,23 @@ fn Fit.layout_in(self, span: Span) -> Size {
   @possible.last_where(layout => span.has(layout)) else span.oldest
 }
 
+// Nothing shows whether the files behind a link have been moved, so it gets the earliest layout.
+fn Fit.link_layout_in(self, span: Span) -> Size {
+  @possible.first_where(layout => span.has(layout)) else span.oldest
+}
+
+// This program refuses to pass such a link, so the releases up to `recorded` don't count.
+fn old_link(history: History, file: Located, recorded: Size?) -> OldLink? {
+  if file.content is not :link(_) { return none }
+  for release in (recorded else 0) + 1..=file.layout {
+    if history.releases[release].layout.changes_folder(file.path) {
+      return OldLink { path: file.path, release }
+    }
+  }
+
+  none
+}
+
 // `recorded` is the release that this program last brought the folder to. It's one more sign, and
 // doesn't overrule the files, since a backup may have been restored, or another installer may have
 // gone further.
@@ -334,7 +356,13 @@ pub fn identify(history: History, tree: Tree, recorded: Size? = none) -> Present
 
   var files = List<Located>()
   for index, file in tree.files {
-    layout = fits[index].layout_in(spans[0])
+    fit = fits[index]
+    layout = if file.content is :link(_) {
+      fit.link_layout_in(spans[0])
+    } else {
+      fit.layout_in(spans[0])
+    }
+
     files.push(Located { path: file.path, content: file.content, layout })
   }
 
@@ -353,7 +381,8 @@ pub fn identify(history: History, tree: Tree, recorded: Size? = none) -> Present
   })
 
   doubts = fits[..files.size].filter_map(fit => ambiguity(history, fit, spans, halfway))
-  Present { span: spans[0], alternatives: copy spans[1..], doubts, files, empty_folders }
+  old_links = files.filter_map(file => old_link(history, file, recorded))
+  Present { span: spans[0], alternatives: copy spans[1..], doubts, old_links, files, empty_folders }
 }
 
 // Takes the technician's word that the whole folder is in one layout.

@@ -124,6 +124,11 @@ pub fn Layout.route(self, path: Str) -> Text {
   path
 }
 
+// Whether one of the changes applies to the folder at `path`, or to one inside it.
+pub fn Layout.changes_folder(self, path: Str) -> Bool {
+  @changes.any(change => paths.is_at_or_inside(change.source(), path))
+}
+
 // Whether `folder` is the innermost declared folder that `path` is in.
 pub spec fn Layout.is_home(self, folder: Text, path: [u8]) -> Bool {
   @folders.has(folder) and lies_in(path, folder) and every other, _ in @folders {

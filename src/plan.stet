@@ -6,7 +6,6 @@ import ./identify { Located, Present }
 import ./outcome {
   Conflict, Conflicts, is_customers, is_protected, is_upgrade, place_of, upgraded_files,
 }
-import ./paths
 import ./release { Digest }
 import ./reuse { Reuse }
 import ./tree { Content, are_told_apart }
@@ -51,8 +50,7 @@ pub fn rivals(history: History, files: [Located], target: Size) -> Set<Text> {
 fn release_behind_link(history: History, link: Located, target: Size) -> Size? {
   for index in link.layout..target {
     path = history.carry(link.path, link.layout, index)
-    changes = history.releases[index + 1].layout.changes
-    if changes.any(change => paths.is_at_or_inside(change.source(), path)) { return index + 1 }
+    if history.releases[index + 1].layout.changes_folder(path) { return index + 1 }
   }
 
   none

@@ -27,6 +27,13 @@ pub fn layout_lines(history: History, present: Present) -> List<Text> {
     )
   }
 
+  for link in present.old_links {
+    lines.push(
+      "Check: {link.path} is a link, and release {history.name(link.release)} moved what was there: "
+        + "see that no files were left behind it"
+    )
+  }
+
   lines
 }
 
