@@ -59,6 +59,7 @@ test "status refuses some other folder" with scenarios {
     write_file("photos/cat.png", "")
     result = run_command("status photos releases")
     expect result.exit_code == 1 and result.stderr.contains("none of the folders")
+    expect result.stderr.ends_with("give it to preview or upgrade with --from\n")
   })
 }
 
