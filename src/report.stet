@@ -43,7 +43,9 @@ pub fn unclear_lines(history: History, unclear: Unclear) -> List<Text> {
     :ambiguous(ambiguities) => ambiguities.map(each => ambiguity_line(history, each))
   }
 
-  lines.push("if you know which release's layout this is, name it with --from")
+  lines.push(
+    "if you know which release's layout this is, give it to preview or upgrade with --from"
+  )
   lines
 }
 
