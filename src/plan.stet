@@ -140,6 +140,25 @@ fn installs_for(unfilled: Map<Text, Content>, models: Models) -> List<Install> {
   installs
 }
 
+// Returns the plan's new folders and its old ones.
+fn folder_changes(
+  existing: [Text],
+  wanted: Set<Text>,
+  models: Models,
+) -> (List<NewFolder>, List<Text>) {
+  claim every folder in result.0 { wanted.has(folder.path) }
+  claim every path in existing { wanted.has(path) or result.1.has(path) }
+
+  missing = wanted.difference(Set.of(existing)).keys()
+  unwanted = existing.filter(path => not wanted.has(path))
+  handed_over = existing.filter(path => wanted.has(path) and models.above("{path}/") != path)
+  made = (missing + handed_over).sorted()
+  (
+    made.map(path => NewFolder { path, model: models.above("{path}/") }),
+    (unwanted + handed_over).sorted(),
+  )
+}
+
 // Whether carrying out the plan leaves exactly these files, and moves none onto another.
 pub spec fn yields(plan: Plan, files: Map<Text, Content>) -> Bool {
   places_once(plan.steps)
@@ -199,6 +218,13 @@ pub fn make(history: History, present: Present, existing: [Text], target: Size) 
     }
   }
 
+  // Nor is one made there, or kept by being in both lists.
+  claim if succeeds {
+    every step in result.steps {
+      every folder in result.new_folders { not step.is_placed or folder.path != step.destination }
+    }
+  }
+
   // **The plan is the upgrade.** in_turn.stet shows that applying each release gives the same.
   claim if succeeds {
     covers(result.steps, history, present.files, target)
@@ -218,16 +244,13 @@ pub fn make(history: History, present: Present, existing: [Text], target: Size) 
   staying = assignment.steps.filter(step => step.stays()).map(step => step.file.path)
   reuse = Reuse.of(history, present.span, target, folders.keys(), staying)
   models = models_for(history, present, assignment.steps, existing, reuse, target)
-  missing = folders.difference(Set.of(existing)).keys()
-  unwanted = existing.filter(path => not folders.has(path))
-  handed_over = existing.filter(path => folders.has(path) and models.above("{path}/") != path)
+  (new_folders, old_folders) = folder_changes(existing, folders, models)
   Plan {
     target,
     steps: assignment.steps,
     installs: installs_for(assignment.unfilled, models),
-    new_folders: (missing + handed_over).sorted()
-      .map(path => NewFolder { path, model: models.above("{path}/") }),
-    old_folders: (unwanted + handed_over).sorted(),
+    new_folders,
+    old_folders,
     reuse,
   }
 }
