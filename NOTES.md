@@ -6,7 +6,17 @@
   folder's name again, as in a swap, a stopped installer can leave the very tree that a healthy
   machine has. Read strictly, rule 7 would then refuse every machine on either side of that release.
   Here such a folder is taken as finished, and a `Check:` line says so. If it wasn't finished, some
-  files end up in the wrong folder. A mark that installers leave while they run would settle this.
+  files end up in the wrong folder. `upgrade` prints that line and goes on without asking. A mark that
+  installers leave while they run would settle this.
+- **Can a machine say which release it has?** Here a file with a factory file's path and bytes is a
+  sign of that release, as is a folder with one of its names. If it's really the customer's, the layout
+  can be wrong with no warning. A calibration that equals such a file may then be set aside in the
+  record, against rule 1. Or an old default may be kept as a calibration, against rule 3. `--from`
+  avoids both, and could be made compulsory.
+- **Should an upgrade mend or refuse a link that it breaks?** If `methods/current` points to
+  `blank.gc`, and a release moves that to `methods/gc`, the link then leads nowhere, and nothing says so.
+- **Should a replaced default keep the old file's owner and permissions?** It gets its folder's. If the
+  instrument owned the file but not the folder, it can no longer write to it, and nothing says so.
 - **May a release ship a calibration file?** SPEC.md says both that calibration files always
   survive and that unedited factory files are replaced. Here a release that lists a factory file
   directly in a calibration or measurement folder is rejected. Templates go in a subfolder that the
@@ -55,7 +65,8 @@ Files
   of their parent. So does a reused folder. If a folder can't be given those, there's a warning. ACLs aren't carried.
 - A symbolic link is moved like a file, and is never followed or rewritten. If an upgrade or a
   rollback would have to change what's behind one, it's refused.
-- All of the data folder has to be readable. A move from one disk to another fails, and is undone.
+- All of the data folder has to be readable. Files move by way of `.relayout/`, so moving one
+  that's on another disk fails, even within that disk, and is undone.
 
 Upgrades and rollbacks
 - An upgrade that fails undoes itself if it can. One that was killed has to be finished or rolled
@@ -64,7 +75,8 @@ Upgrades and rollbacks
   and folders that were made since stay where they are.
 - A folder is reused if the upgrade moves all that's directly in it away, and the new layout has a
   folder of that name. A new file there would be in the wrong folder on one side, so an upgrade or a
-  rollback that finds one doesn't go on until it has been moved out.
+  rollback that finds one doesn't go on until it has been moved out. That leaves out a folder that a
+  split only partly empties, and a file that's saved once a rollback is putting the old ones back.
 - A rollback is refused while a file that the upgrade installed has been edited, or something new is
   where an old file has to go. An edit during the rollback stays in place, and stops it halfway.
 - Records are never deleted. A rollback names each old file that someone has deleted, from the folder

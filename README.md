@@ -41,7 +41,8 @@ link that's where an earlier release moved a folder from, since there may still 
 Stop the instrument's software first. If an upgrade is interrupted, run `upgrade` again to finish
 it, or `rollback` to undo it. The records are in the data folder's `.relayout/`, along with every
 file that was replaced or removed. **Don't delete that folder while `status` says "stopped
-halfway"**, since it then holds the files that are on their way.
+halfway"**, since it then holds the files that are on their way. If you restore a backup from before
+an upgrade, move `.relayout/` out of the data folder too, or that upgrade still counts as done.
 
 | Exit code | Meaning |
 |-|-|
@@ -75,11 +76,11 @@ Each release has a folder of its own name, as in [example/releases](example/rele
 |-|-|-|
 | Releases | A file is protected just if it's in `retired/`, or its innermost declared folder is for calibration or measurements. It goes where the first change that applies sends it, as in the table above, and keeps its name | Reading and checking the descriptions, and matching `*` and `?` |
 | Reading | Each file that the walk finds is listed. Two files only count as identical if both were read | The walk, and working out a checksum |
-| Layout | Each file gets a layout. Without `--from`, the folder is refused unless all the reported layouts that a file fits give it the same place. Nor is a file given up as a default if it fits a later one of them that protects it | Which layouts a file fits, which are reported, and the `Check:` line. So it isn't proved that the layout is the true one |
+| Layout | Each file gets a layout. Without `--from`, the folder is refused unless all the reported layouts that a file fits give it the same place. Nor is a file taken for an earlier release's default if it fits a later one of them that protects it | Which layouts a file fits, which are reported, and the `Check:` lines. So it isn't proved that the layout is the true one, and all that follows rests on it |
 | Plan | Each calibration and measurement file, or an identical copy, goes where the releases put it. So does every other file, unless it matches a factory version at its path. One whose checksum no release lists is always kept, and one that wasn't read is never set aside. The plan leaves exactly those files and the target's factory files, and moves no file onto another or onto a folder. Those are the same files as you'd get by stopping at any releases on the way | It takes each file's layout as found, also at each stop. It leaves out which empty folders there are, and whether a plan is refused needlessly |
 | Preview | `upgrade` shows the plan that it records. Each file has a line with its path, its destination if it has one, and an action that's true of the plan, apart from measurements that are counted. So has each file that's installed. Only a factory version is called a default, or said to be replaced or removed. With `--all`, the list has no other lines | Printing the lines, the other labels, the counts, the remarks in brackets, and that `merge` is only said of a customer's file |
 | Record | It lists just what the plan does, and each new factory file is copied into it first. On paper, its moves give the upgraded files, and the reverse moves give the old ones | Saving it and reading it back. The moves on paper assume that no path was listed twice, and leave out folders |
-| Upgrade and rollback | Each moves the record's files out of one side, and only then into the other, each to its listed path. It skips a file only if the disk says that it's been dealt with or, in a rollback, is gone. A rollback doesn't begin if it finds that an installed file was edited, or a newer file is where an old one has to go | What the disk then holds, folders and permissions, finding where each file is, and all that involves a crash or another program |
+| Upgrade and rollback | Each moves the record's files out of one side, and only then into the other, each to its listed path. It skips a file only if the disk says that it's been dealt with or, in a rollback, is gone. A rollback doesn't begin if it finds that an installed file was edited, or a newer file is where an old one has to go | What the disk then holds, folders and permissions, finding where each file is, noticing a link or a new file in a folder whose name was used again, and all that involves a crash or another program |
 
 The compiler also checks that `status` and `preview` only read and lock, and that apart from the
 functions that write its records, the program only makes folders, removes empty ones, sets
@@ -99,10 +100,13 @@ permissions and renames without replacing.
 - A kill, a power cut or a failing disk is tried at each file operation of an upgrade and a rollback.
   That's done on example/, and on a machine where folders swap names, names are used again for
   folders, files and links, and identical copies are merged.
+- On generated releases, each folder's owner is followed through an upgrade and back. A rollback is
+  tried after a file has been added, a folder has become a link, or the record has lost files. An
+  installer leaves a link in place of a folder that it should have moved.
 - On example/, two runs overlap, and files change during an upgrade or a rollback.
 
-**Checked on every run:** the checksum of each file that's installed, that an upgrade sets aside, or
-that a rollback takes out again.
+**Checked on every run:** the checksum of each factory file as it's copied into the record, and of each
+file that an upgrade sets aside or a rollback uninstalls.
 
 Measurements are renamed and not copied, so their size doesn't matter: 200,000 of them go through 30
 releases in about 15 seconds and 170 MB of memory.
