@@ -62,7 +62,8 @@ Files
 - Identical files that belong at one path become one, and the spare goes into the record.
 - The customer's empty folders are carried along. A release's own come and go with it.
 - New folders and files get the owner and permissions of the folder that they take over from, or else
-  of their parent. So does a reused folder. If a folder can't be given those, there's a warning. ACLs aren't carried.
+  of their parent. So does a reused folder. If a folder can't be given those, there's a warning.
+  ACLs aren't carried.
 - A symbolic link is moved like a file, and is never followed or rewritten. If an upgrade or a
   rollback would have to change what's behind one, it's refused.
 - All of the data folder has to be readable. Files move by way of `.relayout/`, so moving one
