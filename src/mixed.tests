@@ -1,0 +1,127 @@
+// Upgrades and rollbacks where a split leaves some of cal's files, and those of ir may join them.
+import file_details
+import sim
+import server/scenarios {
+  CommandResult, main_host, read_file, remove_file, run_command, write_file,
+}
+import ./machine { expect_recovery_to, machine_tree, owner_and_mode, succeed, write_releases }
+import ./main
+import ./release { Release }
+import ./samples { move, numbered, split }
+
+const lamps = "cal=calibration uv=calibration cfg"
+
+fn at_once() -> List<Release> {
+  [numbered(1, lamps, [split("cal", [("*.cal", "uv")]), move("ir", "cal")], "cfg/u.ini=v1")]
+}
+
+fn only_split() -> Release {
+  numbered(1, "{lamps} ir=calibration", [split("cal", [("*.cal", "uv")])], "cfg/u.ini=v1")
+}
+
+fn in_turn() -> List<Release> {
+  [only_split(), numbered(2, lamps, [move("ir", "cal")], "cfg/u.ini=v2")]
+}
+
+fn with_lamps(later: [Release], scene: fn()) {
+  scenarios.run(main.main, autostart: false, () => {
+    write_releases([numbered(0, "cal=calibration ir=calibration cfg", factory: "cfg/u.ini=v0")])
+    write_releases(later)
+    write_file("machine/cfg/u.ini", "v0")
+    write_file("machine/cal/lamp.cal", "uv")
+    write_file("machine/cal/notes.txt", "n")
+    write_file("machine/ir/lamp.cal", "ir")
+    scene()
+  })
+}
+
+fn stray_line(path: Str) -> Text {
+  "relayout: {path} is new, and its folder's name has another meaning in each layout: "
+    + "move it out of there\n"
+}
+
+fn expect_to_stop_a_rollback(path: Str) {
+  write_file("machine/{path}", "ir again")
+  upgraded = machine_tree()
+  expect run_command("rollback machine") == CommandResult { exit_code: 1, stderr: stray_line(path) }
+  expect machine_tree() == upgraded
+
+  remove_file("machine/{path}")
+  succeed("rollback machine")
+}
+
+test "a rollback doesn't leave a new infrared calibration among the ultraviolet ones"
+    with scenarios {
+  with_lamps(at_once(), () => {
+    original = machine_tree()
+    plan = """
+      Layout: release 0
+      Plan: go straight to release 1, with the changes of 1 (1 folder to make, 1 to remove)
+
+      calibration     move     cal/lamp.cal -> uv/lamp.cal
+      calibration     keep     cal/notes.txt
+      calibration     move     ir/lamp.cal -> cal/lamp.cal
+      default         replace  cfg/u.ini
+      Upgraded to release 1. The rollback record is in .relayout/1.
+
+      """
+    expect run_command("upgrade machine releases --from 0") == CommandResult { stdout: plan }
+    expect_to_stop_a_rollback(each("cal/new.cal", "cal/new.txt"))
+    expect machine_tree() == original
+  })
+}
+
+test "nor does it if the two changes came in different releases, or upgrades" with scenarios {
+  with_lamps(in_turn(), () => {
+    write_file("machine/ir/2026/lamp.cal", "old ir")
+    if each(false, true) { succeed("upgrade machine releases --to 1") }
+    succeed("upgrade machine releases")
+    expect_to_stop_a_rollback(each("cal/new.cal", "cal/2026/new.cal"))
+  })
+}
+
+// An upgrade of this machine makes fewer file operations than this.
+const most_operations = 500
+
+test "a stopped upgrade doesn't go on past a new file among the lamps' either" with scenarios {
+  set_time_limit(120s)
+  with_lamps(at_once(), () => {
+    operation = 10 * each(1..=most_operations / 10)
+    (_, killed) = sim.pause_at_file_operation(
+      operation,
+      1m,
+      () => run_command("upgrade machine releases --from 0"),
+      process => sim.kill(process),
+    )
+
+    if operation == most_operations { expect killed is none }
+    status = run_command("status machine releases")
+    if not status.stdout.starts_with("Layout: the upgrade to") { return }
+
+    write_file("machine/cal/new.cal", "ir again")
+    result = run_command("upgrade machine releases")
+    expect result.exit_code is 1 | 3 and result.stderr.starts_with(stray_line("cal/new.cal"))
+    expect read_file("machine/cal/new.cal") == "ir again"
+  })
+}
+
+test "a folder that's only split takes new files" with scenarios {
+  with_lamps([only_split()], () => {
+    succeed("upgrade machine releases")
+    write_file("machine/cal/{each("more.txt", "more.cal")}", "m")
+    expect run_command("rollback machine")
+      == CommandResult { stdout: "Rolled back the upgrade to release 1.\n" }
+  })
+}
+
+test "a folder that keeps some of its files keeps its owner and permissions" with scenarios {
+  with_lamps(at_once(), () => {
+    main_host().run_function(() => {
+      file_details.chmod("machine/cal", 0o700)
+      file_details.chown("machine/cal", 1000, 1000)
+    })
+
+    succeed("upgrade machine releases --from 0")
+    expect owner_and_mode("machine/cal") == (1000, 0o700)
+  })
+}
