@@ -10,8 +10,8 @@ import ./machine {
 }
 import ./main
 import ./model {
-  Folder, model_folders, model_protects, model_route, model_upgrade, pick, random_folder,
-  random_history,
+  Folder, model_carry, model_folders, model_is_mixed, model_protects, model_upgrade, pick,
+  random_folder, random_history,
 }
 import ./release { Release }
 
@@ -123,12 +123,7 @@ test "a folder that was upgraded here is recognized, and needs nothing more" (se
   })
 }
 
-// Where the releases put a file that's at `path` in the first one's layout.
-fn Case.carry(self, path: Str) -> Text {
-  var place: Text = path
-  for release in @releases[1..] { place = model_route(release, place) }
-  place
-}
+fn Case.carry(self, path: Str) -> Text { model_carry(@releases, path) }
 
 test "a rollback goes ahead just if each new file would still be in the right folder" (seed: u64)
     with scenarios {
@@ -142,7 +137,7 @@ test "a rollback goes ahead just if each new file would still be in the right fo
     write_file("machine/{path}", "mine")
     upgraded = machine_tree()
     result = run_command("rollback machine")
-    if case.carry(path) == path {
+    if case.carry(path) == path and not model_is_mixed(case.releases, case.original, path) {
       expect result.exit_code == 0
       expect machine_tree().filter(entry => not entry.ends_with("/"))
         == (file_entries(case.original.files) + ["{path}: mine"]).sorted()

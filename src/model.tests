@@ -91,10 +91,46 @@ pub fn model_route(release: Release, path: Str) -> Text {
     rest = path.strip_prefix("{source}/") else continue
     [for_gc, for_others] = targets else return "retired/{release.layout.release}/{path}"
     if targets.any(to => to.starts_with("{source}/") and path.starts_with("{to}/")) { return path }
-    return "{if rest == "x.gc" { for_gc } else { for_others }}/{rest}"
+    return "{if rest.cut('/').0.ends_with(".gc") { for_gc } else { for_others }}/{rest}"
   }
 
   path
+}
+
+// Where the releases put a file that's at `path` in the first one's layout.
+pub fn model_carry(releases: [Release], path: Str) -> Text {
+  var place: Text = path
+  for release in releases[1..] { place = model_route(release, place) }
+  place
+}
+
+// The folders that the releases put an x.gc and a y.lc in, if both start in `folder`.
+fn model_places(releases: [Release], folder: Str) -> List<Text> {
+  ["x.gc", "y.lc"].map(name => Text(model_carry(releases, "{folder}/{name}").cut_last('/').0))
+}
+
+// Whether the releases only partly empty the declared folder that `path` ends up in, and send
+// another folder's files directly into it. A folder is followed by its y.lc, which no split picks.
+pub fn model_is_mixed(releases: [Release], original: Folder, path: Str) -> Bool {
+  declared = releases[releases.size - 1].layout.folders.keys()
+  home = declared.filter(it => path.starts_with("{it}/")).max_by(it => it.size) else return false
+  var is_partly_emptied = false, is_filled = false
+  for from in 0..releases.size - 1 {
+    later = releases[from..]
+    if model_places(later, home)[1] == home {
+      for end in 2..=later.size {
+        places = model_places(later[..end], home)
+        if places[0] != places[1] { is_partly_emptied = true }
+      }
+    }
+
+    var sources = later[0].layout.folders.keys()
+    if from == 0 { sources.extend(model_folders(original, later[0]).keys()) }
+    entered = sources.filter(it => it != home).flat_map(it => model_places(later[..2], it))
+    if entered.any(it => model_places(later[1..], it)[1] == home) { is_filled = true }
+  }
+
+  is_partly_emptied and is_filled
 }
 
 pub fn model_protects(release: Release, path: Str) -> Bool {
