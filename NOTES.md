@@ -33,6 +33,8 @@
 5. Wherever an upgrade or a rollback stops, no file is lost, and it can be finished or undone.
 6. A rollback puts back the folder as it was, and destroys nothing that was made since.
 7. If it isn't clear where a file belongs, the upgrade is refused before anything changes.
+8. A rollback never silently leaves a new calibration where another folder's files belong, unless
+   it's saved in the rollback's last stage.
 
 ## Other rules
 
@@ -76,8 +78,14 @@ Upgrades and rollbacks
   and folders that were made since stay where they are.
 - A folder is reused if the upgrade moves all that's directly in it away, and the new layout has a
   folder of that name. A new file there would be in the wrong folder on one side, so an upgrade or a
-  rollback that finds one doesn't go on until it has been moved out. That leaves out a folder that a
-  split only partly empties, and a file that's saved once a rollback is putting the old ones back.
+  rollback that finds one doesn't go on until it has been moved out. That leaves out a file that's
+  saved once a rollback is putting the old ones back.
+- The same goes for a mixed folder: one that a split has partly emptied, in this upgrade or an earlier
+  release, and that the upgrade sends another folder's files directly into. It includes the subfolders
+  that the release doesn't declare, and keeps its own owner and permissions. If all that a folder has
+  lost is a declared subfolder, only a new file under that subfolder's name counts.
+- Which folders are reused or mixed is saved in the record, so a record from a build that didn't
+  save that is rolled back without the check.
 - A rollback is refused while a file that the upgrade installed has been edited, or something new is
   where an old file has to go. An edit during the rollback stays in place, and stops it halfway.
 - Records are never deleted. A rollback names each old file that someone has deleted, from the folder

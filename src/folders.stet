@@ -3,7 +3,6 @@ import ./history { History }
 import ./identify { EmptyFolder }
 import ./paths
 import ./release { Release }
-import ./reuse { Reuse }
 import ./tree { folders_holding }
 
 // Returns the folders that a new installation of this release has.
@@ -38,10 +37,15 @@ data Predecessor { folder: Text, depth: Int }
 
 // Says which old folder each new one takes its owner and permissions from, so that the instrument's
 // software can still write where it could before. "" is the data folder itself.
-pub type Models { existing: Set<Text>, reuse: Reuse, predecessors: Map<Text, Predecessor> = Map() }
+pub type Models {
+  existing: Set<Text>,
+  vacated: Set<Text>,
+  predecessors: Map<Text, Predecessor> = Map(),
+}
 
-pub fn Models.of(existing: [Text], reuse: Reuse) -> Models {
-  Models { existing: Set.of(existing), reuse }
+// A folder that's `vacated` loses all its files, so it can take over from another.
+pub fn Models.of(existing: [Text], vacated: [Text]) -> Models {
+  Models { existing: Set.of(existing), vacated: Set.of(vacated) }
 }
 
 // Notes that what's at `from` goes to `to`, and so do the folders that move along with it. The
@@ -63,9 +67,7 @@ pub fn Models.note_move(edit self, from: Str, to: Str) {
 pub fn Models.above(self, path: Str) -> Text {
   for folder in paths.folders_above(path) {
     predecessor = @predecessors.get(folder)
-    if @existing.has(folder) and (predecessor is none or not @reuse.covers(folder)) {
-      return folder
-    }
+    if @existing.has(folder) and (predecessor is none or not @vacated.has(folder)) { return folder }
 
     if predecessor is some(found) { return found.folder }
   }
@@ -74,7 +76,7 @@ pub fn Models.above(self, path: Str) -> Text {
 }
 
 test "a new folder is modeled on the one that it takes over from, or else on its parent" {
-  var models = Models.of(["cal", "cal/uv", "methods"], Reuse {})
+  var models = Models.of(["cal", "cal/uv", "methods"], [])
   models.note_move("cal/uv/lamp", "unit/calibration/uv/lamp")
   expect models.above("unit/calibration/uv/") == "cal/uv"
   expect models.above("unit/calibration/") == "cal"

@@ -124,6 +124,16 @@ pub fn Layout.route(self, path: Str) -> Text {
   path
 }
 
+// Returns each folder that gets some of what's directly in `folder`, with a slash at its end.
+pub fn Layout.places_for(self, folder: Str) -> Set<Text> {
+  var places = Set.of([@route("{folder}/")])
+  for change in @changes {
+    if change.source() == folder { places.extend(change.destinations().map(to => "{to}/")) }
+  }
+
+  places
+}
+
 // Whether one of the changes applies to the folder at `path`, or to one inside it.
 pub fn Layout.changes_folder(self, path: Str) -> Bool {
   @changes.any(change => paths.is_at_or_inside(change.source(), path))

@@ -7,7 +7,7 @@ import ./outcome {
   Conflict, Conflicts, is_customers, is_protected, is_upgrade, place_of, upgraded_files,
 }
 import ./release { Digest }
-import ./reuse { Reuse }
+import ./reuse { Reuse, is_vacated }
 import ./tree { Content, are_told_apart }
 
 // `model` is the existing folder whose owner and permissions the new file or folder gets.
@@ -88,10 +88,10 @@ fn models_for(
   present: Present,
   steps: [Step],
   existing: [Text],
-  reuse: Reuse,
   target: Size,
 ) -> Models {
-  var models = Models.of(existing, reuse)
+  vacated = existing.filter(folder => is_vacated(history, present.span, target, folder))
+  var models = Models.of(existing, vacated)
   for step in steps { models.note_move(step.file.path, step.destination) }
   for folder in present.empty_folders {
     models.note_move(folder.path, history.carry(folder.path, folder.layout, target))
@@ -242,8 +242,8 @@ pub fn make(history: History, present: Present, existing: [Text], target: Size) 
   // Only a link can now be at a folder's path, and it stands for that folder.
   folders.retain(path => not upgraded.has(path))
   staying = assignment.steps.filter(step => step.stays()).map(step => step.file.path)
-  reuse = Reuse.of(history, present.span, target, folders.keys(), staying)
-  models = models_for(history, present, assignment.steps, existing, reuse, target)
+  reuse = Reuse.of(history, present.span, target, existing, folders.keys(), staying)
+  models = models_for(history, present, assignment.steps, existing, target)
   (new_folders, old_folders) = folder_changes(existing, folders, models)
   Plan {
     target,

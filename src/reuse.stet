@@ -1,5 +1,6 @@
 // The folders whose names an upgrade uses again, as when two swap names. A path in one of those
-// means one thing before the upgrade and another after it.
+// means one thing before the upgrade and another after it. So does one in a mixed folder, which is
+// only partly emptied, and gets another folder's files.
 import ./history { History }
 import ./identify { Span }
 import ./paths
@@ -19,17 +20,32 @@ pub fn Reuse.covers(self, path: Str) -> Bool {
   false
 }
 
-// `folders` are those of the upgraded tree, and `staying` are the files that don't move.
+// `existing` are the present tree's folders, `folders` are those of the upgraded one, and `staying`
+// are the files that don't move.
 pub fn Reuse.of(
   history: History,
   span: Span,
   target: Size,
+  existing: [Text],
   folders: [Text],
   staying: [Text],
 ) -> Reuse {
+  layout = history.releases[target].layout
+  filled = filled_folders(history, span, target, existing)
+  var mixed = Set<Text>(), lost = Set<Text>()
+  for folder in layout.folders.keys().filter(each => filled.has(each)) {
+    losses = losses_of(history, folder, target)
+    if losses.is_split { mixed.add(folder) }
+    lost.add_all(losses.subfolders)
+  }
+
+  // What's sent into a folder may yet bring back the name of a subfolder that has left it.
+  lost = lost.difference(Set.of(folders))
+
   var reuse = Reuse {}
-  for folder in folders.sorted() {
-    is_reused = is_vacated(history, span, target, "{folder}/")
+  for folder in (folders + lost.keys()).sorted() {
+    is_mixed = layout.home_of("{folder}/") is some(home) and mixed.has(home)
+    is_reused = is_mixed or lost.has(folder) or is_vacated(history, span, target, folder)
     if is_reused != reuse.covers(folder) { reuse.is_reused[folder] = is_reused }
   }
 
@@ -40,10 +56,56 @@ pub fn Reuse.of(
   reuse
 }
 
-fn is_vacated(history: History, span: Span, target: Size, path: Str) -> Bool {
+fn leaves(history: History, folder: Str, from: Size, to: Size) -> Bool {
+  history.carry("{folder}/", from, to) != "{folder}/"
+}
+
+// Whether the upgrade moves all that's directly in the folder away.
+pub fn is_vacated(history: History, span: Span, target: Size, folder: Str) -> Bool {
   for layout in span.oldest..=span.newest {
-    if history.carry(path, layout, target) != path { return true }
+    if leaves(history, folder, layout, target) { return true }
   }
 
   false
+}
+
+// Returns the folders into which the upgrade sends files that were directly in another.
+fn filled_folders(history: History, span: Span, target: Size, existing: [Text]) -> Set<Text> {
+  var filled = Set<Text>()
+  for layout in span.oldest..target {
+    var sources = history.releases[layout].layout.folders.keys()
+    if layout <= span.newest { sources.extend(existing) }
+    for source in sources {
+      for place in history.releases[layout + 1].layout.places_for(source) {
+        folder = history.carry(place, layout + 1, target)
+        if folder != "{source}/" { filled.add(folder.trim_suffix("/")) }
+      }
+    }
+  }
+
+  filled
+}
+
+// What the releases take out of a folder that they don't empty.
+data Losses { is_split: Bool = false, subfolders: Set<Text> = Set() }
+
+// The folder may have another name on the way. The releases before the upgrade count too, since one
+// rollback can follow another.
+fn losses_of(history: History, folder: Str, target: Size) -> Losses {
+  var losses = Losses {}
+  for start in 0..target {
+    if leaves(history, folder, start, target) { continue }
+    for layout in start..target {
+      place = history.carry("{folder}/", start, layout)
+      (current, next) = (history.releases[layout].layout, history.releases[layout + 1].layout)
+      if next.places_for(place.trim_suffix("/")).size > 1 { losses.is_split = true }
+      for declared in current.folders.keys() + next.folders.keys() {
+        name = declared.strip_prefix(place) else continue
+        subfolder = "{folder}/{name}"
+        if leaves(history, subfolder, start, target) { losses.subfolders.add(subfolder) }
+      }
+    }
+  }
+
+  losses
 }
