@@ -7,7 +7,7 @@
 import ./folders { factory_folders }
 import ./history { History, Version, places_compose }
 import ./layout { Layout }
-import ./outcome { fate, is_customers }
+import ./outcome { fate, is_customers, is_protected }
 import ./paths
 import ./tree { Content, Tree }
 
@@ -264,6 +264,19 @@ spec fn Fit.keeps_protection(self, history: History, file: Located, spans: [Span
   }
 }
 
+// Whether the file is kept by an upgrade to any release, if one of the `spans` has a layout before
+// its own that protects it.
+spec fn keeps_earlier_protection(history: History, file: Located, spans: [Span]) -> Bool {
+  require file.layout < history.releases.size
+
+  every layout in 0..file.layout {
+    if (any span in spans { span.oldest <= layout <= span.newest })
+        and history.releases[layout].layout.protects(file.path) {
+      is_protected(history, file) or is_customers(history, file, history.releases.size)
+    }
+  }
+}
+
 // Returns a later layout in which the file would be protected, if it isn't sure to last until then.
 // Its place is the same either way, but in its own layout it may be a default, and be removed.
 fn lost_protection(history: History, fit: Fit, file: Located, spans: [Span]) -> Ambiguity? {
@@ -325,6 +338,14 @@ pub fn identify(history: History, tree: Tree, recorded: Size? = none) -> Present
       if Layouts.of(history).fit(file.path, file.content, recorded) returns fit {
         fit.keeps_protection(history, file, [result.span] + result.alternatives)
       }
+    }
+  }
+
+  // **Nor as a later one's,** whichever release the folder then goes to.
+  claim if succeeds {
+    every file in result.files {
+      file.layout < history.releases.size
+        and keeps_earlier_protection(history, file, [result.span] + result.alternatives)
     }
   }
 

@@ -1,3 +1,5 @@
+import random
+import ./model { model_protects, random_history }
 import ./report
 import ./samples { move, numbered, retire, split, three_releases, tree_of }
 
@@ -188,4 +190,29 @@ test "a release's own empty folder isn't a leftover" {
     numbered(2, "a b", [move("a/old", "b")]),
   ])
   expect identify(history, tree_of("a/ b/")).span == Span { oldest: 2, newest: 2 }
+}
+
+// Each folder has the first release's defaults, and some of the others' as files of the customer's.
+test "a file that's protected in a reported layout never gives way to a later default" (seed: u64) {
+  var rng = random.new(seed)
+  for _ in 0..20 {
+    history = random_history(edit rng, 2 + rng.below(3))
+    var files = copy history.releases[0].factory
+    for release in history.releases[1..] {
+      for path, content in release.factory {
+        if rng.below(3) == 0 { files[path] = content }
+      }
+    }
+
+    tree = tree_of(files.map((path, content) => "{path}={content}").join(" "))
+    present = identify(history, tree) catch Unclear(_) { continue }
+    for file in present.files {
+      reported = history.releases[present.span.oldest..file.layout + 1]
+      if reported.any(release => model_protects(release, file.path)) {
+        for target in file.layout..history.releases.size {
+          expect fate(history, file, target) is not :factory
+        }
+      }
+    }
+  }
 }
