@@ -35,6 +35,7 @@
 7. If it isn't clear where a file belongs, the upgrade is refused before anything changes.
 8. A rollback never silently leaves a new calibration where another folder's files belong, unless
    it's saved in the rollback's last stage.
+9. What's a calibration or measurement in a reported layout is never replaced or removed as a default.
 
 ## Other rules
 
@@ -46,6 +47,8 @@ Layouts
 - A file with a factory file's path and bytes may still be a calibration, a measurement or a copy
   that the last upgrade put there. If that would give it another place, or save it from being
   removed, it's kept or `--from` is needed.
+- So it's needed if a reported layout protects a file that any later release would take for a default,
+  even one beyond the target.
 - A file at a path that an earlier release emptied counts as left over, and the next upgrade moves it,
   unless a release has started that folder afresh.
 - A folder is never taken to an earlier release, except by `rollback`. `--from` can't name a release

@@ -38,6 +38,12 @@ follows the layout, counts the files that this could apply to, and names the fir
 upgrade, see that the files in those folders are of the right kind. Another `Check:` line names each
 link that's where an earlier release moved a folder from, since there may still be files behind it.
 
+A calibration may have the very path and bytes of a default that a later release ships. If anything
+else in the folder points to the earlier release, the folder is refused until you give `--from`. **If
+nothing does, the files can't settle it:** the folder is taken for the later release's, and that
+calibration is listed as a default, and may be replaced or removed. It's then in the record, and
+`rollback` brings it back. So check the `Layout:` line, and give `--from` if it's wrong.
+
 Stop the instrument's software first. If an upgrade is interrupted, run `upgrade` again to finish
 it, or `rollback` to undo it. The records are in the data folder's `.relayout/`, along with every
 file that was replaced or removed. **Don't delete that folder while `status` says "stopped
@@ -76,7 +82,7 @@ Each release has a folder of its own name, as in [example/releases](example/rele
 |-|-|-|
 | Releases | A file is protected just if it's in `retired/`, or its innermost declared folder is for calibration or measurements. It goes where the first change that applies sends it, as in the table above, and keeps its name | Reading and checking the descriptions, and matching `*` and `?` |
 | Reading | Each file that the walk finds is listed. Two files only count as identical if both were read | The walk, and working out a checksum |
-| Layout | Each file gets a layout. Without `--from`, the folder is refused unless all the reported layouts that a file fits give it the same place. Nor is a file taken for an earlier release's default if it fits a later one of them that protects it | Which layouts a file fits, which are reported, and the `Check:` lines. So it isn't proved that the layout is the true one, and all that follows rests on it |
+| Layout | Each file gets a layout. Without `--from`, the folder is refused unless all the reported layouts that a file fits give it the same place. Nor is a file taken for an earlier release's default if it fits a later one of them that protects it, or for a later release's if an earlier one protects it | Which layouts a file fits, which are reported, and the `Check:` lines. So it isn't proved that the layout is the true one, and all that follows rests on it |
 | Plan | Each calibration and measurement file, or an identical copy, goes where the releases put it. So does every other file, unless it matches a factory version at its path. One whose checksum no release lists is always kept, and one that wasn't read is never set aside. The plan leaves exactly those files and the target's factory files, and moves no file onto another or onto a folder. Those are the same files as you'd get by stopping at any releases on the way | It takes each file's layout as found, also at each stop. It leaves out which empty folders there are, and whether a plan is refused needlessly |
 | Preview | `upgrade` shows the plan that it records. Each file has a line with its path, its destination if it has one, and an action that's true of the plan, apart from measurements that are counted. So has each file that's installed. Only a factory version is called a default, or said to be replaced or removed. With `--all`, the list has no other lines | Printing the lines, the other labels, the counts, the remarks in brackets, and that `merge` is only said of a customer's file |
 | Record | It lists just what the plan does, and each new factory file is copied into it first. On paper, its moves give the upgraded files, and the reverse moves give the old ones | Saving it and reading it back. The moves on paper assume that no path was listed twice, and leave out folders |
@@ -96,7 +102,7 @@ permissions and renames without replacing.
   files or shared ones. If no folder's name is used twice, no file may be misplaced or ambiguous.
   Otherwise a refusal has to name a path that's used twice, and a file may only be misplaced if the
   folder looks finished and `Check:` counts that file (see NOTES.md). Either way, a default may be
-  refused if a later release protects its path.
+  refused if another release protects its path.
 - A kill, a power cut or a failing disk is tried at each file operation of an upgrade and a rollback.
   That's done on example/, and on a machine where folders swap names, names are used again for
   folders, files and links, and identical copies are merged.

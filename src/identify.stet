@@ -264,19 +264,6 @@ spec fn Fit.keeps_protection(self, history: History, file: Located, spans: [Span
   }
 }
 
-// Whether the file is kept by an upgrade to any release, if one of the `spans` has a layout before
-// its own that protects it.
-spec fn keeps_earlier_protection(history: History, file: Located, spans: [Span]) -> Bool {
-  require file.layout < history.releases.size
-
-  every layout in 0..file.layout {
-    if (any span in spans { span.oldest <= layout <= span.newest })
-        and history.releases[layout].layout.protects(file.path) {
-      is_protected(history, file) or is_customers(history, file, history.releases.size)
-    }
-  }
-}
-
 // Returns a later layout in which the file would be protected, if it isn't sure to last until then.
 // Its place is the same either way, but in its own layout it may be a default, and be removed.
 fn lost_protection(history: History, fit: Fit, file: Located, spans: [Span]) -> Ambiguity? {
@@ -289,6 +276,38 @@ fn lost_protection(history: History, fit: Fit, file: Located, spans: [Span]) -> 
         and history.releases[layout].layout.protects(file.path)
         and fate(history, file, layout) is not :kept(_) {
       return Ambiguity { path: file.path, older: file.layout, newer: layout }
+    }
+  }
+
+  none
+}
+
+// Whether the file is kept by an upgrade to any release, if one of the `spans` has a layout before
+// its own that protects it.
+spec fn keeps_earlier_protection(history: History, file: Located, spans: [Span]) -> Bool {
+  file.layout < history.releases.size and every layout in 0..file.layout {
+    if (any span in spans { span.oldest <= layout <= span.newest })
+        and history.releases[layout].layout.protects(file.path) {
+      is_protected(history, file) or is_customers(history, file, history.releases.size)
+    }
+  }
+}
+
+// Returns an earlier layout in which the file would be protected, if it isn't in its own, and some
+// release would take it for a default.
+fn lost_earlier_protection(history: History, file: Located, spans: [Span]) -> Ambiguity? {
+  require file.layout < history.releases.size
+  claim if result is none { keeps_earlier_protection(history, file, spans) }
+
+  if file.content is not :hashed(_) or history.releases[file.layout].layout.protects(file.path) {
+    return none
+  }
+
+  for layout in 0..file.layout {
+    if spans.any(span => span.has(layout))
+        and history.releases[layout].layout.protects(file.path)
+        and fate(history, file, history.newest()) is not :kept(_) {
+      return Ambiguity { path: file.path, older: layout, newer: file.layout }
     }
   }
 
@@ -344,8 +363,7 @@ pub fn identify(history: History, tree: Tree, recorded: Size? = none) -> Present
   // **Nor as a later one's,** whichever release the folder then goes to.
   claim if succeeds {
     every file in result.files {
-      file.layout < history.releases.size
-        and keeps_earlier_protection(history, file, [result.span] + result.alternatives)
+      keeps_earlier_protection(history, file, [result.span] + result.alternatives)
     }
   }
 
@@ -390,10 +408,15 @@ pub fn identify(history: History, tree: Tree, recorded: Size? = none) -> Present
   var at_risk = List<Ambiguity>()
   for index, file in files {
     invariant if at_risk.is_empty() {
-      every done in 0..index { fits[done].keeps_protection(history, files[done], spans) }
+      every done in 0..index {
+        fits[done].keeps_protection(history, files[done], spans)
+          and keeps_earlier_protection(history, files[done], spans)
+      }
     }
 
-    if lost_protection(history, fits[index], file, spans) is some(found) { at_risk.push(found) }
+    lost = lost_protection(history, fits[index], file, spans)
+      else lost_earlier_protection(history, file, spans)
+    if lost is some(found) { at_risk.push(found) }
   }
 
   if not at_risk.is_empty() { fail Unclear.ambiguous(at_risk) }

@@ -106,8 +106,8 @@ fn loses_protection(releases: [Release], path: Str) -> Bool {
 fn may_be_calibration(releases: [Release], folder: Folder, found: Ambiguity) -> Bool {
   folder.files.get(found.path) is some(content)
     and not is_mine(content)
-    and not model_protects(releases[found.older], found.path)
-    and model_protects(releases[found.newer], found.path)
+    and model_protects(releases[found.older], found.path)
+      != model_protects(releases[found.newer], found.path)
 }
 
 type Verdict = right | warned | ambiguous | default_or_calibration | exposed | empty
@@ -207,6 +207,12 @@ test "wherever an installer stopped, no file goes to the wrong place unannounced
 
 test "a moved file is refused if, had it not been moved, it would lose its protection" {
   expect check_every_stop(5874470254069936782, :own, true).has(:exposed)
+}
+
+test "a default that an installer has added is refused where the release before has calibrations" {
+  verdicts =
+    Defaults.all.flat_map(defaults => check_every_stop(12410150218747503854, defaults, true))
+  expect verdicts.has(:default_or_calibration)
 }
 
 test "if no folder's name is used twice, no file's place is in question" (seed: u64) {
