@@ -5,6 +5,7 @@ import io
 import json
 import sha256
 import server/scenarios { main_host, run_command, write_file }
+import ./access { Access }
 import ./release { Release }
 
 pub fn succeed(arguments: Str) {
@@ -69,6 +70,17 @@ pub fn owner_and_mode(path: Str) -> (Int, Int) {
   main_host().run_function(() => {
     found = file_details.metadata_in(io.Folder.open_to_read("."), path) else panic("no {path}")
     (found.user, found.mode)
+  })
+}
+
+pub fn access_at(path: Str) -> Access {
+  main_host().run_function(() => access.of(io.Folder.open_to_read("."), path))
+}
+
+pub fn set_access(path: Str, wanted: Access) {
+  main_host().run_function(() => {
+    top = io.Folder.open_to_edit(".")
+    file_details.set_metadata(top, path, wanted.mode, user: wanted.user, group: wanted.group)
   })
 }
 

@@ -5,8 +5,10 @@ import sim
 import server/scenarios {
   CommandResult, check_concurrent, main_host, read_file, remove_file, run_command, write_file,
 }
+import ./access { Access }
 import ./machine {
-  expect_recovery_to, expect_somewhere, link_elsewhere, machine_tree, owner_and_mode, succeed,
+  access_at, expect_recovery_to, expect_somewhere, link_elsewhere, machine_tree, owner_and_mode,
+  set_access, succeed,
 }
 
 const example = embed "../example/"
@@ -221,6 +223,17 @@ test "new folders and files take over the old folders' owners and permissions" w
     succeed("upgrade machine releases")
     expect owner_and_mode("machine/instrument/settings") == (1000, 0o770)
     expect owner_and_mode("machine/instrument/settings/unit.ini") == (1000, 0o660)
+  })
+}
+
+test "the instrument can still write a default that was replaced" with scenarios {
+  with_example(() => {
+    private = Access { mode: 0o600, user: 1234, group: 1234 }
+    set_access("machine/config/unit.ini", private)
+    succeed("upgrade machine releases")
+    expect access_at("machine/instrument/settings/unit.ini") == private
+    succeed("rollback machine")
+    expect access_at("machine/config/unit.ini") == private
   })
 }
 
@@ -483,6 +496,26 @@ test "a technician who can't give folders to their old owner is warned" with sce
     result = run_command("upgrade machine releases")
     expect result.exit_code == 0
     expect result.stderr.starts_with("relayout: warning: 1 folder, such as instrument/calibration,")
+    expect machine_tree() == upgraded_tree
+  })
+}
+
+test "so is one who can't give a default to its old owner, even if the upgrade was killed"
+    with scenarios {
+  with_example(() => {
+    main_host().run_function(() => {
+      for entry in io.walk("machine", _ => true) { file_details.chown(entry.path, 1000, 1000) }
+      file_details.chown("machine", 1000, 1000)
+      file_details.chown("machine/config/unit.ini", 500, 1000)
+    })
+
+    main_host().edit_disk(disk => (disk.user, disk.group) = (1000, 1000))
+    if each(false, true) { kill_an_upgrade_halfway() }
+    result = run_command("upgrade machine releases")
+    expect result.exit_code == 0
+    expect result.stderr
+      == "relayout: warning: 1 file, such as instrument/settings/unit.ini, couldn't be given the "
+        + "old owner and permissions: check that the instrument can write there\n"
     expect machine_tree() == upgraded_tree
   })
 }
