@@ -4,14 +4,15 @@ import io
 import random
 import sim
 import server/scenarios { main_host, run_command, write_file }
+import ./access { Access }
 import ./machine {
-  expect_recovery_to, expect_somewhere, link_elsewhere, machine_tree, owner_and_mode, succeed,
-  write_releases,
+  access_at, set_access, expect_recovery_to, expect_somewhere, link_elsewhere, machine_tree,
+  owner_and_mode, succeed, write_releases,
 }
 import ./main
 import ./model {
-  Folder, model_carry, model_folders, model_is_mixed, model_protects, model_upgrade, pick,
-  random_folder, random_history,
+  Folder, model_carry, model_folders, model_is_mixed, model_protects, model_route, model_upgrade,
+  pick, random_folder, random_history,
 }
 import ./release { Release }
 
@@ -35,11 +36,22 @@ fn Case.has_lookalike(self) -> Bool {
   })
 }
 
+// Has each release ship a new version of the defaults before it, wherever those are still defaults.
+fn renew_defaults(edit releases: List<Release>) {
+  for index in 1..releases.size {
+    for path in releases[index - 1].factory.keys() {
+      to = model_route(releases[index], path)
+      if not model_protects(releases[index], to) { releases[index].factory[to] = "v{index}" }
+    }
+  }
+}
+
 // Sets up a machine at release 0, which the model is able to upgrade.
-fn with_case(seed: u64, scene: fn(Case)) {
+fn with_case(seed: u64, renews_defaults: Bool = false, scene: fn(Case)) {
   var rng = random.new(seed)
   loop {
-    releases = random_history(edit rng, 2 + rng.below(3)).releases
+    var releases = copy random_history(edit rng, 2 + rng.below(3)).releases
+    if renews_defaults { renew_defaults(edit releases) }
     original = random_folder(edit rng, releases[0])
     expected = model_upgrade(releases, original) else continue
     case = Case {
@@ -225,6 +237,51 @@ test "a file's folder has the owner of one whose files belong there, until a rol
 }
 
 test "so has one that also gets a subfolder from another" with scenarios { check_owners(435251) }
+
+test "a default has the access of a file that it's said to replace, or else its folder's" (
+  seed: u64,
+) with scenarios {
+  with_case(seed, renews_defaults: true, case => {
+    var rng = random.new(seed), had = Map<Text, Access>(), programs = Set<Text>()
+    for path, _ in case.original.files {
+      had[path] = Access { mode: rng.below(0o10000), user: 1 + had.size, group: 100 + had.size }
+      set_access("machine/{path}", had[path])
+    }
+
+    newest = case.releases[case.releases.size - 1]
+    for path, _ in newest.factory {
+      if rng.below(2) == 0 { continue }
+      programs.add(path)
+      set_access("releases/{newest.name()}/files/{path}", Access { mode: 0o755, user: 0, group: 0 })
+    }
+
+    (_, rows) = run_command("preview machine releases --from 0").stdout.cut_text("\n\n")
+    var replaced = Map<Text, List<Access>>()
+    for row in (rows else return).lines() {
+      words = row[16..].words().list()
+      if words[0] is not "add" | "replace" { continue }
+      edit sources = replaced.get_or_insert(words[words.size - 1], [])
+      if words[0] == "replace" { sources.push(had[words[1]]) }
+    }
+
+    succeed("upgrade machine releases --from 0")
+    for path, sources in replaced {
+      found = access_at("machine/{path}")
+      models = if sources.is_empty() {
+        [access_at("machine/{path.cut_last('/').0}")]
+      } else {
+        sources
+      }
+
+      expect models.any(model => {
+        (found.user, found.group, found.mode & 0o7666)
+          == (model.user, model.group, model.mode & 0o666)
+      })
+
+      expect if programs.has(path) { (found.mode & 0o100) != 0 } else { (found.mode & 0o111) == 0 }
+    }
+  })
+}
 
 // An upgrade or a rollback of a generated folder makes about this many file operations.
 const typical_operations = 500
