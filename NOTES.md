@@ -15,8 +15,6 @@
   avoids both, and could be made compulsory.
 - **Should an upgrade mend or refuse a link that it breaks?** If `methods/current` points to
   `blank.gc`, and a release moves that to `methods/gc`, the link then leads nowhere, and nothing says so.
-- **Should a replaced default keep the old file's owner and permissions?** It gets its folder's. If the
-  instrument owned the file but not the folder, it can no longer write to it, and nothing says so.
 - **May a release ship a calibration file?** SPEC.md says both that calibration files always
   survive and that unedited factory files are replaced. Here a release that lists a factory file
   directly in a calibration or measurement folder is rejected. Templates go in a subfolder that the
@@ -66,9 +64,12 @@ Files
 - A factory file that's missing is installed again.
 - Identical files that belong at one path become one, and the spare goes into the record.
 - The customer's empty folders are carried along. A release's own come and go with it.
-- New folders and files get the owner and permissions of the folder that they take over from, or else
-  of their parent. So does a reused folder. If a folder can't be given those, there's a warning.
-  ACLs aren't carried.
+- New folders and added defaults get the owner and permissions of the folder that they take over from,
+  or else of their parent. So does a reused folder. ACLs aren't carried.
+- A replaced default keeps the old file's owner, group, and read and write permissions. Of several old
+  files, the one that's already at its path decides, or else the first. It's a program just if the
+  factory's file is. If the old one wasn't, its owner and whoever may read it may run it.
+- If a folder or a replaced default can't be given its owner and permissions, there's a warning.
 - A symbolic link is moved like a file, and is never followed or rewritten. If an upgrade or a
   rollback would have to change what's behind one, it's refused.
 - All of the data folder has to be readable. Files move by way of `.relayout/`, so moving one

@@ -176,15 +176,28 @@ pub fn show_preview(data: Path, releases: Path, request: Request) {
   for line in proposal.lines(kit.history, request.lists_all) { print(line) }
 }
 
-fn warn_about_access(folder: io.Folder, made: [record.Folder]) {
-  // The work is done by now, so a folder that can't be looked at is only a reason to warn.
-  different = made.filter(each => (access.of(folder, each.path) != each.access) catch _ { true })
+fn warn_about_access(different: [Text], noun: Str) {
   first = different.first() else return
-  count = different.size.with_noun("folder", "folders")
+  count = different.size.with_noun(noun, "{noun}s")
   io.print_error(
-    "relayout: warning: {count}, such as {first.path}, couldn't be given the old owner and "
+    "relayout: warning: {count}, such as {first}, couldn't be given the old owner and "
       + "permissions: check that the instrument can write there"
   )
+}
+
+fn warn_about_folders(folder: io.Folder, made: [record.Folder]) {
+  // The work is done by now, so a folder that can't be looked at is only a reason to warn.
+  different = made.filter(each => (access.of(folder, each.path) != each.access) catch _ { true })
+  warn_about_access(different.map(each => each.path), "folder")
+}
+
+fn warn_about_defaults(folder: io.Folder, installed: [record.Replacement]) {
+  // Some disks call every file a program, and that doesn't keep anyone from writing.
+  different = installed.filter(each => {
+    (access.of(folder, each.path).for_file(false) != each.access.for_file(false)) catch _ { true }
+  })
+
+  warn_about_access(different.map(each => each.path), "file")
 }
 
 fn undo_upgrade(folder: io.Folder, take upgrade: Record) {
@@ -204,7 +217,7 @@ fn undo_upgrade(folder: io.Folder, take upgrade: Record) {
     fail Stopped { reason, is_undone: false }
   }
 
-  warn_about_access(folder, upgrade.changes.old_folders)
+  warn_about_folders(folder, upgrade.changes.old_folders)
   for path in forecast.gone {
     print("{path} can't be put back, since it has been deleted.")
   }
@@ -234,7 +247,8 @@ fn carry_out(folder: io.Folder, take upgrade: Record) {
     fail Stopped { reason, is_undone: try_to_undo(folder) }
   }
 
-  warn_about_access(folder, upgrade.changes.new_folders)
+  warn_about_folders(folder, upgrade.changes.new_folders)
+  warn_about_defaults(folder, upgrade.changes.replacements)
   print("Upgraded to release {upgrade.changes.release}. The rollback record is in {upgrade.path}.")
 }
 

@@ -213,13 +213,15 @@ test "a damaged factory file is noticed before anything changes" with scenarios 
   })
 }
 
-test "new folders and files take over the old folders' owners and permissions" with scenarios {
+test "new folders and added files take over the old folders' owners and permissions"
+    with scenarios {
   with_example(() => {
     main_host().run_function(() => {
       file_details.chmod("machine/config", 0o770)
       file_details.chown("machine/config", 1000, 1000)
     })
 
+    remove_file("machine/config/unit.ini")
     succeed("upgrade machine releases")
     expect owner_and_mode("machine/instrument/settings") == (1000, 0o770)
     expect owner_and_mode("machine/instrument/settings/unit.ini") == (1000, 0o660)

@@ -10,8 +10,9 @@ import ./release { Digest }
 import ./reuse { Reuse, is_vacated }
 import ./tree { Content, are_told_apart }
 
-// `model` is the existing folder whose owner and permissions the new file or folder gets.
-pub data Install { path: Text, digest: Digest, model: Text }
+// `model` is the existing folder whose owner and permissions the new file or folder gets. A file
+// that `replaces` an old default gets that one's instead.
+pub data Install { path: Text, digest: Digest, model: Text, replaces: Text? }
 pub data NewFolder { path: Text, model: Text }
 
 pub data Plan {
@@ -128,13 +129,28 @@ spec fn installs_just(installs: [Install], files: Map<Text, Content>) -> Bool {
     }
 }
 
-fn installs_for(unfilled: Map<Text, Content>, models: Models) -> List<Install> {
+// Returns the path of a file that's set aside, for each destination that has one. Of several, one
+// that's already there comes first.
+fn set_aside_at(steps: [Step]) -> Map<Text, Text> {
+  var found = Map<Text, Text>()
+  for step in steps {
+    if step.is_placed { continue }
+    if step.file.path == step.destination or not found.has(step.destination) {
+      found[step.destination] = step.file.path
+    }
+  }
+
+  found
+}
+
+fn installs_for(unfilled: Map<Text, Content>, steps: [Step], models: Models) -> List<Install> {
   claim installs_just(result, unfilled)
 
+  replaced = set_aside_at(steps)
   var installs = List<Install>()
   for path, content in unfilled {
     :hashed(digest) = content else panic("only a factory file has no present file to fill it")
-    installs.push(Install { path, digest, model: models.above(path) })
+    installs.push(Install { path, digest, model: models.above(path), replaces: replaced.get(path) })
   }
 
   installs
@@ -248,7 +264,7 @@ pub fn make(history: History, present: Present, existing: [Text], target: Size) 
   Plan {
     target,
     steps: assignment.steps,
-    installs: installs_for(assignment.unfilled, models),
+    installs: installs_for(assignment.unfilled, assignment.steps, models),
     new_folders,
     old_folders,
     reuse,

@@ -1,11 +1,11 @@
 // Turns a plan into a record, with all that's needed to carry it out. This changes nothing outside
 // the new record.
 import io
-import ./access
+import ./access { Access }
 import ./assignment { Step }
 import ./kit { Kit }
 import ./plan { Install, NewFolder, Plan }
-import ./record { Changes, Folder, Item, Record }
+import ./record { Changes, Folder, Item, Record, Replacement }
 
 fn item_for(step: Step) -> Item {
   require not step.stays()
@@ -69,10 +69,21 @@ fn with_access(folder: io.Folder, wanted: [NewFolder]) -> List<Folder> {
   wanted.map(each => Folder { path: each.path, access: access.of(folder, each.model) })
 }
 
+fn access_for(folder: io.Folder, kit: Kit, target: Size, install: Install) -> Access {
+  is_program = kit.is_program(target, install.path)
+  old_default = install.replaces else return access.of(folder, install.model).for_file(is_program)
+  access.of(folder, old_default).for_replacement(is_program)
+}
+
+fn replacements_for(folder: io.Folder, kit: Kit, plan: Plan) -> List<Replacement> {
+  plan.installs.filter(install => install.replaces is not none).map(install => {
+    Replacement { path: install.path, access: access_for(folder, kit, plan.target, install) }
+  })
+}
+
 fn copy_factory_file(folder: io.Folder, kit: Kit, target: Size, install: Install, slot: Str) {
   folder.save_with(slot, durable: false, fill: add => kit.read_file(target, install.path, add))
-  is_program = kit.is_program(target, install.path)
-  access.give(folder, slot, access.of(folder, install.model).for_file(is_program))
+  access.give(folder, slot, access_for(folder, kit, target, install))
 }
 
 pub fn write_record(folder: io.Folder, kit: Kit, plan: Plan, preview: [Text]) -> Record {
@@ -116,6 +127,7 @@ pub fn write_record(folder: io.Folder, kit: Kit, plan: Plan, preview: [Text]) ->
     })),
     new_folders: with_access(folder, plan.new_folders),
     reuse: plan.reuse,
+    replacements: replacements_for(folder, kit, plan),
   }
 
   record.commit(folder, path, changes, preview)

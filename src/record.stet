@@ -34,6 +34,9 @@ pub data Item { before: Text? = none, after: Text? = none, digest: Digest? = non
 
 pub data Folder { path: Text, access: Access }
 
+// A default that's installed in place of an old one, with the access that it's meant to keep.
+pub data Replacement { path: Text, access: Access }
+
 pub data Changes {
   release: Text,
   items: List<Item>,
@@ -43,6 +46,7 @@ pub data Changes {
   old_folders: List<Folder>,
   new_folders: List<Folder>,
   reuse: Reuse = Reuse {},
+  replacements: List<Replacement> = [],
 }
 
 pub Changes is Json { is_saved = true }
