@@ -4,6 +4,7 @@ import file_details
 import io
 import json
 import sha256
+import system
 import server/scenarios { main_host, run_command, write_file }
 import ./access { Access }
 import ./release { Release }
@@ -81,6 +82,12 @@ pub fn set_access(path: Str, wanted: Access) {
   main_host().run_function(() => {
     top = io.Folder.open_to_edit(".")
     file_details.set_metadata(top, path, wanted.mode, user: wanted.user, group: wanted.group)
+  })
+}
+
+pub fn make_link(path: Str, text: Str) {
+  main_host().run_function(() => {
+    file_details.make_symlink(system.any_path(text), system.any_path("machine/{path}"))
   })
 }
 

@@ -7,8 +7,8 @@ import server/scenarios {
 }
 import ./access { Access }
 import ./machine {
-  access_at, expect_recovery_to, expect_somewhere, link_elsewhere, machine_tree, owner_and_mode,
-  set_access, succeed,
+  access_at, expect_recovery_to, expect_somewhere, link_elsewhere, machine_tree, make_link,
+  owner_and_mode, set_access, succeed,
 }
 
 const example = embed "../example/"
@@ -198,6 +198,44 @@ test "a link takes the place of an empty folder that an installer made for it" w
     expect machine_tree().has("results/run-002 (link)")
     succeed("rollback machine")
     expect machine_tree() == original
+  })
+}
+
+fn check_line(path: Str, text: Str) -> Text {
+  "Check: {path} is a link to {text}, and the upgrade will break it\n"
+}
+
+test "each link that the upgrade breaks is named, and is left as it is" with scenarios {
+  with_example(() => {
+    make_link("methods/current", "blank.gc")
+    make_link("config/active.cal", "../cal/detector.cal")
+    make_link("data/latest", "run-002")
+    make_link("config/spare.cal", "../cal/missing.cal")
+    result = run_command("{each("preview", "upgrade")} machine releases")
+    expect result.exit_code == 0
+    expect result.stdout.starts_with(
+      "Layout: release 1.0\n"
+        + check_line("config/active.cal", "../cal/detector.cal")
+        + check_line("methods/current", "blank.gc")
+        + "Plan: "
+    )
+  })
+}
+
+test "without --all, ten links are named and the rest are counted" with scenarios {
+  with_example(() => {
+    (count, rest) = each(
+      (10, ""),
+      (11, "Check: 1 more link will break\n"),
+      (12, "Check: 2 more links will break\n"),
+    )
+    names = List.filled_by(count, number => "methods/{number.zero_pad(2)}")
+    for name in reverse names { make_link(name, "blank.gc") }
+    lines = names.map(name => check_line(name, "blank.gc"))
+    expect run_command("preview machine releases").stdout
+      .starts_with("Layout: release 1.0\n{lines[..10].join("")}{rest}Plan: ")
+    expect run_command("preview machine releases --all").stdout
+      .starts_with("Layout: release 1.0\n{lines.join("")}Plan: ")
   })
 }
 
