@@ -13,8 +13,6 @@
   can be wrong with no warning. A calibration that equals such a file may then be set aside in the
   record, against rule 1. Or an old default may be kept as a calibration, against rule 3. `--from`
   avoids both, and could be made compulsory.
-- **Should an upgrade mend or refuse a link that it breaks?** If `methods/current` points to
-  `blank.gc`, and a release moves that to `methods/gc`, the link then leads nowhere, and nothing says so.
 - **May a release ship a calibration file?** SPEC.md says both that calibration files always
   survive and that unedited factory files are replaced. Here a release that lists a factory file
   directly in a calibration or measurement folder is rejected. Templates go in a subfolder that the
@@ -34,6 +32,7 @@
 8. A rollback never silently leaves a new calibration where another folder's files belong, unless
    it's saved in the rollback's last stage.
 9. What's a calibration or measurement in a reported layout is never replaced or removed as a default.
+10. The preview accounts for each link that the upgrade breaks.
 
 ## Other rules
 
@@ -72,6 +71,12 @@ Files
 - If a folder or a replaced default can't be given its owner and permissions, there's a warning.
 - A symbolic link is moved like a file, and is never followed or rewritten. If an upgrade or a
   rollback would have to change what's behind one, it's refused.
+- A link's target outside the data folder, or behind another link, is taken to be there. An absolute
+  link is into the data folder if it begins with that folder's real path, or with the absolute path
+  that the command line gives for it.
+- A link to a folder has to lead to wherever that folder's contents go, or for a split, the rest of
+  them. A link to a file may lead to the identical copy that it's merged with.
+- The preview of a stopped upgrade is the one that was saved, and lists all, as with `--all`.
 - All of the data folder has to be readable. Files move by way of `.relayout/`, so moving one
   that's on another disk fails, even within that disk, and is undone.
 

@@ -30,13 +30,22 @@ The preview is:
     own file        retire   macros/night.mac -> retired/3.0/macros/night.mac
 
 `preview` and `upgrade` take `--to RELEASE` to stop short of the newest, `--from RELEASE` to name
-the present layout when it can't be worked out, and `--all` to list each measurement.
+the present layout when it can't be worked out, and `--all` to list each measurement and each link that
+will break.
 
 If a release uses a folder's name again, as when two folders swap names, an installer that stopped
 halfway can leave a folder that looks just like a finished one. A line that begins with `Check:` then
 follows the layout, counts the files that this could apply to, and names the first. Before you
 upgrade, see that the files in those folders are of the right kind. Another `Check:` line names each
 link that's where an earlier release moved a folder from, since there may still be files behind it.
+
+Links are moved like files, and never rewritten. Just before `Plan:`, a line names each one that points
+to something now, and afterwards won't point to that or to the default that replaces it:
+
+    Check: config/active.cal is a link to ../cal/detector.cal, and the upgrade will break it
+
+The upgrade goes on, so mend those links after it. Each is judged by its text, without following other
+links. Without `--all`, ten are named and the rest are counted.
 
 A calibration may have the very path and bytes of a default that a later release ships. If anything
 else in the folder points to the earlier release, the folder is refused until you give `--from`. **If

@@ -5,6 +5,7 @@ import ./access
 import ./history { History }
 import ./identify { Present }
 import ./kit { Kit }
+import ./links { Link, Top }
 import ./outcome { Conflicts }
 import ./plan { Plan }
 import ./prepare
@@ -117,9 +118,9 @@ fn target_of(history: History, request: Request) -> Size {
   if request.to is some(name) { index_of(history, name) } else { history.newest() }
 }
 
-data Proposal { present: Present, plan: Plan }
+data Proposal { present: Present, plan: Plan, broken_links: List<Link> }
 
-fn propose(folder: io.Folder, kit: Kit, request: Request) -> Proposal {
+fn propose(data: Path, folder: io.Folder, kit: Kit, request: Request) -> Proposal {
   history = kit.history
   target = target_of(history, request)
   tree = survey.list_with_factory_files(folder, history)
@@ -143,7 +144,12 @@ fn propose(folder: io.Folder, kit: Kit, request: Request) -> Proposal {
   }
 
   for install in made.installs { kit.check_file(target, install.path) }
-  Proposal { present, plan: made }
+  found = survey.links_in(folder, tree)
+  if found.is_empty() { return Proposal { present, plan: made, broken_links: [] } }
+
+  top = Top { real: io.real_path(data).trim_suffix("/"), given: data.display().trim_suffix("/") }
+  broken_links = links.broken_by(history, present, made, top, found)
+  Proposal { present, plan: made, broken_links }
 }
 
 fn Proposal.lines(self, history: History, lists_all: Bool) -> List<Text> {
@@ -152,7 +158,8 @@ fn Proposal.lines(self, history: History, lists_all: Bool) -> List<Text> {
     return layout + ["Nothing to do for release {history.name(@plan.target)}."]
   }
 
-  heading = layout + [report.plan_line(history, @present, @plan), ""]
+  checks = report.link_lines(@broken_links, lists_all)
+  heading = layout + checks + [report.plan_line(history, @present, @plan), ""]
   heading + preview.lines(history, @plan, lists_all)
 }
 
@@ -172,7 +179,7 @@ pub fn show_preview(data: Path, releases: Path, request: Request) {
     return
   }
 
-  proposal = propose(folder, kit, request)
+  proposal = propose(data, folder, kit, request)
   for line in proposal.lines(kit.history, request.lists_all) { print(line) }
 }
 
@@ -252,7 +259,7 @@ fn carry_out(folder: io.Folder, take upgrade: Record) {
   print("Upgraded to release {upgrade.changes.release}. The rollback record is in {upgrade.path}.")
 }
 
-fn plan_and_upgrade(folder: io.Folder, kit: Kit, request: Request) {
+fn plan_and_upgrade(data: Path, folder: io.Folder, kit: Kit, request: Request) {
   // **One plan** is shown, recorded and carried out.
   claim plan.make.calls.size <= 1
   claim before preview.lines(_, shown, _) { last plan.make returned made and made == shown }
@@ -262,7 +269,7 @@ fn plan_and_upgrade(folder: io.Folder, kit: Kit, request: Request) {
 
   claim before carry_out(_, upgrade) { last record.commit returned saved and saved == upgrade }
 
-  proposal = propose(folder, kit, request)
+  proposal = propose(data, folder, kit, request)
   for line in proposal.lines(kit.history, request.lists_all) { print(line) }
   if proposal.plan.is_empty() { return }
 
@@ -274,12 +281,12 @@ pub fn upgrade(data: Path, releases: Path, request: Request) {
   kit = Kit.open(releases)
   folder = io.Folder.open_to_edit(data)
   _lock = lock(folder)
-  unfinished = unfinished_record(folder) else return plan_and_upgrade(folder, kit, request)
+  unfinished = unfinished_record(folder) else return plan_and_upgrade(data, folder, kit, request)
 
   print(report.unfinished_line(unfinished))
   if unfinished.stage.is_undoing {
     undo_upgrade(folder, unfinished)
-    return plan_and_upgrade(folder, kit, request)
+    return plan_and_upgrade(data, folder, kit, request)
   }
 
   release = unfinished.changes.release
@@ -291,7 +298,7 @@ pub fn upgrade(data: Path, releases: Path, request: Request) {
   carry_out(folder, unfinished)
 
   // The instrument may have saved more files in the old layout since that plan was made.
-  if request.from is none { plan_and_upgrade(folder, kit, request) }
+  if request.from is none { plan_and_upgrade(data, folder, kit, request) }
 }
 
 pub fn rollback(data: Path) {

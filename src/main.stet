@@ -44,7 +44,7 @@ type Command =
 data Options {
   to: Text?,    // the release to upgrade to, if not the newest
   from: Text?,  // the release whose layout the folder is in, if that can't be worked out
-  all: Bool,    // list each measurement too
+  all: Bool,    // list each measurement, and each link that will break
 }
 
 Command is cli.Cli

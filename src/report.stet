@@ -1,6 +1,7 @@
 // The words that the technician reads.
 import ./history { History }
 import ./identify { Ambiguity, Present, Span, Unclear }
+import ./links { Link }
 import ./outcome { Conflict }
 import ./plan { Plan }
 import ./record { Record }
@@ -46,6 +47,22 @@ pub fn unclear_lines(history: History, unclear: Unclear) -> List<Text> {
   lines.push(
     "if you know which release's layout this is, give it to preview or upgrade with --from"
   )
+  lines
+}
+
+const most_links_named = 10
+
+pub fn link_lines(broken: [Link], lists_all: Bool) -> List<Text> {
+  named = if lists_all { broken } else { broken.first_items(most_links_named) }
+  var lines = named.map(link => {
+    "Check: {link.path} is a link to {link.text}, and the upgrade will break it"
+  })
+
+  rest = broken.size - named.size
+  if rest > 0 {
+    lines.push("Check: {rest.with_noun("more link", "more links")} will break")
+  }
+
   lines
 }
 

@@ -1,8 +1,11 @@
 // Reads a data folder. Nothing here writes, or follows a symbolic link.
 import codec
+import file_details
 import io
 import sha256
+import system
 import ./history { History }
+import ./links { Link }
 import ./paths
 import ./release { Digest, records_folder }
 import ./tree { File, Tree, are_told_apart }
@@ -85,4 +88,14 @@ pub fn list_with_factory_files(folder: io.Folder, history: History) -> Tree {
   }
 
   list(folder, path => names.has(paths.file_name(path)))
+}
+
+// Reads the text of each of the tree's links, in the tree's order.
+pub fn links_in(folder: io.Folder, tree: Tree) -> List<Link> {
+  tree.files.filter(file => file.content is :link(_)).map(file => {
+    Link {
+      path: file.path,
+      text: system.decode_file_name(file_details.link_target_in(folder, file.path)),
+    }
+  })
 }

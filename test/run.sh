@@ -6,13 +6,15 @@ cp -R "$(dirname "$0")/../example/." .
 "$PROGRAM" releases releases > out
 grep -qx '3.0: 2 changes, 5 factory files' out
 
-# Things that a real disk can hold: a link, a pipe, a private folder, and names that aren't UTF-8 or
-# that hold an escape character.
+# Things that a real disk can hold: links, a pipe, a private folder and file, and names that aren't
+# UTF-8 or that hold an escape character.
 ln -s run-002 machine/data/latest
+ln -s "$(pwd -P)/machine/cal/detector.cal" machine/config/active.cal
 mkfifo machine/data/live
 mkdir -m 700 machine/methods/private.gc
 printf 'gain=2\n' > "machine/cal/$(printf 'Z\374rich.cal')"
 printf 'gain=3\n' > "machine/cal/$(printf '\033[2J.cal')"
+chmod 600 machine/config/unit.ini
 touch -t 200102030405 machine/cal/detector.cal
 
 # Lists each name with its kind and mode, and each file's inode, time and contents.
@@ -24,11 +26,14 @@ describe() {
 describe > before
 "$PROGRAM" preview machine releases > out
 if grep -q "$(printf '\033')" out; then echo 'an escape character was printed'; exit 1; fi
+test "$(grep '^Check: ' out)" = \
+  "Check: config/active.cal is a link to $(pwd -P)/machine/cal/detector.cal, and the upgrade will break it"
 describe | cmp - before
 test ! -e machine/.relayout
 
 "$PROGRAM" upgrade machine releases > out
 test "$(cat machine/results/latest/trace.raw)" = '2 8 57 10'
+test "$(stat -c %a machine/instrument/settings/unit.ini)" = 600
 test -p machine/results/live
 test "$(stat -c %a machine/methods/gc/private.gc)" = 700
 test "$(cat "machine/instrument/calibration/$(printf 'Z\374rich.cal')")" = gain=2
