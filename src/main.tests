@@ -8,8 +8,9 @@ import server/scenarios {
 import ./access { Access }
 import ./machine {
   access_at, expect_recovery_to, expect_somewhere, link_elsewhere, machine_tree, make_link,
-  owner_and_mode, set_access, succeed,
+  owner_and_mode, set_access, succeed, write_releases,
 }
+import ./samples { numbered }
 
 const example = embed "../example/"
 
@@ -34,6 +35,21 @@ test "a mistake in a release names its file" with scenarios {
       exit_code: 2,
       stderr: "relayout: the releases can't be used: 2.0/factory.sha256, line 1: "
         + "expected a checksum, two spaces and a path\n",
+    }
+  })
+}
+
+test "a factory file that's where its release has a folder is the maker's mistake" with scenarios {
+  (folders, factory, path) =
+    each(("cfg cfg/x", "cfg/u.ini=v1 cfg/x=f", "cfg/x"), ("cfg tools/extra", "tools=f", "tools"))
+  scenarios.run(main, autostart: false, () => {
+    write_releases([numbered(0, "cfg", factory: "cfg/u.ini=v0"), numbered(1, folders, [], factory)])
+    write_file("machine/cfg/u.ini", "v0")
+    command = each("releases releases", "preview machine releases", "upgrade machine releases")
+    expect run_command(command) == CommandResult {
+      exit_code: 2,
+      stderr: "relayout: the releases can't be used: release 1: the factory file {path} would also "
+        + "have to be a folder\n",
     }
   })
 }
