@@ -1,4 +1,5 @@
 // All the releases, from the oldest to the newest. Other modules name a release by its index here.
+import ./paths { lies_in }
 import ./release { Digest, Invalid, Release, mistake_between }
 
 // One version of a factory file.
@@ -14,6 +15,15 @@ pub type History {
   claim @releases.size > 0 and @versions.size == @releases.size
   claim every index in 0..@releases.size { lists_versions(@releases, @versions, index) }
   claim every release in @releases { ships_nothing_protected(release) }
+  claim every release in @releases { can_be_installed(release) }
+
+// Whether one tree can hold all of the release's folders and factory files.
+pub spec fn can_be_installed(release: Release) -> Bool {
+  every path, _ in release.factory {
+    (every folder, _ in release.layout.folders { folder != path and not lies_in(folder, path) })
+      and every other, _ in release.factory { not lies_in(other, path) }
+  }
+}
 
 pub spec fn ships_nothing_protected(release: Release) -> Bool {
   every path, _ in release.factory { not release.layout.protects(path) }

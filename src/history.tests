@@ -1,3 +1,5 @@
+import random
+import ./model { Folder, model_folders }
 import ./samples { move, numbered, three_releases }
 
 test "releases are ordered by what they follow" {
@@ -49,4 +51,16 @@ test "an old factory version is known at its new path, and a later one isn't kno
   expect history.versions[2].has(Version { path: "data/unit.ini", digest: "unit0" })
   expect not history.versions[2].has(Version { path: "config/unit.ini", digest: "unit0" })
   expect not history.versions[0].has(Version { path: "config/unit.ini", digest: "unit1" })
+}
+
+test "a release is accepted just if none of its factory files has to be a folder" (seed: u64) {
+  var rng = random.new(seed)
+  names: List<Text> = ["a", "a/b", "a/b/c", "a/bc", "ab", "b/a"]
+  (folders, files) = (names.filter(_ => rng.below(4) == 0), names.filter(_ => rng.below(3) == 0))
+  release = numbered(0, folders.join(" "), factory: files.map(path => "{path}=v0").join(" "))
+  needed = model_folders(Folder { files: release.factory, empty_folders: [] }, release)
+  expect problem([release]) == match files.first_where(path => needed.has(path)) {
+    some(path) => "release 0: the factory file {path} would also have to be a folder"
+    none => "none"
+  }
 }
