@@ -53,6 +53,8 @@ Layouts
 
 Releases
 - They have to form one unbroken line, and each has to say what becomes of every earlier folder.
+- A factory file's path can't also be one of its release's folders, or be above one of its folders or
+  factory files.
 - The first change that applies to a file decides, so list inner folders first. Patterns match case.
 - The innermost declared folder gives a file its kind. No change may take a file out of calibration
   and measurement folders, except to `retired/`, where nothing is ever touched again.

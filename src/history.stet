@@ -1,6 +1,7 @@
 // All the releases, from the oldest to the newest. Other modules name a release by its index here.
 import ./paths { lies_in }
 import ./release { Digest, Invalid, Release, mistake_between }
+import ./tree { folders_holding }
 
 // One version of a factory file.
 pub data Version { path: Text, digest: Digest }
@@ -105,6 +106,18 @@ fn check_factory_files(release: Release) {
   }
 }
 
+fn check_installable(release: Release) {
+  claim succeeds == can_be_installed(release)
+
+  holding = folders_holding(release.layout.folders.keys() + release.factory.keys())
+  for path, _ in release.factory {
+    if release.layout.folders.has(path) or holding.has(path) {
+      problem = "the factory file {path} would also have to be a folder"
+      fail Invalid { message: "release {release.name()}: {problem}" }
+    }
+  }
+}
+
 fn versions_after(earlier: Set<Version>, release: Release) -> Set<Version> {
   claim follows_from(earlier, release, result)
 
@@ -126,7 +139,10 @@ pub fn History.of(unordered: [Release]) -> History {
   releases = in_order(unordered)
   if releases.is_empty() { fail Invalid { message: "there are no releases" } }
   check_changes(releases)
-  for release in releases { check_factory_files(release) }
+  for release in releases {
+    check_factory_files(release)
+    check_installable(release)
+  }
 
   var versions = List<Set<Version>>()
   for index, release in releases {

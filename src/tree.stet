@@ -1,5 +1,5 @@
 // What's in a data folder, as plain values.
-import ./paths
+import ./paths { lies_in }
 import ./release { Digest }
 
 // Equal contents mean equal bytes. Measurements can be huge, and a rename doesn't touch their
@@ -32,6 +32,10 @@ pub fn Tree.by_path(self) -> Map<Text, Content> {
 
 // Returns every folder that one of `places` is in.
 pub fn folders_holding(places: [Text]) -> Set<Text> {
+  claim every folder: Text {
+    result.has(folder) == any place in places { lies_in(place, folder) }
+  }
+
   var folders = Set<Text>()
   for place in places { folders.extend(paths.folders_above(place)) }
   folders
