@@ -2,23 +2,13 @@
 
 ## Open questions
 
-- **Should a folder that looks finished be refused, if it might not be?** When a release uses a
-  folder's name again, as in a swap, a stopped installer can leave the very tree that a healthy
-  machine has. Read strictly, rule 7 would then refuse every machine on either side of that release.
-  Here such a folder is taken as finished, and a `Check:` line says so. If it wasn't finished, some
-  files end up in the wrong folder. `upgrade` prints that line and goes on without asking. A mark that
-  installers leave while they run would settle this.
-- **Can a machine say which release it has?** Here a file with a factory file's path and bytes is a
-  sign of that release, as is a folder with one of its names. If it's really the customer's, the layout
-  can be wrong with no warning. A calibration that equals such a file may then be set aside in the
-  record, against rule 1. Or an old default may be kept as a calibration, against rule 3. `--from`
-  avoids both, and could be made compulsory.
-- **May a release ship a calibration file?** SPEC.md says both that calibration files always
-  survive and that unedited factory files are replaced. Here a release that lists a factory file
-  directly in a calibration or measurement folder is rejected. Templates go in a subfolder that the
-  release declares as `other`.
-- **Which of two different files wins when both belong at one path?** The program can't know which
-  calibration is the right one, so it names both and changes nothing.
+- **Should a new file stop a rollback in a folder that gets another's files, but isn't split?** Say
+  that a release moves `ir` to `cal`, and perhaps `cal/uv` away. Here a new file under `cal/uv` stops
+  a rollback, but a new `cal/new.cal` doesn't, since the next upgrade would leave it where it is.
+- **Is a default that's waiting to be moved out of a calibration folder a calibration?** Say that a
+  release moves the templates in `cal/t` elsewhere, and its installer stopped before that. Here
+  they're still defaults, since that release has no place for a file in `cal/t`. Read strictly, rule 9
+  would refuse every such machine.
 
 ## Rules that must always hold
 
@@ -28,15 +18,25 @@
 4. Looking changes nothing: `status` and `preview` never write.
 5. Wherever an upgrade or a rollback stops, no file is lost, and it can be finished or undone.
 6. A rollback puts back the folder as it was, and destroys nothing that was made since.
-7. If it isn't clear where a file belongs, the upgrade is refused before anything changes.
+7. If it isn't clear where a file belongs, the upgrade is refused before anything changes. The limit
+   is a folder that only looks finished, as a stopped installer can leave one where a name is used
+   again. It's taken as finished, with a `Check:` line, and if it wasn't, some files end up in the
+   wrong folder.
 8. A rollback never silently leaves a new calibration where another folder's files belong, unless
    it's saved in the rollback's last stage.
 9. What's a calibration or measurement in a reported layout is never replaced or removed as a default.
 10. The preview accounts for each link that the upgrade breaks.
+11. No release ships a file in a protected folder. Templates go in a subfolder that's declared `other`.
+12. The program never chooses between two different files for one path. It names both, and changes
+    nothing.
 
 ## Other rules
 
 Layouts
+- `--from` is optional. Without it, a file with a factory file's path and bytes is a sign of that
+  release, as is a folder with one of its names. If that's really the customer's, and nothing else
+  points to the true release, the layout is wrong with no warning. That's a limit of rules 1 and 3: a
+  calibration may be set aside in the record, or an old default be kept as a calibration.
 - A folder's layout is the shortest span of releases that its files fit. If a file fits two of them
   that would give it different places, as when a folder's name was used twice, `--from` is needed.
 - It's also needed if the files fit one release, but a missing folder or default, or a folder that
@@ -53,8 +53,6 @@ Layouts
 
 Releases
 - They have to form one unbroken line, and each has to say what becomes of every earlier folder.
-- A factory file's path can't also be one of its release's folders, or be above one of its folders or
-  factory files.
 - The first change that applies to a file decides, so list inner folders first. Patterns match case.
 - The innermost declared folder gives a file its kind. No change may take a file out of calibration
   and measurement folders, except to `retired/`, where nothing is ever touched again.

@@ -81,7 +81,8 @@ Each release has a folder of its own name, as in [example/releases](example/rele
 | `{"change": "split", "folder": "methods", "into": [{"names": "*.gc", "to": "methods/gc"}]}` | Sends each file or subfolder that's directly in it to the first part that matches its name, by `*` and `?`. The rest stays |
 | `{"change": "retire", "folder": "macros"}` | Removes its factory files, and keeps the customer's under `retired/RELEASE/` |
 
-`relayout releases example/releases` checks the descriptions and the checksums.
+`relayout releases example/releases` checks the descriptions and the checksums. A factory file can't be
+in a calibration or measurement folder, or at a path where its release needs a folder.
 
 ## What's proved, and what's tested
 
@@ -89,13 +90,13 @@ Each release has a folder of its own name, as in [example/releases](example/rele
 
 | Part | What's proved | Where the proof stops |
 |-|-|-|
-| Releases | A file is protected just if it's in `retired/`, or its innermost declared folder is for calibration or measurements. It goes where the first change that applies sends it, as in the table above, and keeps its name | Reading and checking the descriptions, and matching `*` and `?` |
+| Releases | A file is protected just if it's in `retired/`, or its innermost declared folder is for calibration or measurements. It goes where the first change that applies sends it, as in the table above, and keeps its name. No release is accepted if one of its factory files is protected, or is at or above one of its folders, or above another factory file | Reading the descriptions, the other checks on them, and matching `*` and `?` |
 | Reading | Each file that the walk finds is listed. Two files only count as identical if both were read | The walk, and working out a checksum |
 | Layout | Each file gets a layout. Without `--from`, the folder is refused unless all the reported layouts that a file fits give it the same place. Nor is a file taken for an earlier release's default if it fits a later one of them that protects it, or for a later release's if an earlier one protects it | Which layouts a file fits, which are reported, and the `Check:` lines. So it isn't proved that the layout is the true one, and all that follows rests on it |
 | Plan | Each calibration and measurement file, or an identical copy, goes where the releases put it. So does every other file, unless it matches a factory version at its path. One whose checksum no release lists is always kept, and one that wasn't read is never set aside. The plan leaves exactly those files and the target's factory files, and moves no file onto another or onto a folder. Those are the same files as you'd get by stopping at any releases on the way | It takes each file's layout as found, also at each stop. It leaves out which empty folders there are, and whether a plan is refused needlessly |
-| Preview | `upgrade` shows the plan that it records. Each file has a line with its path, its destination if it has one, and an action that's true of the plan, apart from measurements that are counted. So has each file that's installed. Only a factory version is called a default, or said to be replaced or removed. With `--all`, the list has no other lines | Printing the lines, the other labels, the counts, the remarks in brackets, and that `merge` is only said of a customer's file |
+| Preview | `upgrade` shows the plan that it records. Each file has a line with its path, its destination if it has one, and an action that's true of the plan, apart from measurements that are counted. So has each file that's installed. Only a factory version is called a default, or said to be replaced or removed. With `--all`, the list has no other lines | Printing the lines, the other labels, the counts, the remarks in brackets, which links break, and that `merge` is only said of a customer's file |
 | Record | It lists just what the plan does, and each new factory file is copied into it first. On paper, its moves give the upgraded files, and the reverse moves give the old ones | Saving it and reading it back. The moves on paper assume that no path was listed twice, and leave out folders |
-| Upgrade and rollback | Each moves the record's files out of one side, and only then into the other, each to its listed path. It skips a file only if the disk says that it's been dealt with or, in a rollback, is gone. A rollback doesn't begin if it finds that an installed file was edited, or a newer file is where an old one has to go | What the disk then holds, folders and permissions, finding where each file is, noticing a link or a new file in a folder whose name was used again, and all that involves a crash or another program |
+| Upgrade and rollback | Each moves the record's files out of one side, and only then into the other, each to its listed path. It skips a file only if the disk says that it's been dealt with or, in a rollback, is gone. A rollback doesn't begin if it finds that an installed file was edited, or a newer file is where an old one has to go | What the disk then holds, folders, owners and permissions, finding where each file is, noticing a link or a new file in a folder that's reused or mixed (see NOTES.md), and all that involves a crash or another program |
 
 The compiler also checks that `status` and `preview` only read and lock, and that apart from the
 functions that write its records, the program only makes folders, removes empty ones, sets
@@ -118,6 +119,9 @@ permissions and renames without replacing.
 - On generated releases, each folder's owner is followed through an upgrade and back. A rollback is
   tried after a file has been added, a folder has become a link, or the record has lost files. An
   installer leaves a link in place of a folder that it should have moved.
+- On generated releases, each installed default's owner and mode are compared with those of the file
+  that the preview says it replaces, and the links that it names with those that the disk then shows to
+  be broken. The folders where a new file stops a rollback are compared with a model.
 - On example/, two runs overlap, and files change during an upgrade or a rollback.
 
 **Checked on every run:** the checksum of each factory file as it's copied into the record, and of each
