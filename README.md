@@ -128,4 +128,4 @@ permissions and renames without replacing.
 file that an upgrade sets aside or a rollback uninstalls.
 
 Measurements are renamed and not copied, so their size doesn't matter: 200,000 of them go through 30
-releases in about 15 seconds and 170 MB of memory.
+releases in 10 to 20 seconds and 170 MB of memory, or 230 MB if there are also 20,000 links.
