@@ -2,21 +2,19 @@
 
 ## Open questions
 
-- **Should a new file stop a rollback in a folder that gets another's files, but isn't split?** Say
-  that a release moves `ir` to `cal`, and perhaps `cal/uv` away. Here a new file under `cal/uv` stops
-  a rollback, but a new `cal/new.cal` doesn't, since the next upgrade would leave it where it is.
-- **Is a default that's waiting to be moved out of a calibration folder a calibration?** Say that a
-  release moves the templates in `cal/t` elsewhere, and its installer stopped before that. Here
-  they're still defaults, since that release has no place for a file in `cal/t`. Read strictly, rule 9
-  would refuse every such machine.
+- **Should `--carry` take back a new file that has a factory version's bytes?** Say that a lab restores
+  a default that the upgrade dropped. From its old path, the same upgrade would remove it and not put
+  it back, so here it has no old place, and stays. If the old default returns to that path, the two
+  count as identical files at one path, and the rollback is refused.
 
 ## Rules that must always hold
 
 1. Every calibration and measurement file survives, byte for byte.
 2. A file is only replaced or taken away if it matches a factory version. Edits are kept.
 3. Going straight to a release gives the same tree as applying each release in turn.
-4. Looking changes nothing: `status` and `preview` never write.
+4. Looking changes nothing: `status`, `preview` and `rollback --preview` never write.
 5. Wherever an upgrade or a rollback stops, no file is lost, and it can be finished or undone.
+   Nor is one altered.
 6. A rollback puts back the folder as it was, and destroys nothing that was made since.
 7. If it isn't clear where a file belongs, the upgrade is refused before anything changes. The limit
    is a folder that only looks finished, as a stopped installer can leave one where a name is used
@@ -25,10 +23,13 @@
 8. A rollback never silently leaves a new calibration where another folder's files belong, unless
    it's saved in the rollback's last stage.
 9. What's a calibration or measurement in a reported layout is never replaced or removed as a default.
+   A default that's still waiting to be moved out of a calibration folder counts as a default.
 10. The preview accounts for each link that the upgrade breaks.
 11. No release ships a file in a protected folder. Templates go in a subfolder that's declared `other`.
 12. The program never chooses between two different files for one path. It names both, and changes
     nothing.
+13. The same upgrade would put each file that a rollback carries back where the rollback found it.
+14. A rollback's list accounts for every file that it carries or retires.
 
 ## Other rules
 
@@ -84,7 +85,7 @@ Upgrades and rollbacks
 - An upgrade that fails undoes itself if it can. One that was killed has to be finished or rolled
   back before the folder can go to another release.
 - Each rollback undoes one upgrade, the latest first. Moved files go back with any edits, and files
-  and folders that were made since stay where they are.
+  and folders that were made since stay where they are, unless it has `--carry`.
 - A folder is reused if the upgrade moves all that's directly in it away, and the new layout has a
   folder of that name. A new file there would be in the wrong folder on one side, so an upgrade or a
   rollback that finds one doesn't go on until it has been moved out. That leaves out a file that's
@@ -92,11 +93,25 @@ Upgrades and rollbacks
 - The same goes for a mixed folder: one that a split has partly emptied, in this upgrade or an earlier
   release, and that the upgrade sends another folder's files directly into. It includes the subfolders
   that the release doesn't declare, and keeps its own owner and permissions. If all that a folder has
-  lost is a declared subfolder, only a new file under that subfolder's name counts.
+  lost is a declared subfolder, only a new file under that subfolder's name counts. A folder that
+  gets another's files but isn't split takes new files through a plain rollback.
 - Which folders are reused or mixed is saved in the record, so a record from a build that didn't
   save that is rolled back without the check.
-- A rollback is refused while a file that the upgrade installed has been edited, or something new is
+- A plain rollback is refused while a file that the upgrade installed has been edited, or something new is
   where an old file has to go. An edit during the rollback stays in place, and stops it halfway.
 - Records are never deleted. A rollback names each old file that someone has deleted, from the folder
   or from the record, and goes on without it.
 - A second run on the same folder is refused and doesn't wait, unless both only look.
+
+Carrying new work back
+- What's new goes by the upgrade's plan, so a file that was saved while the upgrade ran counts as new.
+- The declared folder that offers a path is the innermost one. A path that the upgrade would refuse,
+  such as one where it would stop protecting a calibration, isn't an old place.
+- A new empty folder with several old places is refused as a file is. A folder that's already at a new
+  one's old place, or that returns there, keeps its own owner and permissions.
+- Any other folder that has to be made gets those of the folder that its files come from, or else of
+  the nearest one above it that's there.
+- With `--carry`, a new file in a reused or mixed folder only stops the rollback if it has no old place.
+- The run that finishes a stopped `--carry` lists all that was carried. It also takes in what has been
+  saved or edited since, unless the old files had begun to return. A file that's saved while the last
+  run is under way stays where it is.
