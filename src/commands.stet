@@ -15,6 +15,7 @@ import ./report
 import ./survey
 import ./transfer
 import ./tree { Tree, are_told_apart }
+import ./undo { Forecast }
 
 // The command won't go on until a person has dealt with these.
 pub data Refused { reasons: List<Text> }
@@ -207,13 +208,19 @@ fn warn_about_defaults(folder: io.Folder, installed: [record.Replacement]) {
   warn_about_access(different.map(each => each.path), "file")
 }
 
-fn undo_upgrade(folder: io.Folder, take upgrade: Record) {
-  transfer.drop_second_names(folder, upgrade)
+// Works out what a rollback would do, or refuses it.
+fn propose_rollback(folder: io.Folder, upgrade: Record) -> Forecast {
   forecast = transfer.forecast_rollback(folder, upgrade)
   if not forecast.obstacles.is_empty() {
     fail Refused { reasons: forecast.obstacles.map(each => report.obstacle_line(each)) }
   }
 
+  forecast
+}
+
+fn undo_upgrade(folder: io.Folder, take upgrade: Record) {
+  transfer.drop_second_names(folder, upgrade)
+  forecast = propose_rollback(folder, upgrade)
   transfer.roll_back(folder, edit upgrade) catch failure {
     reason = match failure {
       transfer.Changed(changed) => report.obstacle_line(:edited(changed.path))
@@ -225,11 +232,7 @@ fn undo_upgrade(folder: io.Folder, take upgrade: Record) {
   }
 
   warn_about_folders(folder, upgrade.changes.old_folders)
-  for path in forecast.gone {
-    print("{path} can't be put back, since it has been deleted.")
-  }
-
-  for path in forecast.left_behind { print("{path} is newer than the upgrade, and stays there.") }
+  for line in report.forecast_lines(forecast) { print(line) }
   print("Rolled back the upgrade to release {upgrade.changes.release}.")
 }
 
@@ -301,9 +304,23 @@ pub fn upgrade(data: Path, releases: Path, request: Request) {
   if request.from is none { plan_and_upgrade(data, folder, kit, request) }
 }
 
+fn record_to_undo(folder: io.Folder) -> Record {
+  record.latest(folder) else fail Refused { reasons: ["there's no upgrade to roll back"] }
+}
+
+pub fn preview_rollback(data: Path) {
+  // **Looking changes nothing.**
+  claim never uses files except [files.read, io.Folder.lock]
+
+  folder = io.Folder.open_to_read(data)
+  _lock = lock(folder, shared: true)
+  latest = record_to_undo(folder)
+  for line in report.forecast_lines(propose_rollback(folder, latest)) { print(line) }
+  print("Would roll back the upgrade to release {latest.changes.release}.")
+}
+
 pub fn rollback(data: Path) {
   folder = io.Folder.open_to_edit(data)
   _lock = lock(folder)
-  latest = record.latest(folder) else fail Refused { reasons: ["there's no upgrade to roll back"] }
-  undo_upgrade(folder, latest)
+  undo_upgrade(folder, record_to_undo(folder))
 }

@@ -5,7 +5,7 @@ import io
 import json
 import sha256
 import system
-import server/scenarios { main_host, run_command, write_file }
+import server/scenarios { CommandResult, main_host, run_command, write_file }
 import ./access { Access }
 import ./release { Release }
 
@@ -42,6 +42,25 @@ pub fn machine_tree() -> List<Text> {
       })
     })
     .sorted()
+}
+
+// Lists the names and sizes of all that's in machine/, including the records.
+fn names_and_sizes() -> List<(Text, Int)> {
+  main_host().run_function(() => {
+    io.walk("machine", _ => true).map(entry => (entry.name, Int(entry.stat.size)))
+  })
+}
+
+// Runs a rollback, and expects that its preview changed nothing and foretold it.
+pub fn roll_back_as_previewed(options: Str = "") -> CommandResult {
+  before = names_and_sizes()
+  preview = run_command("rollback machine --preview {options}")
+  expect names_and_sizes() == before
+
+  result = run_command("rollback machine {options}")
+  expect preview
+    == CommandResult { ..result, stdout: result.stdout.replace("Rolled back", "Would roll back") }
+  result
 }
 
 // Expects that each of these contents is somewhere in machine/, if only in a record.

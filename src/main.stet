@@ -38,7 +38,7 @@ type Command =
   | status(data: cli.File, releases: cli.File)  // say which layout the data folder is in
   | preview(data: cli.File, releases: cli.File, Options)  // show what an upgrade would do
   | upgrade(data: cli.File, releases: cli.File, Options)  // upgrade, and keep a rollback record
-  | rollback(data: cli.File)  // undo the latest upgrade
+  | rollback(data: cli.File, RollbackOptions)  // undo the latest upgrade
   | releases(releases: cli.File)  // check a folder of releases, and list them in order
 
 data Options {
@@ -47,7 +47,12 @@ data Options {
   all: Bool,    // list each measurement, and each link that will break
 }
 
+data RollbackOptions {
+  preview: Bool,  // show what the rollback would do, and change nothing
+}
+
 Command is cli.Cli
+RollbackOptions is cli.Cli
 Options is cli.Cli { to as "--to RELEASE", from as "--from RELEASE" }
 
 fn Options.request(self) -> Request { Request { from: @from, to: @to, lists_all: @all } }
@@ -61,7 +66,11 @@ fn run(command: Command) {
     :upgrade(data, releases, options) => {
       commands.upgrade(data.path(), releases.path(), options.request())
     }
-    :rollback(data) => commands.rollback(data.path())
+    :rollback(data, options) => if options.preview {
+      commands.preview_rollback(data.path())
+    } else {
+      commands.rollback(data.path())
+    }
     :releases(releases) => commands.list_releases(releases.path())
   }
 }

@@ -8,7 +8,7 @@ import server/scenarios {
 import ./access { Access }
 import ./machine {
   access_at, expect_recovery_to, expect_somewhere, link_elsewhere, machine_tree, make_link,
-  owner_and_mode, set_access, succeed, write_releases,
+  owner_and_mode, roll_back_as_previewed, set_access, succeed, write_releases,
 }
 import ./samples { numbered }
 
@@ -339,6 +339,20 @@ test "a rollback won't take away an edit" with scenarios {
     }
 
     expect machine_tree() == edited
+  })
+}
+
+test "a rollback's preview says what it would leave, or why it would be refused" with scenarios {
+  with_example(() => {
+    succeed("upgrade machine releases")
+    write_file("machine/reports/q.pdf", "first quarter")
+    expect run_command("rollback machine --preview") == CommandResult {
+      stdout: "reports/q.pdf is newer than the upgrade, and stays there.\n"
+        + "Would roll back the upgrade to release 3.0.\n",
+    }
+
+    write_file("machine/instrument/settings/unit.ini", "baud=300")
+    expect roll_back_as_previewed().exit_code == 1
   })
 }
 

@@ -5,7 +5,7 @@ import ./links { Link }
 import ./outcome { Conflict }
 import ./plan { Plan }
 import ./record { Record }
-import ./undo { Obstacle }
+import ./undo { Forecast, Obstacle }
 
 fn span_name(history: History, span: Span) -> Text {
   if span.oldest == span.newest { return "release {history.name(span.oldest)}" }
@@ -112,6 +112,11 @@ pub fn obstacle_line(obstacle: Obstacle) -> Text {
       "{path} is new, and its folder's name has another meaning in each layout: move it out of there"
     }
   }
+}
+
+pub fn forecast_lines(forecast: Forecast) -> List<Text> {
+  forecast.gone.map(path => "{path} can't be put back, since it has been deleted.")
+    + forecast.left_behind.map(path => "{path} is newer than the upgrade, and stays there.")
 }
 
 pub fn unfinished_line(record: Record) -> Text {

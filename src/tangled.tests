@@ -6,7 +6,8 @@ import server/scenarios {
   CommandResult, main_host, read_file, remove_file, run_command, write_file,
 }
 import ./machine {
-  expect_recovery_to, expect_somewhere, machine_tree, owner_and_mode, succeed, write_releases,
+  expect_recovery_to, expect_somewhere, machine_tree, owner_and_mode, roll_back_as_previewed,
+  succeed, write_releases,
 }
 import ./main
 import ./release { Release }
@@ -151,6 +152,24 @@ test "nor does an upgrade, if it was saved while that was stopped" with scenario
 
     remove_file("machine/ir/new")
     expect_recovery_to(upgraded_tree, true)
+  })
+}
+
+test "wherever a rollback was killed, the next one does as its preview says" with scenarios {
+  set_time_limit(300s)
+  with_tangle(() => {
+    succeed("upgrade machine releases")
+    operation = each(1..=most_operations / 2)
+    (_, killed) = sim.pause_at_file_operation(
+      operation,
+      1m,
+      () => run_command("rollback machine"),
+      process => sim.kill(process),
+    )
+
+    if operation == most_operations / 2 { expect killed is none }
+    _ = roll_back_as_previewed()
+    expect machine_tree() == original_tree
   })
 }
 

@@ -226,21 +226,32 @@ pub fn finish_upgrade(folder: io.Folder, edit record: Record) {
   record.enter(folder, :done)
 }
 
-pub fn forecast_rollback(folder: io.Folder, record: Record) -> Forecast {
-  var whereabouts = List<Whereabouts>(), installed = Set<Text>()
-  for index, item in record.changes.items {
-    if item is Item { before: none, after: some(path), .. } { installed.add(path) }
-    whereabouts.push(
-      if folder.exists(record.slot(index)) {
-        :held
-      } else if may_have_placed_files(record) {
-        :after
-      } else {
-        :before
-      }
-    )
+// Says where each item is. A second name doesn't count, since a preview can't drop it first.
+fn whereabouts_of(folder: io.Folder, record: Record) -> List<Whereabouts> {
+  (side, outside): (Side, Whereabouts) = if may_have_placed_files(record) {
+    (:after, :after)
+  } else {
+    (:before, :before)
   }
 
+  var whereabouts = List<Whereabouts>()
+  for index, item in record.changes.items {
+    slot = record.slot(index)
+    is_held = folder.exists(slot)
+      and not (item.on(side) is some(path) and is_second_name(folder, slot, path))
+    whereabouts.push(if is_held { :held } else { outside })
+  }
+
+  whereabouts
+}
+
+pub fn forecast_rollback(folder: io.Folder, record: Record) -> Forecast {
+  var installed = Set<Text>()
+  for item in record.changes.items {
+    if item is Item { before: none, after: some(path), .. } { installed.add(path) }
+  }
+
+  whereabouts = whereabouts_of(folder, record)
   found = survey.list(folder, path => installed.has(path))
   undo.forecast(record.changes, whereabouts, found, may_have_placed_files(record))
 }
