@@ -139,6 +139,47 @@ pub fn model_protects(release: Release, path: Str) -> Bool {
   release.layout.folders[home] is :calibration
 }
 
+// Whether a release would stop protecting a file that's at `path` in the first one's layout.
+fn model_exposes(releases: [Release], path: Str) -> Bool {
+  for index in 1..releases.size {
+    was_protected = model_protects(releases[index - 1], model_carry(releases[..index], path))
+    place = model_carry(releases[..index + 1], path)
+    if was_protected and not model_protects(releases[index], place) { return true }
+  }
+
+  false
+}
+
+// Finds the old places of a new file, or of a folder whose path ends with a slash, by trying each
+// ending of its path in each of the first release's folders. A release takes off one `d` at most.
+pub fn model_old_places(releases: [Release], path: Str) -> List<Text> {
+  if path.starts_with("retired/") { return [] }
+  var endings: List<Text> = [path]
+  for at, byte in path.bytes {
+    if byte == '/' { endings.push(path[at + 1..]) }
+  }
+
+  declared = releases[0].layout.folders.keys()
+  var places = Set<Text>()
+  for folder in declared {
+    var offered = List<Text>()
+    for depth in 0..releases.size {
+      offered.append(endings.map(ending => "{folder}/{"d/".repeat(depth)}{ending}"))
+    }
+
+    offered.retain(place => {
+      declared.all(other => other.size <= folder.size or not place.starts_with("{other}/"))
+        and model_carry(releases, place) == path
+        and not model_exposes(releases, place)
+    })
+
+    fewest = offered.map(place => place.count("/")).min() else continue
+    places.extend(offered.filter(place => place.count("/") == fewest))
+  }
+
+  places.keys().sorted()
+}
+
 // Installs each release, as its own installer would. Returns none if one of them has to give up.
 pub fn model_upgrade(releases: [Release], take folder: Folder) -> Folder? {
   var shipped = List<(Text, Text)>()

@@ -48,7 +48,7 @@ pub fn rivals(history: History, files: [Located], target: Size) -> Set<Text> {
 
 // Returns the first release that changes a folder at or behind this link. Links aren't followed, so
 // the files there couldn't be moved.
-fn release_behind_link(history: History, link: Located, target: Size) -> Size? {
+pub fn release_behind_link(history: History, link: Located, target: Size) -> Size? {
   for index in link.layout..target {
     path = history.carry(link.path, link.layout, index)
     if history.releases[index + 1].layout.changes_folder(path) { return index + 1 }
