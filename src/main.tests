@@ -10,6 +10,7 @@ import ./machine {
   access_at, expect_recovery_to, expect_somewhere, link_elsewhere, machine_tree, make_link,
   owner_and_mode, roll_back_as_previewed, set_access, succeed, write_releases,
 }
+import ./record
 import ./samples { numbered }
 
 const example = embed "../example/"
@@ -168,6 +169,27 @@ test "upgrade does what the preview says" with scenarios {
     expect machine_tree() == upgraded_tree
     expect run_command("upgrade machine releases")
       == CommandResult { stdout: "Layout: release 3.0\nNothing to do for release 3.0.\n" }
+  })
+}
+
+test "the record has the releases up to the target, the oldest layout and all that stayed"
+    with scenarios {
+  with_example(() => {
+    write_file("machine/results/run-003/trace.raw", "moved by an installer that then stopped")
+    succeed("upgrade machine releases --to 2.0")
+    latest = main_host().run_function(() => record.latest(io.Folder.open_to_read("machine")))
+    origin = latest?.changes.origin else panic("the upgrade has a record")
+    expect origin.releases.map(release => release.layout.release) == ["1.0", "2.0"]
+    expect origin.start == 0
+    expect origin.kept == [
+      "macros/night.mac",
+      "results/run-003/trace.raw",
+      "config/",
+      "macros/",
+      "methods/",
+      "results/",
+      "results/run-003/",
+    ]
   })
 }
 

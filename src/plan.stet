@@ -16,6 +16,7 @@ pub data Install { path: Text, digest: Digest, model: Text, replaces: Text? }
 pub data NewFolder { path: Text, model: Text }
 
 pub data Plan {
+  start: Size,  // the oldest layout that the folder is in
   target: Size,
   steps: List<Step>,
   installs: List<Install>,
@@ -25,6 +26,9 @@ pub data Plan {
   new_folders: List<NewFolder>,
   old_folders: List<Text>,
   reuse: Reuse,
+
+  // The files that stay where they are, and the folders that both trees have, with a slash.
+  kept: List<Text>,
 }
 
 pub fn Plan.is_empty(self) -> Bool {
@@ -262,11 +266,13 @@ pub fn make(history: History, present: Present, existing: [Text], target: Size) 
   models = models_for(history, present, assignment.steps, existing, target)
   (new_folders, old_folders) = folder_changes(existing, folders, models)
   Plan {
+    start: present.span.oldest,
     target,
     steps: assignment.steps,
     installs: installs_for(assignment.unfilled, assignment.steps, models),
     new_folders,
     old_folders,
     reuse,
+    kept: staying + existing.filter(path => folders.has(path)).map(path => "{path}/"),
   }
 }

@@ -5,7 +5,7 @@ import ./access { Access }
 import ./assignment { Step }
 import ./kit { Kit }
 import ./plan { Install, NewFolder, Plan }
-import ./record { Changes, Folder, Item, Record, Replacement }
+import ./record { Changes, Folder, Item, Origin, Record, Replacement }
 
 fn item_for(step: Step) -> Item {
   require not step.stays()
@@ -128,6 +128,11 @@ pub fn write_record(folder: io.Folder, kit: Kit, plan: Plan, preview: [Text]) ->
     new_folders: with_access(folder, plan.new_folders),
     reuse: plan.reuse,
     replacements: replacements_for(folder, kit, plan),
+    origin: Origin {
+      releases: copy kit.history.releases[..plan.target + 1],
+      start: plan.start,
+      kept: plan.kept,
+    },
   }
 
   record.commit(folder, path, changes, preview)

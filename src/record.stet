@@ -9,7 +9,7 @@
 import io
 import json { Json }
 import ./access { Access }
-import ./release { Digest, records_folder }
+import ./release { Digest, Release, records_folder }
 import ./reuse { Reuse }
 
 // An upgrade first gathers every file that moves into its record, and then places them all. Since
@@ -37,6 +37,13 @@ pub data Folder { path: Text, access: Access }
 // A default that's installed in place of an old one, with the access that it's meant to keep.
 pub data Replacement { path: Text, access: Access }
 
+// What a rollback needs in order to tell which files are new, and where they'd have been before.
+pub data Origin {
+  releases: List<Release>,  // up to the upgrade's own
+  start: Size,              // the old layout
+  kept: List<Text>,         // the files that didn't move, and with a slash the folders that stayed
+} where start < releases.size
+
 pub data Changes {
   release: Text,
   items: List<Item>,
@@ -47,6 +54,7 @@ pub data Changes {
   new_folders: List<Folder>,
   reuse: Reuse = Reuse {},
   replacements: List<Replacement> = [],
+  origin: Origin? = none,  // Older versions of the program didn't save this.
 }
 
 pub Changes is Json { is_saved = true }
