@@ -2,6 +2,7 @@
 import io
 import printf
 import ./access
+import ./carry
 import ./history { History }
 import ./identify { Present }
 import ./kit { Kit }
@@ -10,12 +11,13 @@ import ./outcome { Conflicts }
 import ./plan { Plan }
 import ./prepare
 import ./preview
-import ./record { Record }
+import ./record { Carry, Damaged, Record }
 import ./report
 import ./survey
 import ./transfer
 import ./tree { Tree, are_told_apart }
 import ./undo { Forecast }
+import ./way_back { WayBack }
 
 // The command won't go on until a person has dealt with these.
 pub data Refused { reasons: List<Text> }
@@ -81,14 +83,14 @@ fn find_layout(folder: io.Folder, history: History, tree: Tree, from: Text?) -> 
 
 fn unfinished_record(folder: io.Folder) -> Record? {
   latest = try record.latest(folder)
-  if latest.stage is :done { none } else { latest }
+  if latest.stage is :done and not latest.is_undoing() { none } else { latest }
 }
 
 // Prints what's to be done about an upgrade or a rollback that stopped halfway.
 fn print_unfinished(unfinished: Record) {
   print(report.unfinished_line(unfinished))
   print(
-    if unfinished.stage.is_undoing {
+    if unfinished.is_undoing() {
       "Run rollback to finish it. An upgrade would also finish it first."
     } else {
       "Run upgrade to finish it, or rollback to undo it."
@@ -173,7 +175,7 @@ pub fn show_preview(data: Path, releases: Path, request: Request) {
   _lock = lock(folder, shared: true)
   if unfinished_record(folder) is some(unfinished) {
     print_unfinished(unfinished)
-    if unfinished.stage.is_undoing { return }
+    if unfinished.is_undoing() { return }
     print("")
     print("It began with this plan:")
     for line in unfinished.saved_preview(folder) { print(line) }
@@ -208,9 +210,49 @@ fn warn_about_defaults(folder: io.Folder, installed: [record.Replacement]) {
   warn_about_access(different.map(each => each.path), "file")
 }
 
+// Adds the new work to what the rollback moves, on paper.
+fn forecast_carry(folder: io.Folder, edit upgrade: Record) -> Forecast {
+  origin = upgrade.changes.origin else fail Refused {
+    reasons: [
+      "the record {upgrade.path} is from an older version of relayout: roll back without --carry",
+    ],
+  }
+
+  history = History.of(origin.releases) catch e {
+    fail Damaged { path: upgrade.path, problem: e.message }
+  }
+
+  tree = survey.list_with_factory_files(folder, history)
+  var whereabouts = transfer.whereabouts_of(folder, upgrade)
+  way = WayBack.of(history, origin.start)
+  planned = carry.plan(way, origin.kept, upgrade.changes, whereabouts, tree)
+  upgrade.take_on(Carry { files: planned.files, settled: planned.settled })
+  whereabouts.grow_by(planned.files.size, :after)
+  forecast = undo.forecast(upgrade.changes, whereabouts, tree, true)
+  if planned.conflicts.is_empty() { return forecast }
+
+  // What's in the way is among the conflicts, along with what it's in the way of.
+  others = forecast.obstacles.filter(each => each is not :in_the_way(_))
+  fail Refused {
+    reasons: planned.conflicts.map(each => report.carry_conflict_line(each))
+      + others.map(each => report.obstacle_line(each)),
+  }
+}
+
 // Works out what a rollback would do, or refuses it.
-fn propose_rollback(folder: io.Folder, upgrade: Record) -> Forecast {
-  forecast = transfer.forecast_rollback(folder, upgrade)
+fn propose_rollback(folder: io.Folder, edit upgrade: Record, carries: Bool) -> Forecast {
+  begins_carry = carries and upgrade.carry is none
+  if begins_carry and upgrade.stage is not :done {
+    work = if upgrade.is_undoing() { "a plain rollback" } else { "the upgrade" }
+    fail Refused { reasons: ["{work} stopped halfway: finish it, or roll back without --carry"] }
+  }
+
+  forecast = if begins_carry {
+    forecast_carry(folder, edit upgrade)
+  } else {
+    transfer.forecast_rollback(folder, upgrade)
+  }
+
   if not forecast.obstacles.is_empty() {
     fail Refused { reasons: forecast.obstacles.map(each => report.obstacle_line(each)) }
   }
@@ -218,9 +260,11 @@ fn propose_rollback(folder: io.Folder, upgrade: Record) -> Forecast {
   forecast
 }
 
-fn undo_upgrade(folder: io.Folder, take upgrade: Record) {
+fn undo_upgrade(folder: io.Folder, take upgrade: Record, carries: Bool = false) {
   transfer.drop_second_names(folder, upgrade)
-  forecast = propose_rollback(folder, upgrade)
+  saved = upgrade.carry
+  forecast = propose_rollback(folder, edit upgrade, carries)
+  if upgrade.carry != saved { upgrade.save_carry(folder) }
   transfer.roll_back(folder, edit upgrade) catch failure {
     reason = match failure {
       transfer.Changed(changed) => report.obstacle_line(:edited(changed.path))
@@ -287,7 +331,7 @@ pub fn upgrade(data: Path, releases: Path, request: Request) {
   unfinished = unfinished_record(folder) else return plan_and_upgrade(data, folder, kit, request)
 
   print(report.unfinished_line(unfinished))
-  if unfinished.stage.is_undoing {
+  if unfinished.is_undoing() {
     undo_upgrade(folder, unfinished)
     return plan_and_upgrade(data, folder, kit, request)
   }
@@ -308,19 +352,20 @@ fn record_to_undo(folder: io.Folder) -> Record {
   record.latest(folder) else fail Refused { reasons: ["there's no upgrade to roll back"] }
 }
 
-pub fn preview_rollback(data: Path) {
+pub fn preview_rollback(data: Path, carries: Bool) {
   // **Looking changes nothing.**
   claim never uses files except [files.read, io.Folder.lock]
 
   folder = io.Folder.open_to_read(data)
   _lock = lock(folder, shared: true)
-  latest = record_to_undo(folder)
-  for line in report.forecast_lines(propose_rollback(folder, latest)) { print(line) }
+  var latest = record_to_undo(folder)
+  forecast = propose_rollback(folder, edit latest, carries)
+  for line in report.forecast_lines(forecast) { print(line) }
   print("Would roll back the upgrade to release {latest.changes.release}.")
 }
 
-pub fn rollback(data: Path) {
+pub fn rollback(data: Path, carries: Bool) {
   folder = io.Folder.open_to_edit(data)
   _lock = lock(folder)
-  undo_upgrade(folder, record_to_undo(folder))
+  undo_upgrade(folder, record_to_undo(folder), carries)
 }

@@ -24,6 +24,7 @@ claim never uses files except [
   record.begin,
   record.commit,
   record.Record.enter,
+  record.Record.save_carry,
   prepare.copy_factory_file,
   transfer.drop_second_names,
 ]
@@ -48,6 +49,7 @@ data Options {
 }
 
 data RollbackOptions {
+  carry: Bool,    // also take new work back to the old layout
   preview: Bool,  // show what the rollback would do, and change nothing
 }
 
@@ -67,9 +69,9 @@ fn run(command: Command) {
       commands.upgrade(data.path(), releases.path(), options.request())
     }
     :rollback(data, options) => if options.preview {
-      commands.preview_rollback(data.path())
+      commands.preview_rollback(data.path(), options.carry)
     } else {
-      commands.rollback(data.path())
+      commands.rollback(data.path(), options.carry)
     }
     :releases(releases) => commands.list_releases(releases.path())
   }

@@ -569,6 +569,11 @@ test "an upgrade that was killed is recognized, and previewed from its record" w
     expect run_command("upgrade machine releases --to 2.0").stderr
       == "relayout: first finish that upgrade with --to 3.0, or roll it back\n"
 
+    expect roll_back_as_previewed("--carry") == CommandResult {
+      exit_code: 1,
+      stderr: "relayout: the upgrade stopped halfway: finish it, or roll back without --carry\n",
+    }
+
     write_file("machine/data/late.raw", "7")
     succeed("upgrade machine releases")
     expect machine_tree() == (upgraded_tree + ["results/late.raw: 7"]).sorted()

@@ -2,6 +2,7 @@
 //
 //     STAGE.json  what it moves. The name says how far it got, and a rename needs no free space.
 //     plan.txt    its preview
+//     carry.json  what a rollback with --carry moves as well, once one has begun
 //     held/N      a file that's on its way, or that was set aside
 //     new/N       a factory file that's waiting to be installed, or that a rollback took out again
 //
@@ -59,10 +60,22 @@ pub data Changes {
 
 pub Changes is Json { is_saved = true }
 
+pub data Carried { from: Text, to: Text }
+
+// What a rollback with --carry adds to the upgrade's changes.
+pub data Carry {
+  files: List<Carried> = [],
+  settled: List<Text> = [],  // new files that may stay, even in a reused folder
+}
+
+pub Carry is Json { is_saved = true }
+
+// With a `carry`, the changes include it.
 pub type Record {
   pub readonly path: Text,
   pub readonly stage: Stage,
   pub readonly changes: Changes,
+  pub readonly carry: Carry? = none,
 }
 
 pub data Damaged { path: Text, problem: Text }
@@ -80,6 +93,22 @@ pub fn Changes.folders_only_on(self, side: Side) -> List<Text> {
   others = @folders_on(if side is :before { :after } else { :before })
   shared_paths = Set.of(others.map(each => each.path))
   @folders_on(side).map(each => each.path).filter(path => not shared_paths.has(path))
+}
+
+// A carry is saved just before its rollback's first stage.
+pub fn Record.is_undoing(self) -> Bool { @stage.is_undoing or @carry is not none }
+
+// Has the rollback treat new files as if the upgrade had moved them. This isn't saved yet.
+pub fn Record.take_on(edit self, take carry: Carry) {
+  @changes.items.append(carry.files.map(file => Item { before: file.to, after: file.from }))
+  for path in carry.settled { @changes.reuse.is_reused[path] = false }
+  @carry = carry
+}
+
+pub fn Record.save_carry(self, folder: io.Folder) {
+  if @carry is some(carry) {
+    folder.save("{@path}/carry.json", json.pretty(json.encode(carry)))
+  }
 }
 
 fn stage_file(record_path: Str, stage: Stage) -> Text { "{record_path}/{stage.name}.json" }
@@ -103,16 +132,18 @@ fn numbers(folder: io.Folder) -> List<u32> {
   names.filter_map(name => u32.of(try name.parse_digits(10))).sorted()
 }
 
+fn read_saved<T: Json + Owned>(folder: io.Folder, file: Str) -> T? {
+  saved = folder.read(file) catch io.Error { reason: :missing, .. } { return none }
+  json.decode_saved<T>(saved) catch e { fail Damaged { path: file, problem: "{e}" } }
+}
+
 // Returns none for the remains of an upgrade that stopped before it had changed anything.
 fn load(folder: io.Folder, path: Str) -> Record? {
   for stage in Stage.all {
-    file = stage_file(path, stage)
-    saved = folder.read(file) catch io.Error { reason: :missing, .. } { continue }
-    changes = json.decode_saved<Changes>(saved) catch e {
-      fail Damaged { path: file, problem: "{e}" }
-    }
-
-    return Record { path, stage, changes }
+    changes = read_saved<Changes>(folder, stage_file(path, stage)) else continue
+    var record = Record { path, stage, changes }
+    if read_saved<Carry>(folder, "{path}/carry.json") is some(carry) { record.take_on(carry) }
+    return record
   }
 
   held = folder.list_names("{path}/held") catch io.Error { reason: :missing, .. } { [] }

@@ -1,4 +1,5 @@
 // The words that the technician reads.
+import ./carry
 import ./history { History }
 import ./identify { Ambiguity, Present, Span, Unclear }
 import ./links { Link }
@@ -114,12 +115,27 @@ pub fn obstacle_line(obstacle: Obstacle) -> Text {
   }
 }
 
+pub fn carry_conflict_line(conflict: carry.Conflict) -> Text {
+  match conflict {
+    :several_places(path, places) => {
+      "{path} is new, and could belong at {places.join(" or ")}: "
+        + "move it out of the data folder, and put it there after the rollback"
+    }
+    :same_place(first, second, place) => {
+      "{first} and {second} would both end at {place}: rename one that's new"
+    }
+    :blocks_folder(file, place, other) => {
+      "{file} would end at {place}, where {other} needs a folder: rename one that's new"
+    }
+  }
+}
+
 pub fn forecast_lines(forecast: Forecast) -> List<Text> {
   forecast.gone.map(path => "{path} can't be put back, since it has been deleted.")
     + forecast.left_behind.map(path => "{path} is newer than the upgrade, and stays there.")
 }
 
 pub fn unfinished_line(record: Record) -> Text {
-  work = if record.stage.is_undoing { "the rollback of the upgrade" } else { "the upgrade" }
+  work = if record.is_undoing() { "the rollback of the upgrade" } else { "the upgrade" }
   "Layout: {work} to release {record.changes.release} stopped halfway"
 }

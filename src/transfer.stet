@@ -168,7 +168,7 @@ fn place(folder: io.Folder, record: Record, side: Side) {
   sync_names(folder, record, side)
 }
 
-fn may_have_placed_files(record: Record) -> Bool {
+pub fn may_have_placed_files(record: Record) -> Bool {
   match record.stage {
     :placing | :done | :withdrawing => true
     :gathering | :restoring | :rolled_back => false
@@ -227,7 +227,7 @@ pub fn finish_upgrade(folder: io.Folder, edit record: Record) {
 }
 
 // Says where each item is. A second name doesn't count, since a preview can't drop it first.
-fn whereabouts_of(folder: io.Folder, record: Record) -> List<Whereabouts> {
+pub fn whereabouts_of(folder: io.Folder, record: Record) -> List<Whereabouts> {
   (side, outside): (Side, Whereabouts) = if may_have_placed_files(record) {
     (:after, :after)
   } else {

@@ -23,7 +23,7 @@ pub data Forecast {
 pub type Whereabouts = held | after | before
 
 // What happens on paper to the files that are in the folder now.
-data Withdrawal {
+pub data Withdrawal {
   staying: Map<Text, Content>,
   returning: List<Text>,  // by their old paths
   edited: List<Text>,
@@ -86,7 +86,7 @@ spec fn accounts_for(
     }
 }
 
-fn withdraw(
+pub fn withdraw(
   items: [Item],
   whereabouts: [Whereabouts],
   take found: Map<Text, Content>,

@@ -1,0 +1,155 @@
+// Rollbacks with --carry, by the real commands.
+import server/scenarios { CommandResult, read_file, remove_file, run_command, write_file }
+import ./machine { machine_tree, make_link, roll_back_as_previewed, succeed, write_releases }
+import ./main
+import ./samples { move, numbered, split }
+
+const example = embed "../example/"
+
+// The scene is given the tree from before the upgrade.
+fn with_upgraded_example(scene: fn([Text])) {
+  scenarios.run(main.main, autostart: false, files: example, () => {
+    original = machine_tree()
+    succeed("upgrade machine releases")
+    scene(original)
+  })
+}
+
+// Release 1 swaps a and b, moves lamp to optics, and merges old into runs.
+fn with_swap_and_merge(scene: fn()) {
+  scenarios.run(main.main, autostart: false, () => {
+    both = "a=calibration b=calibration runs=measurements"
+    changes = [move("a", "b"), move("b", "a"), move("lamp", "optics"), move("old", "runs")]
+    write_releases([
+      numbered(0, "{both} lamp=calibration old=measurements"),
+      numbered(1, "{both} optics=calibration", changes),
+    ])
+    write_files("a/uv.cal b/ir.cal lamp/l.cal runs/r2/t.raw old/r1/t.raw")
+    succeed("upgrade machine releases --from 0")
+    scene()
+  })
+}
+
+// Each file holds its own path.
+fn write_files(listing: Str) {
+  for path in listing.words() { write_file("machine/{path}", path) }
+}
+
+fn carry_back(options: Str = "") -> Text {
+  result = roll_back_as_previewed("--carry {options}")
+  expect result.exit_code == 0 and result.stderr == ""
+  result.stdout
+}
+
+fn expect_refusal(reasons: [Str]) {
+  before = machine_tree()
+  stderr = reasons.map(reason => "relayout: {reason}\n").join("")
+  expect roll_back_as_previewed("--carry") == CommandResult { exit_code: 1, stderr }
+  expect machine_tree() == before
+}
+
+test "new files and links go to their old places" with scenarios {
+  with_upgraded_example(original => {
+    write_files("instrument/calibration/lamp.cal methods/gc/plum.gc results/run-002/report.txt")
+    make_link("results/latest", "run-002")
+    _ = carry_back()
+    carried: List<Text> = [
+      "cal/lamp.cal: instrument/calibration/lamp.cal",
+      "data/latest (link)",
+      "data/run-002/report.txt: results/run-002/report.txt",
+      "methods/plum.gc: methods/gc/plum.gc",
+    ]
+    expect machine_tree() == (original + carried).sorted()
+  })
+}
+
+test "a file that's at its old place, has none or is retired stays" with scenarios {
+  with_upgraded_example(_ => {
+    listing = "methods/gc/notes methods/notes reports/q.pdf retired/3.0/macros/day.mac"
+    write_files(listing)
+    expect carry_back() == """
+      methods/gc/notes is newer than the upgrade, and stays there.
+      reports/q.pdf is newer than the upgrade, and stays there.
+      retired/3.0/macros/day.mac is newer than the upgrade, and stays there.
+      Rolled back the upgrade to release 3.0.
+
+      """
+    for path in listing.words() { expect read_file("machine/{path}") == path }
+  })
+}
+
+test "new files swap folders as the old ones do" with scenarios {
+  with_swap_and_merge(() => {
+    write_files("a/n.cal b/n.cal")
+    _ = carry_back()
+    expect read_file("machine/a/n.cal") == "b/n.cal" and read_file("machine/b/n.cal") == "a/n.cal"
+    expect read_file("machine/runs/r2/t.raw") == "runs/r2/t.raw"
+  })
+}
+
+test "one refusal names each file with several places, and both of any that would meet"
+    with scenarios {
+  with_swap_and_merge(() => {
+    write_file("machine/lamp/n.cal", "new lamp")
+    write_file("machine/optics/n.cal", "new lamp")
+    write_files("runs/r3/t.raw lamp/l.cal")
+    expect_refusal([
+      "runs/r3/t.raw is new, and could belong at old/r3/t.raw or runs/r3/t.raw: "
+        + "move it out of the data folder, and put it there after the rollback",
+      "optics/l.cal and lamp/l.cal would both end at lamp/l.cal: rename one that's new",
+      "optics/n.cal and lamp/n.cal would both end at lamp/n.cal: rename one that's new",
+    ])
+  })
+}
+
+test "a file can't end where a folder is needed" with scenarios {
+  with_swap_and_merge(() => {
+    (listing, file, other) = each(
+      ("lamp/x optics/x/n.cal", "lamp/x", "optics/x/n.cal"),
+      ("optics/x lamp/x/n.cal", "optics/x", "lamp/x/n.cal"),
+    )
+    write_files(listing)
+    expect_refusal([
+      "{file} would end at lamp/x, where {other} needs a folder: rename one that's new",
+    ])
+  })
+}
+
+test "in a reused folder, just the files with no old place stop it" with scenarios {
+  scenarios.run(main.main, autostart: false, () => {
+    // The name `ir` is new in release 1, so only cal's own files can have been in release 0.
+    lamps = "cal=calibration uv=calibration"
+    write_releases([
+      numbered(0, "cal=calibration"),
+      numbered(1, "{lamps} ir=calibration", [split("cal", [("*.cal", "uv")])]),
+      numbered(2, lamps, [move("ir", "cal")]),
+    ])
+    write_files("cal/lamp.cal")
+    succeed("upgrade machine releases --from 0")
+    write_files("cal/new.cal cal/new.txt")
+    expect_refusal([
+      "cal/new.cal is new, and its folder's name has another meaning in each layout: "
+        + "move it out of there",
+    ])
+
+    remove_file("machine/cal/new.cal")
+    _ = carry_back()
+    expect machine_tree() == ["cal/", "cal/lamp.cal: cal/lamp.cal", "cal/new.txt: cal/new.txt"]
+  })
+}
+
+test "a record from an older version can only be rolled back plainly" with scenarios {
+  scenarios.run(main.main, autostart: false, () => {
+    write_files("unit/lamp")
+    write_file(
+      "machine/.relayout/1/done.json",
+      `{"release": "2", "items": [{"before": "cal/lamp", "after": "unit/lamp"}],`
+        + `"old_folders": [], "new_folders": []}`,
+    )
+    expect_refusal([
+      "the record .relayout/1 is from an older version of relayout: roll back without --carry",
+    ])
+    succeed("rollback machine")
+    expect read_file("machine/cal/lamp") == "unit/lamp"
+  })
+}
