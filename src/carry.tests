@@ -52,7 +52,19 @@ test "new files and links go to their old places" with scenarios {
   with_upgraded_example(original => {
     write_files("instrument/calibration/lamp.cal methods/gc/plum.gc results/run-002/report.txt")
     make_link("results/latest", "run-002")
-    _ = carry_back()
+    (options, measurements) = each(
+      ("", "measurement     move     results/ -> data/ (2 files)\n"),
+      (
+        "--all",
+        "measurement     move     results/latest -> data/latest\n"
+          + "measurement     move     results/run-002/report.txt -> data/run-002/report.txt\n",
+      ),
+    )
+    expect carry_back(options)
+      == "calibration     move     instrument/calibration/lamp.cal -> cal/lamp.cal\n"
+        + measurements
+        + "own method      move     methods/gc/plum.gc -> methods/plum.gc\n"
+        + "Rolled back the upgrade to release 3.0.\n"
     carried: List<Text> = [
       "cal/lamp.cal: instrument/calibration/lamp.cal",
       "data/latest (link)",
@@ -80,8 +92,14 @@ test "a file that's at its old place, has none or is retired stays" with scenari
 
 test "new files swap folders as the old ones do" with scenarios {
   with_swap_and_merge(() => {
-    write_files("a/n.cal b/n.cal")
-    _ = carry_back()
+    write_files("a/n.cal b/n.cal optics/n.cal")
+    expect carry_back() == """
+      calibration     move     a/n.cal -> b/n.cal
+      calibration     move     b/n.cal -> a/n.cal
+      calibration     move     optics/n.cal -> lamp/n.cal
+      Rolled back the upgrade to release 1.
+
+      """
     expect read_file("machine/a/n.cal") == "b/n.cal" and read_file("machine/b/n.cal") == "a/n.cal"
     expect read_file("machine/runs/r2/t.raw") == "runs/r2/t.raw"
   })

@@ -260,7 +260,12 @@ fn propose_rollback(folder: io.Folder, edit upgrade: Record, carries: Bool) -> F
   forecast
 }
 
-fn undo_upgrade(folder: io.Folder, take upgrade: Record, carries: Bool = false) {
+fn undo_upgrade(
+  folder: io.Folder,
+  take upgrade: Record,
+  carries: Bool = false,
+  lists_all: Bool = false,
+) {
   transfer.drop_second_names(folder, upgrade)
   saved = upgrade.carry
   forecast = propose_rollback(folder, edit upgrade, carries)
@@ -276,7 +281,7 @@ fn undo_upgrade(folder: io.Folder, take upgrade: Record, carries: Bool = false) 
   }
 
   warn_about_folders(folder, upgrade.changes.old_folders)
-  for line in report.forecast_lines(forecast) { print(line) }
+  for line in report.rollback_lines(upgrade, forecast, lists_all) { print(line) }
   print("Rolled back the upgrade to release {upgrade.changes.release}.")
 }
 
@@ -332,7 +337,7 @@ pub fn upgrade(data: Path, releases: Path, request: Request) {
 
   print(report.unfinished_line(unfinished))
   if unfinished.is_undoing() {
-    undo_upgrade(folder, unfinished)
+    undo_upgrade(folder, unfinished, lists_all: request.lists_all)
     return plan_and_upgrade(data, folder, kit, request)
   }
 
@@ -352,7 +357,7 @@ fn record_to_undo(folder: io.Folder) -> Record {
   record.latest(folder) else fail Refused { reasons: ["there's no upgrade to roll back"] }
 }
 
-pub fn preview_rollback(data: Path, carries: Bool) {
+pub fn preview_rollback(data: Path, carries: Bool, lists_all: Bool) {
   // **Looking changes nothing.**
   claim never uses files except [files.read, io.Folder.lock]
 
@@ -360,12 +365,12 @@ pub fn preview_rollback(data: Path, carries: Bool) {
   _lock = lock(folder, shared: true)
   var latest = record_to_undo(folder)
   forecast = propose_rollback(folder, edit latest, carries)
-  for line in report.forecast_lines(forecast) { print(line) }
+  for line in report.rollback_lines(latest, forecast, lists_all) { print(line) }
   print("Would roll back the upgrade to release {latest.changes.release}.")
 }
 
-pub fn rollback(data: Path, carries: Bool) {
+pub fn rollback(data: Path, carries: Bool, lists_all: Bool) {
   folder = io.Folder.open_to_edit(data)
   _lock = lock(folder)
-  undo_upgrade(folder, record_to_undo(folder), carries)
+  undo_upgrade(folder, record_to_undo(folder), carries, lists_all)
 }

@@ -51,6 +51,7 @@ data Options {
 data RollbackOptions {
   carry: Bool,    // also take new work back to the old layout
   preview: Bool,  // show what the rollback would do, and change nothing
+  all: Bool,      // list each measurement that's carried
 }
 
 Command is cli.Cli
@@ -69,9 +70,9 @@ fn run(command: Command) {
       commands.upgrade(data.path(), releases.path(), options.request())
     }
     :rollback(data, options) => if options.preview {
-      commands.preview_rollback(data.path(), options.carry)
+      commands.preview_rollback(data.path(), options.carry, options.all)
     } else {
-      commands.rollback(data.path(), options.carry)
+      commands.rollback(data.path(), options.carry, options.all)
     }
     :releases(releases) => commands.list_releases(releases.path())
   }

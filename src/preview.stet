@@ -1,10 +1,11 @@
-// Describes a plan, with a line for each file.
+// Describes a plan, or what a rollback carries, with a line for each file.
 import ./assignment { Step }
 import ./history { History }
-import ./layout { Layout, retired_folder }
+import ./layout { Kind, Layout, retired_folder }
 import ./outcome { fate, is_customers, is_protected }
 import ./paths { lies_in }
 import ./plan { Plan }
+import ./record { Carried }
 import ./tree { Content }
 
 table Role       | label: Str {
@@ -23,6 +24,15 @@ type Action = keep | move | retire | replace | remove | merge | add
 data Row { role: Role, action: Action, text: Text }
 
 fn Row.line(self) -> Text { "{@role.label.pad_end(16)}{@action.name.pad_end(9)}{@text}" }
+
+fn Row.counting(self, count: Int) -> Row {
+  Row { ..self, text: "{@text} ({count.with_noun("file", "files")})" }
+}
+
+fn sorted_lines(take rows: List<Row>) -> List<Text> {
+  rows.sort_by(row => (Int(row.role), row.text[..]))
+  rows.map(row => row.line())
+}
 
 spec fn is_measurement(history: History, step: Step) -> Bool {
   require step.file.layout < history.releases.size
@@ -65,6 +75,15 @@ spec fn Row.describes(self, history: History, plan: Plan, step: Step) -> Bool {
     and (is_default or (@role is not :factory and @action is not :replace | :remove))
 }
 
+fn customers_role(kind: Kind, is_edited: Bool) -> Role {
+  match kind {
+    :calibration => :calibration
+    :measurements => :measurement
+    :methods => if is_edited { :edited_method } else { :own_method }
+    :other => if is_edited { :edited_default } else { :own_file }
+  }
+}
+
 // `factory_paths` has, for each layout, the paths at which a factory version is known.
 fn role(history: History, step: Step, target: Size, factory_paths: [Set<Text>]) -> Role {
   require step.file.layout <= target < history.releases.size
@@ -79,12 +98,7 @@ fn role(history: History, step: Step, target: Size, factory_paths: [Set<Text>]) 
   if paths.is_inside(file.path, retired_folder) { return :retired }
 
   is_edited = factory_paths[file.layout].has(file.path)
-  match history.releases[file.layout].layout.kind_at(file.path) {
-    :calibration => :calibration
-    :measurements => :measurement
-    :methods => if is_edited { :edited_method } else { :own_method }
-    :other => if is_edited { :edited_default } else { :own_file }
-  }
+  customers_role(history.releases[file.layout].layout.kind_at(file.path), is_edited)
 }
 
 fn action(step: Step, role: Role, installed: Set<Text>) -> Action {
@@ -192,9 +206,7 @@ fn rows_for(history: History, plan: Plan, lists_all: Bool) -> List<Row> {
     }
   }
 
-  for row, count in counted {
-    rows.push(Row { ..row, text: "{row.text} ({count.with_noun("file", "files")})" })
-  }
+  for row, count in counted { rows.push(row.counting(count)) }
 
   for path in installed.difference(replaced) {
     rows.push(Row { role: :factory, action: :add, text: path })
@@ -216,7 +228,22 @@ pub fn lines(history: History, plan: Plan, lists_all: Bool) -> List<Text> {
       }
   }
 
-  var rows = rows_for(history, plan, lists_all)
-  rows.sort_by(row => (Int(row.role), row.text[..]))
-  rows.map(row => row.line())
+  sorted_lines(rows_for(history, plan, lists_all))
+}
+
+// Lists the files that a rollback takes from the layout `now` to the layout `before`.
+pub fn carried_lines(now: Layout, before: Layout, files: [Carried], lists_all: Bool) -> List<Text> {
+  var rows = List<Row>(), counted = Map<Row, Int>()
+  for file in files {
+    its_role = customers_role(now.kind_at(file.from), false)
+    if its_role is :measurement and not lists_all {
+      text = arrow(home(now, file.from), home(before, file.to))
+      counted.increment(Row { role: its_role, action: :move, text })
+    } else {
+      rows.push(Row { role: its_role, action: :move, text: arrow(file.from, file.to) })
+    }
+  }
+
+  for row, count in counted { rows.push(row.counting(count)) }
+  sorted_lines(rows)
 }

@@ -5,6 +5,7 @@ import ./identify { Ambiguity, Present, Span, Unclear }
 import ./links { Link }
 import ./outcome { Conflict }
 import ./plan { Plan }
+import ./preview
 import ./record { Record }
 import ./undo { Forecast, Obstacle }
 
@@ -130,8 +131,18 @@ pub fn carry_conflict_line(conflict: carry.Conflict) -> Text {
   }
 }
 
-pub fn forecast_lines(forecast: Forecast) -> List<Text> {
-  forecast.gone.map(path => "{path} can't be put back, since it has been deleted.")
+// A file that's deleted while its rollback is stopped is `gone`, and isn't carried after all.
+fn carried_lines(record: Record, gone: Set<Text>, lists_all: Bool) -> List<Text> {
+  (some(carried), some(origin)) = (record.carry, record.changes.origin) else return []
+  (before, now) = (origin.releases[origin.start], origin.releases[origin.releases.size - 1])
+  files = carried.files.filter(file => not gone.has(file.to))
+  preview.carried_lines(now.layout, before.layout, files, lists_all)
+}
+
+// Returns all but the last line of a rollback or its preview.
+pub fn rollback_lines(record: Record, forecast: Forecast, lists_all: Bool) -> List<Text> {
+  carried_lines(record, Set.of(forecast.gone), lists_all)
+    + forecast.gone.map(path => "{path} can't be put back, since it has been deleted.")
     + forecast.left_behind.map(path => "{path} is newer than the upgrade, and stays there.")
 }
 
