@@ -1,6 +1,6 @@
 // Works out what a rollback with --carry does with the work that's newer than the upgrade.
 import ./paths
-import ./record { Carried, Changes }
+import ./record { Carried, Changes, Record }
 import ./tree { Tree, folders_holding }
 import ./undo { Whereabouts, Withdrawal, withdraw }
 import ./way_back { WayBack }
@@ -72,16 +72,21 @@ fn lasting_folders(changes: Changes, tree: Tree) -> List<Carried> {
 pub fn plan(
   way: WayBack,
   kept: [Text],
-  changes: Changes,
+  upgrade: Record,
   whereabouts: [Whereabouts],
   tree: Tree,
 ) -> Plan {
-  require whereabouts.size == changes.items.size
+  require whereabouts.size == upgrade.changes.items.size
 
+  changes = upgrade.changes
   withdrawal = withdraw(changes.items, whereabouts, tree.by_path())
   returning = Set.of(withdrawal.returning)
   upgraded = Set.of(kept + changes.items.filter_map(item => item.after))
   var made = Plan {}, others = returning_files(changes, whereabouts, returning)
+  for path in withdrawal.edited {
+    made.files.push(Carried { from: path, to: "{upgrade.retired_folder()}/{path}" })
+  }
+
   for file in tree.files {
     path = file.path
     if not withdrawal.staying.has(path) { continue }

@@ -156,6 +156,66 @@ test "in a reused folder, just the files with no old place stop it" with scenari
   })
 }
 
+test "an edited default is retired, and the old one returns" with scenarios {
+  with_upgraded_example(_ => {
+    write_files("instrument/calibration/lamp.cal methods/gc/plum.gc reports/q.pdf")
+    write_files("results/run-003/trace.raw results/run-002/report.txt")
+    write_files("instrument/settings/unit.ini methods/lc/sugars.lc")
+    expect carry_back() == """
+      calibration     move     instrument/calibration/lamp.cal -> cal/lamp.cal
+      measurement     move     results/ -> data/ (2 files)
+      edited method   retire   methods/lc/sugars.lc -> retired/rollback-1/methods/lc/sugars.lc
+      edited default  retire   instrument/settings/unit.ini -> retired/rollback-1/instrument/settings/unit.ini
+      own method      move     methods/gc/plum.gc -> methods/plum.gc
+      reports/q.pdf is newer than the upgrade, and stays there.
+      Rolled back the upgrade to release 3.0.
+
+      """
+    expect read_file("machine/config/unit.ini") == "baud=9600\n"
+    for path in ["instrument/settings/unit.ini", "methods/lc/sugars.lc"] {
+      expect read_file("machine/retired/rollback-1/{path}") == path
+    }
+  })
+}
+
+test "it isn't retired onto another file, or through a link" with scenarios {
+  with_upgraded_example(_ => {
+    (path, place) = ("methods/lc/sugars.lc", "retired/rollback-1/methods/lc/sugars.lc")
+    write_files(path)
+    if each(false, true) {
+      write_files(place)
+      expect_refusal(["{path} and {place} would both end at {place}: rename one that's new"])
+    } else {
+      make_link("retired/rollback-1", "3.0")
+      expect_refusal([
+        "retired/rollback-1 would end at retired/rollback-1, where {path} needs a folder: "
+          + "rename one that's new",
+      ])
+    }
+  })
+}
+
+test "a second rollback takes the same files on through the upgrade before" with scenarios {
+  scenarios.run(main.main, autostart: false, files: example, () => {
+    succeed("upgrade machine releases --to 2.0")
+    succeed("upgrade machine releases")
+    write_files("instrument/settings/mine.ini instrument/settings/unit.ini results/late.raw")
+    expect carry_back() == """
+      edited default  retire   instrument/settings/unit.ini -> retired/rollback-2/instrument/settings/unit.ini
+      own file        move     instrument/settings/mine.ini -> config/mine.ini
+      Rolled back the upgrade to release 3.0.
+
+      """
+    expect carry_back() == """
+      measurement     move     results/ -> data/ (1 file)
+      Rolled back the upgrade to release 2.0.
+
+      """
+    expect read_file("machine/config/mine.ini") == "instrument/settings/mine.ini"
+    expect read_file("machine/data/late.raw") == "results/late.raw"
+  })
+}
+
 test "a record from an older version can only be rolled back plainly" with scenarios {
   scenarios.run(main.main, autostart: false, () => {
     write_files("unit/lamp")

@@ -225,7 +225,7 @@ fn forecast_carry(folder: io.Folder, edit upgrade: Record) -> Forecast {
   tree = survey.list_with_factory_files(folder, history)
   var whereabouts = transfer.whereabouts_of(folder, upgrade)
   way = WayBack.of(history, origin.start)
-  planned = carry.plan(way, origin.kept, upgrade.changes, whereabouts, tree)
+  planned = carry.plan(way, origin.kept, upgrade, whereabouts, tree)
   upgrade.take_on(Carry { files: planned.files, settled: planned.settled })
   whereabouts.grow_by(planned.files.size, :after)
   forecast = undo.forecast(upgrade.changes, whereabouts, tree, true)

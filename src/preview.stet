@@ -235,12 +235,15 @@ pub fn lines(history: History, plan: Plan, lists_all: Bool) -> List<Text> {
 pub fn carried_lines(now: Layout, before: Layout, files: [Carried], lists_all: Bool) -> List<Text> {
   var rows = List<Row>(), counted = Map<Row, Int>()
   for file in files {
-    its_role = customers_role(now.kind_at(file.from), false)
+    // Only an edited default is retired, and none is in a measurement folder.
+    is_edited = paths.is_inside(file.to, retired_folder)
+    its_role = customers_role(now.kind_at(file.from), is_edited)
     if its_role is :measurement and not lists_all {
       text = arrow(home(now, file.from), home(before, file.to))
       counted.increment(Row { role: its_role, action: :move, text })
     } else {
-      rows.push(Row { role: its_role, action: :move, text: arrow(file.from, file.to) })
+      its_action: Action = if is_edited { :retire } else { :move }
+      rows.push(Row { role: its_role, action: its_action, text: arrow(file.from, file.to) })
     }
   }
 

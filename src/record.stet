@@ -10,6 +10,8 @@
 import io
 import json { Json }
 import ./access { Access }
+import ./layout { retired_folder }
+import ./paths
 import ./release { Digest, Release, records_folder }
 import ./reuse { Reuse }
 
@@ -98,8 +100,17 @@ pub fn Changes.folders_only_on(self, side: Side) -> List<Text> {
 // A carry is saved just before its rollback's first stage.
 pub fn Record.is_undoing(self) -> Bool { @stage.is_undoing or @carry is not none }
 
-// Has the rollback treat new files as if the upgrade had moved them. This isn't saved yet.
+// Returns the folder in which this record's rollback keeps the defaults that have been edited.
+pub fn Record.retired_folder(self) -> Text { "{retired_folder}/rollback-{paths.file_name(@path)}" }
+
+// Has the rollback treat the carried files as if the upgrade had moved them. This isn't saved yet.
 pub fn Record.take_on(edit self, take carry: Carry) {
+  // An edited default is no longer uninstalled. Its item is left empty, since slots go by index.
+  carried = Set.of(carry.files.map(file => file.from))
+  for edit item in @changes.items {
+    if item.after is some(path) and carried.has(path) { item = Item {} }
+  }
+
   @changes.items.append(carry.files.map(file => Item { before: file.to, after: file.from }))
   for path in carry.settled { @changes.reuse.is_reused[path] = false }
   @carry = carry
