@@ -1,5 +1,7 @@
 // Works out what a rollback with --carry does with the work that's newer than the upgrade.
+import ./folders { Models }
 import ./paths
+import ./plan { NewFolder }
 import ./record { Carried, Changes, Record }
 import ./tree { Tree, folders_holding }
 import ./undo { Whereabouts, Withdrawal, withdraw }
@@ -16,6 +18,10 @@ pub data Plan {
 
   // New files that don't move, but have an old place, and so aren't strays.
   settled: List<Text> = [],
+
+  // A folder that's in both only has its owner and permissions changed.
+  to_make: List<NewFolder> = [],
+  to_remove: List<Text> = [],
   conflicts: List<Conflict> = [],
 }
 
@@ -60,16 +66,51 @@ fn returning_files(
 }
 
 // Returns the folders that a rollback makes, or leaves even if they're empty.
-fn lasting_folders(changes: Changes, tree: Tree) -> List<Carried> {
-  leaving = Set.of(changes.folders_only_on(:after))
+fn lasting_folders(changes: Changes, tree: Tree, removed: [Text]) -> List<Carried> {
+  leaving = Set.of(changes.folders_only_on(:after) + removed)
   var folders = folders_holding(changes.items.filter_map(item => item.before))
   folders.extend(changes.old_folders.map(folder => folder.path))
   folders.extend(tree.folders.filter(path => not leaving.has(path)))
   folders.map(path => Carried { from: "{path}/", to: "{path}/" })
 }
 
+// Returns the new folders that go to an old place, and notes those that aren't to be left behind.
+fn Plan.move_folders(edit self, way: WayBack, upgraded: Set<Text>, tree: Tree) -> List<Carried> {
+  empty = Set.of(tree.empty_folders())
+  var moved = List<Carried>(), unsettled = List<Text>()
+  for folder in tree.folders {
+    path = "{folder}/"
+    if upgraded.has(path) { continue }
+    places = way.old_places(path, :unread(0))
+    if places is [place] {
+      if place == path { continue }
+      moved.push(Carried { from: path, to: place })
+    }
+
+    // Any other folder goes by what's in it.
+    if places.size > 1 and empty.has(path) { @conflicts.push(:several_places(path, places)) }
+    unsettled.push(folder)
+  }
+
+  emptied = folders_holding((moved + @files).map(each => each.from))
+  @to_remove = unsettled.filter(folder => emptied.has(folder))
+  moved
+}
+
+// Returns the folders that the carried files and folders need, and the old side wouldn't have.
+fn folders_for(moves: [Carried], changes: Changes, tree: Tree, removed: [Text]) -> List<NewFolder> {
+  var models = Models.of(tree.folders, changes.folders_only_on(:after) + removed)
+  for each in moves { models.note_move(each.from, each.to) }
+
+  returning = Set.of(changes.old_folders.map(folder => folder.path))
+  folders_holding(moves.map(each => each.to))
+    .difference(returning)
+    .map(path => NewFolder { path, model: models.above("{path}/") })
+    .filter(folder => folder.model != folder.path)
+}
+
 // `kept` has the paths that the upgrade left alone.
-pub fn plan(
+pub fn make(
   way: WayBack,
   kept: [Text],
   upgrade: Record,
@@ -81,7 +122,8 @@ pub fn plan(
   changes = upgrade.changes
   withdrawal = withdraw(changes.items, whereabouts, tree.by_path())
   returning = Set.of(withdrawal.returning)
-  upgraded = Set.of(kept + changes.items.filter_map(item => item.after))
+  var upgraded = Set.of(kept + changes.items.filter_map(item => item.after))
+  upgraded.extend(changes.new_folders.map(folder => "{folder.path}/"))
   var made = Plan {}, others = returning_files(changes, whereabouts, returning)
   for path in withdrawal.edited {
     made.files.push(Carried { from: path, to: "{upgrade.retired_folder()}/{path}" })
@@ -105,6 +147,9 @@ pub fn plan(
     }
   }
 
-  made.conflicts.append(clashes(made.files + others, lasting_folders(changes, tree)))
+  moved = made.move_folders(way, upgraded, tree)
+  made.to_make = folders_for(moved + made.files, changes, tree, made.to_remove)
+  lasting = moved + lasting_folders(changes, tree, made.to_remove)
+  made.conflicts.append(clashes(made.files + others, lasting))
   made
 }

@@ -1,6 +1,10 @@
 // Rollbacks with --carry, by the real commands.
 import server/scenarios { CommandResult, read_file, remove_file, run_command, write_file }
-import ./machine { machine_tree, make_link, roll_back_as_previewed, succeed, write_releases }
+import ./access { Access }
+import ./machine {
+  access_at, set_access, make_folder, machine_tree, make_link, roll_back_as_previewed, succeed,
+  write_releases,
+}
 import ./main
 import ./samples { move, numbered, split }
 
@@ -213,6 +217,79 @@ test "a second rollback takes the same files on through the upgrade before" with
       """
     expect read_file("machine/config/mine.ini") == "instrument/settings/mine.ini"
     expect read_file("machine/data/late.raw") == "results/late.raw"
+  })
+}
+
+const private = Access { mode: 0o700, user: 1000, group: 1000 }
+const teamwork = Access { mode: 0o2770, user: 1001, group: 50 }
+
+test "new folders move with their owner and permissions, even empty ones" with scenarios {
+  with_upgraded_example(original => {
+    write_files("results/run-003/trace.raw")
+    make_folder("methods/gc/drafts.gc/old")
+    set_access("machine/results/run-003", private)
+    set_access("machine/methods/gc/drafts.gc/old", teamwork)
+    _ = carry_back()
+    carried: List<Text> = [
+      "data/run-003/",
+      "data/run-003/trace.raw: results/run-003/trace.raw",
+      "methods/drafts.gc/",
+      "methods/drafts.gc/old/",
+    ]
+    expect machine_tree() == (original + carried).sorted()
+    expect access_at("machine/data/run-003") == private
+    expect access_at("machine/methods/drafts.gc/old") == teamwork
+  })
+}
+
+test "new folders of one name swap theirs" with scenarios {
+  with_swap_and_merge(() => {
+    write_files("a/2027/n.cal")
+    make_folder("b/2027")
+    set_access("machine/a/2027", private)
+    set_access("machine/b/2027", teamwork)
+    _ = carry_back()
+    expect machine_tree().filter(entry => entry.contains("2027"))
+      == ["a/2027/", "b/2027/", "b/2027/n.cal: a/2027/n.cal"]
+    expect access_at("machine/b/2027") == private and access_at("machine/a/2027") == teamwork
+  })
+}
+
+test "an empty folder is refused as a file would be" with scenarios {
+  with_swap_and_merge(() => {
+    make_folder("runs/r3")
+    make_folder("optics/x")
+    write_files("lamp/x")
+    expect_refusal([
+      "runs/r3/ is new, and could belong at old/r3/ or runs/r3/: "
+        + "move it out of the data folder, and put it there after the rollback",
+      "lamp/x would end at lamp/x, where optics/x/ needs a folder: rename one that's new",
+    ])
+  })
+}
+
+test "a retired default stays as private as it was, and retired/ keeps its owner" with scenarios {
+  with_upgraded_example(_ => {
+    write_files("instrument/settings/unit.ini")
+    set_access("machine/instrument/settings", private)
+    set_access("machine/retired", teamwork)
+    _ = carry_back()
+    expect access_at("machine/retired/rollback-1/instrument/settings") == private
+    expect access_at("machine/{each("retired", "retired/rollback-1")}") == teamwork
+  })
+}
+
+test "if the folder was halfway, new work goes to the oldest layout" with scenarios {
+  scenarios.run(main.main, autostart: false, files: example, () => {
+    write_files("results/run-003/trace.raw")
+    set_access("machine/results/run-003", private)
+    original = machine_tree()
+    succeed("upgrade machine releases")
+    write_files("results/run-003/report.txt")
+    _ = carry_back()
+    carried: List<Text> = ["data/run-003/", "data/run-003/report.txt: results/run-003/report.txt"]
+    expect machine_tree() == (original + carried).sorted()
+    expect access_at("machine/data/run-003") == private
   })
 }
 

@@ -11,7 +11,7 @@ import ./outcome { Conflicts }
 import ./plan { Plan }
 import ./prepare
 import ./preview
-import ./record { Carry, Damaged, Record }
+import ./record { Damaged, Record }
 import ./report
 import ./survey
 import ./transfer
@@ -225,8 +225,8 @@ fn forecast_carry(folder: io.Folder, edit upgrade: Record) -> Forecast {
   tree = survey.list_with_factory_files(folder, history)
   var whereabouts = transfer.whereabouts_of(folder, upgrade)
   way = WayBack.of(history, origin.start)
-  planned = carry.plan(way, origin.kept, upgrade, whereabouts, tree)
-  upgrade.take_on(Carry { files: planned.files, settled: planned.settled })
+  planned = carry.make(way, origin.kept, upgrade, whereabouts, tree)
+  upgrade.take_on(prepare.carry_for(folder, planned))
   whereabouts.grow_by(planned.files.size, :after)
   forecast = undo.forecast(upgrade.changes, whereabouts, tree, true)
   if planned.conflicts.is_empty() { return forecast }

@@ -104,6 +104,10 @@ pub fn set_access(path: Str, wanted: Access) {
   })
 }
 
+pub fn make_folder(path: Str) {
+  main_host().run_function(() => io.Folder.open_to_edit("machine").make_folders(path))
+}
+
 pub fn make_link(path: Str, text: Str) {
   main_host().run_function(() => {
     file_details.make_symlink(system.any_path(text), system.any_path("machine/{path}"))

@@ -3,9 +3,10 @@
 import io
 import ./access { Access }
 import ./assignment { Step }
+import ./carry
 import ./kit { Kit }
 import ./plan { Install, NewFolder, Plan }
-import ./record { Changes, Folder, Item, Origin, Record, Replacement }
+import ./record { Carry, Changes, Folder, Item, Origin, Record, Replacement }
 
 fn item_for(step: Step) -> Item {
   require not step.stays()
@@ -69,6 +70,21 @@ fn with_access(folder: io.Folder, wanted: [NewFolder]) -> List<Folder> {
   wanted.map(each => Folder { path: each.path, access: access.of(folder, each.model) })
 }
 
+fn with_own_access(folder: io.Folder, existing: [Text]) -> List<Folder> {
+  claim if succeeds { result.map(each => each.path) == existing }
+
+  existing.map(path => Folder { path, access: access.of(folder, path) })
+}
+
+pub fn carry_for(folder: io.Folder, planned: carry.Plan) -> Carry {
+  Carry {
+    files: planned.files,
+    settled: planned.settled,
+    old_folders: with_access(folder, planned.to_make),
+    new_folders: with_own_access(folder, planned.to_remove),
+  }
+}
+
 fn access_for(folder: io.Folder, kit: Kit, target: Size, install: Install) -> Access {
   is_program = kit.is_program(target, install.path)
   old_default = install.replaces else return access.of(folder, install.model).for_file(is_program)
@@ -121,10 +137,7 @@ pub fn write_record(folder: io.Folder, kit: Kit, plan: Plan, preview: [Text]) ->
   changes = Changes {
     release: kit.history.name(plan.target),
     items,
-    old_folders: with_access(folder, plan.old_folders.map(each => NewFolder {
-      path: each,
-      model: each,
-    })),
+    old_folders: with_own_access(folder, plan.old_folders),
     new_folders: with_access(folder, plan.new_folders),
     reuse: plan.reuse,
     replacements: replacements_for(folder, kit, plan),

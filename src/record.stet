@@ -68,6 +68,8 @@ pub data Carried { from: Text, to: Text }
 pub data Carry {
   files: List<Carried> = [],
   settled: List<Text> = [],  // new files that may stay, even in a reused folder
+  old_folders: List<Folder> = [],
+  new_folders: List<Folder> = [],
 }
 
 pub Carry is Json { is_saved = true }
@@ -113,6 +115,8 @@ pub fn Record.take_on(edit self, take carry: Carry) {
 
   @changes.items.append(carry.files.map(file => Item { before: file.to, after: file.from }))
   for path in carry.settled { @changes.reuse.is_reused[path] = false }
+  @changes.old_folders = (@changes.old_folders + carry.old_folders).sorted_by(each => each.path[..])
+  @changes.new_folders = (@changes.new_folders + carry.new_folders).sorted_by(each => each.path[..])
   @carry = carry
 }
 

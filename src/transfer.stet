@@ -124,7 +124,11 @@ fn check_for_strays(folder: io.Folder, record: Record) {
 }
 
 fn arrange_folders(folder: io.Folder, record: Record, from: Side, to: Side) {
+  // New work may be carried into a folder that the upgrade made, such as retired/.
+  holding = tree.folders_holding(record.changes.items.filter_map(item => item.on(to)))
+  above_made = tree.folders_holding(record.changes.folders_on(to).map(each => each.path))
   for gone in reverse record.changes.folders_only_on(from) {
+    if holding.has(gone) or above_made.has(gone) { continue }
     if is_folder(folder, gone) { _ = folder.remove_folder_if_empty(gone, durable: false) }
   }
 
@@ -134,7 +138,7 @@ fn arrange_folders(folder: io.Folder, record: Record, from: Side, to: Side) {
   }
 
   // Someone may have removed a folder that both sides have, once it was empty.
-  for path in tree.folders_holding(record.changes.items.filter_map(item => item.on(to))) {
+  for path in holding {
     if not folder.exists(path) { folder.make_folders(path, durable: false) }
   }
 
