@@ -16,7 +16,7 @@ pub type Conflict =
 pub data Plan {
   files: List<Carried> = [],
 
-  // New files that don't move, but have an old place, and so aren't strays.
+  // New files in a reused folder that don't move, but have an old place, and so aren't strays.
   settled: List<Text> = [],
 
   // A folder that's in both only has its owner and permissions changed.
@@ -133,17 +133,13 @@ pub fn make(
     path = file.path
     if not withdrawal.staying.has(path) { continue }
     places = if upgraded.has(path) { List<Text>() } else { way.old_places(path, file.content) }
+    is_settled = places.size > 1 or places.has(path)
+    if is_settled and changes.reuse.covers(path) { made.settled.push(path) }
     match places {
       [] => others.push(Carried { from: path, to: path })
       [place] if place != path => made.files.push(Carried { from: path, to: place })
-      [_] => {
-        made.settled.push(path)
-        others.push(Carried { from: path, to: path })
-      }
-      else => {
-        made.settled.push(path)
-        made.conflicts.push(:several_places(path, places))
-      }
+      [_] => others.push(Carried { from: path, to: path })
+      else => made.conflicts.push(:several_places(path, places))
     }
   }
 

@@ -1,12 +1,16 @@
 // Rollbacks with --carry, by the real commands.
-import server/scenarios { CommandResult, read_file, remove_file, run_command, write_file }
+import io
+import sim
+import server/scenarios {
+  main_host, CommandResult, read_file, remove_file, run_command, write_file,
+}
 import ./access { Access }
 import ./machine {
-  access_at, set_access, make_folder, machine_tree, make_link, roll_back_as_previewed, succeed,
-  write_releases,
+  access_at, expect_somewhere, set_access, make_folder, machine_tree, make_link,
+  roll_back_as_previewed, succeed, write_releases,
 }
 import ./main
-import ./samples { move, numbered, split }
+import ./samples { move, numbered, retire, split }
 
 const example = embed "../example/"
 
@@ -306,5 +310,172 @@ test "a record from an older version can only be rolled back plainly" with scena
     ])
     succeed("rollback machine")
     expect read_file("machine/cal/lamp") == "unit/lamp"
+  })
+}
+
+// Release 1 swaps a and b, moves data to results, and replaces a default. Then the lab goes on.
+fn with_new_work(scene: fn()) {
+  scenarios.run(main.main, autostart: false, () => {
+    lamps = "a=calibration b=calibration"
+    changes = [move("a", "b"), move("b", "a"), move("data", "results"), retire("macros")]
+    write_releases([
+      numbered(0, "{lamps} data=measurements macros", factory: "unit=v0"),
+      numbered(1, "{lamps} results=measurements", changes, "unit=v1"),
+    ])
+    write_files("a/uv macros/night")
+    write_file("machine/unit", "v0")
+    succeed("upgrade machine releases --from 0")
+    write_files("a/n b/n/x results/run/t unit")
+    make_folder("results/empty")
+    main_host().run_function(() => io.sync_tree("machine"))
+    scene()
+  })
+}
+
+const new_work: List<Text> = ["a/n", "b/n/x", "results/run/t", "unit"]
+
+const carried_tree: List<Text> = [
+  "a/",
+  "a/n/",
+  "a/n/x: b/n/x",
+  "a/uv: a/uv",
+  "b/",
+  "b/n: a/n",
+  "data/",
+  "data/empty/",
+  "data/run/",
+  "data/run/t: results/run/t",
+  "macros/",
+  "macros/night: macros/night",
+  "retired/",
+  "retired/rollback-1/",
+  "retired/rollback-1/unit: unit",
+  "unit: v0",
+]
+
+const carried_list = """
+  calibration     move     a/n -> b/n
+  calibration     move     b/n/x -> a/n/x
+  measurement     move     results/ -> data/ (1 file)
+  edited default  retire   unit -> retired/rollback-1/unit
+  Rolled back the upgrade to release 1.
+
+  """
+
+fn is_stopped() -> Bool {
+  run_command("status machine releases").stdout.starts_with("Layout: the rollback of the upgrade")
+}
+
+test "whatever fails while new work is carried, nothing is lost and it can be finished"
+    with scenarios {
+  set_time_limit(300s)
+  with_new_work(() => {
+    has_exclusive_renames = each(true, false)
+    main_host().edit_disk(disk => disk.supports_new_renames = has_exclusive_renames)
+    before = machine_tree()
+    result = simulate(() => run_command("rollback machine --carry"))
+    if result.exit_code == 0 { expect machine_tree() == carried_tree }
+    if result.exit_code is 1 | 2 { expect machine_tree() == before }
+    expect_somewhere(new_work + ["a/uv", "macros/night", "v0"])
+
+    again = run_command("rollback machine --carry")
+    expect again == CommandResult { stdout: carried_list }
+      or again.stderr == "relayout: there's no upgrade to roll back\n"
+    scenarios.power_loss()
+    expect machine_tree() == carried_tree
+  })
+}
+
+// A rollback of that machine makes fewer file operations than this.
+const most_operations = 480
+
+// Kills a rollback at every `step`th file operation in turn. Returns whether it's then halfway.
+fn kill_rollback(options: Str, step: Int) -> Bool {
+  operation = step * each(1..=most_operations / step)
+  (_, killed) = sim.pause_at_file_operation(
+    operation,
+    1m,
+    () => run_command("rollback machine {options}"),
+    process => sim.kill(process),
+  )
+
+  if operation == most_operations { expect killed is none }
+  is_stopped()
+}
+
+test "wherever it was killed, a plain rollback finishes carrying, and lists it all" with scenarios {
+  set_time_limit(300s)
+  with_new_work(() => {
+    before = machine_tree()
+    if kill_rollback("--carry", 1) { expect roll_back_as_previewed().stdout == carried_list }
+    expect machine_tree() == carried_tree
+      or (machine_tree() == before and read_file("machine/.relayout/1/carry.json") is none)
+  })
+}
+
+test "so does an upgrade, which then puts the new work back" with scenarios {
+  set_time_limit(120s)
+  with_new_work(() => {
+    if not kill_rollback("--carry", 10) { return }
+    result = run_command("upgrade machine releases --from 0")
+    expect result.exit_code == 0 and result.stdout.contains(carried_list)
+    for path in new_work {
+      place = if path == "unit" { "retired/rollback-1/unit" } else { path[..] }
+      expect read_file("machine/{place}") == path
+    }
+  })
+}
+
+test "what's saved or deleted while it's stopped is taken in, until old files return"
+    with scenarios {
+  set_time_limit(120s)
+  with_new_work(() => {
+    if not kill_rollback("--carry", 10) { return }
+    if read_file("machine/.relayout/1/restoring.json") is not none { return }
+    write_files("b/late results/late/t")
+    is_deleted = read_file("machine/a/n") is not none
+    if is_deleted { remove_file("machine/a/n") }
+
+    list = roll_back_as_previewed("--all").stdout
+    expect list.contains("b/late -> a/late\n") and list.contains("results/late/t -> data/late/t\n")
+    expect list.contains("a/n -> b/n\n") != is_deleted
+    expect list.contains("b/n can't be put back") == is_deleted
+    late: List<Text> = ["a/late: b/late", "data/late/", "data/late/t: results/late/t"]
+    expect machine_tree()
+      == (carried_tree + late).filter(entry => not is_deleted or entry != "b/n: a/n").sorted()
+  })
+}
+
+test "a default that's edited during the rollback is retired by the next run" with scenarios {
+  set_time_limit(120s)
+  with_new_work(() => {
+    write_file("machine/unit", "v1")
+    (result, is_edited) = sim.pause_at_file_operation(
+      5 * each(1..=most_operations / 5),
+      1m,
+      () => run_command("rollback machine --carry"),
+      _ => {
+        is_there = read_file("machine/unit") == "v1"
+        if is_there { write_files("unit") }
+        is_there
+      },
+    )
+
+    if is_edited != true { return }
+
+    // A file that changes while it's being read stops the run before it has begun.
+    if result.exit_code == 2 { succeed("rollback machine --carry") }
+    if result.exit_code == 3 { succeed("rollback machine") }
+    expect machine_tree() == carried_tree
+  })
+}
+
+test "a plain rollback that was killed can only be finished plainly" with scenarios {
+  set_time_limit(120s)
+  with_swap_and_merge(() => {
+    if not kill_rollback("", 20) { return }
+    expect_refusal(["a plain rollback stopped halfway: finish it, or roll back without --carry"])
+    succeed("rollback machine")
+    expect read_file("machine/a/uv.cal") == "a/uv.cal"
   })
 }

@@ -241,13 +241,15 @@ fn forecast_carry(folder: io.Folder, edit upgrade: Record) -> Forecast {
 
 // Works out what a rollback would do, or refuses it.
 fn propose_rollback(folder: io.Folder, edit upgrade: Record, carries: Bool) -> Forecast {
-  begins_carry = carries and upgrade.carry is none
-  if begins_carry and upgrade.stage is not :done {
+  if carries and upgrade.carry is none and upgrade.stage is not :done {
     work = if upgrade.is_undoing() { "a plain rollback" } else { "the upgrade" }
     fail Refused { reasons: ["{work} stopped halfway: finish it, or roll back without --carry"] }
   }
 
-  forecast = if begins_carry {
+  // Until old files return, all that's in the folder is in the new layout, so a carry that was
+  // stopped can take in what has been saved since.
+  is_carrying = carries or upgrade.carry is not none
+  forecast = if is_carrying and transfer.may_have_placed_files(upgrade) {
     forecast_carry(folder, edit upgrade)
   } else {
     transfer.forecast_rollback(folder, upgrade)

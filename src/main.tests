@@ -480,7 +480,7 @@ test "whatever fails during a rollback, it can be finished or upgraded again" wi
 test "two commands at once act as if one ran after the other" with scenarios {
   with_example(() => {
     succeed("upgrade machine releases --to 2.0")
-    first = each("upgrade machine releases", "rollback machine")
+    first = each("upgrade machine releases", "rollback machine", "rollback machine --carry")
     second = each("upgrade machine releases", "rollback machine", "preview machine releases")
     check_concurrent(first, second, reads: ["preview machine releases --all"], busy: [
       "another run",

@@ -105,7 +105,8 @@ pub fn Record.is_undoing(self) -> Bool { @stage.is_undoing or @carry is not none
 // Returns the folder in which this record's rollback keeps the defaults that have been edited.
 pub fn Record.retired_folder(self) -> Text { "{retired_folder}/rollback-{paths.file_name(@path)}" }
 
-// Has the rollback treat the carried files as if the upgrade had moved them. This isn't saved yet.
+// Has the rollback treat the carried files as if the upgrade had moved them, along with any
+// that it has taken on before. This isn't saved yet.
 pub fn Record.take_on(edit self, take carry: Carry) {
   // An edited default is no longer uninstalled. Its item is left empty, since slots go by index.
   carried = Set.of(carry.files.map(file => file.from))
@@ -117,7 +118,14 @@ pub fn Record.take_on(edit self, take carry: Carry) {
   for path in carry.settled { @changes.reuse.is_reused[path] = false }
   @changes.old_folders = (@changes.old_folders + carry.old_folders).sorted_by(each => each.path[..])
   @changes.new_folders = (@changes.new_folders + carry.new_folders).sorted_by(each => each.path[..])
-  @carry = carry
+
+  earlier = @carry else Carry {}
+  @carry = Carry {
+    files: earlier.files + carry.files,
+    settled: earlier.settled + carry.settled,
+    old_folders: earlier.old_folders + carry.old_folders,
+    new_folders: earlier.new_folders + carry.new_folders,
+  }
 }
 
 pub fn Record.save_carry(self, folder: io.Folder) {

@@ -139,6 +139,18 @@ fn hiding_links(
   folders_holding(placed).keys().filter(path => staying.get(path) is some(:link(_)))
 }
 
+// A rollback that was stopped may have carried a file into a folder that the upgrade made.
+fn returned_files(items: [Item], whereabouts: [Whereabouts]) -> Set<Text> {
+  require items.size == whereabouts.size
+
+  var returned = Set<Text>()
+  for index, item in items {
+    if whereabouts[index] is :before and item.before is some(path) { returned.add(path) }
+  }
+
+  returned
+}
+
 // `is_switched` says whether the reused folders may have taken on their new meaning.
 pub fn forecast(
   changes: Changes,
@@ -187,9 +199,8 @@ pub fn forecast(
   }
 
   prove every path in in_the_way { obstacles.has(:in_the_way(path)) }
-  Forecast {
-    obstacles,
-    gone: withdrawal.gone,
-    left_behind: staying.keys().filter(path => made.has_any(folders_holding([path]))).sorted(),
-  }
+  returned = returned_files(changes.items, whereabouts)
+  left_behind =
+    staying.keys().filter(path => not returned.has(path) and made.has_any(folders_holding([path])))
+  Forecast { obstacles, gone: withdrawal.gone, left_behind: left_behind.sorted() }
 }
