@@ -3,7 +3,7 @@ import ./folders { Models }
 import ./paths
 import ./plan { NewFolder }
 import ./record { Carried, Changes, Record }
-import ./tree { Tree, folders_holding }
+import ./tree { File, Tree, folders_holding }
 import ./undo { Whereabouts, Withdrawal, withdraw }
 import ./way_back { WayBack }
 
@@ -63,6 +63,13 @@ fn returning_files(
   }
 
   files
+}
+
+// A new copy of a default that the upgrade took away has no old place, since the upgrade would take
+// it away too. It still clashes with that default, if that returns. This gives the path of both.
+fn returning_twin(way: WayBack, file: File, returning: Set<Text>) -> Text? {
+  if file.content is not :hashed(_) { return none }
+  way.old_places(file.path, :unread(0)).first_where(place => returning.has(place))
 }
 
 // Returns the folders that a rollback makes, or leaves even if they're empty.
@@ -136,7 +143,10 @@ pub fn make(
     is_settled = places.size > 1 or places.has(path)
     if is_settled and changes.reuse.covers(path) { made.settled.push(path) }
     match places {
-      [] => others.push(Carried { from: path, to: path })
+      [] => {
+        twin = if upgraded.has(path) { none } else { returning_twin(way, file, returning) }
+        others.push(Carried { from: path, to: twin else path })
+      }
       [place] if place != path => made.files.push(Carried { from: path, to: place })
       [_] => others.push(Carried { from: path, to: path })
       else => made.conflicts.push(:several_places(path, places))

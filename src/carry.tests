@@ -297,6 +297,23 @@ test "if the folder was halfway, new work goes to the oldest layout" with scenar
   })
 }
 
+test "a copy of a dropped default clashes with that one, or else isn't carried" with scenarios {
+  scenarios.run(main.main, autostart: false, () => {
+    write_releases([numbered(0, "a", factory: "a/x=v0"), numbered(1, "b", [move("a", "b")])])
+    had_default = each(true, false)
+    write_file("machine/a/{if had_default { "x" } else { "y" }}", "v0")
+    succeed("upgrade machine releases --from 0")
+    write_file("machine/b/x", "v0")
+    if had_default {
+      expect_refusal([
+        "the record's copy of a/x and b/x would both end at a/x: rename one that's new",
+      ])
+    } else {
+      expect carry_back().starts_with("b/x is newer than the upgrade, and stays there.\n")
+    }
+  })
+}
+
 test "a record from an older version can only be rolled back plainly" with scenarios {
   scenarios.run(main.main, autostart: false, () => {
     write_files("unit/lamp")
