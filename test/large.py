@@ -1,5 +1,6 @@
 #!/usr/bin/env python3
 """Upgrades a machine with years of measurements through 30 releases, and kills it on the way.
+Then it does the same to a rollback that carries as many new ones.
 
 The number of measurements can be given as an argument.
 """
@@ -73,20 +74,42 @@ def run(*arguments):
     print(f"{arguments[0]}: {time.monotonic() - began:.1f} s")
 
 
+def kill_at(path, *arguments):
+    process = start(*arguments)
+    while process.poll() is None and not Path(path).exists():
+        time.sleep(0.005)
+    process.kill()
+    process.wait()
+
+
+def new_work_at(release):
+    return {f"data{release}/new{n // 10}/{n % 10}.raw": f"new {n}\n" for n in range(MEASUREMENTS)}
+
+
+def inodes_of(names):
+    return [(Path("machine") / name).stat().st_ino for name in names]
+
+
 for each in range(RELEASES):
     write_release(each)
 for name, contents in tree_at(0).items():
     write(Path("machine") / name, contents)
 
 run("preview", "machine", "releases")
-
-upgrade = start("upgrade", "machine", "releases")
-while upgrade.poll() is None and not Path(f"machine/cal{LAST}/detector.cal").exists():
-    time.sleep(0.005)
-upgrade.kill()
-upgrade.wait()
-
+kill_at(f"machine/cal{LAST}/detector.cal", "upgrade", "machine", "releases")
 run("upgrade", "machine", "releases")
 assert read_machine() == tree_at(LAST)
 run("rollback", "machine")
 assert read_machine() == tree_at(0)
+
+run("upgrade", "machine", "releases")
+for name, contents in new_work_at(LAST).items():
+    write(Path("machine") / name, contents)
+inodes = inodes_of(new_work_at(LAST))
+
+run("rollback", "machine", "--carry", "--preview")
+kill_at("machine/cal0/detector.cal", "rollback", "machine", "--carry")
+if not Path("machine/.relayout/2/rolled_back.json").exists():
+    run("rollback", "machine")
+assert read_machine() == tree_at(0) | new_work_at(0)
+assert inodes_of(new_work_at(0)) == inodes

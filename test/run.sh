@@ -40,3 +40,24 @@ test "$(cat "machine/instrument/calibration/$(printf 'Z\374rich.cal')")" = gain=
 
 "$PROGRAM" rollback machine > out
 describe | cmp - before
+
+# The same kinds of thing, made since an upgrade, are carried back.
+"$PROGRAM" upgrade machine releases > out
+ln -s run-001 machine/results/first
+mkfifo machine/results/pending
+mkdir -m 2750 machine/results/run-003
+printf 'gain=4\n' > "machine/instrument/calibration/$(printf 'Gen\350ve\033[2J.cal')"
+printf 'port=2\n' >> machine/instrument/settings/unit.ini
+
+describe > before
+"$PROGRAM" rollback machine --carry --preview > preview
+describe | cmp - before
+"$PROGRAM" rollback machine --carry > out
+sed 's/^Would roll back/Rolled back/' preview | cmp - out
+if grep -q "$(printf '\033')" out; then echo 'an escape character was printed'; exit 1; fi
+test "$(cat machine/data/first/trace.raw)" = '3 9 41 12'
+test -p machine/data/pending
+test "$(stat -c %a machine/data/run-003)" = 2750
+test "$(cat "machine/cal/$(printf 'Gen\350ve\033[2J.cal')")" = gain=4
+test "$(stat -c %a machine/retired/rollback-2/instrument/settings/unit.ini)" = 600
+test ! -e machine/results
