@@ -1,6 +1,6 @@
 // Works out what a rollback with --carry does with the work that's newer than the upgrade.
 import ./folders { Models }
-import ./paths
+import ./paths { lies_in }
 import ./plan { NewFolder }
 import ./record { Carried, Changes, Record }
 import ./tree { File, Tree, folders_holding }
@@ -25,11 +25,37 @@ pub data Plan {
   conflicts: List<Conflict> = [],
 }
 
+// Whether no two end at one path, and none where another needs a folder.
+spec fn fit_together(files: [Carried]) -> Bool {
+  every i in 0..files.size {
+    every j in 0..files.size {
+      (i == j or files[i].to != files[j].to) and not lies_in(files[i].to, files[j].to)
+    }
+  }
+}
+
+// Returns a conflict for each of the `files`, by where they end, that `entry` would be inside.
+fn blockers(entry: Carried, files: Map<Text, Text>) -> List<Conflict> {
+  claim result.is_empty() == every place, _ in files { not lies_in(entry.to, place) }
+
+  above = paths.folders_above(entry.to)
+  prove every place, _ in files { above.has(place) == lies_in(entry.to, place) }
+  taken = above.filter(place => files.has(place))
+  taken.map(place => Conflict.blocks_folder(files[place], place, entry.from))
+}
+
 // Returns what stands in the way of each of these ending where it should. A folder's paths end with
 // a slash.
 fn clashes(files: [Carried], folders: [Carried]) -> List<Conflict> {
+  claim if result.is_empty() { fit_together(files) }
+
   var first_at = Map<Text, Text>(), found = List<Conflict>()
-  for file in files {
+  for done, file in files {
+    invariant every j in 0..done {
+      first_at.has(files[j].to)
+        and every i in 0..j { files[i].to != files[j].to or not found.is_empty() }
+    }
+
     if first_at.get(file.to) is some(first) {
       found.push(:same_place(first, file.from, file.to))
     } else {
@@ -39,13 +65,10 @@ fn clashes(files: [Carried], folders: [Carried]) -> List<Conflict> {
 
   // A folder with files in it is named by those.
   filled = folders_holding(files.map(file => file.to))
-  for each in files + folders.filter(folder => not filled.has(folder.to.trim_suffix("/"))) {
-    for place in paths.folders_above(each.to) {
-      if first_at.get(place) is some(file) { found.push(:blocks_folder(file, place, each.from)) }
-    }
-  }
-
+  unfilled = folders.filter(folder => not filled.has(folder.to.trim_suffix("/")))
   found
+    + files.flat_map(file => blockers(file, first_at))
+    + unfilled.flat_map(folder => blockers(folder, first_at))
 }
 
 // Returns the record's files that go back to their old paths, by the names that a person can find.
@@ -116,6 +139,11 @@ fn folders_for(moves: [Carried], changes: Changes, tree: Tree, removed: [Text]) 
     .filter(folder => folder.model != folder.path)
 }
 
+spec fn is_retired_default(file: Carried, upgrade: Record) -> Bool {
+  lies_in(file.to, "retired")
+    and any item in upgrade.changes.items { item.after == file.from and item.digest is not none }
+}
+
 // `kept` has the paths that the upgrade left alone.
 pub fn make(
   way: WayBack,
@@ -125,6 +153,16 @@ pub fn make(
   tree: Tree,
 ) -> Plan {
   require whereabouts.size == upgrade.changes.items.size
+
+  // **The same upgrade would put each carried file back.** The only others are edited defaults.
+  claim every carried in result.files {
+    is_retired_default(carried, upgrade) or any file in tree.files {
+      file.path == carried.from and way.puts_back(carried.to, file.content, carried.from)
+    }
+  }
+
+  // **No carried file meets another.**
+  claim if result.conflicts.is_empty() { fit_together(result.files) }
 
   changes = upgrade.changes
   withdrawal = withdraw(changes.items, whereabouts, tree.by_path())

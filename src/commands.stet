@@ -268,6 +268,12 @@ fn undo_upgrade(
   carries: Bool = false,
   lists_all: Bool = false,
 ) {
+  // **What's to be carried is saved before anything moves,** so that any later run can finish it.
+  claim before transfer.roll_back(_, undone) {
+    undone.carry == (old upgrade).carry
+      or any Record.save_carry(written, _) returned _ { written.carry == undone.carry }
+  }
+
   transfer.drop_second_names(folder, upgrade)
   saved = upgrade.carry
   forecast = propose_rollback(folder, edit upgrade, carries)

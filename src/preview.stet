@@ -231,8 +231,21 @@ pub fn lines(history: History, plan: Plan, lists_all: Bool) -> List<Text> {
   sorted_lines(rows_for(history, plan, lists_all))
 }
 
-// Lists the files that a rollback takes from the layout `now` to the layout `before`.
-pub fn carried_lines(now: Layout, before: Layout, files: [Carried], lists_all: Bool) -> List<Text> {
+spec fn Row.accounts_for(self, file: Carried) -> Bool {
+  (file.from == file.to or @text.bytes == file.from.bytes + " -> " + file.to.bytes)
+    and if lies_in(file.to, "retired") { @action is :retire } else { @action is :move }
+}
+
+fn carried_rows(now: Layout, before: Layout, files: [Carried], lists_all: Bool) -> List<Row> {
+  // **Each carried file has a true row,** apart from the measurements that are counted.
+  claim every file in files {
+    (any row in result { row.accounts_for(file) })
+      or (not lists_all and now.kind_at(file.from) is :measurements)
+  }
+
+  // **A full list has no other rows.**
+  claim if lists_all { result.size == files.size }
+
   var rows = List<Row>(), counted = Map<Row, Int>()
   for file in files {
     // Only an edited default is retired, and none is in a measurement folder.
@@ -248,5 +261,15 @@ pub fn carried_lines(now: Layout, before: Layout, files: [Carried], lists_all: B
   }
 
   for row, count in counted { rows.push(row.counting(count)) }
-  sorted_lines(rows)
+  rows
+}
+
+// Lists the files that a rollback takes from the layout `now` to the layout `before`.
+pub fn carried_lines(now: Layout, before: Layout, files: [Carried], lists_all: Bool) -> List<Text> {
+  // The lines are just those rows.
+  claim if carried_rows(now, before, files, lists_all) returns unsorted {
+    result.size == unsorted.size and every row in unsorted { result.has(row.line()) }
+  }
+
+  sorted_lines(carried_rows(now, before, files, lists_all))
 }

@@ -108,6 +108,17 @@ pub fn Record.retired_folder(self) -> Text { "{retired_folder}/rollback-{paths.f
 // Has the rollback treat the carried files as if the upgrade had moved them, along with any
 // that it has taken on before. This isn't saved yet.
 pub fn Record.take_on(edit self, take carry: Carry) {
+  // **Each carried file becomes an item,** after those that there were.
+  claim @changes.items.size == (old @changes).items.size + carry.files.size
+  claim every index, file in carry.files {
+    @changes.items[(old @changes).items.size + index] == Item { before: file.to, after: file.from }
+  }
+
+  // None of those changes, unless its file is among the carried ones.
+  claim every index, item in (old @changes).items {
+    @changes.items[index] == item or any file in carry.files { item.after == file.from }
+  }
+
   // An edited default is no longer uninstalled. Its item is left empty, since slots go by index.
   carried = Set.of(carry.files.map(file => file.from))
   for edit item in @changes.items {

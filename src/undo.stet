@@ -93,6 +93,9 @@ pub fn withdraw(
 ) -> Withdrawal {
   require items.size == whereabouts.size
   claim accounts_for(items, whereabouts, old found, items.size, result)
+  claim every path in result.edited {
+    any item in items { item.after == path and item.digest is not none }
+  }
 
   var made = Withdrawal { staying: found, returning: [], edited: [], gone: [] }
   for index, item in items {

@@ -3,8 +3,8 @@ import ./folders { factory_folders }
 import ./history { History }
 import ./identify { Located }
 import ./layout { Layout, retired_folder }
-import ./outcome { fate }
-import ./paths
+import ./outcome { fate, is_customers }
+import ./paths { lies_in }
 import ./plan { release_behind_link }
 import ./tree { Content }
 
@@ -54,8 +54,20 @@ fn WayBack.may_pass(self, path: Str, layout: Size) -> Bool {
   paths.folders_above(path).any(folder => @declared_in.get(folder) is some(at) and at <= layout)
 }
 
+// Whether a file at `place` is in a folder of the old layout, isn't taken for a default by any of
+// the upgrade's releases, and is sent to `path` by their changes.
+pub spec fn WayBack.puts_back(self, place: Text, content: Content, path: Text) -> Bool {
+  count = @history.releases.size
+  (any folder, _ in @history.releases[@start].layout.folders { lies_in(place, folder) })
+    and is_customers(@history, Located { path: place, content, layout: @start }, count)
+    and @history.place(place, @start, count - 1) == path
+}
+
 // Whether the upgrade would keep such a file and put it at `path`, and not refuse or replace it.
-fn WayBack.brings(self, place: Str, content: Content, path: Str) -> Bool {
+fn WayBack.brings(self, place: Text, content: Content, path: Str) -> Bool {
+  claim if result { @puts_back(place, content, path) }
+
+  if @old_layout().home_of(place) is none { return false }
   (file, target) = (Located { path: place, content, layout: @start }, @history.newest())
   is_accepted = if content is :link(_) {
     release_behind_link(@history, file, target) is none
@@ -70,6 +82,8 @@ fn WayBack.brings(self, place: Str, content: Content, path: Str) -> Bool {
 // from which the upgrade would have brought it there. Of each folder's, only the shallowest count.
 // A folder's path and places end with a slash.
 pub fn WayBack.old_places(self, path: Str, content: Content) -> List<Text> {
+  claim every place in result { @puts_back(place, content, path) }
+
   if paths.is_inside(path, retired_folder) { return [] }
 
   var places: List<Text> = [path]
@@ -85,7 +99,7 @@ pub fn WayBack.old_places(self, path: Str, content: Content) -> List<Text> {
   }
 
   layout = @old_layout()
-  places.retain(place => layout.home_of(place) is not none and @brings(place, content, path))
+  places.retain(place => @brings(place, content, path))
   shallowest = places.filter(place => {
     not places.any(other => {
       other.count("/") < place.count("/") and layout.home_of(other) == layout.home_of(place)
