@@ -4,7 +4,7 @@ import ./paths { lies_in }
 import ./plan { NewFolder }
 import ./record { Carried, Changes, Record }
 import ./tree { File, Tree, folders_holding }
-import ./undo { Whereabouts, Withdrawal, withdraw }
+import ./undo { Whereabouts, hiding_links, withdraw }
 import ./way_back { WayBack }
 
 // Something that a person has to sort out before new work can be carried.
@@ -169,6 +169,9 @@ pub fn make(
   returning = Set.of(withdrawal.returning)
   var upgraded = Set.of(kept + changes.items.filter_map(item => item.after))
   upgraded.extend(changes.new_folders.map(folder => "{folder.path}/"))
+
+  // Such a link stands for one of the upgrade's folders. It stays, and the forecast refuses it.
+  upgraded.extend(hiding_links(changes.items, whereabouts, withdrawal.staying))
   var made = Plan {}, others = returning_files(changes, whereabouts, returning)
   for path in withdrawal.edited {
     made.files.push(Carried { from: path, to: "{upgrade.retired_folder()}/{path}" })

@@ -6,7 +6,7 @@ import server/scenarios {
 }
 import ./access { Access }
 import ./machine {
-  access_at, expect_somewhere, set_access, make_folder, machine_tree, make_link,
+  link_elsewhere, access_at, expect_somewhere, set_access, make_folder, machine_tree, make_link,
   roll_back_as_previewed, succeed, write_releases,
 }
 import ./main
@@ -311,6 +311,16 @@ test "a copy of a dropped default clashes with that one, or else isn't carried" 
     } else {
       expect carry_back().starts_with("b/x is newer than the upgrade, and stays there.\n")
     }
+  })
+}
+
+test "a link that hides moved files isn't carried as new work" with scenarios {
+  with_upgraded_example(_ => {
+    link_elsewhere("results/run-001")
+    expect_refusal([
+      "results/run-001 is a link, and the rollback has to take files from behind it: "
+        + "put the real folder there",
+    ])
   })
 }
 

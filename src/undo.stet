@@ -127,7 +127,7 @@ pub fn withdraw(
 }
 
 // Links aren't followed, so the files behind one would look as if they'd been deleted.
-fn hiding_links(
+pub fn hiding_links(
   items: [Item],
   whereabouts: [Whereabouts],
   staying: Map<Text, Content>,
