@@ -183,6 +183,31 @@ test "an edited default is retired, and the old one returns" with scenarios {
     for path in ["instrument/settings/unit.ini", "methods/lc/sugars.lc"] {
       expect read_file("machine/retired/rollback-1/{path}") == path
     }
+
+    expect run_command("preview machine releases --from 1.0 --all").stdout == """
+      Layout: release 1.0
+      Plan: go straight to release 3.0, with the changes of 2.0, 3.0 (11 folders to make, 7 to remove)
+
+      calibration     move     cal/detector.cal -> instrument/calibration/detector.cal
+      calibration     move     cal/lamp.cal -> instrument/calibration/lamp.cal
+      measurement     move     data/run-001/trace.raw -> results/run-001/trace.raw
+      measurement     move     data/run-002/report.txt -> results/run-002/report.txt
+      measurement     move     data/run-002/trace.raw -> results/run-002/trace.raw
+      measurement     move     data/run-003/trace.raw -> results/run-003/trace.raw
+      default         replace  config/unit.ini -> instrument/settings/unit.ini
+      default         remove   macros/purge.mac
+      default         move     methods/blank.gc -> methods/gc/blank.gc
+      default         add      methods/lc/sugars.lc
+      default         replace  methods/solvents.gc -> methods/gc/solvents.gc
+      edited method   move     methods/caffeine.lc -> methods/lc/caffeine.lc (instead of 3.0's version)
+      own method      move     methods/kirsch.gc -> methods/gc/kirsch.gc
+      own method      move     methods/plum.gc -> methods/gc/plum.gc
+      own file        retire   macros/night.mac -> retired/3.0/macros/night.mac
+      own file        keep     reports/q.pdf
+      retired         keep     retired/rollback-1/instrument/settings/unit.ini
+      retired         keep     retired/rollback-1/methods/lc/sugars.lc
+
+      """
   })
 }
 
