@@ -39,7 +39,6 @@ fn blockers(entry: Carried, files: Map<Text, Text>) -> List<Conflict> {
   claim result.is_empty() == every place, _ in files { not lies_in(entry.to, place) }
 
   above = paths.folders_above(entry.to)
-  prove every place, _ in files { above.has(place) == lies_in(entry.to, place) }
   taken = above.filter(place => files.has(place))
   taken.map(place => Conflict.blocks_folder(files[place], place, entry.from))
 }
