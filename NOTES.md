@@ -13,8 +13,8 @@
 2. A file is only replaced or taken away if it matches a factory version. Edits are kept.
 3. Going straight to a release gives the same tree as applying each release in turn.
 4. Looking changes nothing: `status`, `preview` and `rollback --preview` never write.
-5. Wherever an upgrade or a rollback stops, no file is lost, and it can be finished or undone.
-   Nor is one altered.
+5. Wherever an upgrade or a rollback stops, no file is lost or altered, and it can be finished or
+   undone.
 6. A rollback puts back the folder as it was, and destroys nothing that was made since.
 7. If it isn't clear where a file belongs, the upgrade is refused before anything changes. The limit
    is a folder that only looks finished, as a stopped installer can leave one where a name is used
@@ -105,8 +105,10 @@ Upgrades and rollbacks
 
 Carrying new work back
 - What's new goes by the upgrade's plan, so a file that was saved while the upgrade ran counts as new.
+- If `Layout:` named several layouts that fit equally well, the first is the old one.
 - The declared folder that offers a path is the innermost one. A path that the upgrade would refuse,
   such as one where it would stop protecting a calibration, isn't an old place.
+- A link that has replaced a folder which the upgrade put files in isn't carried, and is refused.
 - A new empty folder with several old places is refused as a file is. A folder that's already at a new
   one's old place, or that returns there, keeps its own owner and permissions.
 - Any other folder that has to be made gets those of the folder that its files come from, or else of

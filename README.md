@@ -66,6 +66,37 @@ an upgrade, move `.relayout/` out of the data folder too, or that upgrade still 
 | 2 | The command line, the releases or a record is wrong, or something can't be read or prepared |
 | 3 | Stopped halfway. Mend the cause, and run `upgrade` or `rollback` |
 
+## Rolling back after weeks of use
+
+`rollback` leaves newer files where they are, and refuses if an installed default has been edited.
+`rollback --carry` also takes the new work to the layout that the upgrade began from, or to the oldest
+if the folder was halfway:
+
+    calibration     move     instrument/calibration/lamp.cal -> cal/lamp.cal
+    measurement     move     results/ -> data/ (2 files)
+    edited default  retire   instrument/settings/unit.ini -> retired/rollback-1/instrument/settings/unit.ini
+    own method      move     methods/gc/plum.gc -> methods/plum.gc
+    reports/q.pdf is newer than the upgrade, and stays there.
+    Rolled back the upgrade to release 3.0.
+
+Each new file, link and folder goes to its old place: the path, in one of the old layout's folders, from
+which the upgrade would have brought it to where it is now. Of one folder's paths, the one with the
+fewest subfolders counts. What has no old place, or is in `retired/`, stays. An edited default goes
+under `retired/rollback-N/`, where N is the record's number, and the old default returns.
+
+`--all` lists each measurement. `--preview`, with or without `--carry`, shows what the rollback would
+print or why it would be refused, and writes nothing. If a rollback with `--carry` is interrupted, any
+later `rollback` or `upgrade` finishes it. Run it again to take the same files through the upgrade before.
+
+**A file with several old places can't be carried.** If the upgrade merged `old` into `runs`, nothing
+shows which of them a new `runs/r3/t.raw` belongs in. The rollback is refused, and names each such file
+or empty folder with its places. Move them out of the data folder, run the rollback again, and then put
+each in the right one of those places by hand.
+
+It's also refused if two files would end at one path, even identical ones, or a file where a folder is
+needed. Rename one of them. And only a plain `rollback` works if the upgrade or a plain rollback stopped
+halfway, or if an older version of this program made the upgrade.
+
 ## Describing a release
 
 Each release has a folder of its own name, as in [example/releases](example/releases):
@@ -96,9 +127,10 @@ in a calibration or measurement folder, or at a path where its release needs a f
 | Plan | Each calibration and measurement file, or an identical copy, goes where the releases put it. So does every other file, unless it matches a factory version at its path. One whose checksum no release lists is always kept, and one that wasn't read is never set aside. The plan leaves exactly those files and the target's factory files, and moves no file onto another or onto a folder. Those are the same files as you'd get by stopping at any releases on the way | It takes each file's layout as found, also at each stop. It leaves out which empty folders there are, and whether a plan is refused needlessly |
 | Preview | `upgrade` shows the plan that it records. Each file has a line with its path, its destination if it has one, and an action that's true of the plan, apart from measurements that are counted. So has each file that's installed. Only a factory version is called a default, or said to be replaced or removed. With `--all`, the list has no other lines | Printing the lines, the other labels, the counts, the remarks in brackets, which links break, and that `merge` is only said of a customer's file |
 | Record | It lists just what the plan does, and each new factory file is copied into it first. On paper, its moves give the upgraded files, and the reverse moves give the old ones | Saving it and reading it back. The moves on paper assume that no path was listed twice, and leave out folders |
-| Upgrade and rollback | Each moves the record's files out of one side, and only then into the other, each to its listed path. It skips a file only if the disk says that it's been dealt with or, in a rollback, is gone. A rollback doesn't begin if it finds that an installed file was edited, or a newer file is where an old one has to go | What the disk then holds, folders, owners and permissions, finding where each file is, noticing a link or a new file in a folder that's reused or mixed (see NOTES.md), and all that involves a crash or another program |
+| Upgrade and rollback | Each moves the record's files out of one side, and only then into the other, each to its listed path. It skips a file only if the disk says that it's been dealt with or, in a rollback, is gone. A rollback doesn't begin if it finds that a file that it would uninstall was edited, or a newer file is where an old one has to go | What the disk then holds, folders, owners and permissions, finding where each file is, noticing a link or a new file in a folder that's reused or mixed (see NOTES.md), and all that involves a crash or another program |
+| Carrying | Each file that a rollback plans to carry is an installed default that goes under `retired/`, or goes to a path in one of the old layout's folders, where the upgrade's releases wouldn't take it for a default, and from which they'd send it back. Unless there's a conflict, no two of those end at one path, or one inside another. Each is added to the record's moves, so the row above covers it, and they're saved before anything moves. Of the files that the list is given, each has a line with both its paths and the right action, apart from measurements that are counted | Which files are new or edited, that every old place is found and the right one is chosen, and so that any file is carried at all. That the next upgrade finds the old layout, and isn't refused. Folders, the other clashes, refusing a conflict, saving the releases and reading a record back. Handing the files to the list, its labels and its counts |
 
-The compiler also checks that `status` and `preview` only read and lock, and that apart from the
+The compiler also checks that `status`, `preview` and `rollback --preview` only read and lock, and that apart from the
 functions that write its records, the program only makes folders, removes empty ones, sets
 permissions and renames without replacing.
 
@@ -122,10 +154,15 @@ permissions and renames without replacing.
 - On generated releases, each installed default's owner and mode are compared with those of the file
   that the preview says it replaces, and the links that it names with those that the disk then shows to
   be broken. The folders where a new file stops a rollback are compared with a model.
+- Old places are compared with those that a search finds, on generated releases. After generated new
+  work, so are the tree, the list and the refusal of `rollback --carry` and its preview, and then the same
+  upgrade has to put each file back. A kill, a power cut or a failing disk is tried at each of its file
+  operations, on a machine where folders swap names, and files change while it's stopped.
 - On example/, two runs overlap, and files change during an upgrade or a rollback.
 
 **Checked on every run:** the checksum of each factory file as it's copied into the record, and of each
 file that an upgrade sets aside or a rollback uninstalls.
 
 Measurements are renamed and not copied, so their size doesn't matter: 200,000 of them go through 30
-releases in 10 to 20 seconds and 170 MB of memory, or 230 MB if there are also 20,000 links.
+releases in about 20 seconds and 180 MB of memory, and 20,000 links add about 50 MB. Carrying 200,000
+new ones back takes about 25 seconds and 150 MB.
