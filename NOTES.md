@@ -2,10 +2,10 @@
 
 ## Open questions
 
-- **Should `--carry` take back a new file that has a factory version's bytes?** Say that a lab restores
-  a default that the upgrade dropped. From its old path, the same upgrade would remove it and not put
-  it back, so here it has no old place, and stays. If the old default returns to that path, the two
-  count as identical files at one path, and the rollback is refused.
+- **Is a `.factory` file that the lab made itself the lab's own, if it has the factory's very bytes?**
+  Rule 3 needs each upgrade to replace or remove the copies that an earlier one left, and the two look
+  the same. So here it counts as a default too, and the preview says so. If it's replaced or removed,
+  it's in the record, and a rollback brings it back. With any other bytes, it's the lab's own.
 
 ## Rules that must always hold
 
@@ -30,6 +30,9 @@
     nothing.
 13. The same upgrade would put each file that a rollback carries back where the rollback found it.
 14. A rollback's list accounts for every file that it carries or retires.
+15. Each `.factory` copy that's added has exactly the bytes that the target release ships.
+16. No file of the customer's is altered or displaced to make room for a copy.
+17. The preview lists every copy that the upgrade adds.
 
 ## Other rules
 
@@ -60,8 +63,14 @@ Releases
 - When a folder is moved or split into its own subfolder, what's already in there stays.
 
 Files
-- Where the customer has a file at a factory file's path, the factory's version isn't installed.
-- A factory file that's missing is installed again.
+- Where the customer's file or link ends at a factory file's path, the factory's version is installed
+  beside it, as a copy with `.factory` added to its name. There's no copy if a file, link or folder of
+  the customer's or the release's ends under that name.
+- A copy that hasn't been edited is a default, so a later upgrade replaces it, or removes it if none is
+  due there any more. One that has been edited is the customer's own file.
+- A release's changes apply to a copy by its own name, so `*.gc` doesn't match it. Its bytes are no
+  sign of a layout.
+- A factory file or a copy that's missing is installed again.
 - Identical files that belong at one path become one, and the spare goes into the record.
 - The customer's empty folders are carried along. A release's own come and go with it.
 - New folders and added defaults get the owner and permissions of the folder that they take over from,
@@ -106,6 +115,8 @@ Upgrades and rollbacks
 Carrying new work back
 - What's new goes by the upgrade's plan, so a file that was saved while the upgrade ran counts as new.
 - If `Layout:` named several layouts that fit equally well, the first is the old one.
+- A new file that the upgrade would remove as a factory version has no old place, and stays. If the old
+  default returns to the path that it would have had, the rollback is refused.
 - The declared folder that offers a path is the innermost one. A path that the upgrade would refuse,
   such as one where it would stop protecting a calibration, isn't an old place.
 - A link that has replaced a folder which the upgrade put files in isn't carried, and is refused.
