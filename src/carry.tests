@@ -197,6 +197,7 @@ test "an edited default is retired, and the old one returns" with scenarios {
       default         replace  config/unit.ini -> instrument/settings/unit.ini
       default         remove   macros/purge.mac
       default         move     methods/blank.gc -> methods/gc/blank.gc
+      default         add      methods/lc/caffeine.lc.factory
       default         add      methods/lc/sugars.lc
       default         replace  methods/solvents.gc -> methods/gc/solvents.gc
       edited method   move     methods/caffeine.lc -> methods/lc/caffeine.lc (instead of 3.0's version)

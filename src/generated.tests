@@ -105,7 +105,9 @@ fn follow(preview: Str, original: Map<Text, Text>, releases: [Release]) -> Map<T
     }
   }
 
-  placed.append(installed.map(path => (path, shipped[path])))
+  placed.append(
+    installed.map(path => (path, shipped.get(path) else shipped[path.trim_suffix(".factory")]))
+  )
   files = Map.of_pairs(placed)
   expect unnamed.is_empty() and files.size == placed.size and merged.all(each => placed.has(each))
   files
@@ -367,7 +369,8 @@ test "a default has the access of a file that it's said to replace, or else its 
           == (model.user, model.group, model.mode & 0o666)
       })
 
-      expect if programs.has(path) { (found.mode & 0o100) != 0 } else { (found.mode & 0o111) == 0 }
+      is_program = programs.has(path.trim_suffix(".factory"))
+      expect if is_program { (found.mode & 0o100) != 0 } else { (found.mode & 0o111) == 0 }
     }
   })
 }

@@ -1,6 +1,6 @@
 // All the releases, from the oldest to the newest. Other modules name a release by its index here.
 import ./paths { lies_in }
-import ./release { Digest, Invalid, Release, mistake_between }
+import ./release { Digest, Invalid, Release, copy_path, mistake_between }
 import ./tree { folders_holding }
 
 // One version of a factory file.
@@ -10,7 +10,7 @@ pub type History {
   pub readonly releases: List<Release>,
 
   // For each release, the factory versions that it or an earlier one shipped, at the paths that
-  // they'd have in its layout.
+  // they and their copies would have in its layout.
   pub readonly versions: List<Set<Version>>,
 }
   claim @releases.size > 0 and @versions.size == @releases.size
@@ -130,6 +130,8 @@ fn versions_after(earlier: Set<Version>, release: Release) -> Set<Version> {
     invariant every each in versions { comes_from(earlier, release, each) }
 
     versions.add(Version { path, digest })
+    beside = copy_path(path)
+    if release.original_of(beside) is not none { versions.add(Version { path: beside, digest }) }
   }
 
   versions
@@ -192,6 +194,17 @@ pub fn History.carry(self, path: Str, from: Size, to: Size) -> Text {
   for index in from..to { place = @releases[index + 1].layout.route(place) }
 
   place
+}
+
+// Returns, for each layout, the paths of the factory files that it or an earlier release shipped.
+pub fn History.factory_paths(self) -> List<Set<Text>> {
+  var found = List<Set<Text>>()
+  for release in @releases {
+    carried = (found.last() else Set()).map(path => release.layout.route(path))
+    found.push(Set.of(carried + release.factory.keys()))
+  }
+
+  found
 }
 
 // Whether one of the releases up to `last` lists a factory file with this checksum.

@@ -75,7 +75,8 @@ fn Layouts.of(history: History) -> Layouts {
 fn Layouts.with_room_for(self, path: Str) -> List<Size> {
   var found = List<Size>(), is_vacated = false
   for index, release in @history.releases {
-    if release.factory.has(path) or @refilled[index].any(folder => paths.is_inside(path, folder)) {
+    is_refilled = @refilled[index].any(folder => paths.is_inside(path, folder))
+    if is_refilled or release.default_at(path) is not none {
       is_vacated = false
     } else if release.layout.route(path) != path {
       is_vacated = true
@@ -104,7 +105,8 @@ fn Layouts.fit(self, path: Str, content: Content?, recorded: Size?) -> Fit {
     if release.factory.get(path) == digest { shipping.push(index) }
   }
 
-  first_shipping = shipping.first() else return Fit { path, sign: by_place, possible: by_place }
+  last_installing = @history.releases.find_last_where(release => release.default_at(path) == digest)
+    else return Fit { path, sign: by_place, possible: by_place }
 
   // A calibration or a measurement can have any contents, and may well equal an earlier release's
   // factory file.
@@ -114,6 +116,16 @@ fn Layouts.fit(self, path: Str, content: Content?, recorded: Size?) -> Fit {
   receiving = by_place.filter(layout => {
     layout == recorded or @history.versions[layout].has(Version { path, digest })
   })
+
+  // Installers don't replace a .factory copy, so it doesn't show which release was installed. It
+  // only rules out the later layouts that would have moved it away.
+  first_shipping = shipping.first() else {
+    fitting = by_place.filter(layout => {
+      layout <= last_installing or protecting.has(layout) or receiving.has(layout)
+    })
+
+    return Fit { path, sign: fitting, possible: fitting }
+  }
 
   // If a later layout protects the path, the contents don't show that the folder is an old one.
   possible = (shipping + protecting + receiving).sorted()

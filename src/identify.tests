@@ -25,6 +25,20 @@ test "an upgrade that stopped halfway leaves a span of layouts" {
   expect span_of("cal/lamp=mine methods/gc/new.gc=new2") == (0, 2)
 }
 
+test "a copy of an earlier or a later release's default doesn't make a folder halfway" {
+  expect span_of("config/unit.ini=mine config/unit.ini.factory=unit0 unit/cal/") == (1, 1)
+  expect span_of("config/unit.ini=mine config/unit.ini.factory=unit1 cal/") == (0, 0)
+}
+
+test "nor does a copy whose path an earlier release emptied, even if it's been edited" {
+  history = History.of([
+    numbered(0, "a", factory: "stamp=v0"),
+    numbered(1, "a b", [split("a", [("x*", "b")])], "stamp=v1 a/x=x1"),
+  ])
+  tree = tree_of("stamp=v1 b/ a/x=mine a/x.factory={each("x1", "edited")}")
+  expect identify(history, tree).span == Span { oldest: 1, newest: 1 }
+}
+
 test "each file of a halfway folder is in its own layout" {
   present = identify(three_releases(), tree_of("cal/lamp=mine data/run=mine results/run2=mine"))
   expect present.files.map(file => file.layout) == [0, 0, 1]

@@ -2,12 +2,12 @@
 // does first. The releases are generated, and no file of theirs is there just to name the release.
 import random { Rng }
 import ./history { History }
-import ./identify { Ambiguity, Unclear }
+import ./identify { Ambiguity, Present, Unclear }
 import ./model {
   Folder, file_names, model_folders, model_protects, model_route, model_upgrade, pick,
   random_history,
 }
-import ./outcome { upgraded_files }
+import ./outcome { upgraded_tree }
 import ./plan
 import ./release { Release }
 import ./report
@@ -151,7 +151,7 @@ fn judge(history: History, folder: Folder, expected: Folder) -> Verdict {
     is_mine(folder.files[file.path]) or not model_protects(releases[file.layout], file.path)
   })
 
-  upgraded = upgraded_files(history, files, target) catch conflicts {
+  upgraded = upgraded_tree(history, Present { ..present, files }, target) catch conflicts {
     // A file that was moved to where another release has calibrations may be one of those.
     expect conflicts.all.all(conflict => {
       conflict is :exposed(path, _)
@@ -161,7 +161,7 @@ fn judge(history: History, folder: Folder, expected: Folder) -> Verdict {
     return :exposed
   }
 
-  expect upgraded
+  expect upgraded.files
     == Map.of_pairs(expected.files.map((path, content) => (path, Content.hashed(content))))
   :right
 }
@@ -213,6 +213,10 @@ test "a default that an installer has added is refused where the release before 
   verdicts =
     Defaults.all.flat_map(defaults => check_every_stop(12410150218747503854, defaults, true))
   expect verdicts.has(:default_or_calibration)
+}
+
+test "a copy that an installer has left in a folder whose name is used again is still a copy" {
+  expect check_every_stop(46, :inherited, true).has(:right)
 }
 
 test "if no folder's name is used twice, no file's place is in question" (seed: u64) {

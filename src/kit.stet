@@ -30,7 +30,10 @@ pub fn Kit.open(path: Path) -> Kit {
   Kit { folder, history: History.of(releases) }
 }
 
-fn Kit.file_path(self, release: Size, path: Str) -> Text { "{@history.name(release)}/files/{path}" }
+// A copy is read from the file that it's a copy of.
+fn Kit.file_path(self, release: Size, path: Str) -> Text {
+  "{@history.name(release)}/files/{@history.releases[release].original_of(path) else path}"
+}
 
 // Passes a factory file to `add` in pieces, and then fails if it isn't the one that's listed.
 pub fn Kit.read_file(self, release: Size, path: Str, add: fn([u8]) fails io.Error) {
@@ -40,7 +43,7 @@ pub fn Kit.read_file(self, release: Size, path: Str, add: fn([u8]) fails io.Erro
     add(chunk)
   })
 
-  if codec.hex(hash.digest()) != @history.releases[release].factory[path] {
+  if codec.hex(hash.digest()) != @history.releases[release].default_at(path) {
     fail Invalid { message: "{@file_path(release, path)} doesn't match its checksum" }
   }
 }

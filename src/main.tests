@@ -91,6 +91,7 @@ const example_plan = """
   default         replace  config/unit.ini -> instrument/settings/unit.ini
   default         remove   macros/purge.mac
   default         move     methods/blank.gc -> methods/gc/blank.gc
+  default         add      methods/lc/caffeine.lc.factory
   default         add      methods/lc/sugars.lc
   default         replace  methods/solvents.gc -> methods/gc/solvents.gc
   edited method   move     methods/caffeine.lc -> methods/lc/caffeine.lc (instead of 3.0's version)
@@ -104,6 +105,10 @@ test "preview says what happens to each file" with scenarios {
     expect run_command("preview machine releases") == CommandResult { stdout: example_plan }
     expect run_command("preview machine releases --all --to 2.0").stdout
       .contains("measurement     move     data/run-002/trace.raw -> results/run-002/trace.raw\n")
+    expect run_command("preview machine releases --to 1.0").stdout
+      .contains("default         add      methods/caffeine.lc.factory\n")
+
+    write_file("machine/methods/caffeine.lc.factory", "flow=1.0\n")
     expect run_command("preview machine releases --to 1.0").stdout
       == "Layout: release 1.0\nNothing to do for release 1.0.\n"
   })
@@ -147,6 +152,7 @@ const upgraded_tree: List<Text> = [
   "methods/gc/kirsch.gc: oven=78",
   "methods/gc/solvents.gc: oven=65",
   "methods/lc/",
+  "methods/lc/caffeine.lc.factory: flow=1.2",
   "methods/lc/caffeine.lc: flow=0.9",
   "methods/lc/sugars.lc: flow=0.6",
   "reports/",

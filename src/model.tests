@@ -4,7 +4,7 @@ import random { Rng }
 import ./history { History }
 import ./identify { Unclear }
 import ./layout { Change, Kind }
-import ./outcome { Conflicts, upgraded_files }
+import ./outcome { Conflicts, upgraded_tree }
 import ./plan
 import ./release { Release }
 import ./samples { move, numbered, retire, split, tree_of }
@@ -180,6 +180,13 @@ pub fn model_old_places(releases: [Release], path: Str) -> List<Text> {
   places.keys().sorted()
 }
 
+// Returns the path and contents of each file that the release may install, copies included.
+fn model_defaults(release: Release) -> List<(Text, Text)> {
+  copies = release.factory.map((path, content) => ("{path}.factory", content))
+  release.factory.map((path, content) => (path, content))
+    + copies.filter(((path, _)) => not release.factory.has(path))
+}
+
 // Installs each release, as its own installer would. Returns none if one of them has to give up.
 pub fn model_upgrade(releases: [Release], take folder: Folder) -> Folder? {
   var shipped = List<(Text, Text)>()
@@ -192,19 +199,22 @@ pub fn model_upgrade(releases: [Release], take folder: Folder) -> Folder? {
       if was_protected and not model_protects(release, to) { return none }
 
       now_shipped = shipped.map(((at, version)) => (model_route(release, at), version))
-      is_factory = now_shipped.has((to, content)) or release.factory.get(to) == content
+      is_factory = (now_shipped + model_defaults(release)).has((to, content))
       if is_factory and not model_protects(release, to) { continue }
       if moved.get_or_insert(to, content) != content { return none }
     }
 
     shipped = shipped.map(((at, version)) => (model_route(release, at), version))
-    for path, content in release.factory {
-      shipped.push((path, content))
-      _ = moved.get_or_insert(path, content)
-    }
+    shipped.append(model_defaults(release))
+    for path, content in release.factory { _ = moved.get_or_insert(path, content) }
 
     folder.files = moved
     folder.empty_folders = folder.empty_folders.map(path => model_route(release, path))
+    for path, content in release.factory {
+      beside = "{path}.factory"
+      is_taken = folder.files.has(beside) or model_folders(folder, release).has(beside)
+      if folder.files[path] != content and not is_taken { folder.files[beside] = content }
+    }
   }
 
   folder
@@ -315,7 +325,7 @@ fn check_after_installer(seed: u64) {
       continue
     }
 
-    expect upgraded_files(history, present.files, history.newest())
+    expect upgraded_tree(history, present, history.newest()).files
       == Map.of_pairs(expected.files.map((path, content) => (path, Content.hashed(content))))
   }
 }

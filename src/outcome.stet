@@ -1,7 +1,9 @@
 // Which files a data folder has once it's upgraded. Each file is followed through the releases on
 // paper, so that it can then be moved just once.
+import ./folders { upgraded_folders }
 import ./history { History, Version, known_versions_were_shipped }
-import ./identify { Located }
+import ./identify { Located, Present }
+import ./release { Digest, Release, copy_path }
 import ./tree { Content }
 
 pub type Fate =
@@ -181,21 +183,39 @@ fn kept_files(history: History, files: [Located], target: Size) -> Map<Text, Con
   kept
 }
 
-// Returns every file of the upgraded folder: the customer's, and the target's factory files
-// wherever the customer has none.
-pub fn upgraded_files(history: History, files: [Located], target: Size) -> Map<Text, Content> {
-  require target < history.releases.size, files.all(file => file.layout <= target)
-  claim if succeeds { is_upgrade(history, files, target, result) }
+// Returns the copies that go beside the customer's files, wherever their names are free.
+fn copies_for(release: Release, kept: Map<Text, Content>, folders: Set<Text>) -> Map<Text, Digest> {
+  var copies = Map<Text, Digest>()
+  for original, digest in release.factory {
+    path = copy_path(original)
+    is_free = release.original_of(path) is not none and not kept.has(path) and not folders.has(path)
+    if kept.has(original) and is_free { copies[path] = digest }
+  }
+
+  copies
+}
+
+pub data Upgraded { files: Map<Text, Content>, folders: Set<Text> }
+
+// Returns the upgraded tree. Its files are the customer's, the target's factory files wherever the
+// customer has none, and copies of the others.
+pub fn upgraded_tree(history: History, present: Present, target: Size) -> Upgraded {
+  require target < history.releases.size, present.files.all(file => file.layout <= target)
+  claim if succeeds { is_upgrade(history, present.files, target, result.files) }
   claim if succeeds {
-    every file in files {
+    every file in present.files {
       if is_protected(history, file) { is_customers(history, file, target + 1) }
     }
   }
 
-  var upgraded = kept_files(history, files, target)
-  for path, digest in history.releases[target].factory {
-    if not upgraded.has(path) { upgraded[path] = :hashed(digest) }
+  release = history.releases[target]
+  var files = kept_files(history, present.files, target)
+  paths = files.keys() + release.factory.keys()
+  folders = upgraded_folders(history, paths, present.empty_folders, target)
+  for path, digest in copies_for(release, files, folders) { files[path] = :hashed(digest) }
+  for path, digest in release.factory {
+    if not files.has(path) { files[path] = :hashed(digest) }
   }
 
-  upgraded
+  Upgraded { files, folders }
 }

@@ -3,9 +3,8 @@ import ./samples { move, numbered, three_releases, tree_of }
 
 // Upgrades a folder from the first release to the last, and lists it as `tree_of` reads it.
 fn upgrade(history: History, listing: Str) -> Text {
-  files = identify.assume(tree_of(listing), 0).files
-  upgraded = upgraded_files(history, files, history.newest())
-  words = upgraded.map((path, content) => {
+  upgraded = upgraded_tree(history, identify.assume(tree_of(listing), 0), history.newest())
+  words = upgraded.files.map((path, content) => {
     :hashed(digest) = content else panic("these tests have only files that were read")
     "{path}={digest}"
   })
@@ -23,7 +22,9 @@ test "factory files are replaced, removed and added" {
 test "edited files are kept, even in a retired folder or at a new factory file's path" {
   listing = "config/unit.ini=a methods/blank.gc=b methods/new.gc=c macros/purge=d"
   expect upgrade(three_releases(), listing)
-    == "data/unit.ini=a methods/gc/blank.gc=b methods/gc/new.gc=c retired/2/macros/purge=d"
+    == "data/unit.ini.factory=unit2 data/unit.ini=a "
+      + "methods/gc/blank.gc.factory=blank0 methods/gc/blank.gc=b "
+      + "methods/gc/new.gc.factory=new2 methods/gc/new.gc=c retired/2/macros/purge=d"
 }
 
 test "a file that matches a release in between is a factory file" {

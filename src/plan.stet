@@ -1,10 +1,10 @@
 // The direct plan: what to do with each file and folder, so as to get to the upgraded tree at once.
 import ./assignment { Assignment, Step, assign, is_filled, places_once }
-import ./folders { Models, upgraded_folders }
+import ./folders { Models }
 import ./history { History }
 import ./identify { Located, Present }
 import ./outcome {
-  Conflict, Conflicts, is_customers, is_protected, is_upgrade, place_of, upgraded_files,
+  Conflict, Conflicts, is_customers, is_protected, is_upgrade, place_of, upgraded_tree,
 }
 import ./release { Digest }
 import ./reuse { Reuse, is_vacated }
@@ -248,19 +248,19 @@ pub fn make(history: History, present: Present, existing: [Text], target: Size) 
   // **The plan is the upgrade.** in_turn.stet shows that applying each release gives the same.
   claim if succeeds {
     covers(result.steps, history, present.files, target)
-      and if upgraded_files(history, present.files, target) returns files {
-        is_upgrade(history, present.files, target, files) and yields(result, files)
+      and if upgraded_tree(history, present, target) returns outcome {
+        is_upgrade(history, present.files, target, outcome.files) and yields(result, outcome.files)
       }
   }
 
-  upgraded = upgraded_files(history, present.files, target)
-  assignment = assign(unplaced_steps(history, present.files, target), upgraded)
-  var folders = upgraded_folders(history, upgraded.keys(), present.empty_folders, target)
+  upgraded = upgraded_tree(history, present, target)
+  assignment = assign(unplaced_steps(history, present.files, target), upgraded.files)
+  var folders = upgraded.folders
   conflicts = obstacles(history, assignment, folders, target)
   if not conflicts.is_empty() { fail Conflicts { all: conflicts } }
 
   // Only a link can now be at a folder's path, and it stands for that folder.
-  folders.retain(path => not upgraded.has(path))
+  folders.retain(path => not upgraded.files.has(path))
   staying = assignment.steps.filter(step => step.stays()).map(step => step.file.path)
   reuse = Reuse.of(history, present.span, target, existing, folders.keys(), staying)
   models = models_for(history, present, assignment.steps, existing, target)

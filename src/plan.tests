@@ -33,8 +33,8 @@ test "the customer's empty folders are carried along, and the factory's aren't" 
 }
 
 test "an upgraded folder needs nothing done" {
-  listing =
-    "data/unit.ini=mine methods/gc/blank.gc=blank0 methods/gc/new.gc=new2 results/ unit/cal/"
+  listing = "data/unit.ini=mine data/unit.ini.factory=unit2 methods/gc/blank.gc=blank0 "
+    + "methods/gc/new.gc=new2 results/ unit/cal/"
   expect plan_for(tree_of(listing), 2).is_empty()
 }
 

@@ -84,7 +84,8 @@ fn customers_role(kind: Kind, is_edited: Bool) -> Role {
   }
 }
 
-// `factory_paths` has, for each layout, the paths at which a factory version is known.
+// `factory_paths` has those of each layout. A copy's isn't one, since a file of the customer's by
+// that name needn't be an edit.
 fn role(history: History, step: Step, target: Size, factory_paths: [Set<Text>]) -> Role {
   require step.file.layout <= target < history.releases.size
   claim if result is :factory {
@@ -179,7 +180,7 @@ fn rows_for(history: History, plan: Plan, lists_all: Bool) -> List<Row> {
   }
 
   target = plan.target
-  factory_paths = history.versions.map(versions => Set.of(versions.map(version => version.path)))
+  factory_paths = history.factory_paths()
   installed = Set.of(plan.installs.map(install => install.path))
   var rows = List<Row>(), counted = Map<Row, Int>(), replaced = Set<Text>()
   prove every path: Text { installed.has(path) == is_installed(plan, path) }

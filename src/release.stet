@@ -6,6 +6,10 @@ import ./paths
 // The program keeps its rollback records in this folder, inside the data folder.
 pub const records_folder = ".relayout"
 
+// Where the customer has a file at a factory file's path, the factory's version is put beside it,
+// as a copy with this added to its name.
+const copy_suffix = ".factory"
+
 // A SHA-256 checksum, as 64 lower-case hex digits.
 pub type Digest = Text
 
@@ -15,6 +19,17 @@ pub data Release { layout: Layout, factory: Map<Text, Digest> }
 pub data Invalid { message: Text }
 
 pub fn Release.name(self) -> Str { @layout.release }
+
+pub fn copy_path(path: Str) -> Text { "{path}{copy_suffix}" }
+
+// Returns the factory file whose copy would be at `path`. The release's own files come first.
+pub fn Release.original_of(self, path: Str) -> Text? {
+  original = try path.strip_suffix(copy_suffix)
+  if @factory.has(original) and not @factory.has(path) { original } else { none }
+}
+
+// Returns the checksum of the factory file at `path`, or of the copy that would be there.
+pub fn Release.default_at(self, path: Str) -> Digest? { @factory.get(@original_of(path) else path) }
 
 fn is_usable(path: Str) -> Bool {
   paths.is_valid(path)

@@ -7,7 +7,7 @@ import system
 import ./history { History }
 import ./links { Link }
 import ./paths
-import ./release { Digest, records_folder }
+import ./release { Digest, copy_path, records_folder }
 import ./tree { File, Tree, are_told_apart }
 
 pub fn digest_of(folder: io.Folder, path: Str) -> Digest {
@@ -78,13 +78,17 @@ pub fn list(folder: io.Folder, should_read: fn(Str) -> Bool) -> Tree {
 }
 
 // Lists the folder, and reads each file that could be a factory version. No change renames a file,
-// so those are the ones that have a factory file's name.
+// so those are the ones that have the name of a factory file or its copy.
 pub fn list_with_factory_files(folder: io.Folder, history: History) -> Tree {
   claim if succeeds { are_told_apart(result.contents()) }
 
   var names = Set<Text>()
   for release in history.releases {
-    for path, _ in release.factory { names.add(paths.file_name(path)) }
+    for path, _ in release.factory {
+      name = paths.file_name(path)
+      names.add(name)
+      names.add(copy_path(name))
+    }
   }
 
   list(folder, path => names.has(paths.file_name(path)))

@@ -51,6 +51,8 @@ def write_release(release):
 def tree_at(release):
     tree = {f"methods{release}/{n}.gc": default_text(release, n) for n in range(DEFAULTS)}
     tree[f"methods{release}/7.gc"] = "edited\n"
+    if release == LAST:
+        tree[f"methods{release}/7.gc.factory"] = default_text(release, 7)
     tree[f"cal{release}/detector.cal"] = "gain=1.0473\n"
     for number in range(MEASUREMENTS):
         tree[f"data{release}/run{number // 10}/{number % 10}.raw"] = f"trace {number}\n"

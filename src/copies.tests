@@ -1,0 +1,217 @@
+// The factory's version is put beside a customer's file, by the real commands.
+import server/scenarios { CommandResult, read_file, run_command, write_file }
+import ./access { Access }
+import ./machine {
+  access_at, machine_tree, make_folder, make_link, roll_back_as_previewed, set_access, succeed,
+  write_releases,
+}
+import ./main
+import ./samples { numbered }
+
+const example = embed "../example/"
+
+// The lab has edited nearly every default, and has a method by a name that release 3.0 takes.
+fn with_many_edits(scene: fn()) {
+  scenarios.run(main.main, autostart: false, files: example, () => {
+    write_file("machine/macros/purge.mac", "purge 20\n")
+    write_file("machine/config/unit.ini", "baud=9600\nport=2\n")
+    write_file("machine/methods/blank.gc", "oven=35\n")
+    write_file("machine/methods/sugars.lc", "flow=0.5\n")
+    scene()
+  })
+}
+
+fn copies() -> List<Text> { machine_tree().filter(entry => entry.contains(".factory")) }
+
+test "each edit gets a copy, whether it moves or stays" with scenarios {
+  with_many_edits(() => {
+    plan = """
+      Layout: release 1.0
+      Plan: go straight to release 2.0, with the changes of 2.0 (7 folders to make, 4 to remove)
+
+      calibration     move     cal/detector.cal -> instrument/calibration/detector.cal
+      measurement     move     data/ -> results/ (2 files)
+      default         add      config/unit.ini.factory
+      default         add      macros/purge.mac.factory
+      default         add      methods/gc/blank.gc.factory
+      default         add      methods/lc/caffeine.lc.factory
+      default         replace  methods/solvents.gc -> methods/gc/solvents.gc
+      edited method   move     methods/blank.gc -> methods/gc/blank.gc (instead of 2.0's version)
+      edited method   move     methods/caffeine.lc -> methods/lc/caffeine.lc (instead of 2.0's version)
+      edited default  keep     config/unit.ini (instead of 2.0's version)
+      edited default  keep     macros/purge.mac (instead of 2.0's version)
+      own method      move     methods/kirsch.gc -> methods/gc/kirsch.gc
+      own method      move     methods/sugars.lc -> methods/lc/sugars.lc
+      own file        keep     macros/night.mac
+
+      """
+    expect run_command("preview machine releases --to 2.0") == CommandResult { stdout: plan }
+  })
+}
+
+test "so does an own file but not a retired one, and a rollback takes the copies out"
+    with scenarios {
+  with_many_edits(() => {
+    original = machine_tree()
+    plan = """
+      Layout: release 1.0
+      Plan: go straight to release 3.0, with the changes of 2.0, 3.0 (12 folders to make, 6 to remove)
+
+      calibration     move     cal/detector.cal -> instrument/calibration/detector.cal
+      measurement     move     data/ -> results/ (2 files)
+      default         add      instrument/settings/unit.ini.factory
+      default         add      methods/gc/blank.gc.factory
+      default         add      methods/lc/caffeine.lc.factory
+      default         add      methods/lc/sugars.lc.factory
+      default         replace  methods/solvents.gc -> methods/gc/solvents.gc
+      edited method   move     methods/blank.gc -> methods/gc/blank.gc (instead of 3.0's version)
+      edited method   move     methods/caffeine.lc -> methods/lc/caffeine.lc (instead of 3.0's version)
+      edited default  move     config/unit.ini -> instrument/settings/unit.ini (instead of 3.0's version)
+      edited default  retire   macros/purge.mac -> retired/3.0/macros/purge.mac
+      own method      move     methods/kirsch.gc -> methods/gc/kirsch.gc
+      own method      move     methods/sugars.lc -> methods/lc/sugars.lc (instead of 3.0's version)
+      own file        retire   macros/night.mac -> retired/3.0/macros/night.mac
+
+      """
+    expect run_command("upgrade machine releases") == CommandResult {
+      stdout: plan + "Upgraded to release 3.0. The rollback record is in .relayout/1.\n",
+    }
+
+    expect copies() == [
+      "instrument/settings/unit.ini.factory: baud=115200",
+      "methods/gc/blank.gc.factory: oven=40",
+      "methods/lc/caffeine.lc.factory: flow=1.2",
+      "methods/lc/sugars.lc.factory: flow=0.6",
+    ]
+    expect roll_back_as_previewed()
+      == CommandResult { stdout: "Rolled back the upgrade to release 3.0.\n" }
+    expect machine_tree() == original
+    expect run_command("preview machine releases") == CommandResult { stdout: plan }
+  })
+}
+
+// Releases 1 and 2 each have their own version of four settings, and release 2 also has the `extra`
+// files and `folders`. The machine has a calibration, and the files in `listing`.
+fn with_settings(listing: Str, extra: Str = "", folders: Str = "", scene: fn()) {
+  scenarios.run(main.main, autostart: false, () => {
+    var first =
+      numbered(1, "cal=calibration cfg", [], "cfg/a.ini=a1 cfg/b.ini=b1 cfg/c.ini=c1 cfg/v.ini=v1")
+    first.layout.follows = none
+    factory = "cfg/a.ini=a2 cfg/b.ini=b2 cfg/c.ini=c2 cfg/v.ini=v2 {extra}"
+    write_releases([first, numbered(2, "cal=calibration cfg {folders}", [], factory)])
+    write_file("machine/cal/lamp.cal", "lamp")
+    for word in listing.words() {
+      (path, contents) = word.cut('=')
+      write_file("machine/cfg/{path}", contents else panic("a file needs contents"))
+    }
+
+    scene()
+  })
+}
+
+test "a folder at the target gets a copy that it lacks, which a rollback won't take once edited"
+    with scenarios {
+  with_settings("a.ini=a9 b.ini=b2 c.ini=c2 v.ini=v2", () => {
+    expect run_command("upgrade machine releases").stdout == """
+      Layout: release 2
+      Plan: complete release 2 (0 folders to make, 0 to remove)
+
+      calibration     keep     cal/lamp.cal
+      default         add      cfg/a.ini.factory
+      default         keep     cfg/b.ini
+      default         keep     cfg/c.ini
+      default         keep     cfg/v.ini
+      edited default  keep     cfg/a.ini (instead of 2's version)
+      Upgraded to release 2. The rollback record is in .relayout/1.
+
+      """
+    write_file("machine/cfg/a.ini.factory", "a2; ask service")
+    expect roll_back_as_previewed() == CommandResult {
+      exit_code: 1,
+      stderr: "relayout: cfg/a.ini.factory has been edited since the upgrade installed it: "
+        + "rename it\n",
+    }
+
+    expect roll_back_as_previewed("--carry") == CommandResult {
+      stdout: "edited default  retire   cfg/a.ini.factory -> retired/rollback-1/cfg/a.ini.factory\n"
+        + "Rolled back the upgrade to release 2.\n",
+    }
+
+    expect copies() == ["retired/rollback-1/cfg/a.ini.factory: a2; ask service"]
+  })
+}
+
+test "the customer's file or folder under a copy's name stays" with scenarios {
+  listing = "a.ini=a9 a.ini.factory=call b.ini=b9 b.ini.factory/notes.txt=notes c.ini=c9 v.ini=v1"
+  with_settings(listing, () => {
+    expect run_command("upgrade machine releases").stdout == """
+      Layout: release 1
+      Plan: go straight to release 2, with the changes of 2 (0 folders to make, 0 to remove)
+
+      calibration     keep     cal/lamp.cal
+      default         add      cfg/c.ini.factory
+      default         replace  cfg/v.ini
+      edited default  keep     cfg/a.ini (instead of 2's version)
+      edited default  keep     cfg/b.ini (instead of 2's version)
+      edited default  keep     cfg/c.ini (instead of 2's version)
+      own file        keep     cfg/a.ini.factory
+      own file        keep     cfg/b.ini.factory/notes.txt
+      Upgraded to release 2. The rollback record is in .relayout/1.
+
+      """
+    expect copies() == [
+      "cfg/a.ini.factory: call",
+      "cfg/b.ini.factory/",
+      "cfg/b.ini.factory/notes.txt: notes",
+      "cfg/c.ini.factory: c2",
+    ]
+  })
+}
+
+test "so does a link or an empty folder, and a link at a default's path gets a copy"
+    with scenarios {
+  with_settings("a.ini=a9 b.ini=b9 v.ini=v1", () => {
+    make_link("cfg/a.ini.factory", "missing")
+    make_folder("cfg/b.ini.factory")
+    make_link("cfg/c.ini", "a.ini")
+    succeed("upgrade machine releases")
+    expect copies() == ["cfg/a.ini.factory (link)", "cfg/b.ini.factory/", "cfg/c.ini.factory: c2"]
+  })
+}
+
+test "so does the release's own file or folder" with scenarios {
+  extra = "cfg/a.ini.factory=shipped cfg/b.ini.factory/x=inside"
+  with_settings("a.ini=a9 b.ini=b9 c.ini=c9 v.ini=v1", extra, "cfg/c.ini.factory", () => {
+    succeed("upgrade machine releases")
+    expect copies() == [
+      "cfg/a.ini.factory: shipped",
+      "cfg/b.ini.factory/",
+      "cfg/b.ini.factory/x: inside",
+      "cfg/c.ini.factory/",
+    ]
+  })
+}
+
+test "a copy has its folder's owner and permissions, and is a program if the factory's file is"
+    with scenarios {
+  with_settings("a.ini=a9 b.ini=b9 v.ini=v1", () => {
+    set_access("machine/cfg", Access { mode: 0o770, user: 1000, group: 50 })
+    set_access("machine/cfg/a.ini", Access { mode: 0o700, user: 7, group: 7 })
+    set_access("releases/2/files/cfg/b.ini", Access { mode: 0o755, user: 0, group: 0 })
+    succeed("upgrade machine releases")
+    expect access_at("machine/cfg/a.ini.factory") == Access { mode: 0o660, user: 1000, group: 50 }
+    expect access_at("machine/cfg/b.ini.factory") == Access { mode: 0o770, user: 1000, group: 50 }
+  })
+}
+
+test "a damaged factory file isn't copied" with scenarios {
+  with_settings("a.ini=a9 v.ini=v1", () => {
+    write_file("releases/2/files/cfg/a.ini", "a")
+    expect run_command("{each("preview", "upgrade")} machine releases") == CommandResult {
+      exit_code: 2,
+      stderr: "relayout: the releases can't be used: 2/files/cfg/a.ini doesn't match its checksum\n",
+    }
+
+    expect read_file("machine/cfg/a.ini.factory") is none
+  })
+}
