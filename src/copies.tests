@@ -90,6 +90,66 @@ test "so does an own file but not a retired one, and a rollback takes the copies
   })
 }
 
+test "the next upgrade replaces or removes the copies, and so gives the same tree" with scenarios {
+  with_many_edits(() => {
+    succeed("upgrade machine releases")
+    direct = machine_tree()
+    succeed("rollback machine")
+
+    if each(false, true) { succeed("upgrade machine releases --to 1.0") }
+    succeed("upgrade machine releases --to 2.0")
+    in_between = machine_tree()
+    rows = run_command("upgrade machine releases").stdout.lines().map(line => Text(line))
+    expect rows.filter(row => row.contains(".factory")) == [
+      "default         replace  config/unit.ini.factory -> instrument/settings/unit.ini.factory",
+      "default         remove   macros/purge.mac.factory",
+      "default         keep     methods/gc/blank.gc.factory",
+      "default         keep     methods/lc/caffeine.lc.factory",
+      "default         add      methods/lc/sugars.lc.factory",
+    ]
+    expect machine_tree() == direct
+    succeed("rollback machine")
+    expect machine_tree() == in_between
+  })
+}
+
+test "but it keeps a copy that has been edited, as the customer's own" with scenarios {
+  with_many_edits(() => {
+    succeed("upgrade machine releases --to 2.0")
+    for path in ["config/unit.ini", "macros/purge.mac"] {
+      write_file("machine/{path}.factory", "notes")
+    }
+
+    expect run_command("upgrade machine releases").stdout.contains(
+      "own file        move     config/unit.ini.factory -> instrument/settings/unit.ini.factory\n"
+    )
+    expect read_file("machine/instrument/settings/unit.ini.factory") == "notes"
+    expect read_file("machine/retired/3.0/macros/purge.mac.factory") == "notes"
+  })
+}
+
+test "a copy goes once the edit has been given up" with scenarios {
+  with_many_edits(() => {
+    succeed("upgrade machine releases")
+    write_file("machine/methods/gc/blank.gc", "oven=40\n")
+    expect run_command("upgrade machine releases").stdout
+      .contains("default         remove   methods/gc/blank.gc.factory\n")
+  })
+}
+
+test "a link to a copy is only said to break if no copy takes its place" with scenarios {
+  with_many_edits(() => {
+    succeed("upgrade machine releases --to 2.0")
+    make_link("config/compare", "unit.ini.factory")
+    make_link("macros/compare", "purge.mac.factory")
+    expect run_command("upgrade machine releases").stdout.starts_with(
+      "Layout: release 2.0\n"
+        + "Check: macros/compare is a link to purge.mac.factory, and the upgrade will break it\n"
+        + "Plan: "
+    )
+  })
+}
+
 // Releases 1 and 2 each have their own version of four settings, and release 2 also has the `extra`
 // files and `folders`. The machine has a calibration, and the files in `listing`.
 fn with_settings(listing: Str, extra: Str = "", folders: Str = "", scene: fn()) {
@@ -189,6 +249,14 @@ test "so does the release's own file or folder" with scenarios {
       "cfg/b.ini.factory/x: inside",
       "cfg/c.ini.factory/",
     ]
+  })
+}
+
+test "an edit of the release's own file by that name is kept, even if it equals the original"
+    with scenarios {
+  with_settings("a.ini=a9 a.ini.factory=a2 v.ini=v1", "cfg/a.ini.factory=shipped", scene: () => {
+    succeed("upgrade machine releases")
+    expect copies() == ["cfg/a.ini.factory.factory: shipped", "cfg/a.ini.factory: a2"]
   })
 }
 

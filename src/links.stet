@@ -84,7 +84,7 @@ fn folder_layouts(present: Present) -> Map<Text, Size> {
 // Whether the file's destination then has that file, an identical one, or the target's default.
 fn lives_on(history: History, plan: Plan, step: Step, after: View) -> Bool {
   found = after.files.get(step.destination) else return false
-  shipped = history.releases[plan.target].factory.get(step.destination)
+  shipped = history.releases[plan.target].default_at(step.destination)
   found == step.file.content or (found is :hashed(digest) and shipped == digest)
 }
 

@@ -47,6 +47,11 @@ test "a calibration file is kept even if it matches a factory version" {
   expect upgrade(merging(), "spare/lamp=default") == ""
 }
 
+test "so is one that matches a copy" {
+  expect upgrade(merging(), "cal/lamp.factory=default") == "cal/lamp.factory=default"
+  expect upgrade(merging(), "spare/lamp.factory=default") == ""
+}
+
 test "files that belong at one path have to be identical" {
   expect upgrade(merging(), "cal/lamp=a spare/lamp=a") == "cal/lamp=a"
   expect upgrade(merging(), "cal/lamp=a spare/lamp=b") fails Conflicts {
