@@ -65,7 +65,7 @@ Releases
 Files
 - Where the customer's file or link ends at a factory file's path, the factory's version is installed
   beside it, as a copy with `.factory` added to its name. There's no copy if a file, link or folder of
-  the customer's or the release's ends under that name.
+  the customer's or the release's ends under that name, or if the name would be over 255 bytes.
 - A copy that hasn't been edited is a default, so a later upgrade replaces it, or removes it if none is
   due there any more. One that has been edited is the customer's own file.
 - A release's changes apply to a copy by its own name, so `*.gc` doesn't match it. Its bytes are no

@@ -260,6 +260,16 @@ test "an edit of the release's own file by that name is kept, even if it equals 
   })
 }
 
+test "there's no copy if its name would be too long for a disk" with scenarios {
+  (fitting, too_long) = ("x".repeat(247), "y".repeat(248))
+  listing = "{fitting}=mine {too_long}=mine v.ini=v1"
+  with_settings(listing, "cfg/{fitting}=x2 cfg/{too_long}=y2", scene: () => {
+    succeed("upgrade machine releases")
+    expect copies() == ["cfg/{fitting}.factory: x2"]
+    succeed("rollback machine")
+  })
+}
+
 test "a copy has its folder's owner and permissions, and is a program if the factory's file is"
     with scenarios {
   with_settings("a.ini=a9 b.ini=b9 v.ini=v1", () => {

@@ -10,6 +10,9 @@ pub const records_folder = ".relayout"
 // as a copy with this added to its name.
 const copy_suffix = ".factory"
 
+// Disks don't take longer names. An upgrade that tried one could be neither finished nor undone.
+const most_name_bytes = 255
+
 // A SHA-256 checksum, as 64 lower-case hex digits.
 pub type Digest = Text
 
@@ -25,7 +28,8 @@ pub fn copy_path(path: Str) -> Text { "{path}{copy_suffix}" }
 // Returns the factory file whose copy would be at `path`. The release's own files come first.
 pub fn Release.original_of(self, path: Str) -> Text? {
   original = try path.strip_suffix(copy_suffix)
-  if @factory.has(original) and not @factory.has(path) { original } else { none }
+  is_possible = not @factory.has(path) and paths.file_name(path).size <= most_name_bytes
+  if is_possible and @factory.has(original) { original } else { none }
 }
 
 // Returns the checksum of the factory file at `path`, or of the copy that would be there.
