@@ -12,8 +12,8 @@ import ./machine {
 }
 import ./main
 import ./model {
-  Folder, model_carry, model_folders, model_is_mixed, model_old_places, model_protects, model_route,
-  model_upgrade, pick, random_folder, random_history,
+  Folder, contest_copies, model_carry, model_defaults, model_folders, model_is_mixed,
+  model_old_places, model_protects, model_route, model_upgrade, pick, random_folder, random_history,
 }
 import ./release { Release }
 
@@ -48,12 +48,18 @@ fn renew_defaults(edit releases: List<Release>) {
 }
 
 // Sets up a machine at release 0, which the model is able to upgrade.
-fn with_case(seed: u64, renews_defaults: Bool = false, scene: fn(Case)) {
+fn with_case(
+  seed: u64,
+  renews_defaults: Bool = false,
+  contests_copies: Bool = false,
+  scene: fn(Case),
+) {
   var rng = random.new(seed)
   loop {
     var releases = copy random_history(edit rng, 2 + rng.below(3)).releases
     if renews_defaults { renew_defaults(edit releases) }
-    original = random_folder(edit rng, releases[0])
+    var original = random_folder(edit rng, releases[0])
+    if contests_copies { contest_copies(edit rng, edit releases, edit original) }
     expected = model_upgrade(releases, original) else continue
     case = Case {
       original,
@@ -127,9 +133,30 @@ test "the preview, the upgrade and the model agree, and a rollback undoes it" (s
   })
 }
 
+test "so they do where copies' names are taken, and a stop at each release changes nothing" (
+  seed: u64,
+) with scenarios {
+  with_case(seed, renews_defaults: seed % 2 == 0, contests_copies: true, case => {
+    preview = run_command("preview machine releases --from 0 --all")
+    expect preview.exit_code == 0
+    expect file_entries(follow(preview.stdout, case.original.files, case.releases))
+      == case.after.filter(entry => not entry.ends_with("/"))
+
+    succeed("upgrade machine releases --from 0")
+    expect machine_tree() == case.after
+    expect_recovery_to(case.before, false)
+
+    for index in 0..case.releases.size {
+      succeed("upgrade machine releases --from {max(index - 1, 0)} --to {index}")
+    }
+
+    expect machine_tree() == case.after
+  })
+}
+
 test "a folder that was upgraded here is recognized, and needs nothing more" (seed: u64)
     with scenarios {
-  with_case(seed, case => {
+  with_case(seed, contests_copies: each(false, true), case => {
     if case.before == case.after { return }
     succeed("upgrade machine releases --from 0")
     again = run_command("upgrade machine releases")
@@ -233,7 +260,7 @@ fn Case.add_new_work(self, edit rng: random.Rng) -> NewWork {
   }
 
   // A default was installed if no old file, or none with its contents, belongs at its path.
-  for path, contents in @releases[@releases.size - 1].factory {
+  for (path, contents) in model_defaults(@releases[@releases.size - 1]) {
     is_installed = @after.has("{path}: {contents}")
       and not @original.files.any((from, had) => @carry(from) == path and had == contents)
     if is_installed and rng.below(3) == 0 {
@@ -252,8 +279,8 @@ fn Case.add_new_work(self, edit rng: random.Rng) -> NewWork {
   work
 }
 
-fn check_carry(seed: u64) {
-  with_case(seed, renews_defaults: seed % 2 == 0, case => {
+fn check_carry(seed: u64, contests_copies: Bool = false) {
+  with_case(seed, renews_defaults: seed % 2 == 0, contests_copies: contests_copies, case => {
     if case.before == case.after or not case.after.any(entry => entry.ends_with("/")) { return }
     succeed("upgrade machine releases --from 0")
     var rng = random.new(seed)
@@ -295,6 +322,10 @@ fn check_carry(seed: u64) {
 test "new work is carried and listed as the model says, and the upgrade puts it back" (seed: u64)
     with scenarios {
   check_carry(seed)
+}
+
+test "so it is where many defaults have copies" (seed: u64) with scenarios {
+  check_carry(seed, contests_copies: true)
 }
 
 fn check_owners(seed: u64) {

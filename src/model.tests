@@ -80,6 +80,27 @@ pub fn random_folder(edit rng: Rng, first: Release) -> Folder {
   folder
 }
 
+// Edits most of the defaults that some release ships, and often gives a copy's name to a file or a
+// folder, of the customer's or a release's.
+pub fn contest_copies(edit rng: Rng, edit releases: List<Release>, edit folder: Folder) {
+  for path in Set.of(releases.flat_map(release => release.factory.keys())) {
+    if rng.below(4) > 0 {
+      folder.files[path] = "edit of {path.cut_last('/').1 else path}"
+    }
+
+    index = rng.below(releases.size)
+    is_shipped = releases[index].factory.has(path)
+    match rng.below(12) {
+      0 => folder.files["{path}.factory"] = "mine"
+      1 => folder.files["{path}.factory"] = pick(edit rng, contents)
+      2 => folder.files["{path}.factory/notes"] = "mine"
+      3 => folder.empty_folders.push("{path}.factory/spare/")
+      4 if is_shipped => releases[index].factory["{path}.factory"] = pick(edit rng, contents)
+      else => {}
+    }
+  }
+}
+
 pub fn model_route(release: Release, path: Str) -> Text {
   for change in release.layout.changes {
     (source, targets): (Text, List<Text>) = match change {
@@ -181,7 +202,7 @@ pub fn model_old_places(releases: [Release], path: Str) -> List<Text> {
 }
 
 // Returns the path and contents of each file that the release may install, copies included.
-fn model_defaults(release: Release) -> List<(Text, Text)> {
+pub fn model_defaults(release: Release) -> List<(Text, Text)> {
   copies = release.factory.map((path, content) => ("{path}.factory", content))
   release.factory.map((path, content) => (path, content))
     + copies.filter(((path, _)) => not release.factory.has(path))
@@ -210,9 +231,11 @@ pub fn model_upgrade(releases: [Release], take folder: Folder) -> Folder? {
 
     folder.files = moved
     folder.empty_folders = folder.empty_folders.map(path => model_route(release, path))
+    folders = model_folders(folder, release)
+    if folder.files.any((path, _) => folders.has(path)) { return none }
     for path, content in release.factory {
       beside = "{path}.factory"
-      is_taken = folder.files.has(beside) or model_folders(folder, release).has(beside)
+      is_taken = folder.files.has(beside) or folders.has(beside)
       if folder.files[path] != content and not is_taken { folder.files[beside] = content }
     }
   }
