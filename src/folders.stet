@@ -1,7 +1,7 @@
 // Which folders an upgrade makes and removes.
 import ./history { History }
 import ./identify { EmptyFolder }
-import ./paths
+import ./paths { lies_in }
 import ./release { Release }
 import ./tree { folders_holding }
 
@@ -19,6 +19,10 @@ pub fn upgraded_folders(
   empty_folders: [EmptyFolder],
   target: Size,
 ) -> Set<Text> {
+  claim every folder: Text {
+    if any file in files { lies_in(file, folder) } { result.has(folder) }
+  }
+
   own = history.releases.map(factory_folders)
   var carried = List<Text>()
   for layout in 0..=target {

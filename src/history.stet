@@ -1,6 +1,6 @@
 // All the releases, from the oldest to the newest. Other modules name a release by its index here.
 import ./paths { lies_in }
-import ./release { Digest, Invalid, Release, copy_path, mistake_between }
+import ./release { Digest, Invalid, Release, mistake_between }
 import ./tree { folders_holding }
 
 // One version of a factory file.
@@ -30,8 +30,8 @@ pub spec fn ships_nothing_protected(release: Release) -> Bool {
   every path, _ in release.factory { not release.layout.protects(path) }
 }
 
-// A version is known if this release ships it, or if it was known before, at a path that leads
-// here.
+// A version is known if this release ships it or would copy it there, or if it was known before, at
+// a path that leads here.
 spec fn lists_versions(releases: [Release], versions: [Set<Version>], index: Int) -> Bool {
   require 0 <= index < releases.size, versions.size == releases.size
 
@@ -40,12 +40,13 @@ spec fn lists_versions(releases: [Release], versions: [Set<Version>], index: Int
 }
 
 pub spec fn follows_from(earlier: Set<Version>, release: Release, versions: Set<Version>) -> Bool {
-  (every path, digest in release.factory { versions.has(Version { path, digest }) })
-    and every version in versions { comes_from(earlier, release, version) }
+  (every path: Text {
+    if release.default_at(path) is some(digest) { versions.has(Version { path, digest }) }
+  }) and every version in versions { comes_from(earlier, release, version) }
 }
 
 spec fn comes_from(earlier: Set<Version>, release: Release, version: Version) -> Bool {
-  release.factory.get(version.path) == version.digest or any known in earlier {
+  release.default_at(version.path) == version.digest or any known in earlier {
     known.digest == version.digest and release.layout.route(known.path) == version.path
   }
 }
@@ -126,12 +127,10 @@ fn versions_after(earlier: Set<Version>, release: Release) -> Set<Version> {
     versions.add(Version { path: release.layout.route(version.path), digest: version.digest })
   }
 
-  for path, digest in release.factory {
+  for path, digest in release.defaults() {
     invariant every each in versions { comes_from(earlier, release, each) }
 
     versions.add(Version { path, digest })
-    beside = copy_path(path)
-    if release.original_of(beside) is not none { versions.add(Version { path: beside, digest }) }
   }
 
   versions

@@ -1,7 +1,9 @@
 // The proof that going straight to a release gives the same files as stopping at others on the way.
 import ./history { History }
 import ./identify { Located }
-import ./outcome { are_not_past, is_customers, is_factory_file, is_kept_at, is_upgrade, place_of }
+import ./outcome {
+  Upgraded, are_not_past, is_customers, is_factory_file, is_kept_at, is_taken, is_upgrade, place_of,
+}
 import ./tree { Content }
 
 // Whether `files` lists exactly what's in `tree`, as files of this layout.
@@ -26,11 +28,11 @@ proof fn stop_is_harmless(history: History, file: Located, again: Located, targe
   }
 }
 
-// A factory file that was installed at a stop is recognized as one when the upgrade goes on.
+// A factory file or a copy that was installed at a stop is recognized when the upgrade goes on.
 proof fn installed_gives_way(history: History, file: Located, target: Size) {
   require file.layout <= target < history.releases.size
   require file.content is :hashed(digest)
-    and history.releases[file.layout].factory.get(file.path) == digest
+    and history.releases[file.layout].default_at(file.path) == digest
   claim not is_customers(history, file, target + 1)
 
   // It's a known version, and no release ships one in a protected folder.
@@ -43,19 +45,19 @@ pub proof fn two_upgrades_make_one(
   history: History,
   files: [Located],
   middle: Size,
-  between: Map<Text, Content>,
+  between: Upgraded,
   relisted: [Located],
   target: Size,
-  last: Map<Text, Content>,
+  last: Upgraded,
 ) {
   require middle <= target < history.releases.size, are_not_past(files, middle)
-  require is_upgrade(history, files, middle, between), lists(relisted, between, middle)
+  require is_upgrade(history, files, middle, between), lists(relisted, between.files, middle)
   require is_upgrade(history, relisted, target, last)
   claim is_upgrade(history, files, target, last)
 
   prove every file in files {
     if is_customers(history, file, target + 1) {
-      last.get(place_of(history, file, target)) == file.content
+      last.files.get(place_of(history, file, target)) == file.content
     }
   } by {
     prove is_customers(history, file, middle + 1)
@@ -71,7 +73,7 @@ pub proof fn two_upgrades_make_one(
       }
     }
   } by {
-    prove between.get(again.path) == again.content
+    prove between.files.get(again.path) == again.content
     if files.first_where(each => is_kept_at(history, each, middle, again.path)) is some(file) {
       stop_is_harmless(history, file, again, target)
     } else {
@@ -81,15 +83,17 @@ pub proof fn two_upgrades_make_one(
   }
 }
 
-// **One answer.** There's only one upgrade of a folder to a release, so the direct one is that.
+// **One answer.** There's only one upgrade of a folder to a release, so the direct one is that. The
+// folders are taken as given, since one may have a copy's name.
 pub proof fn upgrade_is_unique(
   history: History,
   files: [Located],
   target: Size,
-  first: Map<Text, Content>,
-  second: Map<Text, Content>,
+  first: Upgraded,
+  second: Upgraded,
 ) {
   require target < history.releases.size
   require is_upgrade(history, files, target, first), is_upgrade(history, files, target, second)
-  claim first == second
+  require first.folders == second.folders
+  claim first.files == second.files
 }

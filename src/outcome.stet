@@ -3,7 +3,8 @@
 import ./folders { upgraded_folders }
 import ./history { History, Version, known_versions_were_shipped }
 import ./identify { Located, Present }
-import ./release { Digest, Release, copy_path }
+import ./paths { lies_in }
+import ./release { Digest, Release }
 import ./tree { Content }
 
 pub type Fate =
@@ -19,6 +20,8 @@ pub type Conflict =
   | linked_folder(path: Text, release: Size)  // The release changes a folder that's behind a link.
 
 pub data Conflicts { all: List<Conflict> }
+
+pub data Upgraded { files: Map<Text, Content>, folders: Set<Text> }
 
 pub fn is_factory_file(history: History, layout: Size, path: Str, content: Content) -> Bool {
   content is :hashed(digest)
@@ -119,22 +122,46 @@ pub spec fn keeps(
   }
 }
 
-// What it means for `tree` to be `files` upgraded: it has the customer's files where the releases
-// put them, the target's factory files at any paths that those leave free, and nothing else.
-pub spec fn is_upgrade(
+pub spec fn is_taken(history: History, files: [Located], target: Size, path: Text) -> Bool {
+  require target < history.releases.size
+
+  any file in files { is_kept_at(history, file, target, path) }
+}
+
+// Whether `path` is beside a customer's file that's in a factory file's place, and is free.
+pub spec fn is_copy_due(
   history: History,
   files: [Located],
   target: Size,
-  tree: Map<Text, Content>,
+  folders: Set<Text>,
+  path: Text,
 ) -> Bool {
   require target < history.releases.size
 
-  factory = history.releases[target].factory
-  keeps(history, files, target, tree)
-    and (every path, _ in factory { tree.has(path) })
-    and every path, content in tree {
-      (any file in files { is_kept_at(history, file, target, path) })
-        or (content is :hashed(digest) and factory.get(path) == digest)
+  history.releases[target].original_of(path) is some(original)
+    and is_taken(history, files, target, original)
+    and not is_taken(history, files, target, path)
+    and not folders.has(path)
+}
+
+// What it means for `tree` to be `files` upgraded: it has the customer's files
+// where the releases put them, the target's factory files at any paths that those leave free, the
+// copies that are due, and nothing else.
+pub spec fn is_upgrade(history: History, files: [Located], target: Size, tree: Upgraded) -> Bool {
+  require target < history.releases.size
+
+  release = history.releases[target]
+  keeps(history, files, target, tree.files)
+    and (every path, _ in release.factory { tree.files.has(path) })
+    and (every path: Text {
+      if is_copy_due(history, files, target, tree.folders, path) { tree.files.has(path) }
+    })
+    and every path, content in tree.files {
+      is_taken(history, files, target, path)
+        or (content is :hashed(digest)
+          and release.default_at(path) == digest
+          and (release.factory.has(path)
+            or is_copy_due(history, files, target, tree.folders, path)))
     }
 }
 
@@ -144,9 +171,7 @@ fn kept_files(history: History, files: [Located], target: Size) -> Map<Text, Con
   require target < history.releases.size, files.all(file => file.layout <= target)
   claim if succeeds { keeps(history, files, target, result) }
   claim if succeeds {
-    every path, _ in result {
-      any file in files { is_kept_at(history, file, target, path) }
-    }
+    every path, _ in result { is_taken(history, files, target, path) }
   }
 
   claim if succeeds {
@@ -183,38 +208,71 @@ fn kept_files(history: History, files: [Located], target: Size) -> Map<Text, Con
   kept
 }
 
-// Returns the copies that go beside the customer's files, wherever their names are free.
-fn copies_for(release: Release, kept: Map<Text, Content>, folders: Set<Text>) -> Map<Text, Digest> {
-  var copies = Map<Text, Digest>()
-  for original, digest in release.factory {
-    path = copy_path(original)
-    is_free = release.original_of(path) is not none and not kept.has(path) and not folders.has(path)
-    if kept.has(original) and is_free { copies[path] = digest }
+// Returns the release's factory files wherever the customer has none, and copies of the others
+// wherever their names are free.
+fn defaults_for(
+  release: Release,
+  kept: Map<Text, Content>,
+  folders: Set<Text>,
+) -> Map<Text, Digest> {
+  claim every path, digest in result { release.default_at(path) == digest and not kept.has(path) }
+  claim every path: Text {
+    result.has(path)
+      == (not kept.has(path) and match release.original_of(path) {
+        some(original) => kept.has(original) and not folders.has(path)
+        none => release.factory.has(path)
+      })
   }
 
-  copies
+  var defaults = release.defaults()
+  defaults.retain((path, _) => {
+    if kept.has(path) { return false }
+    original = release.original_of(path) else return true
+    kept.has(original) and not folders.has(path)
+  })
+
+  defaults
 }
 
-pub data Upgraded { files: Map<Text, Content>, folders: Set<Text> }
-
-// Returns the upgraded tree. Its files are the customer's, the target's factory files wherever the
-// customer has none, and copies of the others.
+// Returns every file and folder of the upgraded tree.
 pub fn upgraded_tree(history: History, present: Present, target: Size) -> Upgraded {
   require target < history.releases.size, present.files.all(file => file.layout <= target)
-  claim if succeeds { is_upgrade(history, present.files, target, result.files) }
+  claim if succeeds { is_upgrade(history, present.files, target, result) }
   claim if succeeds {
     every file in present.files {
       if is_protected(history, file) { is_customers(history, file, target + 1) }
     }
   }
 
+  claim if succeeds {
+    every file in present.files {
+      every folder: Text {
+        if is_customers(history, file, target + 1)
+            and lies_in(place_of(history, file, target), folder) {
+          result.folders.has(folder)
+        }
+      }
+    }
+  }
+
   release = history.releases[target]
   var files = kept_files(history, present.files, target)
-  paths = files.keys() + release.factory.keys()
-  folders = upgraded_folders(history, paths, present.empty_folders, target)
-  for path, digest in copies_for(release, files, folders) { files[path] = :hashed(digest) }
-  for path, digest in release.factory {
-    if not files.has(path) { files[path] = :hashed(digest) }
+  places = files.keys() + release.factory.keys()
+  folders = upgraded_folders(history, places, present.empty_folders, target)
+  defaults = defaults_for(release, files, folders)
+  spec kept = files
+  prove every path: Text {
+    kept.has(path) == is_taken(history, present.files, target, path)
+  }
+
+  prove every path, _ in kept { places.has(path) }
+  for path, digest in defaults {
+    invariant every each, content in kept { files.get(each) == content }
+    invariant every each, content in files {
+      kept.has(each) or (content is :hashed(added) and defaults.get(each) == added)
+    }
+
+    files[path] = :hashed(digest)
   }
 
   Upgraded { files, folders }

@@ -6,7 +6,8 @@ import ./identify { Located, Present }
 import ./outcome {
   Conflict, Conflicts, is_customers, is_protected, is_upgrade, place_of, upgraded_tree,
 }
-import ./release { Digest }
+import ./paths { lies_in }
+import ./release { Digest, is_copy_path }
 import ./reuse { Reuse, is_vacated }
 import ./tree { Content, are_told_apart }
 
@@ -69,6 +70,10 @@ fn obstacles(
   folders: Set<Text>,
   target: Size,
 ) -> List<Conflict> {
+  claim if result.is_empty() {
+    every path, _ in assignment.unfilled { not folders.has(path) }
+  }
+
   occupied = tree.folders_holding(assignment.upgraded.keys() + folders.keys())
   var conflicts = List<Conflict>()
   for step in assignment.steps {
@@ -224,6 +229,27 @@ pub fn make(history: History, present: Present, existing: [Text], target: Size) 
     }
   }
 
+  // **Nothing is installed where one of those belongs,** or where it needs a folder.
+  claim if succeeds {
+    every file in present.files {
+      every install in result.installs {
+        if is_customers(history, file, target + 1) {
+          place = place_of(history, file, target)
+          install.path != place and not lies_in(place, install.path)
+        }
+      }
+    }
+  }
+
+  // **What's installed is the target's version,** under its own name or as a copy.
+  claim if succeeds {
+    every install in result.installs {
+      any path, digest in history.releases[target].factory {
+        install.digest == digest and (install.path == path or is_copy_path(install.path, path))
+      }
+    }
+  }
+
   // **A file that wasn't read is never set aside,** as a factory file or as another's copy.
   claim if succeeds {
     every step in result.steps { step.is_placed or step.file.content is :hashed(_) }
@@ -249,7 +275,7 @@ pub fn make(history: History, present: Present, existing: [Text], target: Size) 
   claim if succeeds {
     covers(result.steps, history, present.files, target)
       and if upgraded_tree(history, present, target) returns outcome {
-        is_upgrade(history, present.files, target, outcome.files) and yields(result, outcome.files)
+        is_upgrade(history, present.files, target, outcome) and yields(result, outcome.files)
       }
   }
 

@@ -1,7 +1,7 @@
 // A release as its maker describes it: a layout, and a list of factory files.
 import json
 import ./layout { Layout, retired_folder }
-import ./paths
+import ./paths { name_in }
 
 // The program keeps its rollback records in this folder, inside the data folder.
 pub const records_folder = ".relayout"
@@ -23,10 +23,24 @@ pub data Invalid { message: Text }
 
 pub fn Release.name(self) -> Str { @layout.release }
 
-pub fn copy_path(path: Str) -> Text { "{path}{copy_suffix}" }
+pub spec fn is_copy_path(path: [u8], original: [u8]) -> Bool { path == original + ".factory" }
+
+pub fn copy_path(path: Str) -> Text {
+  claim is_copy_path(result, path)
+
+  "{path}{copy_suffix}"
+}
 
 // Returns the factory file whose copy would be at `path`. The release's own files come first.
 pub fn Release.original_of(self, path: Str) -> Text? {
+  claim if result is some(found) { @factory.has(found) and is_copy_path(path, found) }
+  claim if result is not none { not @factory.has(path) }
+  claim every listed, _ in @factory {
+    if is_copy_path(path, listed) and not @factory.has(path) and name_in(path).size <= 255 {
+      result == listed
+    }
+  }
+
   original = try path.strip_suffix(copy_suffix)
   is_possible = not @factory.has(path) and paths.file_name(path).size <= most_name_bytes
   if is_possible and @factory.has(original) { original } else { none }
@@ -34,6 +48,25 @@ pub fn Release.original_of(self, path: Str) -> Text? {
 
 // Returns the checksum of the factory file at `path`, or of the copy that would be there.
 pub fn Release.default_at(self, path: Str) -> Digest? { @factory.get(@original_of(path) else path) }
+
+// Returns all that an upgrade to this release might install: its factory files, and their copies.
+pub fn Release.defaults(self) -> Map<Text, Digest> {
+  claim every path: Text { result.get(path) == @default_at(path) }
+
+  var defaults = copy @factory
+  for original, digest in @factory {
+    invariant every path, listed in defaults { @default_at(path) == listed }
+    invariant every path, _ in @factory { defaults.has(path) }
+    invariant every path: Text {
+      if @original_of(path) is some(done) and not _rest.has(done) { defaults.has(path) }
+    }
+
+    beside = copy_path(original)
+    if @original_of(beside) is not none { defaults[beside] = digest }
+  }
+
+  defaults
+}
 
 fn is_usable(path: Str) -> Bool {
   paths.is_valid(path)
