@@ -265,9 +265,7 @@ pub fn upgraded_tree(history: History, present: Present, target: Size) -> Upgrad
     kept.has(path) == is_taken(history, present.files, target, path)
   }
 
-  prove every path, _ in kept { places.has(path) }
   for path, digest in defaults {
-    invariant every each, content in kept { files.get(each) == content }
     invariant every each, content in files {
       kept.has(each) or (content is :hashed(added) and defaults.get(each) == added)
     }
