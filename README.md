@@ -23,6 +23,7 @@ The preview is:
     default         replace  config/unit.ini -> instrument/settings/unit.ini
     default         remove   macros/purge.mac
     default         move     methods/blank.gc -> methods/gc/blank.gc
+    default         add      methods/lc/caffeine.lc.factory
     default         add      methods/lc/sugars.lc
     default         replace  methods/solvents.gc -> methods/gc/solvents.gc
     edited method   move     methods/caffeine.lc -> methods/lc/caffeine.lc (instead of 3.0's version)
@@ -32,6 +33,12 @@ The preview is:
 `preview` and `upgrade` take `--to RELEASE` to stop short of the newest, `--from RELEASE` to name
 the present layout when it can't be worked out, and `--all` to list each measurement and each link that
 will break.
+
+Wherever a line says `(instead of 3.0's version)`, that version is put beside the customer's file, with
+`.factory` added to its name, for the lab to compare with. There's no copy if the customer or the release
+has something else under that name. A copy counts as a default: a rollback takes it out, and the next
+upgrade replaces or removes it, unless it has been edited. That also goes for a `.factory` file that the
+lab made itself, if it has the very bytes that a release shipped.
 
 If a release uses a folder's name again, as when two folders swap names, an installer that stopped
 halfway can leave a folder that looks just like a finished one. A line that begins with `Check:` then
@@ -124,8 +131,9 @@ in a calibration or measurement folder, or at a path where its release needs a f
 | Releases | A file is protected just if it's in `retired/`, or its innermost declared folder is for calibration or measurements. It goes where the first change that applies sends it, as in the table above, and keeps its name. No release is accepted if one of its factory files is protected, or is at or above one of its folders, or above another factory file | Reading the descriptions, the other checks on them, and matching `*` and `?` |
 | Reading | Each file that the walk finds is listed. Two files only count as identical if both were read | The walk, and working out a checksum |
 | Layout | Each file gets a layout. Without `--from`, the folder is refused unless all the reported layouts that a file fits give it the same place. Nor is a file taken for an earlier release's default if it fits a later one of them that protects it, or for a later release's if an earlier one protects it | Which layouts a file fits, which are reported, and the `Check:` lines. So it isn't proved that the layout is the true one, and all that follows rests on it |
-| Plan | Each calibration and measurement file, or an identical copy, goes where the releases put it. So does every other file, unless it matches a factory version at its path. One whose checksum no release lists is always kept, and one that wasn't read is never set aside. The plan leaves exactly those files and the target's factory files, and moves no file onto another or onto a folder. Those are the same files as you'd get by stopping at any releases on the way | It takes each file's layout as found, also at each stop. It leaves out which empty folders there are, and whether a plan is refused needlessly |
-| Preview | `upgrade` shows the plan that it records. Each file has a line with its path, its destination if it has one, and an action that's true of the plan, apart from measurements that are counted. So has each file that's installed. Only a factory version is called a default, or said to be replaced or removed. With `--all`, the list has no other lines | Printing the lines, the other labels, the counts, the remarks in brackets, which links break, and that `merge` is only said of a customer's file |
+| Plan | Each calibration and measurement file, or an identical copy, goes where the releases put it. So does every other file, unless it matches a factory version at its path, or that of its `.factory` copy. One whose checksum no release lists is always kept, and one that wasn't read is never set aside. The plan leaves exactly those files, the target's factory files and the copies that are due, and moves no file onto another or onto a folder. Those are the same files as you'd get by stopping at any releases on the way | It takes each file's layout as found, also at each stop. It leaves out which empty folders there are, and takes it that the same folders have copies' names either way. Nor does it say whether a plan is refused needlessly |
+| Copies | The plan has a `.factory` copy just where a customer's file ends at a factory file's path, and the name is free and isn't too long. Each is planned with the checksum that the target lists for that factory file. Nothing is installed where a customer's file belongs, or where one needs a folder | Which names the release's folders and the customer's empty ones take, and owners and permissions. A copy's bytes are checked against that checksum on every run |
+| Preview | `upgrade` shows the plan that it records. Each file has a line with its path, its destination if it has one, and an action that's true of the plan, apart from measurements that are counted. So has each file that's installed, copies included. Only a factory version is called a default, or said to be replaced or removed. With `--all`, the list has no other lines | Printing the lines, the other labels, the counts, the remarks in brackets, which links break, and that `merge` is only said of a customer's file |
 | Record | It lists just what the plan does, and each new factory file is copied into it first. On paper, its moves give the upgraded files, and the reverse moves give the old ones | Saving it and reading it back. The moves on paper assume that no path was listed twice, and leave out folders |
 | Upgrade and rollback | Each moves the record's files out of one side, and only then into the other, each to its listed path. It skips a file only if the disk says that it's been dealt with or, in a rollback, is gone. A rollback doesn't begin if it finds that a file that it would uninstall was edited, or a newer file is where an old one has to go | What the disk then holds, folders, owners and permissions, finding where each file is, noticing a link or a new file in a folder that's reused or mixed (see NOTES.md), and all that involves a crash or another program |
 | Carrying | Each file that a rollback plans to carry is an installed default that goes under `retired/`, or goes to a path in one of the old layout's folders, where the upgrade's releases wouldn't take it for a default, and from which they'd send it back. Unless there's a conflict, no two of those end at one path, or one inside another. Each is added to the record's moves, so the row above covers it, and they're saved before anything moves. Of the files that the list is given, each has a line with both its paths and the right action, apart from measurements that are counted | Which files are new or edited, that every old place is found and the right one is chosen, and so that any file is carried at all. That the next upgrade finds the old layout, and isn't refused. Folders, the other clashes, refusing a conflict, saving the releases and reading a record back. Handing the files to the list, its labels and its counts |
@@ -138,7 +146,8 @@ permissions and renames without replacing.
 
 - Plans are compared with a model that applies each release in turn, on generated releases. So are
   the real commands: the preview is followed line by line, and upgrades and rollbacks are killed
-  several times in a row.
+  several times in a row. With many edits, and files and folders under the copies' names, the real
+  commands go straight to a release and then stop at each one, and both trees have to be the model's.
 - The layout is identified after each step of a generated installer, which replaces the defaults,
   makes the folders and moves the customer's files in any order, in releases with their own factory
   files or shared ones. If no folder's name is used twice, no file may be misplaced or ambiguous.

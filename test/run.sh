@@ -34,6 +34,7 @@ test ! -e machine/.relayout
 "$PROGRAM" upgrade machine releases > out
 test "$(cat machine/results/latest/trace.raw)" = '2 8 57 10'
 test "$(stat -c %a machine/instrument/settings/unit.ini)" = 600
+cmp machine/methods/lc/caffeine.lc.factory releases/3.0/files/methods/lc/caffeine.lc
 test -p machine/results/live
 test "$(stat -c %a machine/methods/gc/private.gc)" = 700
 test "$(cat "machine/instrument/calibration/$(printf 'Z\374rich.cal')")" = gain=2
