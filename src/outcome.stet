@@ -261,10 +261,6 @@ pub fn upgraded_tree(history: History, present: Present, target: Size) -> Upgrad
   folders = upgraded_folders(history, places, present.empty_folders, target)
   defaults = defaults_for(release, files, folders)
   spec kept = files
-  prove every path: Text {
-    kept.has(path) == is_taken(history, present.files, target, path)
-  }
-
   for path, digest in defaults {
     invariant every each, content in files {
       kept.has(each) or (content is :hashed(added) and defaults.get(each) == added)

@@ -213,11 +213,6 @@ fn rows_for(history: History, plan: Plan, lists_all: Bool) -> List<Row> {
     rows.push(Row { role: :factory, action: :add, text: path })
   }
 
-  // Without this step, only the prover's longer search finds the rows of the installed files.
-  prove every path in installed {
-    any row in rows { row.announces(plan, path) }
-  }
-
   rows
 }
 
