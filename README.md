@@ -124,25 +124,90 @@ in a calibration or measurement folder, or at a path where its release needs a f
 
 ## What's proved, and what's tested
 
-**Proved,** of every call that comes to an end without a panic:
+The proofs are about what the program decides, and which renames it asks for, in a run that doesn't
+crash. All of them have these limits:
 
-| Part | What's proved | Where the proof stops |
-|-|-|-|
-| Releases | A file is protected just if it's in `retired/`, or its innermost declared folder is for calibration or measurements. It goes where the first change that applies sends it, as in the table above, and keeps its name. No release is accepted if one of its factory files is protected, or is at or above one of its folders, or above another factory file | Reading the descriptions, the other checks on them, and matching `*` and `?` |
-| Reading | Each file that the walk finds is listed. Two files only count as identical if both were read | The walk, and working out a checksum |
-| Layout | Each file gets a layout. Without `--from`, the folder is refused unless all the reported layouts that a file fits give it the same place. Nor is a file taken for an earlier release's default if it fits a later one of them that protects it, or for a later release's if an earlier one protects it | Which layouts a file fits, which are reported, and the `Check:` lines. So it isn't proved that the layout is the true one, and all that follows rests on it |
-| Plan | Each calibration and measurement file, or an identical copy, goes where the releases put it. So does every other file, unless it matches a factory version at its path, or that of its `.factory` copy. One whose checksum no release lists is always kept, and one that wasn't read is never set aside. The plan leaves exactly those files, the target's factory files and the copies that are due, and moves no file onto another or onto a folder. Those are the same files as you'd get by stopping at any releases on the way | It takes each file's layout as found, also at each stop. It leaves out which empty folders there are, and takes it that the same folders have copies' names either way. Nor does it say whether a plan is refused needlessly |
-| Copies | The plan has a `.factory` copy just where a customer's file ends at a factory file's path, and the name is free and isn't too long. Each is planned with the checksum that the target lists for that factory file. Nothing is installed where a customer's file belongs, or where one needs a folder | Which names the release's folders and the customer's empty ones take, and owners and permissions. A copy's bytes are checked against that checksum on every run |
-| Preview | `upgrade` shows the plan that it records. Each file has a line with its path, its destination if it has one, and an action that's true of the plan, apart from measurements that are counted. So has each file that's installed, copies included. Only a factory version is called a default, or said to be replaced or removed. With `--all`, the list has no other lines | Printing the lines, the other labels, the counts, the remarks in brackets, which links break, and that `merge` is only said of a customer's file |
-| Record | It lists just what the plan does, and each new factory file is copied into it first. On paper, its moves give the upgraded files, and the reverse moves give the old ones | Saving it and reading it back. The moves on paper assume that no path was listed twice, and leave out folders |
-| Upgrade and rollback | Each moves the record's files out of one side, and only then into the other, each to its listed path. It skips a file only if the disk says that it's been dealt with or, in a rollback, is gone. A rollback doesn't begin if it finds that a file that it would uninstall was edited, or a newer file is where an old one has to go | What the disk then holds, folders, owners and permissions, finding where each file is, noticing a link or a new file in a folder that's reused or mixed (see NOTES.md), and all that involves a crash or another program |
-| Carrying | Each file that a rollback plans to carry is an installed default that goes under `retired/`, or goes to a path in one of the old layout's folders, where the upgrade's releases wouldn't take it for a default, and from which they'd send it back. Unless there's a conflict, no two of those end at one path, or one inside another. Each is added to the record's moves, so the row above covers it, and they're saved before anything moves. Of the files that the list is given, each has a line with both its paths and the right action, apart from measurements that are counted | Which files are new or edited, that every old place is found and the right one is chosen, and so that any file is carried at all. That the next upgrade finds the old layout, and isn't refused. Folders, the other clashes, refusing a conflict, saving the releases and reading a record back. Handing the files to the list, its labels and its counts |
+- **It isn't proved that the layout found is the true one,** and the plan, the record and carrying rest
+  on it.
+- Reading the disk is only tested. That covers finding the files, choosing which to read, working out
+  checksums, and reading the releases and records.
+- So is what the disk holds afterwards, and what happens after a crash or beside another program.
+- So are empty folders, owners and permissions, and which links break.
+- Nothing proves that an upgrade or a rollback isn't refused needlessly.
 
-The compiler also checks that `status`, `preview` and `rollback --preview` only read and lock, and that apart from the
-functions that write its records, the program only makes folders, removes empty ones, sets
-permissions and renames without replacing.
+**Releases**
+- A file is protected just if it's in `retired/`, or its innermost declared folder is for calibration or
+  measurements.
+- A file goes where the first change that applies sends it, and keeps its name.
+- A release is rejected if one of its factory files is protected, or is where the release needs a folder.
+- *Only tested:* the other checks on releases, and matching `*` and `?`.
 
-**Only tested:** the table's last column, by examples and in these ways.
+**Layout,** without `--from`
+- If a file fits several of the layouts on the `Layout:` line, and they'd give it different places, the
+  folder is refused.
+- If one of those layouts protects the file, it isn't taken for an earlier or a later one's default.
+- *Only tested:* which layouts a file fits, which one it's given, which are on that line, and the `Check:`
+  lines.
+
+**The plan**
+- It covers every file that was found. Two files only count as identical if both were read.
+- Each calibration and measurement file, or an identical one, goes where the releases put it.
+- So does every other file, unless it has the path and bytes of a factory version or of its `.factory`
+  copy. A file is always kept if it wasn't read, or if no release lists its checksum.
+- The plan leaves just those files, the target's factory files, and the copies below. It moves no file
+  onto another, or onto a folder.
+- Stopping at releases on the way gives the same files. That assumes that each stop's layout and defaults
+  are recognized, and that the same copies have a folder in their way.
+
+**`.factory` copies**
+- A copy is planned just where a customer's file ends at a factory file's path, and the copy's name is
+  free. It's planned with the target's checksum for that factory file.
+- Nothing is installed where a customer's file belongs, or where one needs a folder. But a `.factory`
+  file with a factory version's bytes doesn't count as the customer's, even if the lab made it.
+- *Only tested:* whether a folder takes the name, unless a customer's file is in that folder, and that a
+  name of over 255 bytes gets no copy.
+
+**The preview**
+- The plan that `upgrade` lists is the one that it records.
+- Each file has a line with its path, any destination, and a true action, apart from measurements that
+  are counted. So has each file that's installed, copies included. With `--all`, there are no other lines.
+- Only a factory version is labeled `default`, or said to be replaced or removed.
+- *Only tested:* printing the lines, the other labels, the counts, the remarks in brackets, and that
+  `merge` is only said of a customer's file.
+
+**Upgrading and rolling back**
+- The record lists just what the plan does, and each new factory file is copied into it first.
+- On paper, the record's moves give the upgraded files, and the reverse moves give the old ones. That
+  assumes that no path was found twice.
+- Both commands move all the listed files into the record, and only then to their new paths. A file is
+  only skipped if the disk says that it's been dealt with or, in a rollback, is gone.
+- A rollback doesn't begin if it finds an edit in a file that it would uninstall, or a newer file where an
+  old one has to go.
+- *Only tested:* saving the record, finding where each file is, and noticing a link in a folder's place or
+  a new file in a folder whose name is used again. That can be missed when one rollback follows another
+  (bug 3 in [REVIEWS.md](REVIEWS.md)).
+
+**Carrying,** for one rollback at a time
+- Each file that's planned to be carried is an installed default that goes under `retired/`, or else goes
+  into a folder of the old layout. Starting from that layout, the upgrade would keep it and send it back.
+- No two of those files end at one path, or one inside another, unless the plan reports a conflict.
+- The moves that are handed to the record are saved before anything moves, and are made as above.
+- Each file that's handed to the list has a line with both its paths and the right action, apart from
+  measurements that are counted.
+- *Only tested:* which files are new or edited, finding each one's right old place, and handing the plan
+  to the record and the list. So it isn't proved that any file is carried. Also the other conflicts,
+  refusing a conflict, and the list's labels and counts.
+- *Not always true:* that a second `--carry` takes the same files on, and that an upgrade without `--from`
+  puts them back (bugs 1 and 2 in REVIEWS.md).
+
+**What can be written**
+- `status`, `preview` and `rollback --preview` only read and lock.
+- Apart from the functions that keep its records, the program only makes folders, removes empty ones,
+  sets owners and permissions, and renames without replacing.
+- *Only tested:* that those functions change nothing outside `.relayout/`.
+
+**The tests** use examples, and also work in these ways. Those that upgrade a generated machine mostly
+give `--from`.
 
 - Plans are compared with a model that applies each release in turn, on generated releases. So are
   the real commands: the preview is followed line by line, and upgrades and rollbacks are killed
