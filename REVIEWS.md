@@ -93,3 +93,107 @@ README.md or NOTES.md names or allows each of these. I tried them all, and each 
    doesn't mention it. NOTES.md allows that, though rule 8 reads as if it didn't.
 7. **A rollback breaks links without a word.** Mend `active.cal` after the upgrade, as README.md says to. The
    rollback moves it back with its new text, and it points to nothing.
+
+## 2027-01-08, again, at 25094ae
+
+The code is the same. I read the program, and ran it where the review above hadn't: changes while a run is
+stopped, owners, and stopped installers. It has five more bugs, numbered on from those above. No bytes were
+destroyed, but bug 4 leaves a calibration nowhere but in the record.
+
+Tried, with nothing wrong beyond what's below:
+- About 5,900 histories of example/, each with seven upgrades or rollbacks, some killed at a random rename,
+  and files saved, edited or deleted in between. That includes a rollback's last stage. Every customer's
+  file was there after each run that succeeded, and each rollback that ran to its end matched its preview.
+- About 8,900 generated machines with nested folders and several owners: direct, in turn, rolled back, and
+  after an installer that stopped while copying, against a model of my own. One was misplaced, and it had
+  the `Check:` line that rule 7 allows.
+- 40,000 run folders through a swap (11 s), 40,000 duplicates (7 s), and 50,000 run folders on a machine
+  that's halfway between releases 1 and 30 (5 s).
+
+Not tried: a real second disk, or a user other than root. I only injected their errors, with strace.
+
+### Bugs, worst first
+
+"Kill it at rename N" means `strace -f -e inject=renameat2:signal=KILL:when=N relayout …`. Every run that
+isn't killed exits with 0.
+
+**4. Finishing a stopped upgrade can take a calibration's only copy out of the data folder.**
+
+In example/, copy `cal/detector.cal` to `instrument/calibration/`, as a stopped installer might have. Run
+`upgrade`, and kill it at rename 3, before any file has moved. Delete the half-made `instrument/`, since the
+original is still in `cal/`. Run `upgrade` again, as `status` says to.
+
+- Right: the file ends at `instrument/calibration/detector.cal`, or the upgrade is undone, by rule 1.
+- Seen: "Upgraded to release 3.0", with an empty calibration folder and no mention of the file. It's at
+  `.relayout/1/held/0`, and takes two rollbacks to bring back. The saved plan says "an identical copy goes
+  there".
+- An edit does it too. Release 2 moves `ir` into `uv`, both for calibration, and each has the same `ref.cal`.
+  Kill `upgrade --from 1` at rename 3, change `uv/ref.cal`, and `upgrade`. The infrared one is silently set
+  aside. By rule 12 it should name both, as a fresh upgrade of those two files does.
+
+**5. A new folder doesn't get the old one's owner and permissions unless something moves into it.**
+
+| Release | Folders | Changes |
+|-|-|-|
+| 1 | `cal` and `cal/uv` calibration | |
+| 2 | `unit` and `uv` calibration | move `cal/uv` to `uv`, and `cal` to `unit` |
+
+The data folder is root's, with mode 755. `cal` is user 1000's, with mode 750, and has just `cal/uv/a.cal`.
+Run `upgrade`.
+
+- Right: `unit` is 1000's, with mode 750. NOTES.md gives it those of "the folder that they take over from".
+- Seen: it's root's, with mode 755, and there's no warning. So the instrument can't save a calibration there.
+- The same happens to a split's part that no file matches yet, and then rule 3 fails too. Let release 2 split
+  `data`, with `*.uv` to `data/uv`, and release 3 move `data/uv` to `uv`. Start with only `data/a.ir`, and
+  `data` as 1000's. In turn, `uv` is 1000's. Directly, it's root's. In about 7% of my generated machines, some
+  folder's owner depended on the route, mostly where it had none of the customer's files directly in it.
+
+**6. After a stop, a calibration that can't be put back isn't named.**
+
+In example/, `upgrade`, and delete `instrument/calibration/detector.cal`. Run `rollback`, kill it at rename 13,
+and run it again.
+
+- Right: "cal/detector.cal can't be put back, since it has been deleted.", as its preview said. NOTES.md says
+  that a rollback names each old file that's been deleted, "from the folder or from the record".
+- Seen: only "Rolled back the upgrade to release 3.0.", and `cal/` is empty. The killed run printed nothing.
+- It's as silent if `upgrade` is killed at rename 6, and `.relayout/1/held/0` is deleted before the rollback.
+  If that's deleted after a kill at rename 13, `upgrade` reports success, without the calibration.
+
+**7. Anyone may read the names of a private folder's files in the record.**
+
+In example/, give `data` mode 700, add `data/patient-Meier/x.raw`, and `upgrade`, with a umask of 022.
+
+- Right: users who couldn't list `data` still can't learn its names. `results` and `held/` do get mode 700.
+- Seen: that path is in `.relayout/1/plan.txt` and `done.json`. Both have mode 644, in folders with mode 755,
+  and records are never deleted.
+
+**8. A stopped `--carry` doesn't take in a calibration that's saved again under its own name.**
+
+In example/, `upgrade`, and kill `rollback --carry` at rename 4. The calibration is in the record by then, so
+save a new `instrument/calibration/detector.cal`. Run `rollback --carry` again.
+
+- Right: a refusal, since two files would end at `cal/detector.cal`, or else the new one there, as without the
+  kill. NOTES.md says that this run "takes in what has been saved or edited since". No old file had returned.
+- Seen: the old calibration returns to `cal/`. The new one "is newer than the upgrade, and stays there", and
+  nothing says that an older one is now in use.
+
+### For the owner to decide
+
+These go on from the list above. I tried each, and each could hurt a user.
+
+8. **A rollback silently undoes a recalibration, if the file had been merged.** Start as in bug 4, but let the
+   upgrade finish, and then change `instrument/calibration/detector.cal`. With or without `--carry`, the old
+   bytes return to `cal/`, the new ones stay where they are, and neither is mentioned.
+9. **Finishing with `--from` leaves late files in the old layout.** Kill `upgrade --from 1.0` at rename 6, save
+   `cal/late.cal`, and repeat the command. It says "Upgraded", and doesn't mention that file. Without `--from`
+   it's moved, but by a second record. One `rollback` then says "Rolled back the upgrade to release 3.0.", and
+   the machine is still at 3.0.
+10. **A rollback that meets a second disk isn't undone,** though NOTES.md reads as if it were. With that error
+    injected for a file in `results`, it exits with 3, and the calibration is only in the record. `upgrade`
+    would finish the rollback first, so neither layout can be had until the results are moved back.
+11. **Moving a folder out of a private one opens it to everyone.** With `lab` at mode 700 and `lab/data` at 755,
+    a move of `lab/data` to `results` gives mode 755, with no warning.
+12. **Every run folder that moves loses its date and its extended attributes,** and a rollback doesn't bring
+    them back. Files keep their dates, but a lab that sorts its runs by the folder's date loses that order.
+13. **`--carry` gets very slow if many releases each fold a subfolder back into its parent.** For 200 new
+    measurements, its preview took 0.1 s after 8 such releases, 1 s after 10, and 8 s after 12.
