@@ -2,10 +2,7 @@
 
 ## Open questions
 
-- **Is a `.factory` file that the lab made itself the lab's own, if it has the factory's very bytes?**
-  Rule 3 needs each upgrade to replace or remove the copies that an earlier one left, and the two look
-  the same. So here it counts as a default too, and the preview says so. If it's replaced or removed,
-  it's in the record, and a rollback brings it back. With any other bytes, it's the lab's own.
+None.
 
 ## Rules that must always hold
 
@@ -67,7 +64,8 @@ Files
   beside it, as a copy with `.factory` added to its name. There's no copy if a file, link or folder of
   the customer's or the release's ends under that name, or if the name would be over 255 bytes.
 - A copy that hasn't been edited is a default, so a later upgrade replaces it, or removes it if none is
-  due there any more. One that has been edited is the customer's own file.
+  due there any more. So is any `.factory` file with a release's very bytes, whoever made it. With other
+  bytes, it's the customer's own file.
 - A release's changes apply to a copy by its own name, so `*.gc` doesn't match it. Its bytes are no
   sign of a layout.
 - A factory file or a copy that's missing is installed again.
