@@ -1,9 +1,13 @@
 // Upgrades that merge identical files, where one of those changes before the upgrade has ended.
 import io
 import sim
-import server/scenarios { main_host, read_file, run_command, write_file }
-import ./machine { machine_tree }
+import server/scenarios {
+  CommandResult, main_host, read_file, remove_file, run_command, write_file,
+}
+import ./machine { machine_tree, make_link, write_releases }
 import ./main
+import ./record
+import ./samples { move, numbered }
 
 const example = embed "../example/"
 
@@ -41,5 +45,92 @@ test "finishing an upgrade doesn't take away a calibration's only copy" with sce
     expect result.exit_code == 1 and result.stderr.ends_with("the upgrade was undone\n")
     expect result.stderr.contains("cal/detector.cal and {twin} ")
     expect machine_tree() == before and before.has("cal/detector.cal: gain=1.0473")
+  })
+}
+
+// `spare` is set aside, and `twin` stays at `place` or is moved there.
+data Pair { spare: Text, twin: Text, place: Text }
+
+const pairs: List<Pair> = [
+  Pair { spare: "ir/ref", twin: "uv/ref", place: "uv/ref" },
+  Pair { spare: "old/run", twin: "data/run", place: "results/run" },
+]
+
+const upgrade = "upgrade machine releases --from 0"
+
+// Each file holds the path that it belongs at.
+fn with_pairs(scene: fn()) {
+  scenarios.run(main.main, autostart: false, () => {
+    changes = [move("ir", "uv"), move("data", "results"), move("old", "results")]
+    write_releases([
+      numbered(0, "uv=calibration ir=calibration data=measurements old=measurements"),
+      numbered(1, "uv=calibration results=measurements", changes),
+    ])
+    for pair in pairs {
+      for path in [pair.spare, pair.twin] { write_file("machine/{path}", pair.place) }
+    }
+
+    scene()
+  })
+}
+
+type Damage = deleted | edited | linked
+
+// Damages the twin wherever it is now. Returns false if no upgrade is under way.
+fn Pair.damage(self, damage: Damage) -> Bool {
+  latest = main_host().run_function(() => record.latest(io.Folder.open_to_read("machine")))
+    else return false
+  if latest.stage is :done { return false }
+  var places: List<Text> = [@twin, @place]
+  if latest.changes.items.find_where(item => item.before == @twin) is some(index) {
+    places.push(latest.slot(index))
+  }
+
+  path = places.first_where(it => read_file("machine/{it}") is not none) else panic("it's lost")
+  if damage is :edited { write_file("machine/{path}", "edited") }
+  if damage is not :edited { remove_file("machine/{path}") }
+  if damage is :linked { make_link(path, "../{@spare}") }
+  true
+}
+
+fn Pair.expect_undone(self, result: CommandResult) {
+  expect result.exit_code == 1 and result.stderr.contains("{@spare} and {@twin} ")
+  expect read_file("machine/.relayout/1/rolled_back.json") is not none
+  for pair in pairs { expect read_file("machine/{pair.spare}") == pair.place }
+}
+
+// An upgrade of that machine makes fewer file operations than this.
+const most_with_pairs = 400
+
+test "wherever it was killed, an upgrade is undone if a merged file's copy is no longer the same"
+    with scenarios {
+  set_time_limit(300s)
+  with_pairs(() => {
+    operation = 5 * each(1..=most_with_pairs / 5)
+    (_, killed) = sim.pause_at_file_operation(
+      operation,
+      1m,
+      () => run_command(upgrade),
+      process => sim.kill(process),
+    )
+
+    if operation == most_with_pairs { expect killed is none }
+    pair = each(pairs)
+    if pair.damage(each(Damage.all)) { pair.expect_undone(run_command(upgrade)) }
+  })
+}
+
+test "so it is if that copy changes while the upgrade is moving files" with scenarios {
+  set_time_limit(300s)
+  with_pairs(() => {
+    (pair, damage) = (each(pairs), each(Damage.deleted, Damage.edited))
+    (result, is_damaged) = sim.pause_at_file_operation(
+      2 * each(1..=most_with_pairs / 2),
+      1m,
+      () => run_command(upgrade),
+      _ => read_file("machine/results/run") is none and pair.damage(damage),
+    )
+
+    if is_damaged == true { pair.expect_undone(result) }
   })
 }
