@@ -30,6 +30,8 @@ None.
 15. Each `.factory` copy that's added has exactly the bytes that the target release ships.
 16. No file of the customer's is altered or displaced to make room for a copy.
 17. The preview lists every copy that the upgrade adds.
+18. An upgrade never succeeds having set aside the only copy of a calibration or measurement that it
+    merged.
 
 ## Other rules
 
@@ -69,7 +71,9 @@ Files
 - A release's changes apply to a copy by its own name, so `*.gc` doesn't match it. Its bytes are no
   sign of a layout.
 - A factory file or a copy that's missing is installed again.
-- Identical files that belong at one path become one, and the spare goes into the record.
+- Identical files that belong at one path become one, and the spare goes into the record. If the other
+  is gone or differs before the upgrade ends, the upgrade is undone, and both are named by their old paths.
+  That goes for any file of the customer's. In an older build's record, it needs the record's plan.txt.
 - The customer's empty folders are carried along. A release's own come and go with it.
 - New folders and added defaults get the owner and permissions of the folder that they take over from,
   or else of their parent. So does a reused folder. ACLs aren't carried.

@@ -61,7 +61,10 @@ calibration is listed as a default, and may be replaced or removed. It's then in
 `rollback` brings it back. So check the `Layout:` line, and give `--from` if it's wrong.
 
 Stop the instrument's software first. If an upgrade is interrupted, run `upgrade` again to finish
-it, or `rollback` to undo it. The records are in the data folder's `.relayout/`, along with every
+it, or `rollback` to undo it. If it merges two identical files, and the one that's to remain has been
+deleted or changed meanwhile, it names both and undoes itself. Then just run it again.
+
+The records are in the data folder's `.relayout/`, along with every
 file that was replaced or removed. **Don't delete that folder while `status` says "stopped
 halfway"**, since it then holds the files that are on their way. If you restore a backup from before
 an upgrade, move `.relayout/` out of the data folder too, or that upgrade still counts as done.

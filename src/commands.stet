@@ -23,7 +23,7 @@ import ./way_back { WayBack }
 pub data Refused { reasons: List<Text> }
 
 // An upgrade or a rollback failed after it had begun to move files.
-pub data Stopped { reason: Text, is_undone: Bool }
+pub data Stopped { reasons: List<Text>, is_undone: Bool }
 
 // A release that the command line names isn't among the releases.
 pub data NoSuchRelease { name: Text }
@@ -285,7 +285,7 @@ fn undo_upgrade(
       io.Error(e) => e.unquoted()
     }
 
-    fail Stopped { reason, is_undone: false }
+    fail Stopped { reasons: [reason], is_undone: false }
   }
 
   warn_about_folders(folder, upgrade.changes.old_folders)
@@ -303,15 +303,20 @@ fn try_to_undo(folder: io.Folder) -> Bool {
   true
 }
 
-fn carry_out(folder: io.Folder, take upgrade: Record) {
-  transfer.finish_upgrade(folder, edit upgrade) catch failure {
-    reason = match failure {
-      transfer.Changed(changed) => "{changed.path} has changed since the plan was made"
-      transfer.Stray(stray) => report.obstacle_line(:stray(stray.path))
-      io.Error(e) => e.unquoted()
+fn carry_out(folder: io.Folder, take upgrade: Record, is_resumed: Bool) {
+  transfer.finish_upgrade(folder, edit upgrade, is_resumed) catch failure {
+    reasons: List<Text> = match failure {
+      transfer.Changed(changed) => report.changed_lines(upgrade, changed.path)
+      transfer.Unmergeable(found) => found.merges.map(report.merge_line)
+      transfer.Stray(stray) => [report.obstacle_line(:stray(stray.path))]
+      io.Error(e) => {
+        // The cause may be a twin that went just before it was to be moved.
+        broken = transfer.broken_merges(folder, upgrade) catch _ { [] }
+        [e.unquoted()] + broken.map(report.merge_line)
+      }
     }
 
-    fail Stopped { reason, is_undone: try_to_undo(folder) }
+    fail Stopped { reasons, is_undone: try_to_undo(folder) }
   }
 
   warn_about_folders(folder, upgrade.changes.new_folders)
@@ -327,21 +332,26 @@ fn plan_and_upgrade(data: Path, folder: io.Folder, kit: Kit, request: Request) {
     last plan.make returned made and made == recorded
   }
 
-  claim before carry_out(_, upgrade) { last record.commit returned saved and saved == upgrade }
+  claim before carry_out(_, upgrade, _) { last record.commit returned saved and saved == upgrade }
 
   proposal = propose(data, folder, kit, request)
   for line in proposal.lines(kit.history, request.lists_all) { print(line) }
   if proposal.plan.is_empty() { return }
 
   saved_lines = proposal.lines(kit.history, true).map(line => printf.replace_control_chars(line))
-  carry_out(folder, prepare.write_record(folder, kit, proposal.plan, saved_lines))
+  carry_out(
+    folder,
+    prepare.write_record(folder, kit, proposal.plan, saved_lines),
+    is_resumed: false,
+  )
 }
 
 pub fn upgrade(data: Path, releases: Path, request: Request) {
   kit = Kit.open(releases)
   folder = io.Folder.open_to_edit(data)
   _lock = lock(folder)
-  unfinished = unfinished_record(folder) else return plan_and_upgrade(data, folder, kit, request)
+  var unfinished =
+    unfinished_record(folder) else return plan_and_upgrade(data, folder, kit, request)
 
   print(report.unfinished_line(unfinished))
   if unfinished.is_undoing() {
@@ -355,7 +365,8 @@ pub fn upgrade(data: Path, releases: Path, request: Request) {
   }
 
   transfer.drop_second_names(folder, unfinished)
-  carry_out(folder, unfinished)
+  unfinished.recall_merges(folder)
+  carry_out(folder, unfinished, is_resumed: true)
 
   // The instrument may have saved more files in the old layout since that plan was made.
   if request.from is none { plan_and_upgrade(data, folder, kit, request) }

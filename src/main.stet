@@ -93,12 +93,12 @@ pub fn main() -> u8 {
       Refused(refused) => complain(1, refused.reasons)
       NoSuchRelease(unknown) => complain(2, ["there's no release {unknown.name}"])
       Stopped(stopped) => if stopped.is_undone {
-        complain(1, [stopped.reason, "the upgrade was undone"])
+        complain(1, stopped.reasons + ["the upgrade was undone"])
       } else {
-        complain(3, [
-          stopped.reason,
-          "stopped halfway: once that's mended, run upgrade or rollback",
-        ])
+        complain(
+          3,
+          stopped.reasons + ["stopped halfway: once that's mended, run upgrade or rollback"],
+        )
       }
       Damaged(damaged) => complain(2, ["the record {damaged.path} is damaged: {damaged.problem}"])
       Invalid(invalid) => complain(2, ["the releases can't be used: {invalid.message}"])

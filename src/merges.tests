@@ -1,12 +1,13 @@
 // Upgrades that merge identical files, where one of those changes before the upgrade has ended.
 import io
+import json
 import sim
 import server/scenarios {
   CommandResult, main_host, read_file, remove_file, run_command, write_file,
 }
 import ./machine { machine_tree, make_link, write_releases }
 import ./main
-import ./record
+import ./record { Changes }
 import ./samples { move, numbered }
 
 const example = embed "../example/"
@@ -29,22 +30,30 @@ fn kill_before_any_file_moves() {
   }
 }
 
+// Makes the stopped upgrade's record one from before the merged files were saved.
+fn age_record() {
+  path = "machine/.relayout/1/gathering.json"
+  changes = json.decode_saved<Changes>(read_file(path) else panic("there's no record"))
+  write_file(path, json.encode(Changes { ..changes, merged: none }))
+}
+
 test "finishing an upgrade doesn't take away a calibration's only copy" with scenarios {
   scenarios.run(main.main, autostart: false, files: example, () => {
     twin = "instrument/calibration/detector.cal"
     write_file("machine/{twin}", "gain=1.0473\n")
     kill_before_any_file_moves()
+    if each(false, true) { age_record() }
     if each(true, false) {
       main_host().run_function(() => io.remove_tree("machine/instrument"))
     } else {
-      write_file("machine/{twin}", "gain=2\n")
+      write_file("machine/{each(twin, "cal/detector.cal")}", "gain=2\n")
     }
 
     before = machine_tree()
     result = run_command("upgrade machine releases")
     expect result.exit_code == 1 and result.stderr.ends_with("the upgrade was undone\n")
     expect result.stderr.contains("cal/detector.cal and {twin} ")
-    expect machine_tree() == before and before.has("cal/detector.cal: gain=1.0473")
+    expect machine_tree() == before and read_file("machine/cal/detector.cal") is not none
   })
 }
 

@@ -4,7 +4,9 @@ import io
 import ./access { Access }
 import ./assignment { Step }
 import ./carry
+import ./history { History }
 import ./kit { Kit }
+import ./outcome { fate, is_customers, is_protected }
 import ./plan { Install, NewFolder, Plan }
 import ./record { Carry, Changes, Folder, Item, Origin, Record, Replacement }
 
@@ -62,6 +64,30 @@ fn items_for(plan: Plan) -> List<Item> {
     + plan.installs.map(install => Item { after: install.path, digest: install.digest })
 }
 
+// Whether each calibration, measurement or other file of the customer's that's set aside is listed.
+spec fn lists_merged(merged: Map<Text, Text>, history: History, plan: Plan) -> Bool {
+  every step in plan.steps {
+    step.is_placed
+      or merged.has(step.file.path)
+      or (step.file.layout <= plan.target < history.releases.size
+        and not is_protected(history, step.file)
+        and not is_customers(history, step.file, plan.target + 1))
+  }
+}
+
+fn merged_files(history: History, plan: Plan) -> Map<Text, Text> {
+  claim lists_merged(result, history, plan)
+
+  var merged = Map<Text, Text>()
+  for step in plan.steps {
+    if not step.is_placed and fate(history, step.file, plan.target) is not :factory {
+      merged[step.file.path] = step.destination
+    }
+  }
+
+  merged
+}
+
 fn with_access(folder: io.Folder, wanted: [NewFolder]) -> List<Folder> {
   claim if succeeds {
     result.map(each => each.path) == wanted.map(each => each.path)
@@ -106,6 +132,7 @@ pub fn write_record(folder: io.Folder, kit: Kit, plan: Plan, preview: [Text]) ->
   // **The record is the plan.** round_trip.stet shows where its items lead, in each direction.
   claim before record.commit(_, _, changes, _) {
     are_items_of(changes.items, plan)
+      and (changes.merged is some(merged) and lists_merged(merged, kit.history, plan))
       and changes.reuse == plan.reuse
       and changes.old_folders.map(each => each.path) == plan.old_folders
       and changes.new_folders.map(each => each.path) == plan.new_folders.map(each => each.path)
@@ -146,6 +173,7 @@ pub fn write_record(folder: io.Folder, kit: Kit, plan: Plan, preview: [Text]) ->
       start: plan.start,
       kept: plan.kept,
     },
+    merged: merged_files(kit.history, plan),
   }
 
   record.commit(folder, path, changes, preview)

@@ -6,7 +6,7 @@ import ./links { Link }
 import ./outcome { Conflict }
 import ./plan { Plan }
 import ./preview
-import ./record { Record }
+import ./record { Merge, Record }
 import ./undo { Forecast, Obstacle }
 
 fn span_name(history: History, span: Span) -> Text {
@@ -101,6 +101,17 @@ pub fn conflict_line(history: History, conflict: Conflict) -> Text {
         + "put the real folder there"
     }
   }
+}
+
+pub fn merge_line(merge: Merge) -> Text {
+  at = if merge.place == merge.twin { "" } else { " at {merge.place}" }
+  "{merge.spare} and {merge.twin} were to be merged{at}, but one is gone or has changed"
+}
+
+// `path` is the old one of a file that the upgrade has set aside.
+pub fn changed_lines(upgrade: Record, path: Str) -> List<Text> {
+  merges = upgrade.changes.merges().filter(merge => merge.spare == path)
+  ["{path} has changed since the plan was made"] + merges.map(merge_line)
 }
 
 pub fn obstacle_line(obstacle: Obstacle) -> Text {

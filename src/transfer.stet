@@ -3,13 +3,17 @@
 import io
 import system
 import ./access
-import ./record { Item, Record, Side, make_slot_folders }
+import ./record { Item, Merge, Record, Side, make_slot_folders }
+import ./release { Digest }
 import ./survey
 import ./tree
 import ./undo { Forecast, Whereabouts }
 
 // A file isn't what it was when the plan was made.
 pub data Changed { path: Text }
+
+// The twins of these spares are gone, or no longer have the same bytes.
+pub data Unmergeable { merges: List<Merge> }
 
 // A file that the record doesn't know is in a reused folder, and would be wrong on one side.
 pub data Stray { path: Text }
@@ -93,6 +97,31 @@ fn check_set_aside(folder: io.Folder, record: Record) {
     Item { before: some(path), after: none, digest } = item else continue
     if survey.digest_of(folder, record.slot(index)) != digest { fail Changed { path } }
   }
+}
+
+fn has_bytes(folder: io.Folder, path: Str, digest: Digest) -> Bool {
+  if look_up(folder, path)?.kind != system.FileKind.file { return false }
+  (survey.digest_of(folder, path) == digest) catch io.Error { reason: :missing | :changed, .. } {
+    false
+  }
+}
+
+fn twin_path(folder: io.Folder, record: Record, merge: Merge) -> Text {
+  slot = record.slot(merge.twin_item else return merge.place)
+  if folder.exists(slot) { return slot }
+  if may_have_placed_files(record) { merge.place } else { merge.twin }
+}
+
+// Reads each spare's twin, wherever it is now.
+pub fn broken_merges(folder: io.Folder, record: Record) -> List<Merge> {
+  record.changes.merges().filter(merge => {
+    not has_bytes(folder, twin_path(folder, record, merge), merge.digest)
+  })
+}
+
+fn check_merges(folder: io.Folder, record: Record) {
+  merges = broken_merges(folder, record)
+  if not merges.is_empty() { fail Unmergeable { merges } }
 }
 
 // Puts back an installed file that was edited after the rollback's forecast, and fails.
@@ -198,7 +227,7 @@ pub fn drop_second_names(folder: io.Folder, record: Record) {
 }
 
 // Takes an upgrade from whatever stage it has reached to its end.
-pub fn finish_upgrade(folder: io.Folder, edit record: Record) {
+pub fn finish_upgrade(folder: io.Folder, edit record: Record, is_resumed: Bool) {
   // **An upgrade takes every file from the old side, and only then puts any on the new one.**
   claim before gather(_, _, side) { side is :before and not place called }
   claim before place(_, _, side) {
@@ -209,7 +238,7 @@ pub fn finish_upgrade(folder: io.Folder, edit record: Record) {
     match stage {
       :gathering => was.stage is :gathering
       :placing => was.stage is not :gathering or (gather returned _ and check_set_aside returned _)
-      else => stage is :done and place returned _
+      else => stage is :done and place returned _ and last check_merges returned _
     }
   }
 
@@ -217,6 +246,7 @@ pub fn finish_upgrade(folder: io.Folder, edit record: Record) {
   claim record.changes == old record.changes
 
   make_slot_folders(folder, record.path)
+  if is_resumed { check_merges(folder, record) }
   if record.stage is :gathering {
     record.enter(folder, :gathering)
     gather(folder, record, :before)
@@ -227,6 +257,7 @@ pub fn finish_upgrade(folder: io.Folder, edit record: Record) {
   record.enter(folder, :placing)
   arrange_folders(folder, record, :before, :after)
   place(folder, record, :after)
+  check_merges(folder, record)
   record.enter(folder, :done)
 }
 
