@@ -1,0 +1,47 @@
+// Rollbacks of an upgrade that came after other upgrades or releases, by the real commands.
+import server/scenarios { CommandResult, write_file }
+import ./machine { machine_tree, roll_back_as_previewed, succeed, write_releases }
+import ./main
+import ./release { Release }
+import ./samples { move, numbered }
+
+// Each file holds the path that it was saved at.
+fn save(listing: Str) {
+  for path in listing.words() { write_file("machine/{path}", path) }
+}
+
+fn with_machine(releases: [Release], listing: Str, scene: fn()) {
+  scenarios.run(main.main, autostart: false, () => {
+    write_releases(releases)
+    save(listing)
+    scene()
+  })
+}
+
+fn expect_carry(lines: Str, release: Int = 2) {
+  expect roll_back_as_previewed("--carry")
+    == CommandResult { stdout: "{lines}Rolled back the upgrade to release {release}.\n" }
+}
+
+fn moving_twice(kind: Str) -> List<Release> {
+  [
+    numbered(0, "cal={kind} config"),
+    numbered(1, "calib={kind} config", [move("cal", "calib")]),
+    numbered(2, "unit={kind} settings", [move("calib", "unit"), move("config", "settings")]),
+  ]
+}
+
+test "two carries take a new calibration all the way, if an upgrade only moved a late file"
+    with scenarios {
+  with_machine(moving_twice("calibration"), "cal/a.cal config/u.ini", () => {
+    original = machine_tree()
+    succeed("upgrade machine releases")
+    save("config/late.ini")
+    succeed("upgrade machine releases")
+    save("unit/new.cal")
+    expect_carry("")
+    expect_carry("calibration     move     unit/new.cal -> cal/new.cal\n")
+    expect machine_tree()
+      == (original + ["cal/new.cal: unit/new.cal", "config/late.ini: config/late.ini"]).sorted()
+  })
+}
