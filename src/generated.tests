@@ -328,6 +328,48 @@ test "so it is where many defaults have copies" (seed: u64) with scenarios {
   check_carry(seed, contests_copies: true)
 }
 
+// Upgrades, and returns whether that left a record.
+fn is_recorded(options: Str) -> Bool {
+  run_command("upgrade machine releases {options}").stdout.contains("The rollback record is in")
+}
+
+// Carries a new file back through the upgrade from `start` to `end`, and returns where it then is.
+// Returns none if the rollback is refused.
+fn Case.carry_back(self, path: Str, start: Size, end: Size) -> Text? {
+  places = model_old_places(@releases[start..end + 1], path)
+  result = run_command("rollback machine --carry")
+  if result.exit_code == 1 {
+    expect places.size != 1 or not result.stderr.contains(path)
+    return none
+  }
+
+  place = places.first() else path
+  expect result.exit_code == 0 and places.size <= 1 and machine_tree().has("{place}: new")
+  place
+}
+
+// A late file in the first layout makes the second upgrade begin before the first one ended.
+fn check_two_carries(seed: u64) {
+  with_case(seed, case => {
+    var rng = random.new(seed)
+    newest = case.releases.size - 1
+    (first, last) = (case.releases[0].layout.folders, case.releases[newest].layout.folders)
+    stop = 1 + rng.below(newest)
+    if first.is_empty() or last.is_empty() or not is_recorded("--from 0 --to {stop}") { return }
+    write_file("machine/{pick(edit rng, first.keys())}/late", "late")
+    if not is_recorded("") { return }
+
+    path = "{pick(edit rng, last.keys())}/{pick(edit rng, ["new.gc", "new.lc"])}"
+    write_file("machine/{path}", "new")
+    _ = case.carry_back(case.carry_back(path, stop, newest) else return, 0, stop)
+  })
+}
+
+test "each carry takes new work to the release that the upgrade before it reached" (seed: u64)
+    with scenarios {
+  check_two_carries(seed +% u64(each(0..4)))
+}
+
 fn check_owners(seed: u64) {
   with_case(seed, case => {
     if case.before == case.after { return }
