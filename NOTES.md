@@ -116,7 +116,8 @@ Upgrades and rollbacks
 
 Carrying new work back
 - What's new goes by the upgrade's plan, so a file that was saved while the upgrade ran counts as new.
-- If `Layout:` named several layouts that fit equally well, the first is the old one.
+- If `Layout:` named several layouts that fit equally well, the first is the old one. But it's never
+  one before the release that the latest earlier upgrade reached, unless that has been rolled back.
 - A new file that the upgrade would remove as a factory version has no old place, and stays. If the old
   default returns to the path that it would have had, the rollback is refused.
 - The declared folder that offers a path is the innermost one. A path that the upgrade would refuse,

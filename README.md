@@ -80,7 +80,7 @@ an upgrade, move `.relayout/` out of the data folder too, or that upgrade still 
 
 `rollback` leaves newer files where they are, and refuses if an installed default has been edited.
 `rollback --carry` also takes the new work to the layout that the upgrade began from, or to the oldest
-if the folder was halfway:
+if the folder was halfway, but no further back than the release that the upgrade before it reached:
 
     calibration     move     instrument/calibration/lamp.cal -> cal/lamp.cal
     measurement     move     results/ -> data/ (2 files)

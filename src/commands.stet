@@ -246,9 +246,11 @@ fn propose_rollback(folder: io.Folder, edit upgrade: Record, carries: Bool) -> F
     fail Refused { reasons: ["{work} stopped halfway: finish it, or roll back without --carry"] }
   }
 
+  is_carrying = carries or upgrade.carry is not none
+  if is_carrying { upgrade.follow(upgrade.release_before(folder)) }
+
   // Until old files return, all that's in the folder is in the new layout, so a carry that was
   // stopped can take in what has been saved since.
-  is_carrying = carries or upgrade.carry is not none
   forecast = if is_carrying and transfer.may_have_placed_files(upgrade) {
     forecast_carry(folder, edit upgrade)
   } else {

@@ -229,6 +229,31 @@ pub fn latest(folder: io.Folder) -> Record? {
   none
 }
 
+// The part of `Changes` that a later upgrade needs. The rest can be very long.
+data Heading is Json { release: Text }
+
+// Returns the release of the latest upgrade before this one that hasn't been rolled back. That one
+// is done, or this one couldn't have begun.
+pub fn Record.release_before(self, folder: io.Folder) -> Text? {
+  for number in reverse numbers(folder) {
+    file = stage_file("{records_folder}/{number}", :done)
+    if paths.is_inside(file, @path) or not folder.exists(file) { continue }
+    saved = folder.read(file)
+    heading = json.decode<Heading>(saved) catch e { fail Damaged { path: file, problem: "{e}" } }
+    return heading.release
+  }
+
+  none
+}
+
+// The next rollback starts from the release that the upgrade before this one `reached`. So new work
+// goes no further back than that, even if a late file made this upgrade begin earlier.
+pub fn Record.follow(edit self, reached: Text?) {
+  edit origin = @changes.origin else return
+  earlier = origin.releases.find_where(each => each.layout.release == reached) else origin.start
+  origin = Origin { ..origin, start: max(origin.start, earlier) }
+}
+
 // These are often empty, so a backup or a cleanup may have dropped them since an earlier run.
 pub fn make_slot_folders(folder: io.Folder, record_path: Str) {
   folder.make_folders("{record_path}/new")

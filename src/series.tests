@@ -45,3 +45,18 @@ test "two carries take a new calibration all the way, if an upgrade only moved a
       == (original + ["cal/new.cal: unit/new.cal", "config/late.ini: config/late.ini"]).sorted()
   })
 }
+
+test "the list names the folder that measurements then go to" with scenarios {
+  with_machine(moving_twice("measurements"), "cal/a.raw config/u.ini", () => {
+    succeed("upgrade machine releases --to 1")
+
+    // An upgrade that has been rolled back doesn't count.
+    succeed("upgrade machine releases")
+    succeed("rollback machine")
+    save("cal/late.raw")
+    succeed("upgrade machine releases")
+    save("unit/new.raw")
+    expect_carry("measurement     move     unit/ -> calib/ (1 file)\n")
+    expect_carry("measurement     move     calib/ -> cal/ (1 file)\n", release: 1)
+  })
+}
