@@ -1,9 +1,9 @@
 // Rollbacks of an upgrade that came after other upgrades or releases, by the real commands.
-import server/scenarios { CommandResult, write_file }
+import server/scenarios { CommandResult, read_file, write_file }
 import ./machine { machine_tree, roll_back_as_previewed, succeed, write_releases }
 import ./main
 import ./release { Release }
-import ./samples { move, numbered }
+import ./samples { move, numbered, retire, split }
 
 // Each file holds the path that it was saved at.
 fn save(listing: Str) {
@@ -58,5 +58,36 @@ test "the list names the folder that measurements then go to" with scenarios {
     save("unit/new.raw")
     expect_carry("measurement     move     unit/ -> calib/ (1 file)\n")
     expect_carry("measurement     move     calib/ -> cal/ (1 file)\n", release: 1)
+  })
+}
+
+// Release 1 splits cal and retires work. Release 2 retires the part, and uses the name work again.
+fn with_release_one(scene: fn()) {
+  releases = [
+    numbered(0, "cal=calibration lamp=calibration work"),
+    numbered(1, "cal=calibration cal-uv=calibration lamp=calibration", [
+      split("cal", [("*.uv", "cal-uv")]),
+      retire("work"),
+    ]),
+    numbered(2, "unit=calibration work=calibration", [
+      move("cal", "unit"),
+      retire("cal-uv"),
+      move("lamp", "work"),
+    ]),
+  ]
+  with_machine(releases, "cal/a.cal cal-uv/old.uv lamp/l.cal", scene)
+}
+
+test "the upgrade after a carry doesn't retire a calibration that's in use" with scenarios {
+  with_release_one(() => {
+    succeed("upgrade machine releases")
+    save("work/new.cal unit/new.uv")
+    upgraded = machine_tree()
+    expect_carry(
+      "calibration     move     work/new.cal -> lamp/new.cal\n"
+        + "unit/new.uv is newer than the upgrade, and stays there.\n"
+    )
+    succeed("upgrade machine releases")
+    expect machine_tree() == upgraded
   })
 }
