@@ -336,7 +336,7 @@ fn is_recorded(options: Str) -> Bool {
 // Carries a new file back through the upgrade from `start` to `end`, and returns where it then is.
 // Returns none if the rollback is refused.
 fn Case.carry_back(self, path: Str, start: Size, end: Size) -> Text? {
-  places = model_old_places(@releases[start..end + 1], path)
+  places = model_old_places(@releases[..end + 1], path, start)
   result = run_command("rollback machine --carry")
   if result.exit_code == 1 {
     expect places.size != 1 or not result.stderr.contains(path)

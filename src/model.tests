@@ -171,10 +171,27 @@ fn model_exposes(releases: [Release], path: Str) -> Bool {
   false
 }
 
+// Whether a release has emptied `path`, and none has since filled its folder or started it afresh.
+fn model_is_left_over(releases: [Release], path: Str) -> Bool {
+  for index in reverse 1..releases.size {
+    (previous, release) = (releases[index - 1], releases[index])
+    for folder in release.layout.folders.keys().filter(it => path.starts_with("{it}/")) {
+      is_filled = release.layout.changes.any(change => change.destinations().has(folder))
+      is_emptied = not model_route(release, "{folder}/").starts_with("{folder}/")
+      if is_filled or is_emptied or not previous.layout.folders.has(folder) { return false }
+    }
+
+    if model_route(release, path) != path { return true }
+  }
+
+  false
+}
+
 // Finds the old places of a new file, or of a folder whose path ends with a slash, by trying each
-// ending of its path in each of the first release's folders. A release takes off one `d` at most.
-pub fn model_old_places(releases: [Release], path: Str) -> List<Text> {
+// ending of its path in each of the folders of `start`. A release takes off one `d` at most.
+pub fn model_old_places(history: [Release], path: Str, start: Size = 0) -> List<Text> {
   if path.starts_with("retired/") { return [] }
+  releases = history[start..]
   var endings: List<Text> = [path]
   for at, byte in path.bytes {
     if byte == '/' { endings.push(path[at + 1..]) }
@@ -192,6 +209,7 @@ pub fn model_old_places(releases: [Release], path: Str) -> List<Text> {
       declared.all(other => other.size <= folder.size or not place.starts_with("{other}/"))
         and model_carry(releases, place) == path
         and not model_exposes(releases, place)
+        and not model_is_left_over(history[..start + 1], place)
     })
 
     fewest = offered.map(place => place.count("/")).min() else continue

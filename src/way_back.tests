@@ -1,6 +1,6 @@
 import random
-import ./model { model_old_places, random_history }
-import ./samples { move, numbered, split, three_releases }
+import ./model { model_carry, model_old_places, random_history }
+import ./samples { move, numbered, split, three_releases, tree_of }
 
 fn places_of(history: History, path: Str, start: Size = 0) -> List<Text> {
   WayBack.of(history, start).old_places(path, :unread(0))
@@ -79,7 +79,28 @@ test "the old places are those that a search of all short paths finds" (seed: u6
   for folder in way.new_layout().folders.keys() + ["a", "e"] {
     for name in ["new.gc", "new.lc", "d/new.gc", "sub.gc/new", "sub/"] {
       path = "{folder}/{name}"
-      expect way.old_places(path, :unread(0)) == model_old_places(history.releases[start..], path)
+      expect way.old_places(path, :unread(0)) == model_old_places(history.releases, path, start)
+    }
+  }
+}
+
+test "no file at an old place makes the folder look older than it is" (seed: u64) {
+  var rng = random.new(seed)
+  history = random_history(edit rng, 3 + rng.below(2))
+  start = 1 + rng.below(history.newest())
+  way = WayBack.of(history, start)
+  for folder, _ in way.new_layout().folders {
+    for name in ["new.gc", "d/new.gc", "x.gc", "y.lc"] {
+      for bytes in ["mine", "one", "two"] {
+        for place in way.old_places("{folder}/{name}", :hashed(bytes)) {
+          // The stamp rules out the layouts that the file merely fits as well.
+          var releases = copy history.releases[..start + 1]
+          releases[start].factory["stamp"] = "v"
+          tree = tree_of("stamp=v {place}={bytes}")
+          present = identify.identify(History.of(releases), tree, start)
+          expect present.span.oldest == start
+        }
+      }
     }
   }
 }
