@@ -121,7 +121,8 @@ Carrying new work back
 - A new file that the upgrade would remove as a factory version has no old place, and stays. If the old
   default returns to the path that it would have had, the rollback is refused.
 - The declared folder that offers a path is the innermost one. A path that the upgrade would refuse,
-  such as one where it would stop protecting a calibration, isn't an old place.
+  such as one where it would stop protecting a calibration, isn't an old place. Nor is one where,
+  without `--from`, it would take the file for an earlier release's leftover, by its path or its bytes.
 - A link that has replaced a folder which the upgrade put files in isn't carried, and is refused.
 - A new empty folder with several old places is refused as a file is. A folder that's already at a new
   one's old place, or that returns there, keeps its own owner and permissions.

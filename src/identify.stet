@@ -59,9 +59,9 @@ fn refilled_folders(previous: Layout, next: Layout) -> List<Text> {
   fresh + next.changes.flat_map(change => change.destinations())
 }
 
-type Layouts { history: read History, refilled: List<List<Text>> }
+pub type Layouts { history: read History, refilled: List<List<Text>> }
 
-fn Layouts.of(history: History) -> Layouts {
+pub fn Layouts.of(history: History) -> Layouts {
   var refilled: List<List<Text>> = [[]]
   for index in 1..history.releases.size {
     (previous, next) = (history.releases[index - 1].layout, history.releases[index].layout)
@@ -134,6 +134,16 @@ fn Layouts.fit(self, path: Str, content: Content?, recorded: Size?) -> Fit {
   }
 
   Fit { path, sign: possible.filter(layout => layout >= first_shipping), possible }
+}
+
+// Whether a file in one of this layout's folders would be taken for an earlier release's leftover,
+// by its path or by its bytes.
+pub fn Layouts.is_left_over(self, path: Str, content: Content, layout: Size) -> Bool {
+  if layout == 0 { return false }
+  if not @with_room_for(path).has(layout) { return true }
+  if content is not :hashed(_) { return false }
+  sign = @fit(path, content, none).sign
+  not sign.has(layout) and sign.any(earlier => earlier < layout)
 }
 
 fn Span.has(self, layout: Size) -> Bool { @oldest <= layout <= @newest }

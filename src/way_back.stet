@@ -1,7 +1,7 @@
 // Follows an upgrade backward, to find where a file that was made after it would have been before.
 import ./folders { factory_folders }
 import ./history { History }
-import ./identify { Located }
+import ./identify { Layouts, Located }
 import ./layout { Layout, retired_folder }
 import ./outcome { fate, is_customers }
 import ./paths { lies_in }
@@ -10,8 +10,9 @@ import ./tree { Content }
 
 // The upgrade went from the layout `start` to the history's newest.
 pub type WayBack {
-  pub readonly history: History,
+  pub readonly history: read History,
   pub readonly start: Size,
+  layouts: Layouts,
 
   // The first layout, from `start` on, that declares each folder.
   declared_in: Map<Text, Size>,
@@ -19,7 +20,7 @@ pub type WayBack {
 }
   claim @start < @history.releases.size
 
-pub fn WayBack.of(take history: History, start: Size) -> WayBack {
+pub fn WayBack.of(history: History, start: Size) -> WayBack {
   require start < history.releases.size
 
   var declared_in = Map<Text, Size>()
@@ -28,7 +29,7 @@ pub fn WayBack.of(take history: History, start: Size) -> WayBack {
   }
 
   needed_folders = factory_folders(history.releases[history.newest()])
-  WayBack { history, start, declared_in, needed_folders }
+  WayBack { history, start, layouts: Layouts.of(history), declared_in, needed_folders }
 }
 
 pub fn WayBack.old_layout(self) -> read Layout { @history.releases[@start].layout }
@@ -63,11 +64,13 @@ pub spec fn WayBack.puts_back(self, place: Text, content: Content, path: Text) -
     and @history.place(place, @start, count - 1) == path
 }
 
-// Whether the upgrade would keep such a file and put it at `path`, and not refuse or replace it.
+// Whether the upgrade would take such a file for one of the old layout's and put it at `path`, and
+// not refuse or replace it.
 fn WayBack.brings(self, place: Text, content: Content, path: Str) -> Bool {
   claim if result { @puts_back(place, content, path) }
 
   if @old_layout().home_of(place) is none { return false }
+  if @layouts.is_left_over(place, content, @start) { return false }
   (file, target) = (Located { path: place, content, layout: @start }, @history.newest())
   is_accepted = if content is :link(_) {
     release_behind_link(@history, file, target) is none
