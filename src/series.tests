@@ -91,3 +91,52 @@ test "the upgrade after a carry doesn't retire a calibration that's in use" with
     expect machine_tree() == upgraded
   })
 }
+
+fn expect_stray(path: Str, options: Str = "") {
+  before = machine_tree()
+  expect roll_back_as_previewed(options) == CommandResult {
+    exit_code: 1,
+    stderr: "relayout: {path} is new, and its folder's name has another meaning in each layout: "
+      + "move it out of there\n",
+  }
+
+  expect machine_tree() == before
+}
+
+// Release 1 retires work, and `last` has another folder of that name. The machine stops at each.
+fn with_second_work(last: Release, scene: fn()) {
+  releases = [
+    numbered(0, "cal=calibration work"),
+    numbered(1, "cal=calibration", [retire("work")]),
+    last,
+  ]
+  with_machine(releases, "cal/a.cal work/w.mac", () => {
+    succeed("upgrade machine releases --from 0 --to 1")
+    succeed("upgrade machine releases")
+    save("work/new.cal")
+    scene()
+  })
+}
+
+test "two rollbacks don't leave a new calibration among an older folder's files" with scenarios {
+  with_second_work(numbered(2, "work=calibration", [move("cal", "work")]), () => {
+    expect_stray("work/new.cal")
+    expect_carry("calibration     move     work/new.cal -> cal/new.cal\n")
+    succeed("rollback machine")
+    expect read_file("machine/cal/new.cal") == "work/new.cal"
+  })
+}
+
+test "nor do two carries, if that folder was started afresh" with scenarios {
+  with_second_work(numbered(2, "cal=calibration work=calibration"), () => {
+    expect_stray("work/new.cal", each("", "--carry"))
+  })
+}
+
+test "the older folder counts even if no upgrade here has passed it" with scenarios {
+  with_release_one(() => {
+    succeed("upgrade machine releases")
+    save("work/new.cal")
+    expect_stray("work/new.cal")
+  })
+}
