@@ -12,8 +12,9 @@ import ./machine {
 }
 import ./main
 import ./model {
-  Folder, contest_copies, model_carry, model_defaults, model_folders, model_is_mixed,
-  model_old_places, model_protects, model_route, model_upgrade, pick, random_folder, random_history,
+  Folder, contest_copies, model_carry, model_defaults, model_folders, model_is_left_over,
+  model_is_mixed, model_old_places, model_protects, model_route, model_upgrade, pick, random_folder,
+  random_history,
 }
 import ./release { Release }
 
@@ -368,6 +369,41 @@ fn check_two_carries(seed: u64) {
 test "each carry takes new work to the release that the upgrade before it reached" (seed: u64)
     with scenarios {
   check_two_carries(seed +% u64(each(0..4)))
+}
+
+// The machine stops at any releases, and each rollback may carry.
+fn check_rollbacks(seed: u64) {
+  with_case(seed, case => {
+    var rng = random.new(seed), starts = List<Size>(), reached: Size = 0
+    newest = case.releases.size - 1
+    for stop in 1..=newest {
+      if stop < newest and rng.below(4) == 0 { continue }
+      if not is_recorded("--from {reached} --to {stop}") { return }
+      starts.push(reached)
+      reached = stop
+    }
+
+    declared = case.releases[newest].layout.folders.keys()
+    if declared.is_empty() { return }
+    path = "{pick(edit rng, declared)}/{pick(edit rng, ["new", "new", "d/new"])}"
+    if model_is_left_over(case.releases, path) { return }
+    write_file("machine/{path}", "new")
+    for start in reverse starts {
+      result = run_command("rollback machine {pick(edit rng, ["", "--carry"])}")
+      if result.exit_code == 1 and result.stderr.contains("/new is new") { return }
+      expect result.exit_code == 0
+      [place] = machine_tree().filter_map(entry => Text(try entry.strip_suffix(": new")))
+        else panic("the new file is lost")
+      if case.releases[start].layout.folders.any((folder, _) => place.starts_with("{folder}/")) {
+        expect model_carry(case.releases[start..], place) == path
+      }
+    }
+  })
+}
+
+test "no series of rollbacks leaves a new file in a folder whose files belong elsewhere" (seed: u64)
+    with scenarios {
+  check_rollbacks(seed +% u64(each(0..4)))
 }
 
 fn check_owners(seed: u64) {

@@ -172,7 +172,7 @@ fn model_exposes(releases: [Release], path: Str) -> Bool {
 }
 
 // Whether a release has emptied `path`, and none has since filled its folder or started it afresh.
-fn model_is_left_over(releases: [Release], path: Str) -> Bool {
+pub fn model_is_left_over(releases: [Release], path: Str) -> Bool {
   for index in reverse 1..releases.size {
     (previous, release) = (releases[index - 1], releases[index])
     for folder in release.layout.folders.keys().filter(it => path.starts_with("{it}/")) {
