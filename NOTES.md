@@ -2,7 +2,10 @@
 
 ## Open questions
 
-None.
+- **Should a rollback be refused once another installer has taken the folder past its release?** That's a
+  limit of rule 19. If such an installer adds a new `work`, what's in it by the next upgrade isn't new to
+  that upgrade, and if it finished, a carry finds later files already at their old places. The record
+  before knows nothing of that release, so rolling it back brings the old `work` back around them.
 
 ## Rules that must always hold
 
@@ -32,6 +35,8 @@ None.
 17. The preview lists every copy that the upgrade adds.
 18. An upgrade never succeeds having set aside the only copy of a calibration or measurement that it
     merged.
+19. No series of rollbacks leaves a new calibration in an older, different folder of the same name,
+    unless it's saved in a rollback's last stage.
 
 ## Other rules
 
@@ -101,13 +106,17 @@ Upgrades and rollbacks
   folder of that name. A new file there would be in the wrong folder on one side, so an upgrade or a
   rollback that finds one doesn't go on until it has been moved out. That leaves out a file that's
   saved once a rollback is putting the old ones back.
+- A folder that the upgrade adds is reused too, with all that's in it, if any earlier release had one of
+  that name whose files now belong elsewhere. It's added if the layout that `--carry` goes to lacks it, or
+  the release that the upgrade before reached does. In a folder that the upgrade adds or sends another
+  to, the name of such an older subfolder counts even if the customer makes it.
 - The same goes for a mixed folder: one that a split has partly emptied, in this upgrade or an earlier
   release, and that the upgrade sends another folder's files directly into. It includes the subfolders
   that the release doesn't declare, and keeps its own owner and permissions. If all that a folder has
   lost is a declared subfolder, only a new file under that subfolder's name counts. A folder that
   gets another's files but isn't split takes new files through a plain rollback.
 - Which folders are reused or mixed is saved in the record, so a record from a build that didn't
-  save that is rolled back without the check.
+  save that is rolled back without the check. Added folders are checked wherever `--carry` would work.
 - A plain rollback is refused while a file that the upgrade installed has been edited, or something new is
   where an old file has to go. An edit during the rollback stays in place, and stops it halfway.
 - Records are never deleted. A rollback names each old file that someone has deleted, from the folder

@@ -239,6 +239,11 @@ fn forecast_carry(folder: io.Folder, edit upgrade: Record) -> Forecast {
   }
 }
 
+// An earlier record that's damaged only stops a carry, which wouldn't know how far back to go.
+fn known_release_before(folder: io.Folder, upgrade: Record) -> Text? {
+  upgrade.release_before(folder) catch Damaged(_) { none }
+}
+
 // Works out what a rollback would do, or refuses it.
 fn propose_rollback(folder: io.Folder, edit upgrade: Record, carries: Bool) -> Forecast {
   if carries and upgrade.carry is none and upgrade.stage is not :done {
@@ -247,7 +252,9 @@ fn propose_rollback(folder: io.Folder, edit upgrade: Record, carries: Bool) -> F
   }
 
   is_carrying = carries or upgrade.carry is not none
-  if is_carrying { upgrade.follow(upgrade.release_before(folder)) }
+  upgrade.follow(
+    if is_carrying { upgrade.release_before(folder) } else { known_release_before(folder, upgrade) }
+  )
 
   // Until old files return, all that's in the folder is in the new layout, so a carry that was
   // stopped can take in what has been saved since.
@@ -306,7 +313,10 @@ fn try_to_undo(folder: io.Folder) -> Bool {
 }
 
 fn carry_out(folder: io.Folder, take upgrade: Record, is_resumed: Bool) {
-  transfer.finish_upgrade(folder, edit upgrade, is_resumed) catch failure {
+  {
+    upgrade.follow(known_release_before(folder, upgrade))
+    transfer.finish_upgrade(folder, edit upgrade, is_resumed)
+  } catch failure {
     reasons: List<Text> = match failure {
       transfer.Changed(changed) => report.changed_lines(upgrade, changed.path)
       transfer.Unmergeable(found) => found.merges.map(report.merge_line)

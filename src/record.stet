@@ -246,12 +246,20 @@ pub fn Record.release_before(self, folder: io.Folder) -> Text? {
   none
 }
 
-// The next rollback starts from the release that the upgrade before this one `reached`. So new work
-// goes no further back than that, even if a late file made this upgrade begin earlier.
+// Allows for the rollbacks that may follow this upgrade's, given the release that the one before it
+// `reached`. This isn't saved, so it holds for an older version's records too.
 pub fn Record.follow(edit self, reached: Text?) {
+  made = @changes.folders_only_on(:after)
   edit origin = @changes.origin else return
   earlier = origin.releases.find_where(each => each.layout.release == reached) else origin.start
+
+  // New work goes no further back than that, even if a late file made this upgrade begin earlier.
   origin = Origin { ..origin, start: max(origin.start, earlier) }
+
+  // The two differ if another installer has been at work between the upgrades.
+  for layout in Set.of([earlier, origin.start]) {
+    @changes.reuse.add_namesakes(origin.releases, layout, made, origin.kept)
+  }
 }
 
 // These are often empty, so a backup or a cleanup may have dropped them since an earlier run.

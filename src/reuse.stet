@@ -1,9 +1,11 @@
 // The folders whose names an upgrade uses again, as when two swap names. A path in one of those
 // means one thing before the upgrade and another after it. So does one in a mixed folder, which is
 // only partly emptied, and gets another folder's files.
+import ./folders { factory_folders }
 import ./history { History }
 import ./identify { Span }
 import ./paths
+import ./release { Release }
 
 // The innermost path that's listed decides. So a folder is only listed if it differs from its
 // parent, and a file only if the upgrade leaves it in a reused folder.
@@ -108,4 +110,55 @@ fn losses_of(history: History, folder: Str, target: Size) -> Losses {
   }
 
   losses
+}
+
+// Whether an earlier release had a different folder by this name than the last one has. `own` has
+// each one's folders. A customer's counts too, if a release takes it out of its parent.
+fn has_namesake(releases: [Release], own: [Set<Text>], folder: Str) -> Bool {
+  (path, parent) = ("{folder}/", "{folder.cut_last('/').0}/")
+  for index in 1..releases.size {
+    layout = releases[index].layout
+    if layout.route(path) == path { continue }
+    if not own[index - 1].has(folder) and layout.route(parent) != parent { continue }
+
+    var place = path
+    for later in releases[index..] { place = later.layout.route(place) }
+    if place != path { return true }
+  }
+
+  false
+}
+
+// Adds the folders that the last release adds to the layout `start`, under names that earlier ones
+// had for others, which a rollback may bring back. `made` are the folders that the upgrade makes,
+// and `kept` is all that it leaves in place.
+pub fn Reuse.add_namesakes(
+  edit self,
+  releases: [Release],
+  start: Size,
+  made: [Text],
+  kept: [Text],
+) {
+  own = releases.map(factory_folders)
+  last = releases.size - 1
+  var added = own[last].union(Set.of(made)).difference(own[start])
+
+  // In a folder that's new or refilled, the customer may yet make one with an old subfolder's name.
+  changes = releases[start + 1..].flat_map(release => release.layout.changes)
+  refilled = Set.of(changes.flat_map(change => change.destinations()))
+  for folder, _ in releases[last].layout.folders {
+    if releases[start].layout.folders.has(folder) and not refilled.has(folder) { continue }
+    for earlier in own {
+      added.add_all(
+        earlier.filter(path => paths.is_inside(path, folder) and not own[last].has(path))
+      )
+    }
+  }
+
+  found = added.filter(folder => has_namesake(releases, own, folder))
+  if found.is_empty() { return }
+  for folder in found { @is_reused[folder] = true }
+  for path in kept {
+    if not path.ends_with("/") and @covers(path) { @is_reused[path] = false }
+  }
 }

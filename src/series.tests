@@ -1,6 +1,7 @@
 // Rollbacks of an upgrade that came after other upgrades or releases, by the real commands.
-import server/scenarios { CommandResult, read_file, write_file }
-import ./machine { machine_tree, roll_back_as_previewed, succeed, write_releases }
+import sim
+import server/scenarios { CommandResult, read_file, run_command, write_file }
+import ./machine { machine_tree, make_folder, roll_back_as_previewed, succeed, write_releases }
 import ./main
 import ./release { Release }
 import ./samples { move, numbered, retire, split }
@@ -138,5 +139,86 @@ test "the older folder counts even if no upgrade here has passed it" with scenar
     succeed("upgrade machine releases")
     save("work/new.cal")
     expect_stray("work/new.cal")
+  })
+}
+
+// Release 1 retires work, and the machine is upgraded to that. Release 2 starts work afresh.
+fn with_fresh_work(scene: fn()) {
+  releases = [
+    numbered(0, "work config"),
+    numbered(1, "config", [retire("work")]),
+    numbered(2, "work=calibration settings", [move("config", "settings")]),
+    numbered(3, "work=calibration work/uv=calibration settings"),
+  ]
+  with_machine(releases, "work/w.mac config/u.ini", () => {
+    succeed("upgrade machine releases --from 0 --to 1")
+    scene()
+  })
+}
+
+test "so it does if another installer made the new one" with scenarios {
+  with_fresh_work(() => {
+    make_folder("work")
+    succeed("upgrade machine releases --from {each(1, 2)}")
+    save("work/new.cal")
+    expect_stray("work/new.cal")
+  })
+}
+
+// An upgrade of that machine makes fewer file operations than this.
+const most_operations = 500
+
+test "a stopped upgrade doesn't go on past a new file there either" with scenarios {
+  with_fresh_work(() => {
+    operation = 20 * each(1..=most_operations / 20)
+    (_, killed) = sim.pause_at_file_operation(
+      operation,
+      1m,
+      () => run_command("upgrade machine releases"),
+      process => sim.kill(process),
+    )
+
+    if operation == most_operations { expect killed is none }
+    if not run_command("status machine releases").stdout.contains("stopped halfway\n") { return }
+    save("work/late.mac")
+    result = run_command("upgrade machine releases")
+    expect result.exit_code is 1 | 3 and result.stderr.starts_with("relayout: work/late.mac is new")
+  })
+}
+
+test "a later upgrade, which doesn't add that folder, can still be rolled back" with scenarios {
+  with_fresh_work(() => {
+    succeed("upgrade machine releases --to 2")
+    if each(false, true) { save("config/late.ini") }
+    succeed("upgrade machine releases")
+    path = each("work/new.cal", "work/uv/new.cal")
+    save(path)
+    succeed("rollback machine")
+    expect_stray(path)
+  })
+}
+
+test "a folder that only gets its own name back isn't a different one" with scenarios {
+  releases = [
+    numbered(0, "cal=calibration"),
+    numbered(1, "unit=calibration", [move("cal", "unit")]),
+    numbered(2, "cal=calibration", [move("unit", "cal")]),
+  ]
+  with_machine(releases, "cal/a.cal", () => {
+    succeed("upgrade machine releases --from 0 --to 1")
+    succeed("upgrade machine releases")
+    save("cal/new.cal")
+    for _ in 0..2 { succeed("rollback machine") }
+    expect machine_tree() == ["cal/", "cal/a.cal: cal/a.cal", "cal/new.cal: cal/new.cal"]
+  })
+}
+
+test "an earlier record that's damaged only stops a carry" with scenarios {
+  with_fresh_work(() => {
+    succeed("upgrade machine releases")
+    write_file("machine/.relayout/1/done.json", "\{")
+    result = roll_back_as_previewed("--carry")
+    expect result.exit_code == 2 and result.stderr.contains(".relayout/1/done.json is damaged")
+    succeed("rollback machine")
   })
 }
