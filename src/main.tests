@@ -140,6 +140,20 @@ test "the target has to be a release, and not an earlier one" with scenarios {
   })
 }
 
+const from_advice = "relayout: if you know which release's layout this is, give it to preview or upgrade with --from\n"
+
+test "a folder that only seems to be past the target is refused with advice" with scenarios {
+  with_example(() => {
+    write_file("machine/reports/q.pdf", "the lab's own")
+    expect run_command("{each("preview", "upgrade")} machine releases --to 2.0") == CommandResult {
+      exit_code: 1,
+      stderr: "relayout: this folder has files of release 3.0, so it's past 2.0\n{from_advice}",
+    }
+
+    succeed("upgrade machine releases --to 2.0 --from 1.0")
+  })
+}
+
 const upgraded_tree: List<Text> = [
   "instrument/",
   "instrument/calibration/",
