@@ -154,6 +154,22 @@ test "a folder that only seems to be past the target is refused with advice" wit
   })
 }
 
+test "that advice is given just if --from was left out, and could get the folder there"
+    with scenarios {
+  with_example(() => {
+    names = ["1.0", "2.0", "3.0"]
+    for name in names[..each(0..=3)] { succeed("upgrade machine releases --to {name}") }
+    if each(false, true) { _ = run_command("rollback machine") }
+    write_file("machine/{each("reports", "results")}/mine", "the lab's own")
+    (command, from) = ("preview machine releases --to {each("1.0", "2.0")}", each("", "--from 3.0"))
+    result = run_command("{command} {from}")
+    if result.exit_code == 0 { return }
+    could_help =
+      from == "" and names.any(name => run_command("{command} --from {name}").exit_code == 0)
+    expect result.exit_code == 1 and result.stderr.ends_with(from_advice) == could_help
+  })
+}
+
 const upgraded_tree: List<Text> = [
   "instrument/",
   "instrument/calibration/",
