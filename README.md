@@ -60,6 +60,10 @@ nothing does, the files can't settle it:** the folder is taken for the later rel
 calibration is listed as a default, and may be replaced or removed. It's then in the record, and
 `rollback` brings it back. So check the `Layout:` line, and give `--from` if it's wrong.
 
+Nor can the files show that a folder with a later release's name is the lab's own. Add `reports/q.pdf` to
+the example machine, and it seems to be halfway to 3.0, so `--to 2.0` is refused until you give
+`--from 1.0`.
+
 Stop the instrument's software first. If an upgrade is interrupted, run `upgrade` again to finish
 it, or `rollback` to undo it. If it merges two identical files, and the one that's to remain has been
 deleted or changed meanwhile, it names both and undoes itself. Then just run it again.

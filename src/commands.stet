@@ -130,7 +130,10 @@ fn propose(data: Path, folder: io.Folder, kit: Kit, request: Request) -> Proposa
   var present = find_layout(folder, history, tree, request.from)
   if present.span.newest > target {
     (newer, older) = (history.name(present.span.newest), history.name(target))
-    fail Refused { reasons: ["this folder has files of release {newer}, so it's past {older}"] }
+    var reasons: List<Text> = ["this folder has files of release {newer}, so it's past {older}"]
+    is_recorded = recorded_release(folder, history) is some(recorded) and recorded > target
+    if request.from is none and not is_recorded { reasons.push(report.from_advice) }
+    fail Refused { reasons }
   }
 
   rivals = plan.rivals(history, present.files, target)

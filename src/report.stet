@@ -40,15 +40,16 @@ pub fn layout_lines(history: History, present: Present) -> List<Text> {
   lines
 }
 
+pub const from_advice =
+  "if you know which release's layout this is, give it to preview or upgrade with --from"
+
 pub fn unclear_lines(history: History, unclear: Unclear) -> List<Text> {
   var lines: List<Text> = match unclear {
     :not_a_data_folder => ["this folder has none of the folders or factory files of any release"]
     :ambiguous(ambiguities) => ambiguities.map(each => ambiguity_line(history, each))
   }
 
-  lines.push(
-    "if you know which release's layout this is, give it to preview or upgrade with --from"
-  )
+  lines.push(from_advice)
   lines
 }
 
