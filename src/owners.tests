@@ -1,0 +1,62 @@
+// The owners and permissions that the real commands give to new folders.
+import server/scenarios { write_file }
+import ./access { Access }
+import ./machine { access_at, make_folder, set_access, succeed, write_releases }
+import ./main
+import ./release { Release }
+import ./samples { move, numbered, split }
+
+const instruments = Access { mode: 0o750, user: 1000, group: 1000 }
+
+// `listing` has files, and folders with a slash. The folder `own` is the instrument's.
+fn with_machine(releases: [Release], listing: Str, own: Str, scene: fn()) {
+  scenarios.run(main.main, autostart: false, () => {
+    write_releases(releases)
+    for path in listing.words() {
+      if path.strip_suffix("/") is some(folder) {
+        make_folder(folder)
+      } else {
+        write_file("machine/{path}", path)
+      }
+    }
+
+    set_access("machine/{own}", instruments)
+    scene()
+  })
+}
+
+test "the instrument can write in a moved folder that no file goes to" with scenarios {
+  releases = [
+    numbered(0, "cal=calibration cal/uv=calibration"),
+    numbered(1, "unit=calibration uv=calibration", [move("cal/uv", "uv"), move("cal", "unit")]),
+  ]
+  with_machine(releases, "cal/uv/a.cal", "cal", () => {
+    succeed("upgrade machine releases")
+    expect access_at("machine/unit") == instruments and access_at("machine/uv") != instruments
+  })
+}
+
+test "and in a split's part that no file matches yet, whichever way it's upgraded" with scenarios {
+  releases = [
+    numbered(0, "data"),
+    numbered(1, "data data/uv", [split("data", [("*.uv", "data/uv")])]),
+    numbered(2, "data uv", [move("data/uv", "uv")]),
+  ]
+  with_machine(releases, "data/a.ir", "data", () => {
+    if each(false, true) { succeed("upgrade machine releases --to 1") }
+    succeed("upgrade machine releases")
+    expect access_at("machine/uv") == instruments
+  })
+}
+
+test "of several folders that become one, the first listed that exists decides" with scenarios {
+  releases = [
+    numbered(0, "a b c"),
+    numbered(1, "unit", [move("c", "unit"), move("b", "unit"), move("a", "unit")]),
+  ]
+  below = each("", "/run")
+  with_machine(releases, "a/x a/run/x b/first/x b/run/", "b{below}", () => {
+    succeed("upgrade machine releases")
+    expect access_at("machine/unit{below}") == instruments
+  })
+}
