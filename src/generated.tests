@@ -444,6 +444,68 @@ test "a file's folder has the owner of one whose files belong there, until a rol
 
 test "so has one that also gets a subfolder from another" with scenarios { check_owners(435251) }
 
+fn folder_access() -> Map<Text, Access> {
+  folders = machine_tree().filter_map(entry => Text(try entry.strip_suffix("/")))
+  Map.of(folders, folder => (folder, access_at("machine/{folder}")))
+}
+
+// Some of the release's folders are missing, and each folder has an owner and a mode of its own.
+fn check_owners_in_turn(seed: u64) {
+  with_case(seed, case => {
+    var rng = random.new(seed)
+    for folder, _ in folder_access() {
+      for name in ["run", "run.gc", "run{rng.below(99)}", "run{rng.below(99)}.gc"] {
+        if rng.below(6) == 0 {
+          write_file("machine/{folder}/{name}/{rng.below(999)}.lc", "trace")
+        }
+      }
+
+      if rng.below(3) > 0 { continue }
+      _ = main_host()
+        .run_function(() => io.Folder.open_to_edit("machine").remove_folder_if_empty(folder))
+    }
+
+    for number, folder in folder_access().keys() {
+      set_access("machine/{folder}", Access {
+        mode: 0o700 + rng.below(0o100),
+        user: 1 + number,
+        group: 100 + number,
+      })
+    }
+
+    original = folder_access()
+    if not is_recorded("--from 0") { return }
+    direct = folder_access()
+    succeed("rollback machine")
+    expect folder_access() == original
+
+    for index in 1..case.releases.size {
+      before = folder_access()
+      succeed("upgrade machine releases --from {index - 1} --to {index}")
+      for folder, found in folder_access() {
+        first = case.releases[index].layout.changes.first_where(change => {
+          before.has(change.source()) and change.destinations().has(folder)
+        }) else continue
+
+        // A subfolder may get there too, along with its parent.
+        is_contested = before.any((other, _) => {
+          model_route(case.releases[index], "{other}/") == "{folder}/"
+            and case.releases[index].layout.changes.all(change => change.source() != other)
+        })
+
+        if not before.has(folder) and not is_contested { expect found == before[first.source()] }
+      }
+    }
+
+    expect folder_access() == direct
+  })
+}
+
+test "a new folder has the access of its first source, directly or release by release" (seed: u64)
+    with scenarios {
+  check_owners_in_turn(seed)
+}
+
 test "a default has the access of a file that it's said to replace, or else its folder's" (
   seed: u64,
 ) with scenarios {
