@@ -6,6 +6,9 @@
   limit of rule 19. If such an installer adds a new `work`, what's in it by the next upgrade isn't new to
   that upgrade, and if it finished, a carry finds later files already at their old places. The record
   before knows nothing of that release, so rolling it back brings the old `work` back around them.
+- **Should a folder that one release adds take the owner of one that a later release moves into it?** In
+  turn it's already there, and keeps its parent's. So by rule 20 a direct upgrade gives that too, and the
+  instrument may then be unable to write there, with no warning.
 
 ## Rules that must always hold
 
@@ -37,6 +40,8 @@
     merged.
 19. No series of rollbacks leaves a new calibration in an older, different folder of the same name,
     unless it's saved in a rollback's last stage.
+20. Each declared folder ends with the same owner and permissions, whether the upgrade is direct or
+    release by release.
 
 ## Other rules
 
@@ -80,8 +85,11 @@ Files
   is gone or differs before the upgrade ends, the upgrade is undone, and both are named by their old paths.
   That goes for any file of the customer's. In an older build's record, it needs the record's plan.txt.
 - The customer's empty folders are carried along. A release's own come and go with it.
-- New folders and added defaults get the owner and permissions of the folder that they take over from,
-  or else of their parent. So does a reused folder. ACLs aren't carried.
+- At each release on the way, a new folder gets the owner and permissions of the one that it's moved or
+  split from, whether or not files go there. Of several, the first listed that exists decides. With none,
+  it gets those of a folder that gives it a subfolder of the same name, or else its parent's.
+- A folder that's already there keeps its own, unless the release empties it and sends it another. Added
+  defaults get their folder's. ACLs aren't carried.
 - A replaced default keeps the old file's owner, group, and read and write permissions. Of several old
   files, the one that's already at its path decides, or else the first. It's a program just if the
   factory's file is. If the old one wasn't, its owner and whoever may read it may run it.

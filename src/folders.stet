@@ -45,11 +45,17 @@ pub type Models {
   existing: Set<Text>,
   vacated: Set<Text>,
   predecessors: Map<Text, Predecessor> = Map(),
+  settled: Map<Text, Text>,
 }
 
-// A folder that's `vacated` loses all its files, so it can take over from another.
-pub fn Models.of(existing: [Text], vacated: [Text]) -> Models {
-  Models { existing: Set.of(existing), vacated: Set.of(vacated) }
+// A folder that's `vacated` loses all its files, so it can take over from another. No move changes
+// the models that are already `settled`.
+pub fn Models.of(
+  existing: [Text],
+  vacated: [Text],
+  take settled: Map<Text, Text> = Map(),
+) -> Models {
+  Models { existing: Set.of(existing), vacated: Set.of(vacated), settled }
 }
 
 // Notes that what's at `from` goes to `to`, and so do the folders that move along with it. The
@@ -70,6 +76,7 @@ pub fn Models.note_move(edit self, from: Str, to: Str) {
 // Returns the model for the folder that `path` is in.
 pub fn Models.above(self, path: Str) -> Text {
   for folder in paths.folders_above(path) {
+    if @settled.get(folder) is some(model) { return model }
     predecessor = @predecessors.get(folder)
     if @existing.has(folder) and (predecessor is none or not @vacated.has(folder)) { return folder }
 

@@ -412,28 +412,39 @@ test "nor in an old subfolder's name, if the customer has made that in a new or 
   check_rollbacks(seed)
 }
 
+// This takes a release at a time, since a folder that one adds keeps its owner when a later one
+// sends files there.
 fn check_owners(seed: u64) {
   with_case(seed, case => {
-    if case.before == case.after { return }
+    for index in 1..case.releases.size {
+      // A folder's owner is its position in this list.
+      before = machine_tree()
+      folders = before.filter_map(entry => Text(try entry.strip_suffix("/")))
+      main_host().run_function(() => {
+        machine = io.Folder.open_to_edit("machine")
+        for owner, folder in folders { file_details.set_metadata(machine, folder, user: owner) }
+      })
 
-    // A folder's owner is its position in this list.
-    folders = case.before.filter_map(entry => Text(try entry.strip_suffix("/")))
-    main_host().run_function(() => {
-      machine = io.Folder.open_to_edit("machine")
-      for owner, folder in folders { file_details.set_metadata(machine, folder, user: owner) }
-    })
+      (release, upgrade) =
+        (case.releases[index], "upgrade machine releases --from {index - 1} --to {index}")
+      succeed(upgrade)
+      after = machine_tree()
+      if after == before { continue }
+      for entry in before {
+        (path, some(contents)) = entry.cut_text(": ") else continue
+        place = model_route(release, path)
+        if not after.has("{place}: {contents}") { continue }
+        (home, _) = place.cut_last('/')
+        source = folders[owner_and_mode("machine/{home}").0]
+        expect ["x.gc", "y.lc"].any(
+          name => model_route(release, "{source}/{name}") == "{home}/{name}"
+        )
+      }
 
-    succeed("upgrade machine releases --from 0")
-    for path, contents in case.original.files {
-      place = case.carry(path)
-      if not case.after.has("{place}: {contents}") { continue }
-      (home, _) = place.cut_last('/')
-      source = folders[owner_and_mode("machine/{home}").0]
-      expect ["x.gc", "y.lc"].any(name => case.carry("{source}/{name}") == "{home}/{name}")
+      succeed("rollback machine")
+      for owner, folder in folders { expect owner_and_mode("machine/{folder}").0 == owner }
+      succeed(upgrade)
     }
-
-    succeed("rollback machine")
-    for owner, folder in folders { expect owner_and_mode("machine/{folder}").0 == owner }
   })
 }
 
@@ -454,7 +465,7 @@ fn check_owners_in_turn(seed: u64) {
   with_case(seed, case => {
     var rng = random.new(seed)
     for folder, _ in folder_access() {
-      for name in ["run", "run.gc", "run{rng.below(99)}", "run{rng.below(99)}.gc"] {
+      for name in ["run", "run/raw", "run.gc", "run{rng.below(99)}", "run{rng.below(99)}.gc"] {
         if rng.below(6) == 0 {
           write_file("machine/{folder}/{name}/{rng.below(999)}.lc", "trace")
         }

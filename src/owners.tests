@@ -4,7 +4,7 @@ import ./access { Access }
 import ./machine { access_at, make_folder, set_access, succeed, write_releases }
 import ./main
 import ./release { Release }
-import ./samples { move, numbered, split }
+import ./samples { move, numbered, retire, split }
 
 const instruments = Access { mode: 0o750, user: 1000, group: 1000 }
 
@@ -58,5 +58,26 @@ test "of several folders that become one, the first listed that exists decides" 
   with_machine(releases, "a/x a/run/x b/first/x b/run/", "b{below}", () => {
     succeed("upgrade machine releases")
     expect access_at("machine/unit{below}") == instruments
+  })
+}
+
+test "a folder that's started under an old name doesn't inherit from the retired one"
+    with scenarios {
+  releases = [numbered(0, "a work"), numbered(1, "a", [retire("work")]), numbered(2, "a work")]
+  with_machine(releases, "a/x work/y", "work", () => {
+    succeed("upgrade machine releases --from 0")
+    expect access_at("machine/work") == access_at("machine")
+    expect access_at("machine/retired/1/work") == instruments
+  })
+}
+
+test "folders that an installer has already swapped don't swap owners again" with scenarios {
+  releases = [
+    numbered(0, "a b c"),
+    numbered(1, "a b d", [move("a", "b"), move("b", "a"), move("c", "d")], "a/x=a/x b/y=b/y"),
+  ]
+  with_machine(releases, "a/x b/y c/late", "a", () => {
+    succeed("upgrade machine releases")
+    expect access_at("machine/a") == instruments and access_at("machine/b") != instruments
   })
 }

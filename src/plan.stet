@@ -9,6 +9,7 @@ import ./outcome {
 import ./paths { lies_in }
 import ./release { Digest, is_copy_path }
 import ./reuse { Reuse, is_vacated }
+import ./succession { models_in_turn }
 import ./tree { Content, are_told_apart }
 
 // `model` is the existing folder whose owner and permissions the new file or folder gets. A file
@@ -101,7 +102,7 @@ fn models_for(
   target: Size,
 ) -> Models {
   vacated = existing.filter(folder => is_vacated(history, present.span, target, folder))
-  var models = Models.of(existing, vacated)
+  var models = Models.of(existing, vacated, models_in_turn(history, present, existing, target))
   for step in steps { models.note_move(step.file.path, step.destination) }
   for folder in present.empty_folders {
     models.note_move(folder.path, history.carry(folder.path, folder.layout, target))

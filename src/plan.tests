@@ -27,9 +27,11 @@ test "files that belong at one place are found, so that they can be compared" {
 
 test "the customer's empty folders are carried along, and the factory's aren't" {
   plan = plan_for(tree_of("data/export/ macros/ methods/"))
+
+  // The last release's `data` is another folder, so it's in both lists, to get its own owner.
   expect plan.new_folders.map(folder => folder.path)
-    == ["methods/gc", "results", "results/export", "unit", "unit/cal"]
-  expect plan.old_folders == ["data/export", "macros"]
+    == ["data", "methods/gc", "results", "results/export", "unit", "unit/cal"]
+  expect plan.old_folders == ["data", "data/export", "macros"]
 }
 
 test "an upgraded folder needs nothing done" {
