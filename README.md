@@ -68,10 +68,10 @@ Stop the instrument's software first. If an upgrade is interrupted, run `upgrade
 it, or `rollback` to undo it. If it merges two identical files, and the one that's to remain has been
 deleted or changed meanwhile, it names both and undoes itself. Then just run it again.
 
-The records are in the data folder's `.relayout/`, along with every
-file that was replaced or removed. **Don't delete that folder while `status` says "stopped
-halfway"**, since it then holds the files that are on their way. If you restore a backup from before
-an upgrade, move `.relayout/` out of the data folder too, or that upgrade still counts as done.
+The records are in the data folder's `.relayout/`, along with every file that was replaced or removed.
+**Don't delete that folder while `status` says "stopped halfway"**, since it then holds the files that
+are on their way. If you restore a backup from before an upgrade, move `.relayout/` out of the data
+folder too, or that upgrade still counts as done.
 
 | Exit code | Meaning |
 |-|-|
@@ -95,8 +95,12 @@ if the folder was halfway, but no further back than the release that the upgrade
 
 Each new file, link and folder goes to its old place: the path, in one of the old layout's folders, from
 which the upgrade would have brought it to where it is now. Of one folder's paths, the one with the
-fewest subfolders counts. What has no old place, or is in `retired/`, stays. An edited default goes
-under `retired/rollback-N/`, where N is the record's number, and the old default returns.
+fewest subfolders counts, and one where it would be taken for an earlier release's leftover doesn't.
+What has no old place, or is in `retired/`, stays. An edited default goes under `retired/rollback-N/`,
+where N is the record's number, and the old default returns.
+
+If a new file is in a folder whose name meant another folder before, even several releases ago, a plain
+`rollback` is refused. With `--carry`, it's only refused if the file has no old place.
 
 `--all` lists each measurement. `--preview`, with or without `--carry`, shows what the rollback would
 print or why it would be refused, and writes nothing. If a rollback with `--carry` is interrupted, any
@@ -184,6 +188,7 @@ crash. All of them have these limits:
 
 **Upgrading and rolling back**
 - The record lists just what the plan does, and each new factory file is copied into it first.
+- It lists as merged each calibration, measurement or other file of the customer's that's set aside.
 - On paper, the record's moves give the upgraded files, and the reverse moves give the old ones. That
   assumes that no path was found twice.
 - Both commands move all the listed files into the record, and only then to their new paths. A file is
@@ -191,8 +196,8 @@ crash. All of them have these limits:
 - A rollback doesn't begin if it finds an edit in a file that it would uninstall, or a newer file where an
   old one has to go.
 - *Only tested:* saving the record, finding where each file is, and noticing a link in a folder's place or
-  a new file in a folder whose name is used again. That can be missed when one rollback follows another
-  (bug 3 in [REVIEWS.md](REVIEWS.md)).
+  a new file in a folder whose name is used again. Also finding a merged file's identical copy, and
+  undoing the upgrade if that has changed.
 
 **Carrying,** for one rollback at a time
 - Each file that's planned to be carried is an installed default that goes under `retired/`, or else goes
@@ -204,8 +209,8 @@ crash. All of them have these limits:
 - *Only tested:* which files are new or edited, finding each one's right old place, and handing the plan
   to the record and the list. So it isn't proved that any file is carried. Also the other conflicts,
   refusing a conflict, and the list's labels and counts.
-- *Not always true:* that a second `--carry` takes the same files on, and that an upgrade without `--from`
-  puts them back (bugs 1 and 2 in REVIEWS.md).
+- *Only tested:* which layout is the old one, that a second `--carry` takes the same files on, and that no
+  carried file is taken for an earlier release's leftover.
 
 **What can be written**
 - `status`, `preview` and `rollback --preview` only read and lock.
@@ -229,9 +234,12 @@ give `--from`.
 - A kill, a power cut or a failing disk is tried at each file operation of an upgrade and a rollback.
   That's done on example/, and on a machine where folders swap names, names are used again for
   folders, files and links, and identical copies are merged.
-- On generated releases, each folder's owner is followed through an upgrade and back. A rollback is
-  tried after a file has been added, a folder has become a link, or the record has lost files. An
-  installer leaves a link in place of a folder that it should have moved.
+- A merged file's identical copy is deleted or changed at points all through an upgrade, running or killed.
+- On generated releases, each folder's owner is followed through each release and back, and has to be the
+  same after a direct upgrade. A rollback is tried after a file has been added, a folder has become a
+  link, or the record has lost files. An installer leaves a link in place of a folder that it should have
+  moved.
+- A new file is followed through several rollbacks in a row, plain or carrying, on generated releases.
 - On generated releases, each installed default's owner and mode are compared with those of the file
   that the preview says it replaces, and the links that it names with those that the disk then shows to
   be broken. The folders where a new file stops a rollback are compared with a model.
@@ -242,7 +250,10 @@ give `--from`.
 - On example/, two runs overlap, and files change during an upgrade or a rollback.
 
 **Checked on every run:** the checksum of each factory file as it's copied into the record, and of each
-file that an upgrade sets aside or a rollback uninstalls.
+file that an upgrade sets aside or a rollback uninstalls. As an upgrade's last step, so is that of each
+merged file's identical copy.
+
+**Known bugs:** numbers 6 to 8 in [REVIEWS.md](REVIEWS.md).
 
 Measurements are renamed and not copied, so their size doesn't matter: 200,000 of them go through 30
 releases in about 20 seconds and 180 MB of memory, and 20,000 links add about 50 MB. Carrying 200,000
