@@ -12,9 +12,9 @@ import ./machine {
 }
 import ./main
 import ./model {
-  Folder, contest_copies, model_carry, model_defaults, model_folders, model_is_left_over,
-  model_is_mixed, model_old_places, model_protects, model_route, model_upgrade, pick, random_folder,
-  random_history,
+  Folder, contest_copies, model_carry, model_defaults, model_folders, model_has_namesake,
+  model_is_left_over, model_is_mixed, model_old_places, model_protects, model_route, model_upgrade,
+  pick, random_folder, random_history,
 }
 import ./release { Release }
 
@@ -168,6 +168,13 @@ test "a folder that was upgraded here is recognized, and needs nothing more" (se
 
 fn Case.carry(self, path: Str) -> Text { model_carry(@releases, path) }
 
+// Whether the folder, whose path ends with a slash, is reused or mixed.
+fn Case.reuses(self, folder: Str) -> Bool {
+  @carry(folder) != folder
+    or model_is_mixed(@releases, @original, folder)
+    or model_has_namesake(@releases, folder)
+}
+
 test "a rollback goes ahead just if each new file would still be in the right folder" (seed: u64)
     with scenarios {
   with_case(seed, case => {
@@ -176,11 +183,12 @@ test "a rollback goes ahead just if each new file would still be in the right fo
     succeed("upgrade machine releases --from 0")
 
     var rng = random.new(seed)
-    path = "{pick(edit rng, folders)}new"
+    folder = pick(edit rng, folders)
+    path = "{folder}new"
     write_file("machine/{path}", "mine")
     upgraded = machine_tree()
     result = run_command("rollback machine")
-    if case.carry(path) == path and not model_is_mixed(case.releases, case.original, path) {
+    if not case.reuses(folder) {
       expect result.exit_code == 0
       expect machine_tree().filter(entry => not entry.ends_with("/"))
         == (file_entries(case.original.files) + ["{path}: mine"]).sorted()
@@ -253,8 +261,7 @@ fn Case.add_new_work(self, edit rng: random.Rng) -> NewWork {
     if not path.ends_with("/") { write_file("machine/{path}", path) }
 
     places = model_old_places(@releases, path)
-    is_reused = @carry(folder) != folder or model_is_mixed(@releases, @original, path)
-    is_stray = places.is_empty() and is_reused and not path.ends_with("/")
+    is_stray = places.is_empty() and @reuses(folder) and not path.ends_with("/")
     if places.size > 1 or is_stray { work.refused.push(path) }
     if places.size <= 1 { work.ends[path] = places.first() else path }
     if places.is_empty() { work.has_homeless = true }
@@ -323,6 +330,10 @@ fn check_carry(seed: u64, contests_copies: Bool = false) {
 test "new work is carried and listed as the model says, and the upgrade puts it back" (seed: u64)
     with scenarios {
   check_carry(seed)
+}
+
+test "so it is where a release on the way had another folder by a new one's name" with scenarios {
+  if each(true, false) { check_carry(22) } else { check_carry(205, contests_copies: true) }
 }
 
 test "so it is where many defaults have copies" (seed: u64) with scenarios {
