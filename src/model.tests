@@ -158,15 +158,16 @@ fn model_has_folder(release: Release, folder: Str) -> Bool {
   model_folders(Folder { files: release.factory, empty_folders: [] }, release).has(folder)
 }
 
-// Whether `path` is in a folder that the releases add, and one of them had another of that name. That
-// leaves out a folder that the upgrade itself empties, where a subfolder may stay.
+// Whether `path` is in a folder that the releases add, and one of them had another of that name.
+// That leaves out a folder that the upgrade itself empties, where a subfolder may stay.
 pub fn model_has_namesake(releases: [Release], path: Str) -> Bool {
   for at, byte in path.bytes {
     if byte != '/' or model_has_folder(releases[0], path[..at]) { continue }
     inside = "{path[..at]}/y.lc"
     if model_carry(releases, inside) != inside { continue }
     for index, release in releases {
-      if model_has_folder(release, path[..at]) and model_carry(releases[index..], inside) != inside {
+      if model_has_folder(release, path[..at])
+          and model_carry(releases[index..], inside) != inside {
         return true
       }
     }
