@@ -6,7 +6,7 @@ import ./machine {
   write_releases,
 }
 import ./main
-import ./samples { numbered }
+import ./samples { as_first, numbered }
 
 const example = embed "../example/"
 
@@ -154,9 +154,9 @@ test "a link to a copy is only said to break if no copy takes its place" with sc
 // files and `folders`. The machine has a calibration, and the files in `listing`.
 fn with_settings(listing: Str, extra: Str = "", folders: Str = "", scene: fn()) {
   scenarios.run(main.main, autostart: false, () => {
-    var first =
+    first = as_first(
       numbered(1, "cal=calibration cfg", [], "cfg/a.ini=a1 cfg/b.ini=b1 cfg/c.ini=c1 cfg/v.ini=v1")
-    first.layout.follows = none
+    )
     factory = "cfg/a.ini=a2 cfg/b.ini=b2 cfg/c.ini=c2 cfg/v.ini=v2 {extra}"
     write_releases([first, numbered(2, "cal=calibration cfg {folders}", [], factory)])
     write_file("machine/cal/lamp.cal", "lamp")

@@ -11,7 +11,7 @@ import ./machine {
   owner_and_mode, roll_back_as_previewed, set_access, succeed, write_releases,
 }
 import ./record
-import ./samples { numbered }
+import ./samples { as_first, move, numbered }
 
 const example = embed "../example/"
 
@@ -70,6 +70,46 @@ test "status names the layout" with scenarios {
     write_file("machine/results/run-003/trace.raw", "moved by an installer that then stopped")
     expect run_command("status machine releases").stdout
       == "Layout: halfway between releases 1.0 and 2.0\nNewest release: 3.0\n"
+  })
+}
+
+test "a release that isn't upgraded to only needs the list of its files" with scenarios {
+  scenarios.run(main, autostart: false, () => {
+    write_releases([
+      as_first(numbered(1, "cal=calibration cfg", [], "cfg/u.ini=v1")),
+      numbered(2, "unit=calibration cfg", [move("cal", "unit")], "cfg/u.ini=v2 cfg/w.ini=w2"),
+    ])
+    main_host().run_function(() => io.remove_tree("releases/1/files"))
+    expect run_command("releases releases") == CommandResult {
+      stdout: "1: 0 changes, 1 factory file (only listed)\n2: 1 change, 2 factory files\n",
+    }
+
+    write_file("machine/cfg/u.ini", "v1")
+    write_file("machine/cal/a.cal", "a")
+    write_file("machine/unit/b.cal", "b")
+    expect run_command("status machine releases")
+      == CommandResult { stdout: "Layout: halfway between releases 1 and 2\nNewest release: 2\n" }
+  })
+}
+
+test "a swap that an installer left undone is taken as finished, with a Check: line"
+    with scenarios {
+  scenarios.run(main, autostart: false, () => {
+    swap = [move("a", "b"), move("b", "a")]
+    write_releases([
+      as_first(numbered(1, "a=calibration b=measurements cfg", [], "cfg/u.ini=v1")),
+      numbered(2, "b=calibration a=measurements cfg", swap, "cfg/u.ini=v2"),
+    ])
+    write_file("machine/cfg/u.ini", "v2")
+    write_file("machine/a/x.cal", "c")
+    write_file("machine/b/m.dat", "m")
+    stdout = """
+      Layout: release 2
+      Check: if an installer stopped halfway, that may be wrong for 2 files: a/x.cal could be from release 1 or 2
+      Nothing to do for release 2.
+
+      """
+    expect run_command("upgrade machine releases") == CommandResult { stdout }
   })
 }
 

@@ -8,7 +8,7 @@ import server/scenarios {
 import ./machine { machine_tree, make_link, write_releases }
 import ./main
 import ./record { Changes }
-import ./samples { move, numbered }
+import ./samples { as_first, move, numbered }
 
 const example = embed "../example/"
 
@@ -54,6 +54,68 @@ test "finishing an upgrade doesn't take away a calibration's only copy" with sce
     expect result.exit_code == 1 and result.stderr.ends_with("the upgrade was undone\n")
     expect result.stderr.contains("cal/detector.cal and {twin} ")
     expect machine_tree() == before and read_file("machine/cal/detector.cal") is not none
+  })
+}
+
+// Release 2 merges ir into uv, and each has a ref.cal.
+fn with_two_lamps(scene: fn()) {
+  scenarios.run(main.main, autostart: false, () => {
+    write_releases([
+      as_first(numbered(1, "ir=calibration uv=calibration")),
+      numbered(2, "uv=calibration", [move("ir", "uv")]),
+    ])
+    for lamp in ["ir", "uv"] { write_file("machine/{lamp}/ref.cal", "same\n") }
+    scene()
+  })
+}
+
+test "two files for one path are merged if they're identical, and refused if not" with scenarios {
+  with_two_lamps(() => {
+    stdout = """
+      Layout: release 1
+      Plan: go straight to release 2, with the changes of 2 (0 folders to make, 1 to remove)
+
+      calibration     merge    ir/ref.cal -> uv/ref.cal (an identical copy goes there)
+      calibration     keep     uv/ref.cal
+
+      """
+    expect run_command("preview machine releases --from 1") == CommandResult { stdout }
+
+    write_file("machine/uv/ref.cal", "other\n")
+    expect run_command("upgrade machine releases --from 1") == CommandResult {
+      exit_code: 1,
+      stderr: "relayout: ir/ref.cal and uv/ref.cal differ, and both belong at uv/ref.cal: "
+        + "rename one of them\n",
+    }
+  })
+}
+
+// These are the bytes that an older version wrote, so they stay as they are if the preview changes.
+const older_plan = """
+  Layout: release 1
+  Plan: go straight to release 2, with the changes of 2 (0 folders to make, 1 to remove)
+
+  calibration     merge    ir/ref.cal -> uv/ref.cal (an identical copy goes there)
+  calibration     keep     uv/ref.cal
+
+  """
+
+const older_changes = `{"release": "2", "items": [{"before": "ir/ref.cal", "digest": `
+  + `"a6328afc76e9db71da297ebff4b0d3e7a7eb3b01d917c05a6573fef121b6ecb6"}], `
+  + `"old_folders": [], "new_folders": []}`
+
+test "an older version's merges are checked by the plan that it saved" with scenarios {
+  with_two_lamps(() => {
+    write_file("machine/.relayout/1/plan.txt", older_plan)
+    write_file("machine/.relayout/1/gathering.json", older_changes)
+    write_file("machine/uv/ref.cal", "other\n")
+    expect run_command("upgrade machine releases") == CommandResult {
+      exit_code: 1,
+      stdout: "Layout: the upgrade to release 2 stopped halfway\n"
+        + "Rolled back the upgrade to release 2.\n",
+      stderr: "relayout: ir/ref.cal and uv/ref.cal were to be merged, but one is gone or has "
+        + "changed\nrelayout: the upgrade was undone\n",
+    }
   })
 }
 

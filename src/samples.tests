@@ -32,6 +32,12 @@ pub fn numbered(number: Int, folders: Str, changes: [Change] = [], factory: Str 
   Release { layout, factory: files }
 }
 
+// Makes it the first release, whatever its number.
+pub fn as_first(take release: Release) -> Release {
+  release.layout.follows = none
+  release
+}
+
 // The name `data` is given up in release 1, and used for something else in release 2.
 pub fn three_releases() -> History {
   History.of([

@@ -222,3 +222,21 @@ test "an earlier record that's damaged only stops a carry" with scenarios {
     succeed("rollback machine")
   })
 }
+
+test "a damaged earlier record is reported before an older version's own" with scenarios {
+  with_machine([], "unit/a.cal", () => {
+    write_file("machine/.relayout/1/done.json", "\{")
+    write_file(
+      "machine/.relayout/2/done.json",
+      `{"release": "3", "items": [{"before": "cal/a.cal", "after": "unit/a.cal"}, `
+        + `{"before": "cal/b.cal", "after": "unit/b.cal"}], "old_folders": [], "new_folders": []}`,
+    )
+    result = roll_back_as_previewed("--carry")
+    expect result.exit_code == 2 and result.stdout == ""
+    expect result.stderr.contains(".relayout/1/done.json is damaged")
+    expect roll_back_as_previewed() == CommandResult {
+      stdout: "cal/b.cal can't be put back, since it has been deleted.\n"
+        + "Rolled back the upgrade to release 3.\n",
+    }
+  })
+}
