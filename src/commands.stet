@@ -3,6 +3,7 @@ import io
 import printf
 import ./access
 import ./carry
+import ./derived
 import ./history { History }
 import ./identify { Present }
 import ./kit { Kit }
@@ -316,17 +317,18 @@ fn try_to_undo(folder: io.Folder) -> Bool {
 }
 
 fn carry_out(folder: io.Folder, take upgrade: Record, is_resumed: Bool) {
+  merges = derived.merges(folder, upgrade)
   {
     upgrade.follow(known_release_before(folder, upgrade))
-    transfer.finish_upgrade(folder, edit upgrade, is_resumed)
+    transfer.finish_upgrade(folder, edit upgrade, merges, is_resumed)
   } catch failure {
     reasons: List<Text> = match failure {
-      transfer.Changed(changed) => report.changed_lines(upgrade, changed.path)
+      transfer.Changed(changed) => report.changed_lines(merges, changed.path)
       transfer.Unmergeable(found) => found.merges.map(report.merge_line)
       transfer.Stray(stray) => [report.obstacle_line(:stray(stray.path))]
       io.Error(e) => {
         // The cause may be a twin that went just before it was to be moved.
-        broken = transfer.broken_merges(folder, upgrade) catch _ { [] }
+        broken = transfer.broken_merges(folder, upgrade, merges) catch _ { [] }
         [e.unquoted()] + broken.map(report.merge_line)
       }
     }
@@ -380,7 +382,6 @@ pub fn upgrade(data: Path, releases: Path, request: Request) {
   }
 
   transfer.drop_second_names(folder, unfinished)
-  unfinished.recall_merges(folder)
   carry_out(folder, unfinished, is_resumed: true)
 
   // The instrument may have saved more files in the old layout since that plan was made.

@@ -121,6 +121,8 @@ fn step_text(history: History, step: Step, target: Size, action: Action) -> Text
 
   if action is :remove { return step.file.path }
   text = arrow(step.file.path, step.destination)
+
+  // derived.stet reads such lines in older records. Leave its wording alone if you change this one.
   if action is :merge { return "{text} (an identical copy goes there)" }
 
   release = history.releases[target]

@@ -65,15 +65,6 @@ pub data Changes {
 
 pub Changes is Json { is_saved = true }
 
-// Two identical files, by their old paths. The spare is set aside, and its twin ends at `place`.
-pub data Merge {
-  spare: Text,
-  twin: Text,
-  place: Text,
-  digest: Digest,
-  twin_item: Size?,  // none if it doesn't move
-}
-
 pub data Carried { from: Text, to: Text }
 
 // What a rollback with --carry adds to the upgrade's changes.
@@ -109,25 +100,6 @@ pub fn Changes.folders_only_on(self, side: Side) -> List<Text> {
   others = @folders_on(if side is :before { :after } else { :before })
   shared_paths = Set.of(others.map(each => each.path))
   @folders_on(side).map(each => each.path).filter(path => not shared_paths.has(path))
-}
-
-pub fn Changes.merges(self) -> List<Merge> {
-  merged = @merged else return []
-  places = Set.of(merged.values())
-  var arriving = Map<Text, Size>(), merges = List<Merge>()
-  for index, item in @items {
-    if item.after is some(place) and places.has(place) { arriving[place] = index }
-  }
-
-  for item in @items {
-    Item { before: some(spare), digest: some(digest), .. } = item else continue
-    place = merged.get(spare) else continue
-    twin_item = arriving.get(place)
-    twin = if twin_item is some(index) { @items[index].before } else { none }
-    merges.push(Merge { spare, twin: twin else place, place, digest, twin_item })
-  }
-
-  merges
 }
 
 // A carry is saved just before its rollback's first stage.
@@ -295,15 +267,4 @@ pub fn Record.enter(edit self, folder: io.Folder, stage: Stage) {
 
 pub fn Record.saved_preview(self, folder: io.Folder) -> List<Text> {
   folder.read_text("{@path}/plan.txt").lines().map(line => Text(line))
-}
-
-// An older version of the program only listed the merged files in the record's preview.
-pub fn Record.recall_merges(edit self, folder: io.Folder) {
-  if @changes.merged is not none { return }
-  listed = @saved_preview(folder) catch io.Error { reason: :missing, .. } { [] }
-  @changes.merged = Map.of_pairs(listed.filter_map(line => {
-    (_, both) = (try line.strip_suffix(" (an identical copy goes there)")).cut_text(" merge    ")
-    (spare, place) = (try both).cut_text(" -> ")
-    (Text(spare), Text(try place))
-  }))
 }

@@ -1,12 +1,13 @@
 // The words that the technician reads.
 import ./carry
+import ./derived { Merge }
 import ./history { History }
 import ./identify { Ambiguity, Present, Span, Unclear }
 import ./links { Link }
 import ./outcome { Conflict }
 import ./plan { Plan }
 import ./preview
-import ./record { Merge, Record }
+import ./record { Record }
 import ./undo { Forecast, Obstacle }
 
 fn span_name(history: History, span: Span) -> Text {
@@ -110,9 +111,9 @@ pub fn merge_line(merge: Merge) -> Text {
 }
 
 // `path` is the old one of a file that the upgrade has set aside.
-pub fn changed_lines(upgrade: Record, path: Str) -> List<Text> {
-  merges = upgrade.changes.merges().filter(merge => merge.spare == path)
-  ["{path} has changed since the plan was made"] + merges.map(merge_line)
+pub fn changed_lines(merges: [Merge], path: Str) -> List<Text> {
+  ["{path} has changed since the plan was made"]
+    + merges.filter(merge => merge.spare == path).map(merge_line)
 }
 
 pub fn obstacle_line(obstacle: Obstacle) -> Text {

@@ -3,7 +3,8 @@
 import io
 import system
 import ./access
-import ./record { Item, Merge, Record, Side, make_slot_folders }
+import ./derived { Merge }
+import ./record { Item, Record, Side, make_slot_folders }
 import ./release { Digest }
 import ./survey
 import ./tree
@@ -113,15 +114,13 @@ fn twin_path(folder: io.Folder, record: Record, merge: Merge) -> Text {
 }
 
 // Reads each spare's twin, wherever it is now.
-pub fn broken_merges(folder: io.Folder, record: Record) -> List<Merge> {
-  record.changes.merges().filter(merge => {
-    not has_bytes(folder, twin_path(folder, record, merge), merge.digest)
-  })
+pub fn broken_merges(folder: io.Folder, record: Record, merges: [Merge]) -> List<Merge> {
+  merges.filter(merge => not has_bytes(folder, twin_path(folder, record, merge), merge.digest))
 }
 
-fn check_merges(folder: io.Folder, record: Record) {
-  merges = broken_merges(folder, record)
-  if not merges.is_empty() { fail Unmergeable { merges } }
+fn check_merges(folder: io.Folder, record: Record, merges: [Merge]) {
+  broken = broken_merges(folder, record, merges)
+  if not broken.is_empty() { fail Unmergeable { merges: broken } }
 }
 
 // Puts back an installed file that was edited after the rollback's forecast, and fails.
@@ -227,7 +226,7 @@ pub fn drop_second_names(folder: io.Folder, record: Record) {
 }
 
 // Takes an upgrade from whatever stage it has reached to its end.
-pub fn finish_upgrade(folder: io.Folder, edit record: Record, is_resumed: Bool) {
+pub fn finish_upgrade(folder: io.Folder, edit record: Record, merges: [Merge], is_resumed: Bool) {
   // **An upgrade takes every file from the old side, and only then puts any on the new one.**
   claim before gather(_, _, side) { side is :before and not place called }
   claim before place(_, _, side) {
@@ -246,7 +245,7 @@ pub fn finish_upgrade(folder: io.Folder, edit record: Record, is_resumed: Bool) 
   claim record.changes == old record.changes
 
   make_slot_folders(folder, record.path)
-  if is_resumed { check_merges(folder, record) }
+  if is_resumed { check_merges(folder, record, merges) }
   if record.stage is :gathering {
     record.enter(folder, :gathering)
     gather(folder, record, :before)
@@ -257,7 +256,7 @@ pub fn finish_upgrade(folder: io.Folder, edit record: Record, is_resumed: Bool) 
   record.enter(folder, :placing)
   arrange_folders(folder, record, :before, :after)
   place(folder, record, :after)
-  check_merges(folder, record)
+  check_merges(folder, record, merges)
   record.enter(folder, :done)
 }
 
