@@ -1,4 +1,5 @@
 // Works out what a rollback with --carry does with the work that's newer than the upgrade.
+import ./derived { Lookback }
 import ./folders { Models }
 import ./paths { lies_in }
 import ./plan { NewFolder }
@@ -148,6 +149,7 @@ pub fn make(
   way: WayBack,
   kept: [Text],
   upgrade: Record,
+  lookback: Lookback,
   whereabouts: [Whereabouts],
   tree: Tree,
 ) -> Plan {
@@ -181,7 +183,7 @@ pub fn make(
     if not withdrawal.staying.has(path) { continue }
     places = if upgraded.has(path) { List<Text>() } else { way.old_places(path, file.content) }
     is_settled = places.size > 1 or places.has(path)
-    if is_settled and changes.reuse.covers(path) { made.settled.push(path) }
+    if is_settled and lookback.is_stray(path) { made.settled.push(path) }
     match places {
       [] => {
         twin = if upgraded.has(path) { none } else { returning_twin(way, file, returning) }

@@ -3,7 +3,7 @@ import io
 import printf
 import ./access
 import ./carry
-import ./derived
+import ./derived { Lookback }
 import ./history { History }
 import ./identify { Present }
 import ./kit { Kit }
@@ -215,7 +215,7 @@ fn warn_about_defaults(folder: io.Folder, installed: [record.Replacement]) {
 }
 
 // Adds the new work to what the rollback moves, on paper.
-fn forecast_carry(folder: io.Folder, edit upgrade: Record) -> Forecast {
+fn forecast_carry(folder: io.Folder, edit upgrade: Record, edit lookback: Lookback) -> Forecast {
   origin = upgrade.changes.origin else fail Refused {
     reasons: [
       "the record {upgrade.path} is from an older version of relayout: roll back without --carry",
@@ -228,11 +228,12 @@ fn forecast_carry(folder: io.Folder, edit upgrade: Record) -> Forecast {
 
   tree = survey.list_with_factory_files(folder, history)
   var whereabouts = transfer.whereabouts_of(folder, upgrade)
-  way = WayBack.of(history, origin.start)
-  planned = carry.make(way, origin.kept, upgrade, whereabouts, tree)
+  way = WayBack.of(history, lookback.old_layout(origin))
+  planned = carry.make(way, origin.kept, upgrade, lookback, whereabouts, tree)
   upgrade.take_on(prepare.carry_for(folder, planned))
+  lookback.exempt(planned.settled)
   whereabouts.grow_by(planned.files.size, :after)
-  forecast = undo.forecast(upgrade.changes, whereabouts, tree, true)
+  forecast = undo.forecast(upgrade.changes, lookback, whereabouts, tree, true)
   if planned.conflicts.is_empty() { return forecast }
 
   // What's in the way is among the conflicts, along with what it's in the way of.
@@ -243,36 +244,36 @@ fn forecast_carry(folder: io.Folder, edit upgrade: Record) -> Forecast {
   }
 }
 
-// An earlier record that's damaged only stops a carry, which wouldn't know how far back to go.
-fn known_release_before(folder: io.Folder, upgrade: Record) -> Text? {
-  upgrade.release_before(folder) catch Damaged(_) { none }
-}
-
 // Works out what a rollback would do, or refuses it.
-fn propose_rollback(folder: io.Folder, edit upgrade: Record, carries: Bool) -> Forecast {
+fn propose_rollback(
+  folder: io.Folder,
+  edit upgrade: Record,
+  carries: Bool,
+) -> (Lookback, Forecast) {
   if carries and upgrade.carry is none and upgrade.stage is not :done {
     work = if upgrade.is_undoing() { "a plain rollback" } else { "the upgrade" }
     fail Refused { reasons: ["{work} stopped halfway: finish it, or roll back without --carry"] }
   }
 
   is_carrying = carries or upgrade.carry is not none
-  upgrade.follow(
-    if is_carrying { upgrade.release_before(folder) } else { known_release_before(folder, upgrade) }
-  )
+  var lookback = derived.look_back(folder, upgrade)
+
+  // A damaged earlier record only stops a carry, which wouldn't know how far back to go.
+  if is_carrying and lookback.earlier is :damaged(damaged) { fail damaged }
 
   // Until old files return, all that's in the folder is in the new layout, so a carry that was
   // stopped can take in what has been saved since.
   forecast = if is_carrying and transfer.may_have_placed_files(upgrade) {
-    forecast_carry(folder, edit upgrade)
+    forecast_carry(folder, edit upgrade, edit lookback)
   } else {
-    transfer.forecast_rollback(folder, upgrade)
+    transfer.forecast_rollback(folder, upgrade, lookback)
   }
 
   if not forecast.obstacles.is_empty() {
     fail Refused { reasons: forecast.obstacles.map(each => report.obstacle_line(each)) }
   }
 
-  forecast
+  (lookback, forecast)
 }
 
 fn undo_upgrade(
@@ -282,16 +283,16 @@ fn undo_upgrade(
   lists_all: Bool = false,
 ) {
   // **What's to be carried is saved before anything moves,** so that any later run can finish it.
-  claim before transfer.roll_back(_, undone) {
+  claim before transfer.roll_back(_, undone, _) {
     undone.carry == (old upgrade).carry
       or any Record.save_carry(written, _) returned _ { written.carry == undone.carry }
   }
 
   transfer.drop_second_names(folder, upgrade)
   saved = upgrade.carry
-  forecast = propose_rollback(folder, edit upgrade, carries)
+  (lookback, forecast) = propose_rollback(folder, edit upgrade, carries)
   if upgrade.carry != saved { upgrade.save_carry(folder) }
-  transfer.roll_back(folder, edit upgrade) catch failure {
+  transfer.roll_back(folder, edit upgrade, lookback) catch failure {
     reason = match failure {
       transfer.Changed(changed) => report.obstacle_line(:edited(changed.path))
       transfer.Stray(stray) => report.obstacle_line(:stray(stray.path))
@@ -302,7 +303,7 @@ fn undo_upgrade(
   }
 
   warn_about_folders(folder, upgrade.changes.old_folders)
-  for line in report.rollback_lines(upgrade, forecast, lists_all) { print(line) }
+  for line in report.rollback_lines(upgrade, lookback, forecast, lists_all) { print(line) }
   print("Rolled back the upgrade to release {upgrade.changes.release}.")
 }
 
@@ -319,8 +320,8 @@ fn try_to_undo(folder: io.Folder) -> Bool {
 fn carry_out(folder: io.Folder, take upgrade: Record, is_resumed: Bool) {
   merges = derived.merges(folder, upgrade)
   {
-    upgrade.follow(known_release_before(folder, upgrade))
-    transfer.finish_upgrade(folder, edit upgrade, merges, is_resumed)
+    lookback = derived.look_back(folder, upgrade)
+    transfer.finish_upgrade(folder, edit upgrade, lookback, merges, is_resumed)
   } catch failure {
     reasons: List<Text> = match failure {
       transfer.Changed(changed) => report.changed_lines(merges, changed.path)
@@ -399,8 +400,8 @@ pub fn preview_rollback(data: Path, carries: Bool, lists_all: Bool) {
   folder = io.Folder.open_to_read(data)
   _lock = lock(folder, shared: true)
   var latest = record_to_undo(folder)
-  forecast = propose_rollback(folder, edit latest, carries)
-  for line in report.rollback_lines(latest, forecast, lists_all) { print(line) }
+  (lookback, forecast) = propose_rollback(folder, edit latest, carries)
+  for line in report.rollback_lines(latest, lookback, forecast, lists_all) { print(line) }
   print("Would roll back the upgrade to release {latest.changes.release}.")
 }
 

@@ -1,8 +1,57 @@
 // What's worked out from a record on each run. None of this is saved or put into the record, so it
 // holds for an older version's records too. A function that needs it takes it as an argument.
 import io
-import ./record { Item, Record }
+import ./record { Changes, Earlier, Item, Origin, Record }
 import ./release { Digest }
+import ./reuse { Reuse }
+
+// What earlier upgrades and releases mean for this one, since its rollback may be followed by
+// theirs.
+pub type Lookback {
+  pub readonly earlier: Earlier,
+
+  // The record's reused folders, and those that have the name of an earlier release's.
+  reuse: Reuse,
+}
+
+// `exempt` are the files that a saved carry lets stay in a reused folder.
+pub fn Lookback.of(changes: Changes, take earlier: Earlier, exempt: [Text]) -> Lookback {
+  var lookback = Lookback { earlier, reuse: changes.reuse }
+  lookback.exempt(exempt)
+  origin = changes.origin else return lookback
+  made = changes.folders_only_on(:after)
+
+  // The two differ if another installer has been at work between the upgrades.
+  for layout in Set.of([lookback.layout_reached(origin), lookback.old_layout(origin)]) {
+    lookback.reuse.add(reuse.namesakes(origin.releases, layout, made), origin.kept)
+  }
+
+  lookback
+}
+
+pub fn look_back(folder: io.Folder, record: Record) -> Lookback {
+  Lookback.of(record.changes, record.earlier(folder), record.carry?.settled else [])
+}
+
+// Returns the layout that the earlier upgrade reached, or else the one that this upgrade began
+// from.
+fn Lookback.layout_reached(self, origin: Origin) -> Size {
+  :reached(name) = @earlier else return origin.start
+  origin.releases.find_where(release => release.name() == name) else origin.start
+}
+
+// Returns the layout that new work is carried to. That's no further back than the upgrade before
+// reached, even if a late file made this one begin earlier.
+pub fn Lookback.old_layout(self, origin: Origin) -> Size {
+  max(origin.start, @layout_reached(origin))
+}
+
+pub fn Lookback.has_reused_folders(self) -> Bool { not @reuse.is_empty() }
+
+// Whether a new file at `path` would be in the wrong folder on one side of the upgrade.
+pub fn Lookback.is_stray(self, path: Str) -> Bool { @reuse.covers(path) }
+
+pub fn Lookback.exempt(edit self, files: [Text]) { @reuse.exempt(files) }
 
 // Two identical files, by their old paths. The spare is set aside, and its twin ends at `place`.
 pub data Merge {

@@ -30,7 +30,7 @@ claim never uses files except [
 ]
 
 // **No rollback begins while something is in its way.**
-claim before transfer.roll_back(_, _) {
+claim before transfer.roll_back(_, _, _) {
   last undo.forecast returned forecast and forecast.obstacles.is_empty()
 }
 

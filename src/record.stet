@@ -6,7 +6,8 @@
 //     held/N      a file that's on its way, or that was set aside
 //     new/N       a factory file that's waiting to be installed, or that a rollback took out again
 //
-// Nothing in a record is ever deleted.
+// Nothing in a record is ever deleted. This module has only what's saved, and derived.stet has
+// what's worked out from that.
 import io
 import json { Json }
 import ./access { Access }
@@ -43,7 +44,7 @@ pub data Replacement { path: Text, access: Access }
 // What a rollback needs in order to tell which files are new, and where they'd have been before.
 pub data Origin {
   releases: List<Release>,  // up to the upgrade's own
-  start: Size,              // the old layout
+  start: Size,              // where the plan began, which `Lookback.old_layout` may overrule
   kept: List<Text>,         // the files that didn't move, and with a slash the folders that stayed
 } where start < releases.size
 
@@ -55,7 +56,7 @@ pub data Changes {
   // Each comes before those inside it.
   old_folders: List<Folder>,
   new_folders: List<Folder>,
-  reuse: Reuse = Reuse {},
+  reuse: Reuse = Reuse {},  // what the plan found, which `Lookback` adds to
   replacements: List<Replacement> = [],
 
   // Older versions of the program didn't save these.
@@ -77,7 +78,7 @@ pub data Carry {
 
 pub Carry is Json { is_saved = true }
 
-// With a `carry`, the changes include it.
+// All that a record's files say. With a `carry`, the changes include its files and folders.
 pub type Record {
   pub readonly path: Text,
   pub readonly stage: Stage,
@@ -129,7 +130,6 @@ pub fn Record.take_on(edit self, take carry: Carry) {
   }
 
   @changes.items.append(carry.files.map(file => Item { before: file.to, after: file.from }))
-  for path in carry.settled { @changes.reuse.is_reused[path] = false }
   @changes.old_folders = (@changes.old_folders + carry.old_folders).sorted_by(each => each.path[..])
   @changes.new_folders = (@changes.new_folders + carry.new_folders).sorted_by(each => each.path[..])
 
@@ -204,34 +204,24 @@ pub fn latest(folder: io.Folder) -> Record? {
 // The part of `Changes` that a later upgrade needs. The rest can be very long.
 data Heading is Json { release: Text }
 
-// Returns the release of the latest upgrade before this one that hasn't been rolled back. That one
-// is done, or this one couldn't have begun.
-pub fn Record.release_before(self, folder: io.Folder) -> Text? {
+// The latest upgrade before a record's own that hasn't been rolled back, and the release it
+// reached.
+pub type Earlier = no_upgrade | reached(Text) | damaged(Damaged)
+
+// The earlier upgrade is done, or this one couldn't have begun.
+pub fn Record.earlier(self, folder: io.Folder) -> Earlier {
   for number in reverse numbers(folder) {
     file = stage_file("{records_folder}/{number}", :done)
     if paths.is_inside(file, @path) or not folder.exists(file) { continue }
     saved = folder.read(file)
-    heading = json.decode<Heading>(saved) catch e { fail Damaged { path: file, problem: "{e}" } }
-    return heading.release
+    heading = json.decode<Heading>(saved) catch e {
+      return :damaged(Damaged { path: file, problem: "{e}" })
+    }
+
+    return :reached(heading.release)
   }
 
-  none
-}
-
-// Allows for the rollbacks that may follow this upgrade's, given the release that the one before it
-// `reached`. This isn't saved, so it holds for an older version's records too.
-pub fn Record.follow(edit self, reached: Text?) {
-  made = @changes.folders_only_on(:after)
-  edit origin = @changes.origin else return
-  earlier = origin.releases.find_where(each => each.layout.release == reached) else origin.start
-
-  // New work goes no further back than that, even if a late file made this upgrade begin earlier.
-  origin = Origin { ..origin, start: max(origin.start, earlier) }
-
-  // The two differ if another installer has been at work between the upgrades.
-  for layout in Set.of([earlier, origin.start]) {
-    @changes.reuse.add_namesakes(origin.releases, layout, made, origin.kept)
-  }
+  :no_upgrade
 }
 
 // These are often empty, so a backup or a cleanup may have dropped them since an earlier run.

@@ -1,6 +1,6 @@
 // The words that the technician reads.
 import ./carry
-import ./derived { Merge }
+import ./derived { Lookback, Merge }
 import ./history { History }
 import ./identify { Ambiguity, Present, Span, Unclear }
 import ./links { Link }
@@ -145,16 +145,27 @@ pub fn carry_conflict_line(conflict: carry.Conflict) -> Text {
 }
 
 // A file that's deleted while its rollback is stopped is `gone`, and isn't carried after all.
-fn carried_lines(record: Record, gone: Set<Text>, lists_all: Bool) -> List<Text> {
+fn carried_lines(
+  record: Record,
+  lookback: Lookback,
+  gone: Set<Text>,
+  lists_all: Bool,
+) -> List<Text> {
   (some(carried), some(origin)) = (record.carry, record.changes.origin) else return []
-  (before, now) = (origin.releases[origin.start], origin.releases[origin.releases.size - 1])
+  (before, now) =
+    (origin.releases[lookback.old_layout(origin)], origin.releases[origin.releases.size - 1])
   files = carried.files.filter(file => not gone.has(file.to))
   preview.carried_lines(now.layout, before.layout, files, lists_all)
 }
 
 // Returns all but the last line of a rollback or its preview.
-pub fn rollback_lines(record: Record, forecast: Forecast, lists_all: Bool) -> List<Text> {
-  carried_lines(record, Set.of(forecast.gone), lists_all)
+pub fn rollback_lines(
+  record: Record,
+  lookback: Lookback,
+  forecast: Forecast,
+  lists_all: Bool,
+) -> List<Text> {
+  carried_lines(record, lookback, Set.of(forecast.gone), lists_all)
     + forecast.gone.map(path => "{path} can't be put back, since it has been deleted.")
     + forecast.left_behind.map(path => "{path} is newer than the upgrade, and stays there.")
 }

@@ -13,13 +13,35 @@ pub data Reuse { is_reused: Map<Text, Bool> = Map() }
 
 // Whether `path` is a reused folder, or is in one and wasn't left there by the upgrade.
 pub fn Reuse.covers(self, path: Str) -> Bool {
-  if @is_reused.is_empty() { return false }
+  if @is_empty() { return false }
   if @is_reused.get(path) is some(own) { return own }
   for folder in paths.folders_above(path) {
     if @is_reused.get(folder) is some(inherited) { return inherited }
   }
 
   false
+}
+
+pub fn Reuse.is_empty(self) -> Bool { @is_reused.is_empty() }
+
+// Lets these files stay where they are, even in a reused folder.
+pub fn Reuse.exempt(edit self, files: [Text]) {
+  for path in files { @is_reused[path] = false }
+}
+
+// Exempts just those files that need it, so that the list stays short.
+fn Reuse.exempt_covered(edit self, files: [Text]) {
+  for path in files {
+    if not path.ends_with("/") and @covers(path) { @is_reused[path] = false }
+  }
+}
+
+// Counts these folders as reused too. `kept` is all that the upgrade leaves in place, and has
+// folders with a slash.
+pub fn Reuse.add(edit self, folders: Set<Text>, kept: [Text]) {
+  if folders.is_empty() { return }
+  for folder in folders { @is_reused[folder] = true }
+  @exempt_covered(kept)
 }
 
 // `existing` are the present tree's folders, `folders` are those of the upgraded one, and `staying`
@@ -51,10 +73,7 @@ pub fn Reuse.of(
     if is_reused != reuse.covers(folder) { reuse.is_reused[folder] = is_reused }
   }
 
-  for path in staying {
-    if reuse.covers(path) { reuse.is_reused[path] = false }
-  }
-
+  reuse.exempt_covered(staying)
   reuse
 }
 
@@ -129,16 +148,10 @@ fn has_namesake(releases: [Release], own: [Set<Text>], folder: Str) -> Bool {
   false
 }
 
-// Adds the folders that the last release adds to the layout `start`, under names that earlier ones
-// had for others, which a rollback may bring back. `made` are the folders that the upgrade makes,
-// and `kept` is all that it leaves in place.
-pub fn Reuse.add_namesakes(
-  edit self,
-  releases: [Release],
-  start: Size,
-  made: [Text],
-  kept: [Text],
-) {
+// Returns the folders that the last release adds to the layout `start`, under names that earlier
+// ones had for others, which a rollback may bring back. `made` are the folders that the upgrade
+// makes.
+pub fn namesakes(releases: [Release], start: Size, made: [Text]) -> Set<Text> {
   own = releases.map(factory_folders)
   last = releases.size - 1
   var added = own[last].union(Set.of(made)).difference(own[start])
@@ -155,10 +168,5 @@ pub fn Reuse.add_namesakes(
     }
   }
 
-  found = added.filter(folder => has_namesake(releases, own, folder))
-  if found.is_empty() { return }
-  for folder in found { @is_reused[folder] = true }
-  for path in kept {
-    if not path.ends_with("/") and @covers(path) { @is_reused[path] = false }
-  }
+  added.filter(folder => has_namesake(releases, own, folder))
 }

@@ -3,7 +3,7 @@
 import io
 import system
 import ./access
-import ./derived { Merge }
+import ./derived { Lookback, Merge }
 import ./record { Item, Record, Side, make_slot_folders }
 import ./release { Digest }
 import ./survey
@@ -137,17 +137,15 @@ fn check_withdrawn(folder: io.Folder, record: Record) {
 
 // This comes after gathering, when a reused folder should only have files that an earlier run
 // placed.
-fn check_for_strays(folder: io.Folder, record: Record) {
-  if record.changes.reuse.is_reused.is_empty() { return }
+fn check_for_strays(folder: io.Folder, record: Record, lookback: Lookback) {
+  if not lookback.has_reused_folders() { return }
   var placed = Set<Text>()
   for index, item in record.changes.items {
     if item.after is some(path) and not folder.exists(record.slot(index)) { placed.add(path) }
   }
 
   for file in survey.list(folder, _ => false).files {
-    if record.changes.reuse.covers(file.path) and not placed.has(file.path) {
-      fail Stray { path: file.path }
-    }
+    if lookback.is_stray(file.path) and not placed.has(file.path) { fail Stray { path: file.path } }
   }
 }
 
@@ -226,7 +224,13 @@ pub fn drop_second_names(folder: io.Folder, record: Record) {
 }
 
 // Takes an upgrade from whatever stage it has reached to its end.
-pub fn finish_upgrade(folder: io.Folder, edit record: Record, merges: [Merge], is_resumed: Bool) {
+pub fn finish_upgrade(
+  folder: io.Folder,
+  edit record: Record,
+  lookback: Lookback,
+  merges: [Merge],
+  is_resumed: Bool,
+) {
   // **An upgrade takes every file from the old side, and only then puts any on the new one.**
   claim before gather(_, _, side) { side is :before and not place called }
   claim before place(_, _, side) {
@@ -252,7 +256,7 @@ pub fn finish_upgrade(folder: io.Folder, edit record: Record, merges: [Merge], i
     check_set_aside(folder, record)
   }
 
-  check_for_strays(folder, record)
+  check_for_strays(folder, record, lookback)
   record.enter(folder, :placing)
   arrange_folders(folder, record, :before, :after)
   place(folder, record, :after)
@@ -279,7 +283,7 @@ pub fn whereabouts_of(folder: io.Folder, record: Record) -> List<Whereabouts> {
   whereabouts
 }
 
-pub fn forecast_rollback(folder: io.Folder, record: Record) -> Forecast {
+pub fn forecast_rollback(folder: io.Folder, record: Record, lookback: Lookback) -> Forecast {
   var installed = Set<Text>()
   for item in record.changes.items {
     if item is Item { before: none, after: some(path), .. } { installed.add(path) }
@@ -287,11 +291,11 @@ pub fn forecast_rollback(folder: io.Folder, record: Record) -> Forecast {
 
   whereabouts = whereabouts_of(folder, record)
   found = survey.list(folder, path => installed.has(path))
-  undo.forecast(record.changes, whereabouts, found, may_have_placed_files(record))
+  undo.forecast(record.changes, lookback, whereabouts, found, may_have_placed_files(record))
 }
 
 // Undoes an upgrade, whatever stage it or an earlier rollback has reached.
-pub fn roll_back(folder: io.Folder, edit record: Record) {
+pub fn roll_back(folder: io.Folder, edit record: Record, lookback: Lookback) {
   // **A rollback does the same with the sides exchanged.**
   claim before gather(_, _, side) {
     side is :after and last Record.enter(stage: :withdrawing) returned _
@@ -318,7 +322,7 @@ pub fn roll_back(folder: io.Folder, edit record: Record) {
     record.enter(folder, :withdrawing)
     gather(folder, record, :after)
     check_withdrawn(folder, record)
-    check_for_strays(folder, record)
+    check_for_strays(folder, record, lookback)
   }
 
   record.enter(folder, :restoring)

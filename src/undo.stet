@@ -1,4 +1,5 @@
 // Works out whether a rollback is safe, given what has happened in the folder since the upgrade.
+import ./derived { Lookback }
 import ./record { Changes, Item }
 import ./tree { Content, Tree, folders_holding }
 
@@ -157,6 +158,7 @@ fn returned_files(items: [Item], whereabouts: [Whereabouts]) -> Set<Text> {
 // `is_switched` says whether the reused folders may have taken on their new meaning.
 pub fn forecast(
   changes: Changes,
+  lookback: Lookback,
   whereabouts: [Whereabouts],
   tree: Tree,
   is_switched: Bool,
@@ -194,7 +196,7 @@ pub fn forecast(
   edits = withdrawal.edited.map(path => Obstacle.edited(path))
   blocks = in_the_way.map(path => Obstacle.in_the_way(path))
   links = hiding_links(changes.items, whereabouts, staying).map(path => Obstacle.linked(path))
-  strays = staying.keys().filter(path => is_switched and changes.reuse.covers(path))
+  strays = staying.keys().filter(path => is_switched and lookback.is_stray(path))
   obstacles = links + edits + blocks + strays.map(path => Obstacle.stray(path))
   prove every path in whole.edited { obstacles.has(:edited(path)) }
   prove every path in whole.returning {

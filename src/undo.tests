@@ -16,7 +16,13 @@ fn forecast_for(listing: Str) -> Forecast {
     new_folders: [Folder { path: "unit", access }],
   }
 
-  forecast(changes, [:after, :held, :after], tree_of(listing), true)
+  forecast(
+    changes,
+    Lookback.of(changes, :no_upgrade, []),
+    [:after, :held, :after],
+    tree_of(listing),
+    true,
+  )
 }
 
 test "nothing stops a rollback if only a moved file has been edited" {
