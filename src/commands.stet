@@ -9,6 +9,7 @@ import ./identify { Present }
 import ./kit { Kit }
 import ./links { Link, Top }
 import ./outcome { Conflicts }
+import ./output { print, print_lines }
 import ./plan { Plan }
 import ./prepare
 import ./preview
@@ -32,11 +33,9 @@ pub data NoSuchRelease { name: Text }
 // `from` overrules what the files say about the present layout, and `to` is the newest by default.
 pub data Request { from: Text?, to: Text?, lists_all: Bool }
 
-fn print(line: Str) { Console.print(printf.replace_control_chars(line)) }
-
 fn lock(folder: io.Folder, shared: Bool = false) -> io.Lock {
   folder.lock(wait: 0s, shared: shared) catch io.Error { reason: :busy, .. } {
-    fail Refused { reasons: ["another run of relayout is using this folder"] }
+    fail Refused { reasons: [report.busy_line] }
   }
 }
 
@@ -48,18 +47,14 @@ pub fn list_releases(releases: Path) {
       for path, _ in release.factory { kit.check_file(index, path) }
     }
 
-    changes = release.layout.changes.size.with_noun("change", "changes")
-    files = release.factory.size.with_noun("factory file", "factory files")
-    print("{release.name()}: {changes}, {files}{if has_files { "" } else { " (only listed)" }}")
+    print(report.release_line(kit.history, index, has_files))
   }
 }
 
 // Returns the release that this program last brought the folder to.
 fn recorded_release(folder: io.Folder, history: History) -> Size? {
   name = (try record.latest(folder)).changes.release
-  history.find(name) else fail Refused {
-    reasons: ["this folder has been upgraded to release {name}, which these releases lack"],
-  }
+  history.find(name) else fail Refused { reasons: [report.lacking_release_line(name)] }
 }
 
 fn find_layout(folder: io.Folder, history: History, tree: Tree, from: Text?) -> Present {
@@ -75,8 +70,7 @@ fn find_layout(folder: io.Folder, history: History, tree: Tree, from: Text?) -> 
   // Otherwise repeating a command would make its changes twice.
   layout = index_of(history, name)
   if recorded is some(later) and later > layout {
-    reason = "this folder has been upgraded to release {history.name(later)}, so it's past {name}"
-    fail Refused { reasons: [reason] }
+    fail Refused { reasons: [report.past_from_line(history, later, layout)] }
   }
 
   identify.assume(tree, layout)
@@ -87,18 +81,6 @@ fn unfinished_record(folder: io.Folder) -> Record? {
   if latest.stage is :done and not latest.is_undoing() { none } else { latest }
 }
 
-// Prints what's to be done about an upgrade or a rollback that stopped halfway.
-fn print_unfinished(unfinished: Record) {
-  print(report.unfinished_line(unfinished))
-  print(
-    if unfinished.is_undoing() {
-      "Run rollback to finish it. An upgrade would also finish it first."
-    } else {
-      "Run upgrade to finish it, or rollback to undo it."
-    }
-  )
-}
-
 pub fn status(data: Path, releases: Path) {
   // **Looking changes nothing.**
   claim never uses files except [files.read, io.Folder.lock]
@@ -106,12 +88,14 @@ pub fn status(data: Path, releases: Path) {
   kit = Kit.open(releases)
   folder = io.Folder.open_to_read(data)
   _lock = lock(folder, shared: true)
-  if unfinished_record(folder) is some(unfinished) { return print_unfinished(unfinished) }
+  if unfinished_record(folder) is some(unfinished) {
+    return print_lines(report.unfinished_lines(unfinished))
+  }
 
   tree = survey.list_with_factory_files(folder, kit.history)
   present = find_layout(folder, kit.history, tree, none)
-  for line in report.layout_lines(kit.history, present) { print(line) }
-  print("Newest release: {kit.history.name(kit.history.newest())}")
+  print_lines(report.layout_lines(kit.history, present))
+  print(report.newest_line(kit.history))
 }
 
 fn index_of(history: History, name: Str) -> Size {
@@ -130,11 +114,11 @@ fn propose(data: Path, folder: io.Folder, kit: Kit, request: Request) -> Proposa
   tree = survey.list_with_factory_files(folder, history)
   var present = find_layout(folder, history, tree, request.from)
   if present.span.newest > target {
-    (newer, older) = (history.name(present.span.newest), history.name(target))
-    var reasons: List<Text> = ["this folder has files of release {newer}, so it's past {older}"]
     is_recorded = recorded_release(folder, history) is some(recorded) and recorded > target
-    if request.from is none and not is_recorded { reasons.push(report.from_advice) }
-    fail Refused { reasons }
+    may_from_help = request.from is none and not is_recorded
+    fail Refused {
+      reasons: report.past_target_lines(history, present.span.newest, target, may_from_help),
+    }
   }
 
   rivals = plan.rivals(history, present.files, target)
@@ -161,10 +145,7 @@ fn propose(data: Path, folder: io.Folder, kit: Kit, request: Request) -> Proposa
 
 fn Proposal.lines(self, history: History, lists_all: Bool) -> List<Text> {
   layout = report.layout_lines(history, @present)
-  if @plan.is_empty() {
-    return layout + ["Nothing to do for release {history.name(@plan.target)}."]
-  }
-
+  if @plan.is_empty() { return layout + [report.nothing_to_do_line(history, @plan)] }
   checks = report.link_lines(@broken_links, lists_all)
   heading = layout + checks + [report.plan_line(history, @present, @plan), ""]
   heading + preview.lines(history, @plan, lists_all)
@@ -178,25 +159,20 @@ pub fn show_preview(data: Path, releases: Path, request: Request) {
   folder = io.Folder.open_to_read(data)
   _lock = lock(folder, shared: true)
   if unfinished_record(folder) is some(unfinished) {
-    print_unfinished(unfinished)
+    print_lines(report.unfinished_lines(unfinished))
     if unfinished.is_undoing() { return }
-    print("")
-    print("It began with this plan:")
-    for line in unfinished.saved_preview(folder) { print(line) }
+    print_lines(report.saved_plan_heading)
+    print_lines(unfinished.saved_preview(folder))
     return
   }
 
   proposal = propose(data, folder, kit, request)
-  for line in proposal.lines(kit.history, request.lists_all) { print(line) }
+  print_lines(proposal.lines(kit.history, request.lists_all))
 }
 
 fn warn_about_access(different: [Text], noun: Str) {
   first = different.first() else return
-  count = different.size.with_noun(noun, "{noun}s")
-  io.print_error(
-    "relayout: warning: {count}, such as {first}, couldn't be given the old owner and "
-      + "permissions: check that the instrument can write there"
-  )
+  output.warn(report.access_warning(different.size, noun, first))
 }
 
 fn warn_about_folders(folder: io.Folder, made: [record.Folder]) {
@@ -216,11 +192,8 @@ fn warn_about_defaults(folder: io.Folder, installed: [record.Replacement]) {
 
 // Adds the new work to what the rollback moves, on paper.
 fn forecast_carry(folder: io.Folder, edit upgrade: Record, edit lookback: Lookback) -> Forecast {
-  origin = upgrade.changes.origin else fail Refused {
-    reasons: [
-      "the record {upgrade.path} is from an older version of relayout: roll back without --carry",
-    ],
-  }
+  origin = upgrade.changes.origin
+    else fail Refused { reasons: [report.too_old_to_carry_line(upgrade)] }
 
   history = History.of(origin.releases) catch e {
     fail Damaged { path: upgrade.path, problem: e.message }
@@ -251,8 +224,7 @@ fn propose_rollback(
   carries: Bool,
 ) -> (Lookback, Forecast) {
   if carries and upgrade.carry is none and upgrade.stage is not :done {
-    work = if upgrade.is_undoing() { "a plain rollback" } else { "the upgrade" }
-    fail Refused { reasons: ["{work} stopped halfway: finish it, or roll back without --carry"] }
+    fail Refused { reasons: [report.too_late_to_carry_line(upgrade)] }
   }
 
   is_carrying = carries or upgrade.carry is not none
@@ -303,8 +275,8 @@ fn undo_upgrade(
   }
 
   warn_about_folders(folder, upgrade.changes.old_folders)
-  for line in report.rollback_lines(upgrade, lookback, forecast, lists_all) { print(line) }
-  print("Rolled back the upgrade to release {upgrade.changes.release}.")
+  print_lines(report.rollback_lines(upgrade, lookback, forecast, lists_all))
+  print(report.rolled_back_line(upgrade))
 }
 
 // Undoes an upgrade that failed, so that the instrument can still be used, and returns whether that
@@ -339,7 +311,7 @@ fn carry_out(folder: io.Folder, take upgrade: Record, is_resumed: Bool) {
 
   warn_about_folders(folder, upgrade.changes.new_folders)
   warn_about_defaults(folder, upgrade.changes.replacements)
-  print("Upgraded to release {upgrade.changes.release}. The rollback record is in {upgrade.path}.")
+  print(report.upgraded_line(upgrade))
 }
 
 fn plan_and_upgrade(data: Path, folder: io.Folder, kit: Kit, request: Request) {
@@ -353,7 +325,7 @@ fn plan_and_upgrade(data: Path, folder: io.Folder, kit: Kit, request: Request) {
   claim before carry_out(_, upgrade, _) { last record.commit returned saved and saved == upgrade }
 
   proposal = propose(data, folder, kit, request)
-  for line in proposal.lines(kit.history, request.lists_all) { print(line) }
+  print_lines(proposal.lines(kit.history, request.lists_all))
   if proposal.plan.is_empty() { return }
 
   saved_lines = proposal.lines(kit.history, true).map(line => printf.replace_control_chars(line))
@@ -377,9 +349,8 @@ pub fn upgrade(data: Path, releases: Path, request: Request) {
     return plan_and_upgrade(data, folder, kit, request)
   }
 
-  release = unfinished.changes.release
-  if release != kit.history.name(target_of(kit.history, request)) {
-    fail Refused { reasons: ["first finish that upgrade with --to {release}, or roll it back"] }
+  if unfinished.changes.release != kit.history.name(target_of(kit.history, request)) {
+    fail Refused { reasons: [report.finish_first_line(unfinished)] }
   }
 
   transfer.drop_second_names(folder, unfinished)
@@ -390,7 +361,7 @@ pub fn upgrade(data: Path, releases: Path, request: Request) {
 }
 
 fn record_to_undo(folder: io.Folder) -> Record {
-  record.latest(folder) else fail Refused { reasons: ["there's no upgrade to roll back"] }
+  record.latest(folder) else fail Refused { reasons: [report.nothing_to_undo_line] }
 }
 
 pub fn preview_rollback(data: Path, carries: Bool, lists_all: Bool) {
@@ -401,8 +372,8 @@ pub fn preview_rollback(data: Path, carries: Bool, lists_all: Bool) {
   _lock = lock(folder, shared: true)
   var latest = record_to_undo(folder)
   (lookback, forecast) = propose_rollback(folder, edit latest, carries)
-  for line in report.rollback_lines(latest, lookback, forecast, lists_all) { print(line) }
-  print("Would roll back the upgrade to release {latest.changes.release}.")
+  print_lines(report.rollback_lines(latest, lookback, forecast, lists_all))
+  print(report.would_roll_back_line(latest))
 }
 
 pub fn rollback(data: Path, carries: Bool, lists_all: Bool) {

@@ -6,6 +6,7 @@ import ./commands { NoSuchRelease, Refused, Request, Stopped }
 import ./prepare
 import ./record { Damaged }
 import ./release { Invalid }
+import ./report
 import ./transfer
 import ./undo
 
@@ -91,17 +92,13 @@ pub fn main() -> u8 {
   run(command) catch failure {
     return match failure {
       Refused(refused) => complain(1, refused.reasons)
-      NoSuchRelease(unknown) => complain(2, ["there's no release {unknown.name}"])
-      Stopped(stopped) => if stopped.is_undone {
-        complain(1, stopped.reasons + ["the upgrade was undone"])
-      } else {
-        complain(
-          3,
-          stopped.reasons + ["stopped halfway: once that's mended, run upgrade or rollback"],
-        )
+      NoSuchRelease(unknown) => complain(2, [report.no_such_release_line(unknown.name)])
+      Stopped(stopped) => {
+        exit_code: u8 = if stopped.is_undone { 1 } else { 3 }
+        complain(exit_code, stopped.reasons + [report.stopped_line(stopped.is_undone)])
       }
-      Damaged(damaged) => complain(2, ["the record {damaged.path} is damaged: {damaged.problem}"])
-      Invalid(invalid) => complain(2, ["the releases can't be used: {invalid.message}"])
+      Damaged(damaged) => complain(2, [report.damaged_line(damaged)])
+      Invalid(invalid) => complain(2, [report.invalid_line(invalid)])
       io.Error(e) => complain(2, [e.unquoted()])
     }
   }

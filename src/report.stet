@@ -1,4 +1,5 @@
-// The words that the technician reads.
+// The words that the technician reads. Only the line for each file is worded in preview.stet, and a
+// mistake in the releases or a record where it's found.
 import ./carry
 import ./derived { Lookback, Merge }
 import ./history { History }
@@ -7,8 +8,29 @@ import ./links { Link }
 import ./outcome { Conflict }
 import ./plan { Plan }
 import ./preview
-import ./record { Record }
+import ./record { Damaged, Record }
+import ./release { Invalid }
 import ./undo { Forecast, Obstacle }
+
+pub const busy_line = "another run of relayout is using this folder"
+
+// `has_files` is false if only the list of its factory files is there.
+pub fn release_line(history: History, index: Size, has_files: Bool) -> Text {
+  release = history.releases[index]
+  changes = release.layout.changes.size.with_noun("change", "changes")
+  files = release.factory.size.with_noun("factory file", "factory files")
+  "{release.name()}: {changes}, {files}{if has_files { "" } else { " (only listed)" }}"
+}
+
+pub fn newest_line(history: History) -> Text { "Newest release: {history.name(history.newest())}" }
+
+pub fn no_such_release_line(name: Str) -> Text { "there's no release {name}" }
+
+pub fn invalid_line(invalid: Invalid) -> Text { "the releases can't be used: {invalid.message}" }
+
+pub fn damaged_line(damaged: Damaged) -> Text {
+  "the record {damaged.path} is damaged: {damaged.problem}"
+}
 
 fn span_name(history: History, span: Span) -> Text {
   if span.oldest == span.newest { return "release {history.name(span.oldest)}" }
@@ -41,7 +63,7 @@ pub fn layout_lines(history: History, present: Present) -> List<Text> {
   lines
 }
 
-pub const from_advice =
+const from_advice =
   "if you know which release's layout this is, give it to preview or upgrade with --from"
 
 pub fn unclear_lines(history: History, unclear: Unclear) -> List<Text> {
@@ -51,6 +73,26 @@ pub fn unclear_lines(history: History, unclear: Unclear) -> List<Text> {
   }
 
   lines.push(from_advice)
+  lines
+}
+
+pub fn lacking_release_line(recorded: Str) -> Text {
+  "this folder has been upgraded to release {recorded}, which these releases lack"
+}
+
+pub fn past_from_line(history: History, recorded: Size, from: Size) -> Text {
+  "this folder has been upgraded to release {history.name(recorded)}, so it's past {history.name(from)}"
+}
+
+pub fn past_target_lines(
+  history: History,
+  found: Size,
+  target: Size,
+  may_from_help: Bool,
+) -> List<Text> {
+  (newer, older) = (history.name(found), history.name(target))
+  var lines: List<Text> = ["this folder has files of release {newer}, so it's past {older}"]
+  if may_from_help { lines.push(from_advice) }
   lines
 }
 
@@ -80,6 +122,10 @@ pub fn plan_line(history: History, present: Present, plan: Plan) -> Text {
     + ", {plan.old_folders.size - kept} to remove"
   if passed.is_empty() { return "Plan: complete release {target} ({folders})" }
   "Plan: go straight to release {target}, with the changes of {passed.join(", ")} ({folders})"
+}
+
+pub fn nothing_to_do_line(history: History, plan: Plan) -> Text {
+  "Nothing to do for release {history.name(plan.target)}."
 }
 
 pub fn conflict_line(history: History, conflict: Conflict) -> Text {
@@ -114,6 +160,26 @@ pub fn merge_line(merge: Merge) -> Text {
 pub fn changed_lines(merges: [Merge], path: Str) -> List<Text> {
   ["{path} has changed since the plan was made"]
     + merges.filter(merge => merge.spare == path).map(merge_line)
+}
+
+pub fn upgraded_line(record: Record) -> Text {
+  "Upgraded to release {record.changes.release}. The rollback record is in {record.path}."
+}
+
+pub fn access_warning(count: Int, noun: Str, first: Str) -> Text {
+  "{count.with_noun(noun, "{noun}s")}, such as {first}, couldn't be given the old owner and "
+    + "permissions: check that the instrument can write there"
+}
+
+pub const nothing_to_undo_line = "there's no upgrade to roll back"
+
+pub fn too_old_to_carry_line(record: Record) -> Text {
+  "the record {record.path} is from an older version of relayout: roll back without --carry"
+}
+
+pub fn too_late_to_carry_line(record: Record) -> Text {
+  work = if record.is_undoing() { "a plain rollback" } else { "the upgrade" }
+  "{work} stopped halfway: finish it, or roll back without --carry"
 }
 
 pub fn obstacle_line(obstacle: Obstacle) -> Text {
@@ -170,7 +236,37 @@ pub fn rollback_lines(
     + forecast.left_behind.map(path => "{path} is newer than the upgrade, and stays there.")
 }
 
+pub fn rolled_back_line(record: Record) -> Text {
+  "Rolled back the upgrade to release {record.changes.release}."
+}
+
+pub fn would_roll_back_line(record: Record) -> Text {
+  "Would roll back the upgrade to release {record.changes.release}."
+}
+
+pub fn stopped_line(is_undone: Bool) -> Text {
+  if is_undone { return "the upgrade was undone" }
+  "stopped halfway: once that's mended, run upgrade or rollback"
+}
+
 pub fn unfinished_line(record: Record) -> Text {
   work = if record.is_undoing() { "the rollback of the upgrade" } else { "the upgrade" }
   "Layout: {work} to release {record.changes.release} stopped halfway"
+}
+
+// Says what's to be done about an upgrade or a rollback that stopped halfway.
+pub fn unfinished_lines(record: Record) -> List<Text> {
+  advice = if record.is_undoing() {
+    "Run rollback to finish it. An upgrade would also finish it first."
+  } else {
+    "Run upgrade to finish it, or rollback to undo it."
+  }
+
+  [unfinished_line(record), advice]
+}
+
+pub const saved_plan_heading: List<Text> = ["", "It began with this plan:"]
+
+pub fn finish_first_line(record: Record) -> Text {
+  "first finish that upgrade with --to {record.changes.release}, or roll it back"
 }
