@@ -4,34 +4,20 @@ import printf
 import ./access
 import ./carry
 import ./derived { Lookback }
+import ./failures { Refused, Stopped }
 import ./history { History }
-import ./identify { Present }
 import ./kit { Kit }
-import ./links { Link, Top }
-import ./outcome { Conflicts }
 import ./output { print, print_lines }
-import ./plan { Plan }
+import ./plan
+import ./planning { UpgradeRequest, find_layout, propose, target_of }
 import ./prepare
 import ./preview
 import ./record { Damaged, Record }
 import ./report
 import ./survey
 import ./transfer
-import ./tree { Tree, are_told_apart }
 import ./undo { Forecast }
 import ./way_back { WayBack }
-
-// The command won't go on until a person has dealt with these.
-pub data Refused { reasons: List<Text> }
-
-// An upgrade or a rollback failed after it had begun to move files.
-pub data Stopped { reasons: List<Text>, is_undone: Bool }
-
-// A release that the command line names isn't among the releases.
-pub data NoSuchRelease { name: Text }
-
-// `from` overrules what the files say about the present layout, and `to` is the newest by default.
-pub data Request { from: Text?, to: Text?, lists_all: Bool }
 
 fn lock(folder: io.Folder, shared: Bool = false) -> io.Lock {
   folder.lock(wait: 0s, shared: shared) catch io.Error { reason: :busy, .. } {
@@ -49,31 +35,6 @@ pub fn list_releases(releases: Path) {
 
     print(report.release_line(kit.history, index, has_files))
   }
-}
-
-// Returns the release that this program last brought the folder to.
-fn recorded_release(folder: io.Folder, history: History) -> Size? {
-  name = (try record.latest(folder)).changes.release
-  history.find(name) else fail Refused { reasons: [report.lacking_release_line(name)] }
-}
-
-fn find_layout(folder: io.Folder, history: History, tree: Tree, from: Text?) -> Present {
-  claim if succeeds { result.locates(tree) }
-
-  recorded = recorded_release(folder, history)
-  name = from else {
-    return identify.identify(history, tree, recorded) catch unclear {
-      fail Refused { reasons: report.unclear_lines(history, unclear) }
-    }
-  }
-
-  // Otherwise repeating a command would make its changes twice.
-  layout = index_of(history, name)
-  if recorded is some(later) and later > layout {
-    fail Refused { reasons: [report.past_from_line(history, later, layout)] }
-  }
-
-  identify.assume(tree, layout)
 }
 
 fn unfinished_record(folder: io.Folder) -> Record? {
@@ -98,60 +59,7 @@ pub fn status(data: Path, releases: Path) {
   print(report.newest_line(kit.history))
 }
 
-fn index_of(history: History, name: Str) -> Size {
-  history.find(name) else fail NoSuchRelease { name }
-}
-
-fn target_of(history: History, request: Request) -> Size {
-  if request.to is some(name) { index_of(history, name) } else { history.newest() }
-}
-
-data Proposal { present: Present, plan: Plan, broken_links: List<Link> }
-
-fn propose(data: Path, folder: io.Folder, kit: Kit, request: Request) -> Proposal {
-  history = kit.history
-  target = target_of(history, request)
-  tree = survey.list_with_factory_files(folder, history)
-  var present = find_layout(folder, history, tree, request.from)
-  if present.span.newest > target {
-    is_recorded = recorded_release(folder, history) is some(recorded) and recorded > target
-    may_from_help = request.from is none and not is_recorded
-    fail Refused {
-      reasons: report.past_target_lines(history, present.span.newest, target, may_from_help),
-    }
-  }
-
-  rivals = plan.rivals(history, present.files, target)
-  for edit file in present.files {
-    invariant are_told_apart(present.contents())
-
-    if file.content is :unread(_) and rivals.has(file.path) {
-      file.content = :hashed(survey.digest_of(folder, file.path))
-    }
-  }
-
-  made = plan.make(history, present, tree.folders, target) catch Conflicts(conflicts) {
-    fail Refused { reasons: conflicts.all.map(each => report.conflict_line(history, each)) }
-  }
-
-  for install in made.installs { kit.check_file(target, install.path) }
-  found = survey.links_in(folder, tree)
-  if found.is_empty() { return Proposal { present, plan: made, broken_links: [] } }
-
-  top = Top { real: io.real_path(data).trim_suffix("/"), given: data.display().trim_suffix("/") }
-  broken_links = links.broken_by(history, present, made, top, found)
-  Proposal { present, plan: made, broken_links }
-}
-
-fn Proposal.lines(self, history: History, lists_all: Bool) -> List<Text> {
-  layout = report.layout_lines(history, @present)
-  if @plan.is_empty() { return layout + [report.nothing_to_do_line(history, @plan)] }
-  checks = report.link_lines(@broken_links, lists_all)
-  heading = layout + checks + [report.plan_line(history, @present, @plan), ""]
-  heading + preview.lines(history, @plan, lists_all)
-}
-
-pub fn show_preview(data: Path, releases: Path, request: Request) {
+pub fn show_preview(data: Path, releases: Path, request: UpgradeRequest) {
   // **Looking changes nothing.**
   claim never uses files except [files.read, io.Folder.lock]
 
@@ -314,7 +222,7 @@ fn carry_out(folder: io.Folder, take upgrade: Record, is_resumed: Bool) {
   print(report.upgraded_line(upgrade))
 }
 
-fn plan_and_upgrade(data: Path, folder: io.Folder, kit: Kit, request: Request) {
+fn plan_and_upgrade(data: Path, folder: io.Folder, kit: Kit, request: UpgradeRequest) {
   // **One plan** is shown, recorded and carried out.
   claim plan.make.calls.size <= 1
   claim before preview.lines(_, shown, _) { last plan.make returned made and made == shown }
@@ -336,7 +244,7 @@ fn plan_and_upgrade(data: Path, folder: io.Folder, kit: Kit, request: Request) {
   )
 }
 
-pub fn upgrade(data: Path, releases: Path, request: Request) {
+pub fn upgrade(data: Path, releases: Path, request: UpgradeRequest) {
   kit = Kit.open(releases)
   folder = io.Folder.open_to_edit(data)
   _lock = lock(folder)

@@ -2,7 +2,9 @@ import cli
 import io
 import system
 import ./access
-import ./commands { NoSuchRelease, Refused, Request, Stopped }
+import ./commands
+import ./failures { NoSuchRelease, Refused, Stopped }
+import ./planning { UpgradeRequest }
 import ./prepare
 import ./record { Damaged }
 import ./release { Invalid }
@@ -59,7 +61,9 @@ Command is cli.Cli
 RollbackOptions is cli.Cli
 Options is cli.Cli { to as "--to RELEASE", from as "--from RELEASE" }
 
-fn Options.request(self) -> Request { Request { from: @from, to: @to, lists_all: @all } }
+fn Options.request(self) -> UpgradeRequest {
+  UpgradeRequest { from: @from, to: @to, lists_all: @all }
+}
 
 fn run(command: Command) {
   match command {
