@@ -1,23 +1,20 @@
 // What each command does, from reading its folders to printing the result.
 import io
 import printf
-import ./access
-import ./carry
-import ./derived { Lookback }
+import ./derived
 import ./failures { Refused, Stopped }
-import ./history { History }
 import ./kit { Kit }
 import ./output { print, print_lines }
 import ./plan
 import ./planning { UpgradeRequest, find_layout, propose, target_of }
 import ./prepare
 import ./preview
-import ./record { Damaged, Record }
+import ./record { Record }
 import ./report
+import ./rolling_back { RollbackRequest, preview_undo, undo_upgrade }
 import ./survey
 import ./transfer
-import ./undo { Forecast }
-import ./way_back { WayBack }
+import ./warnings { warn_about_defaults, warn_about_folders }
 
 fn lock(folder: io.Folder, shared: Bool = false) -> io.Lock {
   folder.lock(wait: 0s, shared: shared) catch io.Error { reason: :busy, .. } {
@@ -78,119 +75,13 @@ pub fn show_preview(data: Path, releases: Path, request: UpgradeRequest) {
   print_lines(proposal.lines(kit.history, request.lists_all))
 }
 
-fn warn_about_access(different: [Text], noun: Str) {
-  first = different.first() else return
-  output.warn(report.access_warning(different.size, noun, first))
-}
-
-fn warn_about_folders(folder: io.Folder, made: [record.Folder]) {
-  // The work is done by now, so a folder that can't be looked at is only a reason to warn.
-  different = made.filter(each => (access.of(folder, each.path) != each.access) catch _ { true })
-  warn_about_access(different.map(each => each.path), "folder")
-}
-
-fn warn_about_defaults(folder: io.Folder, installed: [record.Replacement]) {
-  // Some disks call every file a program, and that doesn't keep anyone from writing.
-  different = installed.filter(each => {
-    (access.of(folder, each.path).for_file(false) != each.access.for_file(false)) catch _ { true }
-  })
-
-  warn_about_access(different.map(each => each.path), "file")
-}
-
-// Adds the new work to what the rollback moves, on paper.
-fn forecast_carry(folder: io.Folder, edit upgrade: Record, edit lookback: Lookback) -> Forecast {
-  origin = upgrade.changes.origin
-    else fail Refused { reasons: [report.too_old_to_carry_line(upgrade)] }
-
-  history = History.of(origin.releases) catch e {
-    fail Damaged { path: upgrade.path, problem: e.message }
-  }
-
-  tree = survey.list_with_factory_files(folder, history)
-  var whereabouts = transfer.whereabouts_of(folder, upgrade)
-  way = WayBack.of(history, lookback.old_layout(origin))
-  planned = carry.make(way, origin.kept, upgrade, lookback, whereabouts, tree)
-  upgrade.take_on(prepare.carry_for(folder, planned))
-  lookback.exempt(planned.settled)
-  whereabouts.grow_by(planned.files.size, :after)
-  forecast = undo.forecast(upgrade.changes, lookback, whereabouts, tree, true)
-  if planned.conflicts.is_empty() { return forecast }
-
-  // What's in the way is among the conflicts, along with what it's in the way of.
-  others = forecast.obstacles.filter(each => each is not :in_the_way(_))
-  fail Refused {
-    reasons: planned.conflicts.map(each => report.carry_conflict_line(each))
-      + others.map(each => report.obstacle_line(each)),
-  }
-}
-
-// Works out what a rollback would do, or refuses it.
-fn propose_rollback(
-  folder: io.Folder,
-  edit upgrade: Record,
-  carries: Bool,
-) -> (Lookback, Forecast) {
-  if carries and upgrade.carry is none and upgrade.stage is not :done {
-    fail Refused { reasons: [report.too_late_to_carry_line(upgrade)] }
-  }
-
-  is_carrying = carries or upgrade.carry is not none
-  var lookback = derived.look_back(folder, upgrade)
-
-  // A damaged earlier record only stops a carry, which wouldn't know how far back to go.
-  if is_carrying and lookback.earlier is :damaged(damaged) { fail damaged }
-
-  // Until old files return, all that's in the folder is in the new layout, so a carry that was
-  // stopped can take in what has been saved since.
-  forecast = if is_carrying and transfer.may_have_placed_files(upgrade) {
-    forecast_carry(folder, edit upgrade, edit lookback)
-  } else {
-    transfer.forecast_rollback(folder, upgrade, lookback)
-  }
-
-  if not forecast.obstacles.is_empty() {
-    fail Refused { reasons: forecast.obstacles.map(each => report.obstacle_line(each)) }
-  }
-
-  (lookback, forecast)
-}
-
-fn undo_upgrade(
-  folder: io.Folder,
-  take upgrade: Record,
-  carries: Bool = false,
-  lists_all: Bool = false,
-) {
-  // **What's to be carried is saved before anything moves,** so that any later run can finish it.
-  claim before transfer.roll_back(_, undone, _) {
-    undone.carry == (old upgrade).carry
-      or any Record.save_carry(written, _) returned _ { written.carry == undone.carry }
-  }
-
-  transfer.drop_second_names(folder, upgrade)
-  saved = upgrade.carry
-  (lookback, forecast) = propose_rollback(folder, edit upgrade, carries)
-  if upgrade.carry != saved { upgrade.save_carry(folder) }
-  transfer.roll_back(folder, edit upgrade, lookback) catch failure {
-    reason = match failure {
-      transfer.Changed(changed) => report.obstacle_line(:edited(changed.path))
-      transfer.Stray(stray) => report.obstacle_line(:stray(stray.path))
-      io.Error(e) => e.unquoted()
-    }
-
-    fail Stopped { reasons: [reason], is_undone: false }
-  }
-
-  warn_about_folders(folder, upgrade.changes.old_folders)
-  print_lines(report.rollback_lines(upgrade, lookback, forecast, lists_all))
-  print(report.rolled_back_line(upgrade))
-}
-
 // Undoes an upgrade that failed, so that the instrument can still be used, and returns whether that
 // worked. The record is read again, since a rename that failed may still have changed its stage.
 fn try_to_undo(folder: io.Folder) -> Bool {
-  undo_upgrade(folder, record.latest(folder) else panic("the upgrade has a record")) catch _ {
+  {
+    upgrade = record.latest(folder) else panic("the upgrade has a record")
+    undo_upgrade(folder, upgrade, RollbackRequest {})
+  } catch _ {
     return false
   }
 
@@ -253,7 +144,7 @@ pub fn upgrade(data: Path, releases: Path, request: UpgradeRequest) {
 
   print(report.unfinished_line(unfinished))
   if unfinished.is_undoing() {
-    undo_upgrade(folder, unfinished, lists_all: request.lists_all)
+    undo_upgrade(folder, unfinished, RollbackRequest { lists_all: request.lists_all })
     return plan_and_upgrade(data, folder, kit, request)
   }
 
@@ -272,20 +163,17 @@ fn record_to_undo(folder: io.Folder) -> Record {
   record.latest(folder) else fail Refused { reasons: [report.nothing_to_undo_line] }
 }
 
-pub fn preview_rollback(data: Path, carries: Bool, lists_all: Bool) {
+pub fn preview_rollback(data: Path, request: RollbackRequest) {
   // **Looking changes nothing.**
   claim never uses files except [files.read, io.Folder.lock]
 
   folder = io.Folder.open_to_read(data)
   _lock = lock(folder, shared: true)
-  var latest = record_to_undo(folder)
-  (lookback, forecast) = propose_rollback(folder, edit latest, carries)
-  print_lines(report.rollback_lines(latest, lookback, forecast, lists_all))
-  print(report.would_roll_back_line(latest))
+  preview_undo(folder, record_to_undo(folder), request)
 }
 
-pub fn rollback(data: Path, carries: Bool, lists_all: Bool) {
+pub fn rollback(data: Path, request: RollbackRequest) {
   folder = io.Folder.open_to_edit(data)
   _lock = lock(folder)
-  undo_upgrade(folder, record_to_undo(folder), carries, lists_all)
+  undo_upgrade(folder, record_to_undo(folder), request)
 }

@@ -9,6 +9,7 @@ import ./prepare
 import ./record { Damaged }
 import ./release { Invalid }
 import ./report
+import ./rolling_back { RollbackRequest }
 import ./transfer
 import ./undo
 
@@ -65,6 +66,10 @@ fn Options.request(self) -> UpgradeRequest {
   UpgradeRequest { from: @from, to: @to, lists_all: @all }
 }
 
+fn RollbackOptions.request(self) -> RollbackRequest {
+  RollbackRequest { carries: @carry, lists_all: @all }
+}
+
 fn run(command: Command) {
   match command {
     :status(data, releases) => commands.status(data.path(), releases.path())
@@ -75,9 +80,9 @@ fn run(command: Command) {
       commands.upgrade(data.path(), releases.path(), options.request())
     }
     :rollback(data, options) => if options.preview {
-      commands.preview_rollback(data.path(), options.carry, options.all)
+      commands.preview_rollback(data.path(), options.request())
     } else {
-      commands.rollback(data.path(), options.carry, options.all)
+      commands.rollback(data.path(), options.request())
     }
     :releases(releases) => commands.list_releases(releases.path())
   }
