@@ -1,6 +1,6 @@
 // Works out what a rollback with --carry does with the work that's newer than the upgrade.
 import ./derived { Lookback }
-import ./folders { Models }
+import ./handover { Handovers }
 import ./paths { lies_in }
 import ./plan { NewFolder }
 import ./record { Carried, Changes, Record }
@@ -129,14 +129,14 @@ fn Plan.move_folders(edit self, way: WayBack, upgraded: Set<Text>, tree: Tree) -
 
 // Returns the folders that the carried files and folders need, and the old side wouldn't have.
 fn folders_for(moves: [Carried], changes: Changes, tree: Tree, removed: [Text]) -> List<NewFolder> {
-  var models = Models.of(tree.folders, changes.folders_only_on(:after) + removed)
-  for each in moves { models.note_move(each.from, each.to) }
+  var handovers = Handovers.of(tree.folders, changes.folders_only_on(:after) + removed)
+  for each in moves { handovers.note_move(each.from, each.to) }
 
   returning = Set.of(changes.old_folders.map(folder => folder.path))
   folders_holding(moves.map(each => each.to))
     .difference(returning)
-    .map(path => NewFolder { path, model: models.above("{path}/") })
-    .filter(folder => folder.model != folder.path)
+    .map(path => NewFolder { path, donor: handovers.donor_above("{path}/") })
+    .filter(folder => folder.donor != folder.path)
 }
 
 spec fn is_retired_default(file: Carried, upgrade: Record) -> Bool {

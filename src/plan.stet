@@ -1,6 +1,6 @@
 // The direct plan: what to do with each file and folder, so as to get to the upgraded tree at once.
 import ./assignment { Assignment, Step, assign, is_filled, places_once }
-import ./folders { Models }
+import ./donors { Donors }
 import ./history { History }
 import ./identify { Located, Present }
 import ./outcome {
@@ -8,14 +8,13 @@ import ./outcome {
 }
 import ./paths { lies_in }
 import ./release { Digest, is_copy_path }
-import ./reuse { Reuse, is_vacated }
-import ./succession { models_in_turn }
+import ./reuse { Reuse }
 import ./tree { Content, are_told_apart }
 
-// `model` is the existing folder whose owner and permissions the new file or folder gets. A file
+// `donor` is the existing folder whose owner and permissions the new file or folder gets. A file
 // that `replaces` an old default gets that one's instead.
-pub data Install { path: Text, digest: Digest, model: Text, replaces: Text? }
-pub data NewFolder { path: Text, model: Text }
+pub data Install { path: Text, digest: Digest, donor: Text, replaces: Text? }
+pub data NewFolder { path: Text, donor: Text }
 
 pub data Plan {
   start: Size,  // the oldest layout that the folder is in
@@ -94,23 +93,6 @@ fn obstacles(
   conflicts
 }
 
-fn models_for(
-  history: History,
-  present: Present,
-  steps: [Step],
-  existing: [Text],
-  target: Size,
-) -> Models {
-  vacated = existing.filter(folder => is_vacated(history, present.span, target, folder))
-  var models = Models.of(existing, vacated, models_in_turn(history, present, existing, target))
-  for step in steps { models.note_move(step.file.path, step.destination) }
-  for folder in present.empty_folders {
-    models.note_move(folder.path, history.carry(folder.path, folder.layout, target))
-  }
-
-  models
-}
-
 // Whether there's a step for each file, which knows where the releases put it.
 spec fn covers(steps: [Step], history: History, files: [Located], target: Size) -> Bool {
   require target < history.releases.size
@@ -153,14 +135,14 @@ fn set_aside_at(steps: [Step]) -> Map<Text, Text> {
   found
 }
 
-fn installs_for(unfilled: Map<Text, Content>, steps: [Step], models: Models) -> List<Install> {
+fn installs_for(unfilled: Map<Text, Content>, steps: [Step], donors: Donors) -> List<Install> {
   claim installs_just(result, unfilled)
 
   replaced = set_aside_at(steps)
   var installs = List<Install>()
   for path, content in unfilled {
     :hashed(digest) = content else panic("only a factory file has no present file to fill it")
-    installs.push(Install { path, digest, model: models.above(path), replaces: replaced.get(path) })
+    installs.push(Install { path, digest, donor: donors.above(path), replaces: replaced.get(path) })
   }
 
   installs
@@ -170,17 +152,17 @@ fn installs_for(unfilled: Map<Text, Content>, steps: [Step], models: Models) -> 
 fn folder_changes(
   existing: [Text],
   wanted: Set<Text>,
-  models: Models,
+  donors: Donors,
 ) -> (List<NewFolder>, List<Text>) {
   claim every folder in result.0 { wanted.has(folder.path) }
   claim every path in existing { wanted.has(path) or result.1.has(path) }
 
   missing = wanted.difference(Set.of(existing)).keys()
   unwanted = existing.filter(path => not wanted.has(path))
-  handed_over = existing.filter(path => wanted.has(path) and models.above("{path}/") != path)
+  handed_over = existing.filter(path => wanted.has(path) and donors.above("{path}/") != path)
   made = (missing + handed_over).sorted()
   (
-    made.map(path => NewFolder { path, model: models.above("{path}/") }),
+    made.map(path => NewFolder { path, donor: donors.above("{path}/") }),
     (unwanted + handed_over).sorted(),
   )
 }
@@ -290,13 +272,13 @@ pub fn make(history: History, present: Present, existing: [Text], target: Size) 
   folders.retain(path => not upgraded.files.has(path))
   staying = assignment.steps.filter(step => step.stays()).map(step => step.file.path)
   reuse = Reuse.of(history, present.span, target, existing, folders.keys(), staying)
-  models = models_for(history, present, assignment.steps, existing, target)
-  (new_folders, old_folders) = folder_changes(existing, folders, models)
+  donors = Donors.of(history, present, assignment.steps, existing, target)
+  (new_folders, old_folders) = folder_changes(existing, folders, donors)
   Plan {
     start: present.span.oldest,
     target,
     steps: assignment.steps,
-    installs: installs_for(assignment.unfilled, assignment.steps, models),
+    installs: installs_for(assignment.unfilled, assignment.steps, donors),
     new_folders,
     old_folders,
     reuse,

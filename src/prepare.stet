@@ -93,7 +93,7 @@ fn with_access(folder: io.Folder, wanted: [NewFolder]) -> List<Folder> {
     result.map(each => each.path) == wanted.map(each => each.path)
   }
 
-  wanted.map(each => Folder { path: each.path, access: access.of(folder, each.model) })
+  wanted.map(each => Folder { path: each.path, access: access.of(folder, each.donor) })
 }
 
 fn with_own_access(folder: io.Folder, existing: [Text]) -> List<Folder> {
@@ -113,7 +113,7 @@ pub fn carry_for(folder: io.Folder, planned: carry.Plan) -> Carry {
 
 fn access_for(folder: io.Folder, kit: Kit, target: Size, install: Install) -> Access {
   is_program = kit.is_program(target, install.path)
-  old_default = install.replaces else return access.of(folder, install.model).for_file(is_program)
+  old_default = install.replaces else return access.of(folder, install.donor).for_file(is_program)
   access.of(folder, old_default).for_replacement(is_program)
 }
 

@@ -1,7 +1,8 @@
 // Follows the folders through the releases on paper, so that each ends with the owner and
 // permissions that a stop at every release would have given it.
 import glob
-import ./folders { Models, factory_folders }
+import ./folders { factory_folders }
+import ./handover { Handovers }
 import ./history { History }
 import ./identify { Located, Present }
 import ./layout { Layout, retired_folder }
@@ -11,17 +12,17 @@ import ./tree { folders_holding }
 
 // Says which of the `existing` folders each of this layout's takes over from, whether or not any
 // file goes there. Of several, the first that's listed decides.
-fn successors(layout: Layout, existing: [Text]) -> Models {
+fn successors(layout: Layout, existing: [Text]) -> Handovers {
   vacated = existing.filter(folder => layout.route("{folder}/") != "{folder}/")
-  var models = Models.of(existing, vacated)
+  var handovers = Handovers.of(existing, vacated)
   for change in layout.changes {
     for folder in existing {
       if not paths.is_at_or_inside(folder, change.source()) { continue }
-      for place in layout.places_for(folder) { models.note_move("{folder}/", place) }
+      for place in layout.places_for(folder) { handovers.note_move("{folder}/", place) }
     }
   }
 
-  models
+  handovers
 }
 
 // A file or an empty folder on its way. A default or a release's own folder `is_dropped` at some
@@ -83,16 +84,16 @@ fn sample(history: History, present: Present, existing: [Text]) -> List<Entry> {
   entries
 }
 
-// Returns the existing folder that each folder of the upgraded tree is modeled on. It may leave out
+// Returns the donor of each folder of the upgraded tree. It may leave out
 // a folder of the customer's that just moves whole.
-pub fn models_in_turn(
+pub fn donors_in_turn(
   history: History,
   present: Present,
   existing: [Text],
   target: Size,
 ) -> Map<Text, Text> {
   var entries = sample(history, present, existing)
-  var models = Map.of(folders_holding(entries.map(it => it.located.path)).keys(), it => (it, it))
+  var donors = Map.of(folders_holding(entries.map(it => it.located.path)).keys(), it => (it, it))
   for previous in present.span.oldest..target {
     (own, next) = (factory_folders(history.releases[previous]), history.releases[previous + 1])
     var waiting = List<Text>(), lasting = List<Text>()
@@ -109,16 +110,16 @@ pub fn models_in_turn(
       if not entry.is_dropped { lasting.push(each.path) }
     }
 
-    step = successors(next.layout, models.keys())
+    step = successors(next.layout, donors.keys())
     unmoved = folders_holding(waiting)
-    models = Map.of(folders_holding(lasting).union(factory_folders(next)).keys(), folder => {
-      model = step.above("{folder}/")
+    donors = Map.of(folders_holding(lasting).union(factory_folders(next)).keys(), folder => {
+      donor = step.donor_above("{folder}/")
 
       // In a halfway tree, a reused folder may already have taken over.
-      is_done = previous < present.span.newest and models.has(folder) and not unmoved.has(model)
-      (folder, if is_done { models[folder] } else if model == "" { model } else { models[model] })
+      is_done = previous < present.span.newest and donors.has(folder) and not unmoved.has(donor)
+      (folder, if is_done { donors[folder] } else if donor == "" { donor } else { donors[donor] })
     })
   }
 
-  models
+  donors
 }
