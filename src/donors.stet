@@ -2,10 +2,10 @@
 // so that the instrument's software can still write where it could before. That's the folder's
 // donor.
 //
-// 1. The releases decide first. succession.stet follows the folders through each one in turn, which
-//    covers every folder that a release has.
-// 2. For speed, that leaves out most of the customer's folders that only ever move whole. Such a
-//    folder's donor is the one that its contents come from, by the plan's own moves.
+// 1. The releases decide first. succession.stet follows their folders through each one in turn,
+//    along with a sample of the customer's.
+// 2. The sample leaves out folders that only ever move whole, such as most runs. Their donor is the
+//    folder that their contents come from, by the plan's own moves.
 // 3. A folder that neither of those knows has the same donor as its parent.
 import ./assignment { Step }
 import ./handover { Handovers }
