@@ -18,7 +18,7 @@ pub data Plan {
   files: List<Carried> = [],
 
   // New files in a reused folder that don't move, but have an old place, and so aren't strays.
-  settled: List<Text> = [],
+  exempt: List<Text> = [],
 
   // A folder that's in both only has its owner and permissions changed.
   to_make: List<NewFolder> = [],
@@ -107,7 +107,7 @@ fn lasting_folders(changes: Changes, tree: Tree, removed: [Text]) -> List<Carrie
 // Returns the new folders that go to an old place, and notes those that aren't to be left behind.
 fn Plan.move_folders(edit self, way: WayBack, upgraded: Set<Text>, tree: Tree) -> List<Carried> {
   empty = Set.of(tree.empty_folders())
-  var moved = List<Carried>(), unsettled = List<Text>()
+  var moved = List<Carried>(), may_leave = List<Text>()
   for folder in tree.folders {
     path = "{folder}/"
     if upgraded.has(path) { continue }
@@ -119,11 +119,11 @@ fn Plan.move_folders(edit self, way: WayBack, upgraded: Set<Text>, tree: Tree) -
 
     // Any other folder goes by what's in it.
     if places.size > 1 and empty.has(path) { @conflicts.push(:several_places(path, places)) }
-    unsettled.push(folder)
+    may_leave.push(folder)
   }
 
   emptied = folders_holding((moved + @files).map(each => each.from))
-  @to_remove = unsettled.filter(folder => emptied.has(folder))
+  @to_remove = may_leave.filter(folder => emptied.has(folder))
   moved
 }
 
@@ -182,8 +182,8 @@ pub fn make(
     path = file.path
     if not withdrawal.staying.has(path) { continue }
     places = if upgraded.has(path) { List<Text>() } else { way.old_places(path, file.content) }
-    is_settled = places.size > 1 or places.has(path)
-    if is_settled and lookback.is_stray(path) { made.settled.push(path) }
+    may_belong_here = places.size > 1 or places.has(path)
+    if may_belong_here and lookback.is_stray(path) { made.exempt.push(path) }
     match places {
       [] => {
         twin = if upgraded.has(path) { none } else { returning_twin(way, file, returning) }

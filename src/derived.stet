@@ -30,7 +30,7 @@ pub fn Lookback.of(changes: Changes, take earlier: Earlier, exempt: [Text]) -> L
 }
 
 pub fn look_back(folder: io.Folder, record: Record) -> Lookback {
-  Lookback.of(record.changes, record.earlier(folder), record.carry?.settled else [])
+  Lookback.of(record.changes, record.earlier(folder), record.carry?.exempt else [])
 }
 
 // Returns the layout that the earlier upgrade reached, or else the one that this upgrade began

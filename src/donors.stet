@@ -29,7 +29,7 @@ pub fn Donors.of(
   var by_moves = Handovers.of(existing, vacated)
   for step in steps { by_moves.note_move(step.file.path, step.destination) }
   for folder in present.empty_folders {
-    by_moves.note_move(folder.path, history.carry(folder.path, folder.layout, target))
+    by_moves.note_move(folder.path, history.route(folder.path, folder.layout, target))
   }
 
   Donors { by_releases, by_moves }

@@ -12,7 +12,7 @@ pub fn factory_folders(release: Release) -> Set<Text> {
 }
 
 // Returns every folder of the upgraded tree, given its files' paths. The customer's empty folders
-// are carried along, but a release's own are only there while a release has them.
+// move too, but a release's own are only there while a release has them.
 pub fn upgraded_folders(
   history: History,
   files: [Text],
@@ -24,14 +24,14 @@ pub fn upgraded_folders(
   }
 
   own = history.releases.map(factory_folders)
-  var carried = List<Text>()
+  var routed = List<Text>()
   for layout in 0..=target {
-    carried = carried.map(path => history.releases[layout].layout.route(path))
-    carried.append(
+    routed = routed.map(path => history.releases[layout].layout.route(path))
+    routed.append(
       empty_folders.filter(folder => folder.layout == layout).map(folder => folder.path)
     )
-    carried.retain(path => not own[layout].has(path.trim_suffix("/")))
+    routed.retain(path => not own[layout].has(path.trim_suffix("/")))
   }
 
-  folders_holding(files + carried).union(own[target])
+  folders_holding(files + routed).union(own[target])
 }

@@ -185,7 +185,7 @@ pub proof fn places_compose(history: History, path: Text, from: Size, middle: Si
 }
 
 // Returns where a file that's at `path` in the layout `from` belongs in the layout `to`.
-pub fn History.carry(self, path: Str, from: Size, to: Size) -> Text {
+pub fn History.route(self, path: Str, from: Size, to: Size) -> Text {
   require from <= to < @releases.size
   claim result == @place(path, from, to)
 
@@ -199,8 +199,8 @@ pub fn History.carry(self, path: Str, from: Size, to: Size) -> Text {
 pub fn History.factory_paths(self) -> List<Set<Text>> {
   var found = List<Set<Text>>()
   for release in @releases {
-    carried = (found.last() else Set()).map(path => release.layout.route(path))
-    found.push(Set.of(carried + release.factory.keys()))
+    routed = (found.last() else Set()).map(path => release.layout.route(path))
+    found.push(Set.of(routed + release.factory.keys()))
   }
 
   found

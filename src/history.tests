@@ -39,11 +39,11 @@ test "a release can't ship a calibration file" {
     == "release 0: the factory file cal/a is in a calibration or measurement folder"
 }
 
-test "a path is carried through each release in between" {
+test "a path is routed through each release in between" {
   history = three_releases()
-  expect history.carry("data/run", 0, 2) == "results/run"
-  expect history.carry("config/mine.ini", 0, 2) == "data/mine.ini"
-  expect history.carry("data/mine.ini", 2, 2) == "data/mine.ini"
+  expect history.route("data/run", 0, 2) == "results/run"
+  expect history.route("config/mine.ini", 0, 2) == "data/mine.ini"
+  expect history.route("data/mine.ini", 2, 2) == "data/mine.ini"
 }
 
 test "an old factory version is known at its new path, and a later one isn't known yet" {

@@ -172,15 +172,15 @@ fn shortest_spans(signs: Set<List<Size>>, layout_count: Size) -> List<Span> {
 
 // Returns the earlier releases' folders that no layout in `span` has, or has had one moved to.
 fn given_up_folders(history: History, span: Span) -> Set<Text> {
-  var earlier = Set<Text>(), carried = List<Text>()
+  var earlier = Set<Text>(), routed = List<Text>()
   for index, release in history.releases[..span.oldest] {
     for folder, _ in release.layout.folders {
       earlier.add(folder)
-      carried.push(history.carry("{folder}/", index, span.oldest))
+      routed.push(history.route("{folder}/", index, span.oldest))
     }
   }
 
-  var in_use = tree.folders_holding(carried)
+  var in_use = tree.folders_holding(routed)
   for index in span.oldest..=span.newest {
     in_use.add_all(factory_folders(history.releases[index]))
   }
@@ -193,13 +193,13 @@ fn given_up_folders(history: History, span: Span) -> Set<Text> {
 fn oddities(history: History, found: Set<Text>, span: Span) -> Int {
   (first, last) = (history.releases[span.oldest], history.releases[span.newest])
   missing_folders = first.layout.folders.keys().count(folder => {
-    moved = history.carry("{folder}/", span.oldest, span.newest)
+    moved = history.route("{folder}/", span.oldest, span.newest)
     successor = moved.trim_suffix("/")
     last.layout.folders.has(successor) and not found.has(folder) and not found.has(successor)
   })
 
   missing_files = first.factory.keys().count(path => {
-    successor = history.carry(path, span.oldest, span.newest)
+    successor = history.route(path, span.oldest, span.newest)
     last.factory.has(successor) and not found.has(path) and not found.has(successor)
   })
 
@@ -261,7 +261,7 @@ fn ambiguity(history: History, fit: Fit, spans: [Span], suspected: [Span]) -> Am
     }
 
     (older, newer) = (possible[index - 1], possible[index])
-    if history.carry(fit.path, older, newer) != fit.path {
+    if history.route(fit.path, older, newer) != fit.path {
       return Ambiguity { path: fit.path, older, newer }
     }
 
@@ -336,7 +336,7 @@ fn lost_earlier_protection(history: History, file: Located, spans: [Span]) -> Am
   none
 }
 
-// Chooses the layout that the file is carried on from.
+// Chooses the layout that the file is upgraded from.
 fn Fit.layout_in(self, span: Span) -> Size {
   @possible.last_where(layout => span.has(layout)) else span.oldest
 }

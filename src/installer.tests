@@ -133,7 +133,7 @@ fn judge(history: History, folder: Folder, expected: Folder) -> Verdict {
   misplaced = present.files.filter(file => {
     content = folder.files[file.path]
     is_mine(content)
-      and expected.files.get(history.carry(file.path, file.layout, target)) != content
+      and expected.files.get(history.route(file.path, file.layout, target)) != content
   })
 
   if not misplaced.is_empty() {
@@ -255,5 +255,5 @@ test "a link that an installer left in place of a folder to move is refused or n
   // In an earlier layout, the link may be another folder's, and be moved before that release.
   layout = present.files[present.files.size - 1].layout
   expect report.layout_lines(history, present).any(line => line.starts_with("Check: {link} is"))
-    or (layout < reached and history.carry(link, layout, reached) != link)
+    or (layout < reached and history.route(link, layout, reached) != link)
 }

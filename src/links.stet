@@ -109,7 +109,7 @@ pub fn broken_by(
         :file(steps[path].destination)
       }
       :folder(path) =>
-        :folder(history.carry("{path}/", layouts[path], plan.target).trim_suffix("/"))
+        :folder(history.route("{path}/", layouts[path], plan.target).trim_suffix("/"))
       :behind(path, rest) => :behind(steps[path].destination, rest)
       :fixed(place) => :fixed(place)
     }

@@ -333,7 +333,7 @@ test "the direct plan gives the tree that applying each release in turn does" (s
       // Two files that meet on the way are no obstacle if one turns out to be a factory version.
       expect direct is none or folder.files.any((path, content) => {
         direct is some((files, _))
-          and files.get(history.carry(path, 0, history.newest())) != content
+          and files.get(history.route(path, 0, history.newest())) != content
       })
     }
   }

@@ -44,7 +44,7 @@ pub fn Plan.is_empty(self) -> Bool {
 pub fn rivals(history: History, files: [Located], target: Size) -> Set<Text> {
   var first_at = Map<Text, Text>(), found = Set<Text>()
   for file in files {
-    first = first_at.get_or_insert(history.carry(file.path, file.layout, target), file.path)
+    first = first_at.get_or_insert(history.route(file.path, file.layout, target), file.path)
     if first != file.path { found.extend([first, file.path]) }
   }
 
@@ -55,7 +55,7 @@ pub fn rivals(history: History, files: [Located], target: Size) -> Set<Text> {
 // the files there couldn't be moved.
 pub fn release_behind_link(history: History, link: Located, target: Size) -> Size? {
   for index in link.layout..target {
-    path = history.carry(link.path, link.layout, index)
+    path = history.route(link.path, link.layout, index)
     if history.releases[index + 1].layout.changes_folder(path) { return index + 1 }
   }
 
@@ -108,7 +108,7 @@ fn unplaced_steps(history: History, files: [Located], target: Size) -> List<Step
 
   var steps = List<Step>()
   for file in files {
-    steps.push(Step { file, destination: history.carry(file.path, file.layout, target) })
+    steps.push(Step { file, destination: history.route(file.path, file.layout, target) })
   }
 
   steps
@@ -167,7 +167,7 @@ fn folder_changes(
   )
 }
 
-// Whether carrying out the plan leaves exactly these files, and moves none onto another.
+// Whether the plan leaves exactly these files, and moves none onto another.
 pub spec fn yields(plan: Plan, files: Map<Text, Content>) -> Bool {
   places_once(plan.steps)
     and (every step in plan.steps {

@@ -25,7 +25,7 @@ test "files that belong at one place are found, so that they can be compared" {
   expect rivals(three_releases(), files, 2) == Set.of(["cal/lamp", "unit/cal/lamp"])
 }
 
-test "the customer's empty folders are carried along, and the factory's aren't" {
+test "the customer's empty folders move too, and the factory's don't" {
   plan = plan_for(tree_of("data/export/ macros/ methods/"))
 
   // The last release's `data` is another folder, so it's in both lists, to get its own owner.

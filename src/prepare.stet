@@ -1,4 +1,4 @@
-// Turns a plan into a record, with all that's needed to carry it out. This changes nothing outside
+// Turns a plan into a record, with all that's needed to run it. This changes nothing outside
 // the new record.
 import io
 import ./access { Access }
@@ -105,7 +105,7 @@ fn with_own_access(folder: io.Folder, existing: [Text]) -> List<Folder> {
 pub fn carry_for(folder: io.Folder, planned: carry.Plan) -> Carry {
   Carry {
     files: planned.files,
-    settled: planned.settled,
+    exempt: planned.exempt,
     old_folders: with_access(folder, planned.to_make),
     new_folders: with_own_access(folder, planned.to_remove),
   }

@@ -71,12 +71,15 @@ pub data Carried { from: Text, to: Text }
 // What a rollback with --carry adds to the upgrade's changes.
 pub data Carry {
   files: List<Carried> = [],
-  settled: List<Text> = [],  // new files that may stay, even in a reused folder
+  exempt: List<Text> = [],  // new files that may stay, even in a reused folder
   old_folders: List<Folder> = [],
   new_folders: List<Folder> = [],
 }
 
-pub Carry is Json { is_saved = true }
+pub Carry is Json {
+  is_saved = true
+  exempt as "settled"
+}
 
 // All that a record's files say. With a `carry`, the changes include its files and folders.
 pub type Record {
@@ -136,7 +139,7 @@ pub fn Record.take_on(edit self, take carry: Carry) {
   earlier = @carry else Carry {}
   @carry = Carry {
     files: earlier.files + carry.files,
-    settled: earlier.settled + carry.settled,
+    exempt: earlier.exempt + carry.exempt,
     old_folders: earlier.old_folders + carry.old_folders,
     new_folders: earlier.new_folders + carry.new_folders,
   }

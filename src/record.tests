@@ -36,3 +36,13 @@ test "a damaged record isn't taken for a missing one" {
   folder.remove(".relayout/1/gathering.json")
   expect latest(folder) fails Damaged { .. }
 }
+
+test "a carry's exempt files are still saved under the name that older versions used" {
+  folder = io.Folder.open_or_create("data")
+  var record = add_record(folder, "2.0")
+  record.take_on(Carry { exempt: ["cal/notes"] })
+  record.save_carry(folder)
+  expect json.parse(folder.read(".relayout/1/carry.json")).at("settled").item(0).text()
+    == "cal/notes"
+  expect latest(folder) == record
+}

@@ -78,7 +78,7 @@ pub fn Reuse.of(
 }
 
 fn leaves(history: History, folder: Str, from: Size, to: Size) -> Bool {
-  history.carry("{folder}/", from, to) != "{folder}/"
+  history.route("{folder}/", from, to) != "{folder}/"
 }
 
 // Whether the upgrade moves all that's directly in the folder away.
@@ -98,7 +98,7 @@ fn filled_folders(history: History, span: Span, target: Size, existing: [Text]) 
     if layout <= span.newest { sources.extend(existing) }
     for source in sources {
       for place in history.releases[layout + 1].layout.places_for(source) {
-        folder = history.carry(place, layout + 1, target)
+        folder = history.route(place, layout + 1, target)
         if folder != "{source}/" { filled.add(folder.trim_suffix("/")) }
       }
     }
@@ -117,7 +117,7 @@ fn losses_of(history: History, folder: Str, target: Size) -> Losses {
   for start in 0..target {
     if leaves(history, folder, start, target) { continue }
     for layout in start..target {
-      place = history.carry("{folder}/", start, layout)
+      place = history.route("{folder}/", start, layout)
       (current, next) = (history.releases[layout].layout, history.releases[layout + 1].layout)
       if next.places_for(place.trim_suffix("/")).size > 1 { losses.is_split = true }
       for declared in current.folders.keys() + next.folders.keys() {

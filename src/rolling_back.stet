@@ -33,7 +33,7 @@ fn forecast_carry(folder: io.Folder, edit upgrade: Record, edit lookback: Lookba
   way = WayBack.of(history, lookback.old_layout(origin))
   planned = carry.make(way, origin.kept, upgrade, lookback, whereabouts, tree)
   upgrade.take_on(prepare.carry_for(folder, planned))
-  lookback.exempt(planned.settled)
+  lookback.exempt(planned.exempt)
   whereabouts.grow_by(planned.files.size, :after)
   forecast = undo.forecast(upgrade.changes, lookback, whereabouts, tree, true)
   if planned.conflicts.is_empty() { return forecast }
