@@ -92,7 +92,7 @@ fn returning_files(
 // it away too. It still clashes with that default, if that returns. This gives the path of both.
 fn returning_twin(way: WayBack, file: File, returning: Set<Text>) -> Text? {
   if file.content is not :hashed(_) { return none }
-  way.old_places(file.path, :unread(0)).first_where(place => returning.has(place))
+  way.old_places(file.path, :no_default).first_where(place => returning.has(place))
 }
 
 // Returns the folders that a rollback makes, or leaves even if they're empty.
@@ -111,7 +111,7 @@ fn Plan.move_folders(edit self, way: WayBack, upgraded: Set<Text>, tree: Tree) -
   for folder in tree.folders {
     path = "{folder}/"
     if upgraded.has(path) { continue }
-    places = way.old_places(path, :unread(0))
+    places = way.old_places(path, :no_default)
     if places is [place] {
       if place == path { continue }
       moved.push(Carried { from: path, to: place })

@@ -16,7 +16,8 @@ pub type Fate =
 pub type Conflict =
   | same_place(first: Text, second: Text, place: Text)
   | exposed(path: Text, release: Size)
-  | blocks_folder(path: Text, place: Text)    // The file would be where a folder has to be.
+  | blocks_folder(path: Text, place: Text)  // The file would move to where a folder has to be.
+  | file_and_folder(place: Text)  // A file that stays or is installed is at such a place.
   | linked_folder(path: Text, release: Size)  // The release changes a folder that's behind a link.
 
 pub data Conflicts { all: List<Conflict> }

@@ -81,13 +81,15 @@ fn obstacles(
     needed = if is_link { occupied.has(step.destination) } else { folders.has(step.destination) }
     if is_link and release_behind_link(history, step.file, target) is some(release) {
       conflicts.push(:linked_folder(step.file.path, release))
+    } else if step.stays() and needed {
+      conflicts.push(:file_and_folder(step.destination))
     } else if step.is_placed and needed {
       conflicts.push(:blocks_folder(step.file.path, step.destination))
     }
   }
 
   for path, _ in assignment.unfilled {
-    if folders.has(path) { conflicts.push(:blocks_folder(path, path)) }
+    if folders.has(path) { conflicts.push(:file_and_folder(path)) }
   }
 
   conflicts

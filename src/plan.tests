@@ -41,9 +41,15 @@ test "an upgraded folder needs nothing done" {
 }
 
 test "a file can't be where a folder has to be" {
-  expect plan_for(tree_of("unit=mine")) fails Conflicts { all: [:blocks_folder("unit", "unit")] }
+  expect plan_for(tree_of("unit=mine")) fails Conflicts { all: [:file_and_folder("unit")] }
   expect plan_for(tree_of("config/unit.ini/mine=a")) fails Conflicts {
-    all: [:blocks_folder("data/unit.ini", "data/unit.ini")],
+    all: [:file_and_folder("data/unit.ini")],
+  }
+}
+
+test "a file can't be moved to where a folder has to be" {
+  expect plan_for(tree_of("cal/uv=mine unit/cal/uv/lamp=a")) fails Conflicts {
+    all: [:blocks_folder("cal/uv", "unit/cal/uv")],
   }
 }
 
@@ -51,7 +57,7 @@ test "a link may stand for a folder only if the upgrade leaves that folder alone
   expect not plan_for(with_link("", "results"), 1).new_folders.any(each => each.path == "results")
   expect plan_for(with_link("", "data")) fails Conflicts { all: [:linked_folder("data", 1)] }
   expect plan_for(with_link("data/run=a", "results")) fails Conflicts {
-    all: [:blocks_folder("results", "results")],
+    all: [:file_and_folder("results")],
   }
 }
 

@@ -137,12 +137,9 @@ pub fn conflict_line(history: History, conflict: Conflict) -> Text {
       "release {history.name(release)} would stop protecting {path}: "
         + "move it elsewhere in its calibration or measurement folder"
     }
-    :blocks_folder(path, place) => {
-      if path == place {
-        "{place} would have to be both a file and a folder: rename the one that's yours"
-      } else {
-        "{path} belongs at {place}, which has to be a folder: rename it"
-      }
+    :blocks_folder(path, place) => "{path} belongs at {place}, which has to be a folder: rename it"
+    :file_and_folder(place) => {
+      "{place} would have to be both a file and a folder: rename the one that's yours"
     }
     :linked_folder(path, release) => {
       "{path} is a link, and release {history.name(release)} changes what's behind it: "

@@ -74,7 +74,7 @@ pub fn sample(history: History, present: Present, existing: [Text]) -> List<Loca
   vocabulary = Vocabulary.of(history)
   repeated_names = vocabulary.repeated_names(existing)
   empty_folders = present.empty_folders.map(folder => {
-    Located { path: folder.path, content: :unread(0), layout: folder.layout }
+    Located { path: folder.path, content: :no_default, layout: folder.layout }
   })
 
   var picked = List<Located>(), seen = Set<Group>()

@@ -5,7 +5,11 @@ import ./release { Digest }
 // Equal contents mean equal bytes. Measurements can be huge, and a rename doesn't touch their
 // bytes, so a file is only read when a decision depends on it. Until then it has a number of its
 // own, as a symbolic link always does.
-pub type Content = hashed(Digest) | unread(Int) | link(Int)
+pub type Content =
+  | hashed(Digest)
+  | unread(Int)
+  | link(Int)
+  | no_default  // No tree has this. It's for following a path on paper, whatever is there.
 
 // Whether only files that were read can count as identical.
 pub spec fn are_told_apart(contents: [Content]) -> Bool {

@@ -3,7 +3,7 @@ import ./model { model_carry, model_old_places, random_history }
 import ./samples { move, numbered, split, three_releases, tree_of }
 
 fn places_of(history: History, path: Str, start: Size = 0) -> List<Text> {
-  WayBack.of(history, start).old_places(path, :unread(0))
+  WayBack.of(history, start).old_places(path, :no_default)
 }
 
 test "a file's old place is where the upgrade would have brought it from" {
@@ -79,7 +79,7 @@ test "the old places are those that a search of all short paths finds" (seed: u6
   for folder in way.new_layout().folders.keys() + ["a", "e"] {
     for name in ["new.gc", "new.lc", "d/new.gc", "sub.gc/new", "sub/"] {
       path = "{folder}/{name}"
-      expect way.old_places(path, :unread(0)) == model_old_places(history.releases, path, start)
+      expect way.old_places(path, :no_default) == model_old_places(history.releases, path, start)
     }
   }
 }
