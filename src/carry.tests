@@ -2,21 +2,19 @@
 import io
 import sim
 import server/scenarios {
-  main_host, CommandResult, read_file, remove_file, run_command, write_file,
+  CommandResult, main_host, read_file, remove_file, run_command, write_file,
 }
 import ./access { Access }
 import ./machine {
-  link_elsewhere, access_at, expect_somewhere, set_access, make_folder, machine_tree, make_link,
-  roll_back_as_previewed, succeed, write_releases,
+  access_at, expect_refused_rollback, expect_somewhere, expect_stray, link_elsewhere, machine_tree,
+  make_folder, make_link, roll_back_as_previewed, set_access, succeed, with_example, with_machine,
+  write_files,
 }
-import ./main
 import ./samples { move, numbered, retire, split }
-
-const example = embed "../example/"
 
 // The scene is given the tree from before the upgrade.
 fn with_upgraded_example(scene: fn([Text])) {
-  scenarios.run(main.main, autostart: false, files: example, () => {
+  with_example(() => {
     original = machine_tree()
     succeed("upgrade machine releases")
     scene(original)
@@ -25,22 +23,16 @@ fn with_upgraded_example(scene: fn([Text])) {
 
 // Release 1 swaps a and b, moves lamp to optics, and merges old into runs.
 fn with_swap_and_merge(scene: fn()) {
-  scenarios.run(main.main, autostart: false, () => {
-    both = "a=calibration b=calibration runs=measurements"
-    changes = [move("a", "b"), move("b", "a"), move("lamp", "optics"), move("old", "runs")]
-    write_releases([
-      numbered(0, "{both} lamp=calibration old=measurements"),
-      numbered(1, "{both} optics=calibration", changes),
-    ])
-    write_files("a/uv.cal b/ir.cal lamp/l.cal runs/r2/t.raw old/r1/t.raw")
+  both = "a=calibration b=calibration runs=measurements"
+  changes = [move("a", "b"), move("b", "a"), move("lamp", "optics"), move("old", "runs")]
+  releases = [
+    numbered(0, "{both} lamp=calibration old=measurements"),
+    numbered(1, "{both} optics=calibration", changes),
+  ]
+  with_machine(releases, "a/uv.cal b/ir.cal lamp/l.cal runs/r2/t.raw old/r1/t.raw", () => {
     succeed("upgrade machine releases --from 0")
     scene()
   })
-}
-
-// Each file holds its own path.
-fn write_files(listing: Str) {
-  for path in listing.words() { write_file("machine/{path}", path) }
 }
 
 fn carry_back(options: Str = "") -> Text {
@@ -50,10 +42,7 @@ fn carry_back(options: Str = "") -> Text {
 }
 
 fn expect_refusal(reasons: [Str]) {
-  before = machine_tree()
-  stderr = reasons.map(reason => "relayout: {reason}\n").join("")
-  expect roll_back_as_previewed("--carry") == CommandResult { exit_code: 1, stderr }
-  expect machine_tree() == before
+  expect_refused_rollback("--carry", reasons.map(reason => "relayout: {reason}\n").join(""))
 }
 
 test "new files and links go to their old places" with scenarios {
@@ -142,21 +131,17 @@ test "a file can't end where a folder is needed" with scenarios {
 }
 
 test "in a reused folder, just the files with no old place stop it" with scenarios {
-  scenarios.run(main.main, autostart: false, () => {
-    // The name `ir` is new in release 1, so only cal's own files can have been in release 0.
-    lamps = "cal=calibration uv=calibration"
-    write_releases([
-      numbered(0, "cal=calibration"),
-      numbered(1, "{lamps} ir=calibration", [split("cal", [("*.cal", "uv")])]),
-      numbered(2, lamps, [move("ir", "cal")]),
-    ])
-    write_files("cal/lamp.cal")
+  // The name `ir` is new in release 1, so only cal's own files can have been in release 0.
+  lamps = "cal=calibration uv=calibration"
+  releases = [
+    numbered(0, "cal=calibration"),
+    numbered(1, "{lamps} ir=calibration", [split("cal", [("*.cal", "uv")])]),
+    numbered(2, lamps, [move("ir", "cal")]),
+  ]
+  with_machine(releases, "cal/lamp.cal", () => {
     succeed("upgrade machine releases --from 0")
     write_files("cal/new.cal cal/new.txt")
-    expect_refusal([
-      "cal/new.cal is new, and its folder's name has another meaning in each layout: "
-        + "move it out of there",
-    ])
+    expect_stray("cal/new.cal", "--carry")
 
     remove_file("machine/cal/new.cal")
     _ = carry_back()
@@ -230,7 +215,7 @@ test "it isn't retired onto another file, or through a link" with scenarios {
 }
 
 test "a second rollback takes the same files on through the upgrade before" with scenarios {
-  scenarios.run(main.main, autostart: false, files: example, () => {
+  with_example(() => {
     succeed("upgrade machine releases --to 2.0")
     succeed("upgrade machine releases")
     write_files("instrument/settings/mine.ini instrument/settings/unit.ini results/late.raw")
@@ -310,7 +295,7 @@ test "a retired default stays as private as it was, and retired/ keeps its owner
 }
 
 test "if the folder was halfway, new work goes to the oldest layout" with scenarios {
-  scenarios.run(main.main, autostart: false, files: example, () => {
+  with_example(() => {
     write_files("results/run-003/trace.raw")
     set_access("machine/results/run-003", private)
     original = machine_tree()
@@ -324,8 +309,8 @@ test "if the folder was halfway, new work goes to the oldest layout" with scenar
 }
 
 test "a copy of a dropped default clashes with that one, or else isn't carried" with scenarios {
-  scenarios.run(main.main, autostart: false, () => {
-    write_releases([numbered(0, "a", factory: "a/x=v0"), numbered(1, "b", [move("a", "b")])])
+  releases = [numbered(0, "a", factory: "a/x=v0"), numbered(1, "b", [move("a", "b")])]
+  with_machine(releases, scene: () => {
     had_default = each(true, false)
     write_file("machine/a/{if had_default { "x" } else { "y" }}", "v0")
     succeed("upgrade machine releases --from 0")
@@ -351,8 +336,7 @@ test "a link that hides moved files isn't carried as new work" with scenarios {
 }
 
 test "a record from an older version can only be rolled back plainly" with scenarios {
-  scenarios.run(main.main, autostart: false, () => {
-    write_files("unit/lamp")
+  with_machine([], "unit/lamp", () => {
     write_file(
       "machine/.relayout/1/done.json",
       `{"release": "2", "items": [{"before": "cal/lamp", "after": "unit/lamp"}],`
@@ -368,14 +352,13 @@ test "a record from an older version can only be rolled back plainly" with scena
 
 // Release 1 swaps a and b, moves data to results, and replaces a default. Then the lab goes on.
 fn with_new_work(scene: fn()) {
-  scenarios.run(main.main, autostart: false, () => {
-    lamps = "a=calibration b=calibration"
-    changes = [move("a", "b"), move("b", "a"), move("data", "results"), retire("macros")]
-    write_releases([
-      numbered(0, "{lamps} data=measurements macros", factory: "unit=v0"),
-      numbered(1, "{lamps} results=measurements", changes, "unit=v1"),
-    ])
-    write_files("a/uv macros/night")
+  lamps = "a=calibration b=calibration"
+  changes = [move("a", "b"), move("b", "a"), move("data", "results"), retire("macros")]
+  releases = [
+    numbered(0, "{lamps} data=measurements macros", factory: "unit=v0"),
+    numbered(1, "{lamps} results=measurements", changes, "unit=v1"),
+  ]
+  with_machine(releases, "a/uv macros/night", () => {
     write_file("machine/unit", "v0")
     succeed("upgrade machine releases --from 0")
     write_files("a/n b/n/x results/run/t unit")

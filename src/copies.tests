@@ -3,16 +3,13 @@ import server/scenarios { CommandResult, read_file, run_command, write_file }
 import ./access { Access }
 import ./machine {
   access_at, machine_tree, make_folder, make_link, roll_back_as_previewed, set_access, succeed,
-  write_releases,
+  with_example, with_machine,
 }
-import ./main
 import ./samples { as_first, numbered }
-
-const example = embed "../example/"
 
 // The lab has edited nearly every default, and has a method by a name that release 3.0 takes.
 fn with_many_edits(scene: fn()) {
-  scenarios.run(main.main, autostart: false, files: example, () => {
+  with_example(() => {
     write_file("machine/macros/purge.mac", "purge 20\n")
     write_file("machine/config/unit.ini", "baud=9600\nport=2\n")
     write_file("machine/methods/blank.gc", "oven=35\n")
@@ -153,12 +150,12 @@ test "a link to a copy is only said to break if no copy takes its place" with sc
 // Releases 1 and 2 each have their own version of four settings, and release 2 also has the `extra`
 // files and `folders`. The machine has a calibration, and the files in `listing`.
 fn with_settings(listing: Str, extra: Str = "", folders: Str = "", scene: fn()) {
-  scenarios.run(main.main, autostart: false, () => {
-    first = as_first(
-      numbered(1, "cal=calibration cfg", [], "cfg/a.ini=a1 cfg/b.ini=b1 cfg/c.ini=c1 cfg/v.ini=v1")
-    )
-    factory = "cfg/a.ini=a2 cfg/b.ini=b2 cfg/c.ini=c2 cfg/v.ini=v2 {extra}"
-    write_releases([first, numbered(2, "cal=calibration cfg {folders}", [], factory)])
+  first = as_first(
+    numbered(1, "cal=calibration cfg", [], "cfg/a.ini=a1 cfg/b.ini=b1 cfg/c.ini=c1 cfg/v.ini=v1")
+  )
+  factory = "cfg/a.ini=a2 cfg/b.ini=b2 cfg/c.ini=c2 cfg/v.ini=v2 {extra}"
+  releases = [first, numbered(2, "cal=calibration cfg {folders}", [], factory)]
+  with_machine(releases, scene: () => {
     write_file("machine/cal/lamp.cal", "lamp")
     for word in listing.words() {
       (path, contents) = word.cut('=')

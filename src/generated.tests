@@ -7,8 +7,8 @@ import system
 import server/scenarios { main_host, run_command, write_file }
 import ./access { Access }
 import ./machine {
-  access_at, set_access, expect_recovery_to, expect_somewhere, link_elsewhere, machine_tree,
-  make_folder, make_link, roll_back_as_previewed, owner_and_mode, succeed, write_releases,
+  access_at, expect_recovery_to, expect_somewhere, link_elsewhere, machine_tree, make_folder,
+  make_link, owner_and_mode, roll_back_as_previewed, set_access, succeed, write_releases,
 }
 import ./main
 import ./model {

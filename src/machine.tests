@@ -7,7 +7,35 @@ import sha256
 import system
 import server/scenarios { CommandResult, main_host, run_command, write_file }
 import ./access { Access }
+import ./main
 import ./release { Release }
+
+const example = embed "../example/"
+
+// Runs the scene on a copy of example/.
+pub fn with_example(scene: fn()) {
+  scenarios.run(main.main, autostart: false, files: example, scene)
+}
+
+// Runs the scene on a machine with these releases, and with what `write_files` makes of `listing`.
+pub fn with_machine(releases: [Release], listing: Str = "", scene: fn()) {
+  scenarios.run(main.main, autostart: false, () => {
+    write_releases(releases)
+    write_files(listing)
+    scene()
+  })
+}
+
+// `listing` has paths in machine/, and a folder's ends with a slash. Each file holds its own path.
+pub fn write_files(listing: Str) {
+  for path in listing.words() {
+    if path.strip_suffix("/") is some(folder) {
+      make_folder(folder)
+    } else {
+      write_file("machine/{path}", path)
+    }
+  }
+}
 
 pub fn succeed(arguments: Str) {
   result = run_command(arguments)
@@ -61,6 +89,23 @@ pub fn roll_back_as_previewed(options: Str = "") -> CommandResult {
   expect preview
     == CommandResult { ..result, stdout: result.stdout.replace("Rolled back", "Would roll back") }
   result
+}
+
+// Expects that a rollback and its preview are refused with just this message, and change nothing.
+pub fn expect_refused_rollback(options: Str, stderr: Str) {
+  before = machine_tree()
+  expect roll_back_as_previewed(options) == CommandResult { exit_code: 1, stderr }
+  expect machine_tree() == before
+}
+
+// The refusal of a new file in a folder whose name is used again.
+pub fn stray_line(path: Str) -> Text {
+  "relayout: {path} is new, and its folder's name has another meaning in each layout: "
+    + "move it out of there\n"
+}
+
+pub fn expect_stray(path: Str, options: Str = "") {
+  expect_refused_rollback(options, stray_line(path))
 }
 
 // Expects that each of these contents is somewhere in machine/, if only in a record.

@@ -8,14 +8,10 @@ import server/scenarios {
 import ./access { Access }
 import ./machine {
   access_at, expect_recovery_to, expect_somewhere, link_elsewhere, machine_tree, make_link,
-  owner_and_mode, roll_back_as_previewed, set_access, succeed, write_releases,
+  owner_and_mode, roll_back_as_previewed, set_access, succeed, with_example, with_machine,
 }
 import ./record
 import ./samples { as_first, move, numbered }
-
-const example = embed "../example/"
-
-fn with_example(scene: fn()) { scenarios.run(main, autostart: false, files: example, scene) }
 
 test "releases lists them in order" with scenarios {
   with_example(() => {
@@ -43,8 +39,8 @@ test "a mistake in a release names its file" with scenarios {
 test "a factory file that's where its release has a folder is the maker's mistake" with scenarios {
   (folders, factory, path) =
     each(("cfg cfg/x", "cfg/u.ini=v1 cfg/x=f", "cfg/x"), ("cfg tools/extra", "tools=f", "tools"))
-  scenarios.run(main, autostart: false, () => {
-    write_releases([numbered(0, "cfg", factory: "cfg/u.ini=v0"), numbered(1, folders, [], factory)])
+  releases = [numbered(0, "cfg", factory: "cfg/u.ini=v0"), numbered(1, folders, [], factory)]
+  with_machine(releases, scene: () => {
     write_file("machine/cfg/u.ini", "v0")
     command = each("releases releases", "preview machine releases", "upgrade machine releases")
     expect run_command(command) == CommandResult {
@@ -74,11 +70,11 @@ test "status names the layout" with scenarios {
 }
 
 test "a release that isn't upgraded to only needs the list of its files" with scenarios {
-  scenarios.run(main, autostart: false, () => {
-    write_releases([
-      as_first(numbered(1, "cal=calibration cfg", [], "cfg/u.ini=v1")),
-      numbered(2, "unit=calibration cfg", [move("cal", "unit")], "cfg/u.ini=v2 cfg/w.ini=w2"),
-    ])
+  releases = [
+    as_first(numbered(1, "cal=calibration cfg", [], "cfg/u.ini=v1")),
+    numbered(2, "unit=calibration cfg", [move("cal", "unit")], "cfg/u.ini=v2 cfg/w.ini=w2"),
+  ]
+  with_machine(releases, scene: () => {
     main_host().run_function(() => io.remove_tree("releases/1/files"))
     expect run_command("releases releases") == CommandResult {
       stdout: "1: 0 changes, 1 factory file (only listed)\n2: 1 change, 2 factory files\n",
@@ -94,12 +90,12 @@ test "a release that isn't upgraded to only needs the list of its files" with sc
 
 test "a swap that an installer left undone is taken as finished, with a Check: line"
     with scenarios {
-  scenarios.run(main, autostart: false, () => {
-    swap = [move("a", "b"), move("b", "a")]
-    write_releases([
-      as_first(numbered(1, "a=calibration b=measurements cfg", [], "cfg/u.ini=v1")),
-      numbered(2, "b=calibration a=measurements cfg", swap, "cfg/u.ini=v2"),
-    ])
+  swap = [move("a", "b"), move("b", "a")]
+  releases = [
+    as_first(numbered(1, "a=calibration b=measurements cfg", [], "cfg/u.ini=v1")),
+    numbered(2, "b=calibration a=measurements cfg", swap, "cfg/u.ini=v2"),
+  ]
+  with_machine(releases, scene: () => {
     write_file("machine/cfg/u.ini", "v2")
     write_file("machine/a/x.cal", "c")
     write_file("machine/b/m.dat", "m")

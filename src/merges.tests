@@ -5,12 +5,9 @@ import sim
 import server/scenarios {
   CommandResult, main_host, read_file, remove_file, run_command, write_file,
 }
-import ./machine { machine_tree, make_link, write_releases }
-import ./main
+import ./machine { machine_tree, make_link, with_example, with_machine }
 import ./record { Changes }
 import ./samples { as_first, move, numbered }
-
-const example = embed "../example/"
 
 // An upgrade of these machines makes fewer file operations than this.
 const most_operations = 900
@@ -38,7 +35,7 @@ fn age_record() {
 }
 
 test "finishing an upgrade doesn't take away a calibration's only copy" with scenarios {
-  scenarios.run(main.main, autostart: false, files: example, () => {
+  with_example(() => {
     twin = "instrument/calibration/detector.cal"
     write_file("machine/{twin}", "gain=1.0473\n")
     kill_before_any_file_moves()
@@ -59,11 +56,11 @@ test "finishing an upgrade doesn't take away a calibration's only copy" with sce
 
 // Release 2 merges ir into uv, and each has a ref.cal.
 fn with_two_lamps(scene: fn()) {
-  scenarios.run(main.main, autostart: false, () => {
-    write_releases([
-      as_first(numbered(1, "ir=calibration uv=calibration")),
-      numbered(2, "uv=calibration", [move("ir", "uv")]),
-    ])
+  releases = [
+    as_first(numbered(1, "ir=calibration uv=calibration")),
+    numbered(2, "uv=calibration", [move("ir", "uv")]),
+  ]
+  with_machine(releases, scene: () => {
     for lamp in ["ir", "uv"] { write_file("machine/{lamp}/ref.cal", "same\n") }
     scene()
   })
@@ -131,12 +128,12 @@ const upgrade = "upgrade machine releases --from 0"
 
 // Each file holds the path that it belongs at.
 fn with_pairs(scene: fn()) {
-  scenarios.run(main.main, autostart: false, () => {
-    changes = [move("ir", "uv"), move("data", "results"), move("old", "results")]
-    write_releases([
-      numbered(0, "uv=calibration ir=calibration data=measurements old=measurements"),
-      numbered(1, "uv=calibration results=measurements", changes),
-    ])
+  changes = [move("ir", "uv"), move("data", "results"), move("old", "results")]
+  releases = [
+    numbered(0, "uv=calibration ir=calibration data=measurements old=measurements"),
+    numbered(1, "uv=calibration results=measurements", changes),
+  ]
+  with_machine(releases, scene: () => {
     for pair in pairs {
       for path in [pair.spare, pair.twin] { write_file("machine/{path}", pair.place) }
     }

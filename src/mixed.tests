@@ -4,8 +4,7 @@ import sim
 import server/scenarios {
   CommandResult, main_host, read_file, remove_file, run_command, write_file,
 }
-import ./machine { expect_recovery_to, machine_tree, owner_and_mode, succeed, write_releases }
-import ./main
+import ./machine { expect_stray, machine_tree, owner_and_mode, stray_line, succeed, with_machine }
 import ./release { Release }
 import ./samples { move, numbered, split }
 
@@ -24,9 +23,8 @@ fn in_turn() -> List<Release> {
 }
 
 fn with_lamps(later: [Release], scene: fn()) {
-  scenarios.run(main.main, autostart: false, () => {
-    write_releases([numbered(0, "cal=calibration ir=calibration cfg", factory: "cfg/u.ini=v0")])
-    write_releases(later)
+  first = numbered(0, "cal=calibration ir=calibration cfg", factory: "cfg/u.ini=v0")
+  with_machine([first] + later, scene: () => {
     write_file("machine/cfg/u.ini", "v0")
     write_file("machine/cal/lamp.cal", "uv")
     write_file("machine/cal/notes.txt", "n")
@@ -35,17 +33,9 @@ fn with_lamps(later: [Release], scene: fn()) {
   })
 }
 
-fn stray_line(path: Str) -> Text {
-  "relayout: {path} is new, and its folder's name has another meaning in each layout: "
-    + "move it out of there\n"
-}
-
 fn expect_to_stop_a_rollback(path: Str) {
   write_file("machine/{path}", "ir again")
-  upgraded = machine_tree()
-  expect run_command("rollback machine") == CommandResult { exit_code: 1, stderr: stray_line(path) }
-  expect machine_tree() == upgraded
-
+  expect_stray(path)
   remove_file("machine/{path}")
   succeed("rollback machine")
 }

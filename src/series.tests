@@ -1,23 +1,12 @@
 // Rollbacks of an upgrade that came after other upgrades or releases, by the real commands.
 import sim
 import server/scenarios { CommandResult, read_file, run_command, write_file }
-import ./machine { machine_tree, make_folder, roll_back_as_previewed, succeed, write_releases }
-import ./main
+import ./machine {
+  expect_stray, machine_tree, make_folder, roll_back_as_previewed, succeed, with_machine,
+  write_files,
+}
 import ./release { Release }
 import ./samples { move, numbered, retire, split }
-
-// Each file holds the path that it was saved at.
-fn save(listing: Str) {
-  for path in listing.words() { write_file("machine/{path}", path) }
-}
-
-fn with_machine(releases: [Release], listing: Str, scene: fn()) {
-  scenarios.run(main.main, autostart: false, () => {
-    write_releases(releases)
-    save(listing)
-    scene()
-  })
-}
 
 fn expect_carry(lines: Str, release: Int = 2) {
   expect roll_back_as_previewed("--carry")
@@ -37,9 +26,9 @@ test "two carries take a new calibration all the way, if an upgrade only moved a
   with_machine(moving_twice("calibration"), "cal/a.cal config/u.ini", () => {
     original = machine_tree()
     succeed("upgrade machine releases")
-    save("config/late.ini")
+    write_files("config/late.ini")
     succeed("upgrade machine releases")
-    save("unit/new.cal")
+    write_files("unit/new.cal")
     expect_carry("")
     expect_carry("calibration     move     unit/new.cal -> cal/new.cal\n")
     expect machine_tree()
@@ -54,9 +43,9 @@ test "the list names the folder that measurements then go to" with scenarios {
     // An upgrade that has been rolled back doesn't count.
     succeed("upgrade machine releases")
     succeed("rollback machine")
-    save("cal/late.raw")
+    write_files("cal/late.raw")
     succeed("upgrade machine releases")
-    save("unit/new.raw")
+    write_files("unit/new.raw")
     expect_carry("measurement     move     unit/ -> calib/ (1 file)\n")
     expect_carry("measurement     move     calib/ -> cal/ (1 file)\n", release: 1)
   })
@@ -82,7 +71,7 @@ fn with_release_one(scene: fn()) {
 test "the upgrade after a carry doesn't retire a calibration that's in use" with scenarios {
   with_release_one(() => {
     succeed("upgrade machine releases")
-    save("work/new.cal unit/new.uv")
+    write_files("work/new.cal unit/new.uv")
     upgraded = machine_tree()
     expect_carry(
       "calibration     move     work/new.cal -> lamp/new.cal\n"
@@ -91,17 +80,6 @@ test "the upgrade after a carry doesn't retire a calibration that's in use" with
     succeed("upgrade machine releases")
     expect machine_tree() == upgraded
   })
-}
-
-fn expect_stray(path: Str, options: Str = "") {
-  before = machine_tree()
-  expect roll_back_as_previewed(options) == CommandResult {
-    exit_code: 1,
-    stderr: "relayout: {path} is new, and its folder's name has another meaning in each layout: "
-      + "move it out of there\n",
-  }
-
-  expect machine_tree() == before
 }
 
 // Release 1 retires work, and `last` has another folder of that name. The machine stops at each.
@@ -114,7 +92,7 @@ fn with_second_work(last: Release, scene: fn()) {
   with_machine(releases, "cal/a.cal work/w.mac", () => {
     succeed("upgrade machine releases --from 0 --to 1")
     succeed("upgrade machine releases")
-    save("work/new.cal")
+    write_files("work/new.cal")
     scene()
   })
 }
@@ -137,7 +115,7 @@ test "nor do two carries, if that folder was started afresh" with scenarios {
 test "the older folder counts even if no upgrade here has passed it" with scenarios {
   with_release_one(() => {
     succeed("upgrade machine releases")
-    save("work/new.cal")
+    write_files("work/new.cal")
     expect_stray("work/new.cal")
   })
 }
@@ -160,7 +138,7 @@ test "so it does if another installer made the new one" with scenarios {
   with_fresh_work(() => {
     make_folder("work")
     succeed("upgrade machine releases --from {each(1, 2)}")
-    save("work/new.cal")
+    write_files("work/new.cal")
     expect_stray("work/new.cal")
   })
 }
@@ -180,7 +158,7 @@ test "a stopped upgrade doesn't go on past a new file there either" with scenari
 
     if operation == most_operations { expect killed is none }
     if not run_command("status machine releases").stdout.contains("stopped halfway\n") { return }
-    save("work/late.mac")
+    write_files("work/late.mac")
     result = run_command("upgrade machine releases")
     expect result.exit_code is 1 | 3 and result.stderr.starts_with("relayout: work/late.mac is new")
   })
@@ -189,10 +167,10 @@ test "a stopped upgrade doesn't go on past a new file there either" with scenari
 test "a later upgrade, which doesn't add that folder, can still be rolled back" with scenarios {
   with_fresh_work(() => {
     succeed("upgrade machine releases --to 2")
-    if each(false, true) { save("config/late.ini") }
+    if each(false, true) { write_files("config/late.ini") }
     succeed("upgrade machine releases")
     path = each("work/new.cal", "work/uv/new.cal")
-    save(path)
+    write_files(path)
     succeed("rollback machine")
     expect_stray(path)
   })
@@ -207,7 +185,7 @@ test "a folder that only gets its own name back isn't a different one" with scen
   with_machine(releases, "cal/a.cal", () => {
     succeed("upgrade machine releases --from 0 --to 1")
     succeed("upgrade machine releases")
-    save("cal/new.cal")
+    write_files("cal/new.cal")
     for _ in 0..2 { succeed("rollback machine") }
     expect machine_tree() == ["cal/", "cal/a.cal: cal/a.cal", "cal/new.cal: cal/new.cal"]
   })

@@ -2,14 +2,11 @@
 import file_details
 import io
 import sim
-import server/scenarios {
-  CommandResult, main_host, read_file, remove_file, run_command, write_file,
-}
+import server/scenarios { main_host, read_file, remove_file, run_command, write_file }
 import ./machine {
-  expect_recovery_to, expect_somewhere, machine_tree, owner_and_mode, roll_back_as_previewed,
-  succeed, write_releases,
+  expect_recovery_to, expect_somewhere, expect_stray, machine_tree, owner_and_mode,
+  roll_back_as_previewed, stray_line, succeed, with_machine,
 }
-import ./main
 import ./release { Release }
 import ./samples { move, numbered }
 
@@ -67,8 +64,7 @@ const upgraded_tree: List<Text> = [
 ]
 
 fn with_tangle(scene: fn()) {
-  scenarios.run(main.main, autostart: false, () => {
-    write_releases(tangled_releases())
+  with_machine(tangled_releases(), scene: () => {
     for entry in original_tree {
       if entry.cut_text(": ") is (path, some(contents)) { write_file("machine/{path}", contents) }
     }
@@ -112,14 +108,11 @@ test "whatever fails while they're swapped back, so can the rollback" with scena
   })
 }
 
-const stray_line = "relayout: ir/new is new, and its folder's name has another meaning in each "
-  + "layout: move it out of there\n"
-
 test "a rollback doesn't leave a new calibration in the other lamp's folder" with scenarios {
   with_tangle(() => {
     succeed("upgrade machine releases")
     write_file("machine/ir/new", "gain 4")
-    expect run_command("rollback machine") == CommandResult { exit_code: 1, stderr: stray_line }
+    expect_stray("ir/new")
     expect machine_tree() == (upgraded_tree + ["ir/new: gain 4"]).sorted()
 
     remove_file("machine/ir/new")
@@ -147,7 +140,7 @@ test "nor does an upgrade, if it was saved while that was stopped" with scenario
 
     write_file("machine/ir/new", "gain 4")
     result = run_command("upgrade machine releases")
-    expect result.exit_code is 1 | 3 and result.stderr.starts_with(stray_line)
+    expect result.exit_code is 1 | 3 and result.stderr.starts_with(stray_line("ir/new"))
     expect read_file("machine/ir/new") == "gain 4"
 
     remove_file("machine/ir/new")

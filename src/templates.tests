@@ -1,17 +1,16 @@
 // Release 1 ships a template in a subfolder of cal, where release 0 has only calibrations.
 import server/scenarios { CommandResult, run_command, write_file }
-import ./machine { machine_tree, write_releases }
-import ./main
+import ./machine { machine_tree, with_machine }
 import ./samples { numbered }
 
 // The machine has this version of cfg/u.ini, and a file that equals release 1's template.
 fn with_template(settings: Str, scene: fn()) {
-  scenarios.run(main.main, autostart: false, () => {
-    write_releases([
-      numbered(0, "cal=calibration cfg", factory: "cfg/u.ini=v0"),
-      numbered(1, "cal=calibration cal/t cfg", factory: "cfg/u.ini=v1 cal/t/a.cal=zero"),
-      numbered(2, "cal=calibration cal/t cfg", factory: "cfg/u.ini=v2 cal/t/a.cal=one"),
-    ])
+  releases = [
+    numbered(0, "cal=calibration cfg", factory: "cfg/u.ini=v0"),
+    numbered(1, "cal=calibration cal/t cfg", factory: "cfg/u.ini=v1 cal/t/a.cal=zero"),
+    numbered(2, "cal=calibration cal/t cfg", factory: "cfg/u.ini=v2 cal/t/a.cal=one"),
+  ]
+  with_machine(releases, scene: () => {
     write_file("machine/cfg/u.ini", settings)
     write_file("machine/cal/t/a.cal", "zero")
     scene()
