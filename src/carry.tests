@@ -1,6 +1,5 @@
 // Rollbacks with --carry, by the real commands.
 import io
-import sim
 import server/scenarios {
   CommandResult, main_host, read_file, remove_file, run_command, write_file,
 }
@@ -11,6 +10,7 @@ import ./machine {
   write_files,
 }
 import ./samples { move, numbered, retire, split }
+import ./stops { kill_anywhere, meddle_with }
 
 // The scene is given the tree from before the upgrade.
 fn with_upgraded_example(scene: fn([Text])) {
@@ -422,20 +422,9 @@ test "whatever fails while new work is carried, nothing is lost and it can be fi
   })
 }
 
-// A rollback of that machine makes fewer file operations than this.
-const most_operations = 480
-
 // Kills a rollback at every `step`th file operation in turn. Returns whether it's then halfway.
 fn kill_rollback(options: Str, step: Int) -> Bool {
-  operation = step * each(1..=most_operations / step)
-  (_, killed) = sim.pause_at_file_operation(
-    operation,
-    1m,
-    () => run_command("rollback machine {options}"),
-    process => sim.kill(process),
-  )
-
-  if operation == most_operations { expect killed is none }
+  kill_anywhere("rollback machine {options}", step)
   is_stopped()
 }
 
@@ -486,18 +475,13 @@ test "a default that's edited during the rollback is retired by the next run" wi
   set_time_limit(120s)
   with_new_work(() => {
     write_file("machine/unit", "v1")
-    (result, is_edited) = sim.pause_at_file_operation(
-      5 * each(1..=most_operations / 5),
-      1m,
-      () => run_command("rollback machine --carry"),
-      _ => {
-        is_there = read_file("machine/unit") == "v1"
-        if is_there { write_files("unit") }
-        is_there
-      },
-    )
+    (result, is_edited) = meddle_with("rollback machine --carry", step: 5, _ => {
+      is_there = read_file("machine/unit") == "v1"
+      if is_there { write_files("unit") }
+      is_there
+    })
 
-    if is_edited != true { return }
+    if not is_edited { return }
 
     // A file that changes while it's being read stops the run before it has begun.
     if result.exit_code == 2 { succeed("rollback machine --carry") }

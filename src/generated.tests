@@ -2,7 +2,6 @@
 import file_details
 import io
 import random
-import sim
 import system
 import server/scenarios { main_host, run_command, write_file }
 import ./access { Access }
@@ -17,6 +16,7 @@ import ./model {
   pick, random_folder, random_history,
 }
 import ./release { Release }
+import ./stops { kill_at }
 
 data Case { original: Folder, before: List<Text>, after: List<Text>, releases: List<Release> }
 
@@ -645,15 +645,8 @@ test "however many runs are killed, the next one finishes or undoes the upgrade"
 
     var rng = random.new(seed)
     for command in [Command.upgrade] + killed {
-      _ = sim.pause_at_file_operation(
-        1 + rng.below(typical_operations),
-        1m,
-        () => run_command(
-          if command is :upgrade { "upgrade machine releases" } else { "rollback machine" }
-        ),
-        process => sim.kill(process),
-      )
-
+      arguments = if command is :upgrade { "upgrade machine releases" } else { "rollback machine" }
+      kill_at(1 + rng.below(typical_operations), arguments)
       expect_somewhere(case.original.files.values())
     }
 

@@ -1,7 +1,6 @@
 // These tests run the real main on a simulated machine, which starts with a copy of example/.
 import file_details
 import io
-import sim
 import server/scenarios {
   CommandResult, check_concurrent, main_host, read_file, remove_file, run_command, write_file,
 }
@@ -12,6 +11,7 @@ import ./machine {
 }
 import ./record
 import ./samples { as_first, move, numbered }
+import ./stops { kill_upgrade_once, meddle_with }
 
 test "releases lists them in order" with scenarios {
   with_example(() => {
@@ -560,29 +560,23 @@ test "two commands at once act as if one ran after the other" with scenarios {
   })
 }
 
-// An upgrade of the example makes fewer file operations than this.
-const most_operations = 900
+// Runs the test once for each of the command's file operations, and tries to write a file just
+// before it. Returns whether it did, which it only does if the file `beside` is there then.
+fn write_during(command: Str, beside: Str, path: Str, contents: Str) -> Bool {
+  (_, is_written) = meddle_with(command, step: 1, _ => {
+    if read_file(beside) is none { return false }
+    write_file(path, contents)
+    true
+  })
 
-// Runs a command, and calls `meddle` before one of its file operations, trying each in turn.
-fn run_while(command: Str, meddle: concurrent fn(Int) -> Bool) -> Bool {
-  operation = each(1..=most_operations)
-  (_, meddled) = sim.pause_at_file_operation(operation, 1m, () => run_command(command), meddle)
-
-  if operation == most_operations { expect meddled is none }
-  meddled else false
-}
-
-fn write_if_there(existing: Str, path: Str, contents: Str) -> Bool {
-  if read_file(existing) is none { return false }
-  write_file(path, contents)
-  true
+  is_written
 }
 
 test "a default that's edited during the upgrade is kept" with scenarios {
   set_time_limit(300s)
   with_example(() => {
     path = "machine/methods/solvents.gc"
-    if run_while("upgrade machine releases", _ => write_if_there(path, path, "oven=99")) {
+    if write_during("upgrade machine releases", path, path, "oven=99") {
       succeed("upgrade machine releases")
       expect read_file("machine/methods/gc/solvents.gc") == "oven=99"
     }
@@ -593,10 +587,7 @@ test "a measurement that's saved during the upgrade is carried by the next one" 
   set_time_limit(300s)
   with_example(() => {
     run = "machine/data/run-002"
-    if run_while(
-      "upgrade machine releases",
-      _ => write_if_there("{run}/trace.raw", "{run}/late.raw", "7"),
-    ) {
+    if write_during("upgrade machine releases", "{run}/trace.raw", "{run}/late.raw", "7") {
       succeed("upgrade machine releases")
       expect machine_tree() == (upgraded_tree + ["results/run-002/late.raw: 7"]).sorted()
     }
@@ -608,26 +599,16 @@ test "a default that's edited during the rollback is kept" with scenarios {
   with_example(() => {
     succeed("upgrade machine releases")
     path = "machine/instrument/settings/unit.ini"
-    if run_while("rollback machine", _ => write_if_there(path, path, "baud=300")) {
+    if write_during("rollback machine", path, path, "baud=300") {
       expect read_file(path) == "baud=300"
       expect run_command("rollback machine").stderr.contains("unit.ini has been edited")
     }
   })
 }
 
-// Kills one upgrade after another, each a little later, until one has moved its first file.
+// The upgrade has just moved its first file.
 fn kill_an_upgrade_halfway() {
-  for operation in 1..most_operations by 10 {
-    _ = sim.pause_at_file_operation(
-      operation,
-      1m,
-      () => run_command("upgrade machine releases"),
-      process => sim.kill(process),
-    )
-
-    if read_file("machine/cal/detector.cal") is none { return }
-    main_host().run_function(() => io.remove_tree("machine/.relayout"))
-  }
+  kill_upgrade_once(step: 10, () => read_file("machine/cal/detector.cal") is none)
 }
 
 test "an upgrade that was killed is recognized, and previewed from its record" with scenarios {

@@ -1,31 +1,13 @@
 // Upgrades that merge identical files, where one of those changes before the upgrade has ended.
 import io
 import json
-import sim
 import server/scenarios {
   CommandResult, main_host, read_file, remove_file, run_command, write_file,
 }
 import ./machine { machine_tree, make_link, with_example, with_machine }
 import ./record { Changes }
 import ./samples { as_first, move, numbered }
-
-// An upgrade of these machines makes fewer file operations than this.
-const most_operations = 900
-
-// Kills one upgrade after another, each a little later, until one has saved its record.
-fn kill_before_any_file_moves() {
-  for operation in 1..most_operations by 3 {
-    _ = sim.pause_at_file_operation(
-      operation,
-      1m,
-      () => run_command("upgrade machine releases"),
-      process => sim.kill(process),
-    )
-
-    if read_file("machine/.relayout/1/gathering.json") is not none { return }
-    main_host().run_function(() => io.remove_tree("machine/.relayout"))
-  }
-}
+import ./stops { kill_anywhere, kill_upgrade_once, meddle_with }
 
 // Makes the stopped upgrade's record one from before the merged files were saved.
 fn age_record() {
@@ -38,7 +20,9 @@ test "finishing an upgrade doesn't take away a calibration's only copy" with sce
   with_example(() => {
     twin = "instrument/calibration/detector.cal"
     write_file("machine/{twin}", "gain=1.0473\n")
-    kill_before_any_file_moves()
+
+    // It has saved its record, but moved no file yet.
+    kill_upgrade_once(step: 3, () => read_file("machine/.relayout/1/gathering.json") is not none)
     if each(false, true) { age_record() }
     if each(true, false) {
       main_host().run_function(() => io.remove_tree("machine/instrument"))
@@ -167,22 +151,11 @@ fn Pair.expect_undone(self, result: CommandResult) {
   for pair in pairs { expect read_file("machine/{pair.spare}") == pair.place }
 }
 
-// An upgrade of that machine makes fewer file operations than this.
-const most_with_pairs = 400
-
 test "wherever it was killed, an upgrade is undone if a merged file's copy is no longer the same"
     with scenarios {
   set_time_limit(300s)
   with_pairs(() => {
-    operation = 5 * each(1..=most_with_pairs / 5)
-    (_, killed) = sim.pause_at_file_operation(
-      operation,
-      1m,
-      () => run_command(upgrade),
-      process => sim.kill(process),
-    )
-
-    if operation == most_with_pairs { expect killed is none }
+    kill_anywhere(upgrade, step: 5)
     pair = each(pairs)
     if pair.damage(each(Damage.all)) { pair.expect_undone(run_command(upgrade)) }
   })
@@ -192,13 +165,10 @@ test "so it is if that copy changes while the upgrade is moving files" with scen
   set_time_limit(300s)
   with_pairs(() => {
     (pair, damage) = (each(pairs), each(Damage.deleted, Damage.edited))
-    (result, is_damaged) = sim.pause_at_file_operation(
-      2 * each(1..=most_with_pairs / 2),
-      1m,
-      () => run_command(upgrade),
-      _ => read_file("machine/results/run") is none and pair.damage(damage),
-    )
+    (result, is_damaged) = meddle_with(upgrade, step: 2, _ => {
+      read_file("machine/results/run") is none and pair.damage(damage)
+    })
 
-    if is_damaged == true { pair.expect_undone(result) }
+    if is_damaged { pair.expect_undone(result) }
   })
 }

@@ -1,12 +1,12 @@
 // Upgrades and rollbacks where a split leaves some of cal's files, and those of ir may join them.
 import file_details
-import sim
 import server/scenarios {
   CommandResult, main_host, read_file, remove_file, run_command, write_file,
 }
 import ./machine { expect_stray, machine_tree, owner_and_mode, stray_line, succeed, with_machine }
 import ./release { Release }
 import ./samples { move, numbered, split }
+import ./stops { kill_anywhere }
 
 const lamps = "cal=calibration uv=calibration cfg"
 
@@ -70,21 +70,10 @@ test "nor does it if the two changes came in different releases, or upgrades" wi
   })
 }
 
-// An upgrade of this machine makes fewer file operations than this.
-const most_operations = 500
-
 test "a stopped upgrade doesn't go on past a new file among the lamps' either" with scenarios {
   set_time_limit(120s)
   with_lamps(at_once(), () => {
-    operation = 10 * each(1..=most_operations / 10)
-    (_, killed) = sim.pause_at_file_operation(
-      operation,
-      1m,
-      () => run_command("upgrade machine releases --from 0"),
-      process => sim.kill(process),
-    )
-
-    if operation == most_operations { expect killed is none }
+    kill_anywhere("upgrade machine releases --from 0", step: 10)
     status = run_command("status machine releases")
     if not status.stdout.starts_with("Layout: the upgrade to") { return }
 

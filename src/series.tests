@@ -1,5 +1,4 @@
 // Rollbacks of an upgrade that came after other upgrades or releases, by the real commands.
-import sim
 import server/scenarios { CommandResult, read_file, run_command, write_file }
 import ./machine {
   expect_stray, machine_tree, make_folder, roll_back_as_previewed, succeed, with_machine,
@@ -7,6 +6,7 @@ import ./machine {
 }
 import ./release { Release }
 import ./samples { move, numbered, retire, split }
+import ./stops { kill_anywhere }
 
 fn expect_carry(lines: Str, release: Int = 2) {
   expect roll_back_as_previewed("--carry")
@@ -143,20 +143,9 @@ test "so it does if another installer made the new one" with scenarios {
   })
 }
 
-// An upgrade of that machine makes fewer file operations than this.
-const most_operations = 500
-
 test "a stopped upgrade doesn't go on past a new file there either" with scenarios {
   with_fresh_work(() => {
-    operation = 20 * each(1..=most_operations / 20)
-    (_, killed) = sim.pause_at_file_operation(
-      operation,
-      1m,
-      () => run_command("upgrade machine releases"),
-      process => sim.kill(process),
-    )
-
-    if operation == most_operations { expect killed is none }
+    kill_anywhere("upgrade machine releases", step: 20)
     if not run_command("status machine releases").stdout.contains("stopped halfway\n") { return }
     write_files("work/late.mac")
     result = run_command("upgrade machine releases")

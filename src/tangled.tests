@@ -1,7 +1,6 @@
 // Kills and disk failures, in an upgrade where most paths mean one thing before and another after.
 import file_details
 import io
-import sim
 import server/scenarios { main_host, read_file, remove_file, run_command, write_file }
 import ./machine {
   expect_recovery_to, expect_somewhere, expect_stray, machine_tree, owner_and_mode,
@@ -9,6 +8,7 @@ import ./machine {
 }
 import ./release { Release }
 import ./samples { move, numbered }
+import ./stops { kill_anywhere }
 
 // In release 1, uv and ir swap names, and spare is merged into the new ir. The file `unit` becomes
 // a folder. Release 2 uses the name `data` again for a folder, and `spare` for a file.
@@ -120,21 +120,10 @@ test "a rollback doesn't leave a new calibration in the other lamp's folder" wit
   })
 }
 
-// An upgrade of the tangle makes fewer file operations than this.
-const most_operations = 900
-
 test "nor does an upgrade, if it was saved while that was stopped" with scenarios {
   set_time_limit(300s)
   with_tangle(() => {
-    operation = 10 * each(1..=most_operations / 10)
-    (_, killed) = sim.pause_at_file_operation(
-      operation,
-      1m,
-      () => run_command("upgrade machine releases"),
-      process => sim.kill(process),
-    )
-
-    if operation == most_operations { expect killed is none }
+    kill_anywhere("upgrade machine releases", step: 10)
     status = run_command("status machine releases")
     if not status.stdout.starts_with("Layout: the upgrade to") { return }
 
@@ -152,15 +141,7 @@ test "wherever a rollback was killed, the next one does as its preview says" wit
   set_time_limit(300s)
   with_tangle(() => {
     succeed("upgrade machine releases")
-    operation = each(1..=most_operations / 2)
-    (_, killed) = sim.pause_at_file_operation(
-      operation,
-      1m,
-      () => run_command("rollback machine"),
-      process => sim.kill(process),
-    )
-
-    if operation == most_operations / 2 { expect killed is none }
+    kill_anywhere("rollback machine", step: 1)
     _ = roll_back_as_previewed()
     expect machine_tree() == original_tree
   })
