@@ -5,15 +5,15 @@ import random
 import system
 import server/scenarios { main_host, run_command, write_file }
 import ./access { Access }
+import ./generators { contest_copies, pick, random_folder, random_history }
 import ./machine {
   access_at, expect_recovery_to, expect_somewhere, link_elsewhere, machine_tree, make_folder,
   make_link, owner_and_mode, roll_back_as_previewed, set_access, succeed, write_releases,
 }
 import ./main
 import ./model {
-  Folder, contest_copies, model_carry, model_defaults, model_folders, model_has_namesake,
-  model_is_left_over, model_is_mixed, model_old_places, model_protects, model_route, model_upgrade,
-  pick, random_folder, random_history,
+  Folder, model_defaults, model_folders, model_has_namesake, model_is_left_over, model_is_mixed,
+  model_old_places, model_place, model_protects, model_route, model_upgrade,
 }
 import ./release { Release }
 import ./stops { kill_at }
@@ -166,11 +166,11 @@ test "a folder that was upgraded here is recognized, and needs nothing more" (se
   })
 }
 
-fn Case.carry(self, path: Str) -> Text { model_carry(@releases, path) }
+fn Case.place_of(self, path: Str) -> Text { model_place(@releases, path) }
 
 // Whether the folder, whose path ends with a slash, is reused or mixed.
 fn Case.reuses(self, folder: Str) -> Bool {
-  @carry(folder) != folder
+  @place_of(folder) != folder
     or model_is_mixed(@releases, @original, folder)
     or model_has_namesake(@releases, folder)
 }
@@ -270,7 +270,7 @@ fn Case.add_new_work(self, edit rng: random.Rng) -> NewWork {
   // A default was installed if no old file, or none with its contents, belongs at its path.
   for (path, contents) in model_defaults(@releases[@releases.size - 1]) {
     is_installed = @after.has("{path}: {contents}")
-      and not @original.files.any((from, had) => @carry(from) == path and had == contents)
+      and not @original.files.any((from, had) => @place_of(from) == path and had == contents)
     if is_installed and rng.below(3) == 0 {
       write_file("machine/{path}", path)
       work.ends[path] = "retired/rollback-1/{path}"
@@ -406,7 +406,7 @@ fn check_rollbacks(seed: u64) {
       [place] = machine_tree().filter_map(entry => Text(try entry.strip_suffix(": new")))
         else panic("the new file is lost")
       if case.releases[start].layout.folders.any((folder, _) => place.starts_with("{folder}/")) {
-        expect model_carry(case.releases[start..], place) == path
+        expect model_place(case.releases[start..], place) == path
       }
     }
   })
@@ -582,8 +582,8 @@ fn real_path(path: Str) -> Text? {
 // Whether what was at `target`, or the default that replaces it, is now what the link leads to.
 // A folder's path ends with a slash.
 fn Case.still_leads_to(self, link: Str, target: Str) -> Bool {
-  place = @carry(target)
-  found = real_path(@carry(link)) else return false
+  place = @place_of(target)
+  found = real_path(@place_of(link)) else return false
   if found != real_path(place) { return false }
   contents = @original.files.get(target) else return true
   shipped = @releases[@releases.size - 1].factory.get(place) else contents

@@ -1,5 +1,6 @@
 import random
-import ./model { model_protects, random_history }
+import ./generators { random_history }
+import ./model { model_protects }
 import ./report
 import ./samples { move, numbered, retire, split, three_releases, tree_of }
 

@@ -1,12 +1,10 @@
 // Identifies the folders that a release's own installer leaves, wherever it stops and whatever it
 // does first. The releases are generated, and no file of theirs is there just to name the release.
 import random { Rng }
+import ./generators { file_names, pick, random_history }
 import ./history { History }
 import ./identify { Ambiguity, Present, Unclear }
-import ./model {
-  Folder, file_names, model_folders, model_protects, model_route, model_upgrade, pick,
-  random_history,
-}
+import ./model { Folder, model_folders, model_protects, model_route, model_upgrade }
 import ./outcome { upgraded_tree }
 import ./plan
 import ./release { Release }

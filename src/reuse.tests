@@ -1,8 +1,7 @@
 import random
+import ./generators { random_folder, random_history }
 import ./identify
-import ./model {
-  Folder, model_carry, model_folders, model_is_mixed, model_upgrade, random_folder, random_history,
-}
+import ./model { Folder, model_folders, model_is_mixed, model_place, model_upgrade }
 import ./plan { Plan }
 import ./samples { move, numbered, tree_of }
 
@@ -43,11 +42,11 @@ fn check_new_files(seed: u64) {
   declared = releases[history.newest()].layout.folders
   for source in model_folders(original, releases[0]) {
     for name in ["new.gc", "new.lc", "sub/new.gc", "d/new.gc"] {
-      path = model_carry(releases, "{source}/{name}")
+      path = model_place(releases, "{source}/{name}")
 
       // A subfolder that the source doesn't have is no reason to doubt one that's declared.
       if name.has('/') and declared.has(path.cut_last('/').0) { continue }
-      if model_carry(releases, path) != path { expect first.notices(path) or second.notices(path) }
+      if model_place(releases, path) != path { expect first.notices(path) or second.notices(path) }
     }
   }
 }
@@ -74,7 +73,7 @@ test "a new file stops a rollback just if its folder is reused or mixed" (seed: 
     for folder in model_folders(upgraded, releases[history.newest()]) {
       path = "{folder}/new"
       expect made.reuse.covers(path)
-        == (model_carry(releases, path) != path or model_is_mixed(releases, original, path))
+        == (model_place(releases, path) != path or model_is_mixed(releases, original, path))
     }
   }
 }

@@ -1,5 +1,6 @@
 import random
-import ./model { model_old_places, random_history }
+import ./generators { random_history }
+import ./model { model_old_places }
 import ./samples { move, numbered, split, three_releases, tree_of }
 
 fn places_of(history: History, path: Str, start: Size = 0) -> List<Text> {
