@@ -8,22 +8,28 @@ import ./cases { is_recorded, with_case }
 import ./machine { access_at, machine_tree, owner_and_mode, set_access, succeed }
 import ./model { model_route }
 
-// This takes a release at a time, since a folder that one adds keeps its owner when a later one
-// sends files there.
-fn check_owners(seed: u64) {
+fn machine_folders() -> List<Text> {
+  machine_tree().filter_map(entry => Text(try entry.strip_suffix("/")))
+}
+
+fn upgrade_by_one_to(release: Size) {
+  succeed("upgrade machine releases --from {release - 1} --to {release}")
+}
+
+// Follows the files: at each release, the folder that one ends in has the owner of a folder whose
+// files belong there. That isn't so across releases, since a folder that one adds keeps its owner.
+fn check_owners_follow_files(seed: u64) {
   with_case(seed, case => {
     for index in 1..case.releases.size {
       // A folder's owner is its position in this list.
-      before = machine_tree()
-      folders = before.filter_map(entry => Text(try entry.strip_suffix("/")))
+      (before, folders) = (machine_tree(), machine_folders())
       main_host().run_function(() => {
         machine = io.Folder.open_to_edit("machine")
         for owner, folder in folders { file_details.set_metadata(machine, folder, user: owner) }
       })
 
-      (release, upgrade) =
-        (case.releases[index], "upgrade machine releases --from {index - 1} --to {index}")
-      succeed(upgrade)
+      release = case.releases[index]
+      upgrade_by_one_to(index)
       after = machine_tree()
       if after == before { continue }
       for entry in before {
@@ -39,25 +45,28 @@ fn check_owners(seed: u64) {
 
       succeed("rollback machine")
       for owner, folder in folders { expect owner_and_mode("machine/{folder}").0 == owner }
-      succeed(upgrade)
+      upgrade_by_one_to(index)
     }
   })
 }
 
 test "a file's folder has the owner of one whose files belong there, until a rollback" (seed: u64)
     with scenarios {
-  check_owners(seed)
+  check_owners_follow_files(seed)
 }
 
-test "so has one that also gets a subfolder from another" with scenarios { check_owners(435251) }
+test "so has one that also gets a subfolder from another" with scenarios {
+  check_owners_follow_files(435251)
+}
 
 fn folder_access() -> Map<Text, Access> {
-  folders = machine_tree().filter_map(entry => Text(try entry.strip_suffix("/")))
-  Map.of(folders, folder => (folder, access_at("machine/{folder}")))
+  Map.of(machine_folders(), folder => (folder, access_at("machine/{folder}")))
 }
 
-// Some of the release's folders are missing, and each folder has an owner and a mode of its own.
-fn check_owners_in_turn(seed: u64) {
+// Follows the changes: a new folder has the access of the first that's listed as its source, and a
+// direct upgrade gives each folder what the stops do. Some of the release's folders are missing,
+// and each folder has an owner and a mode of its own.
+fn check_access_follows_changes(seed: u64) {
   with_case(seed, case => {
     var rng = random.new(seed)
     for folder, _ in folder_access() {
@@ -88,7 +97,7 @@ fn check_owners_in_turn(seed: u64) {
 
     for index in 1..case.releases.size {
       before = folder_access()
-      succeed("upgrade machine releases --from {index - 1} --to {index}")
+      upgrade_by_one_to(index)
       for folder, found in folder_access() {
         first = case.releases[index].layout.changes.first_where(change => {
           before.has(change.source()) and change.destinations().has(folder)
@@ -110,7 +119,7 @@ fn check_owners_in_turn(seed: u64) {
 
 test "a new folder has the access of its first source, directly or release by release" (seed: u64)
     with scenarios {
-  check_owners_in_turn(seed)
+  check_access_follows_changes(seed)
 }
 
 test "a default has the access of a file that it's said to replace, or else its folder's" (

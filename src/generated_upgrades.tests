@@ -1,6 +1,6 @@
 // Previews and upgrades of generated machines.
 import server/scenarios { run_command }
-import ./cases { file_entries, with_case }
+import ./cases { Case, file_entries, with_case }
 import ./machine { expect_recovery_to, machine_tree, succeed }
 import ./model { model_protects }
 import ./release { Release }
@@ -43,33 +43,29 @@ fn follow(preview: Str, original: Map<Text, Text>, releases: [Release]) -> Map<T
   files
 }
 
+// Expects that the preview and the upgrade both give the model's tree, and that a rollback undoes
+// that.
+fn check_there_and_back(case: Case) {
+  preview = run_command("preview machine releases --from 0 --all")
+  expect preview.exit_code == 0
+  expect file_entries(follow(preview.stdout, case.original.files, case.releases))
+    == case.after.filter(entry => not entry.ends_with("/"))
+
+  succeed("upgrade machine releases --from 0")
+  expect machine_tree() == case.after
+  expect_recovery_to(case.before, false)
+}
+
 test "the preview, the upgrade and the model agree, and a rollback undoes it" (seed: u64)
     with scenarios {
-  with_case(seed, case => {
-    preview = run_command("preview machine releases --from 0 --all")
-    expect preview.exit_code == 0
-    expect file_entries(follow(preview.stdout, case.original.files, case.releases))
-      == case.after.filter(entry => not entry.ends_with("/"))
-
-    succeed("upgrade machine releases --from 0")
-    expect machine_tree() == case.after
-    expect_recovery_to(case.before, false)
-  })
+  with_case(seed, case => check_there_and_back(case))
 }
 
 test "so they do where copies' names are taken, and a stop at each release changes nothing" (
   seed: u64,
 ) with scenarios {
   with_case(seed, renews_defaults: seed % 2 == 0, contests_copies: true, case => {
-    preview = run_command("preview machine releases --from 0 --all")
-    expect preview.exit_code == 0
-    expect file_entries(follow(preview.stdout, case.original.files, case.releases))
-      == case.after.filter(entry => not entry.ends_with("/"))
-
-    succeed("upgrade machine releases --from 0")
-    expect machine_tree() == case.after
-    expect_recovery_to(case.before, false)
-
+    check_there_and_back(case)
     for index in 0..case.releases.size {
       succeed("upgrade machine releases --from {max(index - 1, 0)} --to {index}")
     }
