@@ -72,7 +72,7 @@ test "new files and links go to their old places" with scenarios {
   })
 }
 
-test "a file that's at its old place, has none or is retired stays" with scenarios {
+test "a new file that's at its old place, has none or is retired isn't carried" with scenarios {
   with_upgraded_example(_ => {
     listing = "methods/gc/notes methods/notes reports/q.pdf retired/3.0/macros/day.mac"
     write_files(listing)
@@ -117,7 +117,7 @@ test "one refusal names each file with several places, and both of any that woul
   })
 }
 
-test "a file can't end where a folder is needed" with scenarios {
+test "a carried file can't end where a folder is needed" with scenarios {
   with_swap_and_merge(() => {
     (listing, file, other) = each(
       ("lamp/x optics/x/n.cal", "lamp/x", "optics/x/n.cal"),
@@ -130,7 +130,7 @@ test "a file can't end where a folder is needed" with scenarios {
   })
 }
 
-test "in a reused folder, just the files with no old place stop it" with scenarios {
+test "in a reused folder, just the files with no old place stop a carry" with scenarios {
   // The name `ir` is new in release 1, so only cal's own files can have been in release 0.
   lamps = "cal=calibration uv=calibration"
   releases = [
@@ -197,7 +197,7 @@ test "an edited default is retired, and the old one returns" with scenarios {
   })
 }
 
-test "it isn't retired onto another file, or through a link" with scenarios {
+test "an edited default isn't retired onto another file, or through a link" with scenarios {
   with_upgraded_example(_ => {
     (path, place) = ("methods/lc/sugars.lc", "retired/rollback-1/methods/lc/sugars.lc")
     write_files(path)
@@ -257,7 +257,8 @@ test "new folders move with their owner and permissions, even empty ones" with s
   })
 }
 
-test "new folders of one name swap theirs" with scenarios {
+test "new folders of one name swap their owners and permissions when they're carried"
+    with scenarios {
   with_swap_and_merge(() => {
     write_files("a/2027/n.cal")
     make_folder("b/2027")
@@ -270,7 +271,7 @@ test "new folders of one name swap theirs" with scenarios {
   })
 }
 
-test "an empty folder is refused as a file would be" with scenarios {
+test "a carry refuses an empty folder as it would a file" with scenarios {
   with_swap_and_merge(() => {
     make_folder("runs/r3")
     make_folder("optics/x")
@@ -428,7 +429,7 @@ fn kill_rollback(options: Str, step: Int) -> Bool {
   is_stopped()
 }
 
-test "wherever it was killed, a plain rollback finishes carrying, and lists it all" with scenarios {
+test "wherever a carry was killed, a plain rollback finishes it, and lists it all" with scenarios {
   set_time_limit(300s)
   with_new_work(() => {
     before = machine_tree()
@@ -438,7 +439,7 @@ test "wherever it was killed, a plain rollback finishes carrying, and lists it a
   })
 }
 
-test "so does an upgrade, which then puts the new work back" with scenarios {
+test "an upgrade finishes a carry that was killed, and then puts the new work back" with scenarios {
   set_time_limit(120s)
   with_new_work(() => {
     if not kill_rollback("--carry", 10) { return }
@@ -451,8 +452,7 @@ test "so does an upgrade, which then puts the new work back" with scenarios {
   })
 }
 
-test "what's saved or deleted while it's stopped is taken in, until old files return"
-    with scenarios {
+test "a stopped carry takes in what's saved or deleted, until old files return" with scenarios {
   set_time_limit(120s)
   with_new_work(() => {
     if not kill_rollback("--carry", 10) { return }
@@ -471,7 +471,7 @@ test "what's saved or deleted while it's stopped is taken in, until old files re
   })
 }
 
-test "a default that's edited during the rollback is retired by the next run" with scenarios {
+test "a default that's edited during a carry is retired by the next run" with scenarios {
   set_time_limit(120s)
   with_new_work(() => {
     write_file("machine/unit", "v1")

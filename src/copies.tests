@@ -46,7 +46,7 @@ test "each edit gets a copy, whether it moves or stays" with scenarios {
   })
 }
 
-test "so does an own file but not a retired one, and a rollback takes the copies out"
+test "an own file gets a copy but a retired one doesn't, and a rollback takes the copies out"
     with scenarios {
   with_many_edits(() => {
     original = machine_tree()
@@ -110,7 +110,7 @@ test "the next upgrade replaces or removes the copies, and so gives the same tre
   })
 }
 
-test "but it keeps a copy that has been edited, as the customer's own" with scenarios {
+test "an upgrade keeps a copy that has been edited, as the customer's own" with scenarios {
   with_many_edits(() => {
     succeed("upgrade machine releases --to 2.0")
     for path in ["config/unit.ini", "macros/purge.mac"] {
@@ -225,7 +225,7 @@ test "the customer's file or folder under a copy's name stays" with scenarios {
   })
 }
 
-test "so does a link or an empty folder, and a link at a default's path gets a copy"
+test "a link or an empty folder under a copy's name stays, and a link for a default gets a copy"
     with scenarios {
   with_settings("a.ini=a9 b.ini=b9 v.ini=v1", () => {
     make_link("cfg/a.ini.factory", "missing")
@@ -236,7 +236,7 @@ test "so does a link or an empty folder, and a link at a default's path gets a c
   })
 }
 
-test "so does the release's own file or folder" with scenarios {
+test "the release's own file or folder under a copy's name stays" with scenarios {
   extra = "cfg/a.ini.factory=shipped cfg/b.ini.factory/x=inside"
   with_settings("a.ini=a9 b.ini=b9 c.ini=c9 v.ini=v1", extra, "cfg/c.ini.factory", () => {
     succeed("upgrade machine releases")
@@ -249,7 +249,7 @@ test "so does the release's own file or folder" with scenarios {
   })
 }
 
-test "an edit of the release's own file by that name is kept, even if it equals the original"
+test "an edit of a release's own .factory file is kept, even if it equals the original"
     with scenarios {
   with_settings("a.ini=a9 a.ini.factory=a2 v.ini=v1", "cfg/a.ini.factory=shipped", scene: () => {
     succeed("upgrade machine releases")

@@ -93,10 +93,11 @@ test "new work is carried and listed as the model says, and the upgrade puts it 
   check_carry(seed)
 }
 
-test "so it is where a release on the way had another folder by a new one's name" with scenarios {
+test "a carry follows the model where a release on the way used a new folder's name"
+    with scenarios {
   if each(true, false) { check_carry(22) } else { check_carry(205, contests_copies: true) }
 }
 
-test "so it is where many defaults have copies" (seed: u64) with scenarios {
+test "a carry follows the model where many defaults have copies" (seed: u64) with scenarios {
   check_carry(seed, contests_copies: true)
 }

@@ -55,7 +55,8 @@ test "a file's folder has the owner of one whose files belong there, until a rol
   check_owners_follow_files(seed)
 }
 
-test "so has one that also gets a subfolder from another" with scenarios {
+test "a file's folder has the right owner even if it also gets a subfolder from another"
+    with scenarios {
   check_owners_follow_files(435251)
 }
 

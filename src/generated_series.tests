@@ -78,7 +78,7 @@ test "no series of rollbacks leaves a new file in a folder whose files belong el
   check_rollbacks(seed +% u64(each(0..4)))
 }
 
-test "nor in an old subfolder's name, if the customer has made that in a new or refilled folder"
+test "no series of rollbacks leaves a file in a customer's folder with an old subfolder's name"
     with scenarios {
   seed: u64 = each(32547, 16614340482829275207)
   check_rollbacks(seed)

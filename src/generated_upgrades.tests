@@ -61,7 +61,7 @@ test "the preview, the upgrade and the model agree, and a rollback undoes it" (s
   with_case(seed, case => check_there_and_back(case))
 }
 
-test "so they do where copies' names are taken, and a stop at each release changes nothing" (
+test "where copies' names are taken, an upgrade gives the model's tree, directly or in turn" (
   seed: u64,
 ) with scenarios {
   with_case(seed, renews_defaults: seed % 2 == 0, contests_copies: true, case => {

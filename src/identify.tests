@@ -31,7 +31,7 @@ test "a copy of an earlier or a later release's default doesn't make a folder ha
   expect span_of("config/unit.ini=mine config/unit.ini.factory=unit1 cal/") == (0, 0)
 }
 
-test "nor does a copy whose path an earlier release emptied, even if it's been edited" {
+test "a copy at a path that an earlier release emptied doesn't make a folder halfway" {
   history = History.of([
     numbered(0, "a", factory: "stamp=v0"),
     numbered(1, "a b", [split("a", [("x*", "b")])], "stamp=v1 a/x=x1"),
@@ -74,7 +74,7 @@ test "a folder that was emptied and started afresh isn't emptied again" {
   expect present.span == Span { oldest: 1, newest: 1 }
 }
 
-test "nor is one that was emptied along with its parent" {
+test "a folder that was emptied along with its parent and started afresh isn't emptied again" {
   history = History.of([
     numbered(0, "unit unit/cal=calibration", factory: "unit.ini=v0"),
     numbered(1, "unit/cal=calibration", [retire("unit")], "unit.ini=v1"),
@@ -99,7 +99,7 @@ test "a calibration that equals an old factory file isn't taken for a leftover" 
   expect present.files.map(file => file.layout) == [1, 1]
 }
 
-test "nor is it taken for that file if nothing else tells the two releases apart" {
+test "a calibration that equals an old default is ambiguous if nothing else shows the release" {
   history = History.of([
     numbered(0, "cal", factory: "unit.ini=v0 cal/lamp=default"),
     numbered(1, "cal=calibration", factory: "unit.ini=v0"),
@@ -110,7 +110,7 @@ test "nor is it taken for that file if nothing else tells the two releases apart
   expect identify(history, tree_of("unit.ini=v0 cal/lamp=mine")).alternatives.size == 1
 }
 
-test "nor is one in a folder that has taken over the name of that factory file's" {
+test "a calibration isn't taken for an old default whose folder's name its own has taken over" {
   history = History.of([
     numbered(0, "unit cal=calibration", factory: "unit/lamp=default"),
     numbered(
@@ -162,7 +162,7 @@ test "new defaults don't show that the customer's files were moved, while a fold
   ) fails Unclear.ambiguous([Ambiguity { path: "data/run", older: 0, newer: 1 }])
 }
 
-test "or while one that was given up is still there" {
+test "defaults don't show that the customer's files were moved, while an old folder remains" {
   factory = each("unit.ini=v0", "unit.ini=v1")
   history = History.of([
     numbered(0, "unit/cal=calibration", factory: "unit.ini=v0"),
@@ -183,7 +183,7 @@ test "a folder that looks finished is taken to be, and the files that rest on th
   ]
 }
 
-test "there's no such doubt about an upgrade that this program finished" {
+test "there's no doubt about a reused folder if this program finished the upgrade" {
   tree = tree_of("data/unit.ini=v1 data/x=mine")
   expect identify(handing_over(), tree, 1).doubts.is_empty()
 }

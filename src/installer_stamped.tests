@@ -63,18 +63,18 @@ fn check_after_installer(seed: u64) {
   }
 }
 
-test "a folder that an installer left anywhere gets the same tree, or is refused" (seed: u64) {
+test "a folder that an installer left anywhere gets the model's tree, or is refused" (seed: u64) {
   check_after_installer(seed)
 }
 
-test "so does one whose factory file is where an equal one became protected" {
+test "an installer's folder is upgraded rightly if a default is where an equal one became protected" {
   check_after_installer(17179869211)
 }
 
-test "so does one whose subfolder has been carried back to a name that was given up" {
+test "an installer's folder is upgraded rightly if a subfolder has returned to a name given up" {
   check_after_installer(7083443434089289387)
 }
 
-test "so does one whose default was moved to where an equal one once was" {
+test "an installer's folder is upgraded rightly if a default moved to where an equal one once was" {
   check_after_installer(14289300334695735681)
 }

@@ -13,7 +13,7 @@ import ./record
 import ./samples { as_first, move, numbered }
 import ./stops { kill_upgrade_once, meddle_with }
 
-test "releases lists them in order" with scenarios {
+test "the releases command lists the releases in order" with scenarios {
   with_example(() => {
     listing = """
       1.0: 0 changes, 5 factory files
@@ -190,7 +190,7 @@ test "a folder that only seems to be past the target is refused with advice" wit
   })
 }
 
-test "that advice is given just if --from was left out, and could get the folder there"
+test "--from is advised just if it was left out, and could get the folder to the target"
     with scenarios {
   with_example(() => {
     names = ["1.0", "2.0", "3.0"]
@@ -265,7 +265,7 @@ test "the record has the releases up to the target, the oldest layout and all th
   })
 }
 
-test "upgrading a release at a time gives the same tree" with scenarios {
+test "upgrading a release at a time gives the same tree as going straight there" with scenarios {
   with_example(() => {
     succeed("upgrade machine releases --to 2.0")
     succeed("upgrade machine releases")
@@ -282,7 +282,7 @@ const installer_steps: List<(Text, Text, Text)> = [
   ("config/unit.ini", "config/unit.ini", "baud=19200\n"),
 ]
 
-test "so does upgrading after another installer stopped halfway" with scenarios {
+test "upgrading after another installer stopped halfway gives the usual tree" with scenarios {
   with_example(() => {
     done = each(1..=installer_steps.size)
     stopped_before_deleting = each(false, true)
@@ -583,7 +583,7 @@ test "a default that's edited during the upgrade is kept" with scenarios {
   })
 }
 
-test "a measurement that's saved during the upgrade is carried by the next one" with scenarios {
+test "a measurement that's saved during the upgrade is moved by the next one" with scenarios {
   set_time_limit(300s)
   with_example(() => {
     run = "machine/data/run-002"
@@ -650,7 +650,7 @@ test "a technician who can't give folders to their old owner is warned" with sce
   })
 }
 
-test "so is one who can't give a default to its old owner, even if the upgrade was killed"
+test "a technician who can't give a default to its old owner is warned, even after a kill"
     with scenarios {
   with_example(() => {
     main_host().run_function(() => {

@@ -161,7 +161,7 @@ test "wherever it was killed, an upgrade is undone if a merged file's copy is no
   })
 }
 
-test "so it is if that copy changes while the upgrade is moving files" with scenarios {
+test "an upgrade is undone if a merged file's copy changes while it's moving files" with scenarios {
   set_time_limit(300s)
   with_pairs(() => {
     (pair, damage) = (each(pairs), each(Damage.deleted, Damage.edited))

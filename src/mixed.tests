@@ -61,7 +61,8 @@ test "a rollback doesn't leave a new infrared calibration among the ultraviolet 
   })
 }
 
-test "nor does it if the two changes came in different releases, or upgrades" with scenarios {
+test "a new file stops a rollback if its folder was split and filled by different releases"
+    with scenarios {
   with_lamps(in_turn(), () => {
     write_file("machine/ir/2026/lamp.cal", "old ir")
     if each(false, true) { succeed("upgrade machine releases --to 1") }
@@ -70,7 +71,7 @@ test "nor does it if the two changes came in different releases, or upgrades" wi
   })
 }
 
-test "a stopped upgrade doesn't go on past a new file among the lamps' either" with scenarios {
+test "a stopped upgrade doesn't go on past a new file in a mixed folder" with scenarios {
   set_time_limit(120s)
   with_lamps(at_once(), () => {
     kill_anywhere("upgrade machine releases --from 0", step: 10)
@@ -84,7 +85,7 @@ test "a stopped upgrade doesn't go on past a new file among the lamps' either" w
   })
 }
 
-test "a folder that's only split takes new files" with scenarios {
+test "a new file in a folder that's only split doesn't stop a rollback" with scenarios {
   with_lamps([only_split()], () => {
     succeed("upgrade machine releases")
     write_file("machine/cal/{each("more.txt", "more.cal")}", "m")

@@ -47,7 +47,7 @@ test "a calibration file is kept even if it matches a factory version" {
   expect upgrade(merging(), "spare/lamp=default") == ""
 }
 
-test "so is one that matches a copy" {
+test "a calibration file is kept even if it matches a .factory copy" {
   expect upgrade(merging(), "cal/lamp.factory=default") == "cal/lamp.factory=default"
   expect upgrade(merging(), "spare/lamp.factory=default") == ""
 }

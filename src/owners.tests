@@ -18,7 +18,8 @@ test "the instrument can write in a moved folder that no file goes to" with scen
   })
 }
 
-test "and in a split's part that no file matches yet, whichever way it's upgraded" with scenarios {
+test "the instrument can write in a split's part that no file matches yet, directly or in turn"
+    with scenarios {
   releases = [
     numbered(0, "data"),
     numbered(1, "data data/uv", [split("data", [("*.uv", "data/uv")])]),

@@ -68,7 +68,7 @@ fn moving_an_inner_folder() -> History {
   ])
 }
 
-test "that goes for a link inside another folder too, when an installer stopped halfway" {
+test "a link for an inner folder that has to move is refused when an installer stopped halfway" {
   tree = with_link("unit.ini=v0 cal/", "unit/cal")
   present = identify.identify(moving_an_inner_folder(), tree)
   expect make(moving_an_inner_folder(), present, tree.folders, 1) fails Conflicts {
@@ -76,7 +76,7 @@ test "that goes for a link inside another folder too, when an installer stopped 
   }
 }
 
-test "if the link is all that the installer left, it's pointed out" {
+test "a link that's all that an installer left of a moved folder is pointed out" {
   tree = with_link("unit.ini=v1", "unit/cal")
   history = moving_an_inner_folder()
   expect report.layout_lines(history, identify.identify(history, tree)) == [

@@ -57,7 +57,7 @@ test "a rollback notices each new file that the next upgrade would take for anot
   for round in 0..20 { check_new_files(seed +% u64(round)) }
 }
 
-test "so it does in a subfolder that's only lost while its parent has another name" {
+test "a rollback notices a new file in a subfolder that's lost while its parent has another name" {
   seed: u64 = each(15517696102988061504, 12336939617338511467)
   for round in 0..20 { check_new_files(seed + u64(round)) }
 }

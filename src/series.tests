@@ -36,7 +36,7 @@ test "two carries take a new calibration all the way, if an upgrade only moved a
   })
 }
 
-test "the list names the folder that measurements then go to" with scenarios {
+test "each carry's list names the folder that the measurements go to at that stage" with scenarios {
   with_machine(moving_twice("measurements"), "cal/a.raw config/u.ini", () => {
     succeed("upgrade machine releases --to 1")
 
@@ -106,13 +106,15 @@ test "two rollbacks don't leave a new calibration among an older folder's files"
   })
 }
 
-test "nor do two carries, if that folder was started afresh" with scenarios {
+test "a new calibration stops any rollback if its folder was started afresh under an old name"
+    with scenarios {
   with_second_work(numbered(2, "cal=calibration work=calibration"), () => {
     expect_stray("work/new.cal", each("", "--carry"))
   })
 }
 
-test "the older folder counts even if no upgrade here has passed it" with scenarios {
+test "an older folder of the same name stops a rollback even if no upgrade here has passed it"
+    with scenarios {
   with_release_one(() => {
     succeed("upgrade machine releases")
     write_files("work/new.cal")
@@ -134,7 +136,8 @@ fn with_fresh_work(scene: fn()) {
   })
 }
 
-test "so it does if another installer made the new one" with scenarios {
+test "an older folder of the same name stops a rollback if another installer made the new one"
+    with scenarios {
   with_fresh_work(() => {
     make_folder("work")
     succeed("upgrade machine releases --from {each(1, 2)}")
@@ -143,7 +146,8 @@ test "so it does if another installer made the new one" with scenarios {
   })
 }
 
-test "a stopped upgrade doesn't go on past a new file there either" with scenarios {
+test "a stopped upgrade doesn't go on past a new file in a folder with an older one's name"
+    with scenarios {
   with_fresh_work(() => {
     kill_anywhere("upgrade machine releases", step: 20)
     if not run_command("status machine releases").stdout.contains("stopped halfway\n") { return }
@@ -153,7 +157,8 @@ test "a stopped upgrade doesn't go on past a new file there either" with scenari
   })
 }
 
-test "a later upgrade, which doesn't add that folder, can still be rolled back" with scenarios {
+test "a new file in a folder with an old name only stops the rollback of the upgrade that added it"
+    with scenarios {
   with_fresh_work(() => {
     succeed("upgrade machine releases --to 2")
     if each(false, true) { write_files("config/late.ini") }

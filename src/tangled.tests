@@ -97,7 +97,8 @@ test "whatever fails while names are swapped, the upgrade can be finished or und
   })
 }
 
-test "whatever fails while they're swapped back, so can the rollback" with scenarios {
+test "whatever fails while names are swapped back, the rollback can be finished or upgraded again"
+    with scenarios {
   set_time_limit(300s)
   with_tangle(() => {
     goes_forward = each(true, false)
@@ -120,7 +121,7 @@ test "a rollback doesn't leave a new calibration in the other lamp's folder" wit
   })
 }
 
-test "nor does an upgrade, if it was saved while that was stopped" with scenarios {
+test "a stopped upgrade doesn't leave a new calibration in the other lamp's folder" with scenarios {
   set_time_limit(300s)
   with_tangle(() => {
     kill_anywhere("upgrade machine releases", step: 10)

@@ -31,7 +31,7 @@ test "a calibration that equals a later template isn't taken for it, whatever th
   })
 }
 
-test "if nothing points to the earlier release, or --from rules it out, it's a template"
+test "a file is a template if nothing points to the earlier release, or --from rules that out"
     with scenarios {
   (settings, option) = each(("v1", ""), ("v0", " --from 1"))
   with_template(settings, () => {

@@ -30,11 +30,11 @@ test "nothing stops a rollback if only a moved file has been edited" {
     == Forecast { obstacles: [], gone: [], left_behind: [] }
 }
 
-test "an installed file that has been edited does" {
+test "an installed file that has been edited stops a rollback" {
   expect forecast_for("unit/lamp=a unit.ini=mine").obstacles == [:edited("unit.ini")]
 }
 
-test "so does anything new where an old file or folder was" {
+test "anything new where an old file or folder was stops a rollback" {
   expect forecast_for("unit/lamp=a cal/lamp=new").obstacles == [:in_the_way("cal/lamp")]
   expect forecast_for("unit/lamp=a cal/lamp/").obstacles == [:in_the_way("cal/lamp")]
   expect forecast_for("unit/lamp=a cal=new").obstacles == [:in_the_way("cal")]

@@ -19,12 +19,12 @@ test "a file's old place is where the upgrade would have brought it from" {
   expect places_of(three_releases(), path) == [place]
 }
 
-test "some files have none" {
+test "a file that the upgrade couldn't have brought to its path has no old place" {
   path = each("notes", "cal/lamp", "methods/plum.gc", "retired/2/macros/night")
   expect places_of(three_releases(), path).is_empty()
 }
 
-test "the releases before the upgrade's first don't count" {
+test "the releases before the upgrade's first don't count for old places" {
   expect places_of(three_releases(), "results/run", 1) == ["results/run"]
 }
 
@@ -49,7 +49,7 @@ test "a path where the upgrade would take the file for a default isn't an old pl
   expect way.old_places("b/x", :hashed("v0")).is_empty()
 }
 
-test "nor is one where it would refuse the file" {
+test "a path where the upgrade would refuse the file isn't an old place" {
   history = History.of([
     numbered(0, "cal=calibration forms"),
     numbered(1, "cal=calibration cal/forms forms/gc", [move("forms", "cal/forms")]),
