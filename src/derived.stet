@@ -5,8 +5,7 @@ import ./record { Changes, Earlier, Item, Origin, Record }
 import ./release { Digest }
 import ./reuse { Reuse }
 
-// What earlier upgrades and releases mean for this one, since its rollback may be followed by
-// theirs.
+// What earlier upgrades and releases mean for this one, since one rollback can follow another.
 pub type Lookback {
   pub readonly earlier: Earlier,
 
@@ -33,8 +32,7 @@ pub fn look_back(folder: io.Folder, record: Record) -> Lookback {
   Lookback.of(record.changes, record.earlier(folder), record.carry?.exempt else [])
 }
 
-// Returns the layout that the earlier upgrade reached, or else the one that this upgrade began
-// from.
+// Returns the layout that the earlier upgrade reached, or else where this one began.
 fn Lookback.layout_reached(self, origin: Origin) -> Size {
   :reached(name) = @earlier else return origin.start
   origin.releases.find_where(release => release.name() == name) else origin.start

@@ -11,7 +11,7 @@ import ./machine {
 }
 import ./record
 import ./samples { as_first, move, numbered }
-import ./stops { kill_upgrade_once, meddle_with }
+import ./stops { kill_upgrade_when, meddle_with }
 
 test "the releases command lists the releases in order" with scenarios {
   with_example(() => {
@@ -608,7 +608,7 @@ test "a default that's edited during the rollback is kept" with scenarios {
 
 // The upgrade has just moved its first file.
 fn kill_an_upgrade_halfway() {
-  kill_upgrade_once(step: 10, () => read_file("machine/cal/detector.cal") is none)
+  kill_upgrade_when(step: 10, () => read_file("machine/cal/detector.cal") is none)
 }
 
 test "an upgrade that was killed is recognized, and previewed from its record" with scenarios {

@@ -7,7 +7,7 @@ import server/scenarios {
 import ./machine { machine_tree, make_link, with_example, with_machine }
 import ./record { Changes }
 import ./samples { as_first, move, numbered }
-import ./stops { kill_anywhere, kill_upgrade_once, meddle_with }
+import ./stops { kill_anywhere, kill_upgrade_when, meddle_with }
 
 // Makes the stopped upgrade's record one from before the merged files were saved.
 fn age_record() {
@@ -22,7 +22,7 @@ test "finishing an upgrade doesn't take away a calibration's only copy" with sce
     write_file("machine/{twin}", "gain=1.0473\n")
 
     // It has saved its record, but moved no file yet.
-    kill_upgrade_once(step: 3, () => read_file("machine/.relayout/1/gathering.json") is not none)
+    kill_upgrade_when(step: 3, () => read_file("machine/.relayout/1/gathering.json") is not none)
     if each(false, true) { age_record() }
     if each(true, false) {
       main_host().run_function(() => io.remove_tree("machine/instrument"))

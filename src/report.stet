@@ -81,7 +81,8 @@ pub fn lacking_release_line(recorded: Str) -> Text {
 }
 
 pub fn past_from_line(history: History, recorded: Size, from: Size) -> Text {
-  "this folder has been upgraded to release {history.name(recorded)}, so it's past {history.name(from)}"
+  (newer, older) = (history.name(recorded), history.name(from))
+  "this folder has been upgraded to release {newer}, so it's past {older}"
 }
 
 pub fn past_target_lines(

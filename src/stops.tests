@@ -35,14 +35,13 @@ pub fn meddle_with(
   (result, meddled else false)
 }
 
-// Runs the test once for every `step`th file operation. In the last runs, the command has ended
-// first.
+// Runs the test once for every `step`th file operation. The last runs come too late to kill.
 pub fn kill_anywhere(command: Str, step: Int) { _ = meddle_with(command, step, kill) }
 
 pub fn kill_at(operation: Int, command: Str) { _ = stop_at(operation, command, kill) }
 
 // Kills one upgrade after another, each `step` file operations later, until one has got far enough.
-pub fn kill_upgrade_once(step: Int, is_far_enough: fn() -> Bool) {
+pub fn kill_upgrade_when(step: Int, is_far_enough: fn() -> Bool) {
   for operation in 1..most_operations by step {
     kill_at(operation, "upgrade machine releases")
     if is_far_enough() { return }

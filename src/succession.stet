@@ -1,6 +1,5 @@
 // Follows the folders through the releases on paper, so that each ends with the owner and
-// permissions that a stop at every release would have given it. donors.stet says where this fits
-// in.
+// permissions that a stop at every release would have given it. Only donors.stet uses this.
 import ./folders { factory_folders }
 import ./handover { Handovers }
 import ./history { History }
@@ -35,11 +34,12 @@ data Entry { located: Located, is_dropped: Bool = false }
 fn Entry.is_past(self, layout: Size) -> Bool { @located.layout > layout }
 
 fn folders_of(entries: [Entry], counts: fn(Entry) -> Bool) -> Set<Text> {
-  folders_holding(entries.filter_map(entry => if counts(entry) {
-    entry.located.path
-  } else {
-    none
-  }))
+  var places = List<Text>()
+  for entry in entries {
+    if counts(entry) { places.push(entry.located.path) }
+  }
+
+  folders_holding(places)
 }
 
 // Takes the entries from the layout `current` to the next one.
@@ -55,8 +55,7 @@ fn advance(edit entries: [Entry], history: History, current: Size) {
   }
 }
 
-// Returns the donor of each folder of the upgraded tree, apart from those that the sample leaves
-// out.
+// Returns the donor of each folder of the upgraded tree, unless the sample leaves it out.
 pub fn donors_in_turn(
   history: History,
   present: Present,
