@@ -254,8 +254,8 @@ The program gives no warning of these, unless one is mentioned.
 ### Size
 
 Measurements are renamed and not copied, so their size doesn't matter. Taking 200,000 of them through 30
-releases needs about 20 seconds and 180 MB of memory, and 20,000 links add about 50 MB. Carrying 200,000
-new ones back needs about 25 seconds and 150 MB.
+releases needs about 20 seconds and 190 MB of memory, and 20,000 links add about 50 MB. Rolling those back
+and carrying as many new ones needs about 40 seconds and 260 MB.
 
 ## What's proved, and what's only tested
 
